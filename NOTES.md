@@ -1,0 +1,27 @@
+# Notes
+
+## Open questions about the spec
+- **Can a server "use" too few cores to cover it?** We say yes. A subsidiary with 8 core licenses and
+  an uncovered 16-core server keeps them, and has to buy 8. Lending them would cover another
+  server sooner, but the company would have as many cores to buy.
+- **Is a loan charged if the borrower's server is still uncovered?** We say yes, since the lender has
+  given the cores up, and the borrower's shortfall is smaller by as many.
+- **What does a loan cost?** The spec gives no price, so each entitlement states one for a license.
+  All prices are in one currency.
+- **Which device counts as a second one?** Any other device of the same primary user. Some contracts
+  ask that it be portable, which the installation list doesn't say.
+
+## Rules that must always hold
+1. No entitlement is used more times than its count, and a license is never split.
+2. No license covers another product, or a version or territory outside its rights.
+3. One license covers one person, one device (or two of one person's, with second-device rights),
+   or one core of one server.
+4. A server counts as covered only when all its required cores are.
+5. A subsidiary never lends a license that its own uncovered installation could use.
+6. A subsidiary is charged once for each license that it borrows, at its price, and for nothing else.
+7. Nobody is told to buy a license while one that would do lies spare.
+
+## Other rules
+- Names are compared exactly, so `DE` and `de` are two territories.
+- People and devices are named within a subsidiary. The same name in two subsidiaries means two
+  people or devices, which need a license each.
