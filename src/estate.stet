@@ -1,0 +1,91 @@
+// What a company has bought and what it has installed.
+
+import json { Json }
+
+pub type Name = Text where not it.is_empty(), "can't be empty"
+pub type Count = Int where it >= 0, "can't be negative"
+pub type Cores = Int where it >= 1, "must be at least 1"
+pub type Money = Decimal(2)
+pub type Price = Money where it >= 0, "can't be negative"
+
+// What one license covers: a person, a device or one core of a server.
+pub type Metric = user | device | core
+
+pub type Territories = worldwide | only(List<Name>)
+
+// Licenses that were bought together, and so have the same rights.
+pub data Entitlement {
+  id: Name,
+  owner: Name,  // The subsidiary that bought them.
+  product: Name,
+  version: Name,
+  downgrades: List<Name> = [],  // The older versions that they also cover.
+  territories: Territories,
+  metric: Metric,
+  second_device: Bool = false,  // Whether each also covers another device of the same person.
+  count: Count,
+  price: Price,  // What another subsidiary is charged for borrowing one.
+} where not second_device or metric is :device, "only a device license has second-device rights"
+
+pub data Installation {
+  id: Name,
+  subsidiary: Name,
+  product: Name,
+  version: Name,
+  territory: Name,
+  device: Name,
+  user: Name? = none,    // The device's primary user. A shared device has none.
+  cores: Cores? = none,  // The core licenses that a server requires. A workstation has none.
+}
+
+pub data Estate { entitlements: List<Entitlement>, installations: List<Installation> }
+
+pub Estate is Json
+
+// Why an estate is refused.
+pub type Problem =
+  | repeated_entitlement(id: Text)
+  | repeated_installation(id: Text)
+  | conflicting_device(first: Text, second: Text)
+  | too_many_cores
+
+pub Problem is Shown {
+  fn text(self) -> Text {
+    match self {
+      :repeated_entitlement(id) => "two entitlements have the id {id}"
+      :repeated_installation(id) => "two installations have the id {id}"
+      :conflicting_device(first, second) =>
+        "installations {first} and {second} disagree on their device's territory, user or cores"
+      :too_many_cores => "the servers have too many cores to add up"
+    }
+  }
+}
+
+// How many licenses have to stand behind this installation for it to be covered.
+pub fn Installation.required(self) -> Cores { @cores else 1 }
+
+// Refuses an estate whose records contradict each other.
+pub fn Estate.validate(self) {
+  var entitlement_ids = Set<Str>()
+  for entitlement in @entitlements {
+    if not entitlement_ids.add(entitlement.id) { fail Problem.repeated_entitlement(entitlement.id) }
+  }
+
+  var installation_ids = Set<Str>(), first_on_device = Map<(Str, Str, Str), Int>(), total = 0
+  for at, installation in @installations {
+    id = installation.id
+    if not installation_ids.add(id) { fail Problem.repeated_installation(id) }
+
+    // Vendors count cores in different ways, so only one product's records have to agree.
+    device = (installation.product[..], installation.subsidiary[..], installation.device[..])
+    first = @installations[first_on_device.get_or_insert(device, at)]
+    if not agree_on_device(first, installation) { fail Problem.conflicting_device(first.id, id) }
+
+    // Every later sum of licenses is at most this one.
+    total = total.checked_add(installation.required()) else fail Problem.too_many_cores
+  }
+}
+
+fn agree_on_device(a: Installation, b: Installation) -> Bool {
+  a.territory == b.territory and a.user == b.user and a.cores == b.cores
+}

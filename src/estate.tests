@@ -1,0 +1,59 @@
+import ./samples { bought, desktop, located, older, on_device, server }
+
+fn validate(installations: List<Installation>) {
+  Estate { entitlements: [], installations }.validate()
+}
+
+test "an id can't be used twice" {
+  entitlements = [bought("e", "A", 1, :user), bought("e", "B", 2, :core)]
+  expect Estate { entitlements, installations: [] }.validate() fails :repeated_entitlement("e")
+  expect validate([desktop("i", "A"), desktop("i", "B")]) fails :repeated_installation("i")
+}
+
+test "installations on one device have to agree about it" {
+  other = each(located("FR", desktop("b", "A")), desktop("b", "A", "ann"), server("b", "A", 4))
+  expect validate([desktop("a", "A"), on_device("a", other)]) fails :conflicting_device("a", "b")
+}
+
+test "a device may have two versions, and its name may recur in another subsidiary or product" {
+  validate([
+    server("a", "A", 8),
+    on_device("a", older(server("b", "A", 8))),
+    on_device("a", desktop("c", "B", "ann")),
+    Installation { ..server("d", "A", 4), device: "a", product: "db" },
+  ])
+}
+
+test "cores that can't be added up are refused" {
+  validate([server("a", "A", Int.max_value())])
+  expect validate([server("a", "A", Int.max_value()), server("b", "A", 1)]) fails :too_many_cores
+}
+
+const sample = """
+  \{"entitlements": [\{"id": "e", "owner": "A", "product": "cad", "version": "2",
+    "territories": \{"only": ["DE"]}, "metric": "device", "second_device": true, "count": 3,
+    "price": 10.50}],
+   "installations": [\{"id": "i", "subsidiary": "A", "product": "cad", "version": "2",
+    "territory": "DE", "device": "i", "cores": 4}]}
+  """
+
+test "an estate is read from JSON" {
+  estate = json.decode_strict<Estate>(sample)
+  expect estate.entitlements[0].territories == :only(["DE"])
+  expect estate.entitlements[0].price == 10.50
+  expect estate.installations == [server("i", "A", 4)]
+}
+
+test "a value that makes no sense is refused as it's read" {
+  (good, bad) = each(
+    (`"count": 3`, `"count": -1`),
+    (`"count": 3`, `"count": 2.5`),
+    (`"cores": 4`, `"cores": 0`),
+    (`"price": 10.50`, `"price": -1`),
+    (`"price": 10.50`, `"price": 10.505`),
+    (`"owner": "A"`, `"owner": ""`),
+    (`"metric": "device"`, `"metric": "user"`),
+    (`"territories": {"only": ["DE"]},`, ""),
+  )
+  expect json.decode_strict<Estate>(sample.replace(good, bad)) fails json.Error { .. }
+}

@@ -1,0 +1,50 @@
+// Short ways to write entitlements and installations in tests.
+
+import ./estate { Cores, Count, Entitlement, Installation, Metric, Name }
+
+// Worldwide licenses for version 2 of the product, with no further rights.
+pub fn bought(id: Name, owner: Name, count: Count, metric: Metric) -> Entitlement {
+  Entitlement {
+    id,
+    owner,
+    product: "cad",
+    version: "2",
+    territories: :worldwide,
+    metric,
+    count,
+    price: 10.00,
+  }
+}
+
+// Version 2 in Germany, on a device that's named after the installation.
+pub fn desktop(id: Name, subsidiary: Name, user: Name? = none) -> Installation {
+  Installation { id, subsidiary, product: "cad", version: "2", territory: "DE", device: id, user }
+}
+
+pub fn server(id: Name, subsidiary: Name, cores: Cores) -> Installation {
+  Installation { ..desktop(id, subsidiary), cores }
+}
+
+pub fn limited_to(territories: List<Name>, entitlement: Entitlement) -> Entitlement {
+  Entitlement { ..entitlement, territories: :only(territories) }
+}
+
+pub fn with_downgrade(entitlement: Entitlement) -> Entitlement {
+  Entitlement { ..entitlement, downgrades: ["1"] }
+}
+
+pub fn with_second_device(entitlement: Entitlement) -> Entitlement {
+  Entitlement { ..entitlement, second_device: true }
+}
+
+pub fn located(territory: Name, installation: Installation) -> Installation {
+  Installation { ..installation, territory }
+}
+
+pub fn older(installation: Installation) -> Installation {
+  Installation { ..installation, version: "1" }
+}
+
+pub fn on_device(device: Name, installation: Installation) -> Installation {
+  Installation { ..installation, device }
+}
