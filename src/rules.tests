@@ -1,0 +1,91 @@
+import ./samples {
+  bought, desktop, limited_to, located, older, on_device, server, with_downgrade,
+  with_second_device,
+}
+
+// Audits one license that stands behind all of the installations.
+fn audit_one(entitlement: Entitlement, installations: List<Installation>) -> Breach? {
+  all = List.filled_by(installations.size, at => Size(at))
+  grant = Grant { entitlement: 0, licenses: 1, installations: all }
+  audit(Estate { entitlements: [entitlement], installations }, [grant])
+}
+
+test "a license stays within its product, versions and territories" {
+  license = bought("e", "A", 1, :device)
+  pc = desktop("pc", "A")
+  expect audit_one(license, [pc]) is none
+  expect audit_one(license, [Installation { ..pc, product: "db" }]) == :outside_rights
+
+  expect audit_one(license, [older(pc)]) == :outside_rights
+  expect audit_one(with_downgrade(license), [older(pc)]) is none
+  expect audit_one(with_downgrade(license), [Installation { ..pc, version: "3" }])
+    == :outside_rights
+
+  expect audit_one(limited_to(["FR", "DE"], license), [pc]) is none
+  expect audit_one(limited_to(["FR"], license), [pc]) == :outside_rights
+  expect audit_one(limited_to([], license), [pc]) == :outside_rights
+}
+
+test "only core licenses cover servers, and only a person has a user license" {
+  expect audit_one(bought("e", "A", 1, :core), [desktop("pc", "A")]) == :outside_rights
+  expect audit_one(bought("e", "A", 1, :user), [desktop("kiosk", "A")]) == :outside_rights
+  expect audit_one(bought("e", "A", 1, each(:user, :device)), [server("s", "A", 1)])
+    == :outside_rights
+}
+
+test "a user license covers all of one person's devices" {
+  license = bought("e", "A", 1, :user)
+  anns = [desktop("a", "A", "ann"), desktop("b", "A", "ann"), desktop("c", "A", "ann")]
+  expect audit_one(license, anns) is none
+  expect audit_one(license, [anns[0], desktop("d", "A", "bo")]) == :outside_rights
+  expect audit_one(license, [anns[0], desktop("d", "B", "ann")]) == :outside_rights
+}
+
+test "a device license covers one device, or two of one person's with second-device rights" {
+  license = with_downgrade(bought("e", "A", 1, :device))
+  paired = with_second_device(license)
+  anns = [desktop("a", "A", "ann"), desktop("b", "A", "ann"), desktop("c", "A", "ann")]
+  expect audit_one(license, [anns[0], on_device("a", older(anns[1]))]) is none
+  expect audit_one(license, [anns[0], anns[1]]) == :outside_rights
+
+  expect audit_one(paired, [anns[0], anns[1]]) is none
+  expect audit_one(paired, anns) == :outside_rights
+  expect audit_one(paired, [anns[0], desktop("d", "A", "bo")]) == :outside_rights
+  expect audit_one(paired, [desktop("kiosk", "A"), desktop("till", "A")]) == :outside_rights
+  expect audit_one(limited_to(["DE"], paired), [anns[0], located("FR", anns[1])]) == :outside_rights
+}
+
+fn grant(entitlement: Size, licenses: Int, installation: Size) -> Grant {
+  Grant { entitlement, licenses, installations: [installation] }
+}
+
+test "a count can't be exceeded, or evened out by a negative grant" {
+  estate = Estate {
+    entitlements: [bought("e", "A", 8, :core)],
+    installations: [server("s", "A", 6), server("t", "A", 6)],
+  }
+
+  expect audit(estate, [grant(0, 6, 0), grant(0, 2, 1)]) is none
+  expect audit(estate, [grant(0, 6, 0), grant(0, 3, 1)]) == :overused
+  expect audit(estate, [grant(0, 9, 0), grant(0, -1, 1)]) == :outside_rights
+  expect audit(estate, [each(grant(1, 1, 0), grant(0, 1, 2))]) == :outside_rights
+}
+
+test "cores can't be lent while the owner's server lacks even one" {
+  estate = Estate {
+    entitlements: [bought("e", "A", 8, :core)],
+    installations: [server("own", "A", 6), server("other", "B", 2)],
+  }
+
+  expect audit(estate, [grant(0, 6, 0), grant(0, 2, 1)]) is none
+  expect audit(estate, [grant(0, 5, 0), grant(0, 2, 1)]) == :unfair_loan
+}
+
+test "a license that its owner can't use may be lent" {
+  estate = Estate {
+    entitlements: [limited_to(["FR"], bought("e", "A", 1, :device))],
+    installations: [desktop("own", "A"), located("FR", desktop("other", "B"))],
+  }
+
+  expect audit(estate, [grant(0, 1, 1)]) is none
+}
