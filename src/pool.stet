@@ -1,0 +1,230 @@
+// Shares out licenses among groups of interchangeable takers. When nothing that a group can use is
+// spare, other groups move along to make room, as in a maximum flow.
+//
+// A lot is one entitlement's licenses. Lots, groups and subsidiaries are all known by number.
+
+import bitset { BitSet }
+
+pub data Lot { owner: Size, count: Int }
+
+// Some licenses of one lot.
+pub data Share { lot: Size, licenses: Int }
+
+// Takers in one subsidiary that can use the same lots.
+type Group { own: BitSet, others: BitSet, held: BitSet = BitSet.new() }
+
+type Move { group: Size, lot: Size, licenses: Int }
+
+// A group that a search has reached, and how it was reached. The first has no `Handover`.
+type Visit { group: Size, handover: Handover? }
+
+// The group would give up this lot to the group of an earlier visit.
+type Handover { lot: Size, to_visit: Size }
+
+// A state that `undo` can go back to.
+pub type Mark { move_count: Size, stuck: BitSet }
+
+pub type Pool {
+  lots: List<Lot>,
+  spare: List<Int>,
+  holders: List<Map<Size, Int>>,  // For each lot, how many licenses each group holds.
+  groups: List<Group> = [],
+  group_numbers: Map<(Size, List<u64>), Size> = Map(),
+  is_lending: Bool = false,
+  reserved: BitSet = BitSet.new(),  // Lots that their owners still need.
+  stuck: BitSet = BitSet.new(),  // Full lots in which no room can be made, so searches skip them.
+  moves: List<Move> = [],
+  pub readonly loan_count: Int = 0,
+}
+
+// Among the lots that would do equally well, a group is given the earliest.
+pub fn Pool.new(take lots: List<Lot>) -> Pool {
+  Pool { spare: lots.map(lot => lot.count), holders: lots.map(_ => Map<Size, Int>()), lots }
+}
+
+// The group for a subsidiary's takers that can use just these lots.
+pub fn Pool.group(edit self, subsidiary: Size, usable: BitSet) -> Size {
+  number = @group_numbers.get_or_insert((subsidiary, copy usable.key()), @groups.size)
+  if number == @groups.size {
+    own = BitSet.of(usable.list().filter(lot => @lots[lot].owner == subsidiary))
+    var others = copy usable
+    others.remove_all(own)
+    @groups.push(Group { own, others })
+  }
+
+  number
+}
+
+// Gives the group as many of the wanted licenses as it can have without any other group losing
+// one, and returns how many that is.
+pub fn Pool.draw(edit self, group: Size, wanted: Int) -> Int {
+  var drawn = 0
+  while drawn < wanted {
+    path = @find_path(group) else break
+    drawn += @shift(path, wanted - drawn)
+  }
+
+  drawn
+}
+
+// Takes licenses back from a group that holds them, beginning with its loans, and says which.
+pub fn Pool.release(edit self, group: Size, licenses: Int) -> List<Share> {
+  var shares = List<Share>(), left = licenses
+  while left > 0 {
+    lot = @borrowed_by(group).last()
+      else @groups[group].held.last()
+      else panic("a group only releases what it holds")
+    share = Share { lot, licenses: min(left, @holders[lot][group]) }
+    @move(Move { group, lot, licenses: -share.licenses })
+    shares.push(share)
+    left -= share.licenses
+  }
+
+  @stuck.clear()
+  shares
+}
+
+pub fn Pool.mark(self) -> Mark { Mark { move_count: @moves.size, stuck: @stuck } }
+
+// Undoes every draw and release since the mark. Lending mustn't have changed meanwhile.
+pub fn Pool.undo(edit self, take mark: Mark) {
+  for move in reverse @moves.split_off(mark.move_count) {
+    @apply(Move { ..move, licenses: -move.licenses })
+  }
+
+  @stuck = mark.stuck
+}
+
+// Lets groups borrow from now on, apart from the lots that are then reserved again.
+pub fn Pool.open_lending(edit self) {
+  @is_lending = true
+  @reserved.clear()
+  @stuck.clear()
+}
+
+// Stops loans from the subsidiary's own lots that a waiting group could use, whether directly or by
+// having the subsidiary's other groups move along.
+pub fn Pool.reserve_for(edit self, waiting: Size) {
+  var todo: List<Size> = [waiting]
+  while todo.pop() is some(group) {
+    if @reserved.has_all(@groups[group].own) { continue }
+    for lot in @groups[group].own.list() {
+      if not @reserved.add(lot) { continue }
+      for holder, _ in @holders[lot] {
+        if @groups[holder].own.has(lot) { todo.push(holder) }
+      }
+    }
+  }
+
+  @stuck.clear()
+}
+
+// Moves borrowers onto their own subsidiaries' licenses wherever there's room, and ends lending.
+pub fn Pool.return_loans(edit self) {
+  @is_lending = false
+  @reserved.clear()
+  loop {
+    before = @loan_count
+    for group in 0..@groups.size {
+      for lot in @borrowed_by(group).list() {
+        // The loan goes back first, in case its owner is borrowing what this group could use.
+        borrowed = copy @holders[lot].get(group) else continue
+        @move(Move { group, lot, licenses: -borrowed })
+        @stuck.clear()
+        replaced = @draw(group, borrowed)
+        @move(Move { group, lot, licenses: borrowed - replaced })
+      }
+    }
+
+    if @loan_count == before { return }
+  }
+}
+
+fn Pool.borrowed_by(self, group: Size) -> BitSet {
+  var lots = copy @groups[group].held
+  lots.retain_all(@groups[group].others)
+  lots
+}
+
+// Searches breadth first for moves that give the group one more license. It tries every move onto
+// a group's own lots before the next loan.
+fn Pool.find_path(edit self, start: Size) -> List<Move>? {
+  var visits: List<Visit> = [Visit { group: start, handover: none }]
+  var seen = copy @stuck, lots = BitSet.new(), next_own: Size = 0, next_loan: Size = 0
+  loop {
+    is_loan = next_own == visits.size
+    if is_loan and (not @is_lending or next_loan == visits.size) { break }
+    at = if is_loan { next_loan } else { next_own }
+    if is_loan { next_loan += 1 } else { next_own += 1 }
+
+    @list_next_lots(visits[at], is_loan, edit lots)
+    lots.remove_all(seen)
+    seen.add_all(lots)
+    for lot in lots.iter() {
+      if @spare[lot] > 0 { return trace_back(visits, at, lot) }
+    }
+
+    for lot in lots.iter() {
+      for group, _ in @holders[lot] {
+        visits.push(Visit { group, handover: Handover { lot, to_visit: at } })
+      }
+    }
+  }
+
+  @stuck = seen
+  none
+}
+
+// Sets `lots` to those that a visited group may move onto.
+fn Pool.list_next_lots(self, visit: Visit, is_loan: Bool, edit lots: BitSet) {
+  lots.clear()
+  lots.add_all(if is_loan { @groups[visit.group].others } else { @groups[visit.group].own })
+
+  // Room that can be made in a reserved lot is for its owner's waiting groups. So a path can begin
+  // among such lots, but can't enter them later.
+  is_outside = visit.handover is some(handover) and not @reserved.has(handover.lot)
+  if is_loan or is_outside { lots.remove_all(@reserved) }
+}
+
+// The moves for one license, from the spare lot back to the group that began the search.
+fn trace_back(visits: [Visit], last: Size, spare_lot: Size) -> List<Move> {
+  var path = List<Move>(), at = last, lot = spare_lot
+  loop {
+    group = visits[at].group
+    path.push(Move { group, lot, licenses: 1 })
+    handover = visits[at].handover else return path
+    path.push(Move { group, lot: handover.lot, licenses: -1 })
+    (at, lot) = (handover.to_visit, handover.lot)
+  }
+}
+
+// Sends as many of the wanted licenses along a path as it can carry, and returns how many.
+fn Pool.shift(edit self, path: [Move], wanted: Int) -> Int {
+  var licenses = min(wanted, @spare[path[0].lot])
+  for move in path {
+    if move.licenses < 0 { licenses = min(licenses, @holders[move.lot][move.group]) }
+  }
+
+  for move in path { @move(Move { ..move, licenses: move.licenses * licenses }) }
+
+  licenses
+}
+
+fn Pool.move(edit self, move: Move) {
+  @apply(move)
+  @moves.push(move)
+}
+
+fn Pool.apply(edit self, move: Move) {
+  Move { group, lot, licenses } = move
+  @spare[lot] -= licenses
+  if @groups[group].others.has(lot) { @loan_count += licenses }
+
+  @holders[lot].get_or_insert(group, 0) += licenses
+  if @holders[lot][group] > 0 {
+    @groups[group].held.add(lot)
+  } else {
+    _ = @holders[lot].swap_remove(group)
+    @groups[group].held.remove(lot)
+  }
+}
