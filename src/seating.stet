@@ -1,0 +1,223 @@
+// An assignment in the making, for one product's workstations or its servers.
+//
+// A seat is some installations that share licenses. It doesn't say which entitlement those come
+// from, so the pool is free to rearrange them until `into_grants`.
+
+import bitset { BitSet }
+import ./estate { Entitlement, Estate }
+import ./pool { Lot, Pool }
+import ./rules { Grant }
+
+// How many devices one license can be on.
+pub type Span = one_device | two_devices | any_devices
+
+// An installation. The rest of the search knows it by its place in `needs`.
+pub data Need {
+  position: Size,  // In the estate's list.
+  subsidiary: Size,
+  device: Size,
+  kind: Size,   // Installations of one kind are allowed by the same lots.
+  group: Size,  // The group that it would be in if it sat alone.
+  missing: Int,
+  seats: List<Size> = [],
+}
+
+pub data Seat { members: List<Size>, group: Size, licenses: Int }
+
+// All of some installations that a lot has rights to.
+pub data Reach { span: Span, members: List<Size> }
+
+type Change = added | removed(seat: Size)
+
+pub type Seating {
+  pool: Pool,
+  entitlements: List<Size>,  // Each lot's position in the estate's list.
+  lots_by_span: List<BitSet>,
+  lots_by_kind: List<BitSet> = [],
+  pub readonly needs: List<Need> = [],
+  pub readonly seats: List<Seat> = [],  // This includes removed seats, which no need lists.
+  changes: List<Change> = [],
+  missing: Int = 0,
+  seat_count: Int = 0,
+}
+
+// Starts with nothing covered. The lists are positions in the estate, all for one product.
+pub fn Seating.new(estate: Estate, entitlements: [Size], installations: [Size]) -> Seating {
+  cheapest_first = entitlements.sorted_by(at => estate.entitlements[at].price.units)
+  offered = cheapest_first.map(at => estate.entitlements[at])
+
+  var subsidiaries = Map<Str, Size>(), lots = List<Lot>()
+  for entitlement in offered {
+    owner = subsidiaries.get_or_insert(entitlement.owner, subsidiaries.size)
+    lots.push(Lot { owner, count: entitlement.count })
+  }
+
+  var seating = Seating {
+    pool: Pool.new(lots),
+    entitlements: cheapest_first,
+    lots_by_span: Span.all.map(span => lots_where(offered, lot => span_of(lot) == span)),
+  }
+
+  var kinds = Map<(Str, Str, Bool), Size>(), devices = Map<(Size, Str), Size>()
+  for position in installations {
+    installation = estate.installations[position]
+    subsidiary = subsidiaries.get_or_insert(installation.subsidiary, subsidiaries.size)
+    device = devices.get_or_insert((subsidiary, installation.device), devices.size)
+
+    has_user = installation.user is not none
+    kind = kinds.get_or_insert((installation.version, installation.territory, has_user), kinds.size)
+    if kind == seating.lots_by_kind.size {
+      seating.lots_by_kind.push(lots_where(offered, lot => rules.allows(lot, installation)))
+    }
+
+    group = seating.pool.group(subsidiary, seating.lots_by_kind[kind])
+    missing = installation.required()
+    seating.needs.push(Need { position, subsidiary, device, kind, group, missing })
+    seating.missing += missing
+  }
+
+  seating
+}
+
+fn span_of(entitlement: Entitlement) -> Span {
+  if entitlement.metric is :user { return :any_devices }
+  if entitlement.second_device { :two_devices } else { :one_device }
+}
+
+fn lots_where(offered: [Entitlement], passes: fn(Entitlement) -> Bool) -> BitSet {
+  var lots = BitSet.new()
+  for lot, entitlement in offered {
+    if passes(entitlement) { lots.add(lot) }
+  }
+
+  lots
+}
+
+pub fn Seating.is_covered(self, need: Size) -> Bool { @needs[need].missing == 0 }
+
+// Lower is better: fewer licenses to buy, then fewer loans, then fewer seats.
+pub fn Seating.cost(self) -> (Int, Int, Int) { (@missing, @pool.loan_count, @seat_count) }
+
+// The different ways in which the lots reach one person's or one device's installations.
+pub fn Seating.reaches(self, needs: [Size]) -> List<Reach> {
+  var reaches = List<Reach>()
+  for span in Span.all {
+    var left = copy @lots_by_span[Int(span)]
+    while left.first_from(0) is some(lot) {
+      var alike = copy left, members = List<Size>()
+      for need in needs {
+        usable = @lots_by_kind[@needs[need].kind]
+        if usable.has(lot) {
+          members.push(need)
+          alike.retain_all(usable)
+        } else {
+          alike.remove_all(usable)
+        }
+      }
+
+      left.remove_all(alike)
+      if not members.is_empty() { reaches.push(Reach { span, members }) }
+    }
+  }
+
+  reaches
+}
+
+// The group for a seat whose members all belong to one person or one device.
+pub fn Seating.group_of(edit self, members: [Size]) -> Size {
+  first = @needs[members[0]]
+  if members.size == 1 { return first.group }
+
+  var usable = copy @lots_by_kind[first.kind], devices = Set<Size>()
+  for member in members {
+    usable.retain_all(@lots_by_kind[@needs[member].kind])
+    devices.add(@needs[member].device)
+  }
+
+  if devices.size > 1 { usable.remove_all(@lots_by_span[Int(Span.one_device)]) }
+  if devices.size > 2 { usable.remove_all(@lots_by_span[Int(Span.two_devices)]) }
+  @pool.group(first.subsidiary, usable)
+}
+
+// Seats the members on up to `wanted` licenses, and returns how many were found.
+pub fn Seating.add(edit self, members: [Size], wanted: Int) -> Int {
+  group = @group_of(members)
+  licenses = @pool.draw(group, wanted)
+  if licenses > 0 {
+    @seats.push(Seat { members: copy members, group, licenses })
+    @sit(@seats.size - 1)
+    @changes.push(:added)
+  }
+
+  licenses
+}
+
+pub fn Seating.remove(edit self, seat: Size) {
+  _ = @pool.release(@seats[seat].group, @seats[seat].licenses)
+  @stand(seat)
+  @changes.push(:removed(seat))
+}
+
+// Runs `change`, and undoes its additions and removals unless it returns true.
+pub fn Seating.attempt(edit self, change: fn(edit Seating) -> Bool) -> Bool {
+  mark = @pool.mark()
+  change_count = @changes.size
+  if change(edit self) { return true }
+
+  @pool.undo(mark)
+  for undone in reverse @changes.split_off(change_count) {
+    match undone {
+      :added => {
+        @stand(@seats.size - 1)
+        @seats.truncate(@seats.size - 1)
+      }
+      :removed(seat) => @sit(seat)
+    }
+  }
+
+  false
+}
+
+// Allows loans of every lot that its owner's uncovered installations have no use for.
+pub fn Seating.open_lending(edit self) {
+  @pool.open_lending()
+  for need in @needs {
+    if need.missing > 0 { @pool.reserve_for(need.group) }
+  }
+}
+
+// Settles which entitlements stand behind each seat.
+pub fn Seating.into_grants(take self) -> List<Grant> {
+  var pool = take @pool, grants = List<Grant>()
+  pool.return_loans()
+
+  // A group releases its loans first, so its latest seats are the ones that borrow.
+  for number, seat in reverse @seats {
+    if not @needs[seat.members[0]].seats.has(number) { continue }
+    installations = seat.members.map(member => @needs[member].position).sorted()
+    for share in pool.release(seat.group, seat.licenses) {
+      entitlement = @entitlements[share.lot]
+      grants.push(Grant { entitlement, licenses: share.licenses, installations })
+    }
+  }
+
+  grants
+}
+
+fn Seating.sit(edit self, seat: Size) {
+  @seat_count += 1
+  for member in @seats[seat].members {
+    @needs[member].seats.push(seat)
+    @needs[member].missing -= @seats[seat].licenses
+    @missing -= @seats[seat].licenses
+  }
+}
+
+fn Seating.stand(edit self, seat: Size) {
+  @seat_count -= 1
+  for member in @seats[seat].members {
+    @needs[member].seats.retain(other => other != seat)
+    @needs[member].missing += @seats[seat].licenses
+    @missing += @seats[seat].licenses
+  }
+}
