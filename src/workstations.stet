@@ -1,0 +1,149 @@
+// Covers one product's workstations with user and device licenses.
+//
+// The pool finds the most seats that can be filled. What's decided here is which installations
+// share a seat, and no fast method does that perfectly. So the seats that cover most go first.
+
+import ./estate { Estate }
+import ./rules { Grant }
+import ./seating { Reach, Seating }
+
+// The installations of one person, or of one device that has no user. No license is shared between
+// two holders.
+type Holder = List<Size>
+
+// A seat that could be added, in place of any seats that it makes needless.
+type Offer { members: List<Size>, replaces: List<Size>, gain: Int }
+
+// A possible seat that's waiting for its turn, with its gain when that was last worked out.
+type Queued { gain: Int, order: Size, bundle: List<Size> }
+
+// The lists are positions in the estate.
+pub fn cover(estate: Estate, entitlements: [Size], installations: [Size]) -> List<Grant> {
+  var seating = Seating.new(estate, entitlements, installations)
+  holders = find_holders(estate, seating)
+
+  for _, staff in holders.group_by(holder => seating.needs[holder[0]].subsidiary) {
+    while fill(edit seating, staff) {}
+  }
+
+  // Covering an installation may free its subsidiary's other licenses to be lent.
+  loop {
+    seating.open_lending()
+    if not fill(edit seating, holders) { break }
+  }
+
+  seating.into_grants()
+}
+
+fn find_holders(estate: Estate, seating: Seating) -> List<Holder> {
+  var holders = Map<(Size, Bool, Str), Holder>()
+  for at, need in seating.needs {
+    installation = estate.installations[need.position]
+    name: Str = if installation.user is some(user) { user } else { installation.device }
+    holders.get_or_insert((need.subsidiary, installation.user is none, name), []).push(at)
+  }
+
+  holders.values()
+}
+
+// Adds every seat that helps and that there's room for, and returns whether there was one.
+fn fill(edit seating: Seating, holders: [Holder]) -> Bool {
+  var queue = Heap<Queued>()
+  for holder in holders {
+    if is_settled(seating, holder) { continue }
+    for bundle in take list_bundles(seating, holder) {
+      offer = make_offer(seating, bundle)
+      if not offer.helps() { continue }
+      queue.push(Queued { gain: offer.gain, order: queue.size, bundle }, goes_first)
+    }
+  }
+
+  var refused = Set<List<Int>>(), has_improved = false
+  while queue.pop(goes_first) is some(next) {
+    offer = make_offer(seating, next.bundle)
+    if not offer.helps() { continue }
+    if offer.gain < next.gain {
+      queue.push(Queued { ..next, gain: offer.gain }, goes_first)
+      continue
+    }
+
+    // Many holders are alike, and a search that failed for one would fail for the next.
+    shape = [offer.gain, seating.group_of(offer.members)]
+      + offer.replaces.map(seat => Int(seating.seats[seat].group))
+    if refused.has(shape) { continue }
+    if take_offer(edit seating, offer) { has_improved = true } else { refused.add(shape) }
+  }
+
+  has_improved
+}
+
+fn goes_first(a: Queued, b: Queued) -> Bool { (-a.gain, a.order) < (-b.gain, b.order) }
+
+// Whether a single seat covers all of the holder's installations.
+fn is_settled(seating: Seating, holder: Holder) -> Bool {
+  seat = seat_of(seating, holder[0]) else return false
+  seating.seats[seat].members.size == holder.size
+}
+
+fn seat_of(seating: Seating, need: Size) -> Size? { seating.needs[need].seats.first() }
+
+// The sets of a holder's installations that one license could cover.
+fn list_bundles(seating: Seating, holder: Holder) -> List<List<Size>> {
+  if holder.size == 1 { return [holder] }
+
+  var bundles = Set<List<Size>>()
+  for Reach { span, members } in seating.reaches(holder) {
+    if span is :any_devices {
+      bundles.add(members)
+      continue
+    }
+
+    devices = members.group_by(member => seating.needs[member].device).values()
+    bundles.extend(devices)
+    if span is :two_devices { bundles.extend(list_pairs(seating, devices)) }
+  }
+
+  bundles.keys()
+}
+
+// Pairs each device with the next one round a ring. For up to three devices that gives every pair,
+// and it stays quick for an account that's the user of thousands.
+fn list_pairs(seating: Seating, devices: [List<Size>]) -> List<List<Size>> {
+  var ring = devices.filter(device => make_offer(seating, device).members.size > 0)
+  if ring.size < 2 { return [] }
+
+  ring.sort_by(device => device.all(need => seating.is_covered(need)))
+  List.filled_by(ring.size, at => (ring[at] + ring[(at + 1) % ring.size]).sorted())
+}
+
+// Whether the seat would cover more or save a license.
+fn Offer.helps(self) -> Bool { @gain > 0 or @replaces.size > 1 }
+
+// A seat that's wholly inside the bundle is replaced. One that's partly inside keeps its members.
+fn make_offer(seating: Seating, bundle: [Size]) -> Offer {
+  var offer = Offer { members: [], replaces: [], gain: 0 }, inside = Map<Size, List<Size>>()
+  for need in bundle {
+    if seat_of(seating, need) is some(seat) {
+      inside.get_or_insert(seat, []).push(need)
+    } else {
+      offer.members.push(need)
+      offer.gain += 1
+    }
+  }
+
+  for seat, members in inside {
+    if members.size < seating.seats[seat].members.size { continue }
+    offer.members.extend(members)
+    offer.replaces.push(seat)
+  }
+
+  offer
+}
+
+fn take_offer(edit seating: Seating, offer: Offer) -> Bool {
+  before = seating.cost()
+  seating.attempt((edit trial) => {
+    for seat in offer.replaces { trial.remove(seat) }
+    trial.add(offer.members, 1) == 1 and trial.cost() < before
+  })
+}
