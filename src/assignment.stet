@@ -3,6 +3,7 @@
 
 import ./estate { Estate }
 import ./rules { Grant }
+import ./servers
 import ./workstations
 
 // What competes for the same licenses, as positions in the estate.
@@ -33,8 +34,14 @@ fn propose(estate: Estate) -> List<Grant> {
 
   var grants = List<Grant>()
   for (_, is_for_servers), market in markets {
-    if is_for_servers { continue }
-    grants.append(workstations.cover(estate, market.entitlements, market.installations))
+    Market { entitlements, installations } = market
+    grants.append(
+      if is_for_servers {
+        servers.cover(estate, entitlements, installations)
+      } else {
+        workstations.cover(estate, entitlements, installations)
+      }
+    )
   }
 
   grants.sort_by(grant => (grant.installations[0], grant.entitlement))

@@ -1,6 +1,7 @@
 import ./estate { Entitlement, Installation }
 import ./samples {
-  bought, desktop, limited_to, located, older, on_device, with_downgrade, with_second_device,
+  bought, desktop, limited_to, located, older, on_device, server, with_downgrade,
+  with_second_device,
 }
 
 // Each grant as "entitlement: installations", with its number of licenses if that's not one.
@@ -78,4 +79,57 @@ test "a borrowed user license frees the device license that the person had" {
     [bought("own", "A", 1, :device), bought("user", "B", 1, :user)],
     [desktop("a1", "A", "ann"), desktop("a2", "A", "ann"), desktop("kiosk", "A")],
   ) == ["user: a1 a2", "own: kiosk"]
+}
+
+test "a server's cores may come from its own licenses and a loan" {
+  expect assigned([bought("a", "A", 12, :core), bought("b", "B", 8, :core)], [server("s", "A", 16)])
+    == ["a x12: s", "b x4: s"]
+}
+
+test "cores complete the servers that they can, and the rest are held for another" {
+  expect assigned(
+    [bought("e", "A", 14, :core)],
+    [server("large", "A", 16), server("medium", "A", 8), server("small", "A", 4)],
+  ) == ["e x2: large", "e x8: medium", "e x4: small"]
+}
+
+test "a server that can't be completed doesn't take cores from one that can" {
+  expect assigned(
+    [bought("world", "A", 2, :core), limited_to(["FR"], bought("french", "A", 6, :core))],
+    [server("small", "A", 4), located("FR", server("large", "A", 8))],
+  ) == ["world x2: large", "french x6: large"]
+}
+
+test "a purchaser keeps cores for its own server, even if they can't complete it" {
+  expect assigned([bought("e", "A", 8, :core)], [server("other", "B", 8), server("own", "A", 16)])
+    == ["e x8: own"]
+}
+
+test "a purchaser's cores move to the server that a loan can complete" {
+  expect assigned(
+    [bought("own", "A", 4, :core), limited_to(["FR"], bought("french", "B", 4, :core))],
+    [server("german", "A", 8), located("FR", server("paris", "A", 8))],
+  ) == ["own x4: paris", "french x4: paris"]
+}
+
+test "a loan goes to the server that's nearest to complete" {
+  expect assigned(
+    [bought("own", "A", 12, :core), bought("spare", "C", 8, :core)],
+    [server("b", "B", 8), server("a", "A", 16)],
+  ) == ["spare x4: b", "own x12: a", "spare x4: a"]
+}
+
+test "two versions on a server share cores that have rights to both" {
+  expect assigned(
+    [with_downgrade(bought("both", "A", 6, :core)), bought("plain", "A", 9, :core)],
+    [server("new", "A", 8), on_device("new", older(server("old", "A", 8)))],
+  ) == ["both x6: new old", "plain x2: new"]
+}
+
+test "huge counts take no longer than small ones" {
+  huge = Int.max_value()
+  expect assigned(
+    [bought("a", "A", 1, :core), bought("b", "B", huge, :core)],
+    [server("s", "A", huge)],
+  ) == ["a: s", "b x{huge - 1}: s"]
 }

@@ -1,0 +1,98 @@
+// Covers one product's servers with core licenses.
+//
+// Servers that can be completed go first, the nearest to complete before the rest. The cores that
+// are left are then held for the other servers, which stay uncovered but have fewer to buy.
+
+import ./estate { Estate }
+import ./rules { Grant }
+import ./seating { Seating }
+
+// The installations on one server.
+type Server = List<Size>
+
+// The lists are positions in the estate.
+pub fn cover(estate: Estate, entitlements: [Size], installations: [Size]) -> List<Grant> {
+  var seating = Seating.new(estate, entitlements, installations)
+  all = List.filled_by(installations.size, at => Size(at))
+  var servers = all.group_by(need => seating.needs[need].device).values()
+
+  servers.sort_by(server => missing(seating, server))
+  while complete(edit seating, servers) {}
+  while top_up(edit seating, servers) {}
+
+  // Cores that cover nothing yet go back, since with a loan they may complete a different server.
+  servers.sort_by(server => missing(seating, server))
+  for server in servers {
+    if covered_on(seating, server).is_empty() { clear(edit seating, server) }
+  }
+
+  // Covering an installation may free its subsidiary's other licenses to be lent.
+  loop {
+    seating.open_lending()
+    if not complete(edit seating, servers) and not top_up(edit seating, servers) { break }
+  }
+
+  seating.into_grants()
+}
+
+fn missing(seating: Seating, server: Server) -> Int {
+  server.sum(need => seating.needs[need].missing)
+}
+
+fn covered_on(seating: Seating, server: Server) -> List<Size> {
+  server.filter(need => seating.is_covered(need))
+}
+
+// Gives cores only where they cover another installation, and returns whether they did anywhere.
+fn complete(edit seating: Seating, servers: [Server]) -> Bool {
+  var refused = Set<List<(Size, Int)>>(), has_improved = false
+  for server in servers {
+    if missing(seating, server) == 0 { continue }
+
+    // Many servers are alike, and a search that failed for one would fail for the next.
+    shape = server.map(need => (seating.needs[need].group, seating.needs[need].missing))
+    if refused.has(shape) { continue }
+
+    covered = covered_on(seating, server)
+    is_kept = seating.attempt((edit trial) => {
+      clear(edit trial, server)
+      _ = supply(edit trial, server)
+      covered.all(need => trial.is_covered(need)) and covered_on(trial, server).size > covered.size
+    })
+
+    if is_kept { has_improved = true } else { refused.add(shape) }
+  }
+
+  has_improved
+}
+
+// Gives every server what cores it can have, and returns whether there were any.
+fn top_up(edit seating: Seating, servers: [Server]) -> Bool {
+  var has_improved = false
+  for server in servers {
+    if missing(seating, server) > 0 and supply(edit seating, server) { has_improved = true }
+  }
+
+  has_improved
+}
+
+// Gives one server what cores it can have, beginning with licenses that serve most of its
+// installations at once. Returns whether there were any.
+fn supply(edit seating: Seating, server: Server) -> Bool {
+  before = missing(seating, server)
+  for reach in seating.reaches(server).sorted_by(reach => -reach.members.size) {
+    loop {
+      short = reach.members.filter(need => not seating.is_covered(need))
+      wanted = short.map(need => seating.needs[need].missing).min() else break
+      if seating.add(short, wanted) < wanted { break }
+    }
+  }
+
+  missing(seating, server) < before
+}
+
+fn clear(edit seating: Seating, server: Server) {
+  for need in server {
+    while seating.needs[need].seats.last() is some(seat) { seating.remove(seat) }
+  }
+}
