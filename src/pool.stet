@@ -55,6 +55,13 @@ pub fn Pool.group(edit self, subsidiary: Size, usable: BitSet) -> Size {
   number
 }
 
+// The lots that a group can use, leaving out other subsidiaries' until lending opens.
+pub fn Pool.lots_for(self, group: Size) -> BitSet {
+  var lots = copy @groups[group].own
+  if @is_lending { lots.add_all(@groups[group].others) }
+  lots
+}
+
 // Gives the group as many of the wanted licenses as it can have without any other group losing
 // one, and returns how many that is.
 pub fn Pool.draw(edit self, group: Size, wanted: Int) -> Int {

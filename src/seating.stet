@@ -98,11 +98,15 @@ pub fn Seating.is_covered(self, need: Size) -> Bool { @needs[need].missing == 0 
 // Lower is better: fewer licenses to buy, then fewer loans, then fewer seats.
 pub fn Seating.cost(self) -> (Int, Int, Int) { (@missing, @pool.loan_count, @seat_count) }
 
-// The different ways in which the lots reach one person's or one device's installations.
+// The different ways in which the lots reach one person's or one device's installations. Until
+// lending opens, other subsidiaries' lots have no say, so that each is served as it would be alone.
 pub fn Seating.reaches(self, needs: [Size]) -> List<Reach> {
-  var reaches = List<Reach>()
+  var reaches = List<Reach>(), lots = BitSet.new()
+  for need in needs { lots.add_all(@pool.lots_for(@needs[need].group)) }
+
   for span in Span.all {
-    var left = copy @lots_by_span[Int(span)]
+    var left = copy lots
+    left.retain_all(@lots_by_span[Int(span)])
     while left.first_from(0) is some(lot) {
       var alike = copy left, members = List<Size>()
       for need in needs {
@@ -116,7 +120,7 @@ pub fn Seating.reaches(self, needs: [Size]) -> List<Reach> {
       }
 
       left.remove_all(alike)
-      if not members.is_empty() { reaches.push(Reach { span, members }) }
+      reaches.push(Reach { span, members })
     }
   }
 

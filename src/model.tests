@@ -1,0 +1,143 @@
+// Compares the search with slow models that are written from the spec, and share no code with it.
+// `assign` also audits each of its answers, so every test here tries the audited rules too.
+
+import graph
+import ./assignment { assign }
+import ./estate { Entitlement, Estate, Installation }
+import ./rules { Grant }
+import ./worlds
+
+// Runs a check on a spread of small estates, and on a few larger ones.
+fn for_estates(seed: u32, make: fn(Int, Size) -> Estate, check: fn(Estate)) {
+  for size in [3, 6, 9, 14, 40] { check(make(seed, size)) }
+}
+
+fn could_use(installed: Installation, bought: Entitlement) -> Bool {
+  if bought.product != installed.product { return false }
+  if not ([bought.version] + bought.downgrades).has(installed.version) { return false }
+  if bought.territories is :only(names) and not names.has(installed.territory) { return false }
+  if installed.cores is not none { return bought.metric == :core }
+  bought.metric == :device or (bought.metric == :user and installed.user is not none)
+}
+
+fn lacking(estate: Estate, grants: [Grant], at: Int) -> Int {
+  held = grants.filter(grant => grant.installations.has(at)).sum(grant => grant.licenses)
+  (estate.installations[at].cores else 1) - held
+}
+
+fn spare(estate: Estate, grants: [Grant], at: Int) -> Int {
+  used = grants.filter(grant => grant.entitlement == at).sum(grant => grant.licenses)
+  estate.entitlements[at].count - used
+}
+
+fn alone(estate: Estate, subsidiary: Str) -> Estate {
+  Estate {
+    entitlements: estate.entitlements.filter(bought => bought.owner == subsidiary),
+    installations: estate.installations.filter(installed => installed.subsidiary == subsidiary),
+  }
+}
+
+fn covered_ids(estate: Estate) -> Set<Text> {
+  grants = assign(estate)
+  var ids = Set<Text>()
+  for at, installed in estate.installations {
+    if lacking(estate, grants, at) <= 0 { ids.add(installed.id) }
+  }
+
+  ids
+}
+
+// The most licenses that can be put to use if none is shared, given what each installation wants.
+fn most_usable(estate: Estate, wants: [Int]) -> Int {
+  first_installation = 2 + estate.entitlements.size
+  var edges = List<(Int, Int)>(), capacities = List<u32>()
+  for e, bought in estate.entitlements {
+    edges.push((0, 2 + e))
+    capacities.push(u32(bought.count))
+    for i, installed in estate.installations {
+      if not could_use(installed, bought) { continue }
+      edges.push((2 + e, first_installation + i))
+      capacities.push(u32(bought.count))
+    }
+  }
+
+  for i, want in wants {
+    edges.push((first_installation + i, 1))
+    capacities.push(u32(want))
+  }
+
+  network = graph.Network.from_edges(first_installation + wants.size, edges) else panic("bad edge")
+  network.max_flow(0, 1, capacities).total
+}
+
+test "if no license can be shared, there's as little left to buy as there could be" (seed: u32) {
+  for_estates(seed, worlds.unshared, estate => {
+    wants = estate.installations.map(installed => Int(installed.cores else 1))
+    expect assign(estate).sum(grant => grant.licenses) == most_usable(estate, wants)
+  })
+}
+
+test "if no license can be shared, no subsidiary would gain by recalling its loans" (seed: u32) {
+  for_estates(seed, worlds.unshared, estate => {
+    grants = assign(estate)
+    for subsidiary in worlds.subsidiaries {
+      own = grants.filter(grant => estate.entitlements[grant.entitlement].owner == subsidiary)
+      var wants = List<Int>(), used = 0
+      for at, installed in estate.installations {
+        if installed.subsidiary != subsidiary { continue }
+        held = (installed.cores else 1) - lacking(estate, own, at)
+        wants.push(held + lacking(estate, grants, at))
+        used += held
+      }
+
+      expect used == most_usable(alone(estate, subsidiary), wants)
+    }
+  })
+}
+
+test "what a subsidiary would cover alone is still covered when it shares" (seed: u32) {
+  for_estates(seed, worlds.mixed, estate => {
+    covered = covered_ids(estate)
+    for subsidiary in worlds.subsidiaries {
+      expect covered.has_all(covered_ids(alone(estate, subsidiary)))
+    }
+  })
+}
+
+test "no license lies spare that an uncovered installation could use" (seed: u32) {
+  for_estates(seed, worlds.mixed, estate => {
+    grants = assign(estate)
+    for i, installed in estate.installations {
+      expect lacking(estate, grants, i) >= 0
+      if lacking(estate, grants, i) == 0 { continue }
+      for e, bought in estate.entitlements {
+        expect not could_use(installed, bought) or spare(estate, grants, e) == 0
+      }
+    }
+  })
+}
+
+test "nobody borrows for an installation while their own license for it lies spare" (seed: u32) {
+  for_estates(seed, worlds.mixed, estate => {
+    grants = assign(estate)
+    for grant in grants {
+      [only] = grant.installations else continue
+      installed = estate.installations[only]
+      if estate.entitlements[grant.entitlement].owner == installed.subsidiary { continue }
+      for e, bought in estate.entitlements {
+        if bought.owner != installed.subsidiary { continue }
+        expect not could_use(installed, bought) or spare(estate, grants, e) == 0
+      }
+    }
+  })
+}
+
+test "a person never takes two user licenses from one entitlement" (seed: u32) {
+  for_estates(seed, worlds.offices, estate => {
+    var seen = Set<(Size, Text?)>()
+    for grant in assign(estate) {
+      if estate.entitlements[grant.entitlement].metric is not :user { continue }
+      expect seen.add((grant.entitlement, estate.installations[grant.installations[0]].user))
+    }
+  })
+}

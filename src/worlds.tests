@@ -1,0 +1,105 @@
+// Random estates. They use few names, so that installations often compete for the same licenses.
+
+import random { Rng }
+import ./estate { Entitlement, Estate, Installation, Metric, Name, Price, Territories }
+
+pub const subsidiaries: List<Name> = ["A", "B", "C"]
+const territories: List<Name> = ["DE", "FR", "US"]
+const versions: List<Name> = ["1", "2"]
+
+// Workstations and servers that have one installation each, and share no license.
+pub fn unshared(seed: Int, size: Size) -> Estate {
+  var rng = random.new(seed)
+  entitlements = List.filled_by(size / 2 + 2, at => entitlement(edit rng, at, pick(edit rng, [
+    Metric.device,
+    Metric.core,
+  ])))
+
+  installations = List.filled_by(size, at => {
+    cores = if rng.chance(0.5) { rng.between(1, 6) } else { none }
+    Installation { ..machine(edit rng, at), cores }
+  })
+
+  Estate { entitlements, installations }
+}
+
+// Workstations whose users often have several, under all kinds of license but cores.
+pub fn offices(seed: Int, size: Size) -> Estate {
+  var rng = random.new(seed)
+  entitlements = List.filled_by(size / 3 + 2, at => {
+    bought = entitlement(edit rng, at, pick(edit rng, [Metric.user, Metric.device, Metric.device]))
+    Entitlement { ..bought, second_device: bought.metric is :device and rng.chance(0.4) }
+  })
+
+  var installations = List<Installation>()
+  while installations.size < size {
+    person = machine(edit rng, installations.size)
+    user: Name? = if rng.chance(0.85) { person.id } else { none }
+    for _ in 0..rng.between(1, 4) {
+      device = machine(edit rng, installations.size)
+      territory = if rng.chance(0.7) { person.territory } else { device.territory }
+      installations.push(Installation { ..device, subsidiary: person.subsidiary, territory, user })
+      if rng.chance(0.15) { install_again(edit rng, edit installations) }
+    }
+  }
+
+  installations.truncate(size)
+  Estate { entitlements, installations }
+}
+
+// Offices, servers that may run several versions, and a second product.
+pub fn mixed(seed: Int, size: Size) -> Estate {
+  var estate = offices(seed, size), rng = random.stream(seed, 1)
+  for _ in 0..size / 2 {
+    estate.entitlements.push(entitlement(edit rng, estate.entitlements.size, :core))
+    server = machine(edit rng, estate.installations.size)
+    estate.installations.push(Installation { ..server, cores: rng.between(1, 6) })
+    while rng.chance(0.3) { install_again(edit rng, edit estate.installations) }
+  }
+
+  for edit bought in estate.entitlements {
+    if rng.chance(0.1) { bought.product = "db" }
+  }
+
+  for edit installed in estate.installations {
+    if rng.chance(0.1) { installed.product = "db" }
+  }
+
+  estate
+}
+
+fn pick<T: Copy>(edit rng: Rng, choices: [T]) -> T { choices[rng.below(choices.size)] }
+
+fn entitlement(edit rng: Rng, number: Int, metric: Metric) -> Entitlement {
+  version = pick(edit rng, versions)
+  limit = Territories.only(rng.sample(territories, rng.between(1, 2)))
+  Entitlement {
+    id: "e{number}",
+    owner: pick(edit rng, subsidiaries),
+    product: "cad",
+    version,
+    downgrades: if version == "2" and rng.chance(0.7) { ["1"] } else { [] },
+    territories: if rng.chance(0.4) { :worldwide } else { limit },
+    metric,
+    count: if metric is :core { rng.below(9) } else { pick(edit rng, [0, 1, 1, 1, 1, 2, 2]) },
+    price: Price.units(rng.below(5000)),
+  }
+}
+
+fn machine(edit rng: Rng, number: Int) -> Installation {
+  Installation {
+    id: "i{number}",
+    subsidiary: pick(edit rng, subsidiaries),
+    product: "cad",
+    version: pick(edit rng, versions),
+    territory: pick(edit rng, territories),
+    device: "d{number}",
+  }
+}
+
+// Adds another installation on the latest device.
+fn install_again(edit rng: Rng, edit installations: List<Installation>) {
+  latest = installations[installations.size - 1]
+  id = "i{installations.size}"
+  installations.push(Installation { ..latest, id, version: pick(edit rng, versions) })
+}
