@@ -81,6 +81,29 @@ test "a borrowed user license frees the device license that the person had" {
   ) == ["user: a1 a2", "own: kiosk"]
 }
 
+test "a person changes to device licenses so that another can have the user license" {
+  expect assigned(
+    [bought("user", "A", 1, :user), limited_to(["DE"], bought("german", "A", 2, :device))],
+    [desktop("a1", "A", "ann"), desktop("a2", "A", "ann"), located("FR", desktop("b", "A", "bo"))],
+  ) == ["german: a1", "german: a2", "user: b"]
+}
+
+test "a trade may uncover one installation to cover two" {
+  bos = ["b1", "b2"].map(id => located("FR", desktop(id, "A", "bo")))
+  expect assigned(
+    [bought("user", "A", 1, :user), limited_to(["DE"], bought("german", "A", 1, :device))],
+    [desktop("a1", "A", "ann"), desktop("a2", "A", "ann")] + bos,
+  ) == ["german: a1", "user: b1 b2"]
+}
+
+test "a purchaser's installation isn't traded for a borrower's two" {
+  bos = ["b1", "b2"].map(id => located("FR", desktop(id, "B", "bo")))
+  expect assigned(
+    [bought("user", "A", 1, :user), limited_to(["DE"], bought("german", "C", 1, :device))],
+    [desktop("a1", "A", "ann"), desktop("a2", "A", "ann")] + bos,
+  ) == ["user: a1 a2"]
+}
+
 test "a server's cores may come from its own licenses and a loan" {
   expect assigned([bought("a", "A", 12, :core), bought("b", "B", 8, :core)], [server("s", "A", 16)])
     == ["a x12: s", "b x4: s"]

@@ -62,6 +62,9 @@ pub fn Pool.lots_for(self, group: Size) -> BitSet {
   lots
 }
 
+// Whether the group could draw a license.
+pub fn Pool.has_room(edit self, group: Size) -> Bool { @find_path(group) is not none }
+
 // Gives the group as many of the wanted licenses as it can have without any other group losing
 // one, and returns how many that is.
 pub fn Pool.draw(edit self, group: Size, wanted: Int) -> Int {
@@ -112,6 +115,8 @@ pub fn Pool.open_lending(edit self) {
 // Stops loans from the subsidiary's own lots that a waiting group could use, whether directly or by
 // having the subsidiary's other groups move along.
 pub fn Pool.reserve_for(edit self, waiting: Size) {
+  if not @is_lending { return }
+
   var todo: List<Size> = [waiting]
   while todo.pop() is some(group) {
     if @reserved.has_all(@groups[group].own) { continue }
@@ -124,6 +129,13 @@ pub fn Pool.reserve_for(edit self, waiting: Size) {
   }
 
   @stuck.clear()
+}
+
+// Whether any of the group's own lots is lent to another subsidiary.
+pub fn Pool.is_lending_from(self, group: Size) -> Bool {
+  @groups[group].own.list().any(lot => {
+    @holders[lot].any((holder, _) => @groups[holder].others.has(lot))
+  })
 }
 
 // Moves borrowers onto their own subsidiaries' licenses wherever there's room, and ends lending.

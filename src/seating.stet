@@ -143,6 +143,9 @@ pub fn Seating.group_of(edit self, members: [Size]) -> Size {
   @pool.group(first.subsidiary, usable)
 }
 
+// Whether the group could have one more license.
+pub fn Seating.has_room(edit self, group: Size) -> Bool { @pool.has_room(group) }
+
 // Seats the members on up to `wanted` licenses, and returns how many were found.
 pub fn Seating.add(edit self, members: [Size], wanted: Int) -> Int {
   group = @group_of(members)
@@ -188,6 +191,18 @@ pub fn Seating.open_lending(edit self) {
   for need in @needs {
     if need.missing > 0 { @pool.reserve_for(need.group) }
   }
+}
+
+// Stops loans of what these installations could use, if they're uncovered.
+pub fn Seating.reserve_for(edit self, needs: [Size]) {
+  for need in needs {
+    if not @is_covered(need) { @pool.reserve_for(@needs[need].group) }
+  }
+}
+
+// Whether the installation's subsidiary is lending a license that the installation could use.
+pub fn Seating.has_lent_license_for(self, need: Size) -> Bool {
+  @pool.is_lending_from(@needs[need].group)
 }
 
 // Settles which entitlements stand behind each seat.

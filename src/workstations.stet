@@ -1,8 +1,12 @@
 // Covers one product's workstations with user and device licenses.
 //
 // The pool finds the most seats that can be filled. What's decided here is which installations
-// share a seat, and no fast method does that perfectly. So the seats that cover most go first.
+// share a seat, and no fast method does that perfectly. So the seats that cover most go first, and
+// trades then improve on that.
 
+part trades
+
+import bitset { BitSet }
 import ./estate { Estate }
 import ./rules { Grant }
 import ./seating { Reach, Seating }
@@ -23,13 +27,19 @@ pub fn cover(estate: Estate, entitlements: [Size], installations: [Size]) -> Lis
   holders = find_holders(estate, seating)
 
   for _, staff in holders.group_by(holder => seating.needs[holder[0]].subsidiary) {
-    while fill(edit seating, staff) {}
+    while fill(edit seating, staff) or trade(edit seating, staff, promised: BitSet.new()) {}
+  }
+
+  // What a subsidiary has covered by itself is never traded away for another's sake.
+  var promised = BitSet.new()
+  for need in 0..seating.needs.size {
+    if seating.is_covered(need) { promised.add(need) }
   }
 
   // Covering an installation may free its subsidiary's other licenses to be lent.
   loop {
     seating.open_lending()
-    if not fill(edit seating, holders) { break }
+    if not fill(edit seating, holders) and not trade(edit seating, holders, promised) { break }
   }
 
   seating.into_grants()

@@ -1,0 +1,101 @@
+// Mends what greedy seating gets wrong. A holder gives up a seat, a waiting bundle takes the room
+// that this makes, and the holder is covered again from what's left. The trade stands if it helps.
+
+part of workstations
+
+// Bundles that need a license of the same group, and would gain as much by it.
+type Waitlist { group: Size, gain: Int, bundles: Deque<List<Size>> = Deque() }
+
+// Tries trading each seat, and returns whether any trade stood. What's in `promised` stays covered.
+fn trade(edit seating: Seating, holders: [Holder], promised: BitSet) -> Bool {
+  var waitlists = list_waiting(edit seating, holders)
+  if waitlists.is_empty() { return false }
+
+  var refused = Set<List<Int>>(), has_traded = false
+  for holder in holders {
+    shape = shape_of(seating, holder, promised)
+    if refused.has(shape) { continue }
+
+    var tried = Set<(Size, Size)>(), has_changed = false
+    for need in holder {
+      seat = seat_of(seating, need) else continue
+      sort = (seating.seats[seat].group, seating.seats[seat].members.size)
+      if tried.has(sort) { continue }
+      if trade_seat(edit seating, holder, seat, edit waitlists, promised) {
+        has_changed = true
+      } else {
+        tried.add(sort)
+      }
+    }
+
+    if has_changed { has_traded = true } else { refused.add(shape) }
+  }
+
+  has_traded
+}
+
+// The bundles that are waiting for a seat, with the largest first.
+fn list_waiting(edit seating: Seating, holders: [Holder]) -> List<Waitlist> {
+  var waitlists = Map<(Size, Int), Waitlist>()
+  for holder in holders {
+    if holder.all(need => seating.is_covered(need)) { continue }
+    for bundle in list_bundles(seating, holder) {
+      Offer { members, gain, .. } = make_offer(seating, bundle)
+      if gain == 0 { continue }
+      group = seating.group_of(members)
+      waitlists.get_or_insert((group, gain), Waitlist { group, gain }).bundles.push_back(members)
+    }
+  }
+
+  waitlists.values().sorted_by(waitlist => -waitlist.gain)
+}
+
+// Holders with the same shape can make the same trades.
+fn shape_of(seating: Seating, holder: Holder, promised: BitSet) -> List<Int> {
+  var shape = List<Int>(), devices = Map<Size, Int>(), seats = Map<Size?, Int>()
+  for need in holder {
+    seat = seat_of(seating, need)
+    shape.push(seating.needs[need].group)
+    shape.push(devices.get_or_insert(seating.needs[need].device, devices.size))
+    shape.push(if seat is none { -1 } else { seats.get_or_insert(seat, seats.size) })
+    shape.push(Int(promised.has(need)))
+  }
+
+  shape
+}
+
+fn trade_seat(
+  edit seating: Seating,
+  holder: Holder,
+  seat: Size,
+  edit waitlists: List<Waitlist>,
+  promised: BitSet,
+) -> Bool {
+  before = seating.cost()
+  members = copy seating.seats[seat].members
+  is_kept = seating.attempt((edit trial) => {
+    trial.remove(seat)
+    if not seat_waiting(edit trial, edit waitlists) { return false }
+    _ = fill(edit trial, [holder])
+    trial.cost() < before and members.all(need => {
+      trial.is_covered(need) or not (promised.has(need) or trial.has_lent_license_for(need))
+    })
+  })
+
+  if is_kept { seating.reserve_for(members) }
+  is_kept
+}
+
+// Seats the first waiting bundle that there's room for, and returns whether there was one.
+fn seat_waiting(edit seating: Seating, edit waitlists: List<Waitlist>) -> Bool {
+  for edit waitlist in waitlists {
+    if waitlist.bundles.is_empty() or not seating.has_room(waitlist.group) { continue }
+    while waitlist.bundles.first() is some(bundle) {
+      offer = make_offer(seating, bundle)
+      if offer.gain >= waitlist.gain and take_offer(edit seating, offer) { return true }
+      _ = waitlist.bundles.pop_front()
+    }
+  }
+
+  false
+}
