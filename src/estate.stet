@@ -48,6 +48,7 @@ pub type Problem =
   | repeated_installation(id: Text)
   | conflicting_device(first: Text, second: Text)
   | too_many_cores
+  | charge_too_large(entitlement: Text)
 
 pub Problem is Shown {
   fn text(self) -> Text {
@@ -57,6 +58,7 @@ pub Problem is Shown {
       :conflicting_device(first, second) =>
         "installations {first} and {second} disagree on their device's territory, user or cores"
       :too_many_cores => "the servers have too many cores to add up"
+      :charge_too_large(id) => "the charge for entitlement {id} is too large to add up"
     }
   }
 }

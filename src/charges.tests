@@ -1,0 +1,36 @@
+import ./assignment { assign }
+import ./estate { Entitlement, Installation }
+import ./samples { bought, desktop, server }
+
+fn charged(entitlements: List<Entitlement>, installations: List<Installation>) -> List<Charge> {
+  estate = Estate { entitlements, installations }
+  list(estate, assign(estate))
+}
+
+test "borrowers pay for each license, and the purchaser pays nothing" {
+  expect charged(
+    [Entitlement { ..bought("e", "A", 9, :device), price: 0.35 }],
+    [desktop("c", "C"), desktop("b1", "B"), desktop("a", "A"), desktop("b2", "B")],
+  )
+    == [
+      Charge { borrower: "B", lender: "A", entitlement: "e", licenses: 2, amount: 0.70 },
+      Charge { borrower: "C", lender: "A", entitlement: "e", licenses: 1, amount: 0.35 },
+    ]
+}
+
+test "a license that covers two installations is charged once" {
+  expect charged([bought("e", "A", 9, :user)], [desktop("b1", "B", "bo"), desktop("b2", "B", "bo")])
+    == [Charge { borrower: "B", lender: "A", entitlement: "e", licenses: 1, amount: 10.00 }]
+}
+
+test "borrowed cores are charged even if the server needs more" {
+  expect charged([bought("e", "A", 6, :core)], [server("s", "B", 8)])
+    == [Charge { borrower: "B", lender: "A", entitlement: "e", licenses: 6, amount: 60.00 }]
+}
+
+test "a charge that's too large to hold is refused" {
+  expect charged(
+    [bought("e", "A", 1 << 60, :core)],
+    [server("s", "B", 1 << 60)],
+  ) fails :charge_too_large("e")
+}
