@@ -1,0 +1,103 @@
+// The library's entry point: `cover` assigns an estate's licenses and reports the result.
+
+import json { Json }
+import ./assignment
+import ./charges { Charge }
+import ./estate { Entitlement, Estate }
+import ./rules { Grant }
+import ./shortfall { Purchase }
+
+// Licenses that stand behind an installation. Installations that share them have the same `grant`.
+pub data Backing { entitlement: Text, owner: Text, licenses: Int, grant: Size }
+
+pub data Outcome { id: Text, is_covered: Bool, missing: Int, backing: List<Backing> }
+
+pub data Usage { id: Text, count: Int, used: Int, spare: Int }
+
+// The installations and the entitlements are in the estate's order.
+pub data Report {
+  installations: List<Outcome>,
+  entitlements: List<Usage>,
+  charges: List<Charge>,
+  shortfall: List<Purchase>,
+}
+
+pub Report is Json
+
+// Fails with an `estate.Problem` if the estate contradicts itself, or its totals are too large.
+pub fn cover(estate: Estate) -> Report {
+  claim if succeeds { is_true_to(estate, assignment.assign(estate), result) }
+
+  grants = assignment.assign(estate)
+  installations = list_outcomes(estate, grants)
+  Report {
+    entitlements: list_usage(estate, grants),
+    charges: charges.list(estate, grants),
+    shortfall: shortfall.list(estate, installations.map(outcome => outcome.missing)),
+    installations,
+  }
+}
+
+// Whether the report says what these grants cover, use and cost.
+pub spec fn is_true_to(estate: Estate, grants: [Grant], report: Report) -> Bool {
+  are_outcomes_of(estate, grants, report.installations)
+    and is_usage_of(estate, grants, report.entitlements)
+    and charges.are_exact(estate, grants, report.charges)
+}
+
+pub spec fn are_outcomes_of(estate: Estate, grants: [Grant], outcomes: [Outcome]) -> Bool {
+  outcomes.size == estate.installations.size and every at, outcome in outcomes {
+    outcome.id == estate.installations[at].id
+      and outcome.is_covered == rules.is_covered(estate, grants, at)
+      and outcome.missing
+        == max((estate.installations[at].cores else 1) - rules.licenses_behind(grants, at), 0)
+  }
+}
+
+pub spec fn is_usage_of(estate: Estate, grants: [Grant], usages: [Usage]) -> Bool {
+  usages.size == estate.entitlements.size and every at, usage in usages {
+    usage.id == estate.entitlements[at].id
+      and usage.count == estate.entitlements[at].count
+      and usage.used == rules.licenses_used(grants, at)
+      and usage.used + usage.spare == usage.count
+  }
+}
+
+fn list_outcomes(estate: Estate, grants: [Grant]) -> List<Outcome> {
+  claim are_outcomes_of(estate, grants, result)
+
+  behind = rules.count_behind(estate, grants)
+  backings = list_backings(estate, grants)
+  List.filled_by(estate.installations.size, at => {
+    installation = estate.installations[at]
+    missing = max(installation.required() - behind[at], 0)
+    Outcome { id: installation.id, is_covered: missing == 0, missing, backing: backings[at] }
+  })
+}
+
+fn list_backings(estate: Estate, grants: [Grant]) -> List<List<Backing>> {
+  var backings = List.filled(estate.installations.size, List<Backing>())
+  for number, grant in grants {
+    Entitlement { id, owner, .. } = estate.entitlements[grant.entitlement]
+    for at in grant.installations {
+      backings[at].push(Backing {
+        entitlement: id,
+        owner,
+        licenses: grant.licenses,
+        grant: number + 1,
+      })
+    }
+  }
+
+  backings
+}
+
+fn list_usage(estate: Estate, grants: [Grant]) -> List<Usage> {
+  claim is_usage_of(estate, grants, result)
+
+  used = rules.count_used(estate, grants)
+  List.filled_by(estate.entitlements.size, at => {
+    Entitlement { id, count, .. } = estate.entitlements[at]
+    Usage { id, count, used: used[at], spare: count - used[at] }
+  })
+}
