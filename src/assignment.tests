@@ -149,6 +149,29 @@ test "two versions on a server share cores that have rights to both" {
   ) == ["both x6: new old", "plain x2: new"]
 }
 
+test "two versions change to separate cores so that another server can have the shared ones" {
+  new_only = limited_to(["DE"], bought("v2", "A", 4, :core))
+  old_only = Entitlement { ..new_only, id: "v1", version: "1" }
+  expect assigned(
+    [with_downgrade(bought("both", "A", 4, :core)), new_only, old_only],
+    [
+      server("new", "A", 4),
+      on_device("new", older(server("old", "A", 4))),
+      located("FR", server("paris", "B", 4)),
+    ],
+  ) == ["v2 x4: new", "v1 x4: old", "both x4: paris"]
+}
+
+test "two versions change to shared cores so that another server can have the separate ones" {
+  new_only = bought("v2", "A", 4, :core)
+  old_only = Entitlement { ..new_only, id: "v1", version: "1" }
+  abroad = [server("new-b", "B", 4), older(server("old-b", "B", 4))].map(at => located("FR", at))
+  expect assigned(
+    [limited_to(["DE"], with_downgrade(bought("both", "C", 4, :core))), new_only, old_only],
+    [server("new", "A", 4), on_device("new", older(server("old", "A", 4)))] + abroad,
+  ) == ["both x4: new old", "v2 x4: new-b", "v1 x4: old-b"]
+}
+
 test "huge counts take no longer than small ones" {
   huge = Int.max_value()
   expect assigned(

@@ -82,3 +82,16 @@ fn after_buying_shortfall(estate: Estate) -> Estate {
 test "if no license can be shared, buying the shortfall covers everything" (seed: u32) {
   expect cover(after_buying_shortfall(worlds.unshared(seed, 14))).shortfall.is_empty()
 }
+
+// The purchases always complete the reported assignment, but a new search may not find it again.
+test "if licenses can be shared, buying the shortfall nearly always covers everything" {
+  set_time_limit(120s)
+  var misses = 0
+  for seed in 0..1000 {
+    if not cover(after_buying_shortfall(worlds.mixed(seed, 14))).shortfall.is_empty() {
+      misses += 1
+    }
+  }
+
+  expect misses <= 20
+}

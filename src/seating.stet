@@ -37,7 +37,7 @@ pub type Seating {
   pub readonly needs: List<Need> = [],
   pub readonly seats: List<Seat> = [],  // This includes removed seats, which no need lists.
   changes: List<Change> = [],
-  missing: Int = 0,
+  pub readonly missing: Int = 0,  // Over all needs.
   seat_count: Int = 0,
 }
 

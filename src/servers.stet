@@ -10,6 +10,9 @@ import ./seating { Seating }
 // The installations on one server.
 type Server = List<Size>
 
+// For each of those, its group and how many cores it lacks and has.
+type Shape = List<(Size, Int, Int)>
+
 // The lists are positions in the estate.
 pub fn cover(estate: Estate, entitlements: [Size], installations: [Size]) -> List<Grant> {
   var seating = Seating.new(estate, entitlements, installations)
@@ -18,7 +21,7 @@ pub fn cover(estate: Estate, entitlements: [Size], installations: [Size]) -> Lis
 
   servers.sort_by(server => missing(seating, server))
   while complete(edit seating, servers) {}
-  while top_up(edit seating, servers) {}
+  while top_up(edit seating, servers) or rearrange(edit seating, servers) {}
 
   // Cores that cover nothing yet go back, since with a loan they may complete a different server.
   servers.sort_by(server => missing(seating, server))
@@ -29,7 +32,10 @@ pub fn cover(estate: Estate, entitlements: [Size], installations: [Size]) -> Lis
   // Covering an installation may free its subsidiary's other licenses to be lent.
   loop {
     seating.open_lending()
-    if not complete(edit seating, servers) and not top_up(edit seating, servers) { break }
+    has_improved = complete(edit seating, servers)
+      or top_up(edit seating, servers)
+      or rearrange(edit seating, servers)
+    if not has_improved { break }
   }
 
   seating.into_grants()
@@ -45,12 +51,11 @@ fn covered_on(seating: Seating, server: Server) -> List<Size> {
 
 // Gives cores only where they cover another installation, and returns whether they did anywhere.
 fn complete(edit seating: Seating, servers: [Server]) -> Bool {
-  var refused = Set<List<(Size, Int)>>(), has_improved = false
+  var refused = Set<Shape>(), has_improved = false
   for server in servers {
     if missing(seating, server) == 0 { continue }
 
-    // Many servers are alike, and a search that failed for one would fail for the next.
-    shape = server.map(need => (seating.needs[need].group, seating.needs[need].missing))
+    shape = shape_of(seating, server)
     if refused.has(shape) { continue }
 
     covered = covered_on(seating, server)
@@ -70,15 +75,64 @@ fn complete(edit seating: Seating, servers: [Server]) -> Bool {
 fn top_up(edit seating: Seating, servers: [Server]) -> Bool {
   var has_improved = false
   for server in servers {
-    if missing(seating, server) > 0 and supply(edit seating, server) { has_improved = true }
+    if supply(edit seating, server) { has_improved = true }
   }
 
   has_improved
 }
 
+// A server that runs several versions can share cores between them, or have licenses for each. This
+// changes between the two where that makes room for other servers, and returns whether it did.
+fn rearrange(edit seating: Seating, servers: [Server]) -> Bool {
+  waiting = servers.filter(server => missing(seating, server) > 0)
+  var refused = Set<Shape>(), has_improved = false
+  for server in servers {
+    if server.all(need => seating.needs[need].kind == seating.needs[server[0]].kind) { continue }
+    shape = shape_of(seating, server)
+    if refused.has(shape) { continue }
+
+    is_kept = [true, false].any(goes_first => resupply(edit seating, server, waiting, goes_first))
+    if is_kept { has_improved = true } else { refused.add(shape) }
+  }
+
+  has_improved
+}
+
+// Takes a server's cores back, and supplies it again before or after the waiting servers. That
+// stands only if there's less to buy, and none of the server's installations is worse off.
+fn resupply(edit seating: Seating, server: Server, waiting: [Server], goes_first: Bool) -> Bool {
+  to_buy = seating.missing
+  lacked = server.map(need => (need, seating.needs[need].missing))
+  seating.attempt((edit trial) => {
+    clear(edit trial, server)
+    if goes_first { _ = supply(edit trial, server) }
+    for other in waiting {
+      if other[0] != server[0] { _ = supply(edit trial, other) }
+    }
+
+    _ = supply(edit trial, server)
+    trial.missing < to_buy and lacked.all(((need, was)) => trial.needs[need].missing <= was)
+  })
+}
+
+// Many servers have the same shape, and a search that failed for one would fail for the next.
+fn shape_of(seating: Seating, server: Server) -> Shape {
+  server.map(at => {
+    need = seating.needs[at]
+    held = need.seats.sum(seat => seating.seats[seat].licenses)
+    (need.group, need.missing, held)
+  })
+}
+
 // Gives one server what cores it can have, beginning with licenses that serve most of its
 // installations at once. Returns whether there were any.
 fn supply(edit seating: Seating, server: Server) -> Bool {
+  can_gain = server.any(need => {
+    not seating.is_covered(need) and seating.has_room(seating.needs[need].group)
+  })
+
+  if not can_gain { return false }
+
   before = missing(seating, server)
   for reach in seating.reaches(server).sorted_by(reach => -reach.members.size) {
     loop {
