@@ -3,11 +3,9 @@
 
 import ./estate { Estate }
 import ./rules { Grant }
+import ./seating { Market }
 import ./servers
 import ./workstations
-
-// What competes for the same licenses, as positions in the estate.
-type Market { entitlements: List<Size> = [], installations: List<Size> = [] }
 
 // Returns the grants in the order of their first installations. Fails with an `estate.Problem` if
 // the estate contradicts itself.
@@ -33,17 +31,37 @@ fn propose(estate: Estate) -> List<Grant> {
   }
 
   var grants = List<Grant>()
-  for (_, is_for_servers), market in markets {
-    Market { entitlements, installations } = market
-    grants.append(
-      if is_for_servers {
-        servers.cover(estate, entitlements, installations)
-      } else {
-        workstations.cover(estate, entitlements, installations)
-      }
-    )
-  }
+  for (_, has_servers), market in markets { grants.append(serve(estate, market, has_servers)) }
 
   grants.sort_by(grant => (grant.installations[0], grant.entitlement))
   grants
+}
+
+// Serves each subsidiary as if there were no others, and then lends what that leaves.
+fn serve(estate: Estate, market: Market, has_servers: Bool) -> List<Grant> {
+  subsidiaries = split_by_subsidiary(estate, market)
+  own_grants = subsidiaries.flat_map(own => {
+    if has_servers {
+      servers.cover_alone(estate, own)
+    } else {
+      workstations.cover_alone(estate, own)
+    }
+  })
+
+  if subsidiaries.size == 1 { return own_grants }
+  if has_servers { return servers.cover_with_loans(estate, market, own_grants) }
+  workstations.cover_with_loans(estate, market, own_grants)
+}
+
+fn split_by_subsidiary(estate: Estate, market: Market) -> List<Market> {
+  var parts = Map<Str, Market>()
+  for at in market.entitlements {
+    parts.get_or_insert(estate.entitlements[at].owner, Market {}).entitlements.push(at)
+  }
+
+  for at in market.installations {
+    parts.get_or_insert(estate.installations[at].subsidiary, Market {}).installations.push(at)
+  }
+
+  parts.values()
 }

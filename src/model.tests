@@ -95,13 +95,21 @@ test "if no license can be shared, no subsidiary would gain by recalling its loa
   })
 }
 
-test "what a subsidiary would cover alone is still covered when it shares" (seed: u32) {
+fn expect_nobody_loses_by_sharing(seed: u32) {
   for_estates(seed, worlds.mixed, estate => {
     covered = covered_ids(estate)
     for subsidiary in worlds.subsidiaries {
       expect covered.has_all(covered_ids(alone(estate, subsidiary)))
     }
   })
+}
+
+test "what a subsidiary would cover alone is still covered when it shares" (seed: u32) {
+  expect_nobody_loses_by_sharing(seed)
+}
+
+test "other subsidiaries' licenses don't break a purchaser's ties" {
+  expect_nobody_loses_by_sharing(each(19, 3746218095))
 }
 
 test "no license lies spare that an uncovered installation could use" (seed: u32) {

@@ -55,13 +55,6 @@ pub fn Pool.group(edit self, subsidiary: Size, usable: BitSet) -> Size {
   number
 }
 
-// The lots that a group can use, leaving out other subsidiaries' until lending opens.
-pub fn Pool.lots_for(self, group: Size) -> BitSet {
-  var lots = copy @groups[group].own
-  if @is_lending { lots.add_all(@groups[group].others) }
-  lots
-}
-
 // Whether the group could draw a license.
 pub fn Pool.has_room(edit self, group: Size) -> Bool { @find_path(group) is not none }
 

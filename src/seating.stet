@@ -8,6 +8,9 @@ import ./estate { Entitlement, Estate }
 import ./pool { Lot, Pool }
 import ./rules { Grant }
 
+// Licenses and the installations that compete for them, as ascending positions in the estate.
+pub data Market { entitlements: List<Size> = [], installations: List<Size> = [] }
+
 // How many devices one license can be on.
 pub type Span = one_device | two_devices | any_devices
 
@@ -41,9 +44,9 @@ pub type Seating {
   seat_count: Int = 0,
 }
 
-// Starts with nothing covered. The lists are positions in the estate, all for one product.
-pub fn Seating.new(estate: Estate, entitlements: [Size], installations: [Size]) -> Seating {
-  cheapest_first = entitlements.sorted_by(at => estate.entitlements[at].price.units)
+// Starts with nothing covered.
+pub fn Seating.new(estate: Estate, market: Market) -> Seating {
+  cheapest_first = market.entitlements.sorted_by(at => estate.entitlements[at].price.units)
   offered = cheapest_first.map(at => estate.entitlements[at])
 
   var subsidiaries = Map<Str, Size>(), lots = List<Lot>()
@@ -59,7 +62,7 @@ pub fn Seating.new(estate: Estate, entitlements: [Size], installations: [Size]) 
   }
 
   var kinds = Map<(Str, Str, Bool), Size>(), devices = Map<(Size, Str), Size>()
-  for position in installations {
+  for position in market.installations {
     installation = estate.installations[position]
     subsidiary = subsidiaries.get_or_insert(installation.subsidiary, subsidiaries.size)
     device = devices.get_or_insert((subsidiary, installation.device), devices.size)
@@ -74,6 +77,20 @@ pub fn Seating.new(estate: Estate, entitlements: [Size], installations: [Size]) 
     missing = installation.required()
     seating.needs.push(Need { position, subsidiary, device, kind, group, missing })
     seating.missing += missing
+  }
+
+  seating
+}
+
+// Starts from what the subsidiaries have covered with their own licenses.
+pub fn Seating.resume(estate: Estate, market: Market, grants: [Grant]) -> Seating {
+  var seating = Seating.new(estate, market)
+  for grant in grants {
+    members: List<Size> = grant.installations.map(position => {
+      market.installations.partition_point(other => other < position)
+    })
+
+    if seating.add(members, grant.licenses) < grant.licenses { panic("the grants fitted before") }
   }
 
   seating
@@ -98,11 +115,10 @@ pub fn Seating.is_covered(self, need: Size) -> Bool { @needs[need].missing == 0 
 // Lower is better: fewer licenses to buy, then fewer loans, then fewer seats.
 pub fn Seating.cost(self) -> (Int, Int, Int) { (@missing, @pool.loan_count, @seat_count) }
 
-// The different ways in which the lots reach one person's or one device's installations. Until
-// lending opens, other subsidiaries' lots have no say, so that each is served as it would be alone.
+// The different ways in which the lots reach one person's or one device's installations.
 pub fn Seating.reaches(self, needs: [Size]) -> List<Reach> {
   var reaches = List<Reach>(), lots = BitSet.new()
-  for need in needs { lots.add_all(@pool.lots_for(@needs[need].group)) }
+  for need in needs { lots.add_all(@lots_by_kind[@needs[need].kind]) }
 
   for span in Span.all {
     var left = copy lots

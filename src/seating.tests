@@ -2,11 +2,12 @@ import ./estate { Installation }
 import ./samples { bought, desktop, older, server, with_downgrade, with_second_device }
 
 fn seating_of(entitlements: List<Entitlement>, installations: List<Installation>) -> Seating {
-  Seating.new(
-    Estate { entitlements, installations },
-    List.filled_by(entitlements.size, at => Size(at)),
-    List.filled_by(installations.size, at => Size(at)),
-  )
+  market = Market {
+    entitlements: List.filled_by(entitlements.size, at => Size(at)),
+    installations: List.filled_by(installations.size, at => Size(at)),
+  }
+
+  Seating.new(Estate { entitlements, installations }, market)
 }
 
 test "a seat may draw on several entitlements" {

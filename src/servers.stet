@@ -5,7 +5,7 @@
 
 import ./estate { Estate }
 import ./rules { Grant }
-import ./seating { Seating }
+import ./seating { Market, Seating }
 
 // The installations on one server.
 type Server = List<Size>
@@ -13,18 +13,21 @@ type Server = List<Size>
 // For each of those, its group and how many cores it lacks and has.
 type Shape = List<(Size, Int, Int)>
 
-// The lists are positions in the estate.
-pub fn cover(estate: Estate, entitlements: [Size], installations: [Size]) -> List<Grant> {
-  var seating = Seating.new(estate, entitlements, installations)
-  all = List.filled_by(installations.size, at => Size(at))
-  var servers = all.group_by(need => seating.needs[need].device).values()
+// Covers one subsidiary's servers with its own licenses.
+pub fn cover_alone(estate: Estate, market: Market) -> List<Grant> {
+  var seating = Seating.new(estate, market)
+  servers = list_nearest_first(seating)
+  while improve(edit seating, servers) {}
 
-  servers.sort_by(server => missing(seating, server))
-  while complete(edit seating, servers) {}
-  while top_up(edit seating, servers) or rearrange(edit seating, servers) {}
+  seating.into_grants()
+}
+
+// Covers more by lending. Whatever the subsidiaries' own grants cover stays covered.
+pub fn cover_with_loans(estate: Estate, market: Market, own_grants: [Grant]) -> List<Grant> {
+  var seating = Seating.resume(estate, market, own_grants)
+  servers = list_nearest_first(seating)
 
   // Cores that cover nothing yet go back, since with a loan they may complete a different server.
-  servers.sort_by(server => missing(seating, server))
   for server in servers {
     if covered_on(seating, server).is_empty() { clear(edit seating, server) }
   }
@@ -32,13 +35,23 @@ pub fn cover(estate: Estate, entitlements: [Size], installations: [Size]) -> Lis
   // Covering an installation may free its subsidiary's other licenses to be lent.
   loop {
     seating.open_lending()
-    has_improved = complete(edit seating, servers)
-      or top_up(edit seating, servers)
-      or rearrange(edit seating, servers)
-    if not has_improved { break }
+    if not improve(edit seating, servers) { break }
   }
 
   seating.into_grants()
+}
+
+// The servers, beginning with those that lack the fewest cores.
+fn list_nearest_first(seating: Seating) -> List<Server> {
+  needs = List.filled_by(seating.needs.size, at => Size(at))
+  servers = needs.group_by(need => seating.needs[need].device).values()
+  servers.sorted_by(server => missing(seating, server))
+}
+
+fn improve(edit seating: Seating, servers: [Server]) -> Bool {
+  complete(edit seating, servers)
+    or top_up(edit seating, servers)
+    or rearrange(edit seating, servers)
 }
 
 fn missing(seating: Seating, server: Server) -> Int {

@@ -9,7 +9,7 @@ part trades
 import bitset { BitSet }
 import ./estate { Estate }
 import ./rules { Grant }
-import ./seating { Reach, Seating }
+import ./seating { Market, Reach, Seating }
 
 // The installations of one person, or of one device that has no user. No license is shared between
 // two holders.
@@ -21,22 +21,24 @@ type Offer { members: List<Size>, replaces: List<Size>, gain: Int }
 // A possible seat that's waiting for its turn, with its gain when that was last worked out.
 type Queued { gain: Int, order: Size, bundle: List<Size> }
 
-// The lists are positions in the estate.
-pub fn cover(estate: Estate, entitlements: [Size], installations: [Size]) -> List<Grant> {
-  var seating = Seating.new(estate, entitlements, installations)
+// Covers one subsidiary's workstations with its own licenses.
+pub fn cover_alone(estate: Estate, market: Market) -> List<Grant> {
+  var seating = Seating.new(estate, market)
   holders = find_holders(estate, seating)
+  while fill(edit seating, holders) or trade(edit seating, holders, promised: BitSet.new()) {}
 
-  for _, staff in holders.group_by(holder => seating.needs[holder[0]].subsidiary) {
-    while fill(edit seating, staff) or trade(edit seating, staff, promised: BitSet.new()) {}
-  }
+  seating.into_grants()
+}
 
-  // What a subsidiary has covered by itself is never traded away for another's sake.
-  var promised = BitSet.new()
+// Covers more by lending. Whatever the subsidiaries' own grants cover stays covered.
+pub fn cover_with_loans(estate: Estate, market: Market, own_grants: [Grant]) -> List<Grant> {
+  var seating = Seating.resume(estate, market, own_grants), promised = BitSet.new()
   for need in 0..seating.needs.size {
     if seating.is_covered(need) { promised.add(need) }
   }
 
   // Covering an installation may free its subsidiary's other licenses to be lent.
+  holders = find_holders(estate, seating)
   loop {
     seating.open_lending()
     if not fill(edit seating, holders) and not trade(edit seating, holders, promised) { break }
