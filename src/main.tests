@@ -1,0 +1,71 @@
+// These tests run the real main on a simulated machine.
+
+import server/scenarios { CommandResult, run_command }
+
+const example: Str = embed "../examples/estate.json"
+const example_report: Str = embed "../examples/report.txt"
+
+fn with_tool(scene: fn()) {
+  scenarios.run(main, autostart: false, files: [("estate.json", example)], scene)
+}
+
+test "the example is read from a file or from standard input" with scenarios {
+  with_tool(() => {
+    expect run_command("estate.json") == CommandResult { stdout: example_report }
+    expect run_command("-", input: example) == CommandResult { stdout: example_report }
+  })
+}
+
+test "--json prints all of the library's report" with scenarios {
+  with_tool(() => {
+    printed = json.decode_strict<coverage.Report>(run_command("estate.json --json").stdout)
+    expect printed == coverage.cover(json.decode<Estate>(example))
+  })
+}
+
+test "an empty estate has an empty report" with scenarios {
+  with_tool(() => {
+    expect run_command("-", input: `{"entitlements": [], "installations": []}`).stdout
+      == "Covered: 0 of 0 installations\n\nInstallations: none\n\nEntitlements: none\n\n"
+        + "Charges: none\n\nShortfall: none\n"
+  })
+}
+
+test "a faulty estate is refused, with the reason and no report" with scenarios {
+  (good, bad, reason) = each(
+    (`"db-2"`, `"db-1"`, "two installations have the id db-1"),
+    (`"count": 20`, `"count": -20`, `"entitlements[2].count": can't be negative`),
+    (
+      `"cores": 16`,
+      `"core": 16`,
+      `"installations[5]": line 24: core isn't allowed here. Did you mean cores?`,
+    ),
+    (`"orders"`, `"orders", "user": ""`, `"installations[5].user": can't be empty`),
+    ("120.50", "90000000000000000", "the charge for entitlement db-berlin is too large to add up"),
+  )
+
+  with_tool(() => {
+    expect run_command("-", input: example.replace(good, bad))
+      == CommandResult { exit_code: 1, stderr: "coverage: {reason}\n" }
+  })
+}
+
+test "a file that can't be read, or none at all, exits with 2" with scenarios {
+  with_tool(() => {
+    expect run_command("x")
+      == CommandResult { exit_code: 2, stderr: "coverage: \"x\": no such file or folder\n" }
+    expect run_command("").exit_code == 2
+  })
+}
+
+test "a name can't add lines to the tables, or send the terminal an escape" {
+  tables = report_on(example.replace("Austin", `\u001b\nAustin`), as_json: false)
+  expect not tables.has(0x1b) and tables.lines().size == example_report.lines().size
+}
+
+test "damaged input gives a report or a refusal, and never a panic" (position: u16, byte: u8) {
+  var input = copy example.bytes
+  input[Int(position) % input.size] = byte
+  output = report_on(input, as_json: false) catch _ { return }
+  expect output.starts_with("Covered: ")
+}

@@ -1,0 +1,64 @@
+// Lays out a report for people to read.
+
+import unicode { Align }
+import ./coverage { Outcome, Report }
+
+pub fn format(report: Report) -> Text {
+  covered = report.installations.count(outcome => outcome.is_covered)
+  summary =
+    "Covered: {covered} of {report.installations.size.with_noun("installation", "installations")}\n"
+  [summary, installations(report), entitlements(report), charges(report), shortfall(report)].join(
+    "\n"
+  )
+}
+
+fn installations(report: Report) -> Text {
+  rows = report.installations.map(outcome => row([outcome.id, status(outcome), backing(outcome)]))
+  section("Installations", ["installation", "status", "licenses"], [], rows)
+}
+
+fn status(outcome: Outcome) -> Text {
+  if outcome.is_covered { "covered" } else { "short by {outcome.missing}" }
+}
+
+fn backing(outcome: Outcome) -> Text {
+  outcome.backing.map(from => "{from.licenses} of {from.entitlement} (#{from.grant})").join(", ")
+}
+
+fn entitlements(report: Report) -> Text {
+  rows = report.entitlements.map(usage => {
+    row([usage.id, "{usage.count}", "{usage.used}", "{usage.spare}"])
+  })
+
+  titles: [Str] = ["entitlement", "count", "used", "spare"]
+  section("Entitlements", titles, [:left, :right, :right, :right], rows)
+}
+
+fn charges(report: Report) -> Text {
+  rows = report.charges.map(charge => {
+    amount = charge.amount.text().with_commas()
+    row([charge.borrower, charge.lender, charge.entitlement, "{charge.licenses}", amount])
+  })
+
+  titles: [Str] = ["borrower", "lender", "entitlement", "licenses", "amount"]
+  section("Charges", titles, [:left, :left, :left, :right, :right], rows)
+}
+
+fn shortfall(report: Report) -> Text {
+  rows = report.shortfall.map(line => {
+    licenses = "{line.licenses}"
+    row([line.subsidiary, line.product, line.version, line.territory, line.metric.name, licenses])
+  })
+
+  titles: [Str] = ["subsidiary", "product", "version", "territory", "metric", "to buy"]
+  section("Shortfall", titles, [:left, :left, :left, :left, :left, :right], rows)
+}
+
+fn section(heading: Str, titles: [Str], alignments: [Align], take rows: List<List<Text>>) -> Text {
+  if rows.is_empty() { return "{heading}: none\n" }
+
+  rows.insert(0, row(titles))
+  "{heading}\n{unicode.format_table(rows, alignments)}"
+}
+
+fn row(cells: [Str]) -> List<Text> { cells.map(cell => copy cell) }
