@@ -10,16 +10,17 @@ pub data Lot { owner: Size, count: Int }
 // Some licenses of one lot.
 pub data Share { lot: Size, licenses: Int }
 
+// The lots that someone can use, parted into their own subsidiary's and the rest.
+type Choices { own: BitSet = BitSet.new(), others: BitSet = BitSet.new() }
+
 // Takers in one subsidiary that can use the same lots.
-type Group { own: BitSet, others: BitSet, held: BitSet = BitSet.new() }
+type Group { choices: Choices, held: BitSet = BitSet.new() }
 
 type Move { group: Size, lot: Size, licenses: Int }
 
-// A group that a search has reached, and how it was reached. The first has no `Handover`.
-type Visit { group: Size, handover: Handover? }
-
-// The group would give up this lot to the group of an earlier visit.
-type Handover { lot: Size, to_visit: Size }
+// A lot that a search has reached. Its taker would be a holder of the lot in an earlier visit, or
+// else the group that began the search.
+type Visit { lot: Size, is_loan: Bool, from_visit: Size? }
 
 // A state that `undo` can go back to.
 pub type Mark { move_count: Size, stuck: BitSet }
@@ -28,6 +29,9 @@ pub type Pool {
   lots: List<Lot>,
   spare: List<Int>,
   holders: List<Map<Size, Int>>,  // For each lot, how many licenses each group holds.
+  // For each lot, its holders' choices together, so searches needn't visit each.
+  exits: List<Choices>,
+  stale_exits: BitSet = BitSet.new(),  // Lots that have lost a holder since.
   groups: List<Group> = [],
   group_numbers: Map<(Size, List<u64>), Size> = Map(),
   is_lending: Bool = false,
@@ -39,7 +43,12 @@ pub type Pool {
 
 // Among the lots that would do equally well, a group is given the earliest.
 pub fn Pool.new(take lots: List<Lot>) -> Pool {
-  Pool { spare: lots.map(lot => lot.count), holders: lots.map(_ => Map<Size, Int>()), lots }
+  Pool {
+    spare: lots.map(lot => lot.count),
+    holders: lots.map(_ => Map<Size, Int>()),
+    exits: lots.map(_ => Choices {}),
+    lots,
+  }
 }
 
 // The group for a subsidiary's takers that can use just these lots.
@@ -49,7 +58,7 @@ pub fn Pool.group(edit self, subsidiary: Size, usable: BitSet) -> Size {
     own = BitSet.of(usable.list().filter(lot => @lots[lot].owner == subsidiary))
     var others = copy usable
     others.remove_all(own)
-    @groups.push(Group { own, others })
+    @groups.push(Group { choices: Choices { own, others } })
   }
 
   number
@@ -112,11 +121,11 @@ pub fn Pool.reserve_for(edit self, waiting: Size) {
 
   var todo: List<Size> = [waiting]
   while todo.pop() is some(group) {
-    if @reserved.has_all(@groups[group].own) { continue }
-    for lot in @groups[group].own.list() {
+    if @reserved.has_all(@groups[group].choices.own) { continue }
+    for lot in @groups[group].choices.own.list() {
       if not @reserved.add(lot) { continue }
       for holder, _ in @holders[lot] {
-        if @groups[holder].own.has(lot) { todo.push(holder) }
+        if @groups[holder].choices.own.has(lot) { todo.push(holder) }
       }
     }
   }
@@ -126,8 +135,8 @@ pub fn Pool.reserve_for(edit self, waiting: Size) {
 
 // Whether any of the group's own lots is lent to another subsidiary.
 pub fn Pool.is_lending_from(self, group: Size) -> Bool {
-  @groups[group].own.list().any(lot => {
-    @holders[lot].any((holder, _) => @groups[holder].others.has(lot))
+  @groups[group].choices.own.list().any(lot => {
+    @holders[lot].any((holder, _) => @groups[holder].choices.others.has(lot))
   })
 }
 
@@ -154,32 +163,29 @@ pub fn Pool.return_loans(edit self) {
 
 fn Pool.borrowed_by(self, group: Size) -> BitSet {
   var lots = copy @groups[group].held
-  lots.retain_all(@groups[group].others)
+  lots.retain_all(@groups[group].choices.others)
   lots
 }
 
 // Searches breadth first for moves that give the group one more license. It tries every move onto
 // a group's own lots before the next loan.
 fn Pool.find_path(edit self, start: Size) -> List<Move>? {
-  var visits: List<Visit> = [Visit { group: start, handover: none }]
-  var seen = copy @stuck, lots = BitSet.new(), next_own: Size = 0, next_loan: Size = 0
+  var visits = List<Visit>(), seen = copy @stuck, lots = BitSet.new()
+
+  // These say whose moves to try next. The start is at -1, just before the visits.
+  var next_own = -1, next_loan = -1
   loop {
     is_loan = next_own == visits.size
     if is_loan and (not @is_lending or next_loan == visits.size) { break }
-    at = if is_loan { next_loan } else { next_own }
+    from_visit = Size.of(if is_loan { next_loan } else { next_own })
     if is_loan { next_loan += 1 } else { next_own += 1 }
 
-    @list_next_lots(visits[at], is_loan, edit lots)
+    @list_next_lots(start, from_visit.map(at => visits[at].lot), is_loan, edit lots)
     lots.remove_all(seen)
     seen.add_all(lots)
     for lot in lots.iter() {
-      if @spare[lot] > 0 { return trace_back(visits, at, lot) }
-    }
-
-    for lot in lots.iter() {
-      for group, _ in @holders[lot] {
-        visits.push(Visit { group, handover: Handover { lot, to_visit: at } })
-      }
+      visits.push(Visit { lot, is_loan, from_visit })
+      if @spare[lot] > 0 { return @trace_back(start, visits) }
     }
   }
 
@@ -187,27 +193,53 @@ fn Pool.find_path(edit self, start: Size) -> List<Move>? {
   none
 }
 
-// Sets `lots` to those that a visited group may move onto.
-fn Pool.list_next_lots(self, visit: Visit, is_loan: Bool, edit lots: BitSet) {
+// Sets `lots` to those that a lot's holders may move onto, or with no lot, those for `start`.
+fn Pool.list_next_lots(edit self, start: Size, from: Size?, is_loan: Bool, edit lots: BitSet) {
+  if from is some(lot) { @refresh_exits(lot) }
+  choices = if from is some(lot) { @exits[lot] } else { @groups[start].choices }
   lots.clear()
-  lots.add_all(if is_loan { @groups[visit.group].others } else { @groups[visit.group].own })
+  lots.add_all(if is_loan { choices.others } else { choices.own })
 
   // Room that can be made in a reserved lot is for its owner's waiting groups. So a path can begin
   // among such lots, but can't enter them later.
-  is_outside = visit.handover is some(handover) and not @reserved.has(handover.lot)
+  is_outside = from is some(lot) and not @reserved.has(lot)
   if is_loan or is_outside { lots.remove_all(@reserved) }
 }
 
-// The moves for one license, from the spare lot back to the group that began the search.
-fn trace_back(visits: [Visit], last: Size, spare_lot: Size) -> List<Move> {
-  var path = List<Move>(), at = last, lot = spare_lot
-  loop {
-    group = visits[at].group
-    path.push(Move { group, lot, licenses: 1 })
-    handover = visits[at].handover else return path
-    path.push(Move { group, lot: handover.lot, licenses: -1 })
-    (at, lot) = (handover.to_visit, handover.lot)
+fn Pool.refresh_exits(edit self, lot: Size) {
+  if not @stale_exits.remove(lot) { return }
+
+  var exits = Choices {}
+  for holder, _ in @holders[lot] {
+    exits.own.add_all(@groups[holder].choices.own)
+    exits.others.add_all(@groups[holder].choices.others)
   }
+
+  @exits[lot] = exits
+}
+
+// The moves for one license, from the spare lot in the last visit back to `start`.
+fn Pool.trace_back(self, start: Size, visits: [Visit]) -> List<Move> {
+  var path = List<Move>(), visit = visits[visits.size - 1]
+  while visit.from_visit is some(earlier) {
+    group = @find_mover(visits[earlier].lot, visit)
+    path.push(Move { group, lot: visit.lot, licenses: 1 })
+    visit = visits[earlier]
+    path.push(Move { group, lot: visit.lot, licenses: -1 })
+  }
+
+  path.push(Move { group: start, lot: visit.lot, licenses: 1 })
+  path
+}
+
+// A holder of one lot that can move to a visited one.
+fn Pool.find_mover(self, from: Size, to: Visit) -> Size {
+  for holder, _ in @holders[from] {
+    choices = @groups[holder].choices
+    if (if to.is_loan { choices.others } else { choices.own }).has(to.lot) { return holder }
+  }
+
+  panic("a lot's exits are its holders' choices")
 }
 
 // Sends as many of the wanted licenses along a path as it can carry, and returns how many.
@@ -230,13 +262,15 @@ fn Pool.move(edit self, move: Move) {
 fn Pool.apply(edit self, move: Move) {
   Move { group, lot, licenses } = move
   @spare[lot] -= licenses
-  if @groups[group].others.has(lot) { @loan_count += licenses }
+  if @groups[group].choices.others.has(lot) { @loan_count += licenses }
 
   @holders[lot].get_or_insert(group, 0) += licenses
-  if @holders[lot][group] > 0 {
-    @groups[group].held.add(lot)
-  } else {
+  if @holders[lot][group] == 0 {
     _ = @holders[lot].swap_remove(group)
     @groups[group].held.remove(lot)
+    @stale_exits.add(lot)
+  } else if @groups[group].held.add(lot) {
+    @exits[lot].own.add_all(@groups[group].choices.own)
+    @exits[lot].others.add_all(@groups[group].choices.others)
   }
 }

@@ -71,6 +71,9 @@ fn trade_seat(
   edit waitlists: List<Waitlist>,
   promised: BitSet,
 ) -> Bool {
+  // If the seat could simply move, then it's not what anyone is waiting for.
+  if seating.has_room(seating.seats[seat].group) { return false }
+
   before = seating.cost()
   members = copy seating.seats[seat].members
   is_kept = seating.attempt((edit trial) => {

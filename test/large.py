@@ -1,0 +1,131 @@
+#!/usr/bin/env python3
+"""Runs the built program on a large estate, and checks its JSON report from the outside.
+
+Its arguments may give other numbers of installations, subsidiaries and products.
+"""
+
+import json
+import os
+import random
+import subprocess
+import sys
+import time
+from collections import Counter, defaultdict
+from decimal import Decimal
+
+VERSIONS = ["2018", "2020", "2022", "2024"]
+COUNTRIES = [f"country{n}" for n in range(30)]
+
+
+def make_installations(rng, size, homes, products):
+    installations = []
+
+    def install(**fields):
+        installations.append(
+            {"id": f"i{len(installations)}", "version": rng.choice(VERSIONS), **fields})
+
+    # One account is the user of very many devices, as a service account may be.
+    for n in range(size // 100):
+        install(subsidiary="s0", product=products[0], territory=homes["s0"], device=f"lab{n}",
+                user="admin")
+
+    subsidiaries = list(homes)
+    while len(installations) < size:
+        subsidiary = rng.choice(subsidiaries)
+        where = {"subsidiary": subsidiary, "product": rng.choice(products),
+                 "territory": homes[subsidiary] if rng.random() < 0.9 else rng.choice(COUNTRIES)}
+        if rng.random() < 0.1:
+            devices, where["cores"] = 1, rng.choice([4, 8, 16, 24, 64])
+        elif rng.random() < 0.1:
+            devices = 1
+        else:
+            devices, where["user"] = rng.choice([1, 1, 1, 2, 2, 3]), f"u{len(installations)}"
+
+        for _ in range(devices):
+            device = f"d{len(installations)}"
+            for _ in range(2 if rng.random() < 0.05 else 1):
+                install(device=device, **where)
+
+    return installations
+
+
+def make_entitlements(rng, size, homes, products):
+    """Makes about as many licenses as are needed, though often of the wrong kind."""
+    entitlements = []
+    for n in range(size // 100):
+        owner = rng.choice(list(homes))
+        newest = rng.choice([1, 2, 3, 3])
+        metric = rng.choice(["user", "device", "device", "core"])
+        abroad = rng.sample(COUNTRIES, rng.randrange(6))
+        entitlements.append({
+            "id": f"e{n}", "owner": owner, "product": rng.choice(products),
+            "version": VERSIONS[newest], "downgrades": VERSIONS[rng.randint(0, newest):newest],
+            "territories": "worldwide" if rng.random() < 0.3 else {"only": [homes[owner]] + abroad},
+            "metric": metric, "second_device": metric == "device" and rng.random() < 0.4,
+            "count": rng.randrange(1100 if metric == "core" else 150),
+            "price": rng.randrange(1, 900),
+        })
+
+    return entitlements
+
+
+def could_use(installation, entitlement):
+    territories = entitlement["territories"]
+    return (installation["product"] == entitlement["product"]
+            and installation["version"] in [entitlement["version"], *entitlement["downgrades"]]
+            and (territories == "worldwide" or installation["territory"] in territories["only"])
+            and ("cores" in installation) == (entitlement["metric"] == "core")
+            and ("user" in installation or entitlement["metric"] != "user"))
+
+
+def check(estate, report):
+    entitlements = {entitlement["id"]: entitlement for entitlement in estate["entitlements"]}
+    grants, uncovered = {}, defaultdict(list)
+    for installation, outcome in zip(estate["installations"], report["installations"], strict=True):
+        held = sum(backing["licenses"] for backing in outcome["backing"])
+        assert outcome["is_covered"] == (held == installation.get("cores", 1))
+        if not outcome["is_covered"]:
+            uncovered[installation["subsidiary"], installation["product"]].append(installation)
+        for backing in outcome["backing"]:
+            entitlement = entitlements[backing["entitlement"]]
+            assert could_use(installation, entitlement)
+            grants[backing["grant"]] = (entitlement, installation["subsidiary"], backing["licenses"])
+
+    used, owed, lent = Counter(), Counter(), set()
+    for entitlement, subsidiary, licenses in grants.values():
+        used[entitlement["id"]] += licenses
+        if subsidiary != entitlement["owner"]:
+            owed[subsidiary, entitlement["id"]] += licenses * entitlement["price"]
+            lent.add(entitlement["id"])
+
+    assert owed == {(line["borrower"], line["entitlement"]): line["amount"]
+                    for line in report["charges"]}
+    assert all(licenses <= entitlements[name]["count"] for name, licenses in used.items())
+    for entitlement in (entitlements[name] for name in lent):
+        waiting = uncovered[entitlement["owner"], entitlement["product"]]
+        assert not any(could_use(installation, entitlement) for installation in waiting)
+
+    assert lent and report["shortfall"], "the estate was too easy to be a test"
+
+
+def main(size=100_000, subsidiary_count=50, product_count=3):
+    rng = random.Random(1)
+    homes = {f"s{n}": rng.choice(COUNTRIES) for n in range(subsidiary_count)}
+    products = [f"p{n}" for n in range(product_count)]
+    estate = {"entitlements": make_entitlements(rng, size, homes, products),
+              "installations": make_installations(rng, size, homes, products)}
+    with open("estate.json", "w") as file:
+        json.dump(estate, file)
+
+    start = time.monotonic()
+    run = subprocess.run([os.environ["PROGRAM"], "estate.json", "--json"], stdout=subprocess.PIPE,
+                         check=True, timeout=300)
+    seconds = time.monotonic() - start
+
+    report = json.loads(run.stdout, parse_float=Decimal)
+    check(estate, report)
+    covered = sum(outcome["is_covered"] for outcome in report["installations"])
+    print(f"covered {covered} of {len(estate['installations'])} in {seconds:.1f} s")
+
+
+main(*map(int, sys.argv[1:]))
