@@ -5,8 +5,8 @@ import ./coverage { Outcome, Report }
 
 pub fn format(report: Report) -> Text {
   covered = report.installations.count(outcome => outcome.is_covered)
-  summary =
-    "Covered: {covered} of {report.installations.size.with_noun("installation", "installations")}\n"
+  all = report.installations.size.with_noun("installation", "installations")
+  summary = "Covered: {covered.with_commas()} of {all}\n"
   [summary, installations(report), entitlements(report), charges(report), shortfall(report)].join(
     "\n"
   )
