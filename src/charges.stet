@@ -27,6 +27,26 @@ pub spec fn are_exact(estate: Estate, grants: [Grant], charges: [Charge]) -> Boo
   }
 }
 
+// Whatever the prices, a subsidiary that uses only its own licenses never pays another.
+pub proof fn own_licenses_are_free(
+  estate: Estate,
+  grants: [Grant],
+  charges: [Charge],
+  subsidiary: Text,
+  lender: Text,
+) {
+  require are_exact(estate, grants, charges)
+  require every grant in grants {
+    grant.entitlement < estate.entitlements.size and every at in grant.installations {
+      if estate.installations.get(at) is some(member) and member.subsidiary == subsidiary {
+        estate.entitlements[grant.entitlement].owner == subsidiary
+      }
+    }
+  }
+
+  claim charges.sum(charge => cents_charged(charge, subsidiary, lender)) == 0
+}
+
 // Lists the charges by borrower, lender and entitlement.
 pub fn list(estate: Estate, grants: [Grant]) -> List<Charge> {
   claim if succeeds { are_exact(estate, grants, result) }

@@ -1,6 +1,8 @@
 // The rules that every assignment of licenses has to obey, and the audit that decides whether one
 // does. Nothing here knows how an assignment is found.
 
+part harms
+
 import ./estate { Entitlement, Estate, Installation }
 
 // Licenses from one entitlement, and the installations that they stand behind. Both are named by
