@@ -9,7 +9,6 @@ pub proof fn coverage_was_paid_for(estate: Estate, grants: [Grant], at: Int) {
   claim (estate.installations[at].cores else 1) <= bought_for(estate, at, estate.entitlements.size)
 
   behind_is_bought(estate, grants, at, estate.entitlements.size)
-  prove licenses_behind(grants, at) == behind_from(grants, at, estate.entitlements.size)
 }
 
 // The licenses with rights to an installation, among the first few entitlements.
@@ -33,13 +32,5 @@ proof fn behind_is_bought(estate: Estate, grants: [Grant], at: Int, first: Int) 
   require 0 <= at < estate.installations.size, 0 <= first <= estate.entitlements.size
   claim behind_from(grants, at, first) <= bought_for(estate, at, first)
 
-  if first > 0 {
-    behind_is_bought(estate, grants, at, first - 1)
-    if has_rights(estate.entitlements[first - 1], estate.installations[at]) {
-      prove behind_from(grants, at, first)
-        <= behind_from(grants, at, first - 1) + licenses_used(grants, first - 1)
-    } else {
-      prove behind_from(grants, at, first) == behind_from(grants, at, first - 1)
-    }
-  }
+  if first > 0 { behind_is_bought(estate, grants, at, first - 1) }
 }

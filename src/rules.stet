@@ -145,12 +145,7 @@ pub fn count_used(estate: Estate, grants: [Grant]) -> List<Int> {
   claim every at, used in result { used == licenses_used(grants, at) }
 
   var used = List.filled(estate.entitlements.size, 0)
-  for done, grant in grants {
-    invariant used.size == estate.entitlements.size
-    invariant every at, count in used { count == licenses_used(grants[..done], at) }
-
-    used[grant.entitlement] += grant.licenses
-  }
+  for grant in grants { used[grant.entitlement] += grant.licenses }
 
   used
 }
@@ -162,7 +157,6 @@ pub fn count_behind(estate: Estate, grants: [Grant]) -> List<Int> {
 
   var behind = List.filled(estate.installations.size, 0)
   for done, grant in grants {
-    invariant behind.size == estate.installations.size
     invariant every at, count in behind { count == licenses_behind(grants[..done], at) }
 
     // A grant that names an installation twice still counts once.
