@@ -25,3 +25,17 @@
 - Names are compared exactly, so `DE` and `de` are two territories.
 - People and devices are named within a subsidiary. The same name in two subsidiaries means two
   people or devices, which need a license each.
+- Installations of one product on one device have to agree on its territory, user and cores, or the
+  estate is refused. So is one that repeats an id, or whose cores or charges overflow 64 bits.
+- An installation with `cores` takes only core licenses, and one without takes only user or device
+  licenses. A server's cores may come from several entitlements.
+- Installations on one device share a license, or its cores, if it has rights to all of them.
+- A second device also has to be within the license's versions and territories.
+- A subsidiary may be moved onto a borrowed license, and charged for it, so that its own more
+  flexible one can be lent. It's paid that one's price, which may be less.
+- Among spares that would do equally well, the cheapest is borrowed. The charges as a whole aren't
+  minimized.
+- When cores are scarce, the servers that lack the fewest go first. Other ties go by the order of
+  the input, so the same input always gives the same report.
+- The shortfall is in device and core licenses with no further rights, for each version and
+  territory. Licenses with user, second-device or downgrade rights may do the job with fewer.
