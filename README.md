@@ -63,7 +63,7 @@ fn main() {
 }
 ```
 
-`assignment.assign` returns just the grants, and `rules.audit` checks grants that you made yourself.
+`assignment.assign` returns just which licenses stand behind which installations.
 
 ## How good the answer is
 
@@ -91,7 +91,7 @@ assignments that obey these rules (src/rules.stet):
 
 **Proved** of the library's report, for the assignment that was found:
 - An installation counts as covered exactly when it has a license, or for a server, one for each
-  required core. So it's never covered on more licenses than were bought with rights to it.
+  required core. So it's never covered unless that many were bought with rights to it.
 - The licenses that each installation lacks, and those used and spare in each entitlement, are right.
 - What one subsidiary is charged by another adds up to the price of what it borrowed from it. One
   that uses only its own licenses pays nothing.
