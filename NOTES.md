@@ -30,6 +30,8 @@
 - An installation with `cores` takes only core licenses, and one without takes only user or device
   licenses. A server's cores may come from several entitlements.
 - Installations on one device share a license, or its cores, if it has rights to all of them.
+- Copies of one version on one device are bought for once, so they count once when licenses are
+  scarce. Where the purchases would be the same, a workstation with more copies goes first.
 - A second device also has to be within the license's versions and territories.
 - A subsidiary may be moved onto a borrowed license, and charged for it, so that its own more
   flexible one can be lent. It's paid that one's price, which may be less.

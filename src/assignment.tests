@@ -74,6 +74,19 @@ test "two versions on a device share a license if one has rights to both" {
   expect assigned([bought("v2", "A", 1, :device), old_only], both) == ["v2: new", "v1: old"]
 }
 
+test "copies of a version count once, so a license goes where it saves the most purchases" {
+  copies = ["k1", "k2", "k3"].map(id => on_device("kiosk", desktop(id, "A")))
+  anns = [desktop("a1", "A", "ann"), desktop("a2", "A", "ann")]
+  expect assigned([with_second_device(bought("e", "A", 1, :device))], copies + anns) == ["e: a1 a2"]
+  expect assigned([with_second_device(bought("e", "A", 2, :device))], copies + anns)
+    == ["e: k1 k2 k3", "e: a1 a2"]
+}
+
+test "where the purchases are the same, a license goes to the device with more copies" {
+  copies = ["k1", "k2"].map(id => on_device("kiosk", desktop(id, "A")))
+  expect assigned([bought("e", "A", 1, :device)], [desktop("pc", "A")] + copies) == ["e: k1 k2"]
+}
+
 test "a borrowed user license frees the device license that the person had" {
   expect assigned(
     [bought("own", "A", 1, :device), bought("user", "B", 1, :user)],
@@ -114,6 +127,12 @@ test "cores complete the servers that they can, and the rest are held for anothe
     [bought("e", "A", 14, :core)],
     [server("large", "A", 16), server("medium", "A", 8), server("small", "A", 4)],
   ) == ["e x2: large", "e x8: medium", "e x4: small"]
+}
+
+test "copies of a version don't make a server seem further from complete" {
+  copies = ["s1", "s2"].map(id => on_device("small", server(id, "A", 4)))
+  expect assigned([bought("e", "A", 6, :core)], [server("large", "A", 6)] + copies)
+    == ["e x2: large", "e x4: s1 s2"]
 }
 
 test "a server that can't be completed doesn't take cores from one that can" {

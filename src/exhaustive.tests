@@ -2,6 +2,7 @@
 
 import ./assignment { assign }
 import ./estate { Entitlement, Estate, Installation }
+import ./model { could_use, lacking }
 import ./rules { Grant }
 import ./worlds
 
@@ -43,46 +44,89 @@ fn each_assignment(estate: Estate, edit grants: List<Grant>, next: Size, visit: 
   }
 }
 
-fn covered(grants: [Grant]) -> Int { grants.sum(grant => grant.installations.size) }
+fn is_fair(estate: Estate, grants: [Grant]) -> Bool {
+  for grant in grants {
+    bought = estate.entitlements[grant.entitlement]
+    if estate.installations[grant.installations[0]].subsidiary == bought.owner { continue }
+    for at, own in estate.installations {
+      if own.subsidiary != bought.owner or not could_use(own, bought) { continue }
+      if lacking(estate, grants, at) > 0 { return false }
+    }
+  }
 
-fn covered_in(estate: Estate, grants: [Grant], subsidiary: Str) -> Int {
-  covered(
-    grants.filter(grant => estate.installations[grant.installations[0]].subsidiary == subsidiary)
-  )
+  true
 }
 
-// The most that can be covered with fair loans, if no subsidiary does worse than its best alone.
-fn most_covered(estate: Estate) -> Int {
-  var grants = List<Grant>(), alone = List.filled(worlds.subsidiaries.size, 0), most = 0
-  each_assignment(estate, edit grants, 0, tried => {
-    for at, subsidiary in worlds.subsidiaries {
-      own = tried.filter(grant => estate.entitlements[grant.entitlement].owner == subsidiary)
-      alone[at] = max(alone[at], covered_in(estate, own, subsidiary))
+// What's to be kept low: the installations left uncovered, or the licenses left to buy.
+type Aim = uncovered | to_buy
+
+// How each subsidiary fares, where less is better.
+fn scores(estate: Estate, grants: [Grant], aim: Aim) -> List<Int> {
+  var short = Map<(Str, Str, Str), Int>()
+  for at, installed in estate.installations {
+    lack = lacking(estate, grants, at)
+    match aim {
+      :uncovered => short[(installed.subsidiary, installed.id, "")] = min(lack, 1)
+      :to_buy => {
+        // What's bought for a version on a device does for every copy of it there.
+        key = (installed.subsidiary[..], installed.device[..], installed.version[..])
+        edit most = short.get_or_insert(key, 0)
+        most = max(most, lack)
+      }
     }
+  }
+
+  worlds.subsidiaries.map(name => short.map((key, n) => if key.0 == name { n } else { 0 }).sum())
+}
+
+// The best total with fair loans, if no subsidiary does worse than its best alone.
+fn best_score(estate: Estate, aim: Aim) -> Int {
+  var grants = List<Grant>(), alone = scores(estate, [], aim), fair = Set<List<Int>>()
+  each_assignment(estate, edit grants, 0, tried => {
+    if not is_fair(estate, tried) { return }
+    found = scores(estate, tried, aim)
+    has_loans = tried.any(grant => {
+      estate.entitlements[grant.entitlement].owner
+        != estate.installations[grant.installations[0]].subsidiary
+    })
+
+    if not has_loans {
+      for at, score in found { alone[at] = min(alone[at], score) }
+    }
+
+    fair.add(found)
   })
 
-  each_assignment(estate, edit grants, 0, tried => {
-    if covered(tried) <= most or rules.audit(estate, tried) is not none { return }
-    for at, subsidiary in worlds.subsidiaries {
-      if covered_in(estate, tried, subsidiary) < alone[at] { return }
-    }
+  allowed = fair.filter(found => [0, 1, 2].all(at => found[at] <= alone[at]))
+  allowed.map(found => found.sum()).min() else panic("each subsidiary can have its best alone")
+}
 
-    most = covered(tried)
+// How many of the first few estates the search answers worse than it could, and its widest gap.
+fn misses(seeds: Int, make: fn(Int) -> Estate, aim: Aim) -> (Int, Int) {
+  gaps = List.filled_by(seeds, seed => {
+    estate = make(seed)
+    scores(estate, assign(estate), aim).sum() - best_score(estate, aim)
   })
 
-  most
+  (gaps.count(gap => gap > 0), gaps.max() else 0)
 }
 
 // The search isn't exact where licenses can be shared, so it may miss in one estate of fifty.
 test "the search nearly always covers as much as the best assignment" {
   set_time_limit(120s)
-  var misses = 0
-  for seed in 0..500 {
-    estate = worlds.offices(seed, 7)
-    gap = most_covered(estate) - covered(assign(estate))
-    expect gap <= 2
-    if gap > 0 { misses += 1 }
-  }
+  (count, widest) = misses(500, seed => worlds.offices(seed, 7), :uncovered)
+  expect count <= 10 and widest <= 2
+}
 
-  expect misses <= 10
+test "the search nearly always leaves as little to buy as the best assignment" {
+  set_time_limit(120s)
+  (count, widest) = misses(500, seed => worlds.offices(seed, 7), :to_buy)
+  expect count <= 10 and widest <= 1
+}
+
+test "further copies of a version don't make the search leave more to buy" {
+  set_time_limit(120s)
+  (count, widest) =
+    misses(500, seed => worlds.with_copies(seed, worlds.offices(seed, 6), 2), :to_buy)
+  expect count <= 4 and widest <= 1
 }

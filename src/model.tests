@@ -12,7 +12,7 @@ fn for_estates(seed: u32, make: fn(Int, Size) -> Estate, check: fn(Estate)) {
   for size in [3, 6, 9, 14, 40] { check(make(seed, size)) }
 }
 
-fn could_use(installed: Installation, bought: Entitlement) -> Bool {
+pub fn could_use(installed: Installation, bought: Entitlement) -> Bool {
   if bought.product != installed.product { return false }
   if not ([bought.version] + bought.downgrades).has(installed.version) { return false }
   if bought.territories is :only(names) and not names.has(installed.territory) { return false }
@@ -20,12 +20,12 @@ fn could_use(installed: Installation, bought: Entitlement) -> Bool {
   bought.metric == :device or (bought.metric == :user and installed.user is not none)
 }
 
-fn lacking(estate: Estate, grants: [Grant], at: Int) -> Int {
+pub fn lacking(estate: Estate, grants: [Grant], at: Int) -> Int {
   held = grants.filter(grant => grant.installations.has(at)).sum(grant => grant.licenses)
   (estate.installations[at].cores else 1) - held
 }
 
-fn spare(estate: Estate, grants: [Grant], at: Int) -> Int {
+pub fn spare(estate: Estate, grants: [Grant], at: Int) -> Int {
   used = grants.filter(grant => grant.entitlement == at).sum(grant => grant.licenses)
   estate.entitlements[at].count - used
 }

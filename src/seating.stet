@@ -21,6 +21,8 @@ pub data Need {
   device: Size,
   kind: Size,   // Installations of one kind are allowed by the same lots.
   group: Size,  // The group that it would be in if it sat alone.
+  // Whether its device has an earlier copy of this version. One purchase does for both.
+  is_copy: Bool,
   missing: Int,
   seats: List<Size> = [],
 }
@@ -40,7 +42,8 @@ pub type Seating {
   pub readonly needs: List<Need> = [],
   pub readonly seats: List<Seat> = [],  // This includes removed seats, which no need lists.
   changes: List<Change> = [],
-  pub readonly missing: Int = 0,  // Over all needs.
+  missing: Int = 0,              // Over all needs.
+  pub readonly to_buy: Int = 0,  // The same, without the copies.
   seat_count: Int = 0,
 }
 
@@ -62,6 +65,7 @@ pub fn Seating.new(estate: Estate, market: Market) -> Seating {
   }
 
   var kinds = Map<(Str, Str, Bool), Size>(), devices = Map<(Size, Str), Size>()
+  var installed = Set<(Size, Size)>()
   for position in market.installations {
     installation = estate.installations[position]
     subsidiary = subsidiaries.get_or_insert(installation.subsidiary, subsidiaries.size)
@@ -74,9 +78,11 @@ pub fn Seating.new(estate: Estate, market: Market) -> Seating {
     }
 
     group = seating.pool.group(subsidiary, seating.lots_by_kind[kind])
+    is_copy = not installed.add((device, kind))
     missing = installation.required()
-    seating.needs.push(Need { position, subsidiary, device, kind, group, missing })
+    seating.needs.push(Need { position, subsidiary, device, kind, group, is_copy, missing })
     seating.missing += missing
+    if not is_copy { seating.to_buy += missing }
   }
 
   seating
@@ -112,8 +118,15 @@ fn lots_where(offered: [Entitlement], passes: fn(Entitlement) -> Bool) -> BitSet
 
 pub fn Seating.is_covered(self, need: Size) -> Bool { @needs[need].missing == 0 }
 
-// Lower is better: fewer licenses to buy, then fewer loans, then fewer seats.
-pub fn Seating.cost(self) -> (Int, Int, Int) { (@missing, @pool.loan_count, @seat_count) }
+// Lower is better: fewer licenses to buy, then less uncovered, then fewer loans, then fewer seats.
+pub fn Seating.cost(self) -> (Int, Int, Int, Int) {
+  (@to_buy, @missing, @pool.loan_count, @seat_count)
+}
+
+// What it's worth to cover an installation. One purchase saved outweighs any number of copies.
+pub fn Seating.worth(self, need: Size) -> Int {
+  if @needs[need].is_copy { 1 } else { @needs.size }
+}
 
 // The different ways in which the lots reach one person's or one device's installations.
 pub fn Seating.reaches(self, needs: [Size]) -> List<Reach> {
@@ -241,18 +254,22 @@ pub fn Seating.into_grants(take self) -> List<Grant> {
 
 fn Seating.sit(edit self, seat: Size) {
   @seat_count += 1
-  for member in @seats[seat].members {
-    @needs[member].seats.push(seat)
-    @needs[member].missing -= @seats[seat].licenses
-    @missing -= @seats[seat].licenses
-  }
+  for member in @seats[seat].members { @needs[member].seats.push(seat) }
+
+  @add_missing(seat, -@seats[seat].licenses)
 }
 
 fn Seating.stand(edit self, seat: Size) {
   @seat_count -= 1
+  for member in @seats[seat].members { @needs[member].seats.retain(other => other != seat) }
+
+  @add_missing(seat, @seats[seat].licenses)
+}
+
+fn Seating.add_missing(edit self, seat: Size, licenses: Int) {
   for member in @seats[seat].members {
-    @needs[member].seats.retain(other => other != seat)
-    @needs[member].missing += @seats[seat].licenses
-    @missing += @seats[seat].licenses
+    @needs[member].missing += licenses
+    @missing += licenses
+    if not @needs[member].is_copy { @to_buy += licenses }
   }
 }

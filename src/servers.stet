@@ -54,8 +54,9 @@ fn improve(edit seating: Seating, servers: [Server]) -> Bool {
     or rearrange(edit seating, servers)
 }
 
+// The cores that would have to be bought for it.
 fn missing(seating: Seating, server: Server) -> Int {
-  server.sum(need => seating.needs[need].missing)
+  server.sum(need => if seating.needs[need].is_copy { 0 } else { seating.needs[need].missing })
 }
 
 fn covered_on(seating: Seating, server: Server) -> List<Size> {
@@ -114,7 +115,7 @@ fn rearrange(edit seating: Seating, servers: [Server]) -> Bool {
 // Takes a server's cores back, and supplies it again before or after the waiting servers. That
 // stands only if there's less to buy, and none of the server's installations is worse off.
 fn resupply(edit seating: Seating, server: Server, waiting: [Server], goes_first: Bool) -> Bool {
-  to_buy = seating.missing
+  to_buy = seating.to_buy
   lacked = server.map(need => (need, seating.needs[need].missing))
   seating.attempt((edit trial) => {
     clear(edit trial, server)
@@ -124,7 +125,7 @@ fn resupply(edit seating: Seating, server: Server, waiting: [Server], goes_first
     }
 
     _ = supply(edit trial, server)
-    trial.missing < to_buy and lacked.all(((need, was)) => trial.needs[need].missing <= was)
+    trial.to_buy < to_buy and lacked.all(((need, was)) => trial.needs[need].missing <= was)
   })
 }
 
@@ -138,7 +139,7 @@ fn shape_of(seating: Seating, server: Server) -> Shape {
 }
 
 // Gives one server what cores it can have, beginning with licenses that serve most of its
-// installations at once. Returns whether there were any.
+// versions at once. Returns whether there were any.
 fn supply(edit seating: Seating, server: Server) -> Bool {
   can_gain = server.any(need => {
     not seating.is_covered(need) and seating.has_room(seating.needs[need].group)
@@ -147,7 +148,11 @@ fn supply(edit seating: Seating, server: Server) -> Bool {
   if not can_gain { return false }
 
   before = missing(seating, server)
-  for reach in seating.reaches(server).sorted_by(reach => -reach.members.size) {
+  widest_first = seating.reaches(server).sorted_by(reach => {
+    -reach.members.count(need => not seating.needs[need].is_copy)
+  })
+
+  for reach in widest_first {
     loop {
       short = reach.members.filter(need => not seating.is_covered(need))
       wanted = short.map(need => seating.needs[need].missing).min() else break

@@ -58,6 +58,7 @@ fn shape_of(seating: Seating, holder: Holder, promised: BitSet) -> List<Int> {
     shape.push(seating.needs[need].group)
     shape.push(devices.get_or_insert(seating.needs[need].device, devices.size))
     shape.push(if seat is none { -1 } else { seats.get_or_insert(seat, seats.size) })
+    shape.push(seating.worth(need))
     shape.push(Int(promised.has(need)))
   }
 

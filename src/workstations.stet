@@ -1,7 +1,7 @@
 // Covers one product's workstations with user and device licenses.
 //
 // The pool finds the most seats that can be filled. What's decided here is which installations
-// share a seat, and no fast method does that perfectly. So the seats that cover most go first, and
+// share a seat, and no fast method does that perfectly. So the seats that save most go first, and
 // trades then improve on that.
 
 part trades
@@ -139,7 +139,7 @@ fn make_offer(seating: Seating, bundle: [Size]) -> Offer {
       inside.get_or_insert(seat, []).push(need)
     } else {
       offer.members.push(need)
-      offer.gain += 1
+      offer.gain += seating.worth(need)
     }
   }
 

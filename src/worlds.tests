@@ -68,6 +68,17 @@ pub fn mixed(seed: Int, size: Size) -> Estate {
   estate
 }
 
+// Installs some versions again on devices that already run them.
+pub fn with_copies(seed: Int, take estate: Estate, copies: Size) -> Estate {
+  var rng = random.stream(seed, 2)
+  for number in 0..copies {
+    original = pick(edit rng, estate.installations)
+    estate.installations.push(Installation { ..original, id: "copy{number}" })
+  }
+
+  estate
+}
+
 fn pick<T: Copy>(edit rng: Rng, choices: [T]) -> T { choices[rng.below(choices.size)] }
 
 fn entitlement(edit rng: Rng, number: Int, metric: Metric) -> Entitlement {
