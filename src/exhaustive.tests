@@ -1,8 +1,8 @@
-// Measures the search against one that tries every assignment of workstations.
+// Measures the search against one that tries every assignment.
 
 import ./assignment { assign }
 import ./estate { Entitlement, Estate, Installation }
-import ./model { could_use, lacking }
+import ./model { could_use, lacking, spare }
 import ./rules { Grant }
 import ./worlds
 
@@ -20,16 +20,16 @@ fn covers(bought: Entitlement, sharers: [Installation]) -> Bool {
   devices == 1 or (devices == 2 and bought.second_device and is_one_person)
 }
 
-// Visits every way to extend the grants to the installations from `next` on.
-fn each_assignment(estate: Estate, edit grants: List<Grant>, next: Size, visit: fn([Grant])) {
+// Visits every way to extend the grants to the workstations from `next` on.
+fn each_seating(estate: Estate, edit grants: List<Grant>, next: Size, visit: fn([Grant])) {
   if next == estate.installations.size { return visit(grants) }
-  each_assignment(estate, edit grants, next + 1, visit)
+  each_seating(estate, edit grants, next + 1, visit)
 
   for at in 0..grants.size {
     grants[at].installations.push(next)
     sharers = grants[at].installations.map(member => estate.installations[member])
     if covers(estate.entitlements[grants[at].entitlement], sharers) {
-      each_assignment(estate, edit grants, next + 1, visit)
+      each_seating(estate, edit grants, next + 1, visit)
     }
 
     _ = grants[at].installations.pop()
@@ -39,8 +39,54 @@ fn each_assignment(estate: Estate, edit grants: List<Grant>, next: Size, visit: 
     if grants.count(grant => grant.entitlement == entitlement) == bought.count { continue }
     if not covers(bought, [estate.installations[next]]) { continue }
     grants.push(Grant { entitlement, licenses: 1, installations: [next] })
-    each_assignment(estate, edit grants, next + 1, visit)
+    each_seating(estate, edit grants, next + 1, visit)
     _ = grants.pop()
+  }
+}
+
+// Every set of one server's installations that a core license could cover, as a grant of none.
+fn list_core_choices(estate: Estate) -> List<Grant> {
+  var choices = List<Grant>()
+  for entitlement, bought in estate.entitlements {
+    for at, installed in estate.installations {
+      if not could_use(installed, bought) { continue }
+      joined = choices.filter(choice => {
+        choice.entitlement == entitlement
+          and estate.installations[choice.installations[0]].device == installed.device
+      })
+
+      choices.push(Grant { entitlement, licenses: 0, installations: [at] })
+      for choice in joined {
+        choices.push(Grant { ..choice, installations: choice.installations + [at] })
+      }
+    }
+  }
+
+  choices
+}
+
+// Visits every way to extend the grants with some number of cores for each of the choices.
+fn each_supply(estate: Estate, edit grants: List<Grant>, choices: [Grant], visit: fn([Grant])) {
+  choice = choices.first() else return visit(grants)
+  each_supply(estate, edit grants, choices[1..], visit)
+
+  var most = spare(estate, grants, choice.entitlement)
+  for at in choice.installations { most = min(most, lacking(estate, grants, at)) }
+
+  for licenses in 1..=most {
+    grants.push(Grant { ..choice, licenses })
+    each_supply(estate, edit grants, choices[1..], visit)
+    _ = grants.pop()
+  }
+}
+
+// The estate has either workstations or servers.
+fn each_assignment(estate: Estate, visit: fn([Grant])) {
+  var grants = List<Grant>()
+  if estate.installations[0].cores is none {
+    each_seating(estate, edit grants, 0, visit)
+  } else {
+    each_supply(estate, edit grants, list_core_choices(estate), visit)
   }
 }
 
@@ -81,8 +127,8 @@ fn scores(estate: Estate, grants: [Grant], aim: Aim) -> List<Int> {
 
 // The best total with fair loans, if no subsidiary does worse than its best alone.
 fn best_score(estate: Estate, aim: Aim) -> Int {
-  var grants = List<Grant>(), alone = scores(estate, [], aim), fair = Set<List<Int>>()
-  each_assignment(estate, edit grants, 0, tried => {
+  var alone = scores(estate, [], aim), fair = Set<List<Int>>()
+  each_assignment(estate, tried => {
     if not is_fair(estate, tried) { return }
     found = scores(estate, tried, aim)
     has_loans = tried.any(grant => {
@@ -129,4 +175,17 @@ test "further copies of a version don't make the search leave more to buy" {
   (count, widest) =
     misses(500, seed => worlds.with_copies(seed, worlds.offices(seed, 6), 2), :to_buy)
   expect count <= 4 and widest <= 1
+}
+
+// The server that lacks the fewest cores goes first, though a license might save more elsewhere.
+test "servers that run several versions usually have as few cores to buy as they could" {
+  set_time_limit(120s)
+  (count, widest) = misses(500, worlds.racks, :to_buy)
+  expect count <= 30 and widest <= 3
+}
+
+test "servers that run several versions are usually completed as often as they could be" {
+  set_time_limit(120s)
+  (count, widest) = misses(500, worlds.racks, :uncovered)
+  expect count <= 25 and widest <= 2
 }

@@ -68,6 +68,26 @@ pub fn mixed(seed: Int, size: Size) -> Estate {
   estate
 }
 
+// Three small servers that often run both versions, and too few cores that have rights to both.
+pub fn racks(seed: Int) -> Estate {
+  var rng = random.new(seed)
+  entitlements = List.filled_by(4, at => {
+    Entitlement { ..entitlement(edit rng, at, :core), count: rng.between(1, 3) }
+  })
+
+  var installations = List<Installation>()
+  for _ in 0..3 {
+    server = Installation { ..machine(edit rng, installations.size), cores: rng.between(1, 3) }
+    installations.push(server)
+    if rng.chance(0.7) {
+      version: Name = if server.version == "1" { "2" } else { "1" }
+      installations.push(Installation { ..server, id: "i{installations.size}", version })
+    }
+  }
+
+  Estate { entitlements, installations }
+}
+
 // Installs some versions again on devices that already run them.
 pub fn with_copies(seed: Int, take estate: Estate, copies: Size) -> Estate {
   var rng = random.stream(seed, 2)
