@@ -35,6 +35,7 @@
 - A second device also has to be within the license's versions and territories.
 - A subsidiary may be moved onto a borrowed license, and charged for it, so that its own more
   flexible one can be lent. It's paid that one's price, which may be less.
+- A subsidiary's own spares are used before a loan, even if it takes several to replace one.
 - Among spares that would do equally well, the cheapest is borrowed. The charges as a whole aren't
   minimized.
 - When cores are scarce, the servers that lack the fewest go first. Other ties go by the order of

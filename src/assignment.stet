@@ -3,6 +3,7 @@
 
 import ./estate { Estate }
 import ./rules { Grant }
+import ./savings
 import ./seating { Market }
 import ./servers
 import ./workstations
@@ -41,16 +42,23 @@ fn propose(estate: Estate) -> List<Grant> {
 fn serve(estate: Estate, market: Market, has_servers: Bool) -> List<Grant> {
   subsidiaries = split_by_subsidiary(estate, market)
   own_grants = subsidiaries.flat_map(own => {
-    if has_servers {
+    found = if has_servers {
       servers.cover_alone(estate, own)
     } else {
       workstations.cover_alone(estate, own)
     }
+
+    savings.make(estate, own, found)
   })
 
   if subsidiaries.size == 1 { return own_grants }
-  if has_servers { return servers.cover_with_loans(estate, market, own_grants) }
-  workstations.cover_with_loans(estate, market, own_grants)
+  found = if has_servers {
+    servers.cover_with_loans(estate, market, own_grants)
+  } else {
+    workstations.cover_with_loans(estate, market, own_grants)
+  }
+
+  savings.make(estate, market, found)
 }
 
 fn split_by_subsidiary(estate: Estate, market: Market) -> List<Market> {

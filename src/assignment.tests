@@ -117,6 +117,13 @@ test "a purchaser's installation isn't traded for a borrower's two" {
   ) == ["user: a1 a2"]
 }
 
+test "a shared license isn't borrowed while the subsidiary's own would cover each device" {
+  anns = [desktop("a1", "A", "ann"), desktop("a2", "A", "ann")]
+  bos = ["b1", "b2", "b3"].map(id => located("FR", desktop(id, "A", "bo")))
+  expect assigned([bought("own", "A", 2, :device), bought("user", "B", 2, :user)], bos + anns)
+    == ["user: b1 b2 b3", "own: a1", "own: a2"]
+}
+
 test "a server's cores may come from its own licenses and a loan" {
   expect assigned([bought("a", "A", 12, :core), bought("b", "B", 8, :core)], [server("s", "A", 16)])
     == ["a x12: s", "b x4: s"]
@@ -189,6 +196,14 @@ test "two versions change to shared cores so that another server can have the se
     [limited_to(["DE"], with_downgrade(bought("both", "C", 4, :core))), new_only, old_only],
     [server("new", "A", 4), on_device("new", older(server("old", "A", 4)))] + abroad,
   ) == ["both x4: new old", "v2 x4: new-b", "v1 x4: old-b"]
+}
+
+test "shared cores aren't borrowed while the subsidiary's own would cover each version" {
+  old_only = Entitlement { ..bought("v1", "A", 4, :core), version: "1" }
+  expect assigned(
+    [with_downgrade(bought("both", "B", 8, :core)), old_only, bought("v2", "A", 3, :core)],
+    [server("new", "A", 4), on_device("new", older(server("old", "A", 4)))],
+  ) == ["both: new old", "v2 x3: new", "v1 x3: old"]
 }
 
 test "huge counts take no longer than small ones" {

@@ -166,7 +166,8 @@ pub fn count_behind(estate: Estate, grants: [Grant]) -> List<Int> {
   behind
 }
 
-fn check_rights(estate: Estate, grant: Grant) -> Bool {
+// Whether a grant names real records, and its licenses may cover all of its installations at once.
+pub fn check_rights(estate: Estate, grant: Grant) -> Bool {
   claim result == is_within_rights(estate, grant)
 
   all = estate.installations

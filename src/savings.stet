@@ -1,0 +1,182 @@
+// Makes the savings that the search overlooks. It works with groups and seats, so it can end with a
+// loan that spare licenses would replace between them, or miss a license that could be shared.
+//
+// Each step here leaves less to buy, or as much with fewer loans, and none uncovers anything.
+
+import ./estate { Estate, Installation, Name }
+import ./rules { Grant }
+import ./seating { Market }
+
+// A device or a person, in a subsidiary.
+type Sharer = device(Text, Text) | person(Text, Text)
+
+// A grant that could be made of spare licenses, or of a host's with more installations on them.
+// Its `licenses` are as many as there are to be had.
+type Draft { grant: Grant, host: Size? = none }
+
+type Ledger {
+  grants: List<Grant> = [],                // One that's been replaced stays here, with no licenses.
+  hosts: Map<Sharer, List<Size>> = Map(),  // The grants that a sharer might be able to join.
+  spare: Map<Size, Int>,
+  missing: Map<Size, Int>,
+}
+
+// Improves one market's grants, whose loans have to be fair, until no saving is left.
+pub fn make(estate: Estate, market: Market, take grants: List<Grant>) -> List<Grant> {
+  var ledger = Ledger {
+    spare: Map.of(market.entitlements, at => (at, Int(estate.entitlements[at].count))),
+    missing: Map.of(market.installations, at => (at, Int(estate.installations[at].required()))),
+  }
+
+  for grant in take grants { ledger.add(estate, grant) }
+
+  cheapest_first = market.entitlements.sorted_by(at => estate.entitlements[at].price.units)
+  owned = cheapest_first.group_by(at => copy estate.entitlements[at].owner)
+  loop {
+    // Owners go first, so what's then spare is free to lend.
+    for at in market.installations {
+      ledger.cover(estate, at, owned.get(estate.installations[at].subsidiary) else [])
+    }
+
+    spares = cheapest_first.filter(at => ledger.spare[at] > 0)
+    for at in market.installations { ledger.cover(estate, at, spares) }
+
+    if not ledger.return_loans(estate, owned) { break }
+  }
+
+  ledger.grants.retain(grant => grant.licenses > 0)
+  take ledger.grants
+}
+
+// Gives an installation what it lacks, as far as it can share licenses or the sources have some.
+fn Ledger.cover(edit self, estate: Estate, at: Size, sources: [Size]) {
+  while @missing[at] > 0 {
+    drafts = @plan(estate, [at], sources) else return
+    _ = @carry_out(estate, drafts, @missing[at])
+  }
+}
+
+// Gives back the loans that their borrowers can do without, and returns whether there were any.
+fn Ledger.return_loans(edit self, estate: Estate, owned: Map<Name, List<Size>>) -> Bool {
+  var has_returned = false
+  for loan in 0..@grants.size {
+    borrower = estate.installations[@grants[loan].installations[0]].subsidiary
+    if borrower == estate.entitlements[@grants[loan].entitlement].owner { continue }
+
+    // The installation with the least choice goes first, or another might take its only license.
+    own = owned.get(borrower) else []
+    members = @grants[loan].installations.sorted_by(member => {
+      own.count(at => {
+        @spare[at] > 0 and rules.allows(estate.entitlements[at], estate.installations[member])
+      })
+    })
+
+    while @grants[loan].licenses > 0 {
+      drafts = @plan(estate, members, own) else break
+      @take_back(loan, @carry_out(estate, drafts, @grants[loan].licenses))
+      has_returned = true
+    }
+  }
+
+  has_returned
+}
+
+// Finds one more license for each of the members, or returns none.
+fn Ledger.plan(self, estate: Estate, members: [Size], sources: [Size]) -> List<Draft>? {
+  var drafts = List<Draft>()
+  for member in members {
+    if drafts.find_where(draft => can_join(estate, draft.grant, member)) is some(found) {
+      drafts[found].grant.installations.push(member)
+    } else {
+      var draft = try (@draft_on_host(estate, member, drafts)
+        else @draft_on_spare(estate, member, drafts, sources))
+      draft.grant.installations.push(member)
+      drafts.push(draft)
+    }
+  }
+
+  drafts
+}
+
+fn Ledger.draft_on_host(self, estate: Estate, member: Size, drafts: [Draft]) -> Draft? {
+  for sharer in sharers_of(estate.installations[member]) {
+    for host in @hosts.get(sharer) else [] {
+      if @grants[host].licenses == 0 or not can_join(estate, @grants[host], member) { continue }
+      if not drafts.any(draft => draft.host == host) { return Draft { grant: @grants[host], host } }
+    }
+  }
+
+  none
+}
+
+fn Ledger.draft_on_spare(
+  self,
+  estate: Estate,
+  member: Size,
+  drafts: [Draft],
+  sources: [Size],
+) -> Draft? {
+  for entitlement in sources {
+    if not rules.allows(estate.entitlements[entitlement], estate.installations[member]) { continue }
+
+    // Only workstations can draft an entitlement twice, and they take one license each time.
+    drafted = drafts.count(draft => draft.host is none and draft.grant.entitlement == entitlement)
+    licenses = @spare[entitlement] - drafted
+    if licenses > 0 {
+      return Draft { grant: Grant { entitlement, licenses, installations: [] } }
+    }
+  }
+
+  none
+}
+
+fn can_join(estate: Estate, grant: Grant, at: Size) -> Bool {
+  rules.allows(estate.entitlements[grant.entitlement], estate.installations[at])
+    and not grant.installations.has(at)
+    and rules.check_rights(estate, Grant { ..grant, installations: grant.installations + [at] })
+}
+
+fn sharers_of(installation: Installation) -> List<Sharer> {
+  var sharers: List<Sharer> = [:device(installation.subsidiary, installation.device)]
+  if installation.user is some(user) { sharers.push(:person(installation.subsidiary, user)) }
+  sharers
+}
+
+// Grants as many of the wanted licenses as every draft has, and returns how many that is.
+fn Ledger.carry_out(edit self, estate: Estate, take drafts: List<Draft>, wanted: Int) -> Int {
+  var licenses = wanted
+  for draft in drafts { licenses = min(licenses, draft.grant.licenses) }
+
+  for Draft { grant, host } in take drafts {
+    if host is some(at) { @take_back(at, licenses) }
+    @add(estate, Grant { ..grant, licenses, installations: grant.installations.sorted() })
+  }
+
+  licenses
+}
+
+fn Ledger.add(edit self, estate: Estate, take grant: Grant) {
+  @spare[grant.entitlement] -= grant.licenses
+  var sharers = Set<Sharer>()
+  for at in grant.installations {
+    @missing[at] -= grant.licenses
+    sharers.extend(sharers_of(estate.installations[at]))
+  }
+
+  // A person with thousands of devices would be slow to search if all of their grants were listed.
+  entitlement = estate.entitlements[grant.entitlement]
+  devices = sharers.count(sharer => sharer is :device(_, _))
+  takes_another_device = entitlement.metric is :user or (entitlement.second_device and devices == 1)
+  for sharer in sharers {
+    if sharer is :person(_, _) and not takes_another_device { continue }
+    @hosts.get_or_insert(sharer, []).push(@grants.size)
+  }
+
+  @grants.push(grant)
+}
+
+fn Ledger.take_back(edit self, grant: Size, licenses: Int) {
+  @grants[grant].licenses -= licenses
+  @spare[@grants[grant].entitlement] += licenses
+  for at in @grants[grant].installations { @missing[at] += licenses }
+}
