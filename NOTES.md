@@ -38,7 +38,8 @@
 - A subsidiary's own spares are used before a loan, even if it takes several to replace one.
 - Among spares that would do equally well, the cheapest is borrowed. The charges as a whole aren't
   minimized.
-- When cores are scarce, the servers that lack the fewest go first. Other ties go by the order of
+- When cores are scarce, the servers that lack the fewest go first, counting the version that lacks
+  most. In a tie, the one with more to buy across its versions does. Other ties go by the order of
   the input, so the same input always gives the same report.
 - The shortfall is in device and core licenses with no further rights, for each version and
   territory. Licenses with user, second-device or downgrade rights may do the job with fewer.

@@ -175,6 +175,17 @@ test "two versions on a server share cores that have rights to both" {
   ) == ["both x6: new old", "plain x2: new"]
 }
 
+test "cores that two versions can share go to the server that runs both" {
+  expect assigned(
+    [with_downgrade(bought("e", "A", 4, :core))],
+    [
+      server("single", "A", 4),
+      server("new", "A", 4),
+      on_device("new", older(server("old", "A", 4))),
+    ],
+  ) == ["e x4: new old"]
+}
+
 test "two versions change to separate cores so that another server can have the shared ones" {
   new_only = limited_to(["DE"], bought("v2", "A", 4, :core))
   old_only = Entitlement { ..new_only, id: "v1", version: "1" }

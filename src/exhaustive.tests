@@ -181,11 +181,11 @@ test "further copies of a version don't make the search leave more to buy" {
 test "servers that run several versions usually have as few cores to buy as they could" {
   set_time_limit(120s)
   (count, widest) = misses(500, worlds.racks, :to_buy)
-  expect count <= 30 and widest <= 3
+  expect count <= 15 and widest <= 2
 }
 
 test "servers that run several versions are usually completed as often as they could be" {
   set_time_limit(120s)
   (count, widest) = misses(500, worlds.racks, :uncovered)
-  expect count <= 25 and widest <= 2
+  expect count <= 10 and widest <= 1
 }

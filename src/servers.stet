@@ -41,11 +41,15 @@ pub fn cover_with_loans(estate: Estate, market: Market, own_grants: [Grant]) -> 
   seating.into_grants()
 }
 
-// The servers, beginning with those that lack the fewest cores.
+// The servers, beginning with those that the fewest shared cores would complete. In a tie, the one
+// with more versions to buy for goes first.
 fn list_nearest_first(seating: Seating) -> List<Server> {
   needs = List.filled_by(seating.needs.size, at => Size(at))
   servers = needs.group_by(need => seating.needs[need].device).values()
-  servers.sorted_by(server => missing(seating, server))
+  servers.sorted_by(server => {
+    most = server.map(need => seating.needs[need].missing).max() else 0
+    (most, -missing(seating, server))
+  })
 }
 
 fn improve(edit seating: Seating, servers: [Server]) -> Bool {
