@@ -11,6 +11,18 @@ pub proof fn coverage_was_paid_for(estate: Estate, grants: [Grant], at: Int) {
   behind_is_bought(estate, grants, at, estate.entitlements.size)
 }
 
+// A subsidiary that has to buy has had the full use of what it bought. Each of its licenses with
+// rights to the uncovered installation is in use, and none by another subsidiary.
+pub proof fn purchaser_had_full_use(estate: Estate, grants: [Grant], at: Size, position: Size) {
+  require obeys_rules(estate, grants)
+  require at < estate.installations.size, position < estate.entitlements.size
+  require estate.entitlements[position].owner == estate.installations[at].subsidiary
+  require has_rights(estate.entitlements[position], estate.installations[at])
+  require not is_covered(estate, grants, at)
+  claim licenses_used(grants.filter(grant => not is_loan(estate, grant)), position)
+    == estate.entitlements[position].count
+}
+
 // The licenses with rights to an installation, among the first few entitlements.
 pub spec fn bought_for(estate: Estate, at: Int, first: Int) -> Int {
   require 0 <= at < estate.installations.size, 0 <= first <= estate.entitlements.size

@@ -1,7 +1,7 @@
 // The rules that every assignment of licenses has to obey, and the audit that decides whether one
 // does. Nothing here knows how an assignment is found.
 
-part harms
+part harms, waste
 
 import ./estate { Entitlement, Estate, Installation }
 
@@ -9,7 +9,7 @@ import ./estate { Entitlement, Estate, Installation }
 // their positions in the estate's lists.
 pub data Grant { entitlement: Size, licenses: Int, installations: List<Size> }
 
-pub type Breach = outside_rights | overused | unfair_loan
+pub type Breach = outside_rights | overused | unfair_loan | oversupplied | unused_spare
 
 // Whether the entitlement's rights reach the installation, whoever owns it.
 pub spec fn has_rights(entitlement: Entitlement, installation: Installation) -> Bool {
@@ -102,6 +102,8 @@ pub spec fn obeys_rules(estate: Estate, grants: [Grant]) -> Bool {
   (every grant in grants { is_within_rights(estate, grant) })
     and is_within_counts(estate, grants)
     and lends_fairly(estate, grants)
+    and is_within_needs(estate, grants)
+    and uses_spares(estate, grants)
 }
 
 // Whether the entitlement's licenses may be used for this installation.
@@ -136,6 +138,8 @@ pub fn audit(estate: Estate, grants: [Grant]) -> Breach? {
   }
 
   if not check_loans(estate, grants) { return :unfair_loan }
+  if not check_needs(estate, grants) { return :oversupplied }
+  if not check_spares(estate, grants) { return :unused_spare }
   none
 }
 

@@ -89,3 +89,24 @@ test "a license that its owner can't use may be lent" {
 
   expect audit(estate, [grant(0, 1, 1)]) is none
 }
+
+test "an installation can't be given more licenses than it requires" {
+  estate = Estate {
+    entitlements: [bought("own", "A", 9, :core), bought("other", "B", 9, :core)],
+    installations: [server("s", "A", 9)],
+  }
+
+  expect audit(estate, [grant(0, 9, 0)]) is none
+  expect audit(estate, [grant(0, 9, 0), grant(1, 1, 0)]) == :oversupplied
+}
+
+test "a license can't lie spare while an installation that could use it is uncovered" {
+  estate = Estate {
+    entitlements: [bought("e", each("A", "B"), 4, :core), bought("desks", "A", 1, :device)],
+    installations: [server("s", "A", 6)],
+  }
+
+  expect audit(estate, [grant(0, 4, 0)]) is none
+  expect audit(estate, [grant(0, 3, 0)]) == :unused_spare
+  expect audit(estate, []) == :unused_spare
+}
