@@ -9,7 +9,13 @@ import ./estate { Entitlement, Estate, Installation }
 // their positions in the estate's lists.
 pub data Grant { entitlement: Size, licenses: Int, installations: List<Size> }
 
-pub type Breach = outside_rights | overused | unfair_loan | oversupplied | unused_spare
+pub type Breach =
+  | outside_rights
+  | overused
+  | unfair_loan
+  | oversupplied
+  | unused_spare
+  | needless_loan
 
 // Whether the entitlement's rights reach the installation, whoever owns it.
 pub spec fn has_rights(entitlement: Entitlement, installation: Installation) -> Bool {
@@ -104,6 +110,7 @@ pub spec fn obeys_rules(estate: Estate, grants: [Grant]) -> Bool {
     and lends_fairly(estate, grants)
     and is_within_needs(estate, grants)
     and uses_spares(estate, grants)
+    and borrows_only_at_need(estate, grants)
 }
 
 // Whether the entitlement's licenses may be used for this installation.
@@ -140,6 +147,7 @@ pub fn audit(estate: Estate, grants: [Grant]) -> Breach? {
   if not check_loans(estate, grants) { return :unfair_loan }
   if not check_needs(estate, grants) { return :oversupplied }
   if not check_spares(estate, grants) { return :unused_spare }
+  if not check_borrowing(estate, grants) { return :needless_loan }
   none
 }
 

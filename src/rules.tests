@@ -1,3 +1,4 @@
+import ./estate { Metric }
 import ./samples {
   bought, desktop, limited_to, located, older, on_device, server, with_downgrade,
   with_second_device,
@@ -109,4 +110,38 @@ test "a license can't lie spare while an installation that could use it is uncov
   expect audit(estate, [grant(0, 4, 0)]) is none
   expect audit(estate, [grant(0, 3, 0)]) == :unused_spare
   expect audit(estate, []) == :unused_spare
+}
+
+// Audits a license that A borrows for all of the installations, while its own lie spare.
+fn audit_loan(
+  metric: Metric,
+  own: List<Entitlement>,
+  installations: List<Installation>,
+) -> Breach? {
+  entitlements = [with_downgrade(bought("lent", "B", 1, metric))] + own
+  all = List.filled_by(installations.size, at => Size(at))
+  audit(Estate { entitlements, installations }, [
+    Grant { entitlement: 0, licenses: 1, installations: all },
+  ])
+}
+
+test "nobody borrows for an installation while their own license for it lies spare" {
+  pc = desktop("pc", "A")
+  expect audit_loan(:device, [bought("own", "A", 1, :device)], [pc]) == :needless_loan
+  expect audit_loan(:device, [bought("own", "A", 0, :device)], [pc]) is none
+  expect audit_loan(:device, [bought("other", "C", 1, :device)], [pc]) is none
+  expect audit_loan(:device, [bought("own", "A", 1, :device)], [older(pc)]) is none
+}
+
+test "a shared license may be borrowed only if the borrower's spares wouldn't replace it" {
+  anns = [desktop("a1", "A", "ann"), desktop("a2", "A", "ann")]
+  expect audit_loan(:user, [bought("own", "A", 1, :device)], anns) is none
+  expect audit_loan(:user, [bought("own", "A", 2, :device)], anns) == :needless_loan
+  expect audit_loan(:user, [bought("own", "A", 1, :user)], anns) == :needless_loan
+
+  both = [server("new", "A", 1), on_device("new", older(server("old", "A", 1)))]
+  new_only = bought("v2", "A", 1, :core)
+  old_only = Entitlement { ..new_only, id: "v1", version: "1" }
+  expect audit_loan(:core, [new_only], both) is none
+  expect audit_loan(:core, [new_only, old_only], both) == :needless_loan
 }

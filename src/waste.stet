@@ -24,6 +24,50 @@ pub spec fn uses_spares(estate: Estate, grants: [Grant]) -> Bool {
   }
 }
 
+// Whether one of the subsidiary's spare licenses could take the place of one in the grant.
+pub spec fn has_own_substitute(estate: Estate, grants: [Grant], grant: Grant) -> Bool {
+  first = grant.installations.first() else return false
+  installation = estate.installations.get(first) else return false
+  any position, entitlement in estate.entitlements {
+    entitlement.owner == installation.subsidiary
+      and licenses_spare(estate, grants, position) > 0
+      and is_within_rights(estate, Grant { ..grant, entitlement: position })
+  }
+}
+
+// Whether the installation's subsidiary has that many licenses spare in an entitlement for it.
+pub spec fn has_own_spares(
+  estate: Estate,
+  grants: [Grant],
+  installation: Installation,
+  licenses: Int,
+) -> Bool {
+  any position, entitlement in estate.entitlements {
+    entitlement.owner == installation.subsidiary
+      and has_rights(entitlement, installation)
+      and licenses_spare(estate, grants, position) >= licenses
+  }
+}
+
+// Whether the borrower's spares would replace a borrowed license, singly or between them.
+// Installations on one device can share a spare, but those on several may need one each.
+pub spec fn is_needless(estate: Estate, grants: [Grant], loan: Grant) -> Bool {
+  if not is_within_rights(estate, loan) { return false }
+
+  all = estate.installations
+  members = loan.installations
+  first = all[members[0]]
+  enough = if every at in members { all[at].device == first.device } { 1 } else { members.size }
+  has_own_substitute(estate, grants, loan)
+    or every at in members { has_own_spares(estate, grants, all[at], enough) }
+}
+
+pub spec fn borrows_only_at_need(estate: Estate, grants: [Grant]) -> Bool {
+  every grant in grants {
+    if is_loan(estate, grant) { not is_needless(estate, grants, grant) }
+  }
+}
+
 // Some licenses that are spare in one entitlement.
 data Spare { entitlement: Size, licenses: Int }
 
@@ -86,4 +130,61 @@ fn check_needs(estate: Estate, grants: [Grant]) -> Bool {
   }
 
   true
+}
+
+fn check_borrowing(estate: Estate, grants: [Grant]) -> Bool {
+  proved require every grant in grants { is_within_rights(estate, grant) }
+  claim result == borrows_only_at_need(estate, grants)
+
+  spares = find_spares(estate, grants)
+  for grant in grants {
+    borrower = estate.installations[grant.installations[0]].subsidiary
+    if borrower == estate.entitlements[grant.entitlement].owner { continue }
+    if can_replace(estate, grants, spares, grant) { return false }
+  }
+
+  true
+}
+
+fn can_replace(estate: Estate, grants: [Grant], spares: Spares, loan: Grant) -> Bool {
+  proved require are_spares_of(estate, grants, spares), is_within_rights(estate, loan)
+  claim result == is_needless(estate, grants, loan)
+
+  all = estate.installations
+  members = loan.installations
+  is_one_device = members.all(at => all[at].device == all[members[0]].device)
+  enough = if is_one_device { 1 } else { members.size }
+  check_substitute(estate, grants, spares, loan)
+    or members.all(at => check_own_spares(estate, grants, spares, all[at], enough))
+}
+
+fn check_substitute(estate: Estate, grants: [Grant], spares: Spares, loan: Grant) -> Bool {
+  proved require are_spares_of(estate, grants, spares), is_within_rights(estate, loan)
+  claim result == has_own_substitute(estate, grants, loan)
+
+  first = estate.installations[loan.installations[0]]
+  listed = spares.get(first.product) else return false
+  listed.any(spare => {
+    estate.entitlements[spare.entitlement].owner == first.subsidiary
+      and check_rights(estate, Grant { ..copy loan, entitlement: spare.entitlement })
+  })
+}
+
+fn check_own_spares(
+  estate: Estate,
+  grants: [Grant],
+  spares: Spares,
+  installation: Installation,
+  licenses: Int,
+) -> Bool {
+  proved require are_spares_of(estate, grants, spares), licenses >= 1
+  claim result == has_own_spares(estate, grants, installation, licenses)
+
+  listed = spares.get(installation.product) else return false
+  listed.any(spare => {
+    entitlement = estate.entitlements[spare.entitlement]
+    entitlement.owner == installation.subsidiary
+      and spare.licenses >= licenses
+      and allows(entitlement, installation)
+  })
 }
