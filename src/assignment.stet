@@ -8,18 +8,23 @@ import ./seating { Market }
 import ./servers
 import ./workstations
 
+// What the subsidiaries would have with only their own licenses, and what they have by sharing.
+type Proposal { alone: List<Grant> = [], shared: List<Grant> = [] }
+
 // Returns the grants in the order of their first installations. Fails with an `estate.Problem` if
 // the estate contradicts itself.
 pub fn assign(estate: Estate) -> List<Grant> {
   claim if succeeds { rules.obeys_rules(estate, result) }
+  claim if succeeds { rules.keeps_covered(estate, propose(estate).alone, result) }
 
   estate.validate()
-  grants = propose(estate)
-  if rules.audit(estate, grants) is some(breach) { panic("the search broke a rule: {breach}") }
-  grants
+  Proposal { alone, shared } = take propose(estate)
+  if rules.audit(estate, shared) is some(breach) { panic("the search broke a rule: {breach}") }
+  if not rules.check_kept(estate, alone, shared) { panic("the search uncovered a purchaser's own") }
+  shared
 }
 
-fn propose(estate: Estate) -> List<Grant> {
+fn propose(estate: Estate) -> Proposal {
   var markets = Map<(Str, Bool), Market>()
   for at, entitlement in estate.entitlements {
     key = (entitlement.product[..], entitlement.metric is :core)
@@ -31,17 +36,21 @@ fn propose(estate: Estate) -> List<Grant> {
     markets.get_or_insert(key, Market {}).installations.push(at)
   }
 
-  var grants = List<Grant>()
-  for (_, has_servers), market in markets { grants.append(serve(estate, market, has_servers)) }
+  var proposal = Proposal {}
+  for (_, has_servers), market in markets {
+    Proposal { alone, shared } = take serve(estate, market, has_servers)
+    proposal.alone.append(alone)
+    proposal.shared.append(shared)
+  }
 
-  grants.sort_by(grant => (grant.installations[0], grant.entitlement))
-  grants
+  proposal.shared.sort_by(grant => (grant.installations[0], grant.entitlement))
+  proposal
 }
 
 // Serves each subsidiary as if there were no others, and then lends what that leaves.
-fn serve(estate: Estate, market: Market, has_servers: Bool) -> List<Grant> {
+fn serve(estate: Estate, market: Market, has_servers: Bool) -> Proposal {
   subsidiaries = split_by_subsidiary(estate, market)
-  own_grants = subsidiaries.flat_map(own => {
+  alone = subsidiaries.flat_map(own => {
     found = if has_servers {
       servers.cover_alone(estate, own)
     } else {
@@ -51,14 +60,14 @@ fn serve(estate: Estate, market: Market, has_servers: Bool) -> List<Grant> {
     savings.make(estate, own, found)
   })
 
-  if subsidiaries.size == 1 { return own_grants }
+  if subsidiaries.size == 1 { return Proposal { alone, shared: alone } }
   found = if has_servers {
-    servers.cover_with_loans(estate, market, own_grants)
+    servers.cover_with_loans(estate, market, alone)
   } else {
-    workstations.cover_with_loans(estate, market, own_grants)
+    workstations.cover_with_loans(estate, market, alone)
   }
 
-  savings.make(estate, market, found)
+  Proposal { alone, shared: savings.make(estate, market, found) }
 }
 
 fn split_by_subsidiary(estate: Estate, market: Market) -> List<Market> {

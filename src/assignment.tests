@@ -1,8 +1,10 @@
 import ./estate { Entitlement, Installation }
+import ./model
 import ./samples {
   bought, desktop, limited_to, located, older, on_device, server, with_downgrade,
   with_second_device,
 }
+import ./worlds
 
 // Each grant as "entitlement: installations", with its number of licenses if that's not one.
 fn assigned(entitlements: List<Entitlement>, installations: List<Installation>) -> List<Text> {
@@ -223,4 +225,19 @@ test "huge counts take no longer than small ones" {
     [bought("a", "A", 1, :core), bought("b", "B", huge, :core)],
     [server("s", "A", huge)],
   ) == ["a: s", "b x{huge - 1}: s"]
+}
+
+// `assign` checks its answer against the proposal's `alone`, which would be no check if that were
+// empty.
+test "a proposal says what each subsidiary would be assigned if it stood alone" (seed: u32) {
+  estate = worlds.mixed(seed, 14)
+  proposed = propose(estate).alone
+  for subsidiary in worlds.subsidiaries {
+    own = model.alone(estate, subsidiary)
+    grants = assign(own)
+    for at, installed in own.installations {
+      position = estate.installations.find(installed) else panic("it came from the estate")
+      expect model.lacking(estate, proposed, position) == model.lacking(own, grants, at)
+    }
+  }
 }

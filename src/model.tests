@@ -30,7 +30,7 @@ pub fn spare(estate: Estate, grants: [Grant], at: Int) -> Int {
   estate.entitlements[at].count - used
 }
 
-fn alone(estate: Estate, subsidiary: Str) -> Estate {
+pub fn alone(estate: Estate, subsidiary: Str) -> Estate {
   Estate {
     entitlements: estate.entitlements.filter(bought => bought.owner == subsidiary),
     installations: estate.installations.filter(installed => installed.subsidiary == subsidiary),

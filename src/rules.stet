@@ -113,6 +113,13 @@ pub spec fn obeys_rules(estate: Estate, grants: [Grant]) -> Bool {
     and borrows_only_at_need(estate, grants)
 }
 
+// Whether every installation that was covered before still is.
+pub spec fn keeps_covered(estate: Estate, before: [Grant], after: [Grant]) -> Bool {
+  every at in 0..estate.installations.size {
+    if is_covered(estate, before, at) { is_covered(estate, after, at) }
+  }
+}
+
 // Whether the entitlement's licenses may be used for this installation.
 pub fn allows(entitlement: Entitlement, installation: Installation) -> Bool {
   claim result == has_rights(entitlement, installation)
@@ -149,6 +156,18 @@ pub fn audit(estate: Estate, grants: [Grant]) -> Breach? {
   if not check_spares(estate, grants) { return :unused_spare }
   if not check_borrowing(estate, grants) { return :needless_loan }
   none
+}
+
+pub fn check_kept(estate: Estate, before: [Grant], after: [Grant]) -> Bool {
+  claim result == keeps_covered(estate, before, after)
+
+  had = count_behind(estate, before)
+  has = count_behind(estate, after)
+  for at, installation in estate.installations {
+    if has[at] < installation.required() <= had[at] { return false }
+  }
+
+  true
 }
 
 // How many licenses of each entitlement are in use.

@@ -145,3 +145,13 @@ test "a shared license may be borrowed only if the borrower's spares wouldn't re
   expect audit_loan(:core, [new_only], both) is none
   expect audit_loan(:core, [new_only, old_only], both) == :needless_loan
 }
+
+test "a server that was covered has to stay so, but cores that covered nothing may move" {
+  estate = Estate {
+    entitlements: [bought("e", "A", 4, :core)],
+    installations: [server("small", "A", 4), server("large", "A", 8)],
+  }
+
+  expect check_kept(estate, [grant(0, 4, 1)], [grant(0, 4, 0)])
+  expect not check_kept(estate, [grant(0, 4, 0)], [grant(0, 3, 0), grant(0, 1, 1)])
+}
