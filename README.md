@@ -111,7 +111,7 @@ assignments that obey these rules (src/rules.stet):
 | estate, rules, harms | The input, the rules with their audit, and what follows from them |
 | assignment | Splits the estate by product, and serves purchasers before borrowers |
 | workstations, trades, servers | Choose which installations share a license, and which go first |
-| savings | Gives back needless loans, and shares licenses that the search overlooked |
+| savings, repeats | Gives back needless loans, and shares licenses that the search overlooked |
 | seating, pool | Keep the assignment in the making, and move licenses to make room |
 | coverage, charges, shortfall | The report |
 | main, tables | The command |

@@ -4,6 +4,8 @@ import ./assignment { assign }
 import ./estate { Entitlement, Estate, Installation }
 import ./model { could_use, lacking, spare }
 import ./rules { Grant }
+import ./savings
+import ./seating { Market }
 import ./worlds
 
 // Whether one license covers all of these installations, from the spec's words.
@@ -90,10 +92,15 @@ fn each_assignment(estate: Estate, visit: fn([Grant])) {
   }
 }
 
+fn is_loan(estate: Estate, grant: Grant) -> Bool {
+  estate.entitlements[grant.entitlement].owner
+    != estate.installations[grant.installations[0]].subsidiary
+}
+
 fn is_fair(estate: Estate, grants: [Grant]) -> Bool {
   for grant in grants {
+    if not is_loan(estate, grant) { continue }
     bought = estate.entitlements[grant.entitlement]
-    if estate.installations[grant.installations[0]].subsidiary == bought.owner { continue }
     for at, own in estate.installations {
       if own.subsidiary != bought.owner or not could_use(own, bought) { continue }
       if lacking(estate, grants, at) > 0 { return false }
@@ -131,12 +138,7 @@ fn best_score(estate: Estate, aim: Aim) -> Int {
   each_assignment(estate, tried => {
     if not is_fair(estate, tried) { return }
     found = scores(estate, tried, aim)
-    has_loans = tried.any(grant => {
-      estate.entitlements[grant.entitlement].owner
-        != estate.installations[grant.installations[0]].subsidiary
-    })
-
-    if not has_loans {
+    if not tried.any(grant => is_loan(estate, grant)) {
       for at, score in found { alone[at] = min(alone[at], score) }
     }
 
@@ -188,4 +190,39 @@ test "servers that run several versions are usually completed as often as they c
   set_time_limit(120s)
   (count, widest) = misses(500, worlds.racks, :uncovered)
   expect count <= 10 and widest <= 1
+}
+
+// Whether the installations could share another grant's licenses, and so need none of their own.
+fn could_join(estate: Estate, grants: [Grant], members: [Size]) -> Bool {
+  grants.any(host => {
+    sharers = (host.installations + members).map(at => estate.installations[at])
+    not members.any(at => host.installations.has(at))
+      and covers(estate.entitlements[host.entitlement], sharers)
+  })
+}
+
+// The audit panics on waste, so this has to hold wherever the search might stop.
+test "the savings leave no waste in any fair assignment, and nobody worse off" {
+  set_time_limit(120s)
+  for seed in 0..60 {
+    estate = if seed % 2 == 0 { worlds.offices(seed, 7) } else { worlds.racks(seed) }
+    market = Market {
+      entitlements: List.filled_by(estate.entitlements.size, at => Size(at)),
+      installations: List.filled_by(estate.installations.size, at => Size(at)),
+    }
+
+    each_assignment(estate, before => {
+      if not is_fair(estate, before) { return }
+      after = savings.make(estate, market, copy before)
+      expect rules.audit(estate, after) is none
+      for at in market.installations {
+        expect lacking(estate, after, at) <= lacking(estate, before, at)
+        expect lacking(estate, after, at) == 0 or not could_join(estate, after, [at])
+      }
+
+      for grant in after {
+        expect not is_loan(estate, grant) or not could_join(estate, after, grant.installations)
+      }
+    })
+  }
 }

@@ -95,8 +95,8 @@ test "if no license can be shared, no subsidiary would gain by recalling its loa
   })
 }
 
-fn expect_nobody_loses_by_sharing(seed: u32) {
-  for_estates(seed, worlds.mixed, estate => {
+fn expect_nobody_loses_by_sharing(seed: u32, make: fn(Int, Size) -> Estate) {
+  for_estates(seed, make, estate => {
     covered = covered_ids(estate)
     for subsidiary in worlds.subsidiaries {
       expect covered.has_all(covered_ids(alone(estate, subsidiary)))
@@ -105,11 +105,22 @@ fn expect_nobody_loses_by_sharing(seed: u32) {
 }
 
 test "what a subsidiary would cover alone is still covered when it shares" (seed: u32) {
-  expect_nobody_loses_by_sharing(seed)
+  expect_nobody_loses_by_sharing(seed, worlds.mixed)
+  expect_nobody_loses_by_sharing(seed, worlds.tangled)
 }
 
 test "other subsidiaries' licenses don't break a purchaser's ties" {
-  expect_nobody_loses_by_sharing(each(19, 3746218095))
+  expect_nobody_loses_by_sharing(each(19, 3746218095), worlds.mixed)
+}
+
+test "savings that go round in a circle end soon, however many cores there are" {
+  (seed, size) = each((4481, 12), (10034990, 6), (20021492, 5), (30094543, 5))
+  expect assign(worlds.tangled(seed, Size(size))) succeeds
+}
+
+test "rearranging that gains one core at a time ends soon, however many there are" {
+  (seed, size) = each((37048, 12), (10021070, 8), (30090336, 8))
+  expect assign(worlds.tangled(seed, Size(size))) succeeds
 }
 
 test "no license lies spare that an uncovered installation could use" (seed: u32) {

@@ -3,6 +3,8 @@
 //
 // Each step here leaves less to buy, or as much with fewer loans, and none uncovers anything.
 
+part repeats
+
 import ./estate { Estate, Installation, Name }
 import ./rules { Grant }
 import ./seating { Market }
@@ -32,6 +34,7 @@ pub fn make(estate: Estate, market: Market, take grants: List<Grant>) -> List<Gr
 
   cheapest_first = market.entitlements.sorted_by(at => estate.entitlements[at].price.units)
   owned = cheapest_first.group_by(at => copy estate.entitlements[at].owner)
+  var watch = Watch.new(ledger)
   loop {
     // Owners go first, so what's then spare is free to lend.
     for at in market.installations {
@@ -42,6 +45,7 @@ pub fn make(estate: Estate, market: Market, take grants: List<Grant>) -> List<Gr
     for at in market.installations { ledger.cover(estate, at, spares) }
 
     if not ledger.return_loans(estate, owned) { break }
+    watch.skip_ahead(edit ledger)
   }
 
   ledger.grants.retain(grant => grant.licenses > 0)
@@ -56,10 +60,11 @@ fn Ledger.cover(edit self, estate: Estate, at: Size, sources: [Size]) {
   }
 }
 
-// Gives back the loans that their borrowers can do without, and returns whether there were any.
+// Gives back some of each loan that its borrower can do without, and returns whether there was one.
 fn Ledger.return_loans(edit self, estate: Estate, owned: Map<Name, List<Size>>) -> Bool {
   var has_returned = false
   for loan in 0..@grants.size {
+    if @grants[loan].licenses == 0 { continue }
     borrower = estate.installations[@grants[loan].installations[0]].subsidiary
     if borrower == estate.entitlements[@grants[loan].entitlement].owner { continue }
 
@@ -71,11 +76,9 @@ fn Ledger.return_loans(edit self, estate: Estate, owned: Map<Name, List<Size>>) 
       })
     })
 
-    while @grants[loan].licenses > 0 {
-      drafts = @plan(estate, members, own) else break
-      @take_back(loan, @carry_out(estate, drafts, @grants[loan].licenses))
-      has_returned = true
-    }
+    drafts = @plan(estate, members, own) else continue
+    @take_back(loan, @carry_out(estate, drafts, @grants[loan].licenses))
+    has_returned = true
   }
 
   has_returned
@@ -161,6 +164,15 @@ fn Ledger.add(edit self, estate: Estate, take grant: Grant) {
   for at in grant.installations {
     @missing[at] -= grant.licenses
     sharers.extend(sharers_of(estate.installations[at]))
+  }
+
+  first = estate.installations[grant.installations[0]]
+  for host in @hosts.get(:device(first.subsidiary, first.device)) else [] {
+    edit known = @grants[host]
+    if known.entitlement == grant.entitlement and known.installations == grant.installations {
+      known.licenses += grant.licenses
+      return
+    }
   }
 
   // A person with thousands of devices would be slow to search if all of their grants were listed.

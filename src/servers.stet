@@ -7,6 +7,10 @@ import ./estate { Estate }
 import ./rules { Grant }
 import ./seating { Market, Seating }
 
+// Rearranging can gain a single core in each round, for as many rounds as a server has cores. This
+// lets that finish on a real server, and keeps an absurd one from stalling the search.
+const max_rearranging_rounds = 2000
+
 // The installations on one server.
 type Server = List<Size>
 
@@ -17,7 +21,8 @@ type Shape = List<(Size, Int, Int)>
 pub fn cover_alone(estate: Estate, market: Market) -> List<Grant> {
   var seating = Seating.new(estate, market)
   servers = list_nearest_first(seating)
-  while improve(edit seating, servers) {}
+  var rounds_left = max_rearranging_rounds
+  while improve(edit seating, servers, edit rounds_left) {}
 
   seating.into_grants()
 }
@@ -33,9 +38,10 @@ pub fn cover_with_loans(estate: Estate, market: Market, own_grants: [Grant]) -> 
   }
 
   // Covering an installation may free its subsidiary's other licenses to be lent.
+  var rounds_left = max_rearranging_rounds
   loop {
     seating.open_lending()
-    if not improve(edit seating, servers) { break }
+    if not improve(edit seating, servers, edit rounds_left) { break }
   }
 
   seating.into_grants()
@@ -52,10 +58,12 @@ fn list_nearest_first(seating: Seating) -> List<Server> {
   })
 }
 
-fn improve(edit seating: Seating, servers: [Server]) -> Bool {
-  complete(edit seating, servers)
-    or top_up(edit seating, servers)
-    or rearrange(edit seating, servers)
+fn improve(edit seating: Seating, servers: [Server], edit rounds_left: Int) -> Bool {
+  if complete(edit seating, servers) or top_up(edit seating, servers) { return true }
+  if rounds_left == 0 { return false }
+
+  rounds_left -= 1
+  rearrange(edit seating, servers)
 }
 
 // The cores that would have to be bought for it.

@@ -68,6 +68,49 @@ pub fn mixed(seed: Int, size: Size) -> Estate {
   estate
 }
 
+// Devices and servers with many copies and up to three versions, in no order. Servers have users,
+// and their numbers are often huge. Some subsidiaries own far more than they need.
+pub fn tangled(seed: Int, size: Size) -> Estate {
+  var rng = random.new(seed)
+  releases: List<Name> = ["1", "2", "3"]
+  has_servers = rng.chance(0.5)
+  scale = if has_servers { pick(edit rng, [1, 1 << 40]) } else { 1 }
+  entitlements = List.filled_by(rng.between(2, size + 2), at => {
+    metric = if has_servers { Metric.core } else { pick(edit rng, [Metric.user, Metric.device]) }
+    bought = entitlement(edit rng, at, metric)
+    Entitlement {
+      ..bought,
+      version: pick(edit rng, releases),
+      downgrades: rng.sample(releases, rng.below(3)),
+      second_device: metric is :device and rng.chance(0.4),
+      count: bought.count * scale + rng.below(2),
+    }
+  })
+
+  var installations = List<Installation>()
+  while installations.size < size {
+    person = machine(edit rng, installations.size)
+    for _ in 0..rng.between(1, 4) {
+      cores = if has_servers { rng.between(1, 6) * scale + rng.below(2) } else { none }
+      device = Installation {
+        ..machine(edit rng, installations.size),
+        subsidiary: person.subsidiary,
+        user: person.id,
+        cores,
+      }
+
+      for _ in 0..pick(edit rng, [1, 1, 2, 4]) {
+        id = "i{installations.size}"
+        installations.push(Installation { ..device, id, version: pick(edit rng, releases) })
+      }
+    }
+  }
+
+  rng.shuffle(edit installations)
+  installations.truncate(size)
+  Estate { entitlements, installations }
+}
+
 // Three small servers that often run both versions, and too few cores that have rights to both.
 pub fn racks(seed: Int) -> Estate {
   var rng = random.new(seed)
