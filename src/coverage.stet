@@ -27,6 +27,7 @@ pub Report is Json
 // Fails with an `estate.Problem` if the estate contradicts itself, or its totals are too large.
 pub fn cover(estate: Estate) -> Report {
   claim if succeeds { is_true_to(estate, assignment.assign(estate), result) }
+  claim if succeeds { stands_up_to_audit(estate, result.installations) }
 
   grants = assignment.assign(estate)
   installations = list_outcomes(estate, grants)
@@ -51,6 +52,36 @@ pub spec fn are_outcomes_of(estate: Estate, grants: [Grant], outcomes: [Outcome]
       and outcome.is_covered == rules.is_covered(estate, grants, at)
       and outcome.missing
         == max((estate.installations[at].cores else 1) - rules.licenses_behind(grants, at), 0)
+      and is_backing_of(estate, grants, at, outcome.backing)
+  }
+}
+
+// Whether the list has each grant that stands behind the installation, once, and nothing else.
+pub spec fn is_backing_of(estate: Estate, grants: [Grant], at: Int, listed: [Backing]) -> Bool {
+  (every backing in listed {
+    grants.get(backing.grant - 1) is some(grant)
+      and grant.installations.has(at)
+      and backing.licenses == grant.licenses
+      and estate.entitlements.get(grant.entitlement) is some(entitlement)
+      and backing.entitlement == entitlement.id
+      and backing.owner == entitlement.owner
+  })
+    and (every place in 1..listed.size { listed[place - 1].grant < listed[place].grant })
+    and listed.sum(backing => backing.licenses) == rules.licenses_behind(grants, at)
+}
+
+// Whether an auditor who has only the estate and the report would be satisfied. Each license that's
+// listed was bought with rights to its installation, and with what's missing they're just enough.
+pub spec fn stands_up_to_audit(estate: Estate, outcomes: [Outcome]) -> Bool {
+  outcomes.size == estate.installations.size and every at, outcome in outcomes {
+    installation = estate.installations[at]
+    outcome.backing.sum(backing => backing.licenses) + outcome.missing
+        == (installation.cores else 1)
+      and every backing in outcome.backing {
+        backing.licenses >= 1 and any entitlement in estate.entitlements {
+          entitlement.id == backing.entitlement and rules.has_rights(entitlement, installation)
+        }
+      }
   }
 }
 
@@ -76,10 +107,21 @@ fn list_outcomes(estate: Estate, grants: [Grant]) -> List<Outcome> {
 }
 
 fn list_backings(estate: Estate, grants: [Grant]) -> List<List<Backing>> {
+  claim result.size == estate.installations.size
+  claim every at, listed in result { is_backing_of(estate, grants, at, listed) }
+
   var backings = List.filled(estate.installations.size, List<Backing>())
   for number, grant in grants {
+    invariant every at, listed in backings { is_backing_of(estate, grants[..number], at, listed) }
+
     Entitlement { id, owner, .. } = estate.entitlements[grant.entitlement]
-    for at in grant.installations {
+    members = Set.of(grant.installations).keys()
+    for done, at in members {
+      invariant every other, listed in backings {
+        is_done = members[..done].has(other)
+        is_backing_of(estate, grants[..if is_done { number + 1 } else { number }], other, listed)
+      }
+
       backings[at].push(Backing {
         entitlement: id,
         owner,
