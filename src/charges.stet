@@ -27,6 +27,43 @@ pub spec fn are_exact(estate: Estate, grants: [Grant], charges: [Charge]) -> Boo
   }
 }
 
+// The licenses that a grant lends to a subsidiary from the entitlement with this id.
+pub spec fn licenses_lent(estate: Estate, grant: Grant, borrower: Str, id: Str) -> Int {
+  entitlement = estate.entitlements.get(grant.entitlement) else return 0
+  first = grant.installations.first() else return 0
+  installation = estate.installations.get(first) else return 0
+  is_loan = installation.subsidiary == borrower and entitlement.owner != borrower
+  if is_loan and entitlement.id == id { grant.licenses } else { 0 }
+}
+
+pub spec fn licenses_charged(charge: Charge, borrower: Str, id: Str) -> Int {
+  if charge.borrower == borrower and charge.entitlement == id { charge.licenses } else { 0 }
+}
+
+// Whether the line is for another subsidiary's entitlement, at that entitlement's price.
+pub spec fn is_priced_right(estate: Estate, charge: Charge) -> Bool {
+  charge.borrower != charge.lender and any entitlement in estate.entitlements {
+    entitlement.id == charge.entitlement
+      and entitlement.owner == charge.lender
+      and charge.amount.units == charge.licenses * entitlement.price.units
+  }
+}
+
+// Whether every loan is charged for, and each line has all that its borrower has of its
+// entitlement.
+pub spec fn are_itemized(estate: Estate, grants: [Grant], charges: [Charge]) -> Bool {
+  (every borrower: Text, id: Text {
+    charges.sum(charge => licenses_charged(charge, borrower, id))
+      == grants.sum(grant => licenses_lent(estate, grant, borrower, id))
+  })
+    and every charge in charges {
+      is_priced_right(estate, charge)
+        and charge.licenses >= 1
+        and charge.licenses
+          == grants.sum(grant => licenses_lent(estate, grant, charge.borrower, charge.entitlement))
+    }
+}
+
 // Whatever the prices, a subsidiary that uses only its own licenses never pays another.
 pub proof fn own_licenses_are_free(
   estate: Estate,
@@ -49,7 +86,9 @@ pub proof fn own_licenses_are_free(
 
 // Lists the charges by borrower, lender and entitlement.
 pub fn list(estate: Estate, grants: [Grant]) -> List<Charge> {
+  proved require estate.has_distinct_entitlements(), every grant in grants { grant.licenses >= 1 }
   claim if succeeds { are_exact(estate, grants, result) }
+  claim if succeeds { are_itemized(estate, grants, result) }
   claim if succeeds {
     every charge in result { charge.borrower != charge.lender }
   }
@@ -58,7 +97,19 @@ pub fn list(estate: Estate, grants: [Grant]) -> List<Charge> {
   for done, grant in grants {
     invariant are_exact(estate, grants[..done], charges.values())
     invariant every key, charge in charges {
-      charge.borrower == key.0 and charge.lender == key.1 and key.0 != key.1
+      charge.borrower == key.0
+        and charge.lender == key.1
+        and key.0 != key.1
+        and charge.entitlement == key.2
+        and is_priced_right(estate, charge)
+        and charge.licenses >= 1
+        and charge.licenses
+          == grants[..done].sum(earlier => licenses_lent(estate, earlier, key.0, key.2))
+    }
+
+    invariant every borrower: Text, id: Text {
+      charges.values().sum(charge => licenses_charged(charge, borrower, id))
+        == grants[..done].sum(earlier => licenses_lent(estate, earlier, borrower, id))
     }
 
     entitlement = estate.entitlements[grant.entitlement]

@@ -18,6 +18,14 @@ test "borrowers pay for each license, and the purchaser pays nothing" {
     ]
 }
 
+test "each of a lender's entitlements has its own line, even at the same price" {
+  expect charged([bought("f", "A", 5, :core), bought("e", "A", 9, :core)], [server("s", "B", 8)])
+    == [
+      Charge { borrower: "B", lender: "A", entitlement: "e", licenses: 3, amount: 30.00 },
+      Charge { borrower: "B", lender: "A", entitlement: "f", licenses: 5, amount: 50.00 },
+    ]
+}
+
 test "a license that covers two installations is charged once" {
   expect charged([bought("e", "A", 9, :user)], [desktop("b1", "B", "bo"), desktop("b2", "B", "bo")])
     == [Charge { borrower: "B", lender: "A", entitlement: "e", licenses: 1, amount: 10.00 }]

@@ -44,6 +44,7 @@ pub spec fn is_true_to(estate: Estate, grants: [Grant], report: Report) -> Bool 
   are_outcomes_of(estate, grants, report.installations)
     and is_usage_of(estate, grants, report.entitlements)
     and charges.are_exact(estate, grants, report.charges)
+    and charges.are_itemized(estate, grants, report.charges)
 }
 
 pub spec fn are_outcomes_of(estate: Estate, grants: [Grant], outcomes: [Outcome]) -> Bool {

@@ -66,8 +66,16 @@ pub Problem is Shown {
 // How many licenses have to stand behind this installation for it to be covered.
 pub fn Installation.required(self) -> Cores { @cores else 1 }
 
+pub spec fn Estate.has_distinct_entitlements(self) -> Bool {
+  every at, entitlement in @entitlements {
+    every earlier in 0..at { @entitlements[earlier].id != entitlement.id }
+  }
+}
+
 // Refuses an estate whose records contradict each other.
 pub fn Estate.validate(self) {
+  claim if succeeds { @has_distinct_entitlements() }
+
   var entitlement_ids = Set<Str>()
   for entitlement in @entitlements {
     if not entitlement_ids.add(entitlement.id) { fail Problem.repeated_entitlement(entitlement.id) }
