@@ -45,6 +45,11 @@ pub spec fn is_true_to(estate: Estate, grants: [Grant], report: Report) -> Bool 
     and is_usage_of(estate, grants, report.entitlements)
     and charges.are_exact(estate, grants, report.charges)
     and charges.are_itemized(estate, grants, report.charges)
+    and shortfall.is_shortfall_of(
+      estate.installations,
+      report.installations.map(outcome => outcome.missing),
+      report.shortfall,
+    )
 }
 
 pub spec fn are_outcomes_of(estate: Estate, grants: [Grant], outcomes: [Outcome]) -> Bool {

@@ -65,6 +65,32 @@ test "each installation's listed licenses add up, and each uncovered one is in t
   }
 }
 
+test "copies that lack different numbers of cores are bought for by the one that lacks most" {
+  installations = ["s", "t", "u"].map(id => on_device("s", server(id, "A", 8)))
+  missing: List<Int> = each([2, 5, 5], [5, 0, 2], [0, 2, 5])
+  lines = shortfall.list(Estate { entitlements: [], installations }, missing)
+  expect lines.map(line => line.licenses) == [5]
+}
+
+// Hands a line's licenses out a device at a time, without looking at how the line was added up.
+test "a line's licenses complete the installations that it names, with none left over" (seed: u32) {
+  for estate in [worlds.mixed(seed, 14), worlds.tangled(seed, 14)] {
+    report = cover(estate)
+    for line in report.shortfall {
+      var left = line.licenses, given = Map<Str, Int>()
+      for at, installed in estate.installations {
+        if not line.installations.has(installed.id) { continue }
+        edit on_its_device = given.get_or_insert(installed.device, 0)
+        more = max(report.installations[at].missing - on_its_device, 0)
+        on_its_device += more
+        left -= more
+      }
+
+      expect left == 0
+    }
+  }
+}
+
 fn after_buying_shortfall(estate: Estate) -> Estate {
   var entitlements = copy estate.entitlements
   for at, line in cover(estate).shortfall {
