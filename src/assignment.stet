@@ -14,7 +14,7 @@ type Proposal { alone: List<Grant> = [], shared: List<Grant> = [] }
 // Returns the grants in the order of their first installations. Fails with an `estate.Problem` if
 // the estate contradicts itself.
 pub fn assign(estate: Estate) -> List<Grant> {
-  claim if succeeds { estate.has_distinct_entitlements() }
+  claim succeeds == estate.is_consistent()
   claim if succeeds { rules.obeys_rules(estate, result) }
   claim if succeeds { rules.keeps_covered(estate, propose(estate).alone, result) }
 

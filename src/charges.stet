@@ -87,6 +87,7 @@ pub proof fn own_licenses_are_free(
 // Lists the charges by borrower, lender and entitlement.
 pub fn list(estate: Estate, grants: [Grant]) -> List<Charge> {
   proved require estate.has_distinct_entitlements(), every grant in grants { grant.licenses >= 1 }
+  claim succeeds or fails Problem.charge_too_large(_)
   claim if succeeds { are_exact(estate, grants, result) }
   claim if succeeds { are_itemized(estate, grants, result) }
   claim if succeeds {

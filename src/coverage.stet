@@ -3,7 +3,7 @@
 import json { Json }
 import ./assignment
 import ./charges { Charge }
-import ./estate { Entitlement, Estate }
+import ./estate { Entitlement, Estate, Problem }
 import ./rules { Grant }
 import ./shortfall { Purchase }
 
@@ -26,6 +26,7 @@ pub Report is Json
 
 // Fails with an `estate.Problem` if the estate contradicts itself, or its totals are too large.
 pub fn cover(estate: Estate) -> Report {
+  claim if estate.is_consistent() { succeeds or fails Problem.charge_too_large(_) } else { fails }
   claim if succeeds { is_true_to(estate, assignment.assign(estate), result) }
   claim if succeeds { stands_up_to_audit(estate, result.installations) }
 

@@ -72,9 +72,25 @@ pub spec fn Estate.has_distinct_entitlements(self) -> Bool {
   }
 }
 
+// Whether no id is repeated, one product's records agree about each device, and the cores add up.
+pub spec fn Estate.is_consistent(self) -> Bool {
+  @has_distinct_entitlements()
+    and (every at in 0..@installations.size {
+      every earlier in 0..at { are_compatible(@installations[earlier], @installations[at]) }
+    })
+    and @installations.sum(installation => installation.cores else 1) <= Int.max_value()
+}
+
+pub spec fn are_compatible(a: Installation, b: Installation) -> Bool {
+  a.id != b.id
+    and if a.product == b.product and a.subsidiary == b.subsidiary and a.device == b.device {
+      a.territory == b.territory and a.user == b.user and a.cores == b.cores
+    }
+}
+
 // Refuses an estate whose records contradict each other.
 pub fn Estate.validate(self) {
-  claim if succeeds { @has_distinct_entitlements() }
+  claim succeeds == @is_consistent()
 
   var entitlement_ids = Set<Str>()
   for entitlement in @entitlements {
@@ -83,6 +99,32 @@ pub fn Estate.validate(self) {
 
   var installation_ids = Set<Str>(), first_on_device = Map<(Str, Str, Str), Int>(), total = 0
   for at, installation in @installations {
+    invariant every later in 0..at {
+      every earlier in 0..later {
+        are_compatible(@installations[earlier], @installations[later])
+      }
+    }
+
+    invariant every seen in @installations[..at] {
+      installation_ids.has(seen.id)
+        and first_on_device.get((seen.product, seen.subsidiary, seen.device)) is some(place)
+        and @installations.get(place) is some(first)
+        and agree_on_device(first, seen)
+    }
+
+    invariant every (product, subsidiary, device), place in first_on_device {
+      0 <= place < at
+        and @installations[place].product == product
+        and @installations[place].subsidiary == subsidiary
+        and @installations[place].device == device
+    }
+
+    invariant every taken in installation_ids {
+      any seen in @installations[..at] { seen.id == taken }
+    }
+
+    invariant total == @installations[..at].sum(seen => seen.cores else 1)
+
     id = installation.id
     if not installation_ids.add(id) { fail Problem.repeated_installation(id) }
 
