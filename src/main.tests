@@ -34,6 +34,13 @@ test "an empty estate has an empty report" with scenarios {
 test "a faulty estate is refused, with the reason and no report" with scenarios {
   (good, bad, reason) = each(
     (`"db-2"`, `"db-1"`, "two installations have the id db-1"),
+    (`"cad-europe"`, `"cad-global"`, "two entitlements have the id cad-global"),
+    (
+      `"lea-laptop", "user": "lea"`,
+      `"lea-desk"`,
+      "installations cad-2 and cad-3 disagree on their device's territory, user or cores",
+    ),
+    (`"cores": 16`, `"cores": 9223372036854775807`, "the servers have too many cores to add up"),
     (`"count": 20`, `"count": -20`, `"entitlements[2].count": can't be negative`),
     (
       `"cores": 16`,
@@ -56,6 +63,12 @@ test "a file that can't be read, or none at all, exits with 2" with scenarios {
       == CommandResult { exit_code: 2, stderr: "coverage: \"x\": no such file or folder\n" }
     expect run_command("").exit_code == 2
   })
+}
+
+// In the example every license is used, so two of its columns could be swapped unnoticed.
+test "an entitlement's count, use and spares each have their own column" {
+  tables = report_on(example.replace(`"count": 20`, `"count": 31`), as_json: false)
+  expect tables.lines().has("db-berlin       31    24      7")
 }
 
 test "a name can't add lines to the tables, or send the terminal an escape" {

@@ -15,6 +15,7 @@ from decimal import Decimal
 
 VERSIONS = ["2018", "2020", "2022", "2024"]
 COUNTRIES = [f"country{n}" for n in range(30)]
+LINE_FIELDS = ["subsidiary", "product", "version", "territory"]
 
 
 def make_installations(rng, size, homes, products):
@@ -78,33 +79,61 @@ def could_use(installation, entitlement):
             and ("user" in installation or entitlement["metric"] != "user"))
 
 
+def check_shortfall(uncovered, report):
+    """Each line has, for each device, what the copy that lacks the most there does."""
+    devices, ids = defaultdict(Counter), defaultdict(list)
+    for installation, missing in uncovered:
+        line = tuple(installation[field] for field in LINE_FIELDS)
+        line += ("core" if "cores" in installation else "device",)
+        devices[line][installation["device"]] = max(devices[line][installation["device"]], missing)
+        ids[line].append(installation["id"])
+
+    assert sorted((line, sum(devices[line].values()), ids[line]) for line in ids) == sorted(
+        (tuple(line[field] for field in LINE_FIELDS + ["metric"]), line["licenses"],
+         line["installations"]) for line in report["shortfall"])
+
+
 def check(estate, report):
     entitlements = {entitlement["id"]: entitlement for entitlement in estate["entitlements"]}
-    grants, uncovered = {}, defaultdict(list)
+    grants, uncovered, waiting = {}, [], defaultdict(list)
     for installation, outcome in zip(estate["installations"], report["installations"], strict=True):
         held = sum(backing["licenses"] for backing in outcome["backing"])
-        assert outcome["is_covered"] == (held == installation.get("cores", 1))
-        if not outcome["is_covered"]:
-            uncovered[installation["subsidiary"], installation["product"]].append(installation)
+        missing = installation.get("cores", 1) - held
+        assert outcome["missing"] == missing >= 0 and outcome["is_covered"] == (missing == 0)
+        if missing > 0:
+            uncovered.append((installation, missing))
+            waiting[installation["subsidiary"], installation["product"]].append(installation)
         for backing in outcome["backing"]:
             entitlement = entitlements[backing["entitlement"]]
             assert could_use(installation, entitlement)
             grants[backing["grant"]] = (entitlement, installation["subsidiary"], backing["licenses"])
 
-    used, owed, lent = Counter(), Counter(), set()
+    used, borrowed = Counter(), Counter()
     for entitlement, subsidiary, licenses in grants.values():
         used[entitlement["id"]] += licenses
         if subsidiary != entitlement["owner"]:
-            owed[subsidiary, entitlement["id"]] += licenses * entitlement["price"]
-            lent.add(entitlement["id"])
+            borrowed[subsidiary, entitlement["id"]] += licenses
 
-    assert owed == {(line["borrower"], line["entitlement"]): line["amount"]
-                    for line in report["charges"]}
+    assert sorted((borrower, entitlements[name]["owner"], name, licenses,
+                   licenses * entitlements[name]["price"])
+                  for (borrower, name), licenses in borrowed.items()) == [
+        (line["borrower"], line["lender"], line["entitlement"], line["licenses"], line["amount"])
+        for line in report["charges"]]
     assert all(licenses <= entitlements[name]["count"] for name, licenses in used.items())
-    for entitlement in (entitlements[name] for name in lent):
-        waiting = uncovered[entitlement["owner"], entitlement["product"]]
-        assert not any(could_use(installation, entitlement) for installation in waiting)
 
+    lent = {name for _, name in borrowed}
+    for entitlement in (entitlements[name] for name in lent):
+        own = waiting[entitlement["owner"], entitlement["product"]]
+        assert not any(could_use(installation, entitlement) for installation in own)
+
+    spares = defaultdict(list)
+    for name, entitlement in entitlements.items():
+        if used[name] < entitlement["count"]:
+            spares[entitlement["product"]].append(entitlement)
+    for installation, _ in uncovered:
+        assert not any(could_use(installation, spare) for spare in spares[installation["product"]])
+
+    check_shortfall(uncovered, report)
     assert lent and report["shortfall"], "the estate was too easy to be a test"
 
 
