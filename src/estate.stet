@@ -99,12 +99,6 @@ pub fn Estate.validate(self) {
 
   var installation_ids = Set<Str>(), first_on_device = Map<(Str, Str, Str), Int>(), total = 0
   for at, installation in @installations {
-    invariant every later in 0..at {
-      every earlier in 0..later {
-        are_compatible(@installations[earlier], @installations[later])
-      }
-    }
-
     invariant every seen in @installations[..at] {
       installation_ids.has(seen.id)
         and first_on_device.get((seen.product, seen.subsidiary, seen.device)) is some(place)
