@@ -4,6 +4,9 @@
 - **Can a server "use" too few cores to cover it?** We say yes. A subsidiary with 8 core licenses and
   an uncovered 16-core server keeps them, and has to buy 8. Lending them would cover another
   server sooner, but the company would have as many cores to buy.
+- **Which matters more, whole servers or fewer cores to buy?** We say whole servers. The two can
+  differ when servers run several versions: scarce cores complete a small server with one version,
+  though they'd have counted twice on a large one with two.
 - **Is a loan charged if the borrower's server is still uncovered?** We say yes, since the lender has
   given the cores up, and the borrower's shortfall is smaller by as many.
 - **What does a loan cost?** The spec gives no price, so each entitlement states one for a license.
@@ -20,6 +23,9 @@
 5. A subsidiary never lends a license that its own uncovered installation could use.
 6. A subsidiary is charged once for each license that it borrows, at its price, and for nothing else.
 7. Nobody is told to buy a license while one that would do lies spare.
+8. No installation has more licenses than it requires, and nobody borrows a license that one of their
+   own spares would replace.
+9. What a subsidiary would cover alone is still covered when it shares.
 
 ## Other rules
 - Names are compared exactly, so `DE` and `de` are two territories.
@@ -36,6 +42,8 @@
 - A subsidiary may be moved onto a borrowed license, and charged for it, so that its own more
   flexible one can be lent. It's paid that one's price, which may be less.
 - A subsidiary's own spares are used before a loan, even if it takes several to replace one.
+- A product's servers are rearranged for at most 2,000 rounds. Servers with thousands of cores might
+  have gained from more.
 - Among spares that would do equally well, the cheapest is borrowed. The charges as a whole aren't
   minimized.
 - When cores are scarce, the servers that lack the fewest go first, counting the version that lacks

@@ -71,9 +71,11 @@ If no license can be shared, as with plain device or core licenses and one insta
 machine, there are as few licenses left to buy as there could be. They're counted, not priced.
 
 Choosing who shares a user or second-device license has no fast exact method, and nor does
-completing the most servers. There the answer obeys every rule, but may not be the best. On small,
-crowded random estates it covers as many workstations as an exhaustive search in about 97 of 100.
-For the same reason, a new run after buying the shortfall may still show a small one.
+completing the most servers. There the answer obeys every rule, but may not be the best. On 500
+small, crowded random estates of each kind, it leaves as few licenses to buy as an exhaustive search
+in 494 with workstations, and in 487 with servers that run two versions. It's never more than two
+licenses worse there, but the gap on large estates isn't known. For the same reason, a new run after
+buying the shortfall may still show a small one.
 
 100,000 installations of 3 products in 50 subsidiaries take about 4 s. A million, of 50 products in
 200 subsidiaries, take about 50 s and 800 MB. One crowded product is slower than several: 100,000
@@ -83,32 +85,50 @@ installations of it in 200 subsidiaries take about 35 s.
 
 **Checked on every call.** The search isn't proved. Each of its answers goes through an audit, and
 the program panics rather than report one that fails. The audit is proved to accept exactly the
-assignments that obey these rules (src/rules.stet):
+assignments that obey these rules (src/rules.stet and src/waste.stet):
 - No entitlement is used beyond its count, or outside its product, versions and territories.
 - A license covers one person, one device, two of one person's devices if it has that right, or one
   core of one server.
 - A subsidiary never lends a license that its own uncovered installation has the right to use.
+- No installation has more licenses behind it than it requires.
+- No license lies spare that has rights to an uncovered installation, whoever owns it.
+- Nobody borrows a license that one of their own spares would replace. Nor do they borrow one for a
+  device if they have a spare for each installation that it covers there. For a license on several
+  devices, that's checked only where each installation has an entitlement with a spare for them all.
+
+Each call also checks that what the search covered before any lending is still covered after it.
 
 **Proved** of the library's report, for the assignment that was found:
 - An installation counts as covered exactly when it has a license, or for a server, one for each
   required core. So it's never covered unless that many were bought with rights to it.
-- The licenses that each installation lacks, and those used and spare in each entitlement, are right.
-- What one subsidiary is charged by another adds up to the price of what it borrowed from it. One
-  that uses only its own licenses pays nothing.
+- If an installation is uncovered, each of its subsidiary's licenses with rights to it is in use in
+  that subsidiary.
+- The licenses listed beside an installation are just those behind it, with the right entitlement,
+  owner, number and `#`. With those that it lacks, they add up to what it requires.
+- The licenses used and spare in each entitlement are right.
+- Each entitlement that a subsidiary borrows from has one charge, with its owner, the number
+  borrowed and their price. There are no others, so one that uses only its own licenses pays nothing.
+- Each uncovered installation is named in one line of the shortfall, which has its subsidiary,
+  product, version, territory and metric. A line has what its devices lack, where a device with
+  several copies counts the one that lacks most. There are no other lines.
+- An estate is refused if it repeats an id, disagrees about a device or has too many cores to add
+  up. The only other refusal is for a charge that's too large.
 
 **Only tested:**
-- What a subsidiary would cover alone is still covered when it shares.
-- No license lies spare that an uncovered installation could use.
+- That the search ends and passes its checks.
+- That what it covers before any lending is what each subsidiary would cover if it stood alone.
+- That nobody buys or borrows a license where they could share one that's already in use.
+- That a loan for several devices goes back when spares from different entitlements would replace
+  it. This is a heuristic, which missed in a few of a million random estates.
 - How good the answer is, against a maximum flow and an exhaustive search.
-- The shortfall's lines, the licenses listed beside each installation, and how a charge is divided
-  among entitlements.
-- Reading and validating an estate, printing a report, and that the search ends and passes its audit.
+- The order of the charges and the shortfall, and that a refused charge really is too large.
+- Reading an estate, printing a report, and the exit codes.
 
 ## Where things are
 
 | In src/ | |
 |-|-|
-| estate, rules, harms | The input, the rules with their audit, and what follows from them |
+| estate, rules, waste, harms | The input, the rules with their audit, and what follows from them |
 | assignment | Splits the estate by product, and serves purchasers before borrowers |
 | workstations, trades, servers | Choose which installations share a license, and which go first |
 | savings, repeats | Gives back needless loans, and shares licenses that the search overlooked |
