@@ -38,12 +38,11 @@ show the same `#` number share them.
 
 ## The library
 
-`coverage.cover` takes an `Estate` and returns a `Report`, or fails with an `estate.Problem`. It
-uses no files, clock or network. From a file in src/:
+`coverage.cover` takes an `Estate` and returns a `Report`, or fails with a `Problem`. It uses no
+files, clock or network. Add it to a Stet program with `stet add THIS_FOLDER acme/coverage`:
 
 ```stet
-import ./coverage
-import ./estate { Entitlement, Estate, Installation }
+import acme/coverage { Entitlement, Estate, Installation }
 
 fn main() {
   report = coverage.cover(Estate {
@@ -62,8 +61,6 @@ fn main() {
   }
 }
 ```
-
-`assignment.assign` returns just which licenses stand behind which installations.
 
 ## How good the answer is
 
@@ -136,4 +133,5 @@ Each call also checks that what the search covered before any lending is still c
 | coverage, charges, shortfall | The report |
 | main, tables | The command |
 
+coverage.stet, at the top, lists what other programs can import, and test/library.sh tries it.
 test/large.py checks the built program's report on a large estate, and slow/million.sh on a larger.

@@ -89,7 +89,7 @@ pub spec fn are_compatible(a: Installation, b: Installation) -> Bool {
 }
 
 // Refuses an estate whose records contradict each other.
-pub fn Estate.validate(self) {
+pub fn Estate.validate(self) fails Problem {
   claim succeeds == @is_consistent()
 
   var entitlement_ids = Set<Str>()
