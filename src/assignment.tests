@@ -54,6 +54,18 @@ test "the cheapest spare is borrowed" {
   expect assigned([bought("dear", "A", 1, :device), cheap], [desktop("b", "B")]) == ["cheap: b"]
 }
 
+test "the cheapest spare is borrowed, even if it only came free late in the search" {
+  cheap = Entitlement { ..bought("cheap", "B", 1, :core), version: "1", price: 6.00 }
+  expect assigned(
+    [with_downgrade(bought("dear", "C", 2, :core)), cheap],
+    [
+      older(server("a", "A", 1)),
+      server("new", "B", 1),
+      on_device("new", older(server("old", "B", 1))),
+    ],
+  ) == ["cheap: a", "dear: new old"]
+}
+
 test "a user license goes to the person with the most installations" {
   expect assigned(
     [bought("user", "A", 1, :user), bought("device", "A", 1, :device)],
