@@ -133,6 +133,14 @@ test "nobody borrows for an installation while their own license for it lies spa
   expect audit_loan(:device, [bought("own", "A", 1, :device)], [older(pc)]) is none
 }
 
+test "nobody borrows a license while a cheaper one that would do lies spare" {
+  pc = desktop("pc", "A")
+  cheap = Entitlement { ..bought("other", "C", 1, :device), price: 9.99 }
+  expect audit_loan(:device, [cheap], [pc]) == :needless_loan
+  expect audit_loan(:device, [cheap], [older(pc)]) is none
+  expect audit_loan(:user, [cheap], [desktop("a1", "A", "ann"), desktop("a2", "A", "ann")]) is none
+}
+
 test "a shared license may be borrowed only if the borrower's spares wouldn't replace it" {
   anns = [desktop("a1", "A", "ann"), desktop("a2", "A", "ann")]
   expect audit_loan(:user, [bought("own", "A", 1, :device)], anns) is none

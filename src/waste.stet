@@ -24,12 +24,14 @@ pub spec fn uses_spares(estate: Estate, grants: [Grant]) -> Bool {
   }
 }
 
-// Whether one of the subsidiary's spare licenses could take the place of one in the grant.
-pub spec fn has_own_substitute(estate: Estate, grants: [Grant], grant: Grant) -> Bool {
+// Whether a spare license could take the place of one in the grant, and is the subsidiary's own or
+// is cheaper to borrow.
+pub spec fn has_better_substitute(estate: Estate, grants: [Grant], grant: Grant) -> Bool {
   first = grant.installations.first() else return false
   installation = estate.installations.get(first) else return false
+  held = estate.entitlements.get(grant.entitlement) else return false
   any position, entitlement in estate.entitlements {
-    entitlement.owner == installation.subsidiary
+    (entitlement.owner == installation.subsidiary or entitlement.price.units < held.price.units)
       and licenses_spare(estate, grants, position) > 0
       and is_within_rights(estate, Grant { ..grant, entitlement: position })
   }
@@ -49,7 +51,7 @@ pub spec fn has_own_spares(
   }
 }
 
-// Whether the borrower's spares would replace a borrowed license, singly or between them.
+// Whether a better spare would replace a borrowed license, or the borrower's would between them.
 // Installations on one device can share a spare, but those on several may need one each.
 pub spec fn is_needless(estate: Estate, grants: [Grant], loan: Grant) -> Bool {
   if not is_within_rights(estate, loan) { return false }
@@ -58,7 +60,7 @@ pub spec fn is_needless(estate: Estate, grants: [Grant], loan: Grant) -> Bool {
   members = loan.installations
   first = all[members[0]]
   enough = if every at in members { all[at].device == first.device } { 1 } else { members.size }
-  has_own_substitute(estate, grants, loan)
+  has_better_substitute(estate, grants, loan)
     or every at in members { has_own_spares(estate, grants, all[at], enough) }
 }
 
@@ -160,12 +162,14 @@ fn can_replace(estate: Estate, grants: [Grant], spares: Spares, loan: Grant) -> 
 
 fn check_substitute(estate: Estate, grants: [Grant], spares: Spares, loan: Grant) -> Bool {
   proved require are_spares_of(estate, grants, spares), is_within_rights(estate, loan)
-  claim result == has_own_substitute(estate, grants, loan)
+  claim result == has_better_substitute(estate, grants, loan)
 
   first = estate.installations[loan.installations[0]]
+  held = estate.entitlements[loan.entitlement]
   listed = spares.get(first.product) else return false
   listed.any(spare => {
-    estate.entitlements[spare.entitlement].owner == first.subsidiary
+    entitlement = estate.entitlements[spare.entitlement]
+    (entitlement.owner == first.subsidiary or entitlement.price.units < held.price.units)
       and check_rights(estate, Grant { ..copy loan, entitlement: spare.entitlement })
   })
 }
