@@ -24,7 +24,7 @@
 6. A subsidiary is charged once for each license that it borrows, at its price, and for nothing else.
 7. Nobody is told to buy a license while one that would do lies spare.
 8. No installation has more licenses than it requires, and nobody borrows a license that one of their
-   own spares would replace.
+   own spares, or a cheaper spare, would replace.
 9. What a subsidiary would cover alone is still covered when it shares.
 
 ## Other rules
@@ -44,8 +44,7 @@
 - A subsidiary's own spares are used before a loan, even if it takes several to replace one.
 - A product's servers are rearranged for at most 2,000 rounds. Servers with thousands of cores might
   have gained from more.
-- Among spares that would do equally well, the cheapest is borrowed. The charges as a whole aren't
-  minimized.
+- The charges as a whole aren't minimized.
 - When cores are scarce, the servers that lack the fewest go first, counting the version that lacks
   most. In a tie, the one with more to buy across its versions does. Other ties go by the order of
   the input, so the same input always gives the same report.

@@ -89,9 +89,10 @@ assignments that obey these rules (src/rules.stet and src/waste.stet):
 - A subsidiary never lends a license that its own uncovered installation has the right to use.
 - No installation has more licenses behind it than it requires.
 - No license lies spare that has rights to an uncovered installation, whoever owns it.
-- Nobody borrows a license that one of their own spares would replace. Nor do they borrow one for a
-  device if they have a spare for each installation that it covers there. For a license on several
-  devices, that's checked only where each installation has an entitlement with a spare for them all.
+- Nobody borrows a license that one of their own spares would replace, or a cheaper spare of anyone's.
+  Nor do they borrow one for a device if they have a spare for each installation that it covers
+  there. For a license on several devices, that's checked only where each installation has an
+  entitlement with a spare for them all.
 
 Each call also checks that what the search covered before any lending is still covered after it.
 
@@ -128,7 +129,7 @@ Each call also checks that what the search covered before any lending is still c
 | estate, rules, waste, harms | The input, the rules with their audit, and what follows from them |
 | assignment | Splits the estate by product, and serves purchasers before borrowers |
 | workstations, trades, servers | Choose which installations share a license, and which go first |
-| savings, repeats | Gives back needless loans, and shares licenses that the search overlooked |
+| savings, repeats | Gives back needless loans, finds cheaper ones, and shares what the search overlooked |
 | seating, pool | Keep the assignment in the making, and move licenses to make room |
 | coverage, charges, shortfall | The report |
 | main, tables | The command |

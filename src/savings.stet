@@ -1,7 +1,8 @@
 // Makes the savings that the search overlooks. It works with groups and seats, so it can end with a
 // loan that spare licenses would replace between them, or miss a license that could be shared.
 //
-// Each step here leaves less to buy, or as much with fewer loans, and none uncovers anything.
+// Each step here leaves less to buy, or as much with fewer or cheaper loans. None uncovers
+// anything.
 
 part repeats
 
@@ -44,7 +45,11 @@ pub fn make(estate: Estate, market: Market, take grants: List<Grant>) -> List<Gr
     spares = cheapest_first.filter(at => ledger.spare[at] > 0)
     for at in market.installations { ledger.cover(estate, at, spares) }
 
-    if not ledger.return_loans(estate, owned) { break }
+    // What a returned loan frees is offered to the uncovered before it's used to lower a charge.
+    if not ledger.return_loans(estate, owned) and not ledger.lower_charges(estate, cheapest_first) {
+      break
+    }
+
     watch.skip_ahead(edit ledger)
   }
 
@@ -64,11 +69,10 @@ fn Ledger.cover(edit self, estate: Estate, at: Size, sources: [Size]) {
 fn Ledger.return_loans(edit self, estate: Estate, owned: Map<Name, List<Size>>) -> Bool {
   var has_returned = false
   for loan in 0..@grants.size {
-    if @grants[loan].licenses == 0 { continue }
-    borrower = estate.installations[@grants[loan].installations[0]].subsidiary
-    if borrower == estate.entitlements[@grants[loan].entitlement].owner { continue }
+    if not @is_loan(estate, loan) { continue }
 
     // The installation with the least choice goes first, or another might take its only license.
+    borrower = estate.installations[@grants[loan].installations[0]].subsidiary
     own = owned.get(borrower) else []
     members = @grants[loan].installations.sorted_by(member => {
       own.count(at => {
@@ -82,6 +86,48 @@ fn Ledger.return_loans(edit self, estate: Estate, owned: Map<Name, List<Size>>) 
   }
 
   has_returned
+}
+
+// Moves each loan onto the cheapest spares that would do, and returns whether any moved.
+fn Ledger.lower_charges(edit self, estate: Estate, cheapest_first: [Size]) -> Bool {
+  var loans = Map<Size, List<Size>>()
+  for at, grant in @grants {
+    if @is_loan(estate, at) { loans.get_or_insert(grant.entitlement, []).push(at) }
+  }
+
+  // The cheapest loans move first, so that what they leave is there for the dearer ones.
+  var spares = List<Size>(), has_moved = false
+  for lent in cheapest_first {
+    for loan in loans.get(lent) else [] {
+      for spare in spares {
+        if estate.entitlements[spare].price == estate.entitlements[lent].price { break }
+        if @move(estate, loan, spare) { has_moved = true }
+      }
+    }
+
+    if @spare[lent] > 0 { spares.push(lent) }
+  }
+
+  has_moved
+}
+
+// Moves as much of a grant as it can onto an entitlement's spares, and returns whether any moved.
+fn Ledger.move(edit self, estate: Estate, grant: Size, entitlement: Size) -> Bool {
+  licenses = min(@grants[grant].licenses, @spare[entitlement])
+  if licenses == 0 { return false }
+
+  moved = Grant { ..@grants[grant], entitlement, licenses }
+  if not rules.check_rights(estate, moved) { return false }
+
+  @take_back(grant, licenses)
+  @add(estate, moved)
+  true
+}
+
+fn Ledger.is_loan(self, estate: Estate, at: Size) -> Bool {
+  Grant { entitlement, licenses, installations } = @grants[at]
+  licenses > 0
+    and estate.installations[installations[0]].subsidiary != estate.entitlements[entitlement].owner
 }
 
 // Finds one more license for each of the members, or returns none.
