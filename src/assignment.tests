@@ -49,6 +49,14 @@ test "room that a purchaser makes goes to its own uncovered installation" {
   ) == ["german: a1", "world: a2"]
 }
 
+test "a purchaser isn't moved onto a loan that its borrower could have had instead" {
+  french = limited_to(["FR"], bought("french", "A", 1, :device))
+  expect assigned(
+    [french, Entitlement { ..bought("world", "B", 2, :device), price: 5.00 }],
+    [located("FR", desktop("c", "C")), located("FR", desktop("b", "B")), desktop("a", "A")],
+  ) == ["french: c", "world: b", "world: a"]
+}
+
 test "the cheapest spare is borrowed" {
   cheap = Entitlement { ..bought("cheap", "C", 1, :device), price: 9.99 }
   expect assigned([bought("dear", "A", 1, :device), cheap], [desktop("b", "B")]) == ["cheap: b"]
