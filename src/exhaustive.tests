@@ -2,7 +2,7 @@
 
 import ./assignment { assign }
 import ./estate { Entitlement, Estate, Installation }
-import ./model { could_use, lacking, spare }
+import ./model { could_use, is_loan, lacking, spare }
 import ./rules { Grant }
 import ./savings
 import ./seating { Market }
@@ -90,11 +90,6 @@ fn each_assignment(estate: Estate, visit: fn([Grant])) {
   } else {
     each_supply(estate, edit grants, list_core_choices(estate), visit)
   }
-}
-
-fn is_loan(estate: Estate, grant: Grant) -> Bool {
-  estate.entitlements[grant.entitlement].owner
-    != estate.installations[grant.installations[0]].subsidiary
 }
 
 fn is_fair(estate: Estate, grants: [Grant]) -> Bool {

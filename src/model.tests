@@ -30,6 +30,14 @@ pub fn spare(estate: Estate, grants: [Grant], at: Int) -> Int {
   estate.entitlements[at].count - used
 }
 
+fn holder(estate: Estate, grant: Grant) -> Text {
+  estate.installations[grant.installations[0]].subsidiary
+}
+
+pub fn is_loan(estate: Estate, grant: Grant) -> Bool {
+  estate.entitlements[grant.entitlement].owner != holder(estate, grant)
+}
+
 pub fn alone(estate: Estate, subsidiary: Str) -> Estate {
   Estate {
     entitlements: estate.entitlements.filter(bought => bought.owner == subsidiary),
@@ -146,6 +154,30 @@ test "nobody borrows for an installation while their own license for it lies spa
       for e, bought in estate.entitlements {
         if bought.owner != installed.subsidiary { continue }
         expect not could_use(installed, bought) or spare(estate, grants, e) == 0
+      }
+    }
+  })
+}
+
+// Whether every installation in the grant could use the entitlement, if it shared with none.
+fn could_move(estate: Estate, grant: Grant, to: Size) -> Bool {
+  grant.installations.all(at => could_use(estate.installations[at], estate.entitlements[to]))
+}
+
+test "if no license can be shared, a purchaser only borrows to lend what nothing else replaces" (
+  seed: u32,
+) {
+  for_estates(seed, worlds.unshared, estate => {
+    grants = assign(estate)
+    loans = grants.filter(grant => is_loan(estate, grant))
+    for borrowed in loans {
+      for lent in loans {
+        if estate.entitlements[lent.entitlement].owner != holder(estate, borrowed) { continue }
+        if not could_move(estate, borrowed, lent.entitlement) { continue }
+        for other in 0..estate.entitlements.size {
+          is_to_be_had = other == borrowed.entitlement or spare(estate, grants, other) > 0
+          expect not (is_to_be_had and could_move(estate, lent, other))
+        }
       }
     }
   })
