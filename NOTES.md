@@ -40,7 +40,8 @@
   scarce. Where the purchases would be the same, a workstation with more copies goes first.
 - A second device also has to be within the license's versions and territories.
 - A subsidiary may be moved onto a borrowed license, and charged for it, so that its own more
-  flexible one can be lent. It's paid that one's price, which may be less.
+  flexible one can be lent to someone who can't use the borrowed one or a spare. It's paid its own
+  one's price, which may be less.
 - A subsidiary's own spares are used before a loan, even if it takes several to replace one.
 - A product's servers are rearranged for at most 2,000 rounds. Servers with thousands of cores might
   have gained from more.

@@ -22,6 +22,9 @@ type Move { group: Size, lot: Size, licenses: Int }
 // else the group that began the search.
 type Visit { lot: Size, is_loan: Bool, from_visit: Size? }
 
+// Who may move onto another subsidiary's lot.
+type Lending = to_nobody | to_anyone | in_place_of_a_loan
+
 // A state that `undo` can go back to.
 pub type Mark { move_count: Size, stuck: BitSet }
 
@@ -34,7 +37,7 @@ pub type Pool {
   stale_exits: BitSet = BitSet.new(),  // Lots that have lost a holder since.
   groups: List<Group> = [],
   group_numbers: Map<(Size, List<u64>), Size> = Map(),
-  is_lending: Bool = false,
+  lending: Lending = :to_nobody,
   reserved: BitSet = BitSet.new(),  // Lots that their owners still need.
   stuck: BitSet = BitSet.new(),  // Full lots in which no room can be made, so searches skip them.
   moves: List<Move> = [],
@@ -109,7 +112,7 @@ pub fn Pool.undo(edit self, take mark: Mark) {
 
 // Lets groups borrow from now on, apart from the lots that are then reserved again.
 pub fn Pool.open_lending(edit self) {
-  @is_lending = true
+  @set_lending(:to_anyone)
   @reserved.clear()
   @stuck.clear()
 }
@@ -117,7 +120,7 @@ pub fn Pool.open_lending(edit self) {
 // Stops loans from the subsidiary's own lots that a waiting group could use, whether directly or by
 // having the subsidiary's other groups move along.
 pub fn Pool.reserve_for(edit self, waiting: Size) {
-  if not @is_lending { return }
+  if @lending is :to_nobody { return }
 
   var todo: List<Size> = [waiting]
   while todo.pop() is some(group) {
@@ -140,15 +143,15 @@ pub fn Pool.is_lending_from(self, group: Size) -> Bool {
   })
 }
 
-// Moves borrowers onto their own subsidiaries' licenses wherever there's room, and ends lending.
+// Moves borrowers onto their own subsidiaries' licenses wherever room can be made with no new loan.
+// That includes a license that's lent, if its borrower could have another instead.
 pub fn Pool.return_loans(edit self) {
-  @is_lending = false
-  @reserved.clear()
+  @set_lending(:in_place_of_a_loan)
   loop {
     before = @loan_count
     for group in 0..@groups.size {
       for lot in @borrowed_by(group).list() {
-        // The loan goes back first, in case its owner is borrowing what this group could use.
+        // The loan goes back first, in case it would do for whoever has what this group could use.
         borrowed = copy @holders[lot].get(group) else continue
         @move(Move { group, lot, licenses: -borrowed })
         @stuck.clear()
@@ -158,6 +161,20 @@ pub fn Pool.return_loans(edit self) {
     }
 
     if @loan_count == before { return }
+  }
+}
+
+fn Pool.set_lending(edit self, lending: Lending) {
+  if lending != @lending { _ = @stale_exits.add_range(0, @lots.size) }
+  @lending = lending
+}
+
+// Whether the group may leave a lot that it holds for a loan, or with no lot, take one more.
+fn Pool.may_borrow(self, group: Size, leaving: Size?) -> Bool {
+  match @lending {
+    :to_nobody => false
+    :to_anyone => true
+    :in_place_of_a_loan => leaving is some(lot) and @groups[group].choices.others.has(lot)
   }
 }
 
@@ -176,7 +193,7 @@ fn Pool.find_path(edit self, start: Size) -> List<Move>? {
   var next_own = -1, next_loan = -1
   loop {
     is_loan = next_own == visits.size
-    if is_loan and (not @is_lending or next_loan == visits.size) { break }
+    if is_loan and (@lending is :to_nobody or next_loan == visits.size) { break }
     from_visit = Size.of(if is_loan { next_loan } else { next_own })
     if is_loan { next_loan += 1 } else { next_own += 1 }
 
@@ -198,6 +215,7 @@ fn Pool.list_next_lots(edit self, start: Size, from: Size?, is_loan: Bool, edit 
   if from is some(lot) { @refresh_exits(lot) }
   choices = if from is some(lot) { @exits[lot] } else { @groups[start].choices }
   lots.clear()
+  if is_loan and from is none and not @may_borrow(start, none) { return }
   lots.add_all(if is_loan { choices.others } else { choices.own })
 
   // Room that can be made in a reserved lot is for its owner's waiting groups. So a path can begin
@@ -212,7 +230,7 @@ fn Pool.refresh_exits(edit self, lot: Size) {
   var exits = Choices {}
   for holder, _ in @holders[lot] {
     exits.own.add_all(@groups[holder].choices.own)
-    exits.others.add_all(@groups[holder].choices.others)
+    if @may_borrow(holder, lot) { exits.others.add_all(@groups[holder].choices.others) }
   }
 
   @exits[lot] = exits
@@ -236,6 +254,7 @@ fn Pool.trace_back(self, start: Size, visits: [Visit]) -> List<Move> {
 fn Pool.find_mover(self, from: Size, to: Visit) -> Size {
   for holder, _ in @holders[from] {
     choices = @groups[holder].choices
+    if to.is_loan and not @may_borrow(holder, from) { continue }
     if (if to.is_loan { choices.others } else { choices.own }).has(to.lot) { return holder }
   }
 
@@ -271,6 +290,6 @@ fn Pool.apply(edit self, move: Move) {
     @stale_exits.add(lot)
   } else if @groups[group].held.add(lot) {
     @exits[lot].own.add_all(@groups[group].choices.own)
-    @exits[lot].others.add_all(@groups[group].choices.others)
+    if @may_borrow(group, lot) { @exits[lot].others.add_all(@groups[group].choices.others) }
   }
 }
