@@ -139,6 +139,17 @@ test "a purchaser's installation isn't traded for a borrower's two" {
   ) == ["user: a1 a2"]
 }
 
+test "a trade doesn't lend the license that would make room for a purchaser's installation" {
+  german = limited_to(["DE"], bought("german", "C", 1, :device))
+  european = limited_to(["DE", "FR"], bought("european", "A", 1, :device))
+  in_paris = [desktop("a", "A", "ann"), desktop("till", "A")].map(at => located("FR", at))
+  bos = ["b1", "b2"].map(id => located("US", desktop(id, "B", "bo")))
+  expect assigned(
+    [german, european, bought("user", "A", 1, :user)],
+    [desktop("kiosk", "A")] + in_paris + bos,
+  ) == ["german: kiosk", "user: a", "european: till"]
+}
+
 test "a shared license isn't borrowed while the subsidiary's own would cover each device" {
   anns = [desktop("a1", "A", "ann"), desktop("a2", "A", "ann")]
   bos = ["b1", "b2", "b3"].map(id => located("FR", desktop(id, "A", "bo")))
@@ -181,6 +192,16 @@ test "a purchaser's cores move to the server that a loan can complete" {
     [bought("own", "A", 4, :core), limited_to(["FR"], bought("french", "B", 4, :core))],
     [server("german", "A", 8), located("FR", server("paris", "A", 8))],
   ) == ["own x4: paris", "french x4: paris"]
+}
+
+test "a purchaser doesn't lend the cores that would make room for its uncovered server" {
+  german = limited_to(["DE"], bought("german", "A", 5, :core))
+  old_only = Entitlement { ..bought("v1", "B", 1, :core), version: "1" }
+  both = [server("new", "A", 1), on_device("new", older(server("old", "A", 1)))]
+  expect assigned(
+    [bought("world", "A", 1, :core), german, old_only],
+    [server("b", "B", 5)] + both + [located("FR", server("paris", "A", 2))],
+  ) == ["german x4: b", "german: new", "v1: old", "world: paris"]
 }
 
 test "a loan goes to the server that's nearest to complete" {
