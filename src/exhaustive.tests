@@ -196,6 +196,41 @@ fn could_join(estate: Estate, grants: [Grant], members: [Size]) -> Bool {
   })
 }
 
+// The subsidiary's entitlements in which one more license would give the installation one, if need
+// be by moving the subsidiary's other grants along.
+fn would_make_room(estate: Estate, grants: [Grant], waiting: Installation) -> Set<Int> {
+  var found = Set<Int>(), movers: List<List<Installation>> = [[waiting]]
+  while movers.pop() is some(sharers) {
+    for at, bought in estate.entitlements {
+      if bought.owner != waiting.subsidiary or not could_use(sharers[0], bought) { continue }
+      if not covers(bought, sharers) or not found.add(at) { continue }
+      for grant in grants.filter(grant => grant.entitlement == at and not is_loan(estate, grant)) {
+        movers.push(grant.installations.map(member => estate.installations[member]))
+      }
+    }
+  }
+
+  found
+}
+
+fn expect_no_room_is_lent(estate: Estate) {
+  grants = assign(estate)
+  loans = grants.filter(grant => is_loan(estate, grant))
+  for at, waiting in estate.installations {
+    if lacking(estate, grants, at) == 0 { continue }
+    needed = would_make_room(estate, grants, waiting)
+    expect not loans.any(loan => needed.has(loan.entitlement))
+  }
+}
+
+test "nobody has to buy while they lend a license that would make room" {
+  set_time_limit(120s)
+  for seed in 0..600 {
+    expect_no_room_is_lent(worlds.mixed(seed, 40))
+    expect_no_room_is_lent(worlds.tangled(seed, 40))
+  }
+}
+
 // The audit panics on waste, so this has to hold wherever the search might stop.
 test "the savings leave no waste in any fair assignment, and nobody worse off" {
   set_time_limit(120s)
