@@ -20,7 +20,8 @@
 3. One license covers one person, one device (or two of one person's, with second-device rights),
    or one core of one server.
 4. A server counts as covered only when all its required cores are.
-5. A subsidiary never lends a license that its own uncovered installation could use.
+5. A subsidiary never lends a license that its own uncovered installation could use, directly or by
+   having the subsidiary's other installations change licenses.
 6. A subsidiary is charged once for each license that it borrows, at its price, and for nothing else.
 7. Nobody is told to buy a license while one that would do lies spare.
 8. No installation has more licenses than it requires, and nobody borrows a license that one of their

@@ -115,6 +115,8 @@ Each call also checks that what the search covered before any lending is still c
 **Only tested:**
 - That the search ends and passes its checks.
 - That what it covers before any lending is what each subsidiary would cover if it stood alone.
+- That nobody has to buy while they lend a license that would make room, if their other installations
+  changed licenses.
 - That nobody is moved onto a loan to lend their own license to someone who could have had another.
   Where licenses are shared, the search misses this in about 1 of 4,000 small server estates.
 - That nobody buys or borrows a license where they could share one that's already in use.

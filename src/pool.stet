@@ -117,30 +117,37 @@ pub fn Pool.open_lending(edit self) {
   @stuck.clear()
 }
 
-// Stops loans from the subsidiary's own lots that a waiting group could use, whether directly or by
-// having the subsidiary's other groups move along.
+// Stops loans from the lots in which a waiting group could find room.
 pub fn Pool.reserve_for(edit self, waiting: Size) {
   if @lending is :to_nobody { return }
 
-  var todo: List<Size> = [waiting]
+  @reserved.add_all(@room_for(waiting))
+  @stuck.clear()
+}
+
+// Whether a lot in which a waiting group could find room is lent to another subsidiary.
+pub fn Pool.is_lending_from(self, waiting: Size) -> Bool {
+  @room_for(waiting).list().any(lot => {
+    @holders[lot].any((holder, _) => @groups[holder].choices.others.has(lot))
+  })
+}
+
+// The subsidiary's own lots that a group could use, whether directly or by having the subsidiary's
+// other groups move along. It leaves out those that are reserved already.
+fn Pool.room_for(self, waiting: Size) -> BitSet {
+  var found = copy @reserved, todo: List<Size> = [waiting]
   while todo.pop() is some(group) {
-    if @reserved.has_all(@groups[group].choices.own) { continue }
+    if found.has_all(@groups[group].choices.own) { continue }
     for lot in @groups[group].choices.own.list() {
-      if not @reserved.add(lot) { continue }
+      if not found.add(lot) { continue }
       for holder, _ in @holders[lot] {
         if @groups[holder].choices.own.has(lot) { todo.push(holder) }
       }
     }
   }
 
-  @stuck.clear()
-}
-
-// Whether any of the group's own lots is lent to another subsidiary.
-pub fn Pool.is_lending_from(self, group: Size) -> Bool {
-  @groups[group].choices.own.list().any(lot => {
-    @holders[lot].any((holder, _) => @groups[holder].choices.others.has(lot))
-  })
+  found.remove_all(@reserved)
+  found
 }
 
 // Moves borrowers onto their own subsidiaries' licenses wherever room can be made with no new loan.
@@ -219,8 +226,14 @@ fn Pool.list_next_lots(edit self, start: Size, from: Size?, is_loan: Bool, edit 
   lots.add_all(if is_loan { choices.others } else { choices.own })
 
   // Room that can be made in a reserved lot is for its owner's waiting groups. So a path can begin
-  // among such lots, but can't enter them later.
-  is_outside = from is some(lot) and not @reserved.has(lot)
+  // among such lots, but can't enter them later. Nor can a group that has other lots of its own,
+  // since those would then make room too, and may be lent.
+  is_outside = if from is some(lot) {
+    not @reserved.has(lot)
+  } else {
+    not @reserved.has_all(choices.own)
+  }
+
   if is_loan or is_outside { lots.remove_all(@reserved) }
 }
 

@@ -229,7 +229,7 @@ pub fn Seating.reserve_for(edit self, needs: [Size]) {
   }
 }
 
-// Whether the installation's subsidiary is lending a license that the installation could use.
+// Whether the installation's subsidiary is lending a license that would make room for it.
 pub fn Seating.has_lent_license_for(self, need: Size) -> Bool {
   @pool.is_lending_from(@needs[need].group)
 }
