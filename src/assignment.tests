@@ -229,6 +229,18 @@ test "cores that two versions can share go to the server that runs both" {
   ) == ["e x4: new old"]
 }
 
+test "a subsidiary doesn't have more to buy just because another one runs the product" {
+  french = limited_to(["FR"], bought("french", "A", 2, :core))
+  own = [
+    located("FR", server("paris", "A", 6)),
+    server("new", "A", 6),
+    on_device("new", older(server("old", "A", 6))),
+  ]
+  others: List<Installation> = each([], [server("b", "B", 1)])
+  expect assigned([french, with_downgrade(bought("both", "A", 1, :core))], own + others)
+    == ["french x2: paris", "both: new old"]
+}
+
 test "two versions change to separate cores so that another server can have the shared ones" {
   new_only = limited_to(["DE"], bought("v2", "A", 4, :core))
   old_only = Entitlement { ..new_only, id: "v1", version: "1" }
