@@ -231,6 +231,22 @@ test "nobody has to buy while they lend a license that would make room" {
   }
 }
 
+// A subsidiary may take cores off a server to complete another, but never for nothing.
+test "a subsidiary has no more to buy than it would alone, unless more of it is covered" {
+  set_time_limit(120s)
+  for seed in 0..3000 {
+    for estate in [worlds.racks(seed), worlds.starved_racks(seed), worlds.tangled(seed, 12)] {
+      grants = assign(estate)
+      for at, subsidiary in worlds.subsidiaries {
+        own = model.alone(estate, subsidiary)
+        own_grants = assign(own)
+        expect scores(estate, grants, :to_buy)[at] <= scores(own, own_grants, :to_buy)[at]
+          or scores(estate, grants, :uncovered)[at] < scores(own, own_grants, :uncovered)[at]
+      }
+    }
+  }
+}
+
 // The audit panics on waste, so this has to hold wherever the search might stop.
 test "the savings leave no waste in any fair assignment, and nobody worse off" {
   set_time_limit(120s)

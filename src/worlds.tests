@@ -131,6 +131,20 @@ pub fn racks(seed: Int) -> Estate {
   Estate { entitlements, installations }
 }
 
+// Those servers with more cores than can be found, so that the licenses go to incomplete ones. All
+// but the first belong to one subsidiary.
+pub fn starved_racks(seed: Int) -> Estate {
+  var estate = racks(seed)
+  for edit installed in estate.installations {
+    installed.subsidiary = if installed.device == "d0" { "B" } else { "A" }
+    installed.cores = installed.required() + 4
+  }
+
+  for edit bought in estate.entitlements[1..] { bought.owner = "A" }
+
+  estate
+}
+
 // Installs some versions again on devices that already run them.
 pub fn with_copies(seed: Int, take estate: Estate, copies: Size) -> Estate {
   var rng = random.stream(seed, 2)
