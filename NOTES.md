@@ -6,7 +6,8 @@
   server sooner, but the company would have as many cores to buy.
 - **Which matters more, whole servers or fewer cores to buy?** We say whole servers. The two can
   differ when servers run several versions: scarce cores complete a small server with one version,
-  though they'd have counted twice on a large one with two.
+  though they'd have counted twice on a large one with two. So a subsidiary that completes a server
+  with a loan can have more cores to buy than it would alone.
 - **Is a loan charged if the borrower's server is still uncovered?** We say yes, since the lender has
   given the cores up, and the borrower's shortfall is smaller by as many.
 - **What does a loan cost?** The spec gives no price, so each entitlement states one for a license.
@@ -26,7 +27,8 @@
 7. Nobody is told to buy a license while one that would do lies spare.
 8. No installation has more licenses than it requires, and nobody borrows a license that one of their
    own spares, or a cheaper spare, would replace.
-9. What a subsidiary would cover alone is still covered when it shares.
+9. What a subsidiary would cover alone is still covered when it shares. Unless more of its
+   installations are then covered, it has no more to buy either.
 
 ## Other rules
 - Names are compared exactly, so `DE` and `de` are two territories.

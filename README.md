@@ -115,6 +115,7 @@ Each call also checks that what the search covered before any lending is still c
 **Only tested:**
 - That the search ends and passes its checks.
 - That what it covers before any lending is what each subsidiary would cover if it stood alone.
+- That sharing leaves a subsidiary no more to buy than it has alone, unless it covers more.
 - That nobody has to buy while they lend a license that would make room, if their other installations
   changed licenses.
 - That nobody is moved onto a loan to lend their own license to someone who could have had another.

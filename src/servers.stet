@@ -5,7 +5,7 @@
 
 import ./estate { Estate }
 import ./rules { Grant }
-import ./seating { Market, Seating }
+import ./seating { Market, Seat, Seating }
 
 // Rearranging can gain a single core in each round, for as many rounds as a server has cores. This
 // lets that finish on a real server, and keeps an absurd one from stalling the search.
@@ -33,11 +33,25 @@ pub fn cover_with_loans(estate: Estate, market: Market, own_grants: [Grant]) -> 
   servers = list_nearest_first(seating)
 
   // Cores that cover nothing yet go back, since with a loan they may complete a different server.
-  for server in servers {
-    if covered_on(seating, server).is_empty() { clear(edit seating, server) }
-  }
+  idle = servers.filter(server => covered_on(seating, server).is_empty())
+  held = idle.map(server => Set.of(server.flat_map(need => seating.needs[need].seats)).keys())
+  for server in idle { clear(edit seating, server) }
 
   // Covering an installation may free its subsidiary's other licenses to be lent.
+  loop {
+    seating.open_lending()
+    if not complete(edit seating, servers) { break }
+  }
+
+  // Those that completed nothing return to where they were, which left their owner least to buy.
+  for at, server in idle {
+    if not covered_on(seating, server).is_empty() { continue }
+    for seat in held[at] {
+      Seat { members, licenses, .. } = seating.seats[seat]
+      _ = seating.add(members, licenses)
+    }
+  }
+
   var rounds_left = max_rearranging_rounds
   loop {
     seating.open_lending()
