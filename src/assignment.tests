@@ -157,6 +157,24 @@ test "a shared license isn't borrowed while the subsidiary's own would cover eac
     == ["user: b1 b2 b3", "own: a1", "own: a2"]
 }
 
+test "a shared license isn't borrowed while the subsidiary's own would cover the devices in pairs" {
+  paired = with_second_device(bought("paired", "A", 1, :device))
+  newer = Entitlement { ..paired, id: "newer", version: "3", downgrades: ["2"], price: 3.00 }
+  v3 = Entitlement { ..bought("v3", "A", 1, :device), version: "3" }
+  user = Entitlement { ..bought("user", "B", 1, :user), version: "3", downgrades: ["1", "2"] }
+  anns = ["a1", "a2", "a3", "a4", "a5"].map(id => desktop(id, "A", "ann"))
+  expect assigned(
+    [user, newer, with_downgrade(paired), v3],
+    [
+      older(anns[0]),
+      anns[1],
+      older(anns[2]),
+      Installation { ..anns[3], version: "3", device: "a1" },
+      anns[4],
+    ],
+  ) == ["paired: a1 a3", "newer: a2 a5", "v3: a4"]
+}
+
 test "a server's cores may come from its own licenses and a loan" {
   expect assigned([bought("a", "A", 12, :core), bought("b", "B", 8, :core)], [server("s", "A", 16)])
     == ["a x12: s", "b x4: s"]
