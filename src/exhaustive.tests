@@ -4,6 +4,7 @@ import ./assignment { assign }
 import ./estate { Entitlement, Estate, Installation }
 import ./model { could_use, is_loan, lacking, spare }
 import ./rules { Grant }
+import ./samples
 import ./savings
 import ./seating { Market }
 import ./worlds
@@ -247,16 +248,38 @@ test "a subsidiary has no more to buy than it would alone, unless more of it is 
   }
 }
 
+fn all_of(estate: Estate) -> Market {
+  Market {
+    entitlements: List.filled_by(estate.entitlements.size, at => Size(at)),
+    installations: List.filled_by(estate.installations.size, at => Size(at)),
+  }
+}
+
+test "a person's loan goes back exactly when there's some way for spares to replace it" {
+  set_time_limit(120s)
+  for seed in 0..500 {
+    var estate = worlds.one_person(seed), is_needless = false
+    each_assignment(estate, tried => {
+      if tried.sum(grant => grant.installations.size) == estate.installations.size {
+        is_needless = true
+      }
+    })
+
+    estate.entitlements.insert(0, samples.with_downgrade(samples.bought("lent", "B", 1, :user)))
+    market = all_of(estate)
+    loan = Grant { entitlement: 0, licenses: 1, installations: market.installations }
+    after = savings.make(estate, market, [loan])
+    expect rules.audit(estate, after) is none
+    expect after.any(grant => is_loan(estate, grant)) != is_needless
+  }
+}
+
 // The audit panics on waste, so this has to hold wherever the search might stop.
 test "the savings leave no waste in any fair assignment, and nobody worse off" {
   set_time_limit(120s)
   for seed in 0..60 {
     estate = if seed % 2 == 0 { worlds.offices(seed, 7) } else { worlds.racks(seed) }
-    market = Market {
-      entitlements: List.filled_by(estate.entitlements.size, at => Size(at)),
-      installations: List.filled_by(estate.installations.size, at => Size(at)),
-    }
-
+    market = all_of(estate)
     each_assignment(estate, before => {
       if not is_fair(estate, before) { return }
       after = savings.make(estate, market, copy before)

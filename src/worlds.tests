@@ -145,6 +145,23 @@ pub fn starved_racks(seed: Int) -> Estate {
   estate
 }
 
+// One person's six installations, and just about enough of their subsidiary's device licenses.
+pub fn one_person(seed: Int) -> Estate {
+  var rng = random.new(seed)
+  entitlements = List.filled_by(5, at => {
+    Entitlement { ..entitlement(edit rng, at, :device), owner: "A", second_device: rng.chance(0.5), count: 1 }
+  })
+
+  var installations = List<Installation>()
+  while installations.size < 6 {
+    installations.push(Installation { ..machine(edit rng, installations.size), subsidiary: "A", user: "ann" })
+    if rng.chance(0.2) { install_again(edit rng, edit installations) }
+  }
+
+  installations.truncate(6)
+  Estate { entitlements, installations }
+}
+
 // Installs some versions again on devices that already run them.
 pub fn with_copies(seed: Int, take estate: Estate, copies: Size) -> Estate {
   var rng = random.stream(seed, 2)
