@@ -122,7 +122,7 @@ Each call also checks that what the search covered before any lending is still c
   Where licenses are shared, the search misses this in about 1 of 4,000 small server estates.
 - That nobody buys or borrows a license where they could share one that's already in use.
 - That a loan for several devices goes back when spares from different entitlements would replace
-  it. This is a heuristic, which missed in a few of a million random estates.
+  it. The ways to place its devices are tried in turn, and not all of them for a person with many.
 - How good the answer is, against a maximum flow and an exhaustive search.
 - The order of the charges and the shortfall, and that a refused charge really is too large.
 - Reading an estate, printing a report, and the exit codes.

@@ -10,6 +10,10 @@ import ./estate { Estate, Installation, Name }
 import ./rules { Grant }
 import ./seating { Market }
 
+// There's no fast way to find which of a person's devices should share which licenses. This lets a
+// plan try them all for a handful of devices, and keeps an account with thousands from stalling it.
+const max_placements = 10_000
+
 // A device or a person, in a subsidiary.
 type Sharer = device(Text, Text) | person(Text, Text)
 
@@ -130,28 +134,68 @@ fn Ledger.is_loan(self, estate: Estate, at: Size) -> Bool {
     and estate.installations[installations[0]].subsidiary != estate.entitlements[entitlement].owner
 }
 
-// Finds one more license for each of the members, or returns none.
+// Finds one more license for each of the members, or returns none. When a member has no choice
+// left, the one before it makes its next choice, and the plan begins again.
 fn Ledger.plan(self, estate: Estate, members: [Size], sources: [Size]) -> List<Draft>? {
-  var drafts = List<Draft>()
-  for member in members {
-    if drafts.find_where(draft => can_join(estate, draft.grant, member)) is some(found) {
-      drafts[found].grant.installations.push(member)
-    } else {
-      var draft = try (@draft_on_host(estate, member, drafts)
-        else @draft_on_spare(estate, member, drafts, sources))
+  var choices = List.filled(members.size, 0)
+  for _ in 0..max_placements.ceil_div(members.size) {
+    var drafts = List<Draft>(), placed = 0
+    while @place(estate, members[placed], sources, choices[placed], edit drafts) {
+      placed += 1
+      if placed == members.size { return drafts }
+    }
+
+    if placed == 0 { return none }
+    choices[placed] = 0
+    choices[placed - 1] += 1
+  }
+
+  none
+}
+
+// Drafts a license for the member, after passing over its first few choices. Those that it can
+// share come before spares. Returns whether there was one.
+fn Ledger.place(
+  self,
+  estate: Estate,
+  member: Size,
+  sources: [Size],
+  passed_over: Int,
+  edit drafts: List<Draft>,
+) -> Bool {
+  var to_pass = passed_over
+  for edit draft in drafts {
+    if can_join(estate, draft.grant, member) and has_counted_down(edit to_pass) {
       draft.grant.installations.push(member)
-      drafts.push(draft)
+      return true
     }
   }
 
-  drafts
+  var draft = @draft_on_host(estate, member, drafts, edit to_pass)
+    else @draft_on_spare(estate, member, drafts, sources, edit to_pass)
+    else return false
+  draft.grant.installations.push(member)
+  drafts.push(draft)
+  true
 }
 
-fn Ledger.draft_on_host(self, estate: Estate, member: Size, drafts: [Draft]) -> Draft? {
+fn has_counted_down(edit to_pass: Int) -> Bool {
+  to_pass -= 1
+  to_pass < 0
+}
+
+fn Ledger.draft_on_host(
+  self,
+  estate: Estate,
+  member: Size,
+  drafts: [Draft],
+  edit to_pass: Int,
+) -> Draft? {
   for sharer in sharers_of(estate.installations[member]) {
     for host in @hosts.get(sharer) else [] {
       if @grants[host].licenses == 0 or not can_join(estate, @grants[host], member) { continue }
-      if not drafts.any(draft => draft.host == host) { return Draft { grant: @grants[host], host } }
+      if drafts.any(draft => draft.host == host) { continue }
+      if has_counted_down(edit to_pass) { return Draft { grant: @grants[host], host } }
     }
   }
 
@@ -164,14 +208,15 @@ fn Ledger.draft_on_spare(
   member: Size,
   drafts: [Draft],
   sources: [Size],
+  edit to_pass: Int,
 ) -> Draft? {
   for entitlement in sources {
     if not rules.allows(estate.entitlements[entitlement], estate.installations[member]) { continue }
 
-    // Only workstations can draft an entitlement twice, and they take one license each time.
+    // Only a plan for several devices needs an entitlement twice, and takes one license each time.
     drafted = drafts.count(draft => draft.host is none and draft.grant.entitlement == entitlement)
     licenses = @spare[entitlement] - drafted
-    if licenses > 0 {
+    if licenses > 0 and has_counted_down(edit to_pass) {
       return Draft { grant: Grant { entitlement, licenses, installations: [] } }
     }
   }

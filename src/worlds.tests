@@ -149,12 +149,22 @@ pub fn starved_racks(seed: Int) -> Estate {
 pub fn one_person(seed: Int) -> Estate {
   var rng = random.new(seed)
   entitlements = List.filled_by(5, at => {
-    Entitlement { ..entitlement(edit rng, at, :device), owner: "A", second_device: rng.chance(0.5), count: 1 }
+    Entitlement {
+      ..entitlement(edit rng, at, :device),
+      owner: "A",
+      second_device: rng.chance(0.5),
+      count: 1,
+    }
   })
 
   var installations = List<Installation>()
   while installations.size < 6 {
-    installations.push(Installation { ..machine(edit rng, installations.size), subsidiary: "A", user: "ann" })
+    installations.push(Installation {
+      ..machine(edit rng, installations.size),
+      subsidiary: "A",
+      user: "ann",
+    })
+
     if rng.chance(0.2) { install_again(edit rng, edit installations) }
   }
 
