@@ -27,6 +27,31 @@ def servers_with_two_versions(size):
             + [installed(f"t{n}", territory="FR", cores=16) for n in range(size // 2)])
 
 
+def servers_of_many_sizes(size):
+    return ([bought(f"e{n}", "core", size, f"s{n % 5}", str(n % 4), downgrades=[str(n % 3)])
+             for n in range(20)],
+            [installed(f"d{n // 2}", f"s{n // 2 % 7}", str(n * n % 7 % 4), cores=n // 2 % 97 + 1)
+             for n in range(size)])
+
+
+def copies_on_one_server(size):
+    return ([bought("own", "core", 4), bought("lent", "core", 2, "B")],
+            [installed("s", cores=8)] * size)
+
+
+def one_person_with_every_device(size):
+    return ([bought("paired", "device", size // 8, second_device=True),
+             bought("lent", "device", size // 4, "B")],
+            [installed(f"d{n}", user="admin") for n in range(size)])
+
+
+def people_who_trade(size):
+    return ([bought("user", "user", size // 4),
+             bought("german", "device", size // 2, "B", territories={"only": ["DE"]})],
+            [installed(f"d{n}", user=f"u{n // 2}", territory="DE" if n < size // 2 else "FR")
+             for n in range(size)])
+
+
 def cpu_seconds(make, size):
     entitlements, installations = make(size)
     estate = {"entitlements": entitlements,
@@ -38,6 +63,7 @@ def cpu_seconds(make, size):
 
 
 # Sixteen times the estate would take 256 times as long if it did. The rest allows for noise.
-for make in [servers_with_two_versions]:
+for make in [servers_with_two_versions, servers_of_many_sizes, copies_on_one_server,
+             one_person_with_every_device, people_who_trade]:
     small, large = cpu_seconds(make, SMALL), cpu_seconds(make, LARGE)
     assert large <= 64 * small + 3, f"{make.__name__} went from {small:.2f} s to {large:.2f} s"
