@@ -17,6 +17,15 @@ type Server = List<Size>
 // For each of those, its group and how many cores it lacks and has.
 type Shape = List<(Size, Int, Int)>
 
+// An uncovered installation, and its server's place in the order of supply.
+type Waiter { place: Size, need: Size }
+
+// Each group's waiters, in that order.
+type Waiting = Map<Size, Deque<Waiter>>
+
+// The next waiter to look at in a group's queue.
+type Head { place: Size, group: Size, at: Size }
+
 // Covers one subsidiary's servers with its own licenses.
 pub fn cover_alone(estate: Estate, market: Market) -> List<Grant> {
   var seating = Seating.new(estate, market)
@@ -124,32 +133,80 @@ fn top_up(edit seating: Seating, servers: [Server]) -> Bool {
 // A server that runs several versions can share cores between them, or have licenses for each. This
 // changes between the two where that makes room for other servers, and returns whether it did.
 fn rearrange(edit seating: Seating, servers: [Server]) -> Bool {
-  waiting = servers.filter(server => missing(seating, server) > 0)
+  var waiting = list_waiting(seating, servers)
   var refused = Set<Shape>(), has_improved = false
   for server in servers {
     if server.all(need => seating.needs[need].kind == seating.needs[server[0]].kind) { continue }
     shape = shape_of(seating, server)
     if refused.has(shape) { continue }
 
-    is_kept = [true, false].any(goes_first => resupply(edit seating, server, waiting, goes_first))
-    if is_kept { has_improved = true } else { refused.add(shape) }
+    is_kept =
+      [true, false].any(goes_first => resupply(edit seating, server, servers, waiting, goes_first))
+    if is_kept {
+      has_improved = true
+      drop_covered(seating, edit waiting)
+    } else {
+      refused.add(shape)
+    }
   }
 
   has_improved
 }
 
+fn list_waiting(seating: Seating, servers: [Server]) -> Waiting {
+  var waiting = Waiting()
+  for place, server in servers {
+    for need in server {
+      if seating.is_covered(need) { continue }
+      waiting.get_or_insert(seating.needs[need].group, Deque()).push_back(Waiter { place, need })
+    }
+  }
+
+  waiting
+}
+
+fn drop_covered(seating: Seating, edit waiting: Waiting) {
+  for _, edit queue in waiting {
+    while queue.first() is some(waiter) and seating.is_covered(waiter.need) {
+      _ = queue.pop_front()
+    }
+  }
+}
+
+// Supplies the waiting servers in order, but looks only at the groups that there's room for.
+fn supply_waiting(edit seating: Seating, servers: [Server], waiting: Waiting, except: Server) {
+  var heads = Heap<Head>()
+  for group, queue in waiting {
+    if queue.first() is some(first) and seating.has_room(group) {
+      heads.push(Head { place: first.place, group, at: 0 }, is_earlier)
+    }
+  }
+
+  while heads.pop(is_earlier) is some(head) {
+    if not seating.has_room(head.group) { continue }
+    if servers[head.place][0] != except[0] { _ = supply(edit seating, servers[head.place]) }
+    next = waiting[head.group].get(head.at + 1) else continue
+    heads.push(Head { ..head, place: next.place, at: head.at + 1 }, is_earlier)
+  }
+}
+
+fn is_earlier(a: Head, b: Head) -> Bool { a.place < b.place }
+
 // Takes a server's cores back, and supplies it again before or after the waiting servers. That
 // stands only if there's less to buy, and none of the server's installations is worse off.
-fn resupply(edit seating: Seating, server: Server, waiting: [Server], goes_first: Bool) -> Bool {
+fn resupply(
+  edit seating: Seating,
+  server: Server,
+  servers: [Server],
+  waiting: Waiting,
+  goes_first: Bool,
+) -> Bool {
   to_buy = seating.to_buy
   lacked = server.map(need => (need, seating.needs[need].missing))
   seating.attempt((edit trial) => {
     clear(edit trial, server)
     if goes_first { _ = supply(edit trial, server) }
-    for other in waiting {
-      if other[0] != server[0] { _ = supply(edit trial, other) }
-    }
-
+    supply_waiting(edit trial, servers, waiting, except: server)
     _ = supply(edit trial, server)
     trial.to_buy < to_buy and lacked.all(((need, was)) => trial.needs[need].missing <= was)
   })
