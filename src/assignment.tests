@@ -200,6 +200,16 @@ test "a server that can't be completed doesn't take cores from one that can" {
   ) == ["world x2: large", "french x6: large"]
 }
 
+test "completing one version on a server doesn't hold cores for another that can't be completed" {
+  old_only = Entitlement { ..bought("v1", "A", 2, :core), version: "1" }
+  french = limited_to(["FR"], bought("french", "A", 4, :core))
+  both = [server("new", "A", 2), on_device("new", older(server("old", "A", 2)))]
+  expect assigned(
+    [old_only, french, bought("v2", "A", 1, :core)],
+    both + [located("FR", server("paris", "A", 5))],
+  ) == ["v1 x2: old", "french x4: paris", "v2: paris"]
+}
+
 test "a purchaser keeps cores for its own server, even if they can't complete it" {
   expect assigned([bought("e", "A", 8, :core)], [server("other", "B", 8), server("own", "A", 16)])
     == ["e x8: own"]
