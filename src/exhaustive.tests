@@ -248,6 +248,29 @@ test "a subsidiary has no more to buy than it would alone, unless more of it is 
   }
 }
 
+// The cores that the installation could use, and that cover nothing on the other servers.
+fn idle_for(estate: Estate, grants: [Grant], waiting: Installation) -> Int {
+  idle = grants.filter(grant => {
+    could_use(waiting, estate.entitlements[grant.entitlement])
+      and estate.installations[grant.installations[0]].device != waiting.device
+      and grant.installations.all(at => lacking(estate, grants, at) > 0)
+  })
+
+  idle.sum(grant => grant.licenses)
+}
+
+test "on its own, a subsidiary doesn't leave a server short of cores that cover nothing elsewhere" {
+  set_time_limit(120s)
+  for seed in 0..3000 {
+    estate = model.alone(worlds.tangled(seed, 30), "A")
+    grants = assign(estate)
+    for at, waiting in estate.installations {
+      lack = lacking(estate, grants, at)
+      expect lack == 0 or idle_for(estate, grants, waiting) < lack
+    }
+  }
+}
+
 fn all_of(estate: Estate) -> Market {
   Market {
     entitlements: List.filled_by(estate.entitlements.size, at => Size(at)),
