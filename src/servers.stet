@@ -43,7 +43,7 @@ pub fn cover_with_loans(estate: Estate, market: Market, own_grants: [Grant]) -> 
 
   // Cores that cover nothing yet go back, since with a loan they may complete a different server.
   idle = servers.filter(server => covered_on(seating, server).is_empty())
-  held = idle.map(server => Set.of(server.flat_map(need => seating.needs[need].seats)).keys())
+  held = idle.map(server => seats_on(seating, server))
   for server in idle { clear(edit seating, server) }
 
   // Covering an installation may free its subsidiary's other licenses to be lent.
@@ -98,6 +98,10 @@ fn covered_on(seating: Seating, server: Server) -> List<Size> {
   server.filter(need => seating.is_covered(need))
 }
 
+fn seats_on(seating: Seating, server: Server) -> List<Size> {
+  Set.of(server.flat_map(need => seating.needs[need].seats)).keys()
+}
+
 // Gives cores only where they cover another installation, and returns whether they did anywhere.
 fn complete(edit seating: Seating, servers: [Server]) -> Bool {
   var refused = Set<Shape>(), has_improved = false
@@ -111,6 +115,10 @@ fn complete(edit seating: Seating, servers: [Server]) -> Bool {
     is_kept = seating.attempt((edit trial) => {
       clear(edit trial, server)
       _ = supply(edit trial, server)
+      for seat in seats_on(trial, server) {
+        if not trial.seats[seat].members.any(need => trial.is_covered(need)) { trial.remove(seat) }
+      }
+
       covered.all(need => trial.is_covered(need)) and covered_on(trial, server).size > covered.size
     })
 
