@@ -10,6 +10,10 @@
   with a loan can have more cores to buy than it would alone.
 - **Is a loan charged if the borrower's server is still uncovered?** We say yes, since the lender has
   given the cores up, and the borrower's shortfall is smaller by as many.
+- **May a purchaser be out of pocket so that another subsidiary is covered?** We say yes. It may be
+  moved onto a borrowed license, and charged for it, so that its own more flexible one can be lent
+  to someone who has no other. It's paid its own one's price, which may be less. We could instead
+  charge the difference to that borrower, or leave the borrower to buy.
 - **What does a loan cost?** The spec gives no price, so each entitlement states one for a license.
   All prices are in one currency.
 - **Which device counts as a second one?** Any other device of the same primary user. Some contracts
@@ -42,12 +46,9 @@
 - Copies of one version on one device are bought for once, so they count once when licenses are
   scarce. Where the purchases would be the same, a workstation with more copies goes first.
 - A second device also has to be within the license's versions and territories.
-- A subsidiary may be moved onto a borrowed license, and charged for it, so that its own more
-  flexible one can be lent to someone who can't use the borrowed one or a spare. It's paid its own
-  one's price, which may be less.
 - A subsidiary's own spares are used before a loan, even if it takes several to replace one.
-- A product's servers are rearranged for at most 2,000 rounds. Servers with thousands of cores might
-  have gained from more.
+- A product's servers are rearranged for at most 2,000 rounds in each subsidiary, and as many again
+  with loans. Servers with thousands of cores might have gained from more.
 - The charges as a whole aren't minimized.
 - When cores are scarce, the servers that lack the fewest go first, counting the version that lacks
   most. In a tie, the one with more to buy across its versions does. Other ties go by the order of

@@ -12,7 +12,8 @@ charges between subsidiaries, and what's left to buy.
     tmp/main --json - < examples/estate.json
 
 It exits with 0 after a report, even one with a shortfall, with 1 if the estate is refused, with 2
-for a wrong argument or a file that can't be read, and with 3 if output was lost.
+for a wrong argument or a file that can't be read, and with 3 if output was lost. A closed pipe ends
+it quietly with 141.
 
 An estate has a list of `entitlements` and a list of `installations`. Unknown fields are refused.
 
@@ -76,7 +77,9 @@ buying the shortfall may still show a small one.
 
 100,000 installations of 3 products in 50 subsidiaries take about 4 s. A million, of 50 products in
 200 subsidiaries, take about 50 s and 800 MB. One crowded product is slower than several: 100,000
-installations of it in 200 subsidiaries take about 35 s.
+installations of it in 200 subsidiaries take about 25 s. A product's time can also grow with its
+entitlements times its installations (12 s for 32,000 of each), and with the square of one person's
+devices (5 s for 32,000).
 
 ## What's proved, checked and tested
 
@@ -89,9 +92,9 @@ assignments that obey these rules (src/rules.stet and src/waste.stet):
 - A subsidiary never lends a license that its own uncovered installation has the right to use.
 - No installation has more licenses behind it than it requires.
 - No license lies spare that has rights to an uncovered installation, whoever owns it.
-- Nobody borrows a license that one of their own spares would replace, or a cheaper spare of anyone's.
-  Nor do they borrow one for a device if they have a spare for each installation that it covers
-  there. For a license on several devices, that's checked only where each installation has an
+- Nobody borrows a license that one of their own spares would replace, or a cheaper spare of
+  anyone's. Nor do they borrow one for a device if they have a spare for each installation that it
+  covers there. For a license on several devices, that's checked only where each installation has an
   entitlement with a spare for them all.
 
 Each call also checks that what the search covered before any lending is still covered after it.
@@ -116,13 +119,15 @@ Each call also checks that what the search covered before any lending is still c
 - That the search ends and passes its checks.
 - That what it covers before any lending is what each subsidiary would cover if it stood alone.
 - That sharing leaves a subsidiary no more to buy than it has alone, unless it covers more.
-- That nobody has to buy while they lend a license that would make room, if their other installations
-  changed licenses.
+- That nobody has to buy while they lend a license that would make room, if their other
+  installations changed licenses.
 - That nobody is moved onto a loan to lend their own license to someone who could have had another.
-  Where licenses are shared, the search misses this in about 1 of 4,000 small server estates.
+  Where licenses are shared, this is missed in about 1 in 4,000 small estates of servers.
+- That no server is left short of cores that cover nothing elsewhere. That's tested for a subsidiary
+  on its own, and with several it's missed in about 1 in 2,000 small estates.
 - That nobody buys or borrows a license where they could share one that's already in use.
 - That a loan for several devices goes back when spares from different entitlements would replace
-  it. The ways to place its devices are tried in turn, and not all of them for a person with many.
+  it. The ways to do so are tried in turn, and not all of them for a person with many devices.
 - How good the answer is, against a maximum flow and an exhaustive search.
 - The order of the charges and the shortfall, and that a refused charge really is too large.
 - Reading an estate, printing a report, and the exit codes.
@@ -141,3 +146,4 @@ Each call also checks that what the search covered before any lending is still c
 
 coverage.stet, at the top, lists what other programs can import, and test/library.sh tries it.
 test/large.py checks the built program's report on a large estate, and slow/million.sh on a larger.
+test/growth.py checks how its time grows.

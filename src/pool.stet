@@ -32,9 +32,9 @@ pub type Pool {
   lots: List<Lot>,
   spare: List<Int>,
   holders: List<Map<Size, Int>>,  // For each lot, how many licenses each group holds.
-  // For each lot, its holders' choices together, so searches needn't visit each.
+  // For each lot, all that its holders may move onto, so searches needn't visit each.
   exits: List<Choices>,
-  stale_exits: BitSet = BitSet.new(),  // Lots that have lost a holder since.
+  stale_exits: BitSet = BitSet.new(),  // Lots whose exits have to be worked out again.
   groups: List<Group> = [],
   group_numbers: Map<(Size, List<u64>), Size> = Map(),
   lending: Lending = :to_nobody,

@@ -222,7 +222,7 @@ pub fn Seating.open_lending(edit self) {
   }
 }
 
-// Stops loans of what these installations could use, if they're uncovered.
+// Stops loans of what would make room for these installations, if they're uncovered.
 pub fn Seating.reserve_for(edit self, needs: [Size]) {
   for need in needs {
     if not @is_covered(need) { @pool.reserve_for(@needs[need].group) }
