@@ -1,23 +1,12 @@
 # Notes
 
 ## Open questions about the spec
-- **Can a server "use" too few cores to cover it?** We say yes. A subsidiary with 8 core licenses and
-  an uncovered 16-core server keeps them, and has to buy 8. Lending them would cover another
-  server sooner, but the company would have as many cores to buy.
-- **Which matters more, whole servers or fewer cores to buy?** We say whole servers. The two can
-  differ when servers run several versions: scarce cores complete a small server with one version,
-  though they'd have counted twice on a large one with two. So a subsidiary that completes a server
-  with a loan can have more cores to buy than it would alone.
-- **Is a loan charged if the borrower's server is still uncovered?** We say yes, since the lender has
-  given the cores up, and the borrower's shortfall is smaller by as many.
-- **May a purchaser be out of pocket so that another subsidiary is covered?** We say yes. It may be
-  moved onto a borrowed license, and charged for it, so that its own more flexible one can be lent
-  to someone who has no other. It's paid its own one's price, which may be less. We could instead
-  charge the difference to that borrower, or leave the borrower to buy.
-- **What does a loan cost?** The spec gives no price, so each entitlement states one for a license.
-  All prices are in one currency.
-- **Which device counts as a second one?** Any other device of the same primary user. Some contracts
-  ask that it be portable, which the installation list doesn't say.
+- **Which comes first, a new loan or moving a held license?** We say the loan. Spares are handed out
+  and lent before any held license moves. So a purchaser's new installation may borrow a spare,
+  though recalling a free loan or rearranging its own licenses would have spared it the charge.
+- **Do a subsidiary's loans count toward what it would cover alone?** We say that locked ones do,
+  and free ones don't. So its own cores may leave a server that also needs a free loan, for one that
+  they complete by themselves.
 
 ## Rules that must always hold
 1. No entitlement is used more times than its count, and a license is never split.
@@ -26,15 +15,32 @@
    or one core of one server.
 4. A server counts as covered only when all its required cores are.
 5. A subsidiary never lends a license that its own uncovered installation could use, directly or by
-   having the subsidiary's other installations change licenses.
-6. A subsidiary is charged once for each license that it borrows, at its price, and for nothing else.
+   having the subsidiary's other installations change licenses. A locked loan stays all the same.
+6. A subsidiary is charged once for each license that it borrows, even an idle one, at its price, and
+   for nothing else.
 7. Nobody is told to buy a license while one that would do lies spare.
 8. No installation has more licenses than it requires, and nobody borrows a license that one of their
-   own spares, or a cheaper spare, would replace.
-9. What a subsidiary would cover alone is still covered when it shares. Unless more of its
-   installations are then covered, it has no more to buy either.
+   own spares, or a cheaper spare, would replace, unless it's locked.
+9. What a subsidiary would cover alone, with the same holdings, is still covered when it shares.
+   Unless more of its installations are then covered, it has no more to buy either.
+10. A locked license never changes holder, and is dropped only when its count is cut. It serves its
+    holder's installations before any free license does.
+11. A free license leaves its holder only if it's no longer needed there, or in a rearrangement that
+    leaves less to buy, covers more while uncovering nothing, or keeps one of these rules.
+12. A second device is covered only while its license covers something on the holder.
+13. Running the same estate and date again with its report's holdings, with the lists in any order,
+    changes no holding unless more is then covered or less is left to buy.
 
 ## Other rules
+- A server can use too few cores to cover it. A subsidiary with 8 core licenses and an uncovered
+  16-core server keeps them, and has to buy 8.
+- Whole servers come before fewer cores to buy. So a subsidiary that completes a server with a loan
+  can have more cores to buy than it would alone.
+- A loan is charged even if the borrower's server is still uncovered.
+- A purchaser may be out of pocket. It may be moved onto a borrowed license, and charged for it, so
+  that its own more flexible one can be lent to someone who has no other.
+- A loan costs its entitlement's price for each license. All prices are in one currency.
+- A second device is any other device of the same primary user.
 - Names are compared exactly, so `DE` and `de` are two territories.
 - People and devices are named within a subsidiary. The same name in two subsidiaries means two
   people or devices, which need a license each.
@@ -52,6 +58,13 @@
 - The charges as a whole aren't minimized.
 - When cores are scarce, the servers that lack the fewest go first, counting the version that lacks
   most. In a tie, the one with more to buy across its versions does. Other ties go by the order of
-  the input, so the same input always gives the same report.
+  the input, so the same input always gives the same report. Rule 11 outranks all of this order.
 - The shortfall is in device and core licenses with no further rights, for each version and
   territory. Licenses with user, second-device or downgrade rights may do the job with fewer.
+- An empty list of `holdings` is the same as none. An estate is refused if the licenses held of one
+  entitlement overflow 64 bits.
+- Where a holder has more locked licenses than it needs, the idle ones are those that come free
+  first. Among free ones it gives up loans first, then the dearest, then the newest.
+- A held license that's neither locked nor needed becomes a spare, and isn't listed as idle.
+- An idle license has no `free_on` if that would be after the year 9999.
+- A server's licenses from one entitlement are listed apart if they were assigned on different days.
