@@ -7,6 +7,12 @@ import ./src/coverage
 import ./src/estate
 import ./src/shortfall
 
+pub type LockDays = estate.LockDays
+
+pub type Licenses = estate.Licenses
+
+pub type Holding = estate.Holding
+
 pub type Estate = estate.Estate
 pub type Entitlement = estate.Entitlement
 pub type Installation = estate.Installation

@@ -1,10 +1,13 @@
 // What a company has bought and what it has installed.
 
 import json { Json }
+import time { Date }
 
 pub type Name = Text where not it.is_empty(), "can't be empty"
 pub type Count = Int where it >= 0, "can't be negative"
 pub type Cores = Int where it >= 1, "must be at least 1"
+pub type Licenses = Int where it >= 1, "must be at least 1"
+pub type LockDays = Int where 0 <= it <= 3650, "must be from 0 to 3,650"
 pub type Money = Decimal(2)
 pub type Price = Money where it >= 0, "can't be negative"
 
@@ -24,7 +27,8 @@ pub data Entitlement {
   metric: Metric,
   second_device: Bool = false,  // Whether each also covers another device of the same person.
   count: Count,
-  price: Price,  // What another subsidiary is charged for borrowing one.
+  price: Price,             // What another subsidiary is charged for borrowing one.
+  lock_days: LockDays = 0,  // How long one has to stay with a holder.
 } where not second_device or metric is :device, "only a device license has second-device rights"
 
 pub data Installation {
@@ -38,7 +42,21 @@ pub data Installation {
   cores: Cores? = none,  // The core licenses that a server requires. A workstation has none.
 }
 
-pub data Estate { entitlements: List<Entitlement>, installations: List<Installation> }
+// Licenses that were assigned in an earlier run.
+pub data Holding {
+  entitlement: Name,
+  subsidiary: Name,
+  holder: Name,  // The person for a user license, and otherwise the device.
+  licenses: Licenses,
+  since: Date,
+}
+
+pub data Estate {
+  entitlements: List<Entitlement>,
+  installations: List<Installation>,
+  date: Date? = none,
+  holdings: List<Holding> = [],
+}
 
 pub Estate is Json
 
@@ -48,6 +66,9 @@ pub type Problem =
   | repeated_installation(id: Text)
   | conflicting_device(first: Text, second: Text)
   | too_many_cores
+  | holdings_without_date
+  | held_after_date(entitlement: Text, holder: Text)
+  | too_many_held(entitlement: Text)
   | charge_too_large(entitlement: Text)
 
 pub Problem is Shown {
@@ -58,6 +79,9 @@ pub Problem is Shown {
       :conflicting_device(first, second) =>
         "installations {first} and {second} disagree on their device's territory, user or cores"
       :too_many_cores => "the servers have too many cores to add up"
+      :holdings_without_date => "an estate with holdings needs a date"
+      :held_after_date(id, holder) => "{holder} holds {id} since a day after the estate's date"
+      :too_many_held(id) => "the holdings of entitlement {id} have too many licenses to add up"
       :charge_too_large(id) => "the charge for entitlement {id} is too large to add up"
     }
   }
@@ -72,13 +96,28 @@ pub spec fn Estate.has_distinct_entitlements(self) -> Bool {
   }
 }
 
-// Whether no id is repeated, one product's records agree about each device, and the cores add up.
+// Whether no id is repeated, one product's records agree about each device, the cores add up, and
+// the holdings make sense.
 pub spec fn Estate.is_consistent(self) -> Bool {
   @has_distinct_entitlements()
     and (every at in 0..@installations.size {
       every earlier in 0..at { are_compatible(@installations[earlier], @installations[at]) }
     })
     and @installations.sum(installation => installation.cores else 1) <= Int.max_value()
+    and @has_sound_holdings()
+}
+
+// Whether each holding began by the estate's date, and each entitlement's holdings add up.
+pub spec fn Estate.has_sound_holdings(self) -> Bool {
+  every holding in @holdings {
+    @date is some(date)
+      and holding.since.day_number() <= date.day_number()
+      and licenses_held(@holdings, holding.entitlement) <= Int.max_value()
+  }
+}
+
+pub spec fn licenses_held(holdings: [Holding], id: Str) -> Int {
+  holdings.sum(holding => if holding.entitlement == id { holding.licenses } else { 0 })
 }
 
 pub spec fn are_compatible(a: Installation, b: Installation) -> Bool {
@@ -129,6 +168,21 @@ pub fn Estate.validate(self) fails Problem {
 
     // Every later sum of licenses is at most this one.
     total = total.checked_add(installation.required()) else fail Problem.too_many_cores
+  }
+
+  @validate_holdings()
+}
+
+fn Estate.validate_holdings(self) fails Problem {
+  claim succeeds == @has_sound_holdings()
+
+  var totals = Map<Str, Int>()
+  for Holding { entitlement, holder, licenses, since, .. } in @holdings {
+    date = @date else fail Problem.holdings_without_date
+    if since.day_number() > date.day_number() { fail Problem.held_after_date(entitlement, holder) }
+
+    edit total = totals.get_or_insert(entitlement, 0)
+    total = total.checked_add(licenses) else fail Problem.too_many_held(entitlement)
   }
 }
 

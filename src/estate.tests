@@ -1,4 +1,4 @@
-import ./samples { bought, desktop, located, older, on_device, server }
+import ./samples { bought, day, desktop, held, located, older, on_day, on_device, server }
 
 fn validate(installations: List<Installation>) {
   Estate { entitlements: [], installations }.validate()
@@ -29,10 +29,26 @@ test "cores that can't be added up are refused" {
   expect validate([server("a", "A", Int.max_value()), server("b", "A", 1)]) fails :too_many_cores
 }
 
+test "holdings need a date, and can't begin after it" {
+  estate = on_day("02-01", [], [], [held("e", "pc", 1, "02-01")])
+  estate.validate()
+  expect Estate { ..estate, date: none }.validate() fails :holdings_without_date
+  expect Estate { ..estate, date: day("01-31") }.validate() fails :held_after_date("e", "pc")
+}
+
+test "holdings of one entitlement that can't be added up are refused" {
+  most = held("e", "s", Int.max_value())
+  on_day("02-01", [], [], [most, held("f", "s")]).validate()
+  expect on_day("02-01", [], [], [most, held("e", "t")]).validate() fails :too_many_held("e")
+}
+
 const sample = """
   \{"entitlements": [\{"id": "e", "owner": "A", "product": "cad", "version": "2",
     "territories": \{"only": ["DE"]}, "metric": "device", "second_device": true, "count": 3,
-    "price": 10.50}],
+    "price": 10.50, "lock_days": 3650}],
+   "date": "2027-02-01",
+   "holdings": [\{"entitlement": "e", "subsidiary": "A", "holder": "i", "licenses": 2,
+    "since": "2027-01-01"}],
    "installations": [\{"id": "i", "subsidiary": "A", "product": "cad", "version": "2",
     "territory": "DE", "device": "i", "cores": 4}]}
   """
@@ -42,6 +58,7 @@ test "an estate is read from JSON" {
   expect estate.entitlements[0].territories == :only(["DE"])
   expect estate.entitlements[0].price == 10.50
   expect estate.installations == [server("i", "A", 4)]
+  expect estate.date == day("02-01") and estate.holdings == [held("e", "i", 2)]
 }
 
 test "a value that makes no sense is refused as it's read" {
@@ -51,6 +68,12 @@ test "a value that makes no sense is refused as it's read" {
     (`"cores": 4`, `"cores": 0`),
     (`"price": 10.50`, `"price": -1`),
     (`"price": 10.50`, `"price": 10.505`),
+    (`"lock_days": 3650`, `"lock_days": 3651`),
+    (`"lock_days": 3650`, `"lock_days": -1`),
+    (`"licenses": 2`, `"licenses": 0`),
+    (`"2027-02-01"`, `"2027-02-29"`),
+    (`"2027-02-01"`, `"2027-2-1"`),
+    (`"2027-01-01"`, "20000"),
     (`"owner": "A"`, `"owner": ""`),
     (`"metric": "device"`, `"metric": "user"`),
     (`"territories": {"only": ["DE"]},`, ""),

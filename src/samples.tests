@@ -1,6 +1,7 @@
 // Short ways to write entitlements and installations in tests.
 
-import ./estate { Cores, Count, Entitlement, Installation, Metric, Name }
+import time { Date }
+import ./estate { Cores, Count, Entitlement, Estate, Holding, Installation, Licenses, Metric, Name }
 
 // Worldwide licenses for version 2 of the product, with no further rights.
 pub fn bought(id: Name, owner: Name, count: Count, metric: Metric) -> Entitlement {
@@ -47,4 +48,20 @@ pub fn older(installation: Installation) -> Installation {
 
 pub fn on_device(device: Name, installation: Installation) -> Installation {
   Installation { ..installation, device }
+}
+
+// A day of 2027, such as "02-01".
+pub fn day(text: Str) -> Date { Date.parse("2027-{text}") else panic("there's no such day") }
+
+pub fn held(id: Name, holder: Name, licenses: Licenses = 1, since: Str = "01-01") -> Holding {
+  Holding { entitlement: id, subsidiary: "A", holder, licenses, since: day(since) }
+}
+
+pub fn on_day(
+  date: Str,
+  entitlements: List<Entitlement>,
+  installations: List<Installation>,
+  holdings: List<Holding>,
+) -> Estate {
+  Estate { entitlements, installations, date: day(date), holdings }
 }
