@@ -90,6 +90,14 @@ pub Problem is Shown {
 // How many licenses have to stand behind this installation for it to be covered.
 pub fn Installation.required(self) -> Cores { @cores else 1 }
 
+// Where each entitlement is in the list, by its id.
+pub fn Estate.entitlement_positions(self) -> Map<Text, Size> {
+  var positions = Map<Text, Size>()
+  for at, entitlement in @entitlements { positions[entitlement.id] = at }
+
+  positions
+}
+
 pub spec fn Estate.has_distinct_entitlements(self) -> Bool {
   every at, entitlement in @entitlements {
     every earlier in 0..at { @entitlements[earlier].id != entitlement.id }
