@@ -6,12 +6,19 @@ import ./rules { Grant }
 // What one subsidiary owes for its loans from one entitlement.
 pub data Charge { borrower: Text, lender: Text, entitlement: Text, licenses: Int, amount: Money }
 
+// The subsidiary whose installations a grant stands behind, or that holds it idle.
+pub spec fn borrower_of(estate: Estate, grant: Grant) -> Text? {
+  if grant.installations.first() is some(first) {
+    return (try estate.installations.get(first)).subsidiary
+  }
+
+  (try estate.holdings.get(try grant.holding)).subsidiary
+}
+
 // The cents that a grant makes one subsidiary owe another.
 pub spec fn cents_owed(estate: Estate, grant: Grant, borrower: Str, lender: Str) -> Int {
   entitlement = estate.entitlements.get(grant.entitlement) else return 0
-  first = grant.installations.first() else return 0
-  installation = estate.installations.get(first) else return 0
-  is_between = installation.subsidiary == borrower and entitlement.owner == lender
+  is_between = borrower_of(estate, grant) == borrower and entitlement.owner == lender
   if is_between and borrower != lender { grant.licenses * entitlement.price.units } else { 0 }
 }
 
@@ -30,9 +37,7 @@ pub spec fn are_exact(estate: Estate, grants: [Grant], charges: [Charge]) -> Boo
 // The licenses that a grant lends to a subsidiary from the entitlement with this id.
 pub spec fn licenses_lent(estate: Estate, grant: Grant, borrower: Str, id: Str) -> Int {
   entitlement = estate.entitlements.get(grant.entitlement) else return 0
-  first = grant.installations.first() else return 0
-  installation = estate.installations.get(first) else return 0
-  is_loan = installation.subsidiary == borrower and entitlement.owner != borrower
+  is_loan = borrower_of(estate, grant) == borrower and entitlement.owner != borrower
   if is_loan and entitlement.id == id { grant.licenses } else { 0 }
 }
 
@@ -64,7 +69,7 @@ pub spec fn are_itemized(estate: Estate, grants: [Grant], charges: [Charge]) -> 
     }
 }
 
-// Whatever the prices, a subsidiary that uses only its own licenses never pays another.
+// Whatever the prices, a subsidiary that has only its own licenses never pays another.
 pub proof fn own_licenses_are_free(
   estate: Estate,
   grants: [Grant],
@@ -74,11 +79,10 @@ pub proof fn own_licenses_are_free(
 ) {
   require are_exact(estate, grants, charges)
   require every grant in grants {
-    grant.entitlement < estate.entitlements.size and every at in grant.installations {
-      if estate.installations.get(at) is some(member) and member.subsidiary == subsidiary {
+    grant.entitlement < estate.entitlements.size
+      and if borrower_of(estate, grant) == subsidiary {
         estate.entitlements[grant.entitlement].owner == subsidiary
       }
-    }
   }
 
   claim charges.sum(charge => cents_charged(charge, subsidiary, lender)) == 0
@@ -114,7 +118,7 @@ pub fn list(estate: Estate, grants: [Grant]) -> List<Charge> {
     }
 
     entitlement = estate.entitlements[grant.entitlement]
-    borrower = estate.installations[grant.installations[0]].subsidiary
+    borrower = find_borrower(estate, grant)
     lender = entitlement.owner
     if borrower == lender { continue }
 
@@ -127,6 +131,11 @@ pub fn list(estate: Estate, grants: [Grant]) -> List<Charge> {
 
   charges.values()
     .sorted_by(charge => (charge.borrower[..], charge.lender[..], charge.entitlement[..]))
+}
+
+fn find_borrower(estate: Estate, grant: Grant) -> Str {
+  if grant.installations.first() is some(first) { return estate.installations[first].subsidiary }
+  estate.holdings[grant.holding else panic("an idle license is held")].subsidiary
 }
 
 // Returns none if the sum is too large to hold.

@@ -1,6 +1,6 @@
 import ./assignment { assign }
-import ./estate { Entitlement, Installation }
-import ./samples { bought, desktop, server }
+import ./estate { Entitlement, Holding, Installation }
+import ./samples { bought, desktop, held, on_day, server }
 
 fn charged(entitlements: List<Entitlement>, installations: List<Installation>) -> List<Charge> {
   estate = Estate { entitlements, installations }
@@ -41,4 +41,13 @@ test "a charge that's too large to hold is refused" {
     [bought("e", "A", 1 << 60, :core)],
     [server("s", "B", 1 << 60)],
   ) fails :charge_too_large("e")
+}
+
+test "a borrowed license is charged even while it's idle" {
+  holdings = [Holding { ..held("e", "gone", 2), subsidiary: "B" }, held("e", "old")]
+  idle = Grant { entitlement: 0, licenses: 2, installations: [], holding: 0 }
+  expect list(on_day("02-01", [bought("e", "A", 3, :device)], [], holdings), [
+    idle,
+    Grant { ..idle, licenses: 1, holding: 1 },
+  ]) == [Charge { borrower: "B", lender: "A", entitlement: "e", licenses: 2, amount: 20.00 }]
 }

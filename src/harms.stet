@@ -12,14 +12,15 @@ pub proof fn coverage_was_paid_for(estate: Estate, grants: [Grant], at: Int) {
 }
 
 // A subsidiary that has to buy has had the full use of what it bought. Each of its licenses with
-// rights to the uncovered installation is in use, and none by another subsidiary.
+// rights to the uncovered installation is in use, and none by another subsidiary unless it's
+// locked.
 pub proof fn purchaser_had_full_use(estate: Estate, grants: [Grant], at: Size, position: Size) {
   require obeys_rules(estate, grants)
   require at < estate.installations.size, position < estate.entitlements.size
   require estate.entitlements[position].owner == estate.installations[at].subsidiary
   require has_rights(estate.entitlements[position], estate.installations[at])
   require not is_covered(estate, grants, at)
-  claim licenses_used(grants.filter(grant => not is_loan(estate, grant)), position)
+  claim licenses_used(grants.filter(grant => not is_free_loan(estate, grant)), position)
     == estate.entitlements[position].count
 }
 

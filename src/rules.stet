@@ -1,13 +1,18 @@
 // The rules that every assignment of licenses has to obey, and the audit that decides whether one
 // does. Nothing here knows how an assignment is found.
 
-part harms, waste
+part harms, locks, waste
 
-import ./estate { Entitlement, Estate, Installation }
+import ./estate { Entitlement, Estate, Holding, Installation }
 
-// Licenses from one entitlement, and the installations that they stand behind. Both are named by
+// Licenses from one entitlement, and the installations that they stand behind. Records are named by
 // their positions in the estate's lists.
-pub data Grant { entitlement: Size, licenses: Int, installations: List<Size> }
+pub data Grant {
+  entitlement: Size,
+  licenses: Int,
+  installations: List<Size>,
+  holding: Size? = none,  // The holding that they've stayed in, unless they're newly assigned.
+}
 
 pub type Breach =
   | outside_rights
@@ -93,7 +98,7 @@ pub spec fn is_free_to_lend(estate: Estate, grants: [Grant], position: Int) -> B
 
 pub spec fn lends_fairly(estate: Estate, grants: [Grant]) -> Bool {
   every grant in grants {
-    if is_loan(estate, grant) { is_free_to_lend(estate, grants, grant.entitlement) }
+    if is_free_loan(estate, grant) { is_free_to_lend(estate, grants, grant.entitlement) }
   }
 }
 
@@ -104,8 +109,17 @@ pub spec fn is_loan(estate: Estate, grant: Grant) -> Bool {
     }
 }
 
+// A loan that its lender could recall, or its borrower give back.
+pub spec fn is_free_loan(estate: Estate, grant: Grant) -> Bool {
+  is_loan(estate, grant) and not is_locked(estate, grant)
+}
+
+pub spec fn are_within_rights(estate: Estate, grants: [Grant]) -> Bool {
+  every grant in grants { is_within_rights(estate, grant) or is_idle(estate, grant) }
+}
+
 pub spec fn obeys_rules(estate: Estate, grants: [Grant]) -> Bool {
-  (every grant in grants { is_within_rights(estate, grant) })
+  are_within_rights(estate, grants)
     and is_within_counts(estate, grants)
     and lends_fairly(estate, grants)
     and is_within_needs(estate, grants)
@@ -144,7 +158,9 @@ pub fn allows(entitlement: Entitlement, installation: Installation) -> Bool {
 pub fn audit(estate: Estate, grants: [Grant]) -> Breach? {
   claim (result is none) == obeys_rules(estate, grants)
 
-  if not grants.all(grant => check_rights(estate, grant)) { return :outside_rights }
+  if not grants.all(grant => check_rights(estate, grant) or check_idle(estate, grant)) {
+    return :outside_rights
+  }
 
   used = count_used(estate, grants)
   for at, entitlement in estate.entitlements {
@@ -220,7 +236,7 @@ pub fn check_rights(estate: Estate, grant: Grant) -> Bool {
 }
 
 fn check_loans(estate: Estate, grants: [Grant]) -> Bool {
-  proved require every grant in grants { is_within_rights(estate, grant) }
+  proved require are_within_rights(estate, grants)
   claim result == lends_fairly(estate, grants)
 
   uncovered = find_uncovered(estate, grants)
@@ -228,9 +244,10 @@ fn check_loans(estate: Estate, grants: [Grant]) -> Bool {
   for done, grant in grants {
     invariant every at in cleared { is_free_to_lend(estate, grants, at) }
     invariant every earlier in grants[..done] {
-      if is_loan(estate, earlier) { cleared.has(earlier.entitlement) }
+      if is_free_loan(estate, earlier) { cleared.has(earlier.entitlement) }
     }
 
+    if check_locked(estate, grant) { continue }
     entitlement = estate.entitlements[grant.entitlement]
     borrower = estate.installations[grant.installations[0]].subsidiary
     if borrower == entitlement.owner or cleared.has(grant.entitlement) { continue }

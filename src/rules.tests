@@ -1,7 +1,7 @@
 import ./estate { Metric }
 import ./samples {
-  bought, desktop, limited_to, located, older, on_device, server, with_downgrade,
-  with_second_device,
+  bought, desktop, held, limited_to, located, locking, older, on_day, on_device, server,
+  with_downgrade, with_second_device,
 }
 
 // Audits one license that stands behind all of the installations.
@@ -162,4 +162,53 @@ test "a server that was covered has to stay so, but cores that covered nothing m
 
   expect check_kept(estate, [grant(0, 4, 1)], [grant(0, 4, 0)])
   expect not check_kept(estate, [grant(0, 4, 0)], [grant(0, 3, 0), grant(0, 1, 1)])
+}
+
+fn stayed(holding: Size, licenses: Int, installations: List<Size>) -> Grant {
+  Grant { entitlement: 0, licenses, installations, holding }
+}
+
+test "a license may be idle only until the day that it's free" {
+  (date, breach) = each(("03-31", none), ("04-01", some(Breach.outside_rights)))
+  license = locking(bought("e", "A", 1, :device))
+  estate = on_day(date, [license], [desktop("new", "A")], [held("e", "old")])
+  expect audit(estate, [stayed(0, 1, [])]) == breach
+  expect audit(estate, [stayed(0, 1, []), grant(0, 1, 0)]) == (breach else :overused)
+}
+
+test "a locked loan may stay though its owner is short, or its borrower has a spare" {
+  (date, is_allowed) = each(("03-31", true), ("04-01", false))
+  (spares, waiting) = each((0, 1), (1, 0))
+  estate = on_day(
+    date,
+    [locking(bought("e", "B", 1, :device)), bought("own", "A", spares, :device)],
+    [desktop("a", "A")] + List.filled(waiting, desktop("b", "B")),
+    [held("e", "a")],
+  )
+
+  expect (audit(estate, [stayed(0, 1, [0])]) is none) == is_allowed
+}
+
+test "locked licenses all have to stay, free ones needn't, and no more can than were held" {
+  license = locking(bought("e", "A", 9, :core))
+  locked = on_day("03-31", [license], [server("s", "A", 9)], [held("e", "s", 6)])
+  free = on_day("04-01", [license], [server("s", "A", 9)], [held("e", "s", 6)])
+  expect check_holdings(locked, [6], [stayed(0, 4, [0]), stayed(0, 2, [])])
+  expect not check_holdings(locked, [6], [stayed(0, 4, [0]), grant(0, 2, 0)])
+  expect check_holdings(locked, [4], [stayed(0, 4, [0]), grant(0, 2, 0)])
+  expect check_holdings(free, [6], [stayed(0, 4, [0])])
+  expect not check_holdings(free, [6], [stayed(0, 7, [0])])
+}
+
+test "a license has stayed only if it covers something on its holder" {
+  estate = on_day(
+    "02-01",
+    [with_second_device(bought("e", "A", 1, :device)), bought("f", "A", 1, :device)],
+    [desktop("desk", "A", "ann"), desktop("laptop", "A", "ann"), desktop("desk", "B")],
+    [held("e", "desk")],
+  )
+
+  expect check_holdings(estate, [1], [stayed(0, 1, [0, 1])])
+  expect not check_holdings(estate, [1], [stayed(0, 1, [each(1, 2)])])
+  expect not check_holdings(estate, [1], [Grant { ..stayed(0, 1, [0]), entitlement: 1 }])
 }

@@ -65,3 +65,11 @@ pub fn on_day(
 ) -> Estate {
   Estate { entitlements, installations, date: day(date), holdings }
 }
+
+pub fn locking(entitlement: Entitlement) -> Entitlement {
+  Entitlement { ..entitlement, lock_days: 90 }
+}
+
+pub fn in_subsidiary(subsidiary: Name, holding: Holding) -> Holding {
+  Holding { ..holding, subsidiary }
+}

@@ -129,7 +129,7 @@ fn Ledger.move(edit self, estate: Estate, grant: Size, entitlement: Size) -> Boo
 }
 
 fn Ledger.is_loan(self, estate: Estate, at: Size) -> Bool {
-  Grant { entitlement, licenses, installations } = @grants[at]
+  Grant { entitlement, licenses, installations, holding: _ } = @grants[at]
   licenses > 0
     and estate.installations[installations[0]].subsidiary != estate.entitlements[entitlement].owner
 }

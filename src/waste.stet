@@ -66,7 +66,7 @@ pub spec fn is_needless(estate: Estate, grants: [Grant], loan: Grant) -> Bool {
 
 pub spec fn borrows_only_at_need(estate: Estate, grants: [Grant]) -> Bool {
   every grant in grants {
-    if is_loan(estate, grant) { not is_needless(estate, grants, grant) }
+    if is_free_loan(estate, grant) { not is_needless(estate, grants, grant) }
   }
 }
 
@@ -135,11 +135,12 @@ fn check_needs(estate: Estate, grants: [Grant]) -> Bool {
 }
 
 fn check_borrowing(estate: Estate, grants: [Grant]) -> Bool {
-  proved require every grant in grants { is_within_rights(estate, grant) }
+  proved require are_within_rights(estate, grants)
   claim result == borrows_only_at_need(estate, grants)
 
   spares = find_spares(estate, grants)
   for grant in grants {
+    if check_locked(estate, grant) { continue }
     borrower = estate.installations[grant.installations[0]].subsidiary
     if borrower == estate.entitlements[grant.entitlement].owner { continue }
     if can_replace(estate, grants, spares, grant) { return false }
