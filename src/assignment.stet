@@ -1,58 +1,93 @@
 // Decides which licenses stand behind which installations. The search proposes an assignment, one
 // product at a time, and the audit has the last word.
 
-import ./estate { Estate }
+part carrying
+
+import ./cuts
+import ./estate { Entitlement, Estate }
+import ./roster { Roster, Stake }
 import ./rules { Grant }
 import ./savings
 import ./seating { Market }
 import ./servers
+import ./stakes
 import ./workstations
 
 // What the subsidiaries would have with only their own licenses, and what they have by sharing.
 type Proposal { alone: List<Grant> = [], shared: List<Grant> = [] }
 
-// Returns the grants in the order of their first installations. Fails with an `estate.Problem` if
-// the estate contradicts itself.
+// Returns the grants in the order of their first installations, and then the idle ones. Fails with
+// an `estate.Problem` if the estate contradicts itself.
 pub fn assign(estate: Estate) -> List<Grant> {
   claim succeeds == estate.is_consistent()
   claim if succeeds { rules.obeys_rules(estate, result) }
-  claim if succeeds { rules.keeps_covered(estate, propose(estate).alone, result) }
+  claim if succeeds {
+    rules.respects_holdings(estate, cuts.standing(estate), result)
+  }
+
+  claim if succeeds {
+    rules.keeps_covered(estate, propose(estate, cuts.standing(estate)).alone, result)
+  }
 
   estate.validate()
-  Proposal { alone, shared } = take propose(estate)
+  standing = cuts.standing(estate)
+  Proposal { alone, shared } = take propose(estate, standing)
   if rules.audit(estate, shared) is some(breach) { panic("the search broke a rule: {breach}") }
+  if not rules.check_holdings(estate, standing, shared) { panic("the search broke a lock") }
   if not rules.check_kept(estate, alone, shared) { panic("the search uncovered a purchaser's own") }
   shared
 }
 
-fn propose(estate: Estate) -> Proposal {
+fn propose(estate: Estate, standing: [Int]) -> Proposal {
   var markets = Map<(Str, Bool), Market>()
   for at, entitlement in estate.entitlements {
-    key = (entitlement.product[..], entitlement.metric is :core)
-    markets.get_or_insert(key, Market {}).entitlements.push(at)
+    key = market_of(entitlement)
+    markets.get_or_insert(key, Market { has_servers: key.1 }).entitlements.push(at)
   }
 
   for at, installation in estate.installations {
     key = (installation.product[..], installation.cores is not none)
-    markets.get_or_insert(key, Market {}).installations.push(at)
+    markets.get_or_insert(key, Market { has_servers: key.1 }).installations.push(at)
+  }
+
+  locked = list_locked(estate, standing)
+  for grant in locked {
+    edit market = markets[market_of(estate.entitlements[grant.entitlement])]
+    market.withheld.get_or_insert(grant.entitlement, 0) += grant.licenses
+  }
+
+  roster = if estate.date is none { none } else { Roster.new(estate, standing) }
+  var held = Map<(Str, Bool), List<Stake>>()
+  for stake in roster?.stakes else [] {
+    held.get_or_insert(market_of(estate.entitlements[stake.entitlement]), []).push(stake)
   }
 
   var proposal = Proposal {}
-  for (_, has_servers), market in markets {
-    Proposal { alone, shared } = take serve(estate, market, has_servers)
+  for key, market in markets {
+    Proposal { alone, shared } = take if roster is some(holders) {
+      carry_on(estate, market, holders, held.get(key) else [])
+    } else {
+      serve(estate, market)
+    }
+
     proposal.alone.append(alone)
     proposal.shared.append(shared)
   }
 
   proposal.shared.sort_by(grant => (grant.installations[0], grant.entitlement))
+  proposal.shared.append(list_idle(estate, locked, proposal.shared))
   proposal
 }
 
+fn market_of(entitlement: Entitlement) -> (Str, Bool) {
+  (entitlement.product, entitlement.metric is :core)
+}
+
 // Serves each subsidiary as if there were no others, and then lends what that leaves.
-fn serve(estate: Estate, market: Market, has_servers: Bool) -> Proposal {
+fn serve(estate: Estate, market: Market) -> Proposal {
   subsidiaries = split_by_subsidiary(estate, market)
   alone = subsidiaries.flat_map(own => {
-    found = if has_servers {
+    found = if market.has_servers {
       servers.cover_alone(estate, own)
     } else {
       workstations.cover_alone(estate, own)
@@ -62,7 +97,7 @@ fn serve(estate: Estate, market: Market, has_servers: Bool) -> Proposal {
   })
 
   if subsidiaries.size == 1 { return Proposal { alone, shared: alone } }
-  found = if has_servers {
+  found = if market.has_servers {
     servers.cover_with_loans(estate, market, alone)
   } else {
     workstations.cover_with_loans(estate, market, alone)
@@ -72,13 +107,18 @@ fn serve(estate: Estate, market: Market, has_servers: Bool) -> Proposal {
 }
 
 fn split_by_subsidiary(estate: Estate, market: Market) -> List<Market> {
+  empty = Market { has_servers: market.has_servers }
   var parts = Map<Str, Market>()
   for at in market.entitlements {
-    parts.get_or_insert(estate.entitlements[at].owner, Market {}).entitlements.push(at)
+    edit own = parts.get_or_insert(estate.entitlements[at].owner, empty)
+    own.entitlements.push(at)
+    if market.withheld.get(at) is some(licenses) { own.withheld[at] = licenses }
   }
 
   for at in market.installations {
-    parts.get_or_insert(estate.installations[at].subsidiary, Market {}).installations.push(at)
+    edit own = parts.get_or_insert(estate.installations[at].subsidiary, empty)
+    own.installations.push(at)
+    if market.supplied.get(at) is some(licenses) { own.supplied[at] = licenses }
   }
 
   parts.values()

@@ -312,7 +312,7 @@ test "huge counts take no longer than small ones" {
 // empty.
 test "a proposal says what each subsidiary would be assigned if it stood alone" (seed: u32) {
   estate = worlds.mixed(seed, 14)
-  proposed = propose(estate).alone
+  proposed = propose(estate, []).alone
   for subsidiary in worlds.subsidiaries {
     own = model.alone(estate, subsidiary)
     grants = assign(own)

@@ -2,7 +2,7 @@
 // loan that spare licenses would replace between them, or miss a license that could be shared.
 //
 // Each step here leaves less to buy, or as much with fewer or cheaper loans. None uncovers
-// anything.
+// anything. Locked licenses stay where they are, but more installations may join them.
 
 part repeats
 
@@ -31,8 +31,8 @@ type Ledger {
 // Improves one market's grants, whose loans have to be fair, until no saving is left.
 pub fn make(estate: Estate, market: Market, take grants: List<Grant>) -> List<Grant> {
   var ledger = Ledger {
-    spare: Map.of(market.entitlements, at => (at, Int(estate.entitlements[at].count))),
-    missing: Map.of(market.installations, at => (at, Int(estate.installations[at].required()))),
+    spare: Map.of(market.entitlements, at => (at, market.stock(estate, at))),
+    missing: Map.of(market.installations, at => (at, market.wanted(estate, at))),
   }
 
   for grant in take grants { ledger.add(estate, grant) }
@@ -73,7 +73,7 @@ fn Ledger.cover(edit self, estate: Estate, at: Size, sources: [Size]) {
 fn Ledger.return_loans(edit self, estate: Estate, owned: Map<Name, List<Size>>) -> Bool {
   var has_returned = false
   for loan in 0..@grants.size {
-    if not @is_loan(estate, loan) { continue }
+    if not @is_free_loan(estate, loan) { continue }
 
     // The installation with the least choice goes first, or another might take its only license.
     borrower = estate.installations[@grants[loan].installations[0]].subsidiary
@@ -85,7 +85,7 @@ fn Ledger.return_loans(edit self, estate: Estate, owned: Map<Name, List<Size>>) 
     })
 
     drafts = @plan(estate, members, own) else continue
-    @take_back(loan, @carry_out(estate, drafts, @grants[loan].licenses))
+    @take_back(estate, loan, @carry_out(estate, drafts, @grants[loan].licenses))
     has_returned = true
   }
 
@@ -96,7 +96,7 @@ fn Ledger.return_loans(edit self, estate: Estate, owned: Map<Name, List<Size>>) 
 fn Ledger.lower_charges(edit self, estate: Estate, cheapest_first: [Size]) -> Bool {
   var loans = Map<Size, List<Size>>()
   for at, grant in @grants {
-    if @is_loan(estate, at) { loans.get_or_insert(grant.entitlement, []).push(at) }
+    if @is_free_loan(estate, at) { loans.get_or_insert(grant.entitlement, []).push(at) }
   }
 
   // The cheapest loans move first, so that what they leave is there for the dearer ones.
@@ -120,18 +120,19 @@ fn Ledger.move(edit self, estate: Estate, grant: Size, entitlement: Size) -> Boo
   licenses = min(@grants[grant].licenses, @spare[entitlement])
   if licenses == 0 { return false }
 
-  moved = Grant { ..@grants[grant], entitlement, licenses }
+  moved = Grant { ..@grants[grant], entitlement, licenses, holding: none }
   if not rules.check_rights(estate, moved) { return false }
 
-  @take_back(grant, licenses)
+  @take_back(estate, grant, licenses)
   @add(estate, moved)
   true
 }
 
-fn Ledger.is_loan(self, estate: Estate, at: Size) -> Bool {
+fn Ledger.is_free_loan(self, estate: Estate, at: Size) -> Bool {
   Grant { entitlement, licenses, installations, holding: _ } = @grants[at]
   licenses > 0
     and estate.installations[installations[0]].subsidiary != estate.entitlements[entitlement].owner
+    and not rules.check_locked(estate, @grants[at])
 }
 
 // Finds one more license for each of the members, or returns none. When a member has no choice
@@ -242,7 +243,7 @@ fn Ledger.carry_out(edit self, estate: Estate, take drafts: List<Draft>, wanted:
   for draft in drafts { licenses = min(licenses, draft.grant.licenses) }
 
   for Draft { grant, host } in take drafts {
-    if host is some(at) { @take_back(at, licenses) }
+    if host is some(at) { @take_back(estate, at, licenses) }
     @add(estate, Grant { ..grant, licenses, installations: grant.installations.sorted() })
   }
 
@@ -250,7 +251,7 @@ fn Ledger.carry_out(edit self, estate: Estate, take drafts: List<Draft>, wanted:
 }
 
 fn Ledger.add(edit self, estate: Estate, take grant: Grant) {
-  @spare[grant.entitlement] -= grant.licenses
+  if not rules.check_locked(estate, grant) { @spare[grant.entitlement] -= grant.licenses }
   var sharers = Set<Sharer>()
   for at in grant.installations {
     @missing[at] -= grant.licenses
@@ -260,7 +261,8 @@ fn Ledger.add(edit self, estate: Estate, take grant: Grant) {
   first = estate.installations[grant.installations[0]]
   for host in @hosts.get(:device(first.subsidiary, first.device)) else [] {
     edit known = @grants[host]
-    if known.entitlement == grant.entitlement and known.installations == grant.installations {
+    is_alike = known.entitlement == grant.entitlement and known.holding == grant.holding
+    if is_alike and known.installations == grant.installations {
       known.licenses += grant.licenses
       return
     }
@@ -278,8 +280,11 @@ fn Ledger.add(edit self, estate: Estate, take grant: Grant) {
   @grants.push(grant)
 }
 
-fn Ledger.take_back(edit self, grant: Size, licenses: Int) {
+fn Ledger.take_back(edit self, estate: Estate, grant: Size, licenses: Int) {
   @grants[grant].licenses -= licenses
-  @spare[@grants[grant].entitlement] += licenses
+  if not rules.check_locked(estate, @grants[grant]) {
+    @spare[@grants[grant].entitlement] += licenses
+  }
+
   for at in @grants[grant].installations { @missing[at] += licenses }
 }

@@ -9,7 +9,35 @@ import ./pool { Lot, Pool }
 import ./rules { Grant }
 
 // Licenses and the installations that compete for them, as ascending positions in the estate.
-pub data Market { entitlements: List<Size> = [], installations: List<Size> = [] }
+pub data Market {
+  has_servers: Bool = false,
+  entitlements: List<Size> = [],
+  installations: List<Size> = [],
+  withheld: Map<Size, Int> = Map(),  // Each entitlement's licenses that aren't on offer.
+  supplied: Map<Size, Int> = Map(),  // The licenses that each installation has already.
+}
+
+pub fn Market.stock(self, estate: Estate, entitlement: Size) -> Int {
+  estate.entitlements[entitlement].count - (@withheld.get(entitlement) else 0)
+}
+
+pub fn Market.wanted(self, estate: Estate, installation: Size) -> Int {
+  estate.installations[installation].required() - (@supplied.get(installation) else 0)
+}
+
+// What's left to decide if these grants stay as they are. Locked licenses are withheld already.
+pub fn Market.left_by(self, estate: Estate, grants: [Grant]) -> Market {
+  var left = copy self
+  for grant in grants {
+    for at in grant.installations { left.supplied.get_or_insert(at, 0) += grant.licenses }
+
+    if rules.check_locked(estate, grant) { continue }
+    left.withheld.get_or_insert(grant.entitlement, 0) += grant.licenses
+  }
+
+  left.installations = @installations.filter(at => left.wanted(estate, at) > 0)
+  left
+}
 
 // How many devices one license can be on.
 pub type Span = one_device | two_devices | any_devices
@@ -53,9 +81,9 @@ pub fn Seating.new(estate: Estate, market: Market) -> Seating {
   offered = cheapest_first.map(at => estate.entitlements[at])
 
   var subsidiaries = Map<Str, Size>(), lots = List<Lot>()
-  for entitlement in offered {
-    owner = subsidiaries.get_or_insert(entitlement.owner, subsidiaries.size)
-    lots.push(Lot { owner, count: entitlement.count })
+  for at in cheapest_first {
+    owner = subsidiaries.get_or_insert(estate.entitlements[at].owner, subsidiaries.size)
+    lots.push(Lot { owner, count: market.stock(estate, at) })
   }
 
   var seating = Seating {
@@ -79,7 +107,7 @@ pub fn Seating.new(estate: Estate, market: Market) -> Seating {
 
     group = seating.pool.group(subsidiary, seating.lots_by_kind[kind])
     is_copy = not installed.add((device, kind))
-    missing = installation.required()
+    missing = market.wanted(estate, position)
     seating.needs.push(Need { position, subsidiary, device, kind, group, is_copy, missing })
     seating.missing += missing
     if not is_copy { seating.to_buy += missing }

@@ -1,0 +1,98 @@
+// Examples of what becomes of held licenses. Locks that began on 01-01 end on 04-01.
+
+import ./assignment { assign }
+import ./estate { Entitlement, Estate, Installation, Metric, Name, Count }
+import ./samples {
+  bought, desktop, held, in_subsidiary, limited_to, located, locking, older, on_day, on_device,
+  server, with_downgrade, with_second_device,
+}
+
+// Each grant as "entitlement: installations". Licenses that have stayed name their holder too.
+fn carried(estate: Estate) -> List<Text> {
+  assign(estate).map(grant => {
+    number = if grant.licenses == 1 { "" } else { " x{grant.licenses}" }
+    holder = grant.holding.map(at => " at {estate.holdings[at].holder}") else ""
+    ids = grant.installations.map(at => estate.installations[at].id).join(" ")
+    "{estate.entitlements[grant.entitlement].id}{number}{holder}: {if ids == "" { "idle" } else { ids }}"
+  })
+}
+
+fn licenses(
+  id: Name,
+  owner: Name = "A",
+  count: Count = 1,
+  metric: Metric = :device,
+) -> Entitlement {
+  locking(bought(id, owner, count, metric))
+}
+
+test "a locked license is idle until the day that it's free, though another device waits" {
+  (date, expected) = each(("03-31", "e at old: idle"), ("04-01", "e: new"))
+  expect carried(on_day(date, [licenses("e")], [desktop("new", "A")], [held("e", "old")]))
+    == [expected]
+}
+
+test "a locked license is idle if its holder has moved outside its rights" {
+  expect carried(
+    on_day(
+      "02-01",
+      [limited_to(["DE"], licenses("e"))],
+      [located("FR", desktop("pc", "A")), desktop("other", "A")],
+      [held("e", "pc")],
+    )
+  ) == ["e at pc: idle"]
+}
+
+test "a locked loan stays though its owner is short, or a better spare appears" {
+  estate =
+    on_day("02-01", [licenses("e", "B")], [desktop("b", "B"), desktop("a", "A")], [held("e", "a")])
+  expect carried(estate) == ["e at a: a"]
+  own = limited_to(["DE"], licenses("own"))
+  expect carried(Estate { ..estate, entitlements: [licenses("e", "B"), own] })
+    == ["own: b", "e at a: a"]
+}
+
+test "a locked user license serves the person's new devices before a spare or a free license does" {
+  expect carried(
+    on_day(
+      "02-01",
+      [bought("free", "A", 2, :device), licenses("user", "B", 1, :user)],
+      ["a1", "a2", "a3"].map(id => desktop(id, "A", "ann")),
+      [held("free", "a1"), held("user", "ann")],
+    )
+  ) == ["user at ann: a1 a2 a3"]
+}
+
+test "of a server's locked cores, those that come free first are the idle ones" {
+  estate = on_day(
+    "02-01",
+    [licenses("e", "A", 16, :core)],
+    [server("s", "A", 10)],
+    [held("e", "s", 8, "01-01"), held("e", "s", 8, "01-15")],
+  )
+
+  expect assign(estate).map(grant => (grant.holding, grant.licenses, grant.installations.size))
+    == [(1, 8, 1), (0, 2, 1), (0, 6, 0)]
+}
+
+test "a server's versions share its locked cores, and spares make up the rest" {
+  expect carried(
+    on_day(
+      "02-01",
+      [with_downgrade(licenses("both", "A", 6, :core)), licenses("v2", "A", 9, :core)],
+      [server("s", "A", 8), on_device("s", older(server("old", "A", 8)))],
+      [held("both", "s", 6), held("v2", "s", 1)],
+    )
+  ) == ["both x6 at s: s old", "v2 at s: s", "v2: s"]
+}
+
+test "a locked license with narrow rights is idle if a wider one covers its holder" {
+  expect carried(
+    on_day(
+      "02-01",
+      [licenses("narrow"), with_downgrade(licenses("wide"))],
+      [desktop("pc", "A"), on_device("pc", older(desktop("old", "A")))],
+      [held("narrow", "pc"), held("wide", "pc")],
+    )
+  ) == ["wide at pc: pc old", "narrow at pc: idle"]
+}

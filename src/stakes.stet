@@ -1,0 +1,110 @@
+// Puts the licenses that holders have behind their installations, without moving any. The result
+// doesn't depend on the order of the estate's lists, so a later run finds it again.
+
+import ./estate { Estate }
+import ./roster { Roster, Stake }
+import ./rules { Grant }
+
+// Licenses of an earlier tier serve their holder before any of a later one.
+type Tier = locked | free
+
+// A stake, the holder's installations that it has rights to, and how many licenses it's to use.
+type Part { stake: Stake, tier: Tier, reach: List<Size>, licenses: Int = 0 }
+
+// Returns grants for just the licenses that their holders need.
+pub fn settle(estate: Estate, roster: Roster, stakes: [Stake]) -> List<Grant> {
+  var grants = List<Grant>()
+  for _, own in stakes.group_by(stake => roster.holders[stake.holder].household) {
+    var parts = own.map(stake => part_for(estate, roster, stake))
+    parts.sort_by(part => rank(estate, roster, part))
+    choose_needed(estate, edit parts)
+    grants.append(hand_out(estate, parts))
+  }
+
+  grants
+}
+
+fn part_for(estate: Estate, roster: Roster, stake: Stake) -> Part {
+  Stake { entitlement, holder, licenses, holding } = stake
+  reach = roster.holders[holder].installations.filter(at => {
+    rules.allows(estate.entitlements[entitlement], estate.installations[at])
+  })
+
+  is_locked =
+    rules.check_locked(estate, Grant { entitlement, licenses, installations: [], holding })
+  Part { stake, tier: if is_locked { :locked } else { :free }, reach }
+}
+
+// Lower is used first. That leaves idle the locked licenses that come free soonest, and gives up
+// free loans before a subsidiary's own licenses.
+fn rank(estate: Estate, roster: Roster, part: Part) -> (Int, Int, Bool, Int, Int, Text, Text) {
+  entitlement = estate.entitlements[part.stake.entitlement]
+  installed = estate.installations[roster.holders[part.stake.holder].installations[0]]
+  since =
+    part.stake.holding.map(at => Int(estate.holdings[at].since.day_number())) else Int.max_value()
+  free_on = if part.tier is :locked { since + entitlement.lock_days } else { 0 }
+  is_loan = entitlement.owner != installed.subsidiary
+  (
+    Int(part.tier),
+    -free_on,
+    is_loan,
+    entitlement.price.units,
+    since,
+    entitlement.id,
+    installed.device,
+  )
+}
+
+// Sets each part's licenses, so that they cover all that they can, and none could be left out.
+fn choose_needed(estate: Estate, edit parts: List<Part>) {
+  var lacking = Map<Size, Int>()  // This is below zero where there's a surplus.
+  for part in parts {
+    for at in part.reach { lacking[at] = estate.installations[at].required() }
+  }
+
+  for tier in Tier.all {
+    for edit part in parts {
+      if part.tier != tier { continue }
+      most = part.reach.map(at => lacking[at]).max() else continue
+      part.licenses = most.clamp(0, part.stake.licenses)
+      for at in part.reach { lacking[at] -= part.licenses }
+    }
+
+    // A later part with wider rights may have made an earlier one needless.
+    for number in reverse 0..parts.size {
+      edit part = parts[number]
+      if part.tier != tier { continue }
+      most = part.reach.map(at => lacking[at]).max() else continue
+      surplus = (-most).clamp(0, part.licenses)
+      part.licenses -= surplus
+      for at in part.reach { lacking[at] += surplus }
+    }
+  }
+}
+
+// Each part in turn serves what the installations in its reach still lack.
+fn hand_out(estate: Estate, parts: [Part]) -> List<Grant> {
+  var grants = List<Grant>(), lacking = Map<Size, Int>()
+  for part in parts {
+    for at in part.reach { lacking[at] = estate.installations[at].required() }
+  }
+
+  for Part { stake, reach, licenses: needed, tier: _ } in parts {
+    var left = needed
+    while left > 0 {
+      installations = reach.filter(at => lacking[at] > 0)
+      licenses = min(left, installations.map(at => lacking[at]).min() else break)
+      for at in installations { lacking[at] -= licenses }
+
+      left -= licenses
+      grants.push(Grant {
+        entitlement: stake.entitlement,
+        licenses,
+        installations,
+        holding: stake.holding,
+      })
+    }
+  }
+
+  grants
+}
