@@ -5,22 +5,20 @@ pub module
 import ./src/charges
 import ./src/coverage
 import ./src/estate
+import ./src/holdings
 import ./src/shortfall
-
-pub type LockDays = estate.LockDays
-
-pub type Licenses = estate.Licenses
-
-pub type Holding = estate.Holding
 
 pub type Estate = estate.Estate
 pub type Entitlement = estate.Entitlement
 pub type Installation = estate.Installation
+pub type Holding = estate.Holding
 pub type Metric = estate.Metric
 pub type Territories = estate.Territories
 pub type Name = estate.Name
 pub type Count = estate.Count
 pub type Cores = estate.Cores
+pub type Licenses = estate.Licenses
+pub type LockDays = estate.LockDays
 pub type Money = estate.Money
 pub type Price = estate.Price
 pub type Problem = estate.Problem
@@ -31,6 +29,8 @@ pub type Backing = coverage.Backing
 pub type Usage = coverage.Usage
 pub type Charge = charges.Charge
 pub type Purchase = shortfall.Purchase
+pub type Change = holdings.Change
+pub type Idle = holdings.Idle
 
 // Assigns the estate's licenses, and reports what they cover, the charges and what's left to buy.
 pub fn cover(estate: Estate) -> Report fails Problem { coverage.cover(estate) }

@@ -3,7 +3,8 @@
 import json { Json }
 import ./assignment
 import ./charges { Charge }
-import ./estate { Entitlement, Estate, Problem }
+import ./estate { Entitlement, Estate, Holding, Problem }
+import ./holdings { Change, Idle }
 import ./rules { Grant }
 import ./shortfall { Purchase }
 
@@ -14,12 +15,16 @@ pub data Outcome { id: Text, is_covered: Bool, missing: Int, backing: List<Backi
 
 pub data Usage { id: Text, count: Int, used: Int, spare: Int }
 
-// The installations and the entitlements are in the estate's order.
+// The installations and the entitlements are in the estate's order. The last three lists are there
+// only if the estate has a date.
 pub data Report {
   installations: List<Outcome>,
   entitlements: List<Usage>,
   charges: List<Charge>,
   shortfall: List<Purchase>,
+  holdings: List<Holding>? = none,
+  changes: List<Change>? = none,
+  idle: List<Idle>? = none,
 }
 
 pub Report is Json
@@ -32,11 +37,20 @@ pub fn cover(estate: Estate) -> Report {
 
   grants = assignment.assign(estate)
   installations = list_outcomes(estate, grants)
-  Report {
+  report = Report {
     entitlements: list_usage(estate, grants),
     charges: charges.list(estate, grants),
     shortfall: shortfall.list(estate, installations.map(outcome => outcome.missing)),
     installations,
+  }
+
+  date = estate.date else return report
+  held = holdings.list(estate, date, grants)
+  Report {
+    ..report,
+    changes: holdings.list_changes(estate.holdings, held),
+    idle: holdings.list_idle(estate, date, grants),
+    holdings: held,
   }
 }
 
