@@ -2,23 +2,54 @@
 
 import cli
 import io
-import json
+import json { Json }
 import system
 import ./coverage
-import ./estate { Estate }
+import ./estate { Estate, Holding, Problem }
 import ./tables
 
 // Assigns software licenses to installations, and reports the charges and the shortfall.
 data Options {
   estate: cli.FileOrDash,  // the entitlements and installations as JSON, or - for standard input
   as_json: Bool,           // print the report as JSON
+  previous: cli.File?,     // an earlier JSON report to take the holdings from
 }
 
-Options is cli.Cli { estate as "ESTATE", as_json as "--json" }
+Options is cli.Cli {
+  estate as "ESTATE", as_json as "--json", previous as "--previous REPORT"
+}
 
-fn report_on(input: [u8], as_json: Bool) -> Text {
+// All that's read of an earlier report.
+data Previous { holdings: List<Holding>? = none }
+
+Previous is Json
+
+type PreviousProblem = unreadable(json.Error) | undated | given_both_ways
+
+PreviousProblem is Shown {
+  fn text(self) -> Text {
+    match self {
+      :unreadable(reason) => "in the earlier report, {reason}"
+      :undated => "the earlier report has no holdings, since it was made without a date"
+      :given_both_ways => "holdings are given both in the estate and by --previous"
+    }
+  }
+}
+
+fn read_holdings(estate: Estate, previous: [u8]) -> List<Holding> {
+  if estate.date is none { fail Problem.holdings_without_date }
+  if not estate.holdings.is_empty() { fail PreviousProblem.given_both_ways }
+
+  report = json.decode<Previous>(previous) catch e { fail PreviousProblem.unreadable(e) }
+  take report.holdings else fail PreviousProblem.undated
+}
+
+fn report_on(input: [u8], as_json: Bool, previous: [u8]? = none) -> Text {
   // A misspelled field is refused, since skipping one such as `cores` would hide a shortfall.
-  report = coverage.cover(json.decode_strict<Estate>(input))
+  var estate = json.decode_strict<Estate>(input)
+  if previous is some(earlier) { estate.holdings = read_holdings(estate, earlier) }
+
+  report = coverage.cover(estate)
   if as_json { "{json.encode(report)}\n" } else { tables.format(report) }
 }
 
@@ -29,7 +60,12 @@ fn stop(exit_code: u8, message: Str) -> u8 {
 fn main() -> u8 {
   options = cli.read<Options>("coverage") catch e { return cli.report(e) }
   input = io.reader_or_stdin(options.estate.path()).read_all() catch e { return stop(2, "{e}") }
-  output = report_on(input, options.as_json) catch e { return stop(1, "{e}") }
+  var previous: List<u8>? = none
+  if options.previous is some(file) {
+    previous = io.read(file.path()) catch e { return stop(2, "{e}") }
+  }
+
+  output = report_on(input, options.as_json, previous) catch e { return stop(1, "{e}") }
   io.with_stdout(add => add(output)) catch e { return stop(3, "the report is incomplete: {e}") }
 
   0

@@ -1,6 +1,8 @@
 // These tests run the real main on a simulated machine.
 
-import server/scenarios { CommandResult, run_command }
+import server/scenarios { CommandResult, run_command, write_file }
+import ./estate { Name }
+import ./samples
 
 const example: Str = embed "../examples/estate.json"
 const example_report: Str = embed "../examples/report.txt"
@@ -81,4 +83,72 @@ test "damaged input gives a report or a refusal, and never a panic" (position: u
   input[Int(position) % input.size] = byte
   output = report_on(input, as_json: false) catch _ { return }
   expect output.starts_with("Covered: ")
+}
+
+// One license that's locked for 90 days, and one installation.
+fn small_estate(date: Str?, device: Name, holdings: List<Holding> = []) -> Text {
+  json.encode(Estate {
+    entitlements: [samples.locking(samples.bought("e", "A", 1, :device))],
+    installations: [samples.desktop(device, "A")],
+    date: date.map(text => samples.day(text)),
+    holdings,
+  })
+}
+
+test "--previous carries on from a report, which ends with the new lists" with scenarios {
+  with_tool(() => {
+    january = small_estate("01-01", "old")
+    expect run_command("-", input: january).stdout.ends_with(
+      "Shortfall: none\n\nChanges\nentitlement  subsidiary  holder  licenses\n"
+        + "e            A           old           +1\n\nIdle: none\n"
+    )
+
+    write_file("last.json", run_command("- --json", input: january).stdout)
+    march = small_estate("03-31", "new")
+    expect run_command("- --previous last.json", input: march).stdout.ends_with(
+      "\nChanges: none\n\nIdle\nentitlement  subsidiary  holder  licenses  free on\n"
+        + "e            A           old            1  2027-04-01\n"
+    )
+
+    line = `"entitlement":"e","subsidiary":"A","holder":"old","licenses":1`
+    expect run_command("- --json --previous last.json", input: march).stdout.ends_with(
+      `"holdings":[{`
+        + line
+        + `,"since":"2027-01-01"}],"changes":[],`
+        + `"idle":[{`
+        + line
+        + `,"free_on":"2027-04-01"}]}`
+        + "\n"
+    )
+  })
+}
+
+test "holdings that can't be carried on from are refused" with scenarios {
+  january = small_estate("01-01", "pc")
+  march = small_estate("03-31", "pc")
+  undated = small_estate(none, "pc")
+  holding = small_estate("03-31", "pc", [samples.held("e", "pc")])
+  (earlier, estate, reason) = each(
+    (january, undated, "an estate with holdings needs a date"),
+    (march, january, "pc holds e since a day after the estate's date"),
+    (january, holding, "holdings are given both in the estate and by --previous"),
+    (undated, march, "the earlier report has no holdings, since it was made without a date"),
+  )
+
+  with_tool(() => {
+    write_file("last.json", run_command("- --json", input: earlier).stdout)
+    expect run_command("- --previous last.json", input: estate)
+      == CommandResult { exit_code: 1, stderr: "coverage: {reason}\n" }
+  })
+}
+
+test "an earlier report that isn't JSON is refused, and a missing one exits with 2" with scenarios {
+  with_tool(() => {
+    estate = small_estate("03-31", "pc")
+    write_file("report.txt", example_report)
+    refusal = run_command("- --previous report.txt", input: estate)
+    expect refusal.exit_code == 1 and refusal.stderr.starts_with("coverage: in the earlier report")
+    expect run_command("- --previous x", input: estate)
+      == CommandResult { exit_code: 2, stderr: "coverage: \"x\": no such file or folder\n" }
+  })
 }

@@ -2,14 +2,22 @@
 
 import unicode { Align }
 import ./coverage { Outcome, Report }
+import ./holdings { Change, Idle }
 
 pub fn format(report: Report) -> Text {
   covered = report.installations.count(outcome => outcome.is_covered)
   all = report.installations.size.with_noun("installation", "installations")
   summary = "Covered: {covered.with_commas()} of {all}\n"
-  [summary, installations(report), entitlements(report), charges(report), shortfall(report)].join(
-    "\n"
-  )
+  var sections: List<Text> = [
+    summary,
+    installations(report),
+    entitlements(report),
+    charges(report),
+    shortfall(report),
+  ]
+  if report.changes is some(listed) { sections.push(changes(listed)) }
+  if report.idle is some(listed) { sections.push(idle(listed)) }
+  sections.join("\n")
 }
 
 fn installations(report: Report) -> Text {
@@ -52,6 +60,26 @@ fn shortfall(report: Report) -> Text {
 
   titles: [Str] = ["subsidiary", "product", "version", "territory", "metric", "to buy"]
   section("Shortfall", titles, [:left, :left, :left, :left, :left, :right], rows)
+}
+
+fn changes(listed: [Change]) -> Text {
+  rows = listed.map(change => {
+    sign = if change.licenses > 0 { "+" } else { "" }
+    row([change.entitlement, change.subsidiary, change.holder, "{sign}{change.licenses}"])
+  })
+
+  titles: [Str] = ["entitlement", "subsidiary", "holder", "licenses"]
+  section("Changes", titles, [:left, :left, :left, :right], rows)
+}
+
+fn idle(listed: [Idle]) -> Text {
+  rows = listed.map(line => {
+    free_on = line.free_on.map(date => "{date}") else "after 9999"
+    row([line.entitlement, line.subsidiary, line.holder, "{line.licenses}", free_on])
+  })
+
+  titles: [Str] = ["entitlement", "subsidiary", "holder", "licenses", "free on"]
+  section("Idle", titles, [:left, :left, :left, :right, :left], rows)
 }
 
 fn section(heading: Str, titles: [Str], alignments: [Align], take rows: List<List<Text>>) -> Text {
