@@ -96,3 +96,38 @@ test "a locked license with narrow rights is idle if a wider one covers its hold
     )
   ) == ["wide at pc: pc old", "narrow at pc: idle"]
 }
+
+fn paired(id: Name, count: Count = 1) -> Entitlement {
+  with_second_device(licenses(id, "A", count))
+}
+
+test "a second device is covered only while the license covers something on its holder" {
+  laptop = desktop("laptop", "A", "ann")
+  desk = desktop("desk", "A", "ann")
+  estate = on_day("02-01", [paired("e")], [laptop, desk], [held("e", "desk")])
+  expect carried(estate) == ["e at desk: laptop desk"]
+  for installations in [List<Installation>(), [older(desk)]] {
+    expect carried(Estate { ..estate, installations: installations + [laptop] })
+      == ["e at desk: idle"]
+  }
+}
+
+test "second devices are matched to the held licenses that can take them" {
+  german = limited_to(["DE"], paired("german"))
+  anns = ["a1", "a2", "a3", "a4"].map(id => desktop(id, "A", "ann"))
+  expect carried(on_day("02-01", [paired("any"), german], anns[..3] + [located("FR", anns[3])], [
+    held("any", "a1"),
+    held("german", "a2"),
+  ])) == ["any at a1: a1 a4", "german at a2: a2 a3"]
+}
+
+test "of two locked licenses on a device, the one with a second device isn't the idle one" {
+  expect carried(
+    on_day(
+      "02-01",
+      [licenses("e"), paired("paired")],
+      [desktop("desk", "A", "ann"), desktop("laptop", "A", "ann")],
+      [held("e", "desk", 1, "01-15"), held("paired", "desk")],
+    )
+  ) == ["paired at desk: desk laptop", "e at desk: idle"]
+}

@@ -1,22 +1,34 @@
 // Puts the licenses that holders have behind their installations, without moving any. The result
 // doesn't depend on the order of the estate's lists, so a later run finds it again.
 
+part seconds
+
+import bitset { BitSet }
 import ./estate { Estate }
+import ./pool { Lot, Pool }
 import ./roster { Roster, Stake }
 import ./rules { Grant }
 
 // Licenses of an earlier tier serve their holder before any of a later one.
 type Tier = locked | free
 
-// A stake, the holder's installations that it has rights to, and how many licenses it's to use.
-type Part { stake: Stake, tier: Tier, reach: List<Size>, licenses: Int = 0 }
+// What a stake is to do.
+type Part {
+  stake: Stake,
+  tier: Tier,
+  reach: List<Size>,  // The holder's installations that it has rights to.
+  licenses: Int = 0,  // How many are needed.
+  // For each of those that has a second device, the installations there and one on the holder.
+  pairs: List<List<Size>> = [],
+}
 
 // Returns grants for just the licenses that their holders need.
 pub fn settle(estate: Estate, roster: Roster, stakes: [Stake]) -> List<Grant> {
   var grants = List<Grant>()
-  for _, own in stakes.group_by(stake => roster.holders[stake.holder].household) {
+  for household, own in stakes.group_by(stake => roster.holders[stake.holder].household) {
     var parts = own.map(stake => part_for(estate, roster, stake))
     parts.sort_by(part => rank(estate, roster, part))
+    pair_up(estate, roster.holders[household].installations, edit parts)
     choose_needed(estate, edit parts)
     grants.append(hand_out(estate, parts))
   }
@@ -26,13 +38,14 @@ pub fn settle(estate: Estate, roster: Roster, stakes: [Stake]) -> List<Grant> {
 
 fn part_for(estate: Estate, roster: Roster, stake: Stake) -> Part {
   Stake { entitlement, holder, licenses, holding } = stake
-  reach = roster.holders[holder].installations.filter(at => {
-    rules.allows(estate.entitlements[entitlement], estate.installations[at])
-  })
-
+  reach = roster.holders[holder].installations.filter(at => has_rights_to(estate, entitlement, at))
   is_locked =
     rules.check_locked(estate, Grant { entitlement, licenses, installations: [], holding })
   Part { stake, tier: if is_locked { :locked } else { :free }, reach }
+}
+
+fn has_rights_to(estate: Estate, entitlement: Size, installation: Size) -> Bool {
+  rules.allows(estate.entitlements[entitlement], estate.installations[installation])
 }
 
 // Lower is used first. That leaves idle the locked licenses that come free soonest, and gives up
@@ -66,7 +79,7 @@ fn choose_needed(estate: Estate, edit parts: List<Part>) {
     for edit part in parts {
       if part.tier != tier { continue }
       most = part.reach.map(at => lacking[at]).max() else continue
-      part.licenses = most.clamp(0, part.stake.licenses)
+      part.licenses = most.clamp(part.pairs.size, part.stake.licenses)
       for at in part.reach { lacking[at] -= part.licenses }
     }
 
@@ -75,7 +88,7 @@ fn choose_needed(estate: Estate, edit parts: List<Part>) {
       edit part = parts[number]
       if part.tier != tier { continue }
       most = part.reach.map(at => lacking[at]).max() else continue
-      surplus = (-most).clamp(0, part.licenses)
+      surplus = (-most).clamp(0, part.licenses - part.pairs.size)
       part.licenses -= surplus
       for at in part.reach { lacking[at] += surplus }
     }
@@ -89,20 +102,23 @@ fn hand_out(estate: Estate, parts: [Part]) -> List<Grant> {
     for at in part.reach { lacking[at] = estate.installations[at].required() }
   }
 
-  for Part { stake, reach, licenses: needed, tier: _ } in parts {
-    var left = needed
+  for part in parts {
+    for pair in part.pairs {
+      for at in pair { lacking[at] = 0 }
+    }
+  }
+
+  for part in parts {
+    Stake { entitlement, holding, .. } = part.stake
+    var left = part.licenses, pairs = copy part.pairs
     while left > 0 {
-      installations = reach.filter(at => lacking[at] > 0)
-      licenses = min(left, installations.map(at => lacking[at]).min() else break)
-      for at in installations { lacking[at] -= licenses }
+      short = part.reach.filter(at => lacking[at] > 0)
+      licenses = min(left, short.map(at => lacking[at]).min() else 1)
+      for at in short { lacking[at] -= licenses }
 
       left -= licenses
-      grants.push(Grant {
-        entitlement: stake.entitlement,
-        licenses,
-        installations,
-        holding: stake.holding,
-      })
+      installations = (short + (pairs.pop() else [])).sorted()
+      grants.push(Grant { entitlement, licenses, installations, holding })
     }
   }
 

@@ -1,0 +1,95 @@
+// Finds second devices for a person's held licenses. A holding doesn't say which those were.
+
+part of stakes
+
+// A license that could take a second device, and the installation that it would cover on its
+// holder.
+type Opening { part: Size, anchor: Size }
+
+// Some installations on one device, and the group of the pool that has drawn a license for them.
+type Second { members: List<Size>, group: Size }
+
+// Gives as many licenses as it can a second device that has none of its own.
+fn pair_up(estate: Estate, household: [Size], edit parts: List<Part>) {
+  if not parts.any(part => estate.entitlements[part.stake.entitlement].second_device) { return }
+
+  // The parts are in order of their tiers.
+  var first_tier = Map<Size, Tier>()
+  for part in parts {
+    for at in part.reach { _ = first_tier.get_or_insert(at, part.tier) }
+  }
+
+  var waiting = household.filter(at => not first_tier.has(at))
+  if waiting.is_empty() { return }
+  waiting.sort_by(at => (estate.installations[at].device[..], estate.installations[at].id[..]))
+
+  // Each entitlement's openings are a lot, and the pool matches the waiting devices to them.
+  openings = list_openings(estate, parts, waiting, first_tier)
+  var left = openings.values()
+  var pool = Pool.new(left.map(alike => Lot { owner: 0, count: alike.size }))
+  for Second { members, group } in draw_seconds(estate, openings.keys(), waiting, edit pool) {
+    opening = left[pool.release(group, 1)[0].lot].pop_front() else panic("a lot is its openings")
+    parts[opening.part].pairs.push(members + [opening.anchor])
+  }
+}
+
+// The openings that a waiting installation could use, by entitlement. No two have the same anchor,
+// and none has one that a license of an earlier tier has to serve.
+fn list_openings(
+  estate: Estate,
+  parts: [Part],
+  waiting: [Size],
+  first_tier: Map<Size, Tier>,
+) -> Map<Size, Deque<Opening>> {
+  var openings = Map<Size, Deque<Opening>>(), is_wanted = Map<Size, Bool>(), anchors = Set<Size>()
+  numbers = List.filled_by(parts.size, at => Size(at))
+  for number in numbers.sorted_by(at => parts[at].reach.size) {
+    Part { stake, tier, reach, .. } = parts[number]
+    bought = estate.entitlements[stake.entitlement]
+    is_useful = bought.second_device and is_wanted.get_or_insert_by(stake.entitlement, () => {
+      waiting.any(at => rules.allows(bought, estate.installations[at]))
+    })
+
+    if not is_useful { continue }
+    var free = reach.filter(at => first_tier[at] == tier and not anchors.has(at))
+    free.sort_by(at => (estate.installations[at].version[..], estate.installations[at].id[..]))
+    for anchor in free.first_items(min(stake.licenses, free.size)) {
+      anchors.add(anchor)
+      openings.get_or_insert(stake.entitlement, Deque()).push_back(Opening { part: number, anchor })
+    }
+  }
+
+  openings
+}
+
+// The devices that would save the most purchases go first.
+fn draw_seconds(estate: Estate, lots: [Size], waiting: [Size], edit pool: Pool) -> List<Second> {
+  var bundles = Set<List<Size>>()
+  for _, device in waiting.group_by(at => estate.installations[at].device[..]) {
+    for lot in lots {
+      bundles.add(device.filter(at => has_rights_to(estate, lot, at)))
+    }
+  }
+
+  largest_first = bundles.keys().sorted_by(bundle => {
+    (-Set.of(bundle.map(at => copy estate.installations[at].version)).size, -bundle.size)
+  })
+
+  var seconds = List<Second>(), covered = Set<Size>()
+  for bundle in largest_first {
+    members = bundle.filter(at => not covered.has(at))
+    if members.is_empty() { continue }
+
+    var usable = BitSet.new()
+    for number, lot in lots {
+      if members.all(at => has_rights_to(estate, lot, at)) { usable.add(number) }
+    }
+
+    group = pool.group(0, usable)
+    if pool.draw(group, 1) == 0 { continue }
+    covered.extend(members)
+    seconds.push(Second { members, group })
+  }
+
+  seconds
+}
