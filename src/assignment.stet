@@ -5,10 +5,10 @@ part carrying
 
 import ./cuts
 import ./estate { Entitlement, Estate }
-import ./roster { Roster, Stake }
+import ./roster { Roster, Stake, list_lost }
 import ./rules { Grant }
 import ./savings
-import ./seating { Market }
+import ./seating { Market, Seating }
 import ./servers
 import ./stakes
 import ./workstations
@@ -74,7 +74,9 @@ fn propose(estate: Estate, standing: [Int]) -> Proposal {
     proposal.shared.append(shared)
   }
 
-  proposal.shared.sort_by(grant => (grant.installations[0], grant.entitlement))
+  proposal.shared.sort_by(
+    grant => (grant.installations[0], grant.entitlement, grant.holding is none)
+  )
   proposal.shared.append(list_idle(estate, locked, proposal.shared))
   proposal
 }

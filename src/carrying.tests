@@ -1,7 +1,7 @@
 // Examples of what becomes of held licenses. Locks that began on 01-01 end on 04-01.
 
 import ./assignment { assign }
-import ./estate { Entitlement, Estate, Installation, Metric, Name, Count }
+import ./estate { Entitlement, Estate, Holding, Installation, Metric, Name, Count }
 import ./samples {
   bought, desktop, held, in_subsidiary, limited_to, located, locking, older, on_day, on_device,
   server, with_downgrade, with_second_device,
@@ -130,4 +130,106 @@ test "of two locked licenses on a device, the one with a second device isn't the
       [held("e", "desk", 1, "01-15"), held("paired", "desk")],
     )
   ) == ["paired at desk: desk laptop", "e at desk: idle"]
+}
+
+// From here on the licenses are free.
+
+fn in_april(
+  entitlements: List<Entitlement>,
+  installations: List<Installation>,
+  holdings: List<Holding>,
+) -> List<Text> {
+  carried(on_day("04-01", entitlements, installations, holdings))
+}
+
+test "a free license stays, though a new device is listed first or would have it with more copies" {
+  copies = ["k1", "k2"].map(id => on_device("kiosk", desktop(id, "A")))
+  expect in_april([licenses("e")], copies + [desktop("pc", "A")], [held("e", "pc")])
+    == ["e at pc: pc"]
+}
+
+test "a spare goes to a device that can use it as it is, before a held license makes room" {
+  expect in_april(
+    [licenses("wide"), limited_to(["DE"], licenses("local"))],
+    [located("US", desktop("us1", "A")), desktop("de1", "A"), desktop("de2", "A")],
+    [held("wide", "de1")],
+  ) == ["wide at de1: de1", "local: de2"]
+}
+
+test "a new device borrows a spare, before a held license makes room or is recalled" {
+  us1 = located("US", desktop("us1", "A"))
+  expect in_april(
+    [licenses("wide"), limited_to(["DE"], licenses("local")), licenses("spare", "C")],
+    [us1, desktop("de1", "A")],
+    [held("wide", "de1")],
+  ) == ["spare: us1", "wide at de1: de1"]
+  expect in_april(
+    [licenses("e", "B"), licenses("spare", "C")],
+    [desktop("b", "B"), desktop("a", "A")],
+    [held("e", "a")],
+  ) == ["spare: b", "e at a: a"]
+}
+
+test "held device licenses aren't exchanged for a user license just to save one" {
+  entitlements = [limited_to(["DE"], licenses("user", "A", 1, :user)), licenses("e", "A", 2)]
+  anns = [desktop("a1", "A", "ann"), desktop("a2", "A", "ann")]
+  holdings = [held("e", "a1"), held("e", "a2")]
+  expect in_april(entitlements, anns, holdings) == ["e at a1: a1", "e at a2: a2"]
+}
+
+test "a loan goes back for the borrower's own spare, or a cheaper one, but not an equal one" {
+  cheap = Entitlement { ..licenses("cheap", "C"), price: 9.99 }
+  (spare, expected) =
+    each((licenses("own"), "own: a"), (cheap, "cheap: a"), (licenses("equal", "C"), "e at a: a"))
+  expect in_april([spare, licenses("e", "B")], [desktop("a", "A")], [held("e", "a")]) == [expected]
+}
+
+test "a loan that would make room for its owner is recalled, and so on down the line" {
+  expect in_april(
+    [
+      licenses("wide"),
+      limited_to(["DE", "FR"], licenses("local")),
+      limited_to(["FR"], licenses("b", "B")),
+    ],
+    [
+      desktop("de1", "A"),
+      located("US", desktop("us1", "A")),
+      located("FR", desktop("b1", "B")),
+      located("FR", desktop("c1", "C")),
+    ],
+    [
+      held("wide", "de1"),
+      in_subsidiary("B", held("local", "b1")),
+      in_subsidiary("C", held("b", "c1")),
+    ],
+  ) == ["local: de1", "wide: us1", "b: b1"]
+}
+
+test "only as many cores are recalled as their owner lacks" {
+  expect in_april(
+    [licenses("e", "B", 16, :core)],
+    [server("s", "A", 16), server("own", "B", 4)],
+    [held("e", "s", 16)],
+  ) == ["e x12 at s: s", "e x4: own"]
+}
+
+test "subsidiaries that recall each other's cores soon finish, however many there are" {
+  huge = 1 << 50
+  expect in_april(
+    [licenses("a", "A", huge, :core), licenses("b", "B", huge, :core)],
+    [server("s", "A", huge + 1), server("t", "B", huge)],
+    [held("b", "s", huge), in_subsidiary("B", held("a", "t", huge))],
+  ) == ["a x{huge}: s", "b x{huge}: t"]
+}
+
+test "cores that cover nothing move to complete a server, and otherwise stay" {
+  (cores, expected) = each<(Int, List<Text>)>(
+    (9, ["e x8 at large: large"]),
+    (6, ["e x6: new", "e x2 at large: large"]),
+  )
+  expect in_april(
+    [licenses("e", "A", 8, :core)],
+    [server("new", "A", cores), server("large", "A", 32)],
+    [held("e", "large", 8)],
+  ) == expected
 }

@@ -82,11 +82,55 @@ pub fn Pool.draw(edit self, group: Size, wanted: Int) -> Int {
   drawn
 }
 
-// Takes licenses back from a group that holds them, beginning with its loans, and says which.
-pub fn Pool.release(edit self, group: Size, licenses: Int) -> List<Share> {
+// Gives the group licenses that are spare in a lot, whether or not lending is open.
+pub fn Pool.place(edit self, group: Size, lot: Size, licenses: Int) {
+  @move(Move { group, lot, licenses })
+}
+
+pub fn Pool.count_held(self, group: Size, lot: Size) -> Int { @holders[lot].get(group) else 0 }
+
+pub fn Pool.is_loan(self, group: Size, lot: Size) -> Bool { @groups[group].choices.others.has(lot) }
+
+// Moves other groups along until the wanted licenses are spare in a lot, and returns how many the
+// subsidiary can then have.
+pub fn Pool.make_room(edit self, subsidiary: Size, lot: Size, wanted: Int) -> Int {
+  group = @group(subsidiary, BitSet.of([lot]))
+  room = @draw(group, wanted)
+  _ = @release(group, room)
+  room
+}
+
+// Changes as many of a group's licenses as it can for those of one lot.
+pub fn Pool.move_onto(edit self, group: Size, subsidiary: Size, lot: Size, wanted: Int) {
+  own = @groups[group].choices.own
+  if wanted == 0 or not (own.has(lot) or @is_loan(group, lot)) { return }
+
+  // The group's other lots would then make room for their owner's waiting groups, and may be lent.
+  if @reserved.has(lot) and not @reserved.has_all(own) { return }
+
+  mark = @mark()
+  _ = @release(group, wanted)
+  room = @make_room(subsidiary, lot, wanted)
+  if room > 0 { @place(group, lot, room) }
+  if room == 0 or room + @draw(group, wanted - room) < wanted { @undo(mark) }
+}
+
+// Removes from the pool, for good, some licenses that a group holds in a lot, and returns how many.
+pub fn Pool.take_out(edit self, group: Size, lot: Size, wanted: Int) -> Int {
+  licenses = min(wanted, @count_held(group, lot))
+  if licenses > 0 { @apply(Move { group, lot, licenses: -licenses }) }
+  @spare[lot] -= licenses
+  licenses
+}
+
+// Takes licenses back from a group that holds them, and says which. It begins with the `first` lot,
+// and then the group's loans.
+pub fn Pool.release(edit self, group: Size, licenses: Int, first: Size? = none) -> List<Share> {
   var shares = List<Share>(), left = licenses
   while left > 0 {
-    lot = @borrowed_by(group).last()
+    preferred = if first is some(chosen) and @groups[group].held.has(chosen) { first } else { none }
+    lot = preferred
+      else @borrowed_by(group).last()
       else @groups[group].held.last()
       else panic("a group only releases what it holds")
     share = Share { lot, licenses: min(left, @holders[lot][group]) }
@@ -125,11 +169,11 @@ pub fn Pool.reserve_for(edit self, waiting: Size) {
   @stuck.clear()
 }
 
-// Whether a lot in which a waiting group could find room is lent to another subsidiary.
-pub fn Pool.is_lending_from(self, waiting: Size) -> Bool {
-  @room_for(waiting).list().any(lot => {
-    @holders[lot].any((holder, _) => @groups[holder].choices.others.has(lot))
-  })
+// A lot in which a waiting group could find room, and that's lent to another subsidiary. One that
+// the group could use itself comes first.
+pub fn Pool.find_lent_room(self, waiting: Size) -> Size? {
+  lots = @room_for(waiting).list().sorted_by(lot => not @groups[waiting].choices.own.has(lot))
+  lots.first_where(lot => @holders[lot].any((holder, _) => @is_loan(holder, lot)))
 }
 
 // The subsidiary's own lots that a group could use, whether directly or by having the subsidiary's

@@ -1,6 +1,7 @@
 // Numbers the holders, which are each product's devices and people, and finds what they hold.
 
 import ./estate { Estate }
+import ./rules { Grant }
 
 // A household is a person with their workstations, or else one device. It has the number of that
 // person or device. No license is shared between two households.
@@ -50,4 +51,20 @@ pub fn Roster.new(estate: Estate, standing: [Int]) -> Roster {
 fn Roster.enter(edit self, holder: Size, household: Size, installation: Size) {
   if holder == @holders.size { @holders.push(Holder { household }) }
   @holders[holder].installations.push(installation)
+}
+
+// What's left of the stakes, without the licenses that have stayed in the grants.
+pub fn list_lost(stakes: [Stake], grants: [Grant]) -> List<Stake> {
+  var kept = Map<Size?, Int>()
+  for grant in grants { kept.get_or_insert(grant.holding, 0) += grant.licenses }
+
+  stakes.filter_map(stake => {
+    licenses = stake.licenses - (kept.get(stake.holding) else 0)
+    if licenses > 0 { Stake { ..stake, licenses } } else { none }
+  })
+}
+
+pub fn Stake.is_locked(self, estate: Estate) -> Bool {
+  Stake { entitlement, licenses, holding, holder: _ } = self
+  rules.check_locked(estate, Grant { entitlement, licenses, installations: [], holding })
 }

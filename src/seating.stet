@@ -3,9 +3,12 @@
 // A seat is some installations that share licenses. It doesn't say which entitlement those come
 // from, so the pool is free to rearrange them until `into_grants`.
 
+part origins, recalls
+
 import bitset { BitSet }
 import ./estate { Entitlement, Estate }
-import ./pool { Lot, Pool }
+import ./pool { Lot, Pool, Share }
+import ./roster { Roster, Stake, list_lost }
 import ./rules { Grant }
 
 // Licenses and the installations that compete for them, as ascending positions in the estate.
@@ -55,7 +58,7 @@ pub data Need {
   seats: List<Size> = [],
 }
 
-pub data Seat { members: List<Size>, group: Size, licenses: Int }
+pub data Seat { members: List<Size>, group: Size, licenses: Int, origin: Origin? = none }
 
 // All of some installations that a lot has rights to.
 pub data Reach { span: Span, members: List<Size> }
@@ -73,6 +76,12 @@ pub type Seating {
   missing: Int = 0,              // Over all needs.
   pub readonly to_buy: Int = 0,  // The same, without the copies.
   seat_count: Int = 0,
+  has_several_subsidiaries: Bool = false,
+  // The rest is only for a seating that carries on from earlier grants.
+  pub readonly is_carrying_on: Bool = false,
+  locked: List<Grant> = [],
+  need_at: Map<Size, Size> = Map(),  // By position in the estate, and likewise each lot.
+  lot_of: Map<Size, Size> = Map(),
 }
 
 // Starts with nothing covered.
@@ -113,6 +122,7 @@ pub fn Seating.new(estate: Estate, market: Market) -> Seating {
     if not is_copy { seating.to_buy += missing }
   }
 
+  seating.has_several_subsidiaries = subsidiaries.size > 1
   seating
 }
 
@@ -207,17 +217,18 @@ pub fn Seating.has_room(edit self, group: Size) -> Bool { @pool.has_room(group) 
 pub fn Seating.add(edit self, members: [Size], wanted: Int) -> Int {
   group = @group_of(members)
   licenses = @pool.draw(group, wanted)
-  if licenses > 0 {
-    @seats.push(Seat { members: copy members, group, licenses })
-    @sit(@seats.size - 1)
-    @changes.push(:added)
-  }
-
+  if licenses > 0 { @push(Seat { members: copy members, group, licenses }) }
   licenses
 }
 
+fn Seating.push(edit self, take seat: Seat) {
+  @seats.push(seat)
+  @sit(@seats.size - 1)
+  @changes.push(:added)
+}
+
 pub fn Seating.remove(edit self, seat: Size) {
-  _ = @pool.release(@seats[seat].group, @seats[seat].licenses)
+  _ = @pool.release(@seats[seat].group, @seats[seat].licenses, first: @seats[seat].origin?.lot)
   @stand(seat)
   @changes.push(:removed(seat))
 }
@@ -244,6 +255,8 @@ pub fn Seating.attempt(edit self, change: fn(edit Seating) -> Bool) -> Bool {
 
 // Allows loans of every lot that its owner's uncovered installations have no use for.
 pub fn Seating.open_lending(edit self) {
+  if not @has_several_subsidiaries { return }
+
   @pool.open_lending()
   for need in @needs {
     if need.missing > 0 { @pool.reserve_for(need.group) }
@@ -259,25 +272,30 @@ pub fn Seating.reserve_for(edit self, needs: [Size]) {
 
 // Whether the installation's subsidiary is lending a license that would make room for it.
 pub fn Seating.has_lent_license_for(self, need: Size) -> Bool {
-  @pool.is_lending_from(@needs[need].group)
+  @pool.find_lent_room(@needs[need].group) is not none
 }
 
 // Settles which entitlements stand behind each seat.
 pub fn Seating.into_grants(take self) -> List<Grant> {
-  var pool = take @pool, grants = List<Grant>()
-  pool.return_loans()
+  var seating = self, grants = List<Grant>()
+  seating.pool.return_loans()
 
   // A group releases its loans first, so its latest seats are the ones that borrow.
-  for number, seat in reverse @seats {
-    if not @needs[seat.members[0]].seats.has(number) { continue }
-    installations = seat.members.map(member => @needs[member].position).sorted()
-    for share in pool.release(seat.group, seat.licenses) {
-      entitlement = @entitlements[share.lot]
-      grants.push(Grant { entitlement, licenses: share.licenses, installations })
+  for number, seat in reverse seating.seats {
+    if not seating.is_sitting(number) { continue }
+    for Share { lot, licenses } in seating.pool.release(seat.group, seat.licenses) {
+      installations = seating.positions_of(number)
+      grants.push(Grant { entitlement: seating.entitlements[lot], licenses, installations })
     }
   }
 
   grants
+}
+
+fn Seating.is_sitting(self, seat: Size) -> Bool { @needs[@seats[seat].members[0]].seats.has(seat) }
+
+fn Seating.positions_of(self, seat: Size) -> List<Size> {
+  @seats[seat].members.map(member => @needs[member].position).sorted()
 }
 
 fn Seating.sit(edit self, seat: Size) {

@@ -5,7 +5,7 @@
 
 import ./estate { Estate }
 import ./rules { Grant }
-import ./seating { Market, Seat, Seating }
+import ./seating { Market, Seating }
 
 // Rearranging can gain a single core in each round, for as many rounds as a server has cores. This
 // lets that finish on a real server, and keeps an absurd one from stalling the search.
@@ -39,11 +39,27 @@ pub fn cover_alone(estate: Estate, market: Market) -> List<Grant> {
 // Covers more by lending. Whatever the subsidiaries' own grants cover stays covered.
 pub fn cover_with_loans(estate: Estate, market: Market, own_grants: [Grant]) -> List<Grant> {
   var seating = Seating.resume(estate, market, own_grants)
+  lend(edit seating)
+  seating.into_grants()
+}
+
+// Recalls the loans that their owners need, and covers what it then can by moving licenses.
+pub fn carry_on(edit seating: Seating) {
+  servers = list_nearest_first(seating)
+  by_device = Map.of(servers, server => (seating.needs[server[0]].device, copy server))
+  seating.recall_loans(servers.flat_map(server => copy server), (edit now, need) => {
+    _ = supply(edit now, by_device[now.needs[need].device])
+  })
+
+  lend(edit seating)
+}
+
+fn lend(edit seating: Seating) {
   servers = list_nearest_first(seating)
 
   // Cores that cover nothing yet go back, since with a loan they may complete a different server.
   idle = servers.filter(server => covered_on(seating, server).is_empty())
-  held = idle.map(server => seats_on(seating, server))
+  seats = idle.map(server => seats_on(seating, server))
   for server in idle { clear(edit seating, server) }
 
   // Covering an installation may free its subsidiary's other licenses to be lent.
@@ -53,21 +69,18 @@ pub fn cover_with_loans(estate: Estate, market: Market, own_grants: [Grant]) -> 
   }
 
   // Those that completed nothing return to where they were, which left their owner least to buy.
+  var returning = List<Size>()
   for at, server in idle {
-    if not covered_on(seating, server).is_empty() { continue }
-    for seat in held[at] {
-      Seat { members, licenses, .. } = seating.seats[seat]
-      _ = seating.add(members, licenses)
-    }
+    if covered_on(seating, server).is_empty() { returning.extend(seats[at]) }
   }
+
+  for seat in returning.sorted_by(at => not seating.seats[at].is_held()) { seating.add_again(seat) }
 
   var rounds_left = max_rearranging_rounds
   loop {
     seating.open_lending()
     if not improve(edit seating, servers, edit rounds_left) { break }
   }
-
-  seating.into_grants()
 }
 
 // The servers, beginning with those that the fewest shared cores would complete. In a tie, the one

@@ -37,11 +37,9 @@ pub fn settle(estate: Estate, roster: Roster, stakes: [Stake]) -> List<Grant> {
 }
 
 fn part_for(estate: Estate, roster: Roster, stake: Stake) -> Part {
-  Stake { entitlement, holder, licenses, holding } = stake
-  reach = roster.holders[holder].installations.filter(at => has_rights_to(estate, entitlement, at))
-  is_locked =
-    rules.check_locked(estate, Grant { entitlement, licenses, installations: [], holding })
-  Part { stake, tier: if is_locked { :locked } else { :free }, reach }
+  installed = roster.holders[stake.holder].installations
+  reach = installed.filter(at => has_rights_to(estate, stake.entitlement, at))
+  Part { stake, tier: if stake.is_locked(estate) { :locked } else { :free }, reach }
 }
 
 fn has_rights_to(estate: Estate, entitlement: Size, installation: Size) -> Bool {

@@ -81,13 +81,19 @@ fn trade_seat(
     trial.remove(seat)
     if not seat_waiting(edit trial, edit waitlists) { return false }
     _ = fill(edit trial, [holder])
-    trial.cost() < before and members.all(need => {
+    is_better(trial, before, members) and members.all(need => {
       trial.is_covered(need) or not (promised.has(need) or trial.has_lent_license_for(need))
     })
   })
 
   if is_kept { seating.reserve_for(members) }
   is_kept
+}
+
+// Held licenses move only to leave less to buy, or to cover more while uncovering nothing.
+fn is_better(trial: Seating, before: (Int, Int, Int, Int), traded: [Size]) -> Bool {
+  if not trial.is_carrying_on { return trial.cost() < before }
+  trial.to_buy < before.0 or traded.all(need => trial.is_covered(need))
 }
 
 // Seats the first waiting bundle that there's room for, and returns whether there was one.

@@ -37,14 +37,33 @@ pub fn cover_with_loans(estate: Estate, market: Market, own_grants: [Grant]) -> 
     if seating.is_covered(need) { promised.add(need) }
   }
 
-  // Covering an installation may free its subsidiary's other licenses to be lent.
+  lend(edit seating, find_holders(estate, seating), promised)
+  seating.into_grants()
+}
+
+// Recalls the loans that their owners need, and covers what it then can by moving licenses.
+pub fn carry_on(estate: Estate, edit seating: Seating, promised: Set<Size>) {
   holders = find_holders(estate, seating)
+  var holder_of = List.filled(seating.needs.size, 0)
+  for number, holder in holders {
+    for need in holder { holder_of[need] = number }
+  }
+
+  needs = List.filled_by(seating.needs.size, need => Size(need))
+  seating.recall_loans(needs, (edit now, need) => {
+    _ = fill(edit now, [holders[holder_of[need]]])
+  })
+
+  kept = BitSet.of(needs.filter(need => promised.has(seating.needs[need].position)))
+  lend(edit seating, holders, kept)
+}
+
+// Covering an installation may free its subsidiary's other licenses to be lent.
+fn lend(edit seating: Seating, holders: [Holder], promised: BitSet) {
   loop {
     seating.open_lending()
     if not fill(edit seating, holders) and not trade(edit seating, holders, promised) { break }
   }
-
-  seating.into_grants()
 }
 
 fn find_holders(estate: Estate, seating: Seating) -> List<Holder> {
@@ -65,7 +84,7 @@ fn fill(edit seating: Seating, holders: [Holder]) -> Bool {
     if is_settled(seating, holder) { continue }
     for bundle in take list_bundles(seating, holder) {
       offer = make_offer(seating, bundle)
-      if not offer.helps() { continue }
+      if not helps(seating, offer) { continue }
       queue.push(Queued { gain: offer.gain, order: queue.size, bundle }, goes_first)
     }
   }
@@ -73,7 +92,7 @@ fn fill(edit seating: Seating, holders: [Holder]) -> Bool {
   var refused = Set<List<Int>>(), has_improved = false
   while queue.pop(goes_first) is some(next) {
     offer = make_offer(seating, next.bundle)
-    if not offer.helps() { continue }
+    if not helps(seating, offer) { continue }
     if offer.gain < next.gain {
       queue.push(Queued { ..next, gain: offer.gain }, goes_first)
       continue
@@ -128,8 +147,10 @@ fn list_pairs(seating: Seating, devices: [List<Size>]) -> List<List<Size>> {
   List.filled_by(ring.size, at => (ring[at] + ring[(at + 1) % ring.size]).sorted())
 }
 
-// Whether the seat would cover more or save a license.
-fn Offer.helps(self) -> Bool { @gain > 0 or @replaces.size > 1 }
+// Whether the seat would cover more or save a license. Saving one is no reason to move held ones.
+fn helps(seating: Seating, offer: Offer) -> Bool {
+  offer.gain > 0 or (offer.replaces.size > 1 and not seating.is_carrying_on)
+}
 
 // A seat that's wholly inside the bundle is replaced. One that's partly inside keeps its members.
 fn make_offer(seating: Seating, bundle: [Size]) -> Offer {

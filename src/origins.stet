@@ -1,0 +1,107 @@
+// A seating that carries on from grants that were made already. Its seats begin on the lots that
+// they had, and end there too unless a change needed them to move.
+
+part of seating
+
+// Where a seat's licenses came from.
+pub data Origin { lot: Size, holding: Size? }
+
+// Locked grants stay out of the pool, so the search can't move them.
+pub fn Seating.carry_on(estate: Estate, market: Market, grants: [Grant]) -> Seating {
+  locked = grants.filter(grant => rules.check_locked(estate, grant))
+  var seating = Seating.new(estate, market.left_by(estate, locked))
+  seating.is_carrying_on = true
+  seating.locked = locked
+  for at, need in copy seating.needs { seating.need_at[need.position] = at }
+  for lot, entitlement in copy seating.entitlements { seating.lot_of[entitlement] = lot }
+
+  for grant in grants {
+    if rules.check_locked(estate, grant) { continue }
+    members = grant.installations.map(position => seating.need_at[position])
+    origin = Origin { lot: seating.lot_of[grant.entitlement], holding: grant.holding }
+    group = seating.group_of(members)
+    seating.place(Seat { members, group, licenses: grant.licenses, origin }, origin.lot)
+  }
+
+  seating
+}
+
+fn Seating.place(edit self, take seat: Seat, lot: Size) {
+  @pool.place(seat.group, lot, seat.licenses)
+  @push(seat)
+}
+
+// Seats a removed seat's members on as many of its licenses as they can have again.
+pub fn Seating.add_again(edit self, removed: Size) {
+  seat = copy @seats[removed]
+  origin = seat.origin else {
+    _ = @add(seat.members, seat.licenses)
+    return
+  }
+
+  licenses = @pool.make_room(@needs[seat.members[0]].subsidiary, origin.lot, seat.licenses)
+  if licenses > 0 { @place(Seat { ..seat, licenses }, origin.lot) }
+}
+
+pub fn Seat.is_held(self) -> Bool { @origin?.holding is not none }
+
+// Settles which entitlements stand behind each seat. `free` is what was held and isn't locked. Its
+// holders get it back wherever that uncovers nothing and moves no license that has stayed.
+pub fn Seating.into_carried_grants(take self, roster: Roster, free: [Stake]) -> List<Grant> {
+  var seating = self
+  var grants = seating.pin_at_origins(seat => seat.is_held())
+  for Stake { entitlement, holder, licenses, holding } in list_lost(free, grants) {
+    origin = Origin { lot: seating.lot_of.get(entitlement) else continue, holding }
+    needs = roster.holders[holder].installations.filter_map(at => copy seating.need_at.get(at))
+    var left = licenses
+    for seat in Set.of(needs.flat_map(need => seating.needs[need].seats)) {
+      left -= seating.pin(seat, origin, left, edit grants)
+      seating.move_onto(seat, origin.lot, left)
+      left -= seating.pin(seat, origin, left, edit grants)
+    }
+  }
+
+  grants.append(seating.pin_at_origins(seat => not seat.is_held()))
+  grants.append(replace(edit seating.locked, []))
+  grants + seating.into_grants()
+}
+
+fn Seating.pin_at_origins(edit self, is_chosen: fn(Seat) -> Bool) -> List<Grant> {
+  var grants = List<Grant>()
+  for seat in 0..@seats.size {
+    origin = @seats[seat].origin else continue
+    if @is_sitting(seat) and is_chosen(@seats[seat]) {
+      _ = @pin(seat, origin, @seats[seat].licenses, edit grants)
+    }
+  }
+
+  grants
+}
+
+// Grants a seat some of the licenses that its group has from a lot, and returns how many. They
+// leave the pool and the seat, so nothing can move them afterward.
+fn Seating.pin(
+  edit self,
+  seat: Size,
+  origin: Origin,
+  wanted: Int,
+  edit grants: List<Grant>,
+) -> Int {
+  licenses = @pool.take_out(@seats[seat].group, origin.lot, min(wanted, @seats[seat].licenses))
+  if licenses == 0 { return 0 }
+
+  @seats[seat].licenses -= licenses
+  grants.push(Grant {
+    entitlement: @entitlements[origin.lot],
+    licenses,
+    installations: @positions_of(seat),
+    holding: origin.holding,
+  })
+
+  licenses
+}
+
+fn Seating.move_onto(edit self, seat: Size, lot: Size, wanted: Int) {
+  subsidiary = @needs[@seats[seat].members[0]].subsidiary
+  @pool.move_onto(@seats[seat].group, subsidiary, lot, min(wanted, @seats[seat].licenses))
+}
