@@ -5,38 +5,35 @@
 
 part of assignment
 
+// Who held what in one market. `free` is those of its stakes that aren't locked, by entitlement.
+type Past { roster: read Roster, free: Map<Size, List<Stake>> }
+
 fn carry_on(estate: Estate, market: Market, roster: Roster, held: [Stake]) -> Proposal {
+  if held.is_empty() { return serve(estate, market) }
+
+  free = held.filter(stake => not stake.is_locked(estate)).group_by(stake => stake.entitlement)
+  past = Past { roster, free }
   kept = stakes.settle(estate, roster, held)
-  Proposal { alone, shared } = take serve(estate, market.left_by(estate, kept))
-  own = kept.filter(grant => not is_free_loan(estate, grant)) + alone
-  free = held.filter(stake => not stake.is_locked(estate))
-  promised = list_covered(estate, own)
-  Proposal { alone: own, shared: rework(estate, market, roster, free, kept + shared, promised) }
-}
-
-fn is_free_loan(estate: Estate, grant: Grant) -> Bool {
-  borrower = estate.installations[grant.installations[0]].subsidiary
-  borrower != estate.entitlements[grant.entitlement].owner and not rules.check_locked(estate, grant)
-}
-
-fn list_covered(estate: Estate, grants: [Grant]) -> Set<Size> {
-  var behind = Map<Size, Int>(), covered = Set<Size>()
-  for grant in grants {
-    for at in grant.installations {
-      behind.get_or_insert(at, 0) += grant.licenses
-      if behind[at] == estate.installations[at].required() { covered.add(at) }
-    }
+  start = add_spares(estate, market, kept)
+  if split_by_subsidiary(estate, market).size == 1 {
+    found = rework(estate, market, past, start, promised: Set())
+    return Proposal { alone: found, shared: found }
   }
 
-  covered
+  alone = stand_alone(estate, market, past, kept)
+  Proposal { shared: keep_promises(estate, market, past, start, alone), alone }
+}
+
+// Covers what it can without touching the grants.
+fn add_spares(estate: Estate, market: Market, grants: [Grant]) -> List<Grant> {
+  grants + serve(estate, market.left_by(estate, grants)).shared
 }
 
 // Moves free licenses where a rule or a gain calls for it. No trade uncovers what's `promised`.
 fn rework(
   estate: Estate,
   market: Market,
-  roster: Roster,
-  free: [Stake],
+  past: Past,
   grants: [Grant],
   promised: Set<Size>,
 ) -> List<Grant> {
@@ -47,8 +44,9 @@ fn rework(
     workstations.carry_on(estate, edit seating, promised)
   }
 
-  var found = savings.make(estate, market, seating.into_carried_grants(roster, free))
-  reclaim(roster, free, edit found)
+  free = market.entitlements.flat_map(at => copy (past.free.get(at) else []))
+  var found = savings.make(estate, market, seating.into_carried_grants(past.roster, free))
+  reclaim(past.roster, free, edit found)
   found
 }
 

@@ -233,3 +233,38 @@ test "cores that cover nothing move to complete a server, and otherwise stay" {
     [held("e", "large", 8)],
   ) == expected
 }
+
+test "a license is traded away if that leaves less to buy" {
+  bos = ["b1", "b2"].map(id => desktop(id, "A", "bo"))
+  expect in_april([licenses("e", "A", 1, :user)], [desktop("a", "A", "ann")] + bos, [
+    held("e", "ann"),
+  ]) == ["e: b1 b2"]
+}
+
+test "a purchaser's cores go to the server that they'd complete alone, unless a loan is locked" {
+  (date, expected) = each<(Str, List<Text>)>(
+    ("03-31", ["own x8 at large: large", "lent x8 at large: large"]),
+    ("04-01", ["lent x8 at large: large", "own x8: small"]),
+  )
+  expect carried(
+    on_day(
+      date,
+      [bought("own", "A", 8, :core), limited_to(["DE"], licenses("lent", "B", 8, :core))],
+      [server("large", "A", 16), located("FR", server("small", "A", 8))],
+      [held("own", "large", 8), held("lent", "large", 8)],
+    )
+  ) == expected
+}
+
+test "a purchaser that borrows keeps its own license where it is, in whatever order it's listed" {
+  installations = [
+    desktop("a1", "A"),
+    located("FR", desktop("a2", "A")),
+    located("FR", desktop("a0", "A")),
+  ]
+  expect in_april(
+    [licenses("own"), limited_to(["DE"], licenses("lent", "B"))],
+    each(installations, installations.reversed()),
+    [held("lent", "a1"), held("own", "a2")],
+  ).sorted() == ["lent at a1: a1", "own at a2: a2"]
+}

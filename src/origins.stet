@@ -51,7 +51,7 @@ pub fn Seating.into_carried_grants(take self, roster: Roster, free: [Stake]) -> 
   var seating = self
   var grants = seating.pin_at_origins(seat => seat.is_held())
   for Stake { entitlement, holder, licenses, holding } in list_lost(free, grants) {
-    origin = Origin { lot: seating.lot_of.get(entitlement) else continue, holding }
+    origin = Origin { lot: seating.lot_of[entitlement], holding }
     needs = roster.holders[holder].installations.filter_map(at => copy seating.need_at.get(at))
     var left = licenses
     for seat in Set.of(needs.flat_map(need => seating.needs[need].seats)) {

@@ -48,6 +48,10 @@ pub fn Roster.new(estate: Estate, standing: [Int]) -> Roster {
   roster
 }
 
+pub fn Roster.household_of(self, installation: Size) -> Size {
+  @holders[@devices[installation]].household
+}
+
 fn Roster.enter(edit self, holder: Size, household: Size, installation: Size) {
   if holder == @holders.size { @holders.push(Holder { household }) }
   @holders[holder].installations.push(installation)

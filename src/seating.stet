@@ -11,7 +11,8 @@ import ./pool { Lot, Pool, Share }
 import ./roster { Roster, Stake, list_lost }
 import ./rules { Grant }
 
-// Licenses and the installations that compete for them, as ascending positions in the estate.
+// Licenses and the installations that compete for them, as positions in the estate. Ties go by the
+// order of these lists.
 pub data Market {
   has_servers: Bool = false,
   entitlements: List<Size> = [],
@@ -126,7 +127,8 @@ pub fn Seating.new(estate: Estate, market: Market) -> Seating {
   seating
 }
 
-// Starts from what the subsidiaries have covered with their own licenses.
+// Starts from what the subsidiaries have covered with their own licenses. The market's
+// installations have to be in ascending order.
 pub fn Seating.resume(estate: Estate, market: Market, grants: [Grant]) -> Seating {
   var seating = Seating.new(estate, market)
   for grant in grants {
