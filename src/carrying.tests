@@ -132,6 +132,30 @@ test "of two locked licenses on a device, the one with a second device isn't the
   ) == ["paired at desk: desk laptop", "e at desk: idle"]
 }
 
+test "a locked license changes its second device if the other can have a spare" {
+  anns = ["a1", "a2", "a3"].map(id => desktop(id, "A", "ann"))
+  expect carried(
+    on_day(
+      "02-01",
+      [paired("e"), limited_to(["DE"], licenses("german"))],
+      anns[..2] + [located("FR", anns[2])],
+      [held("e", "a1")],
+    )
+  ) == ["e at a1: a1 a3", "german: a2"]
+}
+
+test "a device gives up its free license to be a second one, but only if that covers another" {
+  anns = [desktop("desk", "A", "ann"), desktop("laptop", "A", "ann")]
+  estate = on_day("02-01", [paired("e"), bought("free", "A", 1, :device)], anns, [
+    held("e", "desk"),
+    held("free", "laptop"),
+  ])
+
+  expect carried(estate) == ["e at desk: desk", "free at laptop: laptop"]
+  expect carried(Estate { ..estate, installations: anns + [desktop("kiosk", "A")] })
+    == ["e at desk: desk laptop", "free: kiosk"]
+}
+
 // From here on the licenses are free.
 
 fn in_april(

@@ -8,13 +8,15 @@ pub data Origin { lot: Size, holding: Size? }
 
 // Locked grants stay out of the pool, so the search can't move them.
 pub fn Seating.carry_on(estate: Estate, market: Market, grants: [Grant]) -> Seating {
-  locked = grants.filter(grant => rules.check_locked(estate, grant))
+  var locked = grants.filter(grant => rules.check_locked(estate, grant))
+  seconds = split_off_seconds(estate, edit locked)
   var seating = Seating.new(estate, market.left_by(estate, locked))
   seating.is_carrying_on = true
   seating.locked = locked
   for at, need in copy seating.needs { seating.need_at[need.position] = at }
   for lot, entitlement in copy seating.entitlements { seating.lot_of[entitlement] = lot }
 
+  seating.add_slots(estate, seconds)
   for grant in grants {
     if rules.check_locked(estate, grant) { continue }
     members = grant.installations.map(position => seating.need_at[position])
@@ -49,7 +51,8 @@ pub fn Seat.is_held(self) -> Bool { @origin?.holding is not none }
 // holders get it back wherever that uncovers nothing and moves no license that has stayed.
 pub fn Seating.into_carried_grants(take self, roster: Roster, free: [Stake]) -> List<Grant> {
   var seating = self
-  var grants = seating.pin_at_origins(seat => seat.is_held())
+  var grants = seating.take_locked()
+  grants.append(seating.pin_at_origins(seat => seat.is_held()))
   for Stake { entitlement, holder, licenses, holding } in list_lost(free, grants) {
     origin = Origin { lot: seating.lot_of[entitlement], holding }
     needs = roster.holders[holder].installations.filter_map(at => copy seating.need_at.get(at))
@@ -62,7 +65,6 @@ pub fn Seating.into_carried_grants(take self, roster: Roster, free: [Stake]) -> 
   }
 
   grants.append(seating.pin_at_origins(seat => not seat.is_held()))
-  grants.append(replace(edit seating.locked, []))
   grants + seating.into_grants()
 }
 

@@ -3,7 +3,7 @@
 // A seat is some installations that share licenses. It doesn't say which entitlement those come
 // from, so the pool is free to rearrange them until `into_grants`.
 
-part origins, recalls
+part origins, recalls, slots
 
 import bitset { BitSet }
 import ./estate { Entitlement, Estate }
@@ -57,9 +57,16 @@ pub data Need {
   is_copy: Bool,
   missing: Int,
   seats: List<Size> = [],
+  slots: List<Size> = [],  // Those that it could ride on.
 }
 
-pub data Seat { members: List<Size>, group: Size, licenses: Int, origin: Origin? = none }
+pub data Seat {
+  members: List<Size>,
+  group: Size,
+  licenses: Int,
+  origin: Origin? = none,
+  slot: Size? = none,  // If it rides on a locked license, and so has nothing from the pool.
+}
 
 // All of some installations that a lot has rights to.
 pub data Reach { span: Span, members: List<Size> }
@@ -81,6 +88,7 @@ pub type Seating {
   // The rest is only for a seating that carries on from earlier grants.
   pub readonly is_carrying_on: Bool = false,
   locked: List<Grant> = [],
+  slots: List<Slot> = [],
   need_at: Map<Size, Size> = Map(),  // By position in the estate, and likewise each lot.
   lot_of: Map<Size, Size> = Map(),
 }
@@ -217,9 +225,16 @@ pub fn Seating.has_room(edit self, group: Size) -> Bool { @pool.has_room(group) 
 
 // Seats the members on up to `wanted` licenses, and returns how many were found.
 pub fn Seating.add(edit self, members: [Size], wanted: Int) -> Int {
+  if @find_open_slot(members) is some(slot) {
+    @ride(members, slot)
+    return 1
+  }
+
   group = @group_of(members)
   licenses = @pool.draw(group, wanted)
-  if licenses > 0 { @push(Seat { members: copy members, group, licenses }) }
+  if licenses == 0 { return Int(@replace_rider(members)) }
+
+  @push(Seat { members: copy members, group, licenses })
   licenses
 }
 
@@ -230,7 +245,8 @@ fn Seating.push(edit self, take seat: Seat) {
 }
 
 pub fn Seating.remove(edit self, seat: Size) {
-  _ = @pool.release(@seats[seat].group, @seats[seat].licenses, first: @seats[seat].origin?.lot)
+  Seat { group, licenses, origin, slot, members: _ } = @seats[seat]
+  if slot is none { _ = @pool.release(group, licenses, first: origin?.lot) }
   @stand(seat)
   @changes.push(:removed(seat))
 }
@@ -302,6 +318,7 @@ fn Seating.positions_of(self, seat: Size) -> List<Size> {
 
 fn Seating.sit(edit self, seat: Size) {
   @seat_count += 1
+  if @seats[seat].slot is some(slot) { @slots[slot].riders.push(seat) }
   for member in @seats[seat].members { @needs[member].seats.push(seat) }
 
   @add_missing(seat, -@seats[seat].licenses)
@@ -309,6 +326,7 @@ fn Seating.sit(edit self, seat: Size) {
 
 fn Seating.stand(edit self, seat: Size) {
   @seat_count -= 1
+  if @seats[seat].slot is some(slot) { @slots[slot].riders.retain(other => other != seat) }
   for member in @seats[seat].members { @needs[member].seats.retain(other => other != seat) }
 
   @add_missing(seat, @seats[seat].licenses)

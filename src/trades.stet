@@ -60,6 +60,7 @@ fn shape_of(seating: Seating, holder: Holder, promised: BitSet) -> List<Int> {
     shape.push(if seat is none { -1 } else { seats.get_or_insert(seat, seats.size) })
     shape.push(seating.worth(need))
     shape.push(Int(promised.has(need)))
+    for slot in seating.needs[need].slots { shape.push(-1 - slot) }
   }
 
   shape
@@ -72,8 +73,10 @@ fn trade_seat(
   edit waitlists: List<Waitlist>,
   promised: BitSet,
 ) -> Bool {
-  // If the seat could simply move, then it's not what anyone is waiting for.
-  if seating.has_room(seating.seats[seat].group) { return false }
+  // If the seat could simply move, or only rides, then it's not what anyone is waiting for.
+  if seating.seats[seat].slot is not none or seating.has_room(seating.seats[seat].group) {
+    return false
+  }
 
   before = seating.cost()
   members = copy seating.seats[seat].members

@@ -101,6 +101,7 @@ fn fill(edit seating: Seating, holders: [Holder]) -> Bool {
     // Many holders are alike, and a search that failed for one would fail for the next.
     shape = [offer.gain, seating.group_of(offer.members)]
       + offer.replaces.map(seat => Int(seating.seats[seat].group))
+      + offer.members.flat_map(need => seating.needs[need].slots.map(slot => -1 - slot))
     if refused.has(shape) { continue }
     if take_offer(edit seating, offer) { has_improved = true } else { refused.add(shape) }
   }

@@ -1,0 +1,89 @@
+// A locked license stays on its holder, but its second device may change. So a seat on one device
+// can ride on such a license, in place of drawing one from the pool.
+
+part of seating
+
+// One person's locked licenses of an entitlement with second-device rights, by their places in
+// `locked`, and the seats that ride on them.
+type Slot { hosts: List<Size> = [], riders: List<Size> = [] }
+
+// Takes the second devices off the locked grants, and returns them with their grants' places.
+fn split_off_seconds(estate: Estate, edit locked: List<Grant>) -> Map<Size, List<Size>> {
+  var seconds = Map<Size, List<Size>>()
+  for place, edit grant in locked {
+    if not estate.entitlements[grant.entitlement].second_device { continue }
+    holder = estate.holdings[grant.holding else panic("a locked license is held")].holder
+    seconds[place] = grant.installations.filter(at => estate.installations[at].device != holder)
+    grant.installations.retain(at => estate.installations[at].device == holder)
+  }
+
+  seconds
+}
+
+// Makes the slots, and seats the second devices on them again.
+fn Seating.add_slots(edit self, estate: Estate, seconds: Map<Size, List<Size>>) {
+  var people = Map<(Str, Str), Map<Size, Size>>()
+  for place, second in seconds {
+    host = estate.installations[@locked[place].installations[0]]
+    edit numbers = people.get_or_insert((host.subsidiary, host.user else continue), Map())
+    slot = numbers.get_or_insert(@locked[place].entitlement, @slots.size)
+    if slot == @slots.size { @slots.push(Slot {}) }
+    @slots[slot].hosts.push(place)
+    if not second.is_empty() { @ride(second.map(position => @need_at[position]), slot) }
+  }
+
+  for edit need in @needs {
+    installation = estate.installations[need.position]
+    numbers = people.get((installation.subsidiary, installation.user else continue)) else continue
+    for entitlement, slot in numbers {
+      if rules.allows(estate.entitlements[entitlement], installation) { need.slots.push(slot) }
+    }
+  }
+}
+
+fn Seating.ride(edit self, members: [Size], slot: Size) {
+  group = @group_of(members)
+  @push(Seat { members: copy members, group, licenses: 1, slot })
+}
+
+fn Seating.slots_for(self, members: [Size]) -> List<Size> {
+  first = @needs[members[0]]
+  first.slots.filter(slot => {
+    members.all(member => @needs[member].device == first.device and @needs[member].slots.has(slot))
+  })
+}
+
+fn Seating.find_open_slot(self, members: [Size]) -> Size? {
+  @slots_for(members).first_where(slot => @slots[slot].riders.size < @slots[slot].hosts.size)
+}
+
+// Seats the members in place of a rider that can have another license, and returns whether it did.
+fn Seating.replace_rider(edit self, members: [Size]) -> Bool {
+  for slot in @slots_for(members) {
+    for rider in copy @slots[slot].riders {
+      moving = copy @seats[rider].members
+      if @find_open_slot(moving) is none and not @has_room(@seats[rider].group) { continue }
+
+      @remove(rider)
+      @ride(members, slot)
+      if @add(moving, 1) == 0 { panic("there was room for the rider") }
+      return true
+    }
+  }
+
+  false
+}
+
+// Returns the locked grants with their second devices, which then want nothing from the pool.
+fn Seating.take_locked(edit self) -> List<Grant> {
+  var locked = replace(edit @locked, [])
+  for slot in @slots {
+    for number, rider in slot.riders {
+      edit host = locked[slot.hosts[number]]
+      host.installations = (host.installations + @positions_of(rider)).sorted()
+      @seats[rider].licenses = 0
+    }
+  }
+
+  locked
+}
