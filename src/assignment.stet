@@ -1,7 +1,7 @@
 // Decides which licenses stand behind which installations. The search proposes an assignment, one
 // product at a time, and the audit has the last word.
 
-part carrying, promises
+part carrying, promises, reruns
 
 import ./cuts
 import ./estate { Entitlement, Estate }

@@ -5,23 +5,66 @@
 
 part of assignment
 
-// Who held what in one market. `free` is those of its stakes that aren't locked, by entitlement.
+// Who holds what in one market. `free` is the held stakes that aren't locked, by entitlement.
 type Past { roster: read Roster, free: Map<Size, List<Stake>> }
 
-fn carry_on(estate: Estate, market: Market, roster: Roster, held: [Stake]) -> Proposal {
-  if held.is_empty() { return serve(estate, market) }
+fn Past.new(estate: Estate, roster: Roster, held: [Stake]) -> Past {
+  free = held.filter(stake => stake.holding is not none and not stake.is_locked(estate))
+  Past { roster, free: free.group_by(stake => stake.entitlement) }
+}
 
-  free = held.filter(stake => not stake.is_locked(estate)).group_by(stake => stake.entitlement)
-  past = Past { roster, free }
-  kept = stakes.settle(estate, roster, held)
-  start = add_spares(estate, market, kept)
-  if split_by_subsidiary(estate, market).size == 1 {
-    found = rework(estate, market, past, start, promised: Set())
-    return Proposal { alone: found, shared: found }
+fn carry_on(estate: Estate, market: Market, roster: Roster, held: [Stake]) -> Proposal {
+  Proposal { alone, shared } = take if held.is_empty() {
+    begin(estate, market, roster)
+  } else {
+    pass_over(estate, market, roster, held, promised: Set())
   }
 
-  alone = stand_alone(estate, market, past, kept)
-  Proposal { shared: keep_promises(estate, market, past, start, alone), alone }
+  found = bring_to_rest(estate, market, roster, held, shared, alone)
+  rerun = redo_as_rerun(estate, market, roster, held, found)
+    else return Proposal { alone, shared: found }
+  Proposal { alone: [], shared: rerun }
+}
+
+// Makes a first assignment, and then the gains that a run which carried on from it would find.
+fn begin(estate: Estate, market: Market, roster: Roster) -> Proposal {
+  Proposal { alone: own, shared } = take serve(estate, market)
+  alone = if has_one_subsidiary(estate, market) { List<Grant>() } else { own }
+  held = roster.stakes_in(estate, shared)
+  promised = list_covered(estate, alone)
+  next = pass_over(estate, market, roster, held, promised).shared
+  if not has_gained(estate, market, shared, next) { return Proposal { alone, shared } }
+
+  past = Past.new(estate, roster, [])
+  Proposal { shared: keep_promises(estate, market, past, next, alone, promised), alone }
+}
+
+// Carries on once from these stakes. What's `promised` is protected along with the new promises.
+fn pass_over(
+  estate: Estate,
+  market: Market,
+  roster: Roster,
+  held: [Stake],
+  promised: Set<Size>,
+) -> Proposal {
+  past = Past.new(estate, roster, held)
+  kept = stakes.settle(estate, roster, market, held)
+  alone = if has_one_subsidiary(estate, market) {
+    List<Grant>()
+  } else {
+    stand_alone(estate, market, past, kept)
+  }
+
+  all_promised = promised.union(list_covered(estate, alone))
+  found = rework(estate, market, past, add_spares(estate, market, kept), :for_gain(all_promised))
+  Proposal { shared: keep_promises(estate, market, past, found, alone, all_promised), alone }
+}
+
+// Such a market is what its subsidiary would have alone, so it needs no promises.
+fn has_one_subsidiary(estate: Estate, market: Market) -> Bool {
+  first = estate.installations[market.installations.first() else return true].subsidiary
+  market.installations.all(at => estate.installations[at].subsidiary == first)
+    and market.entitlements.all(at => estate.entitlements[at].owner == first)
 }
 
 // Covers what it can without touching the grants.
@@ -29,21 +72,27 @@ fn add_spares(estate: Estate, market: Market, grants: [Grant]) -> List<Grant> {
   grants + serve(estate, market.left_by(estate, grants)).shared
 }
 
-// Moves free licenses where a rule or a gain calls for it. No trade uncovers what's `promised`.
+// Why free licenses may move. No trade for a gain uncovers the installations that are promised.
+type Moves = for_rules | for_gain(promised: Set<Size>)
+
+// Moves free licenses where a rule calls for it, and perhaps for a gain.
 fn rework(
   estate: Estate,
   market: Market,
   past: Past,
   grants: [Grant],
-  promised: Set<Size>,
+  moves: Moves,
 ) -> List<Grant> {
   var seating = Seating.carry_on(estate, market, grants)
   if market.has_servers {
-    servers.carry_on(edit seating)
+    servers.recall_loans(edit seating)
+    if moves is :for_gain(_) { servers.lend(edit seating) }
   } else {
-    workstations.carry_on(estate, edit seating, promised)
+    workstations.recall_loans(estate, edit seating)
+    if moves is :for_gain(promised) { workstations.lend(estate, edit seating, promised) }
   }
 
+  seating.open_lending()
   free = market.entitlements.flat_map(at => copy (past.free.get(at) else []))
   var found = savings.make(estate, market, seating.into_carried_grants(past.roster, free))
   reclaim(past.roster, free, edit found)
@@ -62,9 +111,8 @@ fn reclaim(roster: Roster, free: [Stake], edit grants: List<Grant>) {
   for number in 0..grants.size {
     if grants[number].holding is not none { continue }
     grant = copy grants[number]
-    for place in grant.installations.flat_map(
-      at => copy (places.get((grant.entitlement, at)) else [])
-    ) {
+    key = grant.entitlement
+    for place in grant.installations.flat_map(at => copy (places.get((key, at)) else [])) {
       licenses = min(grants[number].licenses, lost[place].licenses)
       grants[number].licenses -= licenses
       lost[place].licenses -= licenses

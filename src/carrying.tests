@@ -292,3 +292,13 @@ test "a purchaser that borrows keeps its own license where it is, in whatever or
     [held("lent", "a1"), held("own", "a2")],
   ).sorted() == ["lent at a1: a1", "own at a2: a2"]
 }
+
+// The next run would lock the user license, which would then have to cover the desk.
+test "a free license goes to its second device when a new locked one takes over its holder" {
+  laptop = located("US", desktop("laptop", "A", "ann"))
+  expect in_april(
+    [paired("e"), limited_to(["DE"], licenses("user", "A", 1, :user))],
+    [desktop("desk", "A", "ann"), laptop, desktop("tablet", "A", "ann")],
+    [held("e", "desk")],
+  ) == ["user: desk tablet", "e: laptop"]
+}

@@ -20,37 +20,38 @@ fn stand_alone(estate: Estate, market: Market, past: Past, grants: [Grant]) -> L
     })
 
     start = add_spares(estate, own, kept.get(subsidiary) else [])
-    alone.append(rework(estate, own, past, start, promised: Set()))
+    alone.append(rework(estate, own, past, start, :for_gain(Set())))
   }
 
   alone
 }
 
-// Reworks the grants so that they cover all that `alone` does. A household whose promise is broken
-// gets the licenses that it would have alone, and those can't be recalled, so this ends.
+// Changes the grants so that they cover all that `alone` does, and spares the rest of `promised` if
+// it can. A household whose promise is broken gets the licenses that it would have alone. Those
+// can't be recalled, so this ends.
 fn keep_promises(
   estate: Estate,
   market: Market,
   past: Past,
-  grants: [Grant],
+  take grants: List<Grant>,
   alone: [Grant],
+  promised: Set<Size>,
 ) -> List<Grant> {
-  promised = list_covered(estate, alone)
-  var found = rework(estate, market, past, grants, promised), restored = Set<Size>()
-  while add_broken(estate, past.roster, found, promised, edit restored) {
+  owed = list_covered(estate, alone)
+  var found = grants, restored = Set<Size>()
+  while add_broken(estate, past.roster, found, owed, edit restored) {
     loop {
       found = restore(estate, market, past.roster, found, alone, restored, promised)
-      if not add_broken(estate, past.roster, found, promised, edit restored) { break }
+      if not add_broken(estate, past.roster, found, owed, edit restored) { break }
     }
 
-    found = rework(estate, market, past, found, promised)
+    found = rework(estate, market, past, found, :for_gain(copy promised))
   }
 
   found
 }
 
-// Adds the households with a promised installation that's uncovered, and returns whether any is
-// new.
+// Adds the households whose promise is broken, and returns whether any of them is new.
 fn add_broken(
   estate: Estate,
   roster: Roster,

@@ -1,6 +1,7 @@
 // Numbers the holders, which are each product's devices and people, and finds what they hold.
 
 import ./estate { Estate }
+import ./holdings
 import ./rules { Grant }
 
 // A household is a person with their workstations, or else one device. It has the number of that
@@ -13,6 +14,7 @@ pub data Stake { entitlement: Size, holder: Size, licenses: Int, holding: Size? 
 pub type Roster {
   pub readonly holders: List<Holder> = [],
   devices: List<Size> = [],  // For each installation.
+  of_holdings: Map<Size, Size> = Map(),
   // What's left of the holdings after cuts. It leaves out the holders that have no installation.
   pub readonly stakes: List<Stake> = [],
 }
@@ -42,6 +44,7 @@ pub fn Roster.new(estate: Estate, standing: [Int]) -> Roster {
     is_person = bought.metric is :user
     holder =
       numbers.get((holding.subsidiary, bought.product, is_person, holding.holder)) else continue
+    roster.of_holdings[at] = holder
     roster.stakes.push(Stake { entitlement, holder, licenses: standing[at], holding: at })
   }
 
@@ -50,6 +53,28 @@ pub fn Roster.new(estate: Estate, standing: [Int]) -> Roster {
 
 pub fn Roster.household_of(self, installation: Size) -> Size {
   @holders[@devices[installation]].household
+}
+
+pub fn Roster.stake_in(self, estate: Estate, grant: Grant) -> Stake {
+  Grant { entitlement, licenses, holding, installations: _ } = grant
+  Stake { entitlement, holder: @holder_of(estate, grant), licenses, holding }
+}
+
+// What the holders would have after these grants, none of which is idle.
+pub fn Roster.stakes_in(self, estate: Estate, grants: [Grant]) -> List<Stake> {
+  var totals = Map<Stake, Int>()
+  for grant in grants {
+    totals.get_or_insert(Stake { ..@stake_in(estate, grant), licenses: 0 }, 0) += grant.licenses
+  }
+
+  totals.map((stake, licenses) => Stake { ..stake, licenses })
+}
+
+fn Roster.holder_of(self, estate: Estate, grant: Grant) -> Size {
+  if grant.holding is some(at) { return @of_holdings[at] }
+  first = holdings.first_by_device(estate, grant.installations)
+  is_person = estate.entitlements[grant.entitlement].metric is :user
+  if is_person { @household_of(first) } else { @devices[first] }
 }
 
 fn Roster.enter(edit self, holder: Size, household: Size, installation: Size) {

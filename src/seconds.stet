@@ -9,8 +9,34 @@ type Opening { part: Size, anchor: Size }
 // Some installations on one device, and the group of the pool that has drawn a license for them.
 type Second { members: List<Size>, group: Size }
 
+// The entitlements that have spares, and each owner's that have free loans. The last run left no
+// device uncovered that could use those, so in a tie such a device was the second one.
+type Obtainable { spare: List<Size>, lent: Map<Text, List<Size>> }
+
+fn Obtainable.new(estate: Estate, roster: Roster, market: Market, stakes: [Stake]) -> Obtainable {
+  var left = Map.of(market.entitlements, at => (at, market.stock(estate, at))), lent = Set<Size>()
+  for stake in stakes {
+    if stake.is_locked(estate) { continue }
+    left[stake.entitlement] -= stake.licenses
+    installed = estate.installations[roster.holders[stake.holder].installations[0]]
+    if installed.subsidiary != estate.entitlements[stake.entitlement].owner {
+      lent.add(stake.entitlement)
+    }
+  }
+
+  Obtainable {
+    spare: market.entitlements.filter(at => left[at] > 0),
+    lent: lent.keys().group_by(at => copy estate.entitlements[at].owner),
+  }
+}
+
+fn Obtainable.has_license_for(self, estate: Estate, installation: Installation) -> Bool {
+  lent = @lent.get(installation.subsidiary) else []
+  (@spare + lent).any(at => rules.allows(estate.entitlements[at], installation))
+}
+
 // Gives as many licenses as it can a second device that has none of its own.
-fn pair_up(estate: Estate, household: [Size], edit parts: List<Part>) {
+fn pair_up(estate: Estate, obtainable: Obtainable, household: [Size], edit parts: List<Part>) {
   if not parts.any(part => estate.entitlements[part.stake.entitlement].second_device) { return }
 
   // The parts are in order of their tiers.
@@ -22,12 +48,15 @@ fn pair_up(estate: Estate, household: [Size], edit parts: List<Part>) {
   var waiting = household.filter(at => not first_tier.has(at))
   if waiting.is_empty() { return }
   waiting.sort_by(at => (estate.installations[at].device[..], estate.installations[at].id[..]))
+  pressing = waiting.filter(at => obtainable.has_license_for(estate, estate.installations[at]))
+  waiting = Set.of(pressing + waiting).keys()
 
   // Each entitlement's openings are a lot, and the pool matches the waiting devices to them.
   openings = list_openings(estate, parts, waiting, first_tier)
-  var left = openings.values()
+  lots = openings.keys().sorted_by(at => estate.entitlements[at].id[..])
+  var left = lots.map(at => openings[at])
   var pool = Pool.new(left.map(alike => Lot { owner: 0, count: alike.size }))
-  for Second { members, group } in draw_seconds(estate, openings.keys(), waiting, edit pool) {
+  for Second { members, group } in draw_seconds(estate, lots, waiting, edit pool) {
     opening = left[pool.release(group, 1)[0].lot].pop_front() else panic("a lot is its openings")
     parts[opening.part].pairs.push(members + [opening.anchor])
   }
@@ -92,4 +121,23 @@ fn draw_seconds(estate: Estate, lots: [Size], waiting: [Size], edit pool: Pool) 
   }
 
   seconds
+}
+
+// A license that will be locked takes over its holder's installations in the next run. A free one
+// that then has only its second device left goes to that device.
+pub fn move_to_seconds(estate: Estate, roster: Roster, grants: [Grant]) -> List<Grant> {
+  var taken = Set<Size>()
+  for grant in grants {
+    stake = roster.stake_in(estate, grant)
+    if tier_of(estate, stake) is :locking { taken.extend(part_for(estate, roster, stake).reach) }
+  }
+
+  grants.map(grant => {
+    if not estate.entitlements[grant.entitlement].second_device { return copy grant }
+
+    Part { tier, reach, .. } = part_for(estate, roster, roster.stake_in(estate, grant))
+    second = grant.installations.filter(at => not taken.has(at))
+    has_moved = tier is :free and not second.is_empty() and reach.all(at => taken.has(at))
+    if has_moved { Grant { ..grant, installations: second, holding: none } } else { copy grant }
+  })
 }

@@ -43,18 +43,17 @@ pub fn cover_with_loans(estate: Estate, market: Market, own_grants: [Grant]) -> 
   seating.into_grants()
 }
 
-// Recalls the loans that their owners need, and covers what it then can by moving licenses.
-pub fn carry_on(edit seating: Seating) {
+// Takes back the loans that their owners need, and supplies the owners' servers with them.
+pub fn recall_loans(edit seating: Seating) {
   servers = list_nearest_first(seating)
   by_device = Map.of(servers, server => (seating.needs[server[0]].device, copy server))
   seating.recall_loans(servers.flat_map(server => copy server), (edit now, need) => {
     _ = supply(edit now, by_device[now.needs[need].device])
   })
-
-  lend(edit seating)
 }
 
-fn lend(edit seating: Seating) {
+// Covers more by lending and moving licenses, and uncovers nothing.
+pub fn lend(edit seating: Seating) {
   servers = list_nearest_first(seating)
 
   // Cores that cover nothing yet go back, since with a loan they may complete a different server.

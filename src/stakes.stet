@@ -4,13 +4,15 @@
 part seconds
 
 import bitset { BitSet }
-import ./estate { Estate }
+import ./estate { Estate, Installation }
 import ./pool { Lot, Pool }
 import ./roster { Roster, Stake }
 import ./rules { Grant }
+import ./seating { Market }
 
-// Licenses of an earlier tier serve their holder before any of a later one.
-type Tier = locked | free
+// Licenses of an earlier tier serve their holder before any of a later one. New ones that will be
+// locked come in between, since the next run has to use them before the free ones.
+type Tier = locked | locking | free
 
 // What a stake is to do.
 type Part {
@@ -23,12 +25,13 @@ type Part {
 }
 
 // Returns grants for just the licenses that their holders need.
-pub fn settle(estate: Estate, roster: Roster, stakes: [Stake]) -> List<Grant> {
+pub fn settle(estate: Estate, roster: Roster, market: Market, stakes: [Stake]) -> List<Grant> {
+  obtainable = Obtainable.new(estate, roster, market, stakes)
   var grants = List<Grant>()
   for household, own in stakes.group_by(stake => roster.holders[stake.holder].household) {
     var parts = own.map(stake => part_for(estate, roster, stake))
     parts.sort_by(part => rank(estate, roster, part))
-    pair_up(estate, roster.holders[household].installations, edit parts)
+    pair_up(estate, obtainable, roster.holders[household].installations, edit parts)
     choose_needed(estate, edit parts)
     grants.append(hand_out(estate, parts))
   }
@@ -39,7 +42,13 @@ pub fn settle(estate: Estate, roster: Roster, stakes: [Stake]) -> List<Grant> {
 fn part_for(estate: Estate, roster: Roster, stake: Stake) -> Part {
   installed = roster.holders[stake.holder].installations
   reach = installed.filter(at => has_rights_to(estate, stake.entitlement, at))
-  Part { stake, tier: if stake.is_locked(estate) { :locked } else { :free }, reach }
+  Part { stake, tier: tier_of(estate, stake), reach }
+}
+
+fn tier_of(estate: Estate, stake: Stake) -> Tier {
+  if stake.is_locked(estate) { return :locked }
+  has_lock = estate.entitlements[stake.entitlement].lock_days > 0
+  if stake.holding is none and has_lock { :locking } else { :free }
 }
 
 fn has_rights_to(estate: Estate, entitlement: Size, installation: Size) -> Bool {
@@ -51,9 +60,9 @@ fn has_rights_to(estate: Estate, entitlement: Size, installation: Size) -> Bool 
 fn rank(estate: Estate, roster: Roster, part: Part) -> (Int, Int, Bool, Int, Int, Text, Text) {
   entitlement = estate.entitlements[part.stake.entitlement]
   installed = estate.installations[roster.holders[part.stake.holder].installations[0]]
-  since =
-    part.stake.holding.map(at => Int(estate.holdings[at].since.day_number())) else Int.max_value()
-  free_on = if part.tier is :locked { since + entitlement.lock_days } else { 0 }
+  date = part.stake.holding.map(at => estate.holdings[at].since) else estate.date
+  since = Int((date else panic("only an estate with a date has stakes")).day_number())
+  free_on = if part.tier is :free { 0 } else { since + entitlement.lock_days }
   is_loan = entitlement.owner != installed.subsidiary
   (
     Int(part.tier),

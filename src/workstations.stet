@@ -32,38 +32,38 @@ pub fn cover_alone(estate: Estate, market: Market) -> List<Grant> {
 
 // Covers more by lending. Whatever the subsidiaries' own grants cover stays covered.
 pub fn cover_with_loans(estate: Estate, market: Market, own_grants: [Grant]) -> List<Grant> {
-  var seating = Seating.resume(estate, market, own_grants), promised = BitSet.new()
-  for need in 0..seating.needs.size {
-    if seating.is_covered(need) { promised.add(need) }
-  }
-
-  lend(edit seating, find_holders(estate, seating), promised)
+  var seating = Seating.resume(estate, market, own_grants)
+  covered = seating.needs.filter(need => need.missing == 0).map(need => need.position)
+  lend(estate, edit seating, Set.of(covered))
   seating.into_grants()
 }
 
-// Recalls the loans that their owners need, and covers what it then can by moving licenses.
-pub fn carry_on(estate: Estate, edit seating: Seating, promised: Set<Size>) {
+// Covers more by lending and moving licenses. No trade uncovers the installations at `positions`.
+pub fn lend(estate: Estate, edit seating: Seating, positions: Set<Size>) {
+  var promised = BitSet.new()
+  for at, need in seating.needs {
+    if positions.has(need.position) { promised.add(at) }
+  }
+
+  // Covering an installation may free its subsidiary's other licenses to be lent.
+  holders = find_holders(estate, seating)
+  loop {
+    seating.open_lending()
+    if not fill(edit seating, holders) and not trade(edit seating, holders, promised) { break }
+  }
+}
+
+// Takes back the loans that their owners need, and covers the owners' workstations with them.
+pub fn recall_loans(estate: Estate, edit seating: Seating) {
   holders = find_holders(estate, seating)
   var holder_of = List.filled(seating.needs.size, 0)
   for number, holder in holders {
     for need in holder { holder_of[need] = number }
   }
 
-  needs = List.filled_by(seating.needs.size, need => Size(need))
-  seating.recall_loans(needs, (edit now, need) => {
+  seating.recall_loans(List.filled_by(seating.needs.size, need => Size(need)), (edit now, need) => {
     _ = fill(edit now, [holders[holder_of[need]]])
   })
-
-  kept = BitSet.of(needs.filter(need => promised.has(seating.needs[need].position)))
-  lend(edit seating, holders, kept)
-}
-
-// Covering an installation may free its subsidiary's other licenses to be lent.
-fn lend(edit seating: Seating, holders: [Holder], promised: BitSet) {
-  loop {
-    seating.open_lending()
-    if not fill(edit seating, holders) and not trade(edit seating, holders, promised) { break }
-  }
 }
 
 fn find_holders(estate: Estate, seating: Seating) -> List<Holder> {

@@ -1,7 +1,12 @@
 // Random estates. They use few names, so that installations often compete for the same licenses.
 
 import random { Rng }
-import ./estate { Entitlement, Estate, Installation, Metric, Name, Price, Territories }
+import time { Date }
+import ./estate {
+  Entitlement, Estate, Holding, Installation, LockDays, Metric, Name, Price, Territories,
+}
+import ./rules
+import ./samples
 
 pub const subsidiaries: List<Name> = ["A", "B", "C"]
 const territories: List<Name> = ["DE", "FR", "US"]
@@ -180,6 +185,60 @@ pub fn with_copies(seed: Int, take estate: Estate, copies: Size) -> Estate {
     estate.installations.push(Installation { ..original, id: "copy{number}" })
   }
 
+  estate
+}
+
+// Gives the estate a date, and some of its entitlements locks.
+pub fn dated(seed: Int, take estate: Estate) -> Estate {
+  var rng = random.stream(seed, 3)
+  lengths: List<LockDays> = [0, 30, 90]
+  used = rng.sample(lengths, rng.between(1, 3))
+  for edit bought in estate.entitlements { bought.lock_days = pick(edit rng, used) }
+
+  Estate { ..estate, date: samples.day("04-01") }
+}
+
+// Adds holdings that no run need have made. Some are outside their rights, unfair or beyond their
+// counts, and some holders are gone.
+pub fn with_holdings(seed: Int, take estate: Estate) -> Estate {
+  var rng = random.stream(seed, 4)
+  days: List<Date> = ["01-01", "01-01", "02-15", "04-01"].map(text => samples.day(text))
+  for bought in estate.entitlements {
+    for _ in 0..rng.below(4) {
+      tried = List.filled_by(4, _ => pick(edit rng, estate.installations))
+      installed = tried.first_where(it => rules.allows(bought, it)) else tried[0]
+      name: Name = if bought.metric is :user {
+        installed.user else "nobody"
+      } else {
+        installed.device
+      }
+
+      estate.holdings.push(Holding {
+        entitlement: bought.id,
+        subsidiary: installed.subsidiary,
+        holder: if rng.chance(0.1) { "gone" } else { name },
+        licenses: max(1, bought.count / rng.between(1, 4)),
+        since: pick(edit rng, days),
+      })
+    }
+  }
+
+  estate
+}
+
+// Leaves out about one installation in six, and one entitlement in twelve.
+pub fn thinned(seed: Int, take estate: Estate) -> Estate {
+  var rng = random.stream(seed, 5)
+  estate.installations.retain(_ => rng.below(6) > 0)
+  estate.entitlements.retain(_ => rng.below(12) > 0)
+  estate
+}
+
+pub fn shuffled(seed: Int, take estate: Estate) -> Estate {
+  var rng = random.stream(seed, 6)
+  rng.shuffle(edit estate.entitlements)
+  rng.shuffle(edit estate.installations)
+  rng.shuffle(edit estate.holdings)
   estate
 }
 
