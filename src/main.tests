@@ -152,3 +152,18 @@ test "an earlier report that isn't JSON is refused, and a missing one exits with
       == CommandResult { exit_code: 2, stderr: "coverage: \"x\": no such file or folder\n" }
   })
 }
+
+test "an estate's holdings need a real date, and can't begin after it" with scenarios {
+  (good, bad, reason) = each(
+    (`"date":"2027-02-01",`, "", "an estate with holdings needs a date"),
+    ("2027-02-01", "2027-02-30", `"date": must be a date, such as 2026-01-02`),
+    ("2027-01-01", "2027-02-02", "pc holds e since a day after the estate's date"),
+  )
+
+  estate = small_estate("02-01", "pc", [samples.held("e", "pc")])
+  with_tool(() => {
+    expect run_command("-", input: estate).exit_code == 0
+    expect run_command("-", input: estate.replace(good, bad))
+      == CommandResult { exit_code: 1, stderr: "coverage: {reason}\n" }
+  })
+}
