@@ -199,7 +199,7 @@ fn could_join(estate: Estate, grants: [Grant], members: [Size]) -> Bool {
 
 // The subsidiary's entitlements in which one more license would give the installation one, if need
 // be by moving the subsidiary's other grants along.
-fn would_make_room(estate: Estate, grants: [Grant], waiting: Installation) -> Set<Int> {
+pub fn would_make_room(estate: Estate, grants: [Grant], waiting: Installation) -> Set<Int> {
   var found = Set<Int>(), movers: List<List<Installation>> = [[waiting]]
   while movers.pop() is some(sharers) {
     for at, bought in estate.entitlements {

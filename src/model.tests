@@ -56,7 +56,7 @@ fn covered_ids(estate: Estate) -> Set<Text> {
 }
 
 // The most licenses that can be put to use if none is shared, given what each installation wants.
-fn most_usable(estate: Estate, wants: [Int]) -> Int {
+pub fn most_usable(estate: Estate, wants: [Int]) -> Int {
   first_installation = 2 + estate.entitlements.size
   var edges = List<(Int, Int)>(), capacities = List<u32>()
   for e, bought in estate.entitlements {

@@ -1,7 +1,11 @@
 // Carries random estates on from holdings, and checks the reports against the rules' own words.
 
+import ./assignment { assign }
 import ./coverage { Report, cover }
-import ./estate { Estate, Holding }
+import ./estate { Entitlement, Estate, Holding, Installation, Licenses, Name }
+import ./exhaustive
+import ./model { could_use }
+import ./rules { Grant }
 import ./samples
 import ./worlds
 
@@ -45,5 +49,251 @@ test "running again on a report's holdings changes none, unless that gains somet
   set_time_limit(120s)
   for seed in 0..400 {
     for estate in all_kinds(seed) { expect is_steady(seed, estate) }
+  }
+}
+
+fn bought_for(estate: Estate, holding: Holding) -> Entitlement? {
+  estate.entitlements.first_where(bought => bought.id == holding.entitlement)
+}
+
+fn is_locked(estate: Estate, holding: Holding) -> Bool {
+  bought = bought_for(estate, holding) else return false
+  free_on = holding.since.plus_days(bought.lock_days) else panic("it's soon")
+  estate.date is some(date) and date < free_on
+}
+
+fn is_holder(bought: Entitlement, holding: Holding, installed: Installation) -> Bool {
+  name = if bought.metric is :user { installed.user } else { installed.device }
+  installed.subsidiary == holding.subsidiary and name == holding.holder
+}
+
+fn count_of(holdings: [Holding], like: Holding) -> Int {
+  holdings.sum(other => if Holding { ..other, licenses: like.licenses } == like {
+    other.licenses
+  } else {
+    0
+  })
+}
+
+fn is_cut(estate: Estate, bought: Entitlement) -> Bool {
+  estate.holdings.sum(it => if it.entitlement == bought.id { it.licenses } else { 0 })
+    > bought.count
+}
+
+// The estate without the entitlements' holdings that are cut, so that all the rest stand.
+fn uncut(estate: Estate) -> Estate {
+  holdings = estate.holdings.filter(
+    it => bought_for(estate, it) is some(bought) and not is_cut(estate, bought)
+  )
+  Estate { ..estate, holdings }
+}
+
+fn for_histories(seeds: Int, check: fn(Estate)) {
+  for seed in 0..seeds {
+    for estate in all_kinds(seed) { check(uncut(estate)) }
+  }
+}
+
+test "a locked license keeps its holder and date, and serves its holder before any other does" {
+  set_time_limit(120s)
+  for_histories(200, estate => {
+    report = cover(estate)
+    grants = assign(estate)
+    locked = estate.holdings.filter(holding => is_locked(estate, holding))
+    for holding in locked {
+      expect count_of(holdings_of(report), holding) >= count_of(locked, holding)
+    }
+
+    for at, installed in estate.installations {
+      own = locked.filter(
+        it => bought_for(estate, it) is some(bought)
+          and is_holder(bought, it, installed)
+          and could_use(installed, bought)
+      )
+      serving = grants.filter(
+        grant => grant.installations.has(at)
+          and grant.holding is some(number)
+          and own.has(estate.holdings[number])
+      )
+      expect serving.sum(grant => grant.licenses)
+        == min(own.sum(it => it.licenses), installed.required())
+    }
+  })
+}
+
+test "the holdings are the licenses in use or idle, and are the given ones with the changes made" {
+  set_time_limit(120s)
+  for seed in 0..200 {
+    for estate in all_kinds(seed) {
+      report = cover(estate)
+      var balance = Map<(Text, Text, Text), Int>(), used = Map<Text, Int>()
+      for it in estate.holdings {
+        balance.get_or_insert((it.entitlement, it.subsidiary, it.holder), 0) += it.licenses
+      }
+
+      for it in report.changes else [] {
+        balance.get_or_insert((it.entitlement, it.subsidiary, it.holder), 0) += it.licenses
+      }
+
+      for it in holdings_of(report) {
+        balance.get_or_insert((it.entitlement, it.subsidiary, it.holder), 0) -= it.licenses
+        used.get_or_insert(it.entitlement, 0) += it.licenses
+        expect it.since == estate.date or it.licenses <= count_of(estate.holdings, it)
+      }
+
+      expect balance.all((_, licenses) => licenses == 0)
+      for usage in report.entitlements {
+        backing = report.installations.flat_map(
+          outcome => outcome.backing.filter(it => it.entitlement == usage.id)
+        )
+        idle =
+          (report.idle else []).sum(it => if it.entitlement == usage.id { it.licenses } else { 0 })
+        expect usage.used == (used.get(usage.id) else 0)
+        expect usage.used == Map.of(backing, it => (it.grant, it.licenses)).values().sum() + idle
+      }
+    }
+  }
+}
+
+test "if no license can be shared, there's as little left to buy as the locks allow" (seed: u32) {
+  for size in [3, 6, 9, 14, 40] {
+    for given in histories(seed, worlds.unshared(seed, Size(size))) {
+      var estate = uncut(given)
+      found = to_buy(cover(estate))
+      var wants = estate.installations.map(installed => Int(installed.required()))
+      for holding in estate.holdings.filter(it => is_locked(estate, it)) {
+        edit bought =
+          estate.entitlements.first_where(it => it.id == holding.entitlement) else continue
+        bought.count -= holding.licenses
+        for at, installed in estate.installations {
+          if is_holder(bought, holding, installed) and could_use(installed, bought) {
+            wants[at] = max(wants[at] - holding.licenses, 0)
+          }
+        }
+      }
+
+      expect found == wants.sum() - model.most_usable(estate, wants)
+    }
+  }
+}
+
+// Whether a subsidiary has to buy while it lends a free license that would make room.
+fn lends_room(estate: Estate, grants: [Grant]) -> Bool {
+  free = grants.filter(
+    grant => not (grant.holding is some(at) and is_locked(estate, estate.holdings[at]))
+  )
+  loans = free.filter(grant => model.is_loan(estate, grant))
+  for at, waiting in estate.installations {
+    if model.lacking(estate, grants, at) == 0 { continue }
+    needed = exhaustive.would_make_room(estate, free, waiting)
+    if loans.any(loan => needed.has(loan.entitlement)) { return true }
+  }
+
+  false
+}
+
+test "nobody has to buy while they lend a free license that would make room" {
+  set_time_limit(120s)
+  for_histories(200, estate => { expect not lends_room(estate, assign(estate)) })
+}
+
+// A subsidiary with its own licenses, and of the others' just those that are locked to it.
+fn alone(estate: Estate, subsidiary: Name) -> Estate {
+  var own = model.alone(estate, subsidiary)
+  own.date = estate.date
+  own.holdings =
+    estate.holdings.filter(it => own.entitlements.any(bought => bought.id == it.entitlement))
+  for bought in estate.entitlements {
+    loans = estate.holdings.filter(
+      it => it.entitlement == bought.id and it.subsidiary == subsidiary and is_locked(estate, it)
+    )
+    if bought.owner == subsidiary or loans.is_empty() { continue }
+    own.entitlements.push(Entitlement {
+      ..bought,
+      owner: subsidiary,
+      count: loans.sum(it => it.licenses),
+    })
+
+    own.holdings.append(loans)
+  }
+
+  own
+}
+
+fn report_for(estate: Estate, report: Report, subsidiary: Str) -> Report {
+  ids = Set.of(model.alone(estate, subsidiary).installations.map(installed => copy installed.id))
+  Report {
+    ..report,
+    installations: report.installations.filter(outcome => ids.has(outcome.id)),
+    shortfall: report.shortfall.filter(line => line.subsidiary == subsidiary),
+  }
+}
+
+// In a tie, sharing prefers what's covered already, so it may cover another installation instead.
+test "a subsidiary fares no worse by sharing than it would alone with the same holdings" {
+  set_time_limit(120s)
+  var ties = 0
+  for_histories(200, estate => {
+    report = cover(estate)
+    for subsidiary in worlds.subsidiaries {
+      own = cover(alone(estate, subsidiary))
+      shared = report_for(estate, report, subsidiary)
+      expect count_covered(shared) > count_covered(own)
+        or (count_covered(shared) == count_covered(own) and to_buy(shared) <= to_buy(own))
+      for at, outcome in own.installations {
+        if outcome.is_covered and not shared.installations[at].is_covered { ties += 1 }
+      }
+    }
+  })
+
+  expect ties <= 6
+}
+
+fn with_all_locked(estate: Estate) -> Estate {
+  Estate {
+    ..estate,
+    entitlements: estate.entitlements.map(bought => Entitlement { ..bought, lock_days: 3650 }),
+  }
+}
+
+// The estate without the held licenses that their holders have no use for.
+fn with_needed_holdings(estate: Estate) -> Estate {
+  grants = assign(with_all_locked(estate)).filter(grant => not grant.installations.is_empty())
+  holdings = grants.filter_map(grant => Holding {
+    ..estate.holdings[try grant.holding],
+    licenses: Licenses(grant.licenses),
+  })
+
+  Estate { ..estate, holdings }
+}
+
+fn is_better(report: Report, than: Report) -> Bool {
+  to_buy(report) < to_buy(than) or count_covered(report) > count_covered(than)
+}
+
+// Whether the grants leave uncovered something that its subsidiary would cover alone.
+fn breaks_a_promise(estate: Estate, grants: [Grant]) -> Bool {
+  worlds.subsidiaries.any(subsidiary => {
+    cover(alone(estate, subsidiary)).installations.any(outcome => {
+      at = estate.installations.find_where(it => it.id == outcome.id)
+        else panic("it's the estate's")
+      outcome.is_covered and model.lacking(estate, grants, at) > 0
+    })
+  })
+}
+
+test "if no license can be shared, none moves unless that keeps a rule or gains something" {
+  set_time_limit(120s)
+  for seed in 0..1000 {
+    for given in histories(seed, worlds.unshared(seed, Size(4 + seed % 12))) {
+      estate = with_needed_holdings(uncut(given))
+      report = cover(estate)
+      unmoved = assign(with_all_locked(estate))
+      expect (report.changes else []).all(change => change.licenses > 0)
+        or is_better(report, than: cover(with_all_locked(estate)))
+        or rules.audit(estate, unmoved) is not none
+        or lends_room(estate, unmoved)
+        or breaks_a_promise(estate, unmoved)
+    }
   }
 }
