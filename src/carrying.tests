@@ -1,7 +1,7 @@
 // Examples of what becomes of held licenses. Locks that began on 01-01 end on 04-01.
 
 import ./assignment { assign }
-import ./estate { Entitlement, Estate, Holding, Installation, Metric, Name, Count }
+import ./estate { Cores, Entitlement, Estate, Holding, Installation, Metric, Name, Count }
 import ./samples {
   bought, desktop, held, in_subsidiary, limited_to, located, locking, older, on_day, on_device,
   server, with_downgrade, with_second_device,
@@ -227,6 +227,25 @@ test "a loan that would make room for its owner is recalled, and so on down the 
       in_subsidiary("C", held("b", "c1")),
     ],
   ) == ["local: de1", "wide: us1", "b: b1"]
+}
+
+test "a borrower whose loan is recalled is served before a new installation" {
+  (metric, cores) = each<(Metric, Cores?)>((:device, none), (:core, 1))
+  installations = [
+    located("JP", desktop("a1", "A")),
+    desktop("new", "B"),
+    located("US", desktop("old", "B")),
+    desktop("a2", "A"),
+  ]
+  expect in_april(
+    [
+      licenses("wide", "A", 1, metric),
+      limited_to(["DE", "US"], licenses("lent", "A", 1, metric)),
+      limited_to(["JP"], licenses("spare", "B", 1, metric)),
+    ],
+    installations.map(installation => Installation { ..installation, cores }),
+    [held("wide", "a1"), in_subsidiary("B", held("lent", "old"))],
+  ) == ["spare: a1", "lent at old: old", "wide: a2"]
 }
 
 test "only as many cores are recalled as their owner lacks" {

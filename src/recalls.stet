@@ -66,6 +66,8 @@ fn Seating.recall(edit self, lot: Size, wanted: Int, edit loans: List<Loan>) -> 
     @stand(seat)
     @seats[seat].licenses -= licenses
     if @seats[seat].licenses > 0 { @sit(seat) }
+    for member in @seats[seat].members { @needs[member].has_lost_loan = true }
+
     loans.push(Loan { seat, trims: trims + 1 })
     return @seats[seat].members
   }

@@ -57,7 +57,8 @@ pub data Need {
   is_copy: Bool,
   missing: Int,
   seats: List<Size> = [],
-  slots: List<Size> = [],  // Those that it could ride on.
+  slots: List<Size> = [],       // Those that it could ride on.
+  has_lost_loan: Bool = false,  // If so, it goes before the others that wait.
 }
 
 pub data Seat {

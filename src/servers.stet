@@ -83,13 +83,13 @@ pub fn lend(edit seating: Seating) {
 }
 
 // The servers, beginning with those that the fewest shared cores would complete. In a tie, the one
-// with more versions to buy for goes first.
+// with more versions to buy for goes first. Those whose loans were recalled come before them all.
 fn list_nearest_first(seating: Seating) -> List<Server> {
   needs = List.filled_by(seating.needs.size, at => Size(at))
   servers = needs.group_by(need => seating.needs[need].device).values()
   servers.sorted_by(server => {
     most = server.map(need => seating.needs[need].missing).max() else 0
-    (most, -missing(seating, server))
+    (not server.any(need => seating.needs[need].has_lost_loan), most, -missing(seating, server))
   })
 }
 

@@ -74,7 +74,7 @@ fn find_holders(estate: Estate, seating: Seating) -> List<Holder> {
     holders.get_or_insert((need.subsidiary, installation.user is none, name), []).push(at)
   }
 
-  holders.values()
+  holders.values().sorted_by(holder => not holder.any(need => seating.needs[need].has_lost_loan))
 }
 
 // Adds every seat that helps and that there's room for, and returns whether there was one.
