@@ -92,6 +92,9 @@ pub fn Installation.required(self) -> Cores { @cores else 1 }
 
 // Where each entitlement is in the list, by its id.
 pub fn Estate.entitlement_positions(self) -> Map<Text, Size> {
+  claim every id, at in result { at < @entitlements.size and @entitlements[at].id == id }
+  claim every entitlement in @entitlements { result.has(entitlement.id) }
+
   var positions = Map<Text, Size>()
   for at, entitlement in @entitlements { positions[entitlement.id] = at }
 
@@ -185,7 +188,10 @@ fn Estate.validate_holdings(self) fails Problem {
   claim succeeds == @has_sound_holdings()
 
   var totals = Map<Str, Int>()
-  for Holding { entitlement, holder, licenses, since, .. } in @holdings {
+  for at, holding in @holdings {
+    invariant every id: Text { (totals.get(id) else 0) == licenses_held(@holdings[..at], id) }
+
+    Holding { entitlement, holder, licenses, since, .. } = holding
     date = @date else fail Problem.holdings_without_date
     if since.day_number() > date.day_number() { fail Problem.held_after_date(entitlement, holder) }
 
