@@ -3,6 +3,7 @@
 import json { Json }
 import ./assignment
 import ./charges { Charge }
+import ./cuts
 import ./estate { Entitlement, Estate, Holding, Problem }
 import ./holdings { Change, Idle }
 import ./rules { Grant }
@@ -34,6 +35,7 @@ pub fn cover(estate: Estate) -> Report {
   claim if estate.is_consistent() { succeeds or fails Problem.charge_too_large(_) } else { fails }
   claim if succeeds { is_true_to(estate, assignment.assign(estate), result) }
   claim if succeeds { stands_up_to_audit(estate, result.installations) }
+  claim if succeeds { keeps_locks(estate, result) }
 
   grants = assignment.assign(estate)
   installations = list_outcomes(estate, grants)
@@ -65,6 +67,24 @@ pub spec fn is_true_to(estate: Estate, grants: [Grant], report: Report) -> Bool 
       report.installations.map(outcome => outcome.missing),
       report.shortfall,
     )
+    and if estate.date is some(date) {
+      report.holdings is some(listed) and holdings.are_holdings_of(estate, date, grants, listed)
+    } else {
+      report.holdings is none and report.changes is none and report.idle is none
+    }
+}
+
+// Whether a vendor who has only the estate and the report would be satisfied. Unless its count was
+// cut, each locked holding is there again, with its holder, its date and all of its licenses.
+pub spec fn keeps_locks(estate: Estate, report: Report) -> Bool {
+  every holding in estate.holdings {
+    every entitlement in estate.entitlements {
+      if rules.is_locked_holding(estate, entitlement, holding) and cuts.is_uncut(estate, holding) {
+        report.holdings is some(listed)
+          and holdings.licenses_under(listed, holdings.key_of(holding)) >= holding.licenses
+      }
+    }
+  }
 }
 
 pub spec fn are_outcomes_of(estate: Estate, grants: [Grant], outcomes: [Outcome]) -> Bool {

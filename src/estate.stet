@@ -189,7 +189,9 @@ fn Estate.validate_holdings(self) fails Problem {
 
   var totals = Map<Str, Int>()
   for at, holding in @holdings {
-    invariant every id: Text { (totals.get(id) else 0) == licenses_held(@holdings[..at], id) }
+    invariant every id: Text {
+      (totals.get(id) else 0) == licenses_held(@holdings[..at], id)
+    }
 
     Holding { entitlement, holder, licenses, since, .. } = holding
     date = @date else fail Problem.holdings_without_date

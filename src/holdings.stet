@@ -16,9 +16,55 @@ pub data Idle {
   free_on: Date?,  // This is none only if it would be after the year 9999.
 }
 
+// What tells one holding from another: its entitlement, subsidiary, holder and date.
+type Key = (Text, Text, Text, Date)
+
+pub spec fn key_of(holding: Holding) -> Key {
+  (holding.entitlement, holding.subsidiary, holding.holder, holding.since)
+}
+
+pub spec fn licenses_under(holdings: [Holding], key: Key) -> Int {
+  holdings.sum(holding => if key_of(holding) == key { holding.licenses } else { 0 })
+}
+
+// The licenses that have stayed in the estate's holdings with this key.
+pub spec fn licenses_stayed(estate: Estate, grants: [Grant], key: Key) -> Int {
+  grants.sum(grant => {
+    has_key = grant.holding is some(at)
+      and estate.holdings.get(at) is some(holding)
+      and key_of(holding) == key
+    if has_key { grant.licenses } else { 0 }
+  })
+}
+
+// Whether the list has the licenses that stayed, under their own dates, and any others under
+// `date`.
+pub spec fn are_holdings_of(
+  estate: Estate,
+  date: Date,
+  grants: [Grant],
+  listed: [Holding],
+) -> Bool {
+  every key: Key {
+    licenses_under(listed, key) >= licenses_stayed(estate, grants, key)
+      and if key.3 != date {
+        licenses_under(listed, key) == licenses_stayed(estate, grants, key)
+      }
+  }
+}
+
 // The next run's holdings, by entitlement, subsidiary, holder and date.
 pub fn list(estate: Estate, date: Date, grants: [Grant]) -> List<Holding> {
-  add_up(grants.map(grant => holding_of(estate, date, grant)))
+  claim are_holdings_of(estate, date, grants, result)
+
+  var lines = List<Holding>()
+  for done, grant in grants {
+    invariant are_holdings_of(estate, date, grants[..done], lines)
+
+    lines.push(holding_of(estate, date, grant))
+  }
+
+  add_up(lines)
 }
 
 fn holding_of(estate: Estate, date: Date, grant: Grant) -> Holding {
@@ -49,8 +95,15 @@ pub fn first_by_device(estate: Estate, members: [Size]) -> Size {
 
 // Sorts the holdings, and joins those that differ only in their number of licenses.
 fn add_up(holdings: [Holding]) -> List<Holding> {
-  var totals = Map<(Text, Text, Text, Date), Holding>()
-  for holding in holdings {
+  claim every key: Key { licenses_under(result, key) == licenses_under(holdings, key) }
+
+  var totals = Map<Key, Holding>()
+  for done, holding in holdings {
+    invariant every key, total in totals { key == key_of(total) }
+    invariant every key: Key {
+      licenses_under(totals.values(), key) == licenses_under(holdings[..done], key)
+    }
+
     key = (holding.entitlement, holding.subsidiary, holding.holder, holding.since)
     if edit totals.get(key) is some(total) {
       total.licenses += holding.licenses
