@@ -30,6 +30,10 @@ fn carry_on(estate: Estate, market: Market, roster: Roster, held: [Stake]) -> Pr
 fn begin(estate: Estate, market: Market, roster: Roster) -> Proposal {
   Proposal { alone: own, shared } = take serve(estate, market)
   alone = if has_one_subsidiary(estate, market) { List<Grant>() } else { own }
+  if not market.has_servers and not can_share(estate, market, roster) {
+    return Proposal { alone, shared }
+  }
+
   held = roster.stakes_in(estate, shared)
   promised = list_covered(estate, alone)
   next = pass_over(estate, market, roster, held, promised).shared
@@ -58,6 +62,18 @@ fn pass_over(
   all_promised = promised.union(list_covered(estate, alone))
   found = rework(estate, market, past, add_spares(estate, market, kept), :for_gain(all_promised))
   Proposal { shared: keep_promises(estate, market, past, found, alone, all_promised), alone }
+}
+
+// Whether one license might cover two of the market's installations.
+fn can_share(estate: Estate, market: Market, roster: Roster) -> Bool {
+  spans_devices = market.entitlements.any(at => {
+    estate.entitlements[at].metric is :user or estate.entitlements[at].second_device
+  })
+
+  market.installations.any(at => {
+    holder = if spans_devices { roster.household_of(at) } else { roster.devices[at] }
+    roster.holders[holder].installations.size > 1
+  })
 }
 
 // Such a market is what its subsidiary would have alone, so it needs no promises.

@@ -121,6 +121,23 @@ test "second devices are matched to the held licenses that can take them" {
   ])) == ["any at a1: a1 a4", "german at a2: a2 a3"]
 }
 
+test "a wide license isn't spent on a second device that a narrow one would partly cover" {
+  both = ["a3", "a4"].flat_map(id => [
+    desktop(id, "A", "ann"),
+    on_device(id, older(desktop("{id}-old", "A", "ann"))),
+  ])
+  expect carried(
+    on_day(
+      "02-01",
+      [with_downgrade(paired("wide")), limited_to(["DE"], paired("narrow"))],
+      [desktop("a1", "A", "ann"), desktop("a2", "A", "ann")]
+        + both[..2]
+        + both[2..].map(it => located("FR", it)),
+      [held("wide", "a1"), held("narrow", "a2")],
+    )
+  ) == ["wide at a1: a1 a4 a4-old", "narrow at a2: a2 a3"]
+}
+
 test "of two locked licenses on a device, the one with a second device isn't the idle one" {
   expect carried(
     on_day(

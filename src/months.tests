@@ -155,6 +155,14 @@ test "the holdings are the licenses in use or idle, and are the given ones with 
   }
 }
 
+test "if no license can be shared, a date alone changes nothing about the workstations" (
+  seed: u32,
+) {
+  var estate = worlds.unshared(seed, 40)
+  estate.installations.retain(installed => installed.cores is none)
+  expect cover(worlds.dated(seed, estate)).installations == cover(estate).installations
+}
+
 test "if no license can be shared, there's as little left to buy as the locks allow" (seed: u32) {
   for size in [3, 6, 9, 14, 40] {
     for given in histories(seed, worlds.unshared(seed, Size(size))) {

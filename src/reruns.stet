@@ -3,8 +3,9 @@
 
 part of assignment
 
-// Holdings nearly always come to rest in a round or two. This keeps those that don't from going on.
-const max_resting_rounds = 20
+// Holdings nearly always come to rest in a round or two, but a server with several versions can
+// give back one core in each. This lets a real one finish, and keeps an absurd one from stalling.
+const max_resting_rounds = 200
 
 // Puts the new holdings to use as the next run will, and makes any change that it would have to.
 fn bring_to_rest(
@@ -15,6 +16,8 @@ fn bring_to_rest(
   take grants: List<Grant>,
   alone: [Grant],
 ) -> List<Grant> {
+  if not can_share(estate, market, roster) { return grants }
+
   locked = held.filter(stake => stake.is_locked(estate))
   free = held.filter(stake => not stake.is_locked(estate))
   var found = grants, before = Set.of(free), now = list_unlocked(estate, roster, found)

@@ -13,7 +13,7 @@ pub data Stake { entitlement: Size, holder: Size, licenses: Int, holding: Size? 
 
 pub type Roster {
   pub readonly holders: List<Holder> = [],
-  devices: List<Size> = [],  // For each installation.
+  pub readonly devices: List<Size> = [],  // For each installation.
   of_holdings: Map<Size, Size> = Map(),
   // What's left of the holdings after cuts. It leaves out the holders that have no installation.
   pub readonly stakes: List<Stake> = [],

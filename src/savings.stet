@@ -194,6 +194,9 @@ fn Ledger.draft_on_host(
 ) -> Draft? {
   for sharer in sharers_of(estate.installations[member]) {
     for host in @hosts.get(sharer) else [] {
+      // A grant's installations are in order, and a server may have thousands of copies among them.
+      members = @grants[host].installations
+      if members.get(members.partition_point(at => at < member)) == member { continue }
       if @grants[host].licenses == 0 or not can_join(estate, @grants[host], member) { continue }
       if drafts.any(draft => draft.host == host) { continue }
       if has_counted_down(edit to_pass) { return Draft { grant: @grants[host], host } }

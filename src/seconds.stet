@@ -2,12 +2,15 @@
 
 part of stakes
 
+// This tries every first choice for a handful of devices, and stays quick for thousands.
+const max_first_tries = 8
+
 // A license that could take a second device, and the installation that it would cover on its
 // holder.
 type Opening { part: Size, anchor: Size }
 
-// Some installations on one device, and the group of the pool that has drawn a license for them.
-type Second { members: List<Size>, group: Size }
+// Some installations on one device, and the lot of openings that they're matched to.
+type Second { members: List<Size>, lot: Size }
 
 // The entitlements that have spares, and each owner's that have free loans. The last run left no
 // device uncovered that could use those, so in a tie such a device was the second one.
@@ -55,9 +58,13 @@ fn pair_up(estate: Estate, obtainable: Obtainable, household: [Size], edit parts
   openings = list_openings(estate, parts, waiting, first_tier)
   lots = openings.keys().sorted_by(at => estate.entitlements[at].id[..])
   var left = lots.map(at => openings[at])
-  var pool = Pool.new(left.map(alike => Lot { owner: 0, count: alike.size }))
-  for Second { members, group } in draw_seconds(estate, lots, waiting, edit pool) {
-    opening = left[pool.release(group, 1)[0].lot].pop_front() else panic("a lot is its openings")
+  for Second { members, lot } in match_seconds(
+    estate,
+    lots,
+    left.map(alike => alike.size),
+    waiting,
+  ) {
+    opening = left[lot].pop_front() else panic("a lot is its openings")
     parts[opening.part].pairs.push(members + [opening.anchor])
   }
 }
@@ -91,8 +98,9 @@ fn list_openings(
   openings
 }
 
-// The devices that would save the most purchases go first.
-fn draw_seconds(estate: Estate, lots: [Size], waiting: [Size], edit pool: Pool) -> List<Second> {
+// The devices that would save the most purchases go first. That can take a license that another
+// device needed more, so each of the first few also gets a try at going before the rest.
+fn match_seconds(estate: Estate, lots: [Size], counts: [Size], waiting: [Size]) -> List<Second> {
   var bundles = Set<List<Size>>()
   for _, device in waiting.group_by(at => estate.installations[at].device[..]) {
     for lot in lots {
@@ -100,12 +108,38 @@ fn draw_seconds(estate: Estate, lots: [Size], waiting: [Size], edit pool: Pool) 
     }
   }
 
-  largest_first = bundles.keys().sorted_by(bundle => {
-    (-Set.of(bundle.map(at => copy estate.installations[at].version)).size, -bundle.size)
-  })
+  largest_first = bundles.keys().sorted_by(bundle => worth(estate, bundle))
+  var best = List<Second>(), best_worth = (0, 0)
+  for first in largest_first.first_items(max_first_tries) {
+    seconds = draw_seconds(estate, lots, counts, [first] + copy largest_first)
+    covered = seconds.flat_map(second => copy second.members)
+    if worth(estate, covered) < best_worth {
+      (best, best_worth) = (seconds, worth(estate, covered))
+    }
 
-  var seconds = List<Second>(), covered = Set<Size>()
-  for bundle in largest_first {
+    if covered.size == waiting.size { break }
+  }
+
+  best
+}
+
+// Lower is better: more purchases saved, and then more installations covered.
+fn worth(estate: Estate, members: [Size]) -> (Int, Int) {
+  purchases =
+    members.map(at => (estate.installations[at].device[..], estate.installations[at].version[..]))
+  (-Set.of(purchases).size, -members.size)
+}
+
+// Gives each bundle in turn a license, if the earlier ones can move along to make room.
+fn draw_seconds(
+  estate: Estate,
+  lots: [Size],
+  counts: [Size],
+  bundles: [List<Size>],
+) -> List<Second> {
+  var pool = Pool.new(counts.map(count => Lot { owner: 0, count }))
+  var drawn = List<(List<Size>, Size)>(), covered = Set<Size>()
+  for bundle in bundles {
     members = bundle.filter(at => not covered.has(at))
     if members.is_empty() { continue }
 
@@ -117,10 +151,10 @@ fn draw_seconds(estate: Estate, lots: [Size], waiting: [Size], edit pool: Pool) 
     group = pool.group(0, usable)
     if pool.draw(group, 1) == 0 { continue }
     covered.extend(members)
-    seconds.push(Second { members, group })
+    drawn.push((members, group))
   }
 
-  seconds
+  drawn.map(((members, group)) => Second { members, lot: pool.release(group, 1)[0].lot })
 }
 
 // A license that will be locked takes over its holder's installations in the next run. A free one

@@ -11,6 +11,10 @@ import ./estate { Estate }
 import ./rules { Grant }
 import ./seating { Market, Reach, Seating }
 
+// Each recalled license makes its holder look at all of its installations again. So an account with
+// thousands does that for this many at a time.
+const max_recall_batch = 32
+
 // The installations of one person, or of one device that has no user. No license is shared between
 // two holders.
 type Holder = List<Size>
@@ -56,6 +60,8 @@ pub fn lend(estate: Estate, edit seating: Seating, positions: Set<Size>) {
 // Takes back the loans that their owners need, and covers the owners' workstations with them.
 pub fn recall_loans(estate: Estate, edit seating: Seating) {
   holders = find_holders(estate, seating)
+    .flat_map(holder => { holder.chunks(max_recall_batch).map(batch => copy batch) })
+
   var holder_of = List.filled(seating.needs.size, 0)
   for number, holder in holders {
     for need in holder { holder_of[need] = number }

@@ -52,18 +52,36 @@ def people_who_trade(size):
              for n in range(size)])
 
 
-def cpu_seconds(make, size):
-    entitlements, installations = make(size)
-    estate = {"entitlements": entitlements,
-              "installations": [{"id": f"i{n}", **fields} for n, fields in enumerate(installations)]}
+def owner_that_needs_its_loans(size):
+    """The owner's installations come last, so that a later run has to recall what was lent."""
+    return ([bought("locked", "device", 1), bought("lent", "device", size // 2)],
+            [installed(f"b{n}", "B") for n in range(size // 2)]
+            + [installed(f"a{n}", user="admin" if n % 2 else f"u{n}") for n in range(size // 2)])
+
+
+def run(estate):
     before = os.times().children_user
-    subprocess.run([os.environ["PROGRAM"], "-"], input=json.dumps(estate), text=True, check=True,
-                   stdout=subprocess.DEVNULL, timeout=300)
-    return os.times().children_user - before
+    output = subprocess.run([os.environ["PROGRAM"], "-", "--json"], input=json.dumps(estate),
+                            text=True, check=True, stdout=subprocess.PIPE, timeout=300).stdout
+    return json.loads(output), os.times().children_user - before
+
+
+def cpu_seconds(make, size):
+    """Times a run with no date, a first one with a date, and the next when some have come and gone."""
+    entitlements, installations = make(size)
+    installations = [{"id": f"i{n}", **fields} for n, fields in enumerate(installations)]
+    _, undated = run({"entitlements": entitlements, "installations": installations})
+
+    entitlements[0]["lock_days"] = 90
+    report, first = run({"entitlements": entitlements, "installations": installations[:size * 3 // 4],
+                         "date": "2027-01-01"})
+    _, later = run({"entitlements": entitlements, "installations": installations[size // 20:],
+                    "date": "2027-02-01", "holdings": report["holdings"]})
+    return undated, first, later
 
 
 # Sixteen times the estate would take 256 times as long if it did. The rest allows for noise.
 for make in [servers_with_two_versions, servers_of_many_sizes, copies_on_one_server,
-             one_person_with_every_device, people_who_trade]:
-    small, large = cpu_seconds(make, SMALL), cpu_seconds(make, LARGE)
-    assert large <= 64 * small + 3, f"{make.__name__} went from {small:.2f} s to {large:.2f} s"
+             one_person_with_every_device, people_who_trade, owner_that_needs_its_loans]:
+    for small, large in zip(cpu_seconds(make, SMALL), cpu_seconds(make, LARGE)):
+        assert large <= 64 * small + 3, f"{make.__name__} went from {small:.2f} s to {large:.2f} s"

@@ -9,7 +9,6 @@ import os
 import random
 import subprocess
 import sys
-import time
 from collections import Counter, defaultdict
 from decimal import Decimal
 
@@ -93,7 +92,19 @@ def check_shortfall(uncovered, report):
          line["installations"]) for line in report["shortfall"])
 
 
-def check(estate, report):
+def check_holdings(report, used, locked):
+    """The holdings are the licenses in use, and the locked ones are among them."""
+    held, by_entitlement = Counter(), Counter()
+    for line in report["holdings"]:
+        held[line["entitlement"], line["subsidiary"], line["holder"], line["since"]] = line["licenses"]
+        by_entitlement[line["entitlement"]] += line["licenses"]
+
+    assert by_entitlement == used and list(held) == sorted(held)
+    assert all(held[line["entitlement"], line["subsidiary"], line["holder"], line["since"]]
+               == line["licenses"] for line in locked)
+
+
+def check(estate, report, locked=()):
     entitlements = {entitlement["id"]: entitlement for entitlement in estate["entitlements"]}
     grants, uncovered, waiting = {}, [], defaultdict(list)
     for installation, outcome in zip(estate["installations"], report["installations"], strict=True):
@@ -108,8 +119,10 @@ def check(estate, report):
             assert could_use(installation, entitlement)
             grants[backing["grant"]] = (entitlement, installation["subsidiary"], backing["licenses"])
 
+    idle = [(entitlements[line["entitlement"]], line["subsidiary"], line["licenses"])
+            for line in report.get("idle", [])]
     used, borrowed = Counter(), Counter()
-    for entitlement, subsidiary, licenses in grants.values():
+    for entitlement, subsidiary, licenses in [*grants.values(), *idle]:
         used[entitlement["id"]] += licenses
         if subsidiary != entitlement["owner"]:
             borrowed[subsidiary, entitlement["id"]] += licenses
@@ -121,7 +134,12 @@ def check(estate, report):
         for line in report["charges"]]
     assert all(licenses <= entitlements[name]["count"] for name, licenses in used.items())
 
-    lent = {name for _, name in borrowed}
+    if "date" in estate:
+        check_holdings(report, used, locked)
+
+    for line in locked:
+        borrowed[line["subsidiary"], line["entitlement"]] -= line["licenses"]
+    lent = {name for (_, name), licenses in borrowed.items() if licenses > 0}
     for entitlement in (entitlements[name] for name in lent):
         own = waiting[entitlement["owner"], entitlement["product"]]
         assert not any(could_use(installation, entitlement) for installation in own)
@@ -137,24 +155,88 @@ def check(estate, report):
     assert lent and report["shortfall"], "the estate was too easy to be a test"
 
 
-def main(size=100_000, subsidiary_count=50, product_count=3):
-    rng = random.Random(1)
-    homes = {f"s{n}": rng.choice(COUNTRIES) for n in range(subsidiary_count)}
-    products = [f"p{n}" for n in range(product_count)]
-    estate = {"entitlements": make_entitlements(rng, size, homes, products),
-              "installations": make_installations(rng, size, homes, products)}
+def run(estate, *options):
+    """Returns the report, and the processor's time."""
     with open("estate.json", "w") as file:
         json.dump(estate, file)
 
-    start = time.monotonic()
-    run = subprocess.run([os.environ["PROGRAM"], "estate.json", "--json"], stdout=subprocess.PIPE,
-                         check=True, timeout=300)
-    seconds = time.monotonic() - start
+    before = os.times().children_user
+    output = subprocess.run([os.environ["PROGRAM"], "estate.json", "--json", *options],
+                            stdout=subprocess.PIPE, check=True, timeout=300).stdout
+    seconds = os.times().children_user - before
+    with open("report.json", "wb") as file:
+        file.write(output)
 
-    report = json.loads(run.stdout, parse_float=Decimal)
+    return json.loads(output, parse_float=Decimal), seconds
+
+
+def count_covered(report):
+    return sum(outcome["is_covered"] for outcome in report["installations"])
+
+
+def count_to_buy(report):
+    return sum(line["licenses"] for line in report["shortfall"])
+
+
+def make_estate(rng, size, subsidiary_count, product_count):
+    homes = {f"s{n}": rng.choice(COUNTRIES) for n in range(subsidiary_count)}
+    products = [f"p{n}" for n in range(product_count)]
+    return {"entitlements": make_entitlements(rng, size, homes, products),
+            "installations": make_installations(rng, size, homes, products)}
+
+
+def check_next_month(rng, estate, undated_seconds):
+    """A third of the entitlements are locked, and 3% of the installations come and go."""
+    entitlements = [{**bought, "lock_days": rng.choice([0, 30, 90])}
+                    for bought in estate["entitlements"]]
+    january, february = ({"date": date, "entitlements": entitlements,
+                          "installations": [it for it in estate["installations"]
+                                            if rng.random() > 0.03]}
+                         for date in ["2027-01-01", "2027-02-01"])
+    first, first_seconds = run(january)
+    check(january, first)
+
+    os.replace("report.json", "january.json")
+    report, seconds = run(february, "--previous", "january.json")
+    locking = {bought["id"] for bought in entitlements if bought["lock_days"] == 90}
+    locked = [holding for holding in first["holdings"] if holding["entitlement"] in locking]
+    check(february, report, locked)
+    assert report["idle"] and report["changes"], "the month was too quiet to be a test"
+    print(f"with a date it took {first_seconds:.1f} s, and with holdings {seconds:.1f} s")
+    assert seconds <= 2 * undated_seconds
+
+    lists = {**february, "holdings": report["holdings"]}
+    again, _ = run({name: it if name == "date" else rng.sample(it, len(it))
+                    for name, it in lists.items()})
+    assert (not again["changes"] or count_covered(again) > count_covered(report)
+            or count_to_buy(again) < count_to_buy(report))
+
+
+def check_small_changes(rng):
+    """Adding or removing one workstation among 10,000 usually moves fewer than ten licenses."""
+    moves = []
+    for subsidiary_count, product_count in [(1, 1), (10, 1), (20, 3)]:
+        estate = {**make_estate(rng, 10_000, subsidiary_count, product_count), "date": "2027-01-01"}
+        estate = {**estate, "holdings": run(estate)[0]["holdings"], "date": "2027-02-01"}
+        installations = estate["installations"]
+        for chosen in rng.sample([it for it in installations if "cores" not in it], 5):
+            added = [{**chosen, "id": "new", "device": "new", "user": "new"}] + installations
+            for changed in [added, [it for it in installations if it is not chosen]]:
+                changes = run({**estate, "installations": changed})[0]["changes"]
+                moves.append(sum(max(-change["licenses"], 0) for change in changes))
+
+    assert sum(moved < 10 for moved in moves) >= 0.9 * len(moves), moves
+
+
+def main(size=100_000, subsidiary_count=50, product_count=3):
+    rng = random.Random(1)
+    estate = make_estate(rng, size, subsidiary_count, product_count)
+    report, seconds = run(estate)
     check(estate, report)
-    covered = sum(outcome["is_covered"] for outcome in report["installations"])
-    print(f"covered {covered} of {len(estate['installations'])} in {seconds:.1f} s")
+    print(f"covered {count_covered(report)} of {len(estate['installations'])} in {seconds:.1f} s")
+
+    check_next_month(rng, estate, seconds)
+    check_small_changes(rng)
 
 
 main(*map(int, sys.argv[1:]))
