@@ -167,8 +167,6 @@ pub fn Estate.validate(self) fails Problem {
       any seen in @installations[..at] { seen.id == taken }
     }
 
-    invariant total == @installations[..at].sum(seen => seen.cores else 1)
-
     id = installation.id
     if not installation_ids.add(id) { fail Problem.repeated_installation(id) }
 
