@@ -67,14 +67,14 @@ def run(estate):
 
 
 def cpu_seconds(make, size):
-    """Times a run with no date, a first one with a date, and the next when some have come and gone."""
+    """Times a run with no date, a first one with a date, and the next after some changes."""
     entitlements, installations = make(size)
     installations = [{"id": f"i{n}", **fields} for n, fields in enumerate(installations)]
     _, undated = run({"entitlements": entitlements, "installations": installations})
 
     entitlements[0]["lock_days"] = 90
-    report, first = run({"entitlements": entitlements, "installations": installations[:size * 3 // 4],
-                         "date": "2027-01-01"})
+    report, first = run({"entitlements": entitlements, "date": "2027-01-01",
+                         "installations": installations[:size * 3 // 4]})
     _, later = run({"entitlements": entitlements, "installations": installations[size // 20:],
                     "date": "2027-02-01", "holdings": report["holdings"]})
     return undated, first, later

@@ -92,16 +92,19 @@ def check_shortfall(uncovered, report):
          line["installations"]) for line in report["shortfall"])
 
 
+def key_of(holding):
+    return holding["entitlement"], holding["subsidiary"], holding["holder"], holding["since"]
+
+
 def check_holdings(report, used, locked):
     """The holdings are the licenses in use, and the locked ones are among them."""
     held, by_entitlement = Counter(), Counter()
     for line in report["holdings"]:
-        held[line["entitlement"], line["subsidiary"], line["holder"], line["since"]] = line["licenses"]
+        held[key_of(line)] = line["licenses"]
         by_entitlement[line["entitlement"]] += line["licenses"]
 
     assert by_entitlement == used and list(held) == sorted(held)
-    assert all(held[line["entitlement"], line["subsidiary"], line["holder"], line["since"]]
-               == line["licenses"] for line in locked)
+    assert all(held[key_of(line)] == line["licenses"] for line in locked)
 
 
 def check(estate, report, locked=()):
