@@ -1,6 +1,10 @@
 # Notes
 
 ## Open questions about the spec
+- **Which wins on a rerun, rule 9 or rule 13?** We say 13. A run's new locks can change what a
+  subsidiary would cover alone, so that a rerun would have to move cores between its servers for no
+  gain. So where some of a product's holdings began on the estate's own date, and nothing else calls
+  for a change, those moves wait for a run on a later date.
 - **Which comes first, a new loan or moving a held license?** We say the loan. Spares are handed out
   and lent before any held license moves. So a purchaser's new installation may borrow a spare,
   though recalling a free loan or rearranging its own licenses would have spared it the charge.
@@ -61,6 +65,7 @@
   the input, so the same input always gives the same report. Rule 11 outranks all of this order.
 - The shortfall is in device and core licenses with no further rights, for each version and
   territory. Licenses with user, second-device or downgrade rights may do the job with fewer.
+- A borrower whose loan is recalled is served before the others that wait.
 - An empty list of `holdings` is the same as none. An estate is refused if the licenses held of one
   entitlement overflow 64 bits.
 - Where a holder has more locked licenses than it needs, the idle ones are those that come free

@@ -3,19 +3,22 @@
 A library that assigns a company's software licenses to its installations, and a small command that
 drives it. Each subsidiary is served from its own licenses first. Then spares are lent, and flexible
 licenses are rearranged to cover more. The report gives the licenses behind each installation, the
-charges between subsidiaries, and what's left to buy.
+charges between subsidiaries, and what's left to buy. A run can carry on from the last one's
+holdings, so that licenses stay where they are and reassignment locks are respected.
 
 ## The command
 
     stet build
     tmp/main examples/estate.json           # prints examples/report.txt
     tmp/main --json - < examples/estate.json
+    tmp/main february.json --previous january-report.json
 
-It exits with 0 after a report, even one with a shortfall, with 1 if the estate is refused, with 2
-for a wrong argument or a file that can't be read, and with 3 if output was lost. A closed pipe ends
-it quietly with 141.
+It exits with 0 after a report, even one with a shortfall, with 1 if the estate or the earlier report
+is refused, with 2 for a wrong argument or a file that can't be read, and with 3 if output was lost.
+A closed pipe ends it quietly with 141.
 
-An estate has a list of `entitlements` and a list of `installations`. Unknown fields are refused.
+An estate has a list of `entitlements` and a list of `installations`, and may have a `date`
+(YYYY-MM-DD) and a list of `holdings`. Unknown fields are refused.
 
 | Entitlement | |
 |-|-|
@@ -27,6 +30,7 @@ An estate has a list of `entitlements` and a list of `installations`. Unknown fi
 | `second_device` | Optional: `true` if a device license also covers one more device of the same user |
 | `count` | How many licenses it has |
 | `price` | What another subsidiary is charged for one, with up to two decimal places |
+| `lock_days` | Optional: how long one has to stay with a holder, from 0 to 3,650 |
 
 | Installation | |
 |-|-|
@@ -34,8 +38,38 @@ An estate has a list of `entitlements` and a list of `installations`. Unknown fi
 | `user` | Optional: the device's primary user |
 | `cores` | Only for a server that's licensed by the core: how many it requires |
 
+| Holding | |
+|-|-|
+| `entitlement`, `subsidiary` | Names, as text |
+| `holder` | The person for a user license, and otherwise the device |
+| `licenses` | How many, at least 1 |
+| `since` | The day that they were assigned, which can't be after the estate's date |
+
 In the report, `8 of db-berlin (#4)` means eight licenses of that entitlement. Installations that
 show the same `#` number share them.
+
+## Carrying on
+
+Holdings need a date. `--previous` takes them from an earlier `--json` report that was made with a
+date, and the estate then can't have its own.
+
+- A held license is locked until `lock_days` after `since`. Until then it stays with its holder, even
+  if it's a loan whose owner is short. One that covers nothing is idle, but is used and charged for.
+- A free license stays too, unless it's no longer needed there, or moving it leaves less to buy,
+  covers more while uncovering nothing, or keeps a rule, as recalling a loan does.
+- A second device isn't a holder, and may change at any time. A license that's newly put on two
+  devices is held by the first by name.
+- If an entitlement is gone or its count is cut, the excess is dropped, locked or not: from holders
+  with no installation of the product, then borrowers, then the rest, and last listed first.
+
+With a date, the report has three more lists, sorted by entitlement, subsidiary, holder and date. The
+tables show the last two.
+
+| | |
+|-|-|
+| `holdings` | The next run's input. Licenses that stayed keep their `since` |
+| `changes` | Each holder's difference from the holdings given, as signed `licenses` |
+| `idle` | The idle licenses, each with the day that it's `free_on` |
 
 ## The library
 
@@ -66,14 +100,18 @@ fn main() {
 ## How good the answer is
 
 If no license can be shared, as with plain device or core licenses and one installation on each
-machine, there are as few licenses left to buy as there could be. They're counted, not priced.
+machine, there are as few licenses left to buy as the locks allow. They're counted, not priced.
 
 Choosing who shares a user or second-device license has no fast exact method, and nor does
 completing the most servers. There the answer obeys every rule, but may not be the best. On 500
 small, crowded random estates of each kind, it leaves as few licenses to buy as an exhaustive search
 in 494 with workstations, and in 487 with servers that run two versions. It's never more than two
 licenses worse there, but the gap on large estates isn't known. For the same reason, a new run after
-buying the shortfall may still show a small one.
+buying the shortfall may still show a small one, and a run that carries on may find a small gain
+that the last one missed. Where licenses are shared, just adding a date can change the answer a
+little, since the gains and changes that the next run would make are made at once.
+
+Adding or removing one workstation among 10,000 usually moves up to five licenses, and rarely 30.
 
 100,000 installations of 3 products in 50 subsidiaries take about 4 s. A million, of 50 products in
 200 subsidiaries, take about 50 s and 800 MB. One crowded product is slower than several: 100,000
@@ -81,67 +119,95 @@ installations of it in 200 subsidiaries take about 25 s. A product's time can al
 entitlements times its installations (12 s for 32,000 of each), and with the square of one person's
 devices (5 s for 32,000).
 
+Carrying on from holdings takes about 3 s for the 100,000, and 35 s and 1.4 GB for the million.
+Estates that are quick anyway take about twice as long as without. The first run with a date is the
+slowest, at 8 s and 65 s, and up to three times as long for the quick ones.
+
 ## What's proved, checked and tested
 
 **Checked on every call.** The search isn't proved. Each of its answers goes through an audit, and
 the program panics rather than report one that fails. The audit is proved to accept exactly the
-assignments that obey these rules (src/rules.stet and src/waste.stet):
+assignments that obey these rules (src/rules.stet, src/waste.stet and src/locks.stet):
 - No entitlement is used beyond its count, or outside its product, versions and territories.
 - A license covers one person, one device, two of one person's devices if it has that right, or one
   core of one server.
-- A subsidiary never lends a license that its own uncovered installation has the right to use.
+- A subsidiary never lends a license that its own uncovered installation has the right to use,
+  unless the loan is locked.
 - No installation has more licenses behind it than it requires.
 - No license lies spare that has rights to an uncovered installation, whoever owns it.
-- Nobody borrows a license that one of their own spares would replace, or a cheaper spare of
+- Nobody borrows an unlocked license that one of their own spares would replace, or a cheaper spare of
   anyone's. Nor do they borrow one for a device if they have a spare for each installation that it
   covers there. For a license on several devices, that's checked only where each installation has an
   entitlement with a spare for them all.
+- Every locked license that's left after cuts stays in its holding, and only a locked one is idle.
+- No more licenses stay in a holding than it had. Those that stay are idle or cover something on
+  the holder.
 
-Each call also checks that what the search covered before any lending is still covered after it.
+Each call also checks that what the search covered before any lending is still covered after it,
+apart from the one case in NOTES.md's first question.
 
 **Proved** of the library's report, for the assignment that was found:
 - An installation counts as covered exactly when it has a license, or for a server, one for each
   required core. So it's never covered unless that many were bought with rights to it.
 - If an installation is uncovered, each of its subsidiary's licenses with rights to it is in use in
-  that subsidiary.
+  that subsidiary, or is locked.
 - The licenses listed beside an installation are just those behind it, with the right entitlement,
   owner, number and `#`. With those that it lacks, they add up to what it requires.
 - The licenses used and spare in each entitlement are right.
 - Each entitlement that a subsidiary borrows from has one charge, with its owner, the number
-  borrowed and their price. There are no others, so one that uses only its own licenses pays nothing.
+  borrowed and their price. There are no others, so one that has only its own licenses pays nothing.
+  Idle licenses count, both here and as used.
 - Each uncovered installation is named in one line of the shortfall, which has its subsidiary,
   product, version, territory and metric. A line has what its devices lack, where a device with
   several copies counts the one that lacks most. There are no other lines.
-- An estate is refused if it repeats an id, disagrees about a device or has too many cores to add
-  up. The only other refusal is for a charge that's too large.
+- Unless its entitlement is gone or has fewer licenses than are held, each locked holding is in the
+  report's holdings, with its holder, its date and at least as many licenses.
+- Licenses that stayed are listed under their own dates, and nothing else is listed under any date
+  but the estate's. Without a date, the report has none of the three lists.
+- An estate is refused if it repeats an id, disagrees about a device, has too many cores or held
+  licenses to add up, or has holdings with no date or from after it. The only other refusal is for a
+  charge that's too large.
 
 **Only tested:**
 - That the search ends and passes its checks.
 - That what it covers before any lending is what each subsidiary would cover if it stood alone.
+  With holdings, a tie goes to what's covered already, so about 1 in 1,000 small estates has another
+  installation covered than it would alone. About 1 in 20,000 has fewer.
 - That sharing leaves a subsidiary no more to buy than it has alone, unless it covers more.
-- That nobody has to buy while they lend a license that would make room, if their other
+- That nobody has to buy while they lend a free license that would make room, if their other
   installations changed licenses.
 - That nobody is moved onto a loan to lend their own license to someone who could have had another.
-  Where licenses are shared, this is missed in about 1 in 4,000 small estates of servers.
+  Where licenses are shared, this is missed in about 1 in 4,000 small estates of servers. A held
+  license doesn't move just for this.
 - That no server is left short of cores that cover nothing elsewhere. That's tested for a subsidiary
   on its own, and with several it's missed in about 1 in 2,000 small estates.
 - That nobody buys or borrows a license where they could share one that's already in use.
 - That a loan for several devices goes back when spares from different entitlements would replace
   it. The ways to do so are tried in turn, and not all of them for a person with many devices.
+- That running again on a report's holdings changes none, unless that gains something. Of 900,000
+  small estates this was missed in 18. Most had servers with trillions of cores, and one had a
+  person whose devices could be paired in two ways.
+- That a free license moves only for a gain or a rule. That's tested where no license can be shared,
+  and otherwise by examples. The moves aren't always the fewest that would do.
+- That a locked license serves its holder first, and which licenses a cut drops.
+- Who holds a new license, the changes and the idle list.
 - How good the answer is, against a maximum flow and an exhaustive search.
-- The order of the charges and the shortfall, and that a refused charge really is too large.
-- Reading an estate, printing a report, and the exit codes.
+- The order of the report's lists, and that a refused charge really is too large.
+- Reading an estate or an earlier report, printing a report, and the exit codes.
 
 ## Where things are
 
 | In src/ | |
 |-|-|
-| estate, rules, waste, harms | The input, the rules with their audit, and what follows from them |
+| estate, rules, waste, locks, harms | The input, the rules with their audit, and what follows from them |
 | assignment | Splits the estate by product, and serves purchasers before borrowers |
 | workstations, trades, servers | Choose which installations share a license, and which go first |
 | savings, repeats | Gives back needless loans, finds cheaper ones, and shares what the search overlooked |
 | seating, pool | Keep the assignment in the making, and move licenses to make room |
-| coverage, charges, shortfall | The report |
+| cuts, roster, stakes, seconds | Find who still holds what, and put those licenses to use where they are |
+| carrying, promises, reruns | Carry on from there, keep what's covered alone, and leave the next run nothing to change |
+| origins, recalls, slots | A seating's held licenses, its recalled loans, and the second devices of locked ones |
+| coverage, charges, shortfall, holdings | The report |
 | main, tables | The command |
 
 coverage.stet, at the top, lists what other programs can import, and test/library.sh tries it.
