@@ -186,7 +186,8 @@ apart from the one case in NOTES.md's first question.
   it. The ways to do so are tried in turn, and not all of them for a person with many devices.
 - That running again on a report's holdings changes none, unless that gains something. Of 900,000
   small estates this was missed in 18. Most had servers with trillions of cores, and one had a
-  person whose devices could be paired in two ways.
+  person whose devices could be paired in two ways. It was missed in 8 of 24,000 crowded estates of
+  a few hundred installations, and in none of 1,200 monthly runs on larger, more ordinary ones.
 - That a free license moves only for a gain or a rule. That's tested where no license can be shared,
   and otherwise by examples. The moves aren't always the fewest that would do.
 - That a locked license serves its holder first, and which licenses a cut drops.
