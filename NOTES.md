@@ -1,16 +1,9 @@
 # Notes
 
 ## Open questions about the spec
-- **Which wins on a rerun, rule 9 or rule 13?** We say 13. A run's new locks can change what a
-  subsidiary would cover alone, so that a rerun would have to move cores between its servers for no
-  gain. So where some of a product's holdings began on the estate's own date, and nothing else calls
-  for a change, those moves wait for a run on a later date.
-- **Which comes first, a new loan or moving a held license?** We say the loan. Spares are handed out
-  and lent before any held license moves. So a purchaser's new installation may borrow a spare,
-  though recalling a free loan or rearranging its own licenses would have spared it the charge.
-- **Do a subsidiary's loans count toward what it would cover alone?** We say that locked ones do,
-  and free ones don't. So its own cores may leave a server that also needs a free loan, for one that
-  they complete by themselves.
+- **May `--previous` take a statement?** We say no, and refuse it with exit code 1. It has only one
+  subsidiary's holdings, so carrying on from it would move the others' locked licenses, against
+  rule 10.
 
 ## Rules that must always hold
 1. No entitlement is used more times than its count, and a license is never split.
@@ -34,8 +27,20 @@
 12. A second device is covered only while its license covers something on the holder.
 13. Running the same estate and date again with its report's holdings, with the lists in any order,
     changes no holding unless more is then covered or less is left to buy.
+14. A statement has all of its subsidiary's lines, just as the whole report gives them.
+15. A statement lists no other subsidiary's installations, devices or people.
 
 ## Other rules
+- On a rerun, rule 13 outranks rule 9. A run's new locks can change what a subsidiary would cover
+  alone, so that a rerun would have to move cores between its servers for no gain. So where some of
+  a product's holdings began on the estate's own date, and nothing else calls for a change, those
+  moves wait for a run on a later date.
+- Spares are handed out and lent before any held license moves. So a purchaser's new installation
+  may borrow a spare, though recalling a free loan or rearranging its own licenses would have spared
+  it the charge.
+- A subsidiary's locked loans count toward what it would cover alone, and its free ones don't. So
+  its own cores may leave a server that also needs a free loan, for one that they complete by
+  themselves.
 - A server can use too few cores to cover it. A subsidiary with 8 core licenses and an uncovered
   16-core server keeps them, and has to buy 8.
 - Whole servers come before fewer cores to buy. So a subsidiary that completes a server with a loan
@@ -73,3 +78,6 @@
 - A held license that's neither locked nor needed becomes a spare, and isn't listed as idle.
 - An idle license has no `free_on` if that would be after the year 9999.
 - A server's licenses from one entitlement are listed apart if they were assigned on different days.
+- A subsidiary that only a holding names has a statement, even if that holding came from
+  `--previous` or is dropped.
+- If both the estate and a statement's name are at fault, the refusal is about the estate.

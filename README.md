@@ -144,7 +144,7 @@ assignments that obey these rules (src/rules.stet, src/waste.stet and src/locks.
   the holder.
 
 Each call also checks that what the search covered before any lending is still covered after it,
-apart from the one case in NOTES.md's first question.
+apart from the moves that NOTES.md has a rerun leave for a later date.
 
 **Proved** of the library's report, for the assignment that was found:
 - An installation counts as covered exactly when it has a license, or for a server, one for each
