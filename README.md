@@ -62,6 +62,9 @@ date, and the estate then can't have its own.
 - If an entitlement is gone or its count is cut, the excess is dropped, locked or not: from holders
   with no installation of the product, then borrowers, then the rest, and last listed first.
 
+**Charges can drift upward** from run to run, since held licenses don't move just to save a loan.
+After twelve monthly runs, one company's were up to a fifth higher than an undated run's.
+
 With a date, the report has three more lists, sorted by entitlement, subsidiary, holder and date. The
 tables show the last two.
 
