@@ -77,13 +77,17 @@ tables show the last two.
 ## The library
 
 `coverage.cover` takes an `Estate` and returns a `Report`, or fails with a `Problem`. It uses no
-files, clock or network. Add it to a Stet program with `stet add THIS_FOLDER acme/coverage`:
+files, clock or network. `coverage.statement` narrows that report to one subsidiary's, or fails with
+an `UnknownSubsidiary`. It assigns nothing, so call it for as many as you like. Give it the estate
+that the report was made from: it panics if their ids differ, or if the report is a statement.
+
+Add the library to a Stet program with `stet add THIS_FOLDER acme/coverage`:
 
 ```stet
 import acme/coverage { Entitlement, Estate, Installation }
 
 fn main() {
-  report = coverage.cover(Estate {
+  estate = Estate {
     entitlements: [Entitlement {
       id: "cad-1", owner: "Berlin", product: "CAD", version: "2026", downgrades: ["2024"],
       territories: :worldwide, metric: :device, count: 5, price: 900.00,
@@ -92,10 +96,16 @@ fn main() {
       id: "pc-7", subsidiary: "Austin", product: "CAD", version: "2024", territory: "US",
       device: "shop-floor",
     }],
-  })
+  }
 
+  report = coverage.cover(estate)
   for charge in report.charges {
     Console.print("{charge.borrower} owes {charge.lender} {charge.amount}")
+  }
+
+  for name in ["Austin", "Berlin"] {
+    statement = coverage.statement(estate, report, name)
+    Console.print("{name} has {statement.installations.size} installed")
   }
 }
 ```
@@ -212,6 +222,7 @@ apart from the moves that NOTES.md has a rerun leave for a later date.
 | carrying, promises, reruns | Carry on from there, keep what's covered alone, and leave the next run nothing to change |
 | origins, recalls, slots | A seating's held licenses, its recalled loans, and the second devices of locked ones |
 | coverage, charges, shortfall, holdings | The report |
+| statements | One subsidiary's part of it |
 | main, tables | The command |
 
 coverage.stet, at the top, lists what other programs can import, and test/library.sh tries it.

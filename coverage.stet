@@ -7,6 +7,7 @@ import ./src/coverage
 import ./src/estate
 import ./src/holdings
 import ./src/shortfall
+import ./src/statements
 
 pub type Estate = estate.Estate
 pub type Entitlement = estate.Entitlement
@@ -31,6 +32,13 @@ pub type Charge = charges.Charge
 pub type Purchase = shortfall.Purchase
 pub type Change = holdings.Change
 pub type Idle = holdings.Idle
+pub type UnknownSubsidiary = statements.UnknownSubsidiary
 
 // Assigns the estate's licenses, and reports what they cover, the charges and what's left to buy.
 pub fn cover(estate: Estate) -> Report fails Problem { coverage.cover(estate) }
+
+// Narrows a report to one subsidiary's lines, without assigning anything again. Panics unless the
+// report is a whole one, with this estate's installations and entitlements in their order.
+pub fn statement(estate: Estate, report: Report, name: Str) -> Report fails UnknownSubsidiary {
+  statements.narrow(estate, report, name)
+}

@@ -19,6 +19,7 @@ pub data Usage { id: Text, count: Int, used: Int, spare: Int }
 // The installations and the entitlements are in the estate's order. The last three lists are there
 // only if the estate has a date.
 pub data Report {
+  subsidiary: Text? = none,  // Whose statement this is. The whole company's report has none.
   installations: List<Outcome>,
   entitlements: List<Usage>,
   charges: List<Charge>,

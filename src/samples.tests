@@ -73,3 +73,29 @@ pub fn locking(entitlement: Entitlement) -> Entitlement {
 pub fn in_subsidiary(subsidiary: Name, holding: Holding) -> Holding {
   Holding { ..holding, subsidiary }
 }
+
+// A has a license to spare for each of B and C, and C is still one short.
+pub fn three_subsidiaries() -> Estate {
+  Estate {
+    entitlements: [
+      locking(Entitlement { ..bought("a", "A", 3, :device), version: "1", price: 100.00 }),
+      locking(Entitlement { ..bought("b", "B", 1, :device), version: "1", price: 50.00 }),
+    ],
+    installations: [
+      older(desktop("a1", "A")),
+      older(desktop("b1", "B")),
+      older(desktop("b2", "B")),
+      older(desktop("c1", "C")),
+      older(desktop("c2", "C")),
+    ],
+  }
+}
+
+// The same with a date, and a locked loan to a device of B's that has no installation.
+pub fn with_idle_loan() -> Estate {
+  Estate {
+    ..three_subsidiaries(),
+    date: day("02-01"),
+    holdings: [in_subsidiary("B", held("a", "old"))],
+  }
+}

@@ -9,4 +9,6 @@ stet new "$folder/caller" tool empty
 cd "$folder/caller"
 stet add "$project" acme/coverage
 sed -n '/^```stet$/,/^```$/p' "$project/README.md" | grep -v '^```' > src/main.stet
-[ "$(stet run src/main.stet)" = "Austin owes Berlin 900.00" ]
+[ "$(stet run src/main.stet)" = "Austin owes Berlin 900.00
+Austin has 1 installed
+Berlin has 0 installed" ]
