@@ -12,10 +12,11 @@ holdings, so that licenses stay where they are and reassignment locks are respec
     tmp/main examples/estate.json           # prints examples/report.txt
     tmp/main --json - < examples/estate.json
     tmp/main february.json --previous january-report.json
+    tmp/main examples/estate.json --subsidiary Austin
 
-It exits with 0 after a report, even one with a shortfall, with 1 if the estate or the earlier report
-is refused, with 2 for a wrong argument or a file that can't be read, and with 3 if output was lost.
-A closed pipe ends it quietly with 141.
+It exits with 0 after a report, even one with a shortfall, with 1 if the estate, the earlier report
+or the subsidiary's name is refused, with 2 for a wrong argument or a file that can't be read, and
+with 3 if output was lost. A closed pipe ends it quietly with 141.
 
 An estate has a list of `entitlements` and a list of `installations`, and may have a `date`
 (YYYY-MM-DD) and a list of `holdings`. Unknown fields are refused.
@@ -73,6 +74,20 @@ tables show the last two.
 | `holdings` | The next run's input. Licenses that stayed keep their `since` |
 | `changes` | Each holder's difference from the holdings given, as signed `licenses` |
 | `idle` | The idle licenses, each with the day that it's `free_on` |
+
+## One subsidiary's statement
+
+With `--subsidiary NAME`, the whole estate is checked and assigned as usual. The report then keeps
+only these lines, in the same order:
+
+- That subsidiary's installations, with the same `#` numbers. `Covered` counts only these.
+- The entitlements that it owns, with their whole count, used and spare.
+- The charges in which it's the borrower or the lender.
+- Its lines of the shortfall, and with a date, its holdings, changes and idle licenses.
+
+The text begins `Statement for NAME`, and the JSON has a field `subsidiary`. The name is compared
+exactly, and is refused if no entitlement, installation or holding has it. The message for a refused
+estate may name any subsidiary's records.
 
 ## The library
 

@@ -6,6 +6,7 @@ import json { Json }
 import system
 import ./coverage
 import ./estate { Estate, Holding, Problem }
+import ./statements
 import ./tables
 
 // Assigns software licenses to installations, and reports the charges and the shortfall.
@@ -13,10 +14,14 @@ data Options {
   estate: cli.FileOrDash,  // the entitlements and installations as JSON, or - for standard input
   as_json: Bool,           // print the report as JSON
   previous: cli.File?,     // an earlier JSON report to take the holdings from
+  subsidiary: Text?,       // print only this subsidiary's statement
 }
 
 Options is cli.Cli {
-  estate as "ESTATE", as_json as "--json", previous as "--previous REPORT"
+  estate as "ESTATE",
+  as_json as "--json",
+  previous as "--previous REPORT",
+  subsidiary as "--subsidiary NAME"
 }
 
 // All that's read of an earlier report.
@@ -44,12 +49,14 @@ fn read_holdings(estate: Estate, previous: [u8]) -> List<Holding> {
   take report.holdings else fail PreviousProblem.undated
 }
 
-fn report_on(input: [u8], as_json: Bool, previous: [u8]? = none) -> Text {
+fn report_on(input: [u8], as_json: Bool, previous: [u8]? = none, subsidiary: Str? = none) -> Text {
   // A misspelled field is refused, since skipping one such as `cores` would hide a shortfall.
   var estate = json.decode_strict<Estate>(input)
   if previous is some(earlier) { estate.holdings = read_holdings(estate, earlier) }
 
-  report = coverage.cover(estate)
+  var report = coverage.cover(estate)
+  if subsidiary is some(name) { report = statements.narrow(estate, report, name) }
+
   if as_json { "{json.encode(report)}\n" } else { tables.format(report) }
 }
 
@@ -65,7 +72,10 @@ fn main() -> u8 {
     previous = io.read(file.path()) catch e { return stop(2, "{e}") }
   }
 
-  output = report_on(input, options.as_json, previous) catch e { return stop(1, "{e}") }
+  output = report_on(input, options.as_json, previous, options.subsidiary) catch e {
+    return stop(1, "{e}")
+  }
+
   io.with_stdout(add => add(output)) catch e { return stop(3, "the report is incomplete: {e}") }
 
   0

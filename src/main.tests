@@ -2,7 +2,7 @@
 
 import server/scenarios { CommandResult, run_command, write_file }
 import ./estate { Name }
-import ./samples
+import ./samples { three_subsidiaries, with_idle_loan }
 
 const example: Str = embed "../examples/estate.json"
 const example_report: Str = embed "../examples/report.txt"
@@ -166,4 +166,95 @@ test "an estate's holdings need a real date, and can't begin after it" with scen
     expect run_command("-", input: estate.replace(good, bad))
       == CommandResult { exit_code: 1, stderr: "coverage: {reason}\n" }
   })
+}
+
+fn run_on(estate: Estate, options: Str) -> CommandResult {
+  run_command("- {options}", input: json.encode(estate))
+}
+
+test "--subsidiary prints one subsidiary's lines, with the whole report's numbers" with scenarios {
+  expected = """
+    Statement for B
+    Covered: 2 of 2 installations
+
+    Installations
+    installation  status   licenses
+    b1            covered  1 of b (#2)
+    b2            covered  1 of a (#3)
+
+    Entitlements
+    entitlement  count  used  spare
+    b                1     1      0
+
+    Charges
+    borrower  lender  entitlement  licenses  amount
+    B         A       a                   1  100.00
+
+    Shortfall: none
+
+    """
+  with_tool(() => {
+    expect run_on(three_subsidiaries(), "--subsidiary B") == CommandResult { stdout: expected }
+  })
+}
+
+test "a statement's JSON has its subsidiary, and the whole report's has none" with scenarios {
+  expected = `{"subsidiary":"C","installations":[`
+    + `{"id":"c1","is_covered":true,"missing":0,`
+    + `"backing":[{"entitlement":"a","owner":"A","licenses":1,"grant":4}]},`
+    + `{"id":"c2","is_covered":false,"missing":1,"backing":[]}],"entitlements":[],`
+    + `"charges":[{"borrower":"C","lender":"A","entitlement":"a","licenses":1,"amount":100.00}],`
+    + `"shortfall":[{"subsidiary":"C","product":"cad","version":"1","territory":"DE",`
+    + `"metric":"device","licenses":1,"installations":["c2"]}]}`
+  with_tool(() => {
+    expect run_on(three_subsidiaries(), "--json --subsidiary C")
+      == CommandResult { stdout: "{expected}\n" }
+    expect run_on(three_subsidiaries(), "--json").stdout.starts_with(`{"installations":`)
+  })
+}
+
+test "an unknown subsidiary is refused, and a missing name exits with 2" with scenarios {
+  name = each("b", "D", "")
+  with_tool(() => {
+    expect run_on(three_subsidiaries(), "--subsidiary={name}") == CommandResult {
+      exit_code: 1,
+      stderr: "coverage: the estate has no subsidiary \"{name}\"\n",
+    }
+
+    expect run_on(three_subsidiaries(), "--subsidiary").exit_code == 2
+  })
+}
+
+test "a subsidiary may be known only by a holding, even one from --previous" with scenarios {
+  var estate = with_idle_loan()
+  estate.holdings.push(samples.in_subsidiary("D", samples.held("gone", "d1")))
+  expected = CommandResult {
+    stdout: "Statement for D\nCovered: 0 of 0 installations\n\nInstallations: none\n\n"
+      + "Entitlements: none\n\nCharges: none\n\nShortfall: none\n\n"
+      + "Changes\nentitlement  subsidiary  holder  licenses\n"
+      + "gone         D           d1            -1\n\nIdle: none\n",
+  }
+
+  with_tool(() => {
+    expect run_on(estate, "--subsidiary D") == expected
+
+    write_file("last.json", json.encode(Previous { holdings: estate.holdings }))
+    expect run_on(Estate { ..estate, holdings: [] }, "--subsidiary D --previous last.json")
+      == expected
+  })
+}
+
+test "a fault in another subsidiary's records refuses a statement too" with scenarios {
+  var estate = three_subsidiaries()
+  estate.installations.push(estate.installations[3])
+  with_tool(() => {
+    expect run_on(estate, each("", "--subsidiary B", "--subsidiary D"))
+      == CommandResult { exit_code: 1, stderr: "coverage: two installations have the id c1\n" }
+  })
+}
+
+test "a name can't add lines to a statement's title, or send the terminal an escape" {
+  input = example.replace("Austin", `\u001b\nAustin`)
+  statement = report_on(input, as_json: false, subsidiary: "\u{1b}\nAustin")
+  expect statement.starts_with("Statement for \u{fffd}\u{fffd}Austin\nCovered: 1 of 2 ")
 }

@@ -7,7 +7,7 @@ import ./holdings { Change, Idle }
 pub fn format(report: Report) -> Text {
   covered = report.installations.count(outcome => outcome.is_covered)
   all = report.installations.size.with_noun("installation", "installations")
-  summary = "Covered: {covered.with_commas()} of {all}\n"
+  summary = "{title(report)}Covered: {covered.with_commas()} of {all}\n"
   var sections: List<Text> = [
     summary,
     installations(report),
@@ -18,6 +18,12 @@ pub fn format(report: Report) -> Text {
   if report.changes is some(listed) { sections.push(changes(listed)) }
   if report.idle is some(listed) { sections.push(idle(listed)) }
   sections.join("\n")
+}
+
+// It's laid out as a table, so that a name's control characters are replaced as they are below.
+fn title(report: Report) -> Text {
+  name = report.subsidiary else return ""
+  unicode.format_table([row(["Statement for {name}"])], [])
 }
 
 fn installations(report: Report) -> Text {
