@@ -25,17 +25,18 @@ Options is cli.Cli {
 }
 
 // All that's read of an earlier report.
-data Previous { holdings: List<Holding>? = none }
+data Previous { holdings: List<Holding>? = none, subsidiary: Text? = none }
 
 Previous is Json
 
-type PreviousProblem = unreadable(json.Error) | undated | given_both_ways
+type PreviousProblem = unreadable(json.Error) | undated | statement | given_both_ways
 
 PreviousProblem is Shown {
   fn text(self) -> Text {
     match self {
       :unreadable(reason) => "in the earlier report, {reason}"
       :undated => "the earlier report has no holdings, since it was made without a date"
+      :statement => "the earlier report is one subsidiary's statement, without the others' holdings"
       :given_both_ways => "holdings are given both in the estate and by --previous"
     }
   }
@@ -46,6 +47,9 @@ fn read_holdings(estate: Estate, previous: [u8]) -> List<Holding> {
   if not estate.holdings.is_empty() { fail PreviousProblem.given_both_ways }
 
   report = json.decode<Previous>(previous) catch e { fail PreviousProblem.unreadable(e) }
+
+  // Carrying on from a statement would move the other subsidiaries' locked licenses.
+  if report.subsidiary is not none { fail PreviousProblem.statement }
   take report.holdings else fail PreviousProblem.undated
 }
 

@@ -258,3 +258,14 @@ test "a name can't add lines to a statement's title, or send the terminal an esc
   statement = report_on(input, as_json: false, subsidiary: "\u{1b}\nAustin")
   expect statement.starts_with("Statement for \u{fffd}\u{fffd}Austin\nCovered: 1 of 2 ")
 }
+
+// A's statement leaves out the loan that's locked to B's old device.
+test "--previous refuses a statement, even for the same subsidiary" with scenarios {
+  reason = "the earlier report is one subsidiary's statement, without the others' holdings"
+  march = Estate { ..three_subsidiaries(), date: samples.day("03-01") }
+  with_tool(() => {
+    write_file("last.json", run_on(with_idle_loan(), "--json --subsidiary A").stdout)
+    expect run_on(march, each("--previous last.json", "--previous last.json --subsidiary A"))
+      == CommandResult { exit_code: 1, stderr: "coverage: {reason}\n" }
+  })
+}
