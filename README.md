@@ -197,6 +197,13 @@ apart from the moves that NOTES.md has a rerun leave for a later date.
   licenses to add up, or has holdings with no date or from after it. The only other refusal is for a
   charge that's too large.
 
+**Proved** of the library's statements (src/statements.stet):
+- A statement has just the lines of the whole report that are listed above as its subsidiary's,
+  unchanged and in the same order.
+- It has no other subsidiary's installation, even in its shortfall, and no other's holding, change
+  or idle license.
+- A name is refused exactly when no entitlement, installation or holding has it.
+
 **Only tested:**
 - That the search ends and passes its checks.
 - That what it covers before any lending is what each subsidiary would cover if it stood alone.
@@ -220,10 +227,11 @@ apart from the moves that NOTES.md has a rerun leave for a later date.
 - That a free license moves only for a gain or a rule. That's tested where no license can be shared,
   and otherwise by examples. The moves aren't always the fewest that would do.
 - That a locked license serves its holder first, and which licenses a cut drops.
-- Who holds a new license, the changes and the idle list.
+- Who holds a new license, the changes and the idle list. So it's only tested that the holders in a
+  statement are that subsidiary's own people and devices.
 - How good the answer is, against a maximum flow and an exhaustive search.
 - The order of the report's lists, and that a refused charge really is too large.
-- Reading an estate or an earlier report, printing a report, and the exit codes.
+- Reading an estate or an earlier report, printing a report or a statement, and the exit codes.
 
 ## Where things are
 

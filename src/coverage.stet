@@ -59,7 +59,8 @@ pub fn cover(estate: Estate) -> Report {
 
 // Whether the report says what these grants cover, use and cost.
 pub spec fn is_true_to(estate: Estate, grants: [Grant], report: Report) -> Bool {
-  are_outcomes_of(estate, grants, report.installations)
+  report.subsidiary is none
+    and are_outcomes_of(estate, grants, report.installations)
     and is_usage_of(estate, grants, report.entitlements)
     and charges.are_exact(estate, grants, report.charges)
     and charges.are_itemized(estate, grants, report.charges)

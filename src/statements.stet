@@ -1,7 +1,8 @@
 // Narrows the company's report to what one subsidiary may see.
 
 import ./coverage { Report }
-import ./estate { Estate }
+import ./estate { Estate, Installation }
+import ./rules { Grant }
 
 pub data UnknownSubsidiary { name: Text }
 
@@ -13,6 +14,8 @@ pub UnknownSubsidiary is Shown {
 pub fn narrow(estate: Estate, report: Report, name: Str) -> Report fails UnknownSubsidiary {
   // Only the estate says whose an installation is, so another's report could give away its lines.
   require is_whole_report_on(estate, report)
+  claim succeeds == is_named_in(estate, name)
+  claim if succeeds { is_statement_of(estate, report, name, result) }
 
   if not has_subsidiary(estate, name) { fail UnknownSubsidiary { name } }
 
@@ -26,6 +29,55 @@ pub fn narrow(estate: Estate, report: Report, name: Str) -> Report fails Unknown
     changes: report.changes.map(lines => lines.filter(line => line.subsidiary == name)),
     idle: report.idle.map(lines => lines.filter(line => line.subsidiary == name)),
   }
+}
+
+pub spec fn is_named_in(estate: Estate, name: Str) -> Bool {
+  (any entitlement in estate.entitlements { entitlement.owner == name })
+    or (any installation in estate.installations { installation.subsidiary == name })
+    or any holding in estate.holdings { holding.subsidiary == name }
+}
+
+// Whether the statement has just the subsidiary's lines of the whole report, in the same order.
+pub spec fn is_statement_of(estate: Estate, whole: Report, name: Str, statement: Report) -> Bool {
+  require whole.installations.size == estate.installations.size
+  require whole.entitlements.size == estate.entitlements.size
+
+  statement.subsidiary == name
+    and statement.installations
+      == range_list(0, estate.installations.size)
+        .filter(at => estate.installations[at].subsidiary == name)
+        .map(at => whole.installations[at])
+    and statement.entitlements
+      == range_list(0, estate.entitlements.size)
+        .filter(at => estate.entitlements[at].owner == name)
+        .map(at => whole.entitlements[at])
+    and statement.charges == whole.charges.filter(it => it.borrower == name or it.lender == name)
+    and statement.shortfall == whole.shortfall.filter(it => it.subsidiary == name)
+    and statement.holdings == whole.holdings.map(all => all.filter(it => it.subsidiary == name))
+    and statement.changes == whole.changes.map(all => all.filter(it => it.subsidiary == name))
+    and statement.idle == whole.idle.map(all => all.filter(it => it.subsidiary == name))
+}
+
+// No id in a statement, even in its shortfall, is that of another subsidiary's installation.
+pub proof fn hides_others(
+  estate: Estate,
+  grants: [Grant],
+  whole: Report,
+  statement: Report,
+  name: Text,
+  other: Installation,
+) {
+  require estate.is_consistent(), coverage.is_true_to(estate, grants, whole)
+  require is_statement_of(estate, whole, name, statement)
+  require estate.installations.has(other), other.subsidiary != name
+  claim every outcome in statement.installations { outcome.id != other.id }
+  claim every line in statement.shortfall { not line.installations.has(other.id) }
+}
+
+// Any report that `coverage.cover` returns can be narrowed.
+pub proof fn fits_its_estate(estate: Estate, grants: [Grant], whole: Report) {
+  require coverage.is_true_to(estate, grants, whole)
+  claim is_whole_report_on(estate, whole)
 }
 
 // Whether the report has a line for each of the estate's records, in the same order.
@@ -43,10 +95,14 @@ fn has_subsidiary(estate: Estate, name: Str) -> Bool {
     or estate.holdings.any(holding => holding.subsidiary == name)
 }
 
-fn keep<T: Copy>(lines: [T], is_kept_at: fn(Int) -> Bool) -> List<T> {
+fn keep<T: Copy>(lines: [T], is_kept_at: pure fn(Int) -> Bool) -> List<T> {
+  claim identical(result, range_list(0, lines.size).filter(is_kept_at).map(at => lines[at]))
+
   var kept = List<T>()
-  for at, line in lines {
-    if is_kept_at(at) { kept.push(line) }
+  for done, line in lines {
+    invariant identical(kept, range_list(0, done).filter(is_kept_at).map(at => lines[at]))
+
+    if is_kept_at(done) { kept.push(line) }
   }
 
   kept
