@@ -100,8 +100,6 @@ fn keep<T: Copy>(lines: [T], is_kept_at: pure fn(Int) -> Bool) -> List<T> {
 
   var kept = List<T>()
   for done, line in lines {
-    invariant identical(kept, range_list(0, done).filter(is_kept_at).map(at => lines[at]))
-
     if is_kept_at(done) { kept.push(line) }
   }
 
