@@ -152,6 +152,9 @@ Carrying on from holdings takes about 3 s for the 100,000, and 35 s and 1.4 GB f
 Estates that are quick anyway take about twice as long as without. The first run with a date is the
 slowest, at 8 s and 65 s, and up to three times as long for the quick ones.
 
+A statement takes the command about as long as the whole report. In the library, each one is a pass
+over that report, which takes about 3 ms for the 100,000.
+
 ## What's proved, checked and tested
 
 **Checked on every call.** The search isn't proved. Each of its answers goes through an audit, and

@@ -158,6 +158,20 @@ def check(estate, report, locked=()):
     assert lent and report["shortfall"], "the estate was too easy to be a test"
 
 
+def check_statement(estate, report, name, statement):
+    """It has the subsidiary's lines of the whole report, and some in every list."""
+    installed = {it["id"] for it in estate["installations"] if it["subsidiary"] == name}
+    owned = {it["id"] for it in estate["entitlements"] if it["owner"] == name}
+    assert statement == {
+        "subsidiary": name,
+        "installations": [it for it in report["installations"] if it["id"] in installed],
+        "entitlements": [it for it in report["entitlements"] if it["id"] in owned],
+        "charges": [it for it in report["charges"] if name in [it["borrower"], it["lender"]]],
+        **{field: [it for it in report[field] if it["subsidiary"] == name]
+           for field in ["shortfall", "holdings", "changes", "idle"]}}
+    assert all(statement.values()), "the subsidiary was too quiet to be a test"
+
+
 def run(estate, *options):
     """Returns the report, and the processor's time."""
     with open("estate.json", "w") as file:
@@ -207,6 +221,10 @@ def check_next_month(rng, estate, undated_seconds):
     assert report["idle"] and report["changes"], "the month was too quiet to be a test"
     print(f"with a date it took {first_seconds:.1f} s, and with holdings {seconds:.1f} s")
     assert seconds <= 2 * undated_seconds
+
+    statement, seconds = run(february, "--previous", "january.json", "--subsidiary", "s0")
+    check_statement(february, report, "s0", statement)
+    print(f"one subsidiary's statement took {seconds:.1f} s")
 
     lists = {**february, "holdings": report["holdings"]}
     again, _ = run({name: it if name == "date" else rng.sample(it, len(it))
