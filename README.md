@@ -167,16 +167,16 @@ assignments that obey these rules (src/rules.stet, src/waste.stet and src/locks.
   unless the loan is locked.
 - No installation has more licenses behind it than it requires.
 - No license lies spare that has rights to an uncovered installation, whoever owns it.
-- Nobody borrows an unlocked license that one of their own spares would replace, or a cheaper spare of
-  anyone's. Nor do they borrow one for a device if they have a spare for each installation that it
-  covers there. For a license on several devices, that's checked only where each installation has an
-  entitlement with a spare for them all.
-- Every locked license that's left after cuts stays in its holding, and only a locked one is idle.
-- No more licenses stay in a holding than it had. Those that stay are idle or cover something on
-  the holder.
+- Unless it's locked, no loan could be replaced by one of the borrower's own spares, or by a cheaper
+  spare of anyone's.
+- Nor could several of the borrower's spares replace it between them. That's checked for a loan on
+  one device. For a loan on several, it's partly checked, and otherwise only tested.
+- A locked license stays with its holder unless a cut drops it, and only a locked one is idle.
+- A holder keeps no more licenses than it had. Each one that it keeps is idle or covers something on
+  that holder.
 
-Each call also checks that what the search covered before any lending is still covered after it,
-apart from the moves that NOTES.md has a rerun leave for a later date.
+A call also checks that lending uncovers nothing that the search had covered before it. That check
+may be skipped for a product with holdings that began on the estate's own date, as on a rerun.
 
 **Proved** of the library's report, for the assignment that was found:
 - An installation counts as covered exactly when it has a license, or for a server, one for each
@@ -194,27 +194,29 @@ apart from the moves that NOTES.md has a rerun leave for a later date.
   several copies counts the one that lacks most. There are no other lines.
 - Unless its entitlement is gone or has fewer licenses than are held, each locked holding is in the
   report's holdings, with its holder, its date and at least as many licenses.
-- Licenses that stayed are listed under their own dates, and nothing else is listed under any date
-  but the estate's. Without a date, the report has none of the three lists.
+- Licenses that the search kept with their holders are listed with their old dates. Any other
+  holding has the estate's date. That newly assigned licenses are listed at all is only tested.
+- Without a date, the report has no holdings, changes or idle list.
 - An estate is refused if it repeats an id, disagrees about a device, has too many cores or held
   licenses to add up, or has holdings with no date or from after it. The only other refusal is for a
   charge that's too large.
 
-**Proved** of the library's statements (src/statements.stet):
-- A statement has just the lines of the whole report that are listed above as its subsidiary's,
-  unchanged and in the same order.
+**Proved** of the library's statements (src/statements.stet), if you give it the estate that the
+report was made from:
+- A statement has all of its subsidiary's lines of the whole report and no others, unchanged and in
+  the same order.
 - It has no other subsidiary's installation, even in its shortfall, and no other's holding, change
   or idle license.
 - A name is refused exactly when no entitlement, installation or holding has it.
 
-**Only tested:**
+**Only tested.** The bugs that are named here are in REVIEWS.md.
 - That the search ends and passes its checks.
-- That what it covers before any lending is what each subsidiary would cover if it stood alone.
-  With holdings, a tie goes to what's covered already, so about 1 in 1,000 small estates has another
-  installation covered than it would alone. About 1 in 20,000 has fewer.
-- That sharing leaves a subsidiary no more to buy than it has alone, unless it covers more.
+- That each subsidiary keeps what it would cover if it stood alone, and has no more to buy unless it
+  covers more. With holdings, a tie goes to what's covered already, so about 1 in 1,000 small estates
+  has a different installation covered than it would alone. About 1 in 20,000 has fewer. A first run
+  with a date can miss this too (bug 4).
 - That nobody has to buy while they lend a free license that would make room, if their other
-  installations changed licenses.
+  installations changed licenses. This is missed in up to 1 in 400 small estates (bug 1).
 - That nobody is moved onto a loan to lend their own license to someone who could have had another.
   Where licenses are shared, this is missed in about 1 in 4,000 small estates of servers. A held
   license doesn't move just for this.
@@ -228,10 +230,14 @@ apart from the moves that NOTES.md has a rerun leave for a later date.
   person whose devices could be paired in two ways. It was missed in 8 of 24,000 crowded estates of
   a few hundred installations, and in none of 1,200 monthly runs on larger, more ordinary ones.
 - That a free license moves only for a gain or a rule. That's tested where no license can be shared,
-  and otherwise by examples. The moves aren't always the fewest that would do.
-- That a locked license serves its holder first, and which licenses a cut drops.
-- Who holds a new license, the changes and the idle list. So it's only tested that the holders in a
-  statement are that subsidiary's own people and devices.
+  and otherwise by examples. The moves aren't always the fewest that would do, and cores can move
+  back and forth in every run (bug 3).
+- That a locked license serves its holder first.
+- How many licenses a cut drops, and which.
+- That a free license which stays with its holder keeps its date, and so isn't locked afresh.
+- The holdings of newly assigned licenses, which the next run's locks depend on. So it's only tested
+  that the holders in a statement are that subsidiary's own people and devices.
+- The changes and the idle list.
 - How good the answer is, against a maximum flow and an exhaustive search.
 - The order of the report's lists, and that a refused charge really is too large.
 - Reading an estate or an earlier report, printing a report or a statement, and the exit codes.
