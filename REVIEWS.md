@@ -125,3 +125,133 @@ letter is the device and the digit is the version. B has x, of version 1, and ow
   which alternate between versions 1 and 2, and versions 1 and 3. A has 4,000 cores of version 2,
   with a downgrade to 1. B is told to buy 10,000 with 750 installations covered, where 8,000 with
   1,000 covered is possible. This follows the order for scarce cores in NOTES.md.
+
+## 2027-01-09, a second review, of commit 6f64343
+
+The code is the same as above, so bugs 1 to 4 are still open. Five more were found, and are numbered
+on from those. None overuses a license, breaks a lock or gets a charge wrong.
+
+**What was tried,** where the first review didn't look:
+- 960,000 monthly runs of estates of up to 300 people, whose contracts change as they go: counts
+  cut, and owners, metrics, rights and locks changed. Devices change user, cores and subsidiary too.
+  Nothing panicked, and the locks, holdings' dates and idle licenses all passed a separate check.
+- 170,000 reports followed by a rerun, by extra copies, and by buying the shortfall.
+- 1,800,000 runs of one subsidiary, against the same run with every holding locked, for rule 11.
+- 1,000 shapes of 10,000 installations, timed undated, with up to 150 territories, 20 versions and
+  1,000 entitlements. 1,700 shapes of 3,000, run again unchanged and then with one installation less.
+- The library, from another program. Links, pipes, a full disk, a report written over its own input,
+  a byte order mark, and names with control characters or a leading dash. Nothing was wrong.
+
+The estates below have the same defaults as above. Where an installation has a letter and a digit,
+they're its device and its version. Times were taken three at once on four cores.
+
+### Bug 5. Adding a date can turn 3 s into 3 minutes, on only 9,000 installations
+
+Bug 2 took over 100,000 installations. This takes a few thousand, and no holdings. The script makes
+an estate of 10 subsidiaries and 200 entitlements with second-device rights, half of them with locks.
+
+    python3 first.py 1000 3 > estate.json
+    tmp/main estate.json      # then add "date": "2027-01-01", and run it again
+
+- Right: seconds. README.md says that a first run with a date takes up to three times as long.
+- Seen: 40 to over 80 times as long. Of 18 estates from this script, 14 took over 30 times as long.
+
+| Arguments | Installations | Undated | With a date |
+|-|-|-|-|
+| 350 3 | 3,213 | 0.8 s | 34 s |
+| 1000 3 | 9,075 | 3 s | 173 s |
+| 2000 3 | 18,284 | 6 s | stopped after 560 s |
+
+```python
+import json, random, sys
+r, n = random.Random(int(sys.argv[2])), int(sys.argv[1])
+countries = [f"c{c}" for c in range(30)]
+rows = [dict(id=f"{u}-{d}-{v}", subsidiary=f"s{u % 10}", product="p", version=str(v),
+             territory=country, device=f"{u}-{d}", user=f"u{u}")
+        for u in range(n) for country in [r.choice(countries)] for d in range(r.randint(1, 8))
+        for v in r.sample(range(20), r.randint(1, 3))]
+entitlements = [dict(id=f"e{k}", owner=f"s{k % 10}", product="p", version=str(v),
+                     downgrades=[str(o) for o in range(v)][-r.choice([1, 2, 20]):],
+                     territories={"only": r.sample(countries, 10)}, metric="device",
+                     second_device=True, count=r.randint(0, n // 30), price=100,
+                     lock_days=r.choice([0, 90]))
+                for k in range(200) for v in [r.randrange(20)]]
+json.dump(dict(entitlements=entitlements, installations=rows), sys.stdout)
+```
+
+### Bug 6. A license is taken from a device that still needs it, for no gain
+
+A owns one each of `pair` (version 2, with a downgrade to 1 and second-device rights) and `old`
+(version 1). On 2027-01-01, its user ann has only the device desk, with version 2, which gets `pair`.
+On 02-01, with that report's holdings, she also has a1, b2 and c2.
+
+- Right: `pair` stays on desk and also covers b or c, `old` covers a, and A buys 1. Rule 11 lets a
+  needed license leave only for less to buy, or to cover more while uncovering nothing. The program
+  says so if the new devices are named x, y and z.
+- Seen: **`pair` moves from desk to b, and desk is uncovered.** There are still 3 covered and 1 to
+  buy. With 1,000 such people and counts of 1,000, all 1,000 desks lose their license.
+
+### Bug 7. Servers that run two versions can take minutes, even without a date
+
+The script makes servers in 200 subsidiaries, half of them with two versions, and 1,000 entitlements.
+
+    python3 cores.py 67000 > estate.json
+    tmp/main estate.json
+
+- Right: README.md gives about 25 s for 100,000 installations of one crowded product in 200
+  subsidiaries. A like estate of 100,000 servers with one version each took 1 s.
+- Seen: 161 s for these 100,616 installations, and 18 s for the 15,036 that the argument 10000 gives.
+
+```python
+import json, random, sys
+r, n = random.Random(2), int(sys.argv[1])
+rows = [dict(id=f"{d}-{v}", subsidiary=f"s{d % 200}", product="p", version=str(v), territory="DE",
+             device=f"d{d}", cores=cores)
+        for d in range(n) for cores in [r.choice([4, 8, 16, 32])]
+        for v in r.sample(range(6), r.randint(1, 2))]
+entitlements = [dict(id=f"e{k}", owner=f"s{r.randrange(200)}", product="p", version=str(v),
+                     downgrades=[str(o) for o in range(v)][-r.choice([1, 2, 9]):]
+                                if r.random() < 0.75 else [],
+                     territories="worldwide", metric="core", count=r.randint(1, n // 40), price=100)
+                for k in range(1000) for v in [r.randrange(6)]]
+json.dump(dict(entitlements=entitlements, installations=rows), sys.stdout)
+```
+
+### Bug 8. A workstation's license can also move back and forth every month
+
+This is like bug 3, but with no servers. It turned up in an estate of 3,000 installations that began
+with no holdings, and was shrunk to this:
+- A owns `fr` (1 of version 3, with a downgrade to 1, FR only) and `wide` (3 of version 4, with
+  downgrades to 1, 2 and 3 and second-device rights).
+- B owns `us` (2 of version 2, with a downgrade to 1, US only).
+- The installations are p2, p1, q2, q1, r2, r3, r1, s4, s1, b1, x1, x2, y1 and y2. b is B's, and the
+  rest are A's. p and q are ann's, in the US. s and b are in FR.
+
+Run it on 2027-01-01, with s holding 1 of `wide` since that day, and then on the first of each month
+with the last report's holdings.
+
+- Right: nothing changes after January, by rule 11.
+- Seen: every one of 24 months has changes. One `wide` goes from x to y in February, and back in
+  March. Each move uncovers a device, and there are always 12 covered and 2 to buy.
+
+### Bug 9. A rerun can cover less and buy more, with the very same holdings
+
+There is one each of these, all with second-device rights: A's `two` (version 2, with a downgrade to
+1), B's `three` (version 3, with downgrades to 1 and 2) and A's `us` (version 2, US only). A's user
+ann has d1, d2, c3, c2, e1, e2, b2, a3, a1, f2 and f1, where b and c are in the US. Run it on
+2027-01-01, and then again on that date with the report's holdings.
+
+- Right: 10 covered and 1 to buy, both times. The first report shows that these holdings cover that
+  much. A second device may change at any time, but no owner would want it changed for the worse.
+- Seen: the rerun lists no changes, but has **9 covered and 2 to buy**. f loses its cover, and `us` is
+  left with no second device. It's the same with `lock_days` 90. This was 1 of the 170,000 reruns.
+
+### For the owner to decide
+
+- **May an unchanged estate get worse in its second month, to keep rule 9?** These are core licenses,
+  4 of each. A owns `own`, and B owns `free`, both of version 2 with a downgrade to 1. B also owns
+  `locked`, of version 1, with `lock_days` 90. A has x1, x2 and y1, on servers of 8 cores. On
+  2027-01-01, x is covered and A buys 4. On 02-01, with those holdings, `own` moves from x to y. Then
+  1 installation is covered in place of 2, and A buys 8, with the same charges. It's still so after
+  the lock ends. This follows NOTES.md's rule that locked loans count toward what a subsidiary would
+  cover alone, but no subsidiary gains by it.
