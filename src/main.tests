@@ -269,3 +269,22 @@ test "--previous refuses a statement, even for the same subsidiary" with scenari
       == CommandResult { exit_code: 1, stderr: "coverage: {reason}\n" }
   })
 }
+
+const report_needed = "--previous was given an estate, but a report is needed"
+
+test "--previous refuses last month's estate, which would break a lock" with scenarios {
+  january = small_estate("01-01", "a", each([], [samples.held("e", "a")]))
+  february = small_estate("02-01", "b")
+  with_tool(() => {
+    write_file("january.json", january)
+    expect run_command("- --previous january.json", input: february)
+      == CommandResult { exit_code: 1, stderr: "coverage: {report_needed}\n" }
+
+    write_file("report.json", run_command("january.json --json").stdout)
+    result = run_command("- --json --previous report.json", input: february)
+    report = json.decode<coverage.Report>(result.stdout)
+    expect result.exit_code == 0 and not report.installations[0].is_covered
+    expect report.shortfall.map(line => (line.subsidiary, line.licenses)) == [("A", 1)]
+    expect (report.idle else []).map(it => (it.holder, it.free_on)) == [("a", samples.day("04-01"))]
+  })
+}
