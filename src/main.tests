@@ -3,6 +3,7 @@
 import server/scenarios { CommandResult, run_command, write_file }
 import ./estate { Name }
 import ./samples { three_subsidiaries, with_idle_loan }
+import ./worlds
 
 const example: Str = embed "../examples/estate.json"
 const example_report: Str = embed "../examples/report.txt"
@@ -287,4 +288,24 @@ test "--previous refuses last month's estate, which would break a lock" with sce
     expect report.shortfall.map(line => (line.subsidiary, line.licenses)) == [("A", 1)]
     expect (report.idle else []).map(it => (it.holder, it.free_on)) == [("a", samples.day("04-01"))]
   })
+}
+
+// Only the whole report says where every locked license is, so any other file could break a lock.
+test "of the files that a month's run reads or prints, only its JSON report is carried on from" (
+  seed: u32,
+) {
+  dated = worlds.dated(seed, worlds.mixed(seed, 6))
+  empty = Estate { ..dated, entitlements: [], installations: [] }
+  for estate in [dated, worlds.with_holdings(seed, dated), empty] {
+    input = json.encode(estate)
+    next = Estate { ..estate, date: samples.day("04-15"), holdings: [] }
+    holdings = coverage.cover(estate).holdings else panic("there's a date")
+    expect report_on(json.encode(next), true, report_on(input, true).bytes)
+      == report_on(json.encode(Estate { ..next, holdings }), true)
+
+    statements = estate.installations.map(it => report_on(input, true, subsidiary: it.subsidiary))
+    for other in [input, report_on(input, as_json: false)] + statements {
+      expect report_on(json.encode(next), true, other.bytes) fails PreviousProblem(_)
+    }
+  }
 }
