@@ -1,9 +1,7 @@
 # Notes
 
 ## Open questions about the spec
-- **May `--previous` take a statement?** We say no, and refuse it with exit code 1. It has only one
-  subsidiary's holdings, so carrying on from it would move the others' locked licenses, against
-  rule 10.
+None.
 
 ## Rules that must always hold
 1. No entitlement is used more times than its count, and a license is never split.
@@ -29,6 +27,7 @@
     changes no holding unless more is then covered or less is left to buy.
 14. A statement has all of its subsidiary's lines, just as the whole report gives them.
 15. A statement lists no other subsidiary's installations, devices or people.
+16. `--previous` refuses a statement or an estate, with exit code 1. Neither has all of the locks.
 
 ## Other rules
 - On a rerun, rule 13 outranks rule 9. A run's new locks can change what a subsidiary would cover
@@ -78,6 +77,8 @@
 - A held license that's neither locked nor needed becomes a spare, and isn't listed as idle.
 - An idle license has no `free_on` if that would be after the year 9999.
 - A server's licenses from one entitlement are listed apart if they were assigned on different days.
+- `--previous` takes a file for an estate if it has `entitlements` and no `shortfall`. A report that
+  has been cut down to its `holdings` is accepted.
 - A subsidiary that only a holding names has a statement, even if that holding came from
   `--previous` or is dropped.
 - If both the estate and a statement's name are at fault, the refusal is about the estate.

@@ -53,7 +53,7 @@ show the same `#` number share them.
 
 Holdings need a date. `--previous` takes them from an earlier `--json` report that was made with a
 date, and the estate then can't have its own. It has to be the whole report, so one subsidiary's
-statement is refused.
+statement is refused, and so is an estate. Either could break a lock.
 
 - A held license is locked until `lock_days` after `since`. Until then it stays with its holder, even
   if it's a loan whose owner is short. One that covers nothing is idle, but is used and charged for.

@@ -2,7 +2,7 @@
 
 import cli
 import io
-import json { Json }
+import json { Json, RawJson }
 import system
 import ./coverage
 import ./estate { Estate, Holding, Problem }
@@ -29,12 +29,23 @@ data Previous { holdings: List<Holding>? = none, subsidiary: Text? = none }
 
 Previous is Json
 
-type PreviousProblem = unreadable(json.Error) | undated | statement | given_both_ways
+// An estate and a report both list entitlements and holdings, but only a report has a shortfall.
+data Outline { entitlements: RawJson? = none, shortfall: RawJson? = none }
+
+Outline is Json
+
+fn is_estate(file: [u8]) -> Bool {
+  outline = json.decode<Outline>(file) catch _ { return false }
+  outline.entitlements is not none and outline.shortfall is none
+}
+
+type PreviousProblem = unreadable(json.Error) | estate | undated | statement | given_both_ways
 
 PreviousProblem is Shown {
   fn text(self) -> Text {
     match self {
       :unreadable(reason) => "in the earlier report, {reason}"
+      :estate => "--previous was given an estate, but a report is needed"
       :undated => "the earlier report has no holdings, since it was made without a date"
       :statement => "the earlier report is one subsidiary's statement, without the others' holdings"
       :given_both_ways => "holdings are given both in the estate and by --previous"
@@ -45,6 +56,9 @@ PreviousProblem is Shown {
 fn read_holdings(estate: Estate, previous: [u8]) -> List<Holding> {
   if estate.date is none { fail Problem.holdings_without_date }
   if not estate.holdings.is_empty() { fail PreviousProblem.given_both_ways }
+
+  // An estate's holdings are those from before its run, so they lack the locks that the run began.
+  if is_estate(previous) { fail PreviousProblem.estate }
 
   report = json.decode<Previous>(previous) catch e { fail PreviousProblem.unreadable(e) }
 

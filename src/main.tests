@@ -290,6 +290,18 @@ test "--previous refuses last month's estate, which would break a lock" with sce
   })
 }
 
+test "--previous says that a report is needed, whatever is wrong with the estate" with scenarios {
+  january = small_estate("01-01", "a", [samples.held("e", "a")])
+  with_tool(() => {
+    write_file(
+      "january.json",
+      each(small_estate(none, "a"), example, january.replace("since", "x")),
+    )
+    expect run_command("- --previous january.json", input: small_estate("02-01", "b"))
+      == CommandResult { exit_code: 1, stderr: "coverage: {report_needed}\n" }
+  })
+}
+
 // Only the whole report says where every locked license is, so any other file could break a lock.
 test "of the files that a month's run reads or prints, only its JSON report is carried on from" (
   seed: u32,
