@@ -1,7 +1,7 @@
 // Measures the search against one that tries every assignment.
 
 import ./assignment { assign }
-import ./estate { Entitlement, Estate, Installation }
+import ./estate { Entitlement, Estate, Installation, Name }
 import ./model { could_use, is_loan, lacking, spare }
 import ./rules { Grant }
 import ./samples
@@ -230,6 +230,35 @@ test "nobody has to buy while they lend a license that would make room" {
     expect_no_room_is_lent(worlds.mixed(seed, 40))
     expect_no_room_is_lent(worlds.tangled(seed, 40))
   }
+}
+
+// Whether A, which owns all the licenses, lends one that would let it cover all that it does and
+// more.
+fn lends_needlessly(estate: Estate) -> Bool {
+  grants = assign(estate)
+  own = model.alone(estate, "A")
+  var covered = Set<Name>(), could_cover_more = false
+  for at, installed in estate.installations {
+    if installed.subsidiary == "A" and lacking(estate, grants, at) == 0 {
+      covered.add(installed.id)
+    }
+  }
+
+  lent = grants.filter(grant => is_loan(estate, grant)).map(grant => grant.entitlement)
+  each_assignment(own, tried => {
+    if not tried.any(grant => lent.has(grant.entitlement)) { return }
+    ids = tried.flat_map(grant => grant.installations.map(at => copy own.installations[at].id))
+    if ids.size > covered.size and Set.of(ids).has_all(covered) { could_cover_more = true }
+  })
+
+  could_cover_more
+}
+
+test "a purchaser with two people and one license to share lends nothing that would cover more" {
+  set_time_limit(120s)
+  misses =
+    List.filled_by(20_000, seed => seed).filter(seed => lends_needlessly(worlds.couples(seed)))
+  expect misses.size == 0
 }
 
 // A subsidiary may take cores off a server to complete another, but never for nothing.

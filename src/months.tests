@@ -205,6 +205,40 @@ test "nobody has to buy while they lend a free license that would make room" {
   for_histories(200, estate => { expect not lends_room(estate, assign(estate)) })
 }
 
+// How many fewer licenses the subsidiary would buy if it took back its free loans, and put them and
+// all the free licenses that it uses wherever it liked. None of them can be shared.
+fn lost_by_lending(estate: Estate, grants: [Grant], subsidiary: Name) -> Int {
+  var within_reach = estate, wants = List.filled(estate.installations.size, 0), used = 0
+  for edit bought in within_reach.entitlements { bought.count = 0 }
+  for at, installed in estate.installations {
+    if installed.subsidiary == subsidiary { wants[at] = model.lacking(estate, grants, at) }
+  }
+
+  for Grant { entitlement, licenses, installations, holding } in grants {
+    if holding is some(at) and is_locked(estate, estate.holdings[at]) { continue }
+    is_user = estate.installations[installations[0]].subsidiary == subsidiary
+    edit bought = within_reach.entitlements[entitlement]
+    if is_user or bought.owner == subsidiary { bought.count += licenses }
+    if is_user {
+      wants[installations[0]] += licenses
+      used += licenses
+    }
+  }
+
+  model.most_usable(within_reach, wants) - used
+}
+
+test "if no license can be shared, nobody would buy less by taking back their free loans" {
+  set_time_limit(120s)
+  for seed in 0..1500 {
+    undated = worlds.unshared(seed, Size(10 + seed % 50))
+    for estate in [undated] + histories(seed, undated) {
+      grants = assign(estate)
+      for name in worlds.subsidiaries { expect lost_by_lending(estate, grants, name) == 0 }
+    }
+  }
+}
+
 // A subsidiary with its own licenses, and of the others' just those that are locked to it.
 fn alone(estate: Estate, subsidiary: Name) -> Estate {
   var own = model.alone(estate, subsidiary)

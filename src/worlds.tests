@@ -177,6 +177,31 @@ pub fn one_person(seed: Int) -> Estate {
   Estate { entitlements, installations }
 }
 
+// Two people of A's with two devices each, and three licenses of A's, of which one is for two
+// devices. B owns nothing, and has a device for each version.
+pub fn couples(seed: Int) -> Estate {
+  var rng = random.new(seed)
+  entitlements = List.filled_by(3, at => {
+    Entitlement {
+      ..entitlement(edit rng, at, :device),
+      owner: "A",
+      second_device: at == 0,
+      count: 1,
+    }
+  })
+
+  installations = List.filled_by(6, at => {
+    device = machine(edit rng, at)
+    if at >= 4 {
+      return Installation { ..device, subsidiary: "B", version: versions[at - 4] }
+    }
+
+    Installation { ..device, subsidiary: "A", user: "u{at / 2}" }
+  })
+
+  Estate { entitlements, installations }
+}
+
 // Installs some versions again on devices that already run them.
 pub fn with_copies(seed: Int, take estate: Estate, copies: Size) -> Estate {
   var rng = random.stream(seed, 2)
