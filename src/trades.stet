@@ -3,8 +3,8 @@
 
 part of workstations
 
-// Bundles that need a license of the same group, and would gain as much by it.
-type Waitlist { group: Size, gain: Int, bundles: Deque<List<Size>> = Deque() }
+// Bundles that need a license of the same group, would gain as much by it, and would free as many.
+type Waitlist { group: Size, gain: Int, freed: Size, bundles: Deque<List<Size>> = Deque() }
 
 // Tries trading each seat, and returns whether any trade stood. What's in `promised` stays covered.
 fn trade(edit seating: Seating, holders: [Holder], promised: BitSet) -> Bool {
@@ -34,20 +34,22 @@ fn trade(edit seating: Seating, holders: [Holder], promised: BitSet) -> Bool {
   has_traded
 }
 
-// The bundles that are waiting for a seat, with the largest first.
+// The bundles that are waiting for a seat, with the largest first. In a tie, one that replaces its
+// holder's other seats goes first, since whoever gives up a seat for it may need those.
 fn list_waiting(edit seating: Seating, holders: [Holder]) -> List<Waitlist> {
-  var waitlists = Map<(Size, Int), Waitlist>()
+  var waitlists = Map<(Size, Int, Size), Waitlist>()
   for holder in holders {
     if holder.all(need => seating.is_covered(need)) { continue }
     for bundle in list_bundles(seating, holder) {
-      Offer { members, gain, .. } = make_offer(seating, bundle)
+      Offer { members, gain, replaces } = make_offer(seating, bundle)
       if gain == 0 { continue }
       group = seating.group_of(members)
-      waitlists.get_or_insert((group, gain), Waitlist { group, gain }).bundles.push_back(members)
+      empty = Waitlist { group, gain, freed: replaces.size }
+      waitlists.get_or_insert((group, gain, replaces.size), empty).bundles.push_back(members)
     }
   }
 
-  waitlists.values().sorted_by(waitlist => -waitlist.gain)
+  waitlists.values().sorted_by(waitlist => (-waitlist.gain, -waitlist.freed))
 }
 
 // Holders with the same shape can make the same trades.
