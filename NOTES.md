@@ -9,8 +9,9 @@ None.
 3. One license covers one person, one device (or two of one person's, with second-device rights),
    or one core of one server.
 4. A server counts as covered only when all its required cores are.
-5. A subsidiary never lends a license that its own uncovered installation could use, directly or by
-   having the subsidiary's other installations change licenses. A locked loan stays all the same.
+5. A subsidiary never lends a free license that its own uncovered installation could use. Where no
+   license can be shared, that includes using it by having its other installations change licenses,
+   even borrowed ones. Where one can, the search tries for the same. A locked loan stays.
 6. A subsidiary is charged once for each license that it borrows, even an idle one, at its price, and
    for nothing else.
 7. Nobody is told to buy a license while one that would do lies spare.

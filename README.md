@@ -216,7 +216,10 @@ report was made from:
   has a different installation covered than it would alone. About 1 in 20,000 has fewer. A first run
   with a date can miss this too (bug 4).
 - That nobody has to buy while they lend a free license that would make room, if their other
-  installations changed licenses. This is missed in up to 1 in 400 small estates (bug 1).
+  installations changed licenses, even borrowed ones. Where no license can be shared, the search is
+  exact, and is tested against a maximum flow. Where one can, it can miss room that takes a different
+  choice of who shares. Nor does it always recall a license that its borrower's installations share,
+  just to free one that its owner has borrowed.
 - That nobody is moved onto a loan to lend their own license to someone who could have had another.
   Where licenses are shared, this is missed in about 1 in 4,000 small estates of servers. A held
   license doesn't move just for this.
@@ -250,7 +253,7 @@ report was made from:
 | assignment | Splits the estate by product, and serves purchasers before borrowers |
 | workstations, trades, servers | Choose which installations share a license, and which go first |
 | savings, repeats | Gives back needless loans, finds cheaper ones, and shares what the search overlooked |
-| seating, pool | Keep the assignment in the making, and move licenses to make room |
+| seating, pool, chains | Keep the assignment in the making, and move licenses to make room |
 | cuts, roster, stakes, seconds | Find who still holds what, and put those licenses to use where they are |
 | carrying, promises, reruns | Carry on from there, keep what's covered alone, and leave the next run nothing to change |
 | origins, recalls, slots | A seating's held licenses, its recalled loans, and the second devices of locked ones |

@@ -67,7 +67,8 @@ fn propose(estate: Estate, standing: [Int]) -> Proposal {
     Proposal { alone, shared } = take if roster is some(holders) {
       carry_on(estate, market, holders, held.get(key) else [])
     } else {
-      serve(estate, market)
+      first = serve(estate, market)
+      Proposal { ..first, shared: take_back_loans(estate, market, first.shared, first.alone) }
     }
 
     proposal.alone.append(alone)
@@ -106,6 +107,32 @@ fn serve(estate: Estate, market: Market) -> Proposal {
   }
 
   Proposal { alone, shared: savings.make(estate, market, found) }
+}
+
+// The search keeps from lending what an owner could use, but can't foresee which licenses the owner
+// will borrow. So this has the last word on loans. What `alone` covers stays covered.
+fn take_back_loans(
+  estate: Estate,
+  market: Market,
+  take grants: List<Grant>,
+  alone: [Grant],
+) -> List<Grant> {
+  var found = grants, loans = count_free_loans(estate, found)
+  while loans > 0 {
+    var seating = Seating.carry_on(estate, market, found)
+    if not seating.recall_through_loans(list_covered(estate, alone)) { break }
+    seating.open_lending()
+    found = savings.make(estate, market, seating.into_grants_at_origins())
+
+    // Each recall ends a loan, and only a shared license can leave spares to make new ones from.
+    if replace(edit loans, count_free_loans(estate, found)) <= loans { break }
+  }
+
+  found
+}
+
+fn count_free_loans(estate: Estate, grants: [Grant]) -> Int {
+  grants.sum(grant => if is_free_loan(estate, grant) { grant.licenses } else { 0 })
 }
 
 fn split_by_subsidiary(estate: Estate, market: Market) -> List<Market> {

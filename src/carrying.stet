@@ -21,7 +21,7 @@ fn carry_on(estate: Estate, market: Market, roster: Roster, held: [Stake]) -> Pr
   }
 
   found = bring_to_rest(estate, market, roster, held, shared, alone)
-  rerun = redo_as_rerun(estate, market, roster, held, found)
+  rerun = redo_as_rerun(estate, market, roster, held, found, alone)
     else return Proposal { alone, shared: found }
   Proposal { alone: [], shared: rerun }
 }

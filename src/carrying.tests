@@ -282,6 +282,35 @@ test "subsidiaries that recall each other's cores soon finish, however many ther
   ) == ["a x{huge}: s", "b x{huge}: t"]
 }
 
+// A's new server could only have C's core, and each recall for it would call for another.
+test "recalls that lead round in a circle are made all at once" {
+  huge = 1 << 50
+  expect in_april(
+    [
+      limited_to(["DE"], licenses("a", "A", huge, :core)),
+      limited_to(["DE"], licenses("b", "B", huge, :core)),
+      licenses("c", "C", 1, :core),
+    ],
+    [server("s", "A", huge + 1), server("t", "B", huge), located("US", server("new", "A", 1))],
+    [held("b", "s", huge), held("c", "s"), in_subsidiary("B", held("a", "t", huge))],
+  ) == ["a x{huge}: s", "c at s: s", "b x{huge}: t"]
+}
+
+test "a loan is recalled to free one that its owner borrows, unless either is locked" {
+  (date, expected) =
+    each<(Str, List<Text>)>(("03-31", ["b at de: de", "a at c: c"]), ("04-01", ["a: de", "b: us"]))
+  lent = limited_to(["DE"], bought("a", "A", 1, :device))
+  borrowed = bought("b", "B", 1, :device)
+  expect carried(
+    on_day(
+      date,
+      each([locking(lent), borrowed], [lent, locking(borrowed)]),
+      [desktop("de", "A"), located("US", desktop("us", "A")), desktop("c", "C")],
+      [held("b", "de"), in_subsidiary("C", held("a", "c"))],
+    )
+  ) == expected
+}
+
 test "cores that cover nothing move to complete a server, and otherwise stay" {
   (cores, expected) = each<(Int, List<Text>)>(
     (9, ["e x8 at large: large"]),

@@ -335,6 +335,7 @@ test "if no license can be shared, none moves unless that keeps a rule or gains 
         or is_better(report, than: cover(with_all_locked(estate)))
         or rules.audit(estate, unmoved) is not none
         or lends_room(estate, unmoved)
+        or worlds.subsidiaries.any(name => lost_by_lending(estate, unmoved, name) > 0)
         or breaks_a_promise(estate, unmoved)
     }
   }

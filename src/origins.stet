@@ -68,6 +68,15 @@ pub fn Seating.into_carried_grants(take self, roster: Roster, free: [Stake]) -> 
   grants + seating.into_grants()
 }
 
+// Settles which entitlements stand behind each seat, and gives none back to an earlier holder.
+pub fn Seating.into_grants_at_origins(take self) -> List<Grant> {
+  var seating = self
+  var grants = seating.take_locked()
+  grants.append(seating.pin_at_origins(seat => seat.is_held()))
+  grants.append(seating.pin_at_origins(seat => not seat.is_held()))
+  grants + seating.into_grants()
+}
+
 fn Seating.pin_at_origins(edit self, is_chosen: fn(Seat) -> Bool) -> List<Grant> {
   var grants = List<Grant>()
   for seat in 0..@seats.size {

@@ -3,6 +3,8 @@
 //
 // A lot is one entitlement's licenses. Lots, groups and subsidiaries are all known by number.
 
+part chains
+
 import bitset { BitSet }
 
 pub data Lot { owner: Size, count: Int }
@@ -14,7 +16,7 @@ pub data Share { lot: Size, licenses: Int }
 type Choices { own: BitSet = BitSet.new(), others: BitSet = BitSet.new() }
 
 // Takers in one subsidiary that can use the same lots.
-type Group { choices: Choices, held: BitSet = BitSet.new() }
+type Group { subsidiary: Size, choices: Choices, held: BitSet = BitSet.new() }
 
 type Move { group: Size, lot: Size, licenses: Int }
 
@@ -61,7 +63,7 @@ pub fn Pool.group(edit self, subsidiary: Size, usable: BitSet) -> Size {
     own = BitSet.of(usable.list().filter(lot => @lots[lot].owner == subsidiary))
     var others = copy usable
     others.remove_all(own)
-    @groups.push(Group { choices: Choices { own, others } })
+    @groups.push(Group { subsidiary, choices: Choices { own, others } })
   }
 
   number

@@ -34,7 +34,7 @@ pub fn Seating.recall_loans(edit self, order: [Size], serve: fn(edit Seating, Si
   }
 }
 
-// Each lot's loans. Those to recall first come last: the new ones, and those that cover least.
+// Each lot's loans. Those to recall first come last.
 fn Seating.list_loans(self) -> Map<Size, List<Loan>> {
   var loans = Map<Size, List<Loan>>()
   for number, seat in @seats {
@@ -43,14 +43,14 @@ fn Seating.list_loans(self) -> Map<Size, List<Loan>> {
     }
   }
 
-  for _, edit listed in loans {
-    listed.sort_by(loan => {
-      seat = @seats[loan.seat]
-      (not seat.is_held(), -seat.members.count(member => @is_covered(member)))
-    })
-  }
+  for _, edit listed in loans { listed.sort_by(loan => @rank_for_recall(loan.seat)) }
 
   loans
+}
+
+// Higher is recalled first: the new seats, and those that cover least.
+fn Seating.rank_for_recall(self, seat: Size) -> (Bool, Int) {
+  (not @seats[seat].is_held(), -@seats[seat].members.count(member => @is_covered(member)))
 }
 
 // Takes back some of one loan of the lot, and returns the installations that it stood behind.
@@ -63,12 +63,84 @@ fn Seating.recall(edit self, lot: Size, wanted: Int, edit loans: List<Loan>) -> 
 
     licenses = if trims < max_trims { min(lent, wanted) } else { lent }
     _ = @pool.release(@seats[seat].group, licenses, first: lot)
-    @stand(seat)
-    @seats[seat].licenses -= licenses
-    if @seats[seat].licenses > 0 { @sit(seat) }
+    @trim(seat, licenses)
     for member in @seats[seat].members { @needs[member].has_lost_loan = true }
 
     loans.push(Loan { seat, trims: trims + 1 })
     return @seats[seat].members
   }
+}
+
+fn Seating.trim(edit self, seat: Size, licenses: Int) {
+  @stand(seat)
+  @seats[seat].licenses -= licenses
+  if @seats[seat].licenses > 0 { @sit(seat) }
+}
+
+// The seats that may go without their licenses, by group and then by the lot that they began on.
+// Those to lose them first come last.
+type Losers = Map<Size, Map<Size, List<Size>>>
+
+// Recalls every loan that would cover more of its owner's installations, even by freeing a license
+// that the owner has borrowed, and returns whether there was one. The installations at the
+// `promised` positions stay covered. If no license is shared, that never stops a recall, since
+// their own subsidiaries' licenses are enough for them.
+pub fn Seating.recall_through_loans(edit self, promised: Set<Size>) -> Bool {
+  var cleared = Set<Size>(), waiting = List<Size>()
+  for at, need in @needs {
+    if need.missing > 0 and @pool.can_recall(need.group, edit cleared) { waiting.push(at) }
+  }
+
+  if waiting.is_empty() { return false }
+
+  // A device's other installations wait for the next call, since they may share what's recalled.
+  var losers = @list_losers(promised), served = Set<Size>()
+  for need in waiting.sorted_by(at => @needs[at].missing) {
+    if served.has(@needs[need].device) { continue }
+    while not @is_covered(need) {
+      chain = @pool.plan_recall(@needs[need].group, edit cleared, it => losers.has(it)) else break
+      served.add(@needs[need].device)
+      if chain[0].taker == chain[chain.size - 1].giver {
+        _ = @pool.hand_over(chain, Int.max_value())
+      } else {
+        @seat_by_chain(need, chain, edit losers)
+      }
+    }
+  }
+
+  not served.is_empty()
+}
+
+fn Seating.list_losers(self, promised: Set<Size>) -> Losers {
+  var losers = Losers()
+  numbers = List.filled_by(@seats.size, at => Size(at))
+  for number in numbers.sorted_by(at => @rank_for_recall(at)) {
+    Seat { members, group, origin, .. } = @seats[number]
+    lot = origin?.lot else continue
+
+    // A chain is found for the seat's group, and says nothing of a member with a wider choice.
+    may_lose =
+      members.all(at => @needs[at].group == group and not promised.has(@needs[at].position))
+    if may_lose {
+      losers.get_or_insert(group, Map()).get_or_insert(lot, []).push(number)
+    }
+  }
+
+  losers
+}
+
+// Gives an installation what a chain can carry, at the cost of a seat in the chain's last group.
+fn Seating.seat_by_chain(edit self, need: Size, chain: [Handover], edit losers: Losers) {
+  Handover { lot, giver, taker: _ } = chain[chain.size - 1]
+  edit by_lot = losers[giver]
+  from = if by_lot.has(lot) { lot } else { by_lot.keys()[0] }
+  loser = by_lot[from].pop() else panic("empty lists are removed")
+
+  licenses = @pool.hand_over(chain, min(@needs[need].missing, @seats[loser].licenses))
+  @trim(loser, licenses)
+  @push(Seat { members: [need], group: @needs[need].group, licenses })
+
+  if @seats[loser].licenses > 0 { by_lot[from].push(loser) }
+  if by_lot[from].is_empty() { _ = by_lot.swap_remove(from) }
+  if by_lot.is_empty() { _ = losers.swap_remove(giver) }
 }

@@ -16,11 +16,13 @@ fn bring_to_rest(
   take grants: List<Grant>,
   alone: [Grant],
 ) -> List<Grant> {
-  if not can_share(estate, market, roster) { return grants }
-
   locked = held.filter(stake => stake.is_locked(estate))
   free = held.filter(stake => not stake.is_locked(estate))
-  var found = grants, before = Set.of(free), now = list_unlocked(estate, roster, found)
+  var found = take_back_loans(estate, market, grants, alone)
+  reclaim(roster, free, edit found)
+  if not can_share(estate, market, roster) { return found }
+
+  var before = Set.of(free), now = list_unlocked(estate, roster, found)
   for _ in 0..max_resting_rounds {
     if now == before { break }
 
@@ -31,6 +33,7 @@ fn bring_to_rest(
     if list_unlocked(estate, roster, next) == now { break }
 
     next = keep_promises(estate, market, past, next, alone, list_covered(estate, alone))
+    next = take_back_loans(estate, market, next, alone)
     reclaim(roster, free, edit next)
     before = replace(edit now, list_unlocked(estate, roster, next))
     found = next
@@ -48,6 +51,7 @@ fn redo_as_rerun(
   roster: Roster,
   held: [Stake],
   found: [Grant],
+  alone: [Grant],
 ) -> List<Grant>? {
   if not held.any(stake => stake.holding.map(at => estate.holdings[at].since) == estate.date) {
     return none
@@ -58,7 +62,8 @@ fn redo_as_rerun(
 
   kept = stakes.settle(estate, roster, market, held)
   if has_gained(estate, market, kept, found) { return none }
-  plain = rework(estate, market, Past.new(estate, roster, held), kept, :for_rules)
+  ruled = rework(estate, market, Past.new(estate, roster, held), kept, :for_rules)
+  plain = take_back_loans(estate, market, ruled, alone)
   if list_unlocked(estate, roster, plain) == free { plain } else { none }
 }
 

@@ -7,7 +7,7 @@ part origins, recalls, slots
 
 import bitset { BitSet }
 import ./estate { Entitlement, Estate }
-import ./pool { Lot, Pool, Share }
+import ./pool { Handover, Lot, Pool, Share }
 import ./roster { Roster, Stake, list_lost }
 import ./rules { Grant }
 
@@ -291,7 +291,8 @@ pub fn Seating.reserve_for(edit self, needs: [Size]) {
 
 // Whether the installation's subsidiary is lending a license that would make room for it.
 pub fn Seating.has_lent_license_for(self, need: Size) -> Bool {
-  @pool.find_lent_room(@needs[need].group) is not none
+  var cleared = Set<Size>()
+  @pool.can_recall(@needs[need].group, edit cleared)
 }
 
 // Settles which entitlements stand behind each seat.
