@@ -218,7 +218,7 @@ report was made from:
 - That nobody has to buy while they lend a free license that would make room, if their other
   installations changed licenses, even borrowed ones. Where no license can be shared, the search is
   exact, and is tested against a maximum flow. Where one can, it can miss room that takes a different
-  choice of who shares. Nor does it always recall a license that its borrower's installations share,
+  choice of who shares. Nor does it recall a license that its borrower's installations share,
   just to free one that its owner has borrowed.
 - That nobody is moved onto a loan to lend their own license to someone who could have had another.
   Where licenses are shared, this is missed in about 1 in 4,000 small estates of servers. A held

@@ -21,8 +21,11 @@ pub fn Pool.plan_recall(
   may_go_without: fn(Size) -> Bool,
 ) -> List<Handover>? {
   var chain = List<Handover>(), last = waiting
-  while @find_chain(last, edit cleared, step => @is_recall(step)) is some(steps) {
-    for step in steps {
+  while @find_chain(last, edit cleared, step => @is_recall(step)) is some(nearest) {
+    // A borrower that may go without is the surest to let the chain end.
+    var tried = Set<Size>()
+    surest = @find_chain(last, edit tried, step => @is_recall(step) and may_go_without(step.giver))
+    for step in surest else nearest {
       chain.push(step)
       last = step.giver
       if chain.find_where(it => it.taker == step.giver) is some(at) { return copy chain[at..] }

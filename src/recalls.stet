@@ -78,7 +78,7 @@ fn Seating.trim(edit self, seat: Size, licenses: Int) {
 }
 
 // The seats that may go without their licenses, by group and then by the lot that they began on.
-// Those to lose them first come last.
+// Those to lose them first come last. A shared seat isn't one, since more would then be bought.
 type Losers = Map<Size, Map<Size, List<Size>>>
 
 // Recalls every loan that would cover more of its owner's installations, even by freeing a license
@@ -94,12 +94,17 @@ pub fn Seating.recall_through_loans(edit self, promised: Set<Size>) -> Bool {
   if waiting.is_empty() { return false }
 
   // A device's other installations wait for the next call, since they may share what's recalled.
-  var losers = @list_losers(promised), served = Set<Size>()
+  var losers = @list_losers(promised), served = Set<Size>(), refused = Set<Size>()
   for need in waiting.sorted_by(at => @needs[at].missing) {
-    if served.has(@needs[need].device) { continue }
+    Need { device, group, .. } = @needs[need]
+    if served.has(device) or refused.has(group) { continue }
     while not @is_covered(need) {
-      chain = @pool.plan_recall(@needs[need].group, edit cleared, it => losers.has(it)) else break
-      served.add(@needs[need].device)
+      chain = @pool.plan_recall(group, edit cleared, it => losers.has(it)) else {
+        refused.add(group)
+        break
+      }
+
+      served.add(device)
       if chain[0].taker == chain[chain.size - 1].giver {
         _ = @pool.hand_over(chain, Int.max_value())
       } else {
@@ -117,13 +122,9 @@ fn Seating.list_losers(self, promised: Set<Size>) -> Losers {
   for number in numbers.sorted_by(at => @rank_for_recall(at)) {
     Seat { members, group, origin, .. } = @seats[number]
     lot = origin?.lot else continue
-
-    // A chain is found for the seat's group, and says nothing of a member with a wider choice.
-    may_lose =
-      members.all(at => @needs[at].group == group and not promised.has(@needs[at].position))
-    if may_lose {
-      losers.get_or_insert(group, Map()).get_or_insert(lot, []).push(number)
-    }
+    [member] = members else continue
+    if promised.has(@needs[member].position) { continue }
+    losers.get_or_insert(group, Map()).get_or_insert(lot, []).push(number)
   }
 
   losers

@@ -63,7 +63,11 @@ fn redo_as_rerun(
   kept = stakes.settle(estate, roster, market, held)
   if has_gained(estate, market, kept, found) { return none }
   ruled = rework(estate, market, Past.new(estate, roster, held), kept, :for_rules)
-  plain = take_back_loans(estate, market, ruled, alone)
+
+  // Shared licenses may be put to another use than in the last run, and open a chain that it
+  // lacked.
+  is_shared = ruled.any(grant => grant.installations.size > 1)
+  plain = if is_shared { ruled } else { take_back_loans(estate, market, ruled, alone) }
   if list_unlocked(estate, roster, plain) == free { plain } else { none }
 }
 
