@@ -48,7 +48,7 @@ pub fn Pool.hand_over(edit self, chain: [Handover], wanted: Int) -> Int {
     @move(Move { group: taker, lot, licenses })
   }
 
-  @stuck.clear()
+  @stuck.fill(0)
   licenses
 }
 

@@ -28,7 +28,7 @@ type Visit { lot: Size, is_loan: Bool, from_visit: Size? }
 type Lending = to_nobody | to_anyone | in_place_of_a_loan
 
 // A state that `undo` can go back to.
-pub type Mark { move_count: Size, stuck: BitSet }
+pub type Mark { move_count: Size, stuck: List<u64> }
 
 pub type Pool {
   lots: List<Lot>,
@@ -41,7 +41,9 @@ pub type Pool {
   group_numbers: Map<(Size, List<u64>), Size> = Map(),
   lending: Lending = :to_nobody,
   reserved: BitSet = BitSet.new(),  // Lots that their owners still need.
-  stuck: BitSet = BitSet.new(),  // Full lots in which no room can be made, so searches skip them.
+  // A bit for each full lot in which no room can be made, so that searches skip it. Most of a large
+  // run is spent in those searches, so they read and mark it in place, a word at a time.
+  stuck: List<u64>,
   moves: List<Move> = [],
   pub readonly loan_count: Int = 0,
 }
@@ -52,6 +54,7 @@ pub fn Pool.new(take lots: List<Lot>) -> Pool {
     spare: lots.map(lot => lot.count),
     holders: lots.map(_ => Map<Size, Int>()),
     exits: lots.map(_ => Choices {}),
+    stuck: List.filled(lots.size.ceil_div(64), 0),
     lots,
   }
 }
@@ -141,7 +144,7 @@ pub fn Pool.release(edit self, group: Size, licenses: Int, first: Size? = none) 
     left -= share.licenses
   }
 
-  @stuck.clear()
+  @stuck.fill(0)
   shares
 }
 
@@ -160,7 +163,7 @@ pub fn Pool.undo(edit self, take mark: Mark) {
 pub fn Pool.open_lending(edit self) {
   @set_lending(:to_anyone)
   @reserved.clear()
-  @stuck.clear()
+  @stuck.fill(0)
 }
 
 // Stops loans from the lots in which a waiting group could find room.
@@ -168,7 +171,7 @@ pub fn Pool.reserve_for(edit self, waiting: Size) {
   if @lending is :to_nobody { return }
 
   @reserved.add_all(@room_for(waiting))
-  @stuck.clear()
+  @stuck.fill(0)
 }
 
 // A lot in which a waiting group could find room, and that's lent to another subsidiary. One that
@@ -207,7 +210,7 @@ pub fn Pool.return_loans(edit self) {
         // The loan goes back first, in case it would do for whoever has what this group could use.
         borrowed = copy @holders[lot].get(group) else continue
         @move(Move { group, lot, licenses: -borrowed })
-        @stuck.clear()
+        @stuck.fill(0)
         replaced = @draw(group, borrowed)
         @move(Move { group, lot, licenses: borrowed - replaced })
       }
@@ -238,54 +241,52 @@ fn Pool.borrowed_by(self, group: Size) -> BitSet {
 }
 
 // Searches breadth first for moves that give the group one more license. It tries every move onto
-// a group's own lots before the next loan.
+// a group's own lots before the next loan. The lots that it visits are stuck unless it finds some.
 fn Pool.find_path(edit self, start: Size) -> List<Move>? {
-  var visits = List<Visit>(), seen = copy @stuck, lots = BitSet.new()
+  var visits = List<Visit>()
 
   // These say whose moves to try next. The start is at -1, just before the visits.
   var next_own = -1, next_loan = -1
   loop {
     is_loan = next_own == visits.size
-    if is_loan and (@lending is :to_nobody or next_loan == visits.size) { break }
+    if is_loan and (@lending is :to_nobody or next_loan == visits.size) { return none }
     from_visit = Size.of(if is_loan { next_loan } else { next_own })
     if is_loan { next_loan += 1 } else { next_own += 1 }
 
-    @list_next_lots(start, from_visit.map(at => visits[at].lot), is_loan, edit lots)
-    lots.remove_all(seen)
-    seen.add_all(lots)
-    for lot in lots.iter() {
-      visits.push(Visit { lot, is_loan, from_visit })
-      if @spare[lot] > 0 { return @trace_back(start, visits) }
+    from = from_visit.map(at => visits[at].lot)
+    if from is some(lot) and @stale_exits.has(lot) { @refresh_exits(lot) }
+    if is_loan and from is none and not @may_borrow(start, none) { continue }
+
+    choices = if from is some(lot) { @exits[lot] } else { @groups[start].choices }
+    barred: [u64] = if is_loan or @is_outside_reserve(start, from) { @reserved.key() } else { [] }
+    for at, word in (if is_loan { choices.others } else { choices.own }).key() {
+      var unseen = word & ~@stuck[at] & ~(barred.get(at) else 0)
+      while unseen != 0 {
+        lot = 64 * at + Int(unseen.trailing_zeros())
+        visits.push(Visit { lot, is_loan, from_visit })
+        if @spare[lot] > 0 {
+          for visit in visits { @stuck[visit.lot / 64] &= ~(1 << (visit.lot % 64)) }
+
+          return @trace_back(start, visits)
+        }
+
+        @stuck[at] |= 1 << (lot % 64)
+        unseen &= unseen - 1
+      }
     }
   }
-
-  @stuck = seen
-  none
 }
 
-// Sets `lots` to those that a lot's holders may move onto, or with no lot, those for `start`.
-fn Pool.list_next_lots(edit self, start: Size, from: Size?, is_loan: Bool, edit lots: BitSet) {
-  if from is some(lot) { @refresh_exits(lot) }
-  choices = if from is some(lot) { @exits[lot] } else { @groups[start].choices }
-  lots.clear()
-  if is_loan and from is none and not @may_borrow(start, none) { return }
-  lots.add_all(if is_loan { choices.others } else { choices.own })
-
-  // Room that can be made in a reserved lot is for its owner's waiting groups. So a path can begin
-  // among such lots, but can't enter them later. Nor can a group that has other lots of its own,
-  // since those would then make room too, and may be lent.
-  is_outside = if from is some(lot) {
-    not @reserved.has(lot)
-  } else {
-    not @reserved.has_all(choices.own)
-  }
-
-  if is_loan or is_outside { lots.remove_all(@reserved) }
+// Room that can be made in a reserved lot is for its owner's waiting groups. So a path can begin
+// among such lots, but can't enter them later. Nor can a group that has other lots of its own,
+// since those would then make room too, and may be lent.
+fn Pool.is_outside_reserve(self, start: Size, from: Size?) -> Bool {
+  if from is some(lot) { return not @reserved.has(lot) }
+  not @reserved.has_all(@groups[start].choices.own)
 }
 
 fn Pool.refresh_exits(edit self, lot: Size) {
-  if not @stale_exits.remove(lot) { return }
-
+  @stale_exits.remove(lot)
   var exits = Choices {}
   for holder, _ in @holders[lot] {
     exits.own.add_all(@groups[holder].choices.own)
