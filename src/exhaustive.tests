@@ -1,6 +1,7 @@
 // Measures the search against one that tries every assignment.
 
 import ./assignment { assign }
+import ./coverage
 import ./estate { Entitlement, Estate, Installation, Name }
 import ./model { could_use, is_loan, lacking, spare }
 import ./rules { Grant }
@@ -346,4 +347,57 @@ test "the savings leave no waste in any fair assignment, and nobody worse off" {
       }
     })
   }
+}
+
+// Whether each holding has a license behind something on its holder.
+fn keeps_holders(estate: Estate, grants: [Grant]) -> Bool {
+  estate.holdings.all(holding => {
+    grants.any(grant => {
+      estate.entitlements[grant.entitlement].id == holding.entitlement
+        and grant.installations.any(at => estate.installations[at].device == holding.holder)
+    })
+  })
+}
+
+// Whether a holder is left uncovered without its license, though an assignment in which every
+// holder keeps its own would leave as little to buy.
+fn moves_needlessly(estate: Estate) -> Bool {
+  grants = assign(estate)
+  var has_lost = false, could_have_stayed = false
+  for at, installed in estate.installations {
+    for number, holding in estate.holdings {
+      bought = estate.entitlements.first_where(it => it.id == holding.entitlement) else continue
+      is_needed = installed.device == holding.holder and could_use(installed, bought)
+      has_left = not grants.any(grant => grant.holding == number)
+      if is_needed and has_left and lacking(estate, grants, at) > 0 { has_lost = true }
+    }
+  }
+
+  if not has_lost { return false }
+  to_buy = scores(estate, grants, :to_buy).sum()
+  each_assignment(estate, tried => {
+    if keeps_holders(estate, tried) and scores(estate, tried, :to_buy).sum() <= to_buy {
+      could_have_stayed = true
+    }
+  })
+
+  could_have_stayed
+}
+
+test "a person's device doesn't lose its license if as little could be bought without that" {
+  set_time_limit(120s)
+  misses = List.filled_by(20_000, seed => seed).filter(seed => {
+    var estate = worlds.one_person(seed)
+    estate.entitlements.truncate(3)
+    earlier = Estate {
+      ..estate,
+      installations: estate.installations[..2],
+      date: samples.day("01-01"),
+    }
+
+    holdings = coverage.cover(earlier).holdings else panic("there's a date")
+    moves_needlessly(Estate { ..estate, holdings, date: samples.day("02-01") })
+  })
+
+  expect misses == []
 }
