@@ -21,8 +21,9 @@ None.
    Unless more of its installations are then covered, it has no more to buy either.
 10. A locked license never changes holder, and is dropped only when its count is cut. It serves its
     holder's installations before any free license does.
-11. A free license leaves its holder only if it's no longer needed there, or in a rearrangement that
-    leaves less to buy, covers more while uncovering nothing, or keeps one of these rules.
+11. A free license leaves a holder that still needs it only to leave less to buy, to cover more while
+    uncovering nothing, or to keep one of these rules. A gain that a change of second device would
+    bring as well is no reason.
 12. A second device is covered only while its license covers something on the holder.
 13. Running the same estate and date again with its report's holdings, with the lists in any order,
     changes no holding unless more is then covered or less is left to buy.
@@ -35,7 +36,7 @@ None.
   alone, so that a rerun would have to move cores between its servers for no gain. So where some of
   a product's holdings began on the estate's own date, and nothing else calls for a change, those
   moves wait for a run on a later date.
-- Spares are handed out and lent before any held license moves. So a purchaser's new installation
+- Spares are handed out and lent, and second devices changed, before any held license moves. So a purchaser's new installation
   may borrow a spare, though recalling a free loan or rearranging its own licenses would have spared
   it the charge.
 - A subsidiary's locked loans count toward what it would cover alone, and its free ones don't. So

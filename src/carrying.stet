@@ -1,5 +1,5 @@
 // Carries on from the last assignment. Held licenses are put to use where they are, and the spares
-// then go to what's still uncovered. Only after that may free licenses move.
+// and second devices then go to what's still uncovered. Only after that may free licenses move.
 //
 // The locked licenses are withheld from each market, so their grants don't draw on its stock.
 
@@ -60,7 +60,13 @@ fn pass_over(
   }
 
   all_promised = promised.union(list_covered(estate, alone))
-  found = rework(estate, market, past, add_spares(estate, market, kept), :for_gain(all_promised))
+  found = rework(
+    estate,
+    market,
+    past,
+    stay_put(estate, market, kept, all_promised),
+    :for_gain(all_promised),
+  )
   Proposal { shared: keep_promises(estate, market, past, found, alone, all_promised), alone }
 }
 
@@ -83,9 +89,19 @@ fn has_one_subsidiary(estate: Estate, market: Market) -> Bool {
     and market.entitlements.all(at => estate.entitlements[at].owner == first)
 }
 
-// Covers what it can without touching the grants.
-fn add_spares(estate: Estate, market: Market, grants: [Grant]) -> List<Grant> {
-  grants + serve(estate, market.left_by(estate, grants)).shared
+// Covers what it can while the kept licenses stay with their holders. That's with the spares, and
+// by changing second devices, which would otherwise pass for a gain from moving a license.
+fn stay_put(estate: Estate, market: Market, kept: [Grant], promised: Set<Size>) -> List<Grant> {
+  added = serve(estate, market.left_by(estate, kept)).shared
+  has_free_pair = kept.any(grant => {
+    estate.entitlements[grant.entitlement].second_device and not rules.check_locked(estate, grant)
+  })
+
+  if not has_free_pair { return kept + added }
+
+  var seating = Seating.around(estate, market, copy kept, added)
+  workstations.lend(estate, edit seating, promised)
+  seating.into_grants_at_origins()
 }
 
 // Why free licenses may move. No trade for a gain uncovers the installations that are promised.

@@ -8,7 +8,23 @@ pub data Origin { lot: Size, holding: Size? }
 
 // Locked grants stay out of the pool, so the search can't move them.
 pub fn Seating.carry_on(estate: Estate, market: Market, grants: [Grant]) -> Seating {
-  var locked = grants.filter(grant => rules.check_locked(estate, grant))
+  locked = grants.filter(grant => rules.check_locked(estate, grant))
+  Seating.around(
+    estate,
+    market,
+    locked,
+    grants.filter(grant => not rules.check_locked(estate, grant)),
+  )
+}
+
+// Treats the `fixed` grants as locked, so that only their second devices can change.
+pub fn Seating.around(
+  estate: Estate,
+  market: Market,
+  take fixed: List<Grant>,
+  grants: [Grant],
+) -> Seating {
+  var locked = fixed
   seconds = split_off_seconds(estate, edit locked)
   var seating = Seating.new(estate, market.left_by(estate, locked))
   seating.is_carrying_on = true
@@ -18,7 +34,6 @@ pub fn Seating.carry_on(estate: Estate, market: Market, grants: [Grant]) -> Seat
 
   seating.add_slots(estate, seconds)
   for grant in grants {
-    if rules.check_locked(estate, grant) { continue }
     members = grant.installations.map(position => seating.need_at[position])
     origin = Origin { lot: seating.lot_of[grant.entitlement], holding: grant.holding }
     group = seating.group_of(members)

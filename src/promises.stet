@@ -12,7 +12,7 @@ fn stand_alone(estate: Estate, market: Market, past: Past, grants: [Grant]) -> L
   var alone = List<Grant>(), subsidiaries = split_by_subsidiary(estate, market)
   for edit own in subsidiaries {
     subsidiary = estate.installations[own.installations.first() else continue].subsidiary
-    start = add_spares(estate, own, kept.get(subsidiary) else [])
+    start = stay_put(estate, own, kept.get(subsidiary) else [], Set())
 
     // Ties go to what's covered now, and then by id, or a reordered list could break a promise.
     own.entitlements.sort_by(at => estate.entitlements[at].id[..])

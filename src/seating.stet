@@ -7,6 +7,7 @@ part origins, recalls, slots
 
 import bitset { BitSet }
 import ./estate { Entitlement, Estate }
+import ./holdings
 import ./pool { Handover, Lot, Pool, Share }
 import ./roster { Roster, Stake, list_lost }
 import ./rules { Grant }

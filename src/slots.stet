@@ -1,5 +1,6 @@
 // A locked license stays on its holder, but its second device may change. So a seat on one device
-// can ride on such a license, in place of drawing one from the pool.
+// can ride on such a license, in place of drawing one from the pool. `Seating.around` treats free
+// licenses in the same way.
 
 part of seating
 
@@ -12,7 +13,7 @@ fn split_off_seconds(estate: Estate, edit locked: List<Grant>) -> Map<Size, List
   var seconds = Map<Size, List<Size>>()
   for place, edit grant in locked {
     if not estate.entitlements[grant.entitlement].second_device { continue }
-    holder = estate.holdings[grant.holding else panic("a locked license is held")].holder
+    holder = holdings.holder_of(estate, grant)
     seconds[place] = grant.installations.filter(at => estate.installations[at].device != holder)
     grant.installations.retain(at => estate.installations[at].device == holder)
   }

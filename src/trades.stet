@@ -16,10 +16,11 @@ fn trade(edit seating: Seating, holders: [Holder], promised: BitSet) -> Bool {
     shape = shape_of(seating, holder, promised)
     if refused.has(shape) { continue }
 
-    var tried = Set<(Size, Size)>(), has_changed = false
+    var tried = Set<(Size, Size, Size?)>(), has_changed = false
     for need in holder {
       seat = seat_of(seating, need) else continue
-      sort = (seating.seats[seat].group, seating.seats[seat].members.size)
+      Seat { group, members, slot, .. } = seating.seats[seat]
+      sort = (group, members.size, slot)
       if tried.has(sort) { continue }
       if trade_seat(edit seating, holder, seat, edit waitlists, promised) {
         has_changed = true
@@ -75,17 +76,23 @@ fn trade_seat(
   edit waitlists: List<Waitlist>,
   promised: BitSet,
 ) -> Bool {
-  // If the seat could simply move, or only rides, then it's not what anyone is waiting for.
-  if seating.seats[seat].slot is not none or seating.has_room(seating.seats[seat].group) {
-    return false
-  }
+  // If the seat could simply move, then it's not what anyone is waiting for.
+  is_rider = seating.seats[seat].slot is not none
+  if not is_rider and seating.has_room(seating.seats[seat].group) { return false }
 
   before = seating.cost()
   members = copy seating.seats[seat].members
   is_kept = seating.attempt((edit trial) => {
     trial.remove(seat)
-    if not seat_waiting(edit trial, edit waitlists) { return false }
+    has_taker = if is_rider {
+      replace_second(edit trial, holder, members)
+    } else {
+      seat_waiting(edit trial, edit waitlists)
+    }
+
+    if not has_taker { return false }
     _ = fill(edit trial, [holder])
+    if is_rider and trial.to_buy >= before.0 { return false }
     is_better(trial, before, members) and members.all(need => {
       trial.is_covered(need) or not (promised.has(need) or trial.has_lent_license_for(need))
     })
@@ -93,6 +100,13 @@ fn trade_seat(
 
   if is_kept { seating.reserve_for(members) }
   is_kept
+}
+
+// Offers the slot that these members have left to their holder's other installations.
+fn replace_second(edit seating: Seating, holder: Holder, members: [Size]) -> Bool {
+  device = seating.needs[members[0]].device
+  others = holder.filter(need => seating.needs[need].device != device)
+  not others.is_empty() and fill(edit seating, [others])
 }
 
 // Held licenses move only to leave less to buy, or to cover more while uncovering nothing.

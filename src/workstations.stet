@@ -9,7 +9,7 @@ part trades
 import bitset { BitSet }
 import ./estate { Estate }
 import ./rules { Grant }
-import ./seating { Market, Reach, Seating }
+import ./seating { Market, Reach, Seat, Seating }
 
 // Each recalled license makes its holder look at all of its installations again. So an account with
 // thousands does that for this many at a time.
