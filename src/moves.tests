@@ -1,8 +1,11 @@
 // A license mustn't be taken from a holder that still needs it, for no gain.
 
+import time { Date }
 import ./coverage { Report, cover }
 import ./estate { Count, Entitlement, Estate, Holding, Installation, Name }
-import ./samples { bought, desktop, held, older, on_day, with_downgrade, with_second_device }
+import ./samples {
+  bought, desktop, held, limited_to, older, on_day, with_downgrade, with_second_device,
+}
 
 fn holdings_of(report: Report) -> List<Holding> { report.holdings else panic("there's a date") }
 
@@ -54,4 +57,58 @@ test "a thousand desks keep their licenses" {
   expect Set.of(holdings_of(report)).has_all(Set.of(estate.holdings))
   expect changes_in(report).sorted() == List.filled_by(1000, n => "old 1 for a{n}").sorted()
   expect to_buy(report) == 1000
+}
+
+// The estate's reports for two years, each carried on from the last.
+fn run_monthly(given: Estate) -> List<Report> {
+  var estate = given, reports = List<Report>()
+  for month in 0..24 {
+    estate.date = Date.parse("{2027 + month / 12}-{(month % 12 + 1).zero_pad(2)}-01")
+    reports.push(cover(estate))
+    estate.holdings = holdings_of(reports[month])
+  }
+
+  reports
+}
+
+// Installations of A's such as "x1", where the letter is the device and the digit is the version.
+fn installed(ids: Str) -> List<Installation> {
+  ids.words().map(id => Installation { ..desktop(id, "A"), device: id[..1], version: id[1..] })
+}
+
+test "a workstation's license doesn't go back and forth in an estate that never changes" {
+  var installations = installed("p2 p1 q2 q1 r2 r3 r1 s4 s1 b1 x1 x2 y1 y2")
+  for edit it in installations {
+    if ["p", "q"].has(it.device) { (it.user, it.territory) = ("ann", "US") }
+    if ["s", "b"].has(it.device) { it.territory = "FR" }
+    if it.device == "b" { it.subsidiary = "B" }
+  }
+
+  french = limited_to(["FR"], with_downgrade(bought("fr", "A", 1, :device)))
+  wide = with_second_device(bought("wide", "A", 3, :device))
+  entitlements: List<Entitlement> = [
+    Entitlement { ..french, version: "3" },
+    Entitlement { ..wide, version: "4", downgrades: ["1", "2", "3"] },
+    limited_to(["US"], with_downgrade(bought("us", "B", 2, :device))),
+  ]
+
+  reports = run_monthly(Estate { entitlements, installations, holdings: [held("wide", "s")] })
+  expect reports.all(report => count_covered(report) == 12 and to_buy(report) == 2)
+  expect reports[1..].flat_map(changes_in) == []
+}
+
+test "a server's cores don't go back and forth in an estate that never changes" {
+  installations = installed("x1 x2 z2 y2 y1").map(it => {
+    Installation { ..it, cores: if it.device == "z" { 4 } else { 8 } }
+  })
+
+  entitlements: List<Entitlement> = [
+    Entitlement { ..bought("old", "A", 8, :core), version: "1" },
+    with_downgrade(bought("new", "A", 1, :core)),
+    with_downgrade(bought("lent", "B", 6, :core)),
+  ]
+
+  reports = run_monthly(Estate { entitlements, installations })
+  expect reports.all(report => count_covered(report) == 2 and to_buy(report) == 18)
+  expect reports[1..].flat_map(changes_in) == []
 }
