@@ -340,3 +340,25 @@ test "if no license can be shared, none moves unless that keeps a rule or gains 
     }
   }
 }
+
+// Whether the estate stops changing within a year, if it has no locks and stays as it is.
+fn comes_to_rest(seed: Int, undated: Estate) -> Bool {
+  date = samples.day("01-01")
+  var holdings = holdings_of(cover(Estate { ..worlds.thinned(seed, undated), date }))
+  for month in 2..=12 {
+    report = cover(Estate { ..undated, date: samples.day("{month.zero_pad(2)}-01"), holdings })
+    if holdings_of(report) == holdings { return true }
+    holdings = holdings_of(report)
+  }
+
+  false
+}
+
+test "an estate that never changes soon has no changes to make" {
+  set_time_limit(120s)
+  for seed in 0..1000 {
+    for estate in [worlds.mixed(seed, 40), worlds.tangled(seed, 40), worlds.unshared(seed, 40)] {
+      expect comes_to_rest(seed, estate)
+    }
+  }
+}
