@@ -36,6 +36,10 @@ pub fn Seating.around(
   for grant in grants {
     members = grant.installations.map(position => seating.need_at[position])
     origin = Origin { lot: seating.lot_of[grant.entitlement], holding: grant.holding }
+    if grant.holding is not none {
+      for member in members { seating.needs[member].was_served = true }
+    }
+
     group = seating.group_of(members)
     seating.place(Seat { members, group, licenses: grant.licenses, origin }, origin.lot)
   }

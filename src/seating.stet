@@ -59,6 +59,7 @@ pub data Need {
   missing: Int,
   seats: List<Size> = [],
   slots: List<Size> = [],       // Those that it could ride on.
+  was_served: Bool = false,     // Whether it began with a free license that was held.
   has_lost_loan: Bool = false,  // If so, it goes before the others that wait.
 }
 
@@ -89,6 +90,7 @@ pub type Seating {
   has_several_subsidiaries: Bool = false,
   // The rest is only for a seating that carries on from earlier grants.
   pub readonly is_carrying_on: Bool = false,
+  pub readonly still_served: Int = 0,  // The licenses behind the needs that were served.
   locked: List<Grant> = [],
   slots: List<Slot> = [],
   need_at: Map<Size, Size> = Map(),  // By position in the estate, and likewise each lot.
@@ -340,5 +342,6 @@ fn Seating.add_missing(edit self, seat: Size, licenses: Int) {
     @needs[member].missing += licenses
     @missing += licenses
     if not @needs[member].is_copy { @to_buy += licenses }
+    if @needs[member].was_served { @still_served -= licenses }
   }
 }

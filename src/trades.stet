@@ -3,8 +3,12 @@
 
 part of workstations
 
-// Bundles that need a license of the same group, would gain as much by it, and would free as many.
-type Waitlist { group: Size, gain: Int, freed: Size, bundles: Deque<List<Size>> = Deque() }
+// What a seat would bring: its gain, the installations that lost a held license and would be
+// covered again, and the seats that it would replace.
+type Prospect { gain: Int, regained: Size, freed: Size }
+
+// Bundles that need a license of the same group, and have the same prospect.
+type Waitlist { group: Size, prospect: Prospect, bundles: Deque<List<Size>> = Deque() }
 
 // Tries trading each seat, and returns whether any trade stood. What's in `promised` stays covered.
 fn trade(edit seating: Seating, holders: [Holder], promised: BitSet) -> Bool {
@@ -35,22 +39,28 @@ fn trade(edit seating: Seating, holders: [Holder], promised: BitSet) -> Bool {
   has_traded
 }
 
-// The bundles that are waiting for a seat, with the largest first. In a tie, one that replaces its
-// holder's other seats goes first, since whoever gives up a seat for it may need those.
+// The bundles that are waiting for a seat, with the largest first. In a tie, one that lost a held
+// license goes first. Next is one that replaces its holder's other seats, since whoever gives up a
+// seat for it may need those.
 fn list_waiting(edit seating: Seating, holders: [Holder]) -> List<Waitlist> {
-  var waitlists = Map<(Size, Int, Size), Waitlist>()
+  var waitlists = Map<(Size, Prospect), Waitlist>()
   for holder in holders {
     if holder.all(need => seating.is_covered(need)) { continue }
     for bundle in list_bundles(seating, holder) {
       Offer { members, gain, replaces } = make_offer(seating, bundle)
       if gain == 0 { continue }
       group = seating.group_of(members)
-      empty = Waitlist { group, gain, freed: replaces.size }
-      waitlists.get_or_insert((group, gain, replaces.size), empty).bundles.push_back(members)
+      regained = members.count(at => seating.needs[at].was_served and not seating.is_covered(at))
+      prospect = Prospect { gain, regained, freed: replaces.size }
+      edit waitlist = waitlists.get_or_insert((group, prospect), Waitlist { group, prospect })
+      waitlist.bundles.push_back(members)
     }
   }
 
-  waitlists.values().sorted_by(waitlist => (-waitlist.gain, -waitlist.freed))
+  waitlists.values().sorted_by(waitlist => {
+    Prospect { gain, regained, freed } = waitlist.prospect
+    (-gain, -regained, -freed)
+  })
 }
 
 // Holders with the same shape can make the same trades.
@@ -63,6 +73,7 @@ fn shape_of(seating: Seating, holder: Holder, promised: BitSet) -> List<Int> {
     shape.push(if seat is none { -1 } else { seats.get_or_insert(seat, seats.size) })
     shape.push(seating.worth(need))
     shape.push(Int(promised.has(need)))
+    shape.push(Int(seating.needs[need].was_served))
     for slot in seating.needs[need].slots { shape.push(-1 - slot) }
   }
 
@@ -81,6 +92,7 @@ fn trade_seat(
   if not is_rider and seating.has_room(seating.seats[seat].group) { return false }
 
   before = seating.cost()
+  served = seating.still_served
   members = copy seating.seats[seat].members
   is_kept = seating.attempt((edit trial) => {
     trial.remove(seat)
@@ -93,7 +105,7 @@ fn trade_seat(
     if not has_taker { return false }
     _ = fill(edit trial, [holder])
     if is_rider and trial.to_buy >= before.0 { return false }
-    is_better(trial, before, members) and members.all(need => {
+    is_better(trial, before, served, members) and members.all(need => {
       trial.is_covered(need) or not (promised.has(need) or trial.has_lent_license_for(need))
     })
   })
@@ -109,10 +121,12 @@ fn replace_second(edit seating: Seating, holder: Holder, members: [Size]) -> Boo
   not others.is_empty() and fill(edit seating, [others])
 }
 
-// Held licenses move only to leave less to buy, or to cover more while uncovering nothing.
-fn is_better(trial: Seating, before: (Int, Int, Int, Int), traded: [Size]) -> Bool {
+// Held licenses move only to leave less to buy, or to cover more while uncovering nothing. One that
+// an earlier trade took is given back if no more is then bought.
+fn is_better(trial: Seating, before: (Int, Int, Int, Int), served: Int, traded: [Size]) -> Bool {
   if not trial.is_carrying_on { return trial.cost() < before }
-  trial.to_buy < before.0 or traded.all(need => trial.is_covered(need))
+  (trial.to_buy, -trial.still_served) < (before.0, -served)
+    or traded.all(need => trial.is_covered(need))
 }
 
 // Seats the first waiting bundle that there's room for, and returns whether there was one.
@@ -121,7 +135,7 @@ fn seat_waiting(edit seating: Seating, edit waitlists: List<Waitlist>) -> Bool {
     if waitlist.bundles.is_empty() or not seating.has_room(waitlist.group) { continue }
     while waitlist.bundles.first() is some(bundle) {
       offer = make_offer(seating, bundle)
-      if offer.gain >= waitlist.gain and take_offer(edit seating, offer) { return true }
+      if offer.gain >= waitlist.prospect.gain and take_offer(edit seating, offer) { return true }
       _ = waitlist.bundles.pop_front()
     }
   }
