@@ -39,6 +39,8 @@ None.
 - Spares are handed out and lent, and second devices changed, before any held license moves. So a purchaser's new installation
   may borrow a spare, though recalling a free loan or rearranging its own licenses would have spared
   it the charge.
+- Where a subsidiary could do equally well alone in two ways, rule 9 goes by the one that covers
+  what's covered already.
 - A subsidiary's locked loans count toward what it would cover alone, and its free ones don't. So
   its own cores may leave a server that also needs a free loan, for one that they complete by
   themselves.
@@ -68,7 +70,8 @@ None.
 - The charges as a whole aren't minimized.
 - When cores are scarce, the servers that lack the fewest go first, counting the version that lacks
   most. In a tie, the one with more to buy across its versions does. Other ties go by the order of
-  the input, so the same input always gives the same report. Rule 11 outranks all of this order.
+  the input, so the same input always gives the same report. Rule 11 outranks all of this order, and
+  so does rule 9.
 - The shortfall is in device and core licenses with no further rights, for each version and
   territory. Licenses with user, second-device or downgrade rights may do the job with fewer.
 - A borrower whose loan is recalled is served before the others that wait.

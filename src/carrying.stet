@@ -104,7 +104,8 @@ fn stay_put(estate: Estate, market: Market, kept: [Grant], promised: Set<Size>) 
   seating.into_grants_at_origins()
 }
 
-// Why free licenses may move. No trade for a gain uncovers the installations that are promised.
+// Why free licenses may move. No trade for a gain uncovers the installations that are promised, and
+// servers that are promised are completed first.
 type Moves = for_rules | for_gain(promised: Set<Size>)
 
 // Moves free licenses where a rule calls for it, and perhaps for a gain.
@@ -118,7 +119,7 @@ fn rework(
   var seating = Seating.carry_on(estate, market, grants)
   if market.has_servers {
     servers.recall_loans(edit seating)
-    if moves is :for_gain(_) { servers.lend(edit seating) }
+    if moves is :for_gain(promised) { servers.lend(edit seating, promised) }
   } else {
     workstations.recall_loans(estate, edit seating)
     if moves is :for_gain(promised) { workstations.lend(estate, edit seating, promised) }

@@ -20,10 +20,31 @@ fn stand_alone(estate: Estate, market: Market, past: Past, grants: [Grant]) -> L
       if covered.has(at) { (false, estate.installations[at].id[..]) } else { (true, "") }
     })
 
-    alone.append(rework(estate, own, past, start, :for_gain(Set())))
+    alone.append(rework_alone(estate, own, past, start, covered))
   }
 
   alone
+}
+
+// Cores may complete either of two servers, and a promise to each in turn would move them back and
+// forth. So if the servers that are `covered` now would do as well, the promise goes to them.
+fn rework_alone(
+  estate: Estate,
+  own: Market,
+  past: Past,
+  start: [Grant],
+  covered: Set<Size>,
+) -> List<Grant> {
+  found = rework(estate, own, past, start, :for_gain(Set()))
+  if not own.has_servers { return found }
+  completed = list_covered(estate, found).difference(list_covered(estate, start))
+  if covered.has_all(completed) { return found }
+
+  favored = Set.of(own.installations.filter(at => covered.has(at)))
+  tied = rework(estate, own, past, start, :for_gain(favored))
+  is_as_good = list_covered(estate, tied).size >= list_covered(estate, found).size
+    and count_to_buy(estate, own, tied) <= count_to_buy(estate, own, found)
+  if is_as_good { tied } else { found }
 }
 
 // Changes the grants so that they cover all that `alone` does, and spares the rest of `promised` if

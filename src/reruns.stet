@@ -78,6 +78,10 @@ fn has_gained(estate: Estate, market: Market, before: [Grant], after: [Grant]) -
   now.needs.size < was.needs.size or now.to_buy < was.to_buy
 }
 
+fn count_to_buy(estate: Estate, market: Market, grants: [Grant]) -> Int {
+  Seating.new(estate, market.left_by(estate, grants)).to_buy
+}
+
 fn list_unlocked(estate: Estate, roster: Roster, grants: [Grant]) -> Set<Stake> {
   Set.of(roster.stakes_in(estate, grants).filter(stake => not stake.is_locked(estate)))
 }

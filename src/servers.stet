@@ -39,7 +39,7 @@ pub fn cover_alone(estate: Estate, market: Market) -> List<Grant> {
 // Covers more by lending. Whatever the subsidiaries' own grants cover stays covered.
 pub fn cover_with_loans(estate: Estate, market: Market, own_grants: [Grant]) -> List<Grant> {
   var seating = Seating.resume(estate, market, own_grants)
-  lend(edit seating)
+  lend(edit seating, Set())
   seating.into_grants()
 }
 
@@ -52,9 +52,14 @@ pub fn recall_loans(edit seating: Seating) {
   })
 }
 
-// Covers more by lending and moving licenses, and uncovers nothing.
-pub fn lend(edit seating: Seating) {
-  servers = list_nearest_first(seating)
+// Covers more by lending and moving licenses, and uncovers nothing. The installations at the
+// `promised` positions are completed first.
+pub fn lend(edit seating: Seating, promised: Set<Size>) {
+  servers = list_nearest_first(seating).sorted_by(server => {
+    not server.any(
+      need => not seating.is_covered(need) and promised.has(seating.needs[need].position)
+    )
+  })
 
   // Cores that cover nothing yet go back, since with a loan they may complete a different server.
   idle = servers.filter(server => covered_on(seating, server).is_empty())
