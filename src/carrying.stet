@@ -13,17 +13,18 @@ fn Past.new(estate: Estate, roster: Roster, held: [Stake]) -> Past {
   Past { roster, free: free.group_by(stake => stake.entitlement) }
 }
 
+// A proposal, and the grants as they were before any held license moved.
+type Pass { alone: List<Grant>, shared: List<Grant>, unmoved: List<Grant> }
+
 fn carry_on(estate: Estate, market: Market, roster: Roster, held: [Stake]) -> Proposal {
-  Proposal { alone, shared } = take if held.is_empty() {
-    begin(estate, market, roster)
-  } else {
-    pass_over(estate, market, roster, held, promised: Set())
+  if held.is_empty() {
+    Proposal { alone, shared } = take begin(estate, market, roster)
+    return Proposal { shared: bring_to_rest(estate, market, roster, held, shared, alone), alone }
   }
 
-  found = bring_to_rest(estate, market, roster, held, shared, alone)
-  rerun = redo_as_rerun(estate, market, roster, held, found, alone)
-    else return Proposal { alone, shared: found }
-  Proposal { alone: [], shared: rerun }
+  Pass { alone, shared, unmoved } = take pass_over(estate, market, roster, held, promised: Set())
+  found = Proposal { shared: bring_to_rest(estate, market, roster, held, shared, alone), alone }
+  redo_for_rules(estate, market, roster, held, unmoved, found) else found
 }
 
 // Makes a first assignment, and then the gains that a run which carried on from it would find.
@@ -50,7 +51,7 @@ fn pass_over(
   roster: Roster,
   held: [Stake],
   promised: Set<Size>,
-) -> Proposal {
+) -> Pass {
   past = Past.new(estate, roster, held)
   kept = stakes.settle(estate, roster, market, held)
   alone = if has_one_subsidiary(estate, market) {
@@ -60,14 +61,9 @@ fn pass_over(
   }
 
   all_promised = promised.union(list_covered(estate, alone))
-  found = rework(
-    estate,
-    market,
-    past,
-    stay_put(estate, market, kept, all_promised),
-    :for_gain(all_promised),
-  )
-  Proposal { shared: keep_promises(estate, market, past, found, alone, all_promised), alone }
+  unmoved = stay_put(estate, market, kept, all_promised)
+  found = rework(estate, market, past, unmoved, :for_gain(all_promised))
+  Pass { shared: keep_promises(estate, market, past, found, alone, all_promised), alone, unmoved }
 }
 
 // Whether one license might cover two of the market's installations.

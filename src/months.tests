@@ -341,24 +341,38 @@ test "if no license can be shared, none moves unless that keeps a rule or gains 
   }
 }
 
-// Whether the estate stops changing within a year, if it has no locks and stays as it is.
-fn comes_to_rest(seed: Int, undated: Estate) -> Bool {
+type Course = comes_to_rest | goes_back | moves_on
+
+// What an estate's holdings do within a year, if it has no locks and stays as it is.
+fn course_of(seed: Int, undated: Estate) -> Course {
   date = samples.day("01-01")
   var holdings = holdings_of(cover(Estate { ..worlds.thinned(seed, undated), date }))
+  var net_changes = Map<(Text, Text, Text), Int>(), seen = List<Map<(Text, Text, Text), Int>>()
   for month in 2..=12 {
     report = cover(Estate { ..undated, date: samples.day("{month.zero_pad(2)}-01"), holdings })
-    if holdings_of(report) == holdings { return true }
+    if holdings_of(report) == holdings { return :comes_to_rest }
     holdings = holdings_of(report)
+
+    seen.push(net_changes)
+    for it in report.changes else [] {
+      net_changes.get_or_insert((it.entitlement, it.subsidiary, it.holder), 0) += it.licenses
+    }
+
+    net_changes.retain((_, licenses) => licenses != 0)
+    if seen.has(net_changes) { return :goes_back }
   }
 
-  false
+  :moves_on
 }
 
-test "an estate that never changes soon has no changes to make" {
+// A run gives back a server's needless cores for only so many rounds, and the next one goes on.
+test "an estate that never changes never goes back to earlier holdings, and soon comes to rest" {
   set_time_limit(120s)
   for seed in 0..1000 {
     for estate in [worlds.mixed(seed, 40), worlds.tangled(seed, 40), worlds.unshared(seed, 40)] {
-      expect comes_to_rest(seed, estate)
+      course = course_of(seed, estate)
+      is_vast = estate.installations.any(it => it.required() >= 1 << 40)
+      expect course == :comes_to_rest or (course == :moves_on and is_vast)
     }
   }
 }

@@ -42,40 +42,59 @@ fn bring_to_rest(
   found
 }
 
-// A run keeps the promises that go with the holdings that it's given, and its own holdings may make
-// new ones. So if some began on the estate's date, those promises don't move licenses for no gain.
-// This returns the grants without such moves, or none if there weren't any.
-fn redo_as_rerun(
+// A later step can take back an earlier one's gain, and leave its moves behind. So if what was
+// `found` gains nothing, this tries for a proposal with only the moves that the rules call for.
+fn redo_for_rules(
   estate: Estate,
   market: Market,
   roster: Roster,
   held: [Stake],
-  found: [Grant],
+  unmoved: [Grant],
+  found: Proposal,
+) -> Proposal? {
+  has_moved = list_unlocked(estate, roster, found.shared) != list_unlocked(estate, roster, unmoved)
+  if not has_moved or has_gained(estate, market, unmoved, found.shared) { return none }
+
+  ruled = rework(estate, market, Past.new(estate, roster, held), unmoved, :for_rules)
+  if keep_as_rerun(estate, market, roster, held, ruled, found.alone) is some(kept) {
+    return Proposal { shared: kept }
+  }
+
+  shared = bring_to_rest(estate, market, roster, held, ruled, found.alone)
+  is_as_good = not has_gained(estate, market, shared, found.shared)
+    and list_covered(estate, shared).has_all(list_covered(estate, found.alone))
+  if is_as_good { Proposal { alone: found.alone, shared } } else { none }
+}
+
+// A run keeps the promises that go with the holdings that it's given, and its own holdings may make
+// new ones. So if some began on the estate's date, those promises don't move licenses for no gain.
+// This returns the grants of such a run, unless another rule changes a holding.
+fn keep_as_rerun(
+  estate: Estate,
+  market: Market,
+  roster: Roster,
+  held: [Stake],
+  ruled: [Grant],
   alone: [Grant],
 ) -> List<Grant>? {
   if not held.any(stake => stake.holding.map(at => estate.holdings[at].since) == estate.date) {
     return none
   }
 
-  free = Set.of(held.filter(stake => not stake.is_locked(estate)))
-  if list_unlocked(estate, roster, found) == free { return none }
-
-  kept = stakes.settle(estate, roster, market, held)
-  if has_gained(estate, market, kept, found) { return none }
-  ruled = rework(estate, market, Past.new(estate, roster, held), kept, :for_rules)
-
-  // Shared licenses may be put to another use than in the last run, and open a chain that it
-  // lacked.
+  // Shared licenses may be put to another use than in the last run, and so open a chain of loans.
   is_shared = ruled.any(grant => grant.installations.size > 1)
-  plain = if is_shared { ruled } else { take_back_loans(estate, market, ruled, alone) }
+  plain = if is_shared { copy ruled } else { take_back_loans(estate, market, copy ruled, alone) }
+  free = Set.of(held.filter(stake => not stake.is_locked(estate)))
   if list_unlocked(estate, roster, plain) == free { plain } else { none }
 }
 
-// Whether more is covered, or less is left to buy.
+// Whether less is left to buy, or more is covered and nothing uncovered.
 fn has_gained(estate: Estate, market: Market, before: [Grant], after: [Grant]) -> Bool {
   was = Seating.new(estate, market.left_by(estate, before))
   now = Seating.new(estate, market.left_by(estate, after))
-  now.needs.size < was.needs.size or now.to_buy < was.to_buy
+  uncovered = Set.of(was.needs.map(need => need.position))
+  now.to_buy < was.to_buy
+    or (now.needs.size < was.needs.size and now.needs.all(need => uncovered.has(need.position)))
 }
 
 fn count_to_buy(estate: Estate, market: Market, grants: [Grant]) -> Int {
