@@ -1,0 +1,57 @@
+#!/usr/bin/env python3
+"""Checks that a date and holdings don't make the built program many times as slow."""
+
+import json
+import os
+import random
+import subprocess
+
+
+def many_devices(people, seed):
+    """People with up to eight devices, in 10 subsidiaries with 200 second-device entitlements."""
+    rng = random.Random(seed)
+    countries = [f"c{n}" for n in range(30)]
+    installations = [
+        {"id": f"{u}-{d}-{v}", "subsidiary": f"s{u % 10}", "product": "p", "version": str(v),
+         "territory": country, "device": f"{u}-{d}", "user": f"u{u}"}
+        for u in range(people) for country in [rng.choice(countries)]
+        for d in range(rng.randint(1, 8)) for v in rng.sample(range(20), rng.randint(1, 3))]
+    entitlements = [
+        {"id": f"e{n}", "owner": f"s{n % 10}", "product": "p", "version": str(v),
+         "downgrades": [str(older) for older in range(v)][-rng.choice([1, 2, 20]):],
+         "territories": {"only": rng.sample(countries, 10)}, "metric": "device",
+         "second_device": True, "count": rng.randint(0, people // 30), "price": 100,
+         "lock_days": rng.choice([0, 90])}
+        for n in range(200) for v in [rng.randrange(20)]]
+    return {"entitlements": entitlements, "installations": installations}
+
+
+def run(estate):
+    """Returns the report, and the processor's time."""
+    before = os.times().children_user
+    output = subprocess.run([os.environ["PROGRAM"], "-", "--json"], input=json.dumps(estate),
+                            text=True, check=True, stdout=subprocess.PIPE, timeout=300).stdout
+    return json.loads(output), os.times().children_user - before
+
+
+def count_to_buy(report):
+    return sum(line["licenses"] for line in report["shortfall"])
+
+
+def check_savings(people, size, most_to_buy):
+    """The first dated run keeps its savings, and the next month is as quick as an undated run."""
+    estate = many_devices(people, 3)
+    assert len(estate["installations"]) == size
+
+    _, undated = run(estate)
+    report, first = run({**estate, "date": "2027-01-01"})
+    _, later = run({**estate, "date": "2027-02-01", "holdings": report["holdings"]})
+    print(f"{size} took {undated:.1f} s, {first:.1f} s with a date and {later:.1f} s with holdings")
+    assert count_to_buy(report) <= most_to_buy, count_to_buy(report)
+
+    # The limits leave room for noise.
+    assert first <= 8 * undated + 1 and later <= 2 * undated + 1
+
+
+check_savings(350, 3213, 686)
+check_savings(1000, 9075, 1364)
