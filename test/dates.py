@@ -26,6 +26,25 @@ def many_devices(people, seed):
     return {"entitlements": entitlements, "installations": installations}
 
 
+def few_entitlements(people, seed):
+    """People with up to three devices, in two subsidiaries that share three entitlements."""
+    rng = random.Random(seed)
+
+    def bought(name, version, metric, percent, **rights):
+        return {"id": name, "owner": "A", "product": "p", "version": version, "metric": metric,
+                "territories": "worldwide", "count": people * percent // 100, "price": 100, **rights}
+
+    installations = [
+        {"id": f"{u}-{d}-{v}", "subsidiary": subsidiary, "product": "p", "version": v,
+         "territory": "DE", "device": f"{u}-{d}", "user": f"u{u}"}
+        for u in range(people) for subsidiary in [rng.choice("AB")]
+        for d in range(rng.choice([1, 1, 2, 2, 3])) for v in rng.choice(["1", "2", "12", "21"])]
+    entitlements = [bought("old", "1", "device", 41, second_device=True),
+                    bought("new", "2", "device", 11, second_device=True),
+                    bought("named", "2", "user", 18, downgrades=["1"])]
+    return {"entitlements": entitlements, "installations": installations}
+
+
 def run(estate):
     """Returns the report, and the processor's time."""
     before = os.times().children_user
@@ -52,6 +71,23 @@ def check_savings(people, size, most_to_buy):
     # The limits leave room for noise.
     assert first <= 8 * undated + 1 and later <= 2 * undated + 1
 
+
+def check_months(estate, seed):
+    """No month is much slower than an undated run, though 5% of the installations come and go."""
+    rng = random.Random(seed)
+    _, undated = run(estate)
+    holdings = []
+    for date in ["2027-01-01", "2027-02-01", "2027-04-01"]:
+        installations = [it for it in estate["installations"] if rng.random() > 0.05]
+        report, seconds = run({**estate, "installations": installations, "date": date,
+                               "holdings": holdings})
+        holdings = report["holdings"]
+        assert seconds <= 8 * undated + 1, f"seed {seed} went from {undated:.1f} s to {seconds:.1f} s"
+
+
+for seed in range(5):
+    check_months(many_devices(150 + 50 * seed, seed), seed)
+    check_months(few_entitlements(20_000, seed), seed)
 
 check_savings(350, 3213, 686)
 check_savings(1000, 9075, 1364)
