@@ -22,6 +22,7 @@ fn bring_to_rest(
   reclaim(roster, free, edit found)
   if not can_share(estate, market, roster) { return found }
 
+  promised = list_covered(estate, alone)
   var before = Set.of(free), now = list_unlocked(estate, roster, found)
   for _ in 0..max_resting_rounds {
     if now == before { break }
@@ -29,10 +30,11 @@ fn bring_to_rest(
     moved = stakes.move_to_seconds(estate, roster, found)
     all = copy locked + list_unlocked(estate, roster, moved).keys()
     past = Past.new(estate, roster, all)
-    var next = rework(estate, market, past, stakes.settle(estate, roster, market, all), :for_rules)
+    settled = settle_again(estate, market, roster, all, found, promised)
+    var next = rework(estate, market, past, settled, :for_rules)
     if list_unlocked(estate, roster, next) == now { break }
 
-    next = keep_promises(estate, market, past, next, alone, list_covered(estate, alone))
+    next = keep_promises(estate, market, past, next, alone, promised)
     next = take_back_loans(estate, market, next, alone)
     reclaim(roster, free, edit next)
     before = replace(edit now, list_unlocked(estate, roster, next))
@@ -40,6 +42,24 @@ fn bring_to_rest(
   }
 
   found
+}
+
+// Puts the stakes of these grants to use as the next run will. That may choose other second
+// devices, so a household stays as it is if it would lose a promise. Mending the promise would move
+// licenses in every round, and the next would break it again.
+fn settle_again(
+  estate: Estate,
+  market: Market,
+  roster: Roster,
+  held: [Stake],
+  grants: [Grant],
+  promised: Set<Size>,
+) -> List<Grant> {
+  settled = stakes.settle(estate, roster, market, held)
+  var broken = Set<Size>()
+  _ = add_broken(estate, roster, settled, promised, edit broken)
+  settled.filter(grant => not broken.has(roster.household_of(grant.installations[0])))
+    + grants.filter(grant => broken.has(roster.household_of(grant.installations[0])))
 }
 
 // A later step can take back an earlier one's gain, and leave its moves behind. So if what was
