@@ -296,6 +296,34 @@ test "recalls that lead round in a circle are made all at once" {
   ) == ["a x{huge}: s", "c at s: s", "b x{huge}: t"]
 }
 
+// Here a chain passes through a server that has one core of an entitlement, and takes another.
+test "a chain of recalls isn't followed one core at a time" {
+  huge = 1 << 40
+  american = [
+    server("a", "A", 4 * huge),
+    server("us1", "C", 4 * huge),
+    server("us2", "C", 4 * huge),
+  ]
+  estate = on_day(
+    "04-01",
+    [
+      limited_to(["US"], licenses("us", "C", 9 * huge, :core)),
+      with_downgrade(Entitlement { ..licenses("c", "C", 6 * huge, :core), price: 7.00 }),
+      with_downgrade(licenses("a", "A", 4 * huge, :core)),
+    ],
+    [
+      server("de1", "C", 4 * huge + 1),
+      older(server("de2", "C", 4 * huge + 1)),
+      server("b", "B", huge),
+    ][..]
+      + american.map(it => located("US", it))
+      + [located("FR", server("fr", "C", 2 * huge))],
+    [in_subsidiary("C", held("a", "us1", huge))],
+  )
+
+  expect assign(estate).sum(grant => grant.licenses) == 19 * huge
+}
+
 test "a loan is recalled to free one that its owner borrows, unless either is locked" {
   (date, expected) =
     each<(Str, List<Text>)>(("03-31", ["b at de: de", "a at c: c"]), ("04-01", ["a: de", "b: us"]))

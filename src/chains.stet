@@ -41,7 +41,12 @@ pub fn Pool.plan_recall(
 // Sends as many of the wanted licenses along a chain as it can carry, and returns how many.
 pub fn Pool.hand_over(edit self, chain: [Handover], wanted: Int) -> Int {
   var licenses = wanted
-  for step in chain { licenses = min(licenses, @count_held(step.giver, step.lot)) }
+  for at, step in chain {
+    // A group that takes from the lot that it gives is no limit, or its one core could be for ever.
+    next = chain[(at + 1) % chain.size]
+    if next.taker == step.giver and next.lot == step.lot { continue }
+    licenses = min(licenses, @count_held(step.giver, step.lot))
+  }
 
   for Handover { taker, lot, giver } in chain {
     @move(Move { group: giver, lot, licenses: -licenses })
