@@ -246,6 +246,20 @@ test "a loan that would make room for its owner is recalled, and so on down the 
   ) == ["local: de1", "wide: us1", "b: b1"]
 }
 
+test "a recalled license goes to its owner, though more is then bought" {
+  cys = [desktop("c1", "C", "cy"), desktop("c2", "C", "cy")]
+  own = [located("FR", desktop("fr", "A")), desktop("de", "A"), older(desktop("old", "A"))]
+  expect in_april(
+    [
+      limited_to(["DE"], with_downgrade(paired("lent"))),
+      licenses("wide"),
+      Entitlement { ..licenses("spare", "B"), version: "1" },
+    ],
+    own[..] + cys,
+    [held("wide", "de")],
+  ) == ["wide: fr", "lent: de", "spare: old"]
+}
+
 test "a borrower whose loan is recalled is served before a new installation" {
   (metric, cores) = each<(Metric, Cores?)>((:device, none), (:core, 1))
   installations = [

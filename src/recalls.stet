@@ -22,11 +22,11 @@ pub fn Seating.recall_loans(edit self, order: [Size], serve: fn(edit Seating, Si
         next += 1
       } else if @pool.find_lent_room(group) is some(lot) {
         has_changed = true
-        if @has_room(group) {
-          serve(edit self, need)
-        } else {
+        if not @has_room(group) {
           waiting.append(@recall(lot, @needs[need].missing, edit loans[lot]))
         }
+
+        if @has_room(group) { serve(edit self, need) }
       } else {
         cleared.add(group)
       }
