@@ -96,8 +96,11 @@ fn stay_put(estate: Estate, market: Market, kept: [Grant], promised: Set<Size>) 
   if not has_free_pair { return kept + added }
 
   var seating = Seating.around(estate, market, copy kept, added)
+  before = seating.cost()
   workstations.lend(estate, edit seating, promised)
-  seating.into_grants_at_origins()
+
+  // The seating may pair the same devices in another way, which the last run didn't allow for.
+  if seating.cost() == before { kept + added } else { seating.into_grants_at_origins() }
 }
 
 // Why free licenses may move. No trade for a gain uncovers the installations that are promised, and

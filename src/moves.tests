@@ -59,6 +59,23 @@ test "a thousand desks keep their licenses" {
   expect to_buy(report) == 1000
 }
 
+test "a rerun doesn't pair devices in another way, and then move a loan that this leaves alone" {
+  american = samples.located("US", older(desktop("d6", "C", "cy")))
+  cheap = Entitlement { ..bought("cheap", "B", 1, :device), version: "1", price: 5.00 }
+  first = [desktop("d2", "C", "cy"), samples.on_device("d2", older(desktop("old", "C", "cy")))]
+  estate = on_day(
+    "04-01",
+    [
+      limited_to(["US"], cheap),
+      with_second_device(with_downgrade(bought("pair", "B", 2, :device))),
+    ],
+    first[..] + [american, older(desktop("d8", "C", "cy"))],
+    ["d2", "d6"].map(name => samples.in_subsidiary("C", held("pair", name, 1, "04-01"))),
+  )
+
+  expect changes_in(cover(estate)) == []
+}
+
 // The estate's reports for two years, each carried on from the last.
 fn run_monthly(given: Estate) -> List<Report> {
   var estate = given, reports = List<Report>()
