@@ -74,6 +74,8 @@ None.
   so does rule 9.
 - The shortfall is in device and core licenses with no further rights, for each version and
   territory. Licenses with user, second-device or downgrade rights may do the job with fewer.
+- A loan isn't recalled just to free one that its owner borrows if several installations share it.
+  Nor is a held one, if its borrower shares any of that product's licenses.
 - A borrower whose loan is recalled is served before the others that wait.
 - An empty list of `holdings` is the same as none. An estate is refused if the licenses held of one
   entitlement overflow 64 bits.

@@ -13,6 +13,10 @@ import ./servers
 import ./stakes
 import ./workstations
 
+// Each recall ends a loan, so the rounds of recalls end by themselves if no license is shared. If
+// one is, the savings can make room for one more core in every round.
+const max_shared_recall_rounds = 8
+
 // What the subsidiaries would have with only their own licenses, and what they have by sharing.
 type Proposal { alone: List<Grant> = [], shared: List<Grant> = [] }
 
@@ -67,8 +71,7 @@ fn propose(estate: Estate, standing: [Int]) -> Proposal {
     Proposal { alone, shared } = take if roster is some(holders) {
       carry_on(estate, market, holders, held.get(key) else [])
     } else {
-      first = serve(estate, market)
-      Proposal { ..first, shared: take_back_loans(estate, market, first.shared, first.alone) }
+      serve_fairly(estate, market)
     }
 
     proposal.alone.append(alone)
@@ -84,6 +87,11 @@ fn propose(estate: Estate, standing: [Int]) -> Proposal {
 
 fn market_of(entitlement: Entitlement) -> (Str, Bool) {
   (entitlement.product, entitlement.metric is :core)
+}
+
+fn serve_fairly(estate: Estate, market: Market) -> Proposal {
+  Proposal { alone, shared } = take serve(estate, market)
+  Proposal { shared: take_back_loans(estate, market, shared, alone), alone }
 }
 
 // Serves each subsidiary as if there were no others, and then lends what that leaves.
@@ -117,23 +125,21 @@ fn take_back_loans(
   take grants: List<Grant>,
   alone: [Grant],
 ) -> List<Grant> {
-  var found = grants, loans = count_free_loans(estate, found)
-  while loans > 0 {
+  var found = grants, rounds = 0
+  while found.any(grant => is_free_loan(estate, grant)) {
+    if rounds >= max_shared_recall_rounds and has_shared_grant(found) { break }
+    rounds += 1
+
     var seating = Seating.carry_on(estate, market, found)
     if not seating.recall_through_loans(list_covered(estate, alone)) { break }
     seating.open_lending()
     found = savings.make(estate, market, seating.into_grants_at_origins())
-
-    // Each recall ends a loan, and only a shared license can leave spares to make new ones from.
-    if replace(edit loans, count_free_loans(estate, found)) <= loans { break }
   }
 
   found
 }
 
-fn count_free_loans(estate: Estate, grants: [Grant]) -> Int {
-  grants.sum(grant => if is_free_loan(estate, grant) { grant.licenses } else { 0 })
-}
+fn has_shared_grant(grants: [Grant]) -> Bool { grants.any(grant => grant.installations.size > 1) }
 
 fn split_by_subsidiary(estate: Estate, market: Market) -> List<Market> {
   empty = Market { has_servers: market.has_servers }

@@ -29,7 +29,7 @@ fn carry_on(estate: Estate, market: Market, roster: Roster, held: [Stake]) -> Pr
 
 // Makes a first assignment, and then the gains that a run which carried on from it would find.
 fn begin(estate: Estate, market: Market, roster: Roster) -> Proposal {
-  Proposal { alone: own, shared } = take serve(estate, market)
+  Proposal { alone: own, shared } = take serve_fairly(estate, market)
   alone = if has_one_subsidiary(estate, market) { List<Grant>() } else { own }
   if not market.has_servers and not can_share(estate, market, roster) {
     return Proposal { alone, shared }

@@ -355,14 +355,14 @@ test "a loan is recalled to free one that its owner borrows, unless either is lo
 
 test "such a loan is recalled from a borrower that doesn't share it" {
   shared = [desktop("c", "C"), on_device("c", older(desktop("c-old", "C")))]
-  others = [desktop("d", "C"), older(desktop("de", "A")), located("US", older(desktop("us", "A")))]
+  others = [desktop("d", "D"), older(desktop("de", "A")), located("US", older(desktop("us", "A")))]
   expect in_april(
     [
       limited_to(["DE"], with_downgrade(licenses("a", "A", 2))),
       Entitlement { ..licenses("b", "B"), version: "1" },
     ],
     each(shared[..] + others, others[..] + shared),
-    [held("b", "de"), in_subsidiary("C", held("a", "c")), in_subsidiary("C", held("a", "d"))],
+    [held("b", "de"), in_subsidiary("C", held("a", "c")), in_subsidiary("D", held("a", "d"))],
   ).sorted() == ["a at c: c c-old", "a: de", "b: us"]
 }
 

@@ -117,13 +117,21 @@ pub fn Seating.recall_through_loans(edit self, promised: Set<Size>) -> Bool {
 }
 
 fn Seating.list_losers(self, promised: Set<Size>) -> Losers {
-  var losers = Losers()
+  var losers = Losers(), sharers = Set<Size>()
+  for seat in @seats {
+    if seat.members.size > 1 { sharers.add(@needs[seat.members[0]].subsidiary) }
+  }
+
   numbers = List.filled_by(@seats.size, at => Size(at))
   for number in numbers.sorted_by(at => @rank_for_recall(at)) {
     Seat { members, group, origin, .. } = @seats[number]
     lot = origin?.lot else continue
     [member] = members else continue
     if promised.has(@needs[member].position) { continue }
+
+    // Where licenses are shared, the last run may have spared this seat for a promise that has
+    // since gone to another. An estate that hadn't changed would then have a move to make.
+    if @seats[number].is_held() and sharers.has(@needs[member].subsidiary) { continue }
     losers.get_or_insert(group, Map()).get_or_insert(lot, []).push(number)
   }
 

@@ -102,8 +102,12 @@ fn keep_as_rerun(
   }
 
   // Shared licenses may be put to another use than in the last run, and so open a chain of loans.
-  is_shared = ruled.any(grant => grant.installations.size > 1)
-  plain = if is_shared { copy ruled } else { take_back_loans(estate, market, copy ruled, alone) }
+  plain = if has_shared_grant(ruled) {
+    copy ruled
+  } else {
+    take_back_loans(estate, market, copy ruled, alone)
+  }
+
   free = Set.of(held.filter(stake => not stake.is_locked(estate)))
   if list_unlocked(estate, roster, plain) == free { plain } else { none }
 }

@@ -249,6 +249,17 @@ def check_small_changes(rng):
     assert sum(moved < 10 for moved in moves) >= 0.9 * len(moves), moves
 
 
+def check_quiet_months():
+    """If nothing changes, the second month hardly ever has a license to move."""
+    rng, moves = random.Random(1), []
+    for _ in range(12):
+        estate = {**make_estate(rng, 10_000, 20, 3), "date": "2027-01-01"}
+        report, _ = run({**estate, "holdings": run(estate)[0]["holdings"], "date": "2027-02-01"})
+        moves.append(sum(max(-change["licenses"], 0) for change in report["changes"]))
+
+    assert sum(moves) <= 2, moves
+
+
 def main(size=100_000, subsidiary_count=50, product_count=3):
     rng = random.Random(1)
     estate = make_estate(rng, size, subsidiary_count, product_count)
@@ -258,6 +269,7 @@ def main(size=100_000, subsidiary_count=50, product_count=3):
 
     check_next_month(rng, estate, seconds)
     check_small_changes(rng)
+    check_quiet_months()
 
 
 main(*map(int, sys.argv[1:]))
