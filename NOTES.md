@@ -36,14 +36,14 @@ None.
   alone, so that a rerun would have to move cores between its servers for no gain. So where some of
   a product's holdings began on the estate's own date, and nothing else calls for a change, those
   moves wait for a run on a later date.
-- Spares are handed out and lent, and second devices changed, before any held license moves. So a purchaser's new installation
-  may borrow a spare, though recalling a free loan or rearranging its own licenses would have spared
-  it the charge.
+- Spares are handed out and lent, and second devices changed, before any held license moves. So a
+  purchaser's new installation may borrow a spare, though recalling a free loan or rearranging its
+  own licenses would have spared it the charge.
 - Where a subsidiary could do equally well alone in two ways, rule 9 goes by the one that covers
   what's covered already.
 - A subsidiary's locked loans count toward what it would cover alone, and its free ones don't. So
   its own cores may leave a server that also needs a free loan, for one that they complete by
-  themselves.
+  themselves. That's so even if an unchanged estate then has more to buy in its second month.
 - A server can use too few cores to cover it. A subsidiary with 8 core licenses and an uncovered
   16-core server keeps them, and has to buy 8.
 - Whole servers come before fewer cores to buy. So a subsidiary that completes a server with a loan
@@ -67,11 +67,12 @@ None.
 - A subsidiary's own spares are used before a loan, even if it takes several to replace one.
 - A product's servers are rearranged for at most 2,000 rounds in each subsidiary, and as many again
   with loans. Servers with thousands of cores might have gained from more.
+- Where licenses are shared, the gap from the best answer may grow with the estate.
 - The charges as a whole aren't minimized.
 - When cores are scarce, the servers that lack the fewest go first, counting the version that lacks
-  most. In a tie, the one with more to buy across its versions does. Other ties go by the order of
-  the input, so the same input always gives the same report. Rule 11 outranks all of this order, and
-  so does rule 9.
+  most. In a tie, the one with more to buy across its versions does, even for a version that nobody
+  owns. Other ties go by the order of the input, so the same input always gives the same report.
+  Rules 9 and 11 outrank all of this order.
 - The shortfall is in device and core licenses with no further rights, for each version and
   territory. Licenses with user, second-device or downgrade rights may do the job with fewer.
 - A loan isn't recalled just to free one that its owner borrows if several installations share it.

@@ -59,13 +59,17 @@ statement is refused, and so is an estate. Either could break a lock.
   if it's a loan whose owner is short. One that covers nothing is idle, but is used and charged for.
 - A free license stays too, unless it's no longer needed there, or moving it leaves less to buy,
   covers more while uncovering nothing, or keeps a rule, as recalling a loan does.
-- A second device isn't a holder, and may change at any time. A license that's newly put on two
-  devices is held by the first by name.
+- A second device isn't a holder, and may change at any time. That's tried before any license moves.
+  A license that's newly put on two devices is held by the first by name.
 - If an entitlement is gone or its count is cut, the excess is dropped, locked or not: from holders
   with no installation of the product, then borrowers, then the rest, and last listed first.
 
 **Charges can drift upward** from run to run, since held licenses don't move just to save a loan.
 After twelve monthly runs, one company's were up to a fifth higher than an undated run's.
+
+**An unchanged estate can have more to buy in its second month.** A subsidiary keeps what it would
+cover alone, and its locked loans count toward that. So its own cores may leave a covered server for
+one that they complete with such a loan, though nobody gains by it.
 
 With a date, the report has three more lists, sorted by entitlement, subsidiary, holder and date. The
 tables show the last two.
@@ -135,10 +139,15 @@ Choosing who shares a user or second-device license has no fast exact method, an
 completing the most servers. There the answer obeys every rule, but may not be the best. On 500
 small, crowded random estates of each kind, it leaves as few licenses to buy as an exhaustive search
 in 494 with workstations, and in 487 with servers that run two versions. It's never more than two
-licenses worse there, but the gap on large estates isn't known. For the same reason, a new run after
-buying the shortfall may still show a small one, and a run that carries on may find a small gain
-that the last one missed. Where licenses are shared, just adding a date can change the answer a
-little, since the gains and changes that the next run would make are made at once.
+licenses worse there, but **the gap may grow with the estate**, since each person can be such a miss.
+For the same reason, a new run after buying the shortfall may still show a small one, and a run that
+carries on may find a small gain that the last one missed. Where licenses are shared, just adding a
+date can change the answer a little, since the gains and changes that the next run would make are
+made at once.
+
+**Scarce cores go to the servers that lack the fewest,** and in a tie to the one with more to buy.
+That's so even where a server also runs a version that nobody owns. On 1,000 such servers it left
+10,000 cores to buy where 8,000 would have done.
 
 Adding or removing one workstation among 10,000 usually moves up to five licenses, and rarely 30.
 
@@ -148,9 +157,18 @@ installations of it in 200 subsidiaries take about 25 s. A product's time can al
 entitlements times its installations (12 s for 32,000 of each), and with the square of one person's
 devices (5 s for 32,000).
 
-Carrying on from holdings takes about 3 s for the 100,000, and 35 s and 1.4 GB for the million.
-Estates that are quick anyway take about twice as long as without. The first run with a date is the
-slowest, at 8 s and 65 s, and up to three times as long for the quick ones.
+Carrying on from holdings takes about 3 s for the 100,000, and 40 s and 1.4 GB for the million.
+Estates that are quick anyway take two to four times as long as without. The first run with a date
+is usually the slowest, at 7 s and 70 s, and about three times as long for the quick ones. So 9,075
+installations under 200 entitlements with second-device rights take 1 s undated, 3 s with a date and
+under 1 s to carry on.
+
+Two kinds of estate are much slower, and are still open in REVIEWS.md:
+- **Servers that run two versions,** in many subsidiaries, even without a date. 15,000 installations
+  in 200 subsidiaries take 10 to 20 s, and 100,000 take one to three minutes (bug 7).
+- **Crowded estates with a date and few subsidiaries.** With two subsidiaries and 20 entitlements, a
+  first run on 100,000 workstation installations took from 20 s to two minutes, against 3 s undated.
+  Carrying on with as many on servers took up to half a minute, against under 1 s (bug 2).
 
 A statement takes the command about as long as the whole report. In the library, each one is a pass
 over that report, which takes about 3 ms for the 100,000.
@@ -213,13 +231,13 @@ report was made from:
 - That the search ends and passes its checks.
 - That each subsidiary keeps what it would cover if it stood alone, and has no more to buy unless it
   covers more. With holdings, a tie goes to what's covered already, so about 1 in 1,000 small estates
-  has a different installation covered than it would alone. About 1 in 20,000 has fewer. A first run
+  has a different installation covered than it would alone. About 1 in 10,000 has fewer. A first run
   with a date can miss this too (bug 4).
 - That nobody has to buy while they lend a free license that would make room, if their other
   installations changed licenses, even borrowed ones. Where no license can be shared, the search is
-  exact, and is tested against a maximum flow. Where one can, it can miss room that takes a different
-  choice of who shares. Nor does it recall a license that its borrower's installations share,
-  just to free one that its owner has borrowed.
+  exact, and is tested against a maximum flow. Where one can, it can still miss room that takes a
+  different choice of who shares. It may also leave a loan that would only free a license which its
+  owner borrows, and does so if the borrower shares that loan, or holds it and shares any other.
 - That nobody is moved onto a loan to lend their own license to someone who could have had another.
   Where licenses are shared, this is missed in about 1 in 4,000 small estates of servers. A held
   license doesn't move just for this.
@@ -228,13 +246,16 @@ report was made from:
 - That nobody buys or borrows a license where they could share one that's already in use.
 - That a loan for several devices goes back when spares from different entitlements would replace
   it. The ways to do so are tried in turn, and not all of them for a person with many devices.
-- That running again on a report's holdings changes none, unless that gains something. Of 900,000
-  small estates this was missed in 18. Most had servers with trillions of cores, and one had a
-  person whose devices could be paired in two ways. It was missed in 8 of 24,000 crowded estates of
-  a few hundred installations, and in none of 1,200 monthly runs on larger, more ordinary ones.
-- That a free license moves only for a gain or a rule. That's tested where no license can be shared,
-  and otherwise by examples. The moves aren't always the fewest that would do, and cores can move
-  back and forth in every run (bug 3).
+- That running again on a report's holdings changes none, unless that gains something. This is missed
+  in about 1 in 50,000 small estates, often on servers with trillions of cores, and in up to 1 in 500
+  crowded ones of a few hundred installations. A rerun can also choose worse second devices, and so
+  leave more to buy. That was seen in 1 of 150,000 (bug 9).
+- That a free license moves only for a gain or a rule. The moves aren't always the fewest that would
+  do. Where licenses are shared, a move can bring a gain that was also to be had without it, as in
+  about 1 in 8,000 small estates of people with several devices.
+- That an estate which never changes comes to rest. Without locks, all of 240,000 small estates did.
+  With locks, 1 of 160,000 was still moving cores after two years. A server with trillions of cores
+  can go on giving back a few needless ones in each run.
 - That a locked license serves its holder first.
 - How many licenses a cut drops, and which.
 - That a free license which stays with its holder keeps its date, and so isn't locked afresh.
@@ -263,4 +284,4 @@ report was made from:
 
 coverage.stet, at the top, lists what other programs can import, and test/library.sh tries it.
 test/large.py checks the built program's report on a large estate, and slow/million.sh on a larger.
-test/growth.py checks how its time grows.
+test/growth.py checks how its time grows, and test/dates.py what a date adds to it.

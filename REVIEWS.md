@@ -1,5 +1,9 @@
 # Reviews
 
+Bugs 1, 3, 5, 6 and 8 are fixed, and the owner has decided each question below. Bugs 4 and 7 are
+open. So are 2 and 9: the script for one and the estate for the other now come out right, but other
+estates still show them. README.md says what can be missed today.
+
 ## 2027-01-09, of commit 293a3d7
 
 Four bugs were found. None overuses a license, gets a charge's arithmetic wrong or leaks into a
