@@ -13,9 +13,9 @@ import ./servers
 import ./stakes
 import ./workstations
 
-// Each recall ends a loan, so the rounds of recalls end by themselves if no license is shared. If
-// one is, the savings can make room for one more core in every round.
-const max_shared_recall_rounds = 8
+// Recalls end by themselves, since each ends a loan. But the savings on shared licenses, and swaps
+// between borrowers, can make room to recall one more core in every round.
+const max_recall_rounds = 8
 
 // What the subsidiaries would have with only their own licenses, and what they have by sharing.
 type Proposal { alone: List<Grant> = [], shared: List<Grant> = [] }
@@ -89,9 +89,21 @@ fn market_of(entitlement: Entitlement) -> (Str, Bool) {
   (entitlement.product, entitlement.metric is :core)
 }
 
+// Serves a market in which nothing is held.
 fn serve_fairly(estate: Estate, market: Market) -> Proposal {
   Proposal { alone, shared } = take serve(estate, market)
-  Proposal { shared: take_back_loans(estate, market, shared, alone), alone }
+  var found = shared, fair = take_back_loans(estate, market, copy found, alone)
+
+  // A recall can leave a subsidiary borrowing what the borrower of its own license could use.
+  for _ in 0..max_recall_rounds {
+    if fair == found or has_shared_grant(fair) { break }
+    var seating = Seating.carry_on(estate, market, fair)
+    seating.open_lending()
+    found = savings.make(estate, market, seating.into_grants())
+    fair = take_back_loans(estate, market, copy found, alone)
+  }
+
+  Proposal { alone, shared: fair }
 }
 
 // Serves each subsidiary as if there were no others, and then lends what that leaves.
@@ -127,7 +139,7 @@ fn take_back_loans(
 ) -> List<Grant> {
   var found = grants, rounds = 0
   while found.any(grant => is_free_loan(estate, grant)) {
-    if rounds >= max_shared_recall_rounds and has_shared_grant(found) { break }
+    if rounds >= max_recall_rounds and has_shared_grant(found) { break }
     rounds += 1
 
     var seating = Seating.carry_on(estate, market, found)

@@ -164,9 +164,7 @@ fn could_move(estate: Estate, grant: Grant, to: Size) -> Bool {
   grant.installations.all(at => could_use(estate.installations[at], estate.entitlements[to]))
 }
 
-test "if no license can be shared, a purchaser only borrows to lend what nothing else replaces" (
-  seed: u32,
-) {
+fn expect_no_needless_swap(seed: u32) {
   for_estates(seed, worlds.unshared, estate => {
     grants = assign(estate)
     loans = grants.filter(grant => is_loan(estate, grant))
@@ -182,6 +180,14 @@ test "if no license can be shared, a purchaser only borrows to lend what nothing
     }
   })
 }
+
+test "if no license can be shared, a purchaser only borrows to lend what nothing else replaces" (
+  seed: u32,
+) {
+  expect_no_needless_swap(seed)
+}
+
+test "a recall leaves no loan that a swap would end" { expect_no_needless_swap(1826375010) }
 
 test "a person never takes two user licenses from one entitlement" (seed: u32) {
   for_estates(seed, worlds.offices, estate => {
