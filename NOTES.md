@@ -21,9 +21,9 @@ None.
    Unless more of its installations are then covered, it has no more to buy either.
 10. A locked license never changes holder, and is dropped only when its count is cut. It serves its
     holder's installations before any free license does.
-11. A free license leaves a holder that still needs it only to leave less to buy, to cover more while
-    uncovering nothing, or to keep one of these rules. A gain that a change of second device would
-    bring as well is no reason.
+11. A free license leaves a holder that still needs it only to leave less to buy, to cover more
+    while uncovering nothing, or to keep one of these rules. A gain that a change of second device
+    would bring as well is no reason.
 12. A second device is covered only while its license covers something on the holder.
 13. Running the same estate and date again with its report's holdings, with the lists in any order,
     changes no holding unless more is then covered or less is left to buy.

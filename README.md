@@ -139,11 +139,11 @@ Choosing who shares a user or second-device license has no fast exact method, an
 completing the most servers. There the answer obeys every rule, but may not be the best. On 500
 small, crowded random estates of each kind, it leaves as few licenses to buy as an exhaustive search
 in 494 with workstations, and in 487 with servers that run two versions. It's never more than two
-licenses worse there, but **the gap may grow with the estate**, since each person can be such a miss.
-For the same reason, a new run after buying the shortfall may still show a small one, and a run that
-carries on may find a small gain that the last one missed. Where licenses are shared, just adding a
-date can change the answer a little, since the gains and changes that the next run would make are
-made at once.
+licenses worse there, but **the gap may grow with the estate**, since each person can be such a
+miss. For the same reason, a new run after buying the shortfall may still show a small one, and a
+run that carries on may find a small gain that the last one missed. Where licenses are shared, just
+adding a date can change the answer a little, since the gains and changes that the next run would
+make are made at once.
 
 **Scarce cores go to the servers that lack the fewest,** and in a tie to the one with more to buy.
 That's so even where a server also runs a version that nobody owns. On 1,000 such servers it left
@@ -246,10 +246,10 @@ report was made from:
 - That nobody buys or borrows a license where they could share one that's already in use.
 - That a loan for several devices goes back when spares from different entitlements would replace
   it. The ways to do so are tried in turn, and not all of them for a person with many devices.
-- That running again on a report's holdings changes none, unless that gains something. This is missed
-  in about 1 in 50,000 small estates, often on servers with trillions of cores, and in up to 1 in 500
-  crowded ones of a few hundred installations. A rerun can also choose worse second devices, and so
-  leave more to buy. That was seen in 1 of 150,000 (bug 9).
+- That running again on a report's holdings changes none, unless that gains something. This is
+  missed in about 1 in 50,000 small estates, often on servers with trillions of cores, and in up to
+  1 in 500 crowded ones of a few hundred installations. A rerun can also choose worse second
+  devices, and so leave more to buy. That was seen in 1 of 150,000 (bug 9).
 - That a free license moves only for a gain or a rule. The moves aren't always the fewest that would
   do. Where licenses are shared, a move can bring a gain that was also to be had without it, as in
   about 1 in 8,000 small estates of people with several devices.

@@ -32,7 +32,8 @@ def few_entitlements(people, seed):
 
     def bought(name, version, metric, percent, **rights):
         return {"id": name, "owner": "A", "product": "p", "version": version, "metric": metric,
-                "territories": "worldwide", "count": people * percent // 100, "price": 100, **rights}
+                "territories": "worldwide", "count": people * percent // 100, "price": 100,
+                **rights}
 
     installations = [
         {"id": f"{u}-{d}-{v}", "subsidiary": subsidiary, "product": "p", "version": v,
@@ -69,7 +70,7 @@ def check_savings(people, size, most_to_buy):
     assert count_to_buy(report) <= most_to_buy, count_to_buy(report)
 
     # The limits leave room for noise.
-    assert first <= 8 * undated + 1 and later <= 2 * undated + 1
+    assert first <= 5 * undated + 1 and later <= 2 * undated + 1
 
 
 def check_months(estate, seed):
@@ -82,7 +83,7 @@ def check_months(estate, seed):
         report, seconds = run({**estate, "installations": installations, "date": date,
                                "holdings": holdings})
         holdings = report["holdings"]
-        assert seconds <= 8 * undated + 1, f"seed {seed} went from {undated:.1f} s to {seconds:.1f} s"
+        assert seconds <= 8 * undated + 1, f"seed {seed}: {undated:.1f} s became {seconds:.1f} s"
 
 
 for seed in range(5):
