@@ -149,7 +149,11 @@ make are made at once.
 That's so even where a server also runs a version that nobody owns. On 1,000 such servers it left
 10,000 cores to buy where 8,000 would have done.
 
-Adding or removing one workstation among 10,000 usually moves up to five licenses, and rarely 30.
+A product's servers are rearranged for at most 2,000 rounds in each subsidiary, and as many again
+with loans. Servers with thousands of cores might have gained from more.
+
+With holdings, adding or removing one workstation among 10,000 usually moves up to five licenses,
+and rarely 30.
 
 100,000 installations of 3 products in 50 subsidiaries take about 4 s. A million, of 50 products in
 200 subsidiaries, take about 50 s and 800 MB. One crowded product is slower than several: 100,000
