@@ -1,11 +1,12 @@
 // The cases that came with holdings and locks. main.tests has their refusals, and --previous.
 
 import ./coverage { Report, cover }
-import ./estate { Count, Entitlement, Estate, Holding, Installation, Metric, Name }
+import ./estate { Cores, Count, Entitlement, Estate, Holding, Installation, Metric, Name }
 import ./samples {
   bought, desktop, held, in_subsidiary, limited_to, located, locking, older, on_day, server,
   with_downgrade, with_second_device,
 }
+import ./worlds
 
 fn licenses(id: Name, count: Count = 1, metric: Metric = :device) -> Entitlement {
   locking(Entitlement { ..bought(id, "A", count, metric), price: 100.00 })
@@ -109,4 +110,29 @@ test "a cut drops the holder that's gone, and then the last listed" {
   expect outline(
     cover(on_day("02-01", [licenses("e", 2)], devices(["pc1", "pc2", "pc3"]), holdings))
   ) == ["pc3 lacks 1", "A buys 1", "e -1 for old", "e -1 for pc3"]
+}
+
+test "a server that shrinks gives up its loan first, then the dearest cores, then the newest" {
+  entitlements: List<Entitlement> = [
+    Entitlement { ..bought("lent", "B", 4, :core), price: 10.00 },
+    Entitlement { ..bought("dear", "A", 4, :core), price: 200.00 },
+    Entitlement { ..bought("new", "A", 4, :core), price: 100.00 },
+    Entitlement { ..bought("old", "A", 4, :core), price: 100.00 },
+  ]
+  holdings =
+    entitlements.map(it => held(it.id, "s", 4, if it.id == "new" { "01-15" } else { "01-01" }))
+  (cores, given_up) =
+    each<(Cores, List<Name>)>((12, ["lent"]), (8, ["dear", "lent"]), (4, ["dear", "lent", "new"]))
+
+  var orders = Set<List<Name>>()
+  for seed in 0..200 {
+    estate =
+      worlds.shuffled(seed, on_day("02-01", entitlements, [server("s", "A", cores)], holdings))
+    orders.add(estate.entitlements.map(it => it.id))
+    report = cover(estate)
+    expect outline(report) == given_up.map(id => "{id} -4 for s")
+    expect holdings_of(report) == holdings.filter(it => not given_up.has(it.entitlement))
+  }
+
+  expect orders.size == 24
 }

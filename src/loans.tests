@@ -2,7 +2,9 @@
 
 import ./coverage { Report, cover }
 import ./estate { Count, Entitlement, Estate, Installation }
-import ./samples { bought, desktop, limited_to, located, older, with_downgrade, with_second_device }
+import ./samples {
+  bought, desktop, limited_to, located, older, priced, with_downgrade, with_second_device,
+}
 import ./worlds
 
 // The estate in many orders, with a date and without.
@@ -69,4 +71,32 @@ test "a purchaser doesn't lend a license that it would need if another person ha
     expect licenses_behind(report) == ["both: bob1", "both: bob2", "old: ann1", "us2: ann2"]
     expect payments(report) == ["B buys 1"]
   })
+}
+
+fn covered_in(report: Report) -> List<Text> {
+  report.installations.filter(it => it.is_covered).map(it => it.id)
+}
+
+test "servers that tie for scarce cores go in order, even for a version that nobody owns" {
+  (ids, covered, to_buy) =
+    each<(Str, List<Text>, Int)>(("x1 x2 y1 y3", ["x1", "x2"], 16), ("y1 y3 x1 x2", ["y1"], 24))
+  report = cover(Estate {
+    entitlements: [priced(100.00, with_downgrade(bought("e", "A", 8, :core)))],
+    installations: samples.installed(ids, cores: 8)
+      .map(it => Installation { ..it, subsidiary: "B" }),
+  })
+
+  expect covered_in(report) == covered and payments(report)[0] == "B owes A 800.00"
+  expect report.charges.size == 1 and report.shortfall.all(line => line.subsidiary == "B")
+  expect report.shortfall.sum(line => line.licenses) == to_buy
+}
+
+test "names that differ only in case are different territories and subsidiaries" {
+  report = cover(Estate {
+    entitlements: [priced(100.00, limited_to(["DE"], bought("e", "A", 2, :device)))],
+    installations: [located("de", desktop("p", "A")), desktop("q", "a")],
+  })
+
+  expect covered_in(report) == ["q"] and payments(report) == ["a owes A 100.00", "A buys 1"]
+  expect report.entitlements[0].spare == 1 and report.shortfall[0].territory == "de"
 }

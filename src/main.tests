@@ -1,7 +1,8 @@
 // These tests run the real main on a simulated machine.
 
+import time { Date }
 import server/scenarios { CommandResult, run_command, write_file }
-import ./estate { Name }
+import ./estate { Entitlement, Name }
 import ./samples { three_subsidiaries, with_idle_loan }
 import ./worlds
 
@@ -121,6 +122,37 @@ test "--previous carries on from a report, which ends with the new lists" with s
         + `,"free_on":"2027-04-01"}]}`
         + "\n"
     )
+  })
+}
+
+test "the table says so if a lock outlasts the calendar" with scenarios {
+  last = Date.of(9999, 12, 31) else panic("that's a day")
+  estate = Estate {
+    entitlements: [Entitlement { ..samples.bought("e", "A", 1, :device), lock_days: 1 }],
+    installations: [],
+    date: last,
+    holdings: [Holding { ..samples.held("e", "old"), since: last }],
+  }
+
+  with_tool(() => {
+    result = run_on(estate, "")
+    expect result.exit_code == 0
+      and result.stdout.ends_with(
+        "\nIdle\nentitlement  subsidiary  holder  licenses  free on\n"
+          + "e            A           old            1  after 9999\n"
+      )
+  })
+}
+
+test "an empty list of holdings is the same as none, and needs no date" with scenarios {
+  listed = small_estate(none, "pc")
+  unlisted = listed.replace(`,"holdings":[]`, "")
+  expect listed.contains("holdings") and not unlisted.contains("holdings")
+
+  command = each("-", "- --json")
+  with_tool(() => {
+    expect run_command(command, input: listed)
+      == CommandResult { stdout: run_command(command, input: unlisted).stdout }
   })
 }
 

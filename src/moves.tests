@@ -4,7 +4,8 @@ import time { Date }
 import ./coverage { Report, cover }
 import ./estate { Count, Entitlement, Estate, Holding, Installation, Name }
 import ./samples {
-  bought, desktop, held, limited_to, older, on_day, with_downgrade, with_second_device,
+  bought, desktop, held, installed, limited_to, locking, older, on_day, priced, with_downgrade,
+  with_second_device,
 }
 
 fn holdings_of(report: Report) -> List<Holding> { report.holdings else panic("there's a date") }
@@ -88,11 +89,6 @@ fn run_monthly(given: Estate) -> List<Report> {
   reports
 }
 
-// Installations of A's such as "x1", where the letter is the device and the digit is the version.
-fn installed(ids: Str) -> List<Installation> {
-  ids.words().map(id => Installation { ..desktop(id, "A"), device: id[..1], version: id[1..] })
-}
-
 test "a workstation's license doesn't go back and forth in an estate that never changes" {
   var installations = installed("p2 p1 q2 q1 r2 r3 r1 s4 s1 b1 x1 x2 y1 y2")
   for edit it in installations {
@@ -128,4 +124,60 @@ test "a server's cores don't go back and forth in an estate that never changes" 
   reports = run_monthly(Estate { entitlements, installations })
   expect reports.all(report => count_covered(report) == 2 and to_buy(report) == 18)
   expect reports[1..].flat_map(changes_in) == []
+}
+
+fn covered_in(report: Report) -> List<Text> {
+  report.installations.filter(it => it.is_covered).map(it => it.id)
+}
+
+fn charges_in(report: Report) -> List<Text> {
+  report.charges.map(it => "{it.borrower} owes {it.lender} {it.amount} for {it.entitlement}")
+}
+
+test "a purchaser's cores go where a locked loan completes them, though more is then bought" {
+  entitlements: List<Entitlement> = [
+    with_downgrade(bought("own", "A", 4, :core)),
+    with_downgrade(bought("free", "B", 4, :core)),
+    locking(Entitlement { ..bought("locked", "B", 4, :core), version: "1" }),
+  ]
+  reports = run_monthly(Estate {
+    entitlements: entitlements.map(it => priced(100.00, it)),
+    installations: installed("x1 x2 y1", cores: 8),
+  })
+
+  [january, february, march, ..] = reports else panic("there are 24")
+  expect covered_in(january) == ["x1", "x2"] and to_buy(january) == 4
+  expect holdings_of(january).has(held("locked", "y", 4))
+  expect changes_in(february) == ["own -4 for x", "own 4 for y"] and changes_in(march) == []
+  expect reports[1..3].all(report => covered_in(report) == ["y1"] and to_buy(report) == 8)
+  for report in reports[..3] {
+    expect charges_in(report) == ["A owes B 400.00 for free", "A owes B 400.00 for locked"]
+  }
+}
+
+test "a rerun finds second devices that cover as much as the first run's" {
+  var installations = installed("d1 d2 c3 c2 e1 e2 b2 a3 a1 f2 f1")
+  for edit it in installations {
+    it.user = "ann"
+    if ["b", "c"].has(it.device) { it.territory = "US" }
+  }
+
+  entitlements: List<Entitlement> = [
+    with_downgrade(bought("two", "A", 1, :device)),
+    Entitlement { ..bought("three", "B", 1, :device), version: "3", downgrades: ["1", "2"] },
+    limited_to(["US"], bought("us", "A", 1, :device)),
+  ]
+  estate = on_day(
+    "01-01",
+    entitlements.map(it => priced(100.00, with_second_device(it))),
+    installations,
+    [],
+  )
+  first = cover(estate)
+  again = cover(Estate { ..estate, holdings: holdings_of(first) })
+  expect changes_in(again) == []
+  for report in [first, again] {
+    expect report.installations.filter(it => not it.is_covered).map(it => it.id) == ["c3"]
+    expect to_buy(report) == 1 and charges_in(report) == ["A owes B 100.00 for three"]
+  }
 }

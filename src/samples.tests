@@ -1,7 +1,9 @@
 // Short ways to write entitlements and installations in tests.
 
 import time { Date }
-import ./estate { Cores, Count, Entitlement, Estate, Holding, Installation, Licenses, Metric, Name }
+import ./estate {
+  Cores, Count, Entitlement, Estate, Holding, Installation, Licenses, Metric, Name, Price,
+}
 
 // Worldwide licenses for version 2 of the product, with no further rights.
 pub fn bought(id: Name, owner: Name, count: Count, metric: Metric) -> Entitlement {
@@ -26,8 +28,18 @@ pub fn server(id: Name, subsidiary: Name, cores: Cores) -> Installation {
   Installation { ..desktop(id, subsidiary), cores }
 }
 
+// Installations of A's such as "x1", where the letter is the device and the digit is the version.
+pub fn installed(ids: Str, cores: Cores? = none) -> List<Installation> {
+  ids.words()
+    .map(id => Installation { ..desktop(id, "A"), device: id[..1], version: id[1..], cores })
+}
+
 pub fn limited_to(territories: List<Name>, entitlement: Entitlement) -> Entitlement {
   Entitlement { ..entitlement, territories: :only(territories) }
+}
+
+pub fn priced(price: Price, entitlement: Entitlement) -> Entitlement {
+  Entitlement { ..entitlement, price }
 }
 
 pub fn with_downgrade(entitlement: Entitlement) -> Entitlement {
