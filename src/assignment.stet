@@ -11,6 +11,7 @@ import ./savings
 import ./seating { Market, Seating }
 import ./servers
 import ./stakes
+import ./tallies { find_lack, list_covered }
 import ./workstations
 
 // Recalls end by themselves, since each ends a loan. But the savings on shared licenses, and swaps

@@ -43,7 +43,7 @@ fn rework_alone(
   favored = Set.of(own.installations.filter(at => covered.has(at)))
   tied = rework(estate, own, past, start, :for_gain(favored))
   is_as_good = list_covered(estate, tied).size >= list_covered(estate, found).size
-    and count_to_buy(estate, own, tied) <= count_to_buy(estate, own, found)
+    and find_lack(estate, own, tied).to_buy <= find_lack(estate, own, found).to_buy
   if is_as_good { tied } else { found }
 }
 
@@ -128,16 +128,4 @@ fn restore(
 fn is_free_loan(estate: Estate, grant: Grant) -> Bool {
   borrower = estate.installations[grant.installations[0]].subsidiary
   borrower != estate.entitlements[grant.entitlement].owner and not rules.check_locked(estate, grant)
-}
-
-fn list_covered(estate: Estate, grants: [Grant]) -> Set<Size> {
-  var behind = Map<Size, Int>(), covered = Set<Size>()
-  for grant in grants {
-    for at in grant.installations {
-      behind.get_or_insert(at, 0) += grant.licenses
-      if behind[at] == estate.installations[at].required() { covered.add(at) }
-    }
-  }
-
-  covered
 }

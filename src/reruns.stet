@@ -112,17 +112,8 @@ fn keep_as_rerun(
   if list_unlocked(estate, roster, plain) == free { plain } else { none }
 }
 
-// Whether less is left to buy, or more is covered and nothing uncovered.
 fn has_gained(estate: Estate, market: Market, before: [Grant], after: [Grant]) -> Bool {
-  was = Seating.new(estate, market.left_by(estate, before))
-  now = Seating.new(estate, market.left_by(estate, after))
-  uncovered = Set.of(was.needs.map(need => need.position))
-  now.to_buy < was.to_buy
-    or (now.needs.size < was.needs.size and now.needs.all(need => uncovered.has(need.position)))
-}
-
-fn count_to_buy(estate: Estate, market: Market, grants: [Grant]) -> Int {
-  Seating.new(estate, market.left_by(estate, grants)).to_buy
+  find_lack(estate, market, after).is_gain_on(find_lack(estate, market, before))
 }
 
 fn list_unlocked(estate: Estate, roster: Roster, grants: [Grant]) -> Set<Stake> {

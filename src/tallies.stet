@@ -1,0 +1,42 @@
+// What the search asks about a list of grants, none of which is idle. The audit has its own code.
+
+import ./estate { Estate }
+import ./rules { Grant }
+import ./seating { Market }
+
+// The installations that have all the licenses that they require.
+pub fn list_covered(estate: Estate, grants: [Grant]) -> Set<Size> {
+  var behind = Map<Size, Int>(), covered = Set<Size>()
+  for grant in grants {
+    for at in grant.installations {
+      behind.get_or_insert(at, 0) += grant.licenses
+      if behind[at] == estate.installations[at].required() { covered.add(at) }
+    }
+  }
+
+  covered
+}
+
+// What a market still lacks after some grants.
+pub data Lack { uncovered: List<Size>, to_buy: Int }
+
+pub fn find_lack(estate: Estate, market: Market, grants: [Grant]) -> Lack {
+  left = market.left_by(estate, grants)
+  var purchases = Set<(Str, Str, Str)>(), to_buy = 0
+  for at in left.installations {
+    // One purchase does for every copy of a version on a device.
+    installation = estate.installations[at]
+    if purchases.add((installation.subsidiary, installation.device, installation.version)) {
+      to_buy += left.wanted(estate, at)
+    }
+  }
+
+  Lack { uncovered: left.installations, to_buy }
+}
+
+// Whether less is left to buy, or more is covered and nothing uncovered.
+pub fn Lack.is_gain_on(self, before: Lack) -> Bool {
+  @to_buy < before.to_buy
+    or (@uncovered.size < before.uncovered.size
+      and Set.of(before.uncovered).has_all(Set.of(@uncovered)))
+}
