@@ -70,7 +70,7 @@ fn propose(estate: Estate, standing: [Int]) -> Proposal {
   var proposal = Proposal {}
   for key, market in markets {
     Proposal { alone, shared } = take if roster is some(holders) {
-      carry_on(estate, market, holders, held.get(key) else [])
+      Run { estate, roster: holders, market, held: held.get(key) else [] }.carry_on()
     } else {
       serve_fairly(estate, market)
     }
@@ -93,7 +93,8 @@ fn market_of(entitlement: Entitlement) -> (Str, Bool) {
 // Serves a market in which nothing is held.
 fn serve_fairly(estate: Estate, market: Market) -> Proposal {
   Proposal { alone, shared } = take serve(estate, market)
-  var found = shared, fair = take_back_loans(estate, market, copy found, alone)
+  owed = list_covered(estate, alone)
+  var found = shared, fair = take_back_loans(estate, market, copy found, owed)
 
   // A recall can leave a subsidiary borrowing what the borrower of its own license could use.
   for _ in 0..max_recall_rounds {
@@ -101,7 +102,7 @@ fn serve_fairly(estate: Estate, market: Market) -> Proposal {
     var seating = Seating.carry_on(estate, market, fair)
     seating.open_lending()
     found = savings.make(estate, market, seating.into_grants())
-    fair = take_back_loans(estate, market, copy found, alone)
+    fair = take_back_loans(estate, market, copy found, owed)
   }
 
   Proposal { alone, shared: fair }
@@ -131,12 +132,12 @@ fn serve(estate: Estate, market: Market) -> Proposal {
 }
 
 // The search keeps from lending what an owner could use, but can't foresee which licenses the owner
-// will borrow. So this has the last word on loans. What `alone` covers stays covered.
+// will borrow. So this has the last word on loans. What's `owed` stays covered.
 fn take_back_loans(
   estate: Estate,
   market: Market,
   take grants: List<Grant>,
-  alone: [Grant],
+  owed: Set<Size>,
 ) -> List<Grant> {
   var found = grants, rounds = 0
   while found.any(grant => is_free_loan(estate, grant)) {
@@ -144,7 +145,7 @@ fn take_back_loans(
     rounds += 1
 
     var seating = Seating.carry_on(estate, market, found)
-    if not seating.recall_through_loans(list_covered(estate, alone)) { break }
+    if not seating.recall_through_loans(owed) { break }
     seating.open_lending()
     found = savings.make(estate, market, seating.into_grants_at_origins())
   }

@@ -1,134 +1,142 @@
-// Carries on from the last assignment. Held licenses are put to use where they are, and the spares
-// and second devices then go to what's still uncovered. Only after that may free licenses move.
+// A run with a date, one market at a time. These are its steps in order, each with the rule in
+// NOTES.md that it keeps. `Run.carry_on` takes them, and `Run.make_pass` is the first five.
+//
+// 1. `stakes.settle` puts the held licenses to use where they are (locks).
+// 2. `find_promises` works out what each subsidiary would cover alone (promises).
+// 3. `stay_put` covers what it can with spares and second devices (staying put).
+// 4. `rework_for_gain` recalls loans (fair loans), moves free licenses where that gains something
+//    (staying put), and ends needless loans (no waste).
+// 5. `keep_promises` gives back whatever is promised and still uncovered (promises).
+// 6. `bring_to_rest` recalls the last loans (fair loans), and makes now any change that the next
+//    run would have to (reruns).
+// 7. `redo_for_rules` goes back to step 3's grants if licenses moved and nothing was gained. It
+//    then makes only the moves that a rule calls for (staying put, and reruns).
+//
+// If nothing is held, `begin` takes the place of the first five, and there's no seventh.
 //
 // The locked licenses are withheld from each market, so their grants don't draw on its stock.
 
 part of assignment
 
-// Who holds what in one market. `free` is the held stakes that aren't locked, by entitlement.
-type Past { roster: read Roster, free: Map<Size, List<Stake>> }
+// What every step works from. `held` is the stakes in the market's entitlements. A step that asks
+// what the next run or a lone subsidiary would do makes a Run with other stakes or another market.
+type Run { estate: read Estate, roster: read Roster, market: read Market, held: [Stake] }
 
-fn Past.new(estate: Estate, roster: Roster, held: [Stake]) -> Past {
-  free = held.filter(stake => stake.holding is not none and not stake.is_locked(estate))
-  Past { roster, free: free.group_by(stake => stake.entitlement) }
-}
+// The grants after step 3, when no held license has moved, and after step 5.
+type Pass { promises: Promises, unmoved: List<Grant>, moved: List<Grant> }
 
-// A proposal, and the grants as they were before any held license moved.
-type Pass { alone: List<Grant>, shared: List<Grant>, unmoved: List<Grant> }
-
-fn carry_on(estate: Estate, market: Market, roster: Roster, held: [Stake]) -> Proposal {
-  if held.is_empty() {
-    Proposal { alone, shared } = take begin(estate, market, roster)
-    return Proposal { shared: bring_to_rest(estate, market, roster, held, shared, alone), alone }
+fn Run.carry_on(self) -> Proposal {
+  if @held.is_empty() {
+    (promises, first) = @begin()
+    return Proposal { shared: @bring_to_rest(first, promises), alone: promises.alone }
   }
 
-  Pass { alone, shared, unmoved } = take pass_over(estate, market, roster, held, promised: Set())
-  found = Proposal { shared: bring_to_rest(estate, market, roster, held, shared, alone), alone }
-  redo_for_rules(estate, market, roster, held, unmoved, found) else found
+  pass = @make_pass(also_protected: Set())
+  found = Proposal { shared: @bring_to_rest(pass.moved, pass.promises), alone: pass.promises.alone }
+  @redo_for_rules(pass, found.shared) else found
 }
 
-// Makes a first assignment, and then the gains that a run which carried on from it would find.
-fn begin(estate: Estate, market: Market, roster: Roster) -> Proposal {
-  Proposal { alone: own, shared } = take serve_fairly(estate, market)
-  alone = if has_one_subsidiary(estate, market) { List<Grant>() } else { own }
-  if not market.has_servers and not can_share(estate, market, roster) {
-    return Proposal { alone, shared }
-  }
+// Makes an undated run's assignment, and then the gains that the next run would find in it.
+fn Run.begin(self) -> (Promises, List<Grant>) {
+  Proposal { alone, shared } = take serve_fairly(@estate, @market)
+  promises = Promises.new(@estate, if @has_one_subsidiary() { [] } else { alone })
+  if not @market.has_servers and not @can_share() { return (promises, shared) }
 
-  held = roster.stakes_in(estate, shared)
-  promised = list_covered(estate, alone)
-  next = pass_over(estate, market, roster, held, promised).shared
-  if not has_gained(estate, market, shared, next) { return Proposal { alone, shared } }
-
-  past = Past.new(estate, roster, [])
-  Proposal { shared: keep_promises(estate, market, past, next, alone, promised), alone }
+  held = @roster.stakes_in(@estate, shared)
+  next = Run { ..self, held }.make_pass(also_protected: promises.owed).moved
+  grants = if @has_gained(shared, next) { @keep_promises(next, promises) } else { shared }
+  (promises, grants)
 }
 
-// Carries on once from these stakes. What's `promised` is protected along with the new promises.
-fn pass_over(
-  estate: Estate,
-  market: Market,
-  roster: Roster,
-  held: [Stake],
-  promised: Set<Size>,
-) -> Pass {
-  past = Past.new(estate, roster, held)
-  kept = stakes.settle(estate, roster, market, held)
-  alone = if has_one_subsidiary(estate, market) {
-    List<Grant>()
-  } else {
-    stand_alone(estate, market, past, kept)
-  }
+fn Run.make_pass(self, also_protected: Set<Size>) -> Pass {
+  kept = stakes.settle(@estate, @roster, @market, @held)
+  var promises = @find_promises(kept)
+  promises.protected.add_all(also_protected)
 
-  all_promised = promised.union(list_covered(estate, alone))
-  unmoved = stay_put(estate, market, kept, all_promised)
-  found = rework(estate, market, past, unmoved, :for_gain(all_promised))
-  Pass { shared: keep_promises(estate, market, past, found, alone, all_promised), alone, unmoved }
+  unmoved = @stay_put(kept, promises.protected)
+  moved = @keep_promises(@rework_for_gain(unmoved, promises.protected), promises)
+  Pass { promises, unmoved, moved }
 }
 
 // Whether one license might cover two of the market's installations.
-fn can_share(estate: Estate, market: Market, roster: Roster) -> Bool {
-  spans_devices = market.entitlements.any(at => {
-    estate.entitlements[at].metric is :user or estate.entitlements[at].second_device
+fn Run.can_share(self) -> Bool {
+  spans_devices = @market.entitlements.any(at => {
+    @estate.entitlements[at].metric is :user or @estate.entitlements[at].second_device
   })
 
-  market.installations.any(at => {
-    holder = if spans_devices { roster.household_of(at) } else { roster.devices[at] }
-    roster.holders[holder].installations.size > 1
+  @market.installations.any(at => {
+    holder = if spans_devices { @roster.household_of(at) } else { @roster.devices[at] }
+    @roster.holders[holder].installations.size > 1
   })
 }
 
-// Such a market is what its subsidiary would have alone, so it needs no promises.
-fn has_one_subsidiary(estate: Estate, market: Market) -> Bool {
-  first = estate.installations[market.installations.first() else return true].subsidiary
-  market.installations.all(at => estate.installations[at].subsidiary == first)
-    and market.entitlements.all(at => estate.entitlements[at].owner == first)
+fn Run.has_gained(self, before: [Grant], after: [Grant]) -> Bool {
+  find_lack(@estate, @market, after).is_gain_on(find_lack(@estate, @market, before))
 }
 
 // Covers what it can while the kept licenses stay with their holders. That's with the spares, and
 // by changing second devices, which would otherwise pass for a gain from moving a license.
-fn stay_put(estate: Estate, market: Market, kept: [Grant], promised: Set<Size>) -> List<Grant> {
-  added = serve(estate, market.left_by(estate, kept)).shared
+fn Run.stay_put(self, kept: [Grant], protected: Set<Size>) -> List<Grant> {
+  added = serve(@estate, @market.left_by(@estate, kept)).shared
   has_free_pair = kept.any(grant => {
-    estate.entitlements[grant.entitlement].second_device and not rules.check_locked(estate, grant)
+    @estate.entitlements[grant.entitlement].second_device and not rules.check_locked(@estate, grant)
   })
 
   if not has_free_pair { return kept + added }
 
-  var seating = Seating.around(estate, market, copy kept, added)
+  var seating = Seating.around(@estate, @market, copy kept, added)
   before = seating.cost()
-  workstations.lend(estate, edit seating, promised)
+  workstations.lend(@estate, edit seating, protected)
 
   // The seating may pair the same devices in another way, which the last run didn't allow for.
   if seating.cost() == before { kept + added } else { seating.into_grants_at_origins() }
 }
 
-// Why free licenses may move. No trade for a gain uncovers the installations that are promised, and
-// servers that are promised are completed first.
-type Moves = for_rules | for_gain(promised: Set<Size>)
+// Moves free licenses only where a rule calls for it.
+fn Run.rework_for_rules(self, grants: [Grant]) -> List<Grant> {
+  @finish_rework(@start_rework(grants))
+}
 
-// Moves free licenses where a rule calls for it, and perhaps for a gain.
-fn rework(
-  estate: Estate,
-  market: Market,
-  past: Past,
-  grants: [Grant],
-  moves: Moves,
-) -> List<Grant> {
-  var seating = Seating.carry_on(estate, market, grants)
-  if market.has_servers {
-    servers.recall_loans(edit seating)
-    if moves is :for_gain(promised) { servers.lend(edit seating, promised) }
+// Also moves them for a gain. No trade uncovers a protected installation, and protected servers are
+// completed first.
+fn Run.rework_for_gain(self, grants: [Grant], protected: Set<Size>) -> List<Grant> {
+  var seating = @start_rework(grants)
+  if @market.has_servers {
+    servers.lend(edit seating, protected)
   } else {
-    workstations.recall_loans(estate, edit seating)
-    if moves is :for_gain(promised) { workstations.lend(estate, edit seating, promised) }
+    workstations.lend(@estate, edit seating, protected)
   }
 
+  @finish_rework(seating)
+}
+
+// Seats the grants, and takes back the loans that their owners need.
+fn Run.start_rework(self, grants: [Grant]) -> Seating {
+  var seating = Seating.carry_on(@estate, @market, grants)
+  if @market.has_servers {
+    servers.recall_loans(edit seating)
+  } else {
+    workstations.recall_loans(@estate, edit seating)
+  }
+
+  seating
+}
+
+// Leaves as many licenses with their holders as it can, and no waste.
+fn Run.finish_rework(self, take seating: Seating) -> List<Grant> {
   seating.open_lending()
-  free = market.entitlements.flat_map(at => copy (past.free.get(at) else []))
-  var found = savings.make(estate, market, seating.into_carried_grants(past.roster, free))
-  reclaim(past.roster, free, edit found)
+  free = @list_free()
+  var found = savings.make(@estate, @market, seating.into_carried_grants(@roster, free))
+  reclaim(@roster, free, edit found)
   found
+}
+
+// The stakes that come from holdings and aren't locked, in the order of the market's entitlements.
+fn Run.list_free(self) -> List<Stake> {
+  free = @held
+    .filter(stake => stake.holding is not none and not stake.is_locked(@estate))
+    .group_by(stake => stake.entitlement)
+  @market.entitlements.flat_map(at => copy (free.get(at) else []))
 }
 
 // A license that's back with the holder that had it has stayed, and keeps its date.

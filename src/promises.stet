@@ -3,118 +3,117 @@
 
 part of assignment
 
-// What the subsidiaries would have if each carried on from these grants with no free loans.
-fn stand_alone(estate: Estate, market: Market, past: Past, grants: [Grant]) -> List<Grant> {
-  covered = list_covered(estate, grants)
+type Promises {
+  alone: List<Grant>,  // What the subsidiaries would have alone.
+  owed: Set<Size>,     // The installations that those grants cover, which have to end up covered.
+  // Those that a search for gains mustn't uncover. That's all that are owed, and when a first run
+  // looks ahead to the next, also those that the first run owes.
+  protected: Set<Size>,
+}
+
+fn Promises.new(estate: Estate, take alone: List<Grant>) -> Promises {
+  owed = list_covered(estate, alone)
+  Promises { alone, protected: owed, owed }
+}
+
+// Such a market is what its subsidiary would have alone, so it needs no promises.
+fn Run.has_one_subsidiary(self) -> Bool {
+  first = @estate.installations[@market.installations.first() else return true].subsidiary
+  @market.installations.all(at => @estate.installations[at].subsidiary == first)
+    and @market.entitlements.all(at => @estate.entitlements[at].owner == first)
+}
+
+// Has each subsidiary carry on alone from these grants, with no free loans.
+fn Run.find_promises(self, grants: [Grant]) -> Promises {
+  if @has_one_subsidiary() { return Promises.new(@estate, []) }
+
+  covered = list_covered(@estate, grants)
   kept = grants
-    .filter(grant => not is_free_loan(estate, grant))
-    .group_by(grant => copy estate.installations[grant.installations[0]].subsidiary)
-  var alone = List<Grant>(), subsidiaries = split_by_subsidiary(estate, market)
+    .filter(grant => not is_free_loan(@estate, grant))
+    .group_by(grant => @estate.installations[grant.installations[0]].subsidiary[..])
+  owned = @held.group_by(stake => @estate.entitlements[stake.entitlement].owner[..])
+
+  var alone = List<Grant>(), subsidiaries = split_by_subsidiary(@estate, @market)
   for edit own in subsidiaries {
-    subsidiary = estate.installations[own.installations.first() else continue].subsidiary
-    start = stay_put(estate, own, kept.get(subsidiary) else [], Set())
+    subsidiary = @estate.installations[own.installations.first() else continue].subsidiary
+    held = owned.get(subsidiary) else []
+    start = Run { ..self, market: own, held }.stay_put(kept.get(subsidiary) else [], Set())
 
     // Ties go to what's covered now, and then by id, or a reordered list could break a promise.
-    own.entitlements.sort_by(at => estate.entitlements[at].id[..])
+    own.entitlements.sort_by(at => @estate.entitlements[at].id[..])
     own.installations.sort_by(at => {
-      if covered.has(at) { (false, estate.installations[at].id[..]) } else { (true, "") }
+      if covered.has(at) { (false, @estate.installations[at].id[..]) } else { (true, "") }
     })
 
-    alone.append(rework_alone(estate, own, past, start, covered))
+    alone.append(Run { ..self, market: own, held }.rework_alone(start, covered))
   }
 
-  alone
+  Promises.new(@estate, alone)
 }
 
 // Cores may complete either of two servers, and a promise to each in turn would move them back and
 // forth. So if the servers that are `covered` now would do as well, the promise goes to them.
-fn rework_alone(
-  estate: Estate,
-  own: Market,
-  past: Past,
-  start: [Grant],
-  covered: Set<Size>,
-) -> List<Grant> {
-  found = rework(estate, own, past, start, :for_gain(Set()))
-  if not own.has_servers { return found }
-  completed = list_covered(estate, found).difference(list_covered(estate, start))
+fn Run.rework_alone(self, start: [Grant], covered: Set<Size>) -> List<Grant> {
+  found = @rework_for_gain(start, Set())
+  if not @market.has_servers { return found }
+  completed = list_covered(@estate, found).difference(list_covered(@estate, start))
   if covered.has_all(completed) { return found }
 
-  favored = Set.of(own.installations.filter(at => covered.has(at)))
-  tied = rework(estate, own, past, start, :for_gain(favored))
-  is_as_good = list_covered(estate, tied).size >= list_covered(estate, found).size
-    and find_lack(estate, own, tied).to_buy <= find_lack(estate, own, found).to_buy
+  tied = @rework_for_gain(start, Set.of(@market.installations.filter(at => covered.has(at))))
+  is_as_good = list_covered(@estate, tied).size >= list_covered(@estate, found).size
+    and find_lack(@estate, @market, tied).to_buy <= find_lack(@estate, @market, found).to_buy
   if is_as_good { tied } else { found }
 }
 
-// Changes the grants so that they cover all that `alone` does, and spares the rest of `promised` if
-// it can. A household whose promise is broken gets the licenses that it would have alone. Those
-// can't be recalled, so this ends.
-fn keep_promises(
-  estate: Estate,
-  market: Market,
-  past: Past,
-  take grants: List<Grant>,
-  alone: [Grant],
-  promised: Set<Size>,
-) -> List<Grant> {
-  owed = list_covered(estate, alone)
+// Changes the grants so that they cover all that's owed. A household whose promise is broken gets
+// the licenses that it would have alone. Those can't be recalled, so this ends.
+fn Run.keep_promises(self, take grants: List<Grant>, promises: Promises) -> List<Grant> {
   var found = grants, restored = Set<Size>()
-  while add_broken(estate, past.roster, found, owed, edit restored) {
+  while @add_broken(found, promises, edit restored) {
     loop {
-      found = restore(estate, market, past.roster, found, alone, restored, promised)
-      if not add_broken(estate, past.roster, found, owed, edit restored) { break }
+      found = @restore(found, promises, restored)
+      if not @add_broken(found, promises, edit restored) { break }
     }
 
-    found = rework(estate, market, past, found, :for_gain(copy promised))
+    found = @rework_for_gain(found, promises.protected)
   }
 
   found
 }
 
 // Adds the households whose promise is broken, and returns whether any of them is new.
-fn add_broken(
-  estate: Estate,
-  roster: Roster,
-  grants: [Grant],
-  promised: Set<Size>,
-  edit households: Set<Size>,
-) -> Bool {
+fn Run.add_broken(self, grants: [Grant], promises: Promises, edit households: Set<Size>) -> Bool {
   before = households.size
-  for at in promised.difference(list_covered(estate, grants)) {
-    households.add(roster.household_of(at))
+  for at in promises.owed.difference(list_covered(@estate, grants)) {
+    households.add(@roster.household_of(at))
   }
 
   households.size > before
 }
 
-// Gives the households what they have in `alone`, at the cost of other grants if need be.
-fn restore(
-  estate: Estate,
-  market: Market,
-  roster: Roster,
-  grants: [Grant],
-  alone: [Grant],
-  households: Set<Size>,
-  promised: Set<Size>,
-) -> List<Grant> {
-  var restored = alone.filter(grant => households.has(roster.household_of(grant.installations[0])))
+fn Run.is_for_any(self, households: Set<Size>, grant: Grant) -> Bool {
+  households.has(@roster.household_of(grant.installations[0]))
+}
+
+// Gives the households what they'd have alone, at the cost of other grants if need be.
+fn Run.restore(self, grants: [Grant], promises: Promises, households: Set<Size>) -> List<Grant> {
+  var restored = promises.alone.filter(grant => @is_for_any(households, grant))
   served = Set.of(restored.flat_map(grant => copy grant.installations))
   var others = grants.filter(grant => {
-    not households.has(roster.household_of(grant.installations[0]))
-      or (is_free_loan(estate, grant) and not grant.installations.any(at => served.has(at)))
+    not @is_for_any(households, grant)
+      or (is_free_loan(@estate, grant) and not grant.installations.any(at => served.has(at)))
   })
 
-  // The first to lose out are the borrowers, then those with no promise, then new grants.
+  // The first to lose out are the borrowers, then those that aren't protected, then new grants.
   others.sort_by(grant => {
-    has_promise = grant.installations.any(at => promised.has(at))
-    (is_free_loan(estate, grant), not has_promise, grant.holding is none)
+    is_protected = grant.installations.any(at => promises.protected.has(at))
+    (is_free_loan(@estate, grant), not is_protected, grant.holding is none)
   })
 
-  left = market.left_by(estate, restored)
-  var spare = Map.of(market.entitlements, at => (at, left.stock(estate, at)))
+  left = @market.left_by(@estate, restored)
+  var spare = Map.of(@market.entitlements, at => (at, left.stock(@estate, at)))
   for edit grant in others {
-    if not rules.check_locked(estate, grant) {
+    if not rules.check_locked(@estate, grant) {
       grant.licenses = min(grant.licenses, spare[grant.entitlement])
       spare[grant.entitlement] -= grant.licenses
     }

@@ -8,96 +8,66 @@ part of assignment
 const max_resting_rounds = 200
 
 // Puts the new holdings to use as the next run will, and makes any change that it would have to.
-fn bring_to_rest(
-  estate: Estate,
-  market: Market,
-  roster: Roster,
-  held: [Stake],
-  take grants: List<Grant>,
-  alone: [Grant],
-) -> List<Grant> {
-  locked = held.filter(stake => stake.is_locked(estate))
-  free = held.filter(stake => not stake.is_locked(estate))
-  var found = take_back_loans(estate, market, grants, alone)
-  reclaim(roster, free, edit found)
-  if not can_share(estate, market, roster) { return found }
+fn Run.bring_to_rest(self, take grants: List<Grant>, promises: Promises) -> List<Grant> {
+  var found = @make_fair(grants, promises)
+  if not @can_share() { return found }
 
-  promised = list_covered(estate, alone)
-  var before = Set.of(free), now = list_unlocked(estate, roster, found)
+  locked = @held.filter(stake => stake.is_locked(@estate))
+  var before = Set.of(@list_free()), now = @list_unlocked(found)
   for _ in 0..max_resting_rounds {
     if now == before { break }
 
-    moved = stakes.move_to_seconds(estate, roster, found)
-    all = copy locked + list_unlocked(estate, roster, moved).keys()
-    past = Past.new(estate, roster, all)
-    settled = settle_again(estate, market, roster, all, found, promised)
-    var next = rework(estate, market, past, settled, :for_rules)
-    if list_unlocked(estate, roster, next) == now { break }
+    held = copy locked + @list_unlocked(stakes.move_to_seconds(@estate, @roster, found)).keys()
+    next_run = Run { ..self, held }
+    ruled = next_run.rework_for_rules(next_run.settle_again(found, promises))
+    if @list_unlocked(ruled) == now { break }
 
-    next = keep_promises(estate, market, past, next, alone, promised)
-    next = take_back_loans(estate, market, next, alone)
-    reclaim(roster, free, edit next)
-    before = replace(edit now, list_unlocked(estate, roster, next))
-    found = next
+    found = @make_fair(next_run.keep_promises(ruled, promises), promises)
+    before = replace(edit now, @list_unlocked(found))
   }
 
   found
 }
 
-// Puts the stakes of these grants to use as the next run will. That may choose other second
+// Recalls the last loans. Whatever is then back with this run's holders keeps its date.
+fn Run.make_fair(self, take grants: List<Grant>, promises: Promises) -> List<Grant> {
+  var fair = take_back_loans(@estate, @market, grants, promises.owed)
+  reclaim(@roster, @list_free(), edit fair)
+  fair
+}
+
+// Puts the stakes to use, in place of the grants that they came from. That may choose other second
 // devices, so a household stays as it is if it would lose a promise. Mending the promise would move
 // licenses in every round, and the next would break it again.
-fn settle_again(
-  estate: Estate,
-  market: Market,
-  roster: Roster,
-  held: [Stake],
-  grants: [Grant],
-  promised: Set<Size>,
-) -> List<Grant> {
-  settled = stakes.settle(estate, roster, market, held)
+fn Run.settle_again(self, grants: [Grant], promises: Promises) -> List<Grant> {
+  settled = stakes.settle(@estate, @roster, @market, @held)
   var broken = Set<Size>()
-  _ = add_broken(estate, roster, settled, promised, edit broken)
-  settled.filter(grant => not broken.has(roster.household_of(grant.installations[0])))
-    + grants.filter(grant => broken.has(roster.household_of(grant.installations[0])))
+  _ = @add_broken(settled, promises, edit broken)
+  settled.filter(grant => not @is_for_any(broken, grant))
+    + grants.filter(grant => @is_for_any(broken, grant))
 }
 
 // A later step can take back an earlier one's gain, and leave its moves behind. So if what was
 // `found` gains nothing, this tries for a proposal with only the moves that the rules call for.
-fn redo_for_rules(
-  estate: Estate,
-  market: Market,
-  roster: Roster,
-  held: [Stake],
-  unmoved: [Grant],
-  found: Proposal,
-) -> Proposal? {
-  has_moved = list_unlocked(estate, roster, found.shared) != list_unlocked(estate, roster, unmoved)
-  if not has_moved or has_gained(estate, market, unmoved, found.shared) { return none }
+fn Run.redo_for_rules(self, pass: Pass, found: [Grant]) -> Proposal? {
+  Pass { promises, unmoved, .. } = pass
+  has_moved = @list_unlocked(found) != @list_unlocked(unmoved)
+  if not has_moved or @has_gained(unmoved, found) { return none }
 
-  ruled = rework(estate, market, Past.new(estate, roster, held), unmoved, :for_rules)
-  if keep_as_rerun(estate, market, roster, held, ruled, found.alone) is some(kept) {
-    return Proposal { shared: kept }
-  }
+  ruled = @rework_for_rules(unmoved)
+  if @keep_as_rerun(ruled, promises) is some(kept) { return Proposal { shared: kept } }
 
-  shared = bring_to_rest(estate, market, roster, held, ruled, found.alone)
-  is_as_good = not has_gained(estate, market, shared, found.shared)
-    and list_covered(estate, shared).has_all(list_covered(estate, found.alone))
-  if is_as_good { Proposal { alone: found.alone, shared } } else { none }
+  shared = @bring_to_rest(ruled, promises)
+  is_as_good =
+    not @has_gained(shared, found) and list_covered(@estate, shared).has_all(promises.owed)
+  if is_as_good { Proposal { alone: promises.alone, shared } } else { none }
 }
 
 // A run keeps the promises that go with the holdings that it's given, and its own holdings may make
 // new ones. So if some began on the estate's date, those promises don't move licenses for no gain.
 // This returns the grants of such a run, unless another rule changes a holding.
-fn keep_as_rerun(
-  estate: Estate,
-  market: Market,
-  roster: Roster,
-  held: [Stake],
-  ruled: [Grant],
-  alone: [Grant],
-) -> List<Grant>? {
-  if not held.any(stake => stake.holding.map(at => estate.holdings[at].since) == estate.date) {
+fn Run.keep_as_rerun(self, ruled: [Grant], promises: Promises) -> List<Grant>? {
+  if not @held.any(stake => stake.holding.map(at => @estate.holdings[at].since) == @estate.date) {
     return none
   }
 
@@ -105,17 +75,13 @@ fn keep_as_rerun(
   plain = if has_shared_grant(ruled) {
     copy ruled
   } else {
-    take_back_loans(estate, market, copy ruled, alone)
+    take_back_loans(@estate, @market, copy ruled, promises.owed)
   }
 
-  free = Set.of(held.filter(stake => not stake.is_locked(estate)))
-  if list_unlocked(estate, roster, plain) == free { plain } else { none }
+  if @list_unlocked(plain) == Set.of(@list_free()) { plain } else { none }
 }
 
-fn has_gained(estate: Estate, market: Market, before: [Grant], after: [Grant]) -> Bool {
-  find_lack(estate, market, after).is_gain_on(find_lack(estate, market, before))
-}
-
-fn list_unlocked(estate: Estate, roster: Roster, grants: [Grant]) -> Set<Stake> {
-  Set.of(roster.stakes_in(estate, grants).filter(stake => not stake.is_locked(estate)))
+// The stakes that these grants would leave, apart from the locked ones.
+fn Run.list_unlocked(self, grants: [Grant]) -> Set<Stake> {
+  Set.of(@roster.stakes_in(@estate, grants).filter(stake => not stake.is_locked(@estate)))
 }
