@@ -5,18 +5,15 @@ part carrying, promises, reruns
 
 import ./cuts
 import ./estate { Entitlement, Estate }
+import ./loans
 import ./roster { Roster, Stake, list_lost }
 import ./rules { Grant }
 import ./savings
 import ./seating { Market, Seating }
 import ./servers
 import ./stakes
-import ./tallies { find_lack, list_covered }
+import ./tallies { find_lack, is_free_loan, list_covered }
 import ./workstations
-
-// Recalls end by themselves, since each ends a loan. But the savings on shared licenses, and swaps
-// between borrowers, can make room to recall one more core in every round.
-const max_recall_rounds = 8
 
 // What the subsidiaries would have with only their own licenses, and what they have by sharing.
 type Proposal { alone: List<Grant> = [], shared: List<Grant> = [] }
@@ -93,19 +90,10 @@ fn market_of(entitlement: Entitlement) -> (Str, Bool) {
 // Serves a market in which nothing is held.
 fn serve_fairly(estate: Estate, market: Market) -> Proposal {
   Proposal { alone, shared } = take serve(estate, market)
-  owed = list_covered(estate, alone)
-  var found = shared, fair = take_back_loans(estate, market, copy found, owed)
-
-  // A recall can leave a subsidiary borrowing what the borrower of its own license could use.
-  for _ in 0..max_recall_rounds {
-    if fair == found or has_shared_grant(fair) { break }
-    var seating = Seating.carry_on(estate, market, fair)
-    seating.open_lending()
-    found = savings.make(estate, market, seating.into_grants())
-    fair = take_back_loans(estate, market, copy found, owed)
+  Proposal {
+    shared: loans.make_first_fair(estate, market, shared, list_covered(estate, alone)),
+    alone,
   }
-
-  Proposal { alone, shared: fair }
 }
 
 // Serves each subsidiary as if there were no others, and then lends what that leaves.
@@ -130,30 +118,6 @@ fn serve(estate: Estate, market: Market) -> Proposal {
 
   Proposal { alone, shared: savings.make(estate, market, found) }
 }
-
-// The search keeps from lending what an owner could use, but can't foresee which licenses the owner
-// will borrow. So this has the last word on loans. What's `owed` stays covered.
-fn take_back_loans(
-  estate: Estate,
-  market: Market,
-  take grants: List<Grant>,
-  owed: Set<Size>,
-) -> List<Grant> {
-  var found = grants, rounds = 0
-  while found.any(grant => is_free_loan(estate, grant)) {
-    if rounds >= max_recall_rounds and has_shared_grant(found) { break }
-    rounds += 1
-
-    var seating = Seating.carry_on(estate, market, found)
-    if not seating.recall_through_loans(owed) { break }
-    seating.open_lending()
-    found = savings.make(estate, market, seating.into_grants_at_origins())
-  }
-
-  found
-}
-
-fn has_shared_grant(grants: [Grant]) -> Bool { grants.any(grant => grant.installations.size > 1) }
 
 fn split_by_subsidiary(estate: Estate, market: Market) -> List<Market> {
   empty = Market { has_servers: market.has_servers }

@@ -114,9 +114,9 @@ fn Run.rework_for_gain(self, grants: [Grant], protected: Set<Size>) -> List<Gran
 fn Run.start_rework(self, grants: [Grant]) -> Seating {
   var seating = Seating.carry_on(@estate, @market, grants)
   if @market.has_servers {
-    servers.recall_loans(edit seating)
+    servers.recall_outright(edit seating)
   } else {
-    workstations.recall_loans(@estate, edit seating)
+    workstations.recall_outright(@estate, edit seating)
   }
 
   seating

@@ -7,14 +7,14 @@ pub data Handover { taker: Size, lot: Size, giver: Size }
 
 // Whether the group could have a license that its subsidiary has lent, if need be by having the
 // subsidiary's other groups change licenses. `cleared` gathers the groups that couldn't.
-pub fn Pool.can_recall(self, group: Size, edit cleared: Set<Size>) -> Bool {
+pub fn Pool.has_recall_chain(self, group: Size, edit cleared: Set<Size>) -> Bool {
   @find_chain(group, edit cleared, step => @is_recall(step)) is not none
 }
 
 // A chain that recalls a loan for the waiting group. The borrower recalls one of its own in turn if
 // it can, and so on, until the loss falls on a group that may go without. If the recalls lead round
 // in a circle, the chain is just that circle, in which nobody gains or loses.
-pub fn Pool.plan_recall(
+pub fn Pool.plan_recall_chain(
   self,
   waiting: Size,
   edit cleared: Set<Size>,

@@ -174,9 +174,10 @@ pub fn Pool.reserve_for(edit self, waiting: Size) {
   @stuck.fill(0)
 }
 
-// A lot in which a waiting group could find room, and that's lent to another subsidiary. One that
-// the group could use itself comes first.
-pub fn Pool.find_lent_room(self, waiting: Size) -> Size? {
+// A lot of its own subsidiary's in which a waiting group could find room, and that's lent. One that
+// the group could use itself comes first. chains.stet also looks through the lots that are
+// borrowed.
+pub fn Pool.find_own_lent_lot(self, waiting: Size) -> Size? {
   lots = @room_for(waiting).list().sorted_by(lot => not @groups[waiting].choices.own.has(lot))
   lots.first_where(lot => @holders[lot].any((holder, _) => @is_loan(holder, lot)))
 }

@@ -123,8 +123,3 @@ fn Run.restore(self, grants: [Grant], promises: Promises, households: Set<Size>)
 
   restored
 }
-
-fn is_free_loan(estate: Estate, grant: Grant) -> Bool {
-  borrower = estate.installations[grant.installations[0]].subsidiary
-  borrower != estate.entitlements[grant.entitlement].owner and not rules.check_locked(estate, grant)
-}

@@ -1,4 +1,14 @@
-// Takes back the free loans that their owners have come to need.
+// Takes back the free loans that their owners have come to need, in two ways.
+//
+// `recall_outright` takes a loan away from its borrower, even one that's shared or covers something
+// promised, since a fair loan outranks both. It looks only among the owner's own entitlements, and
+// leaves its caller to seat the owner, so that the license may be shared again. It's needed when a
+// seating begins from held loans, which the pool can't take back by itself.
+//
+// `recall_along_chains` also finds the loans that would help only by freeing a license that the
+// owner has borrowed. But it hands licenses from seat to seat itself, so it can't share one, and it
+// takes them only from the seats that it's offered. It's needed last, once the owner's loans are
+// known.
 
 part of seating
 
@@ -11,7 +21,7 @@ type Loan { seat: Size, trims: Int = 0 }
 
 // Recalls loans until none would make room for an uncovered installation of its owner's, taking
 // those in the order given. Lending mustn't be open yet. `serve` seats one that there's room for.
-pub fn Seating.recall_loans(edit self, order: [Size], serve: fn(edit Seating, Size)) {
+pub fn Seating.recall_outright(edit self, order: [Size], serve: fn(edit Seating, Size)) {
   var loans = @list_loans(), has_changed = true
   while has_changed {
     has_changed = false
@@ -20,7 +30,7 @@ pub fn Seating.recall_loans(edit self, order: [Size], serve: fn(edit Seating, Si
       group = @needs[need].group
       if @is_covered(need) or cleared.has(group) {
         next += 1
-      } else if @pool.find_lent_room(group) is some(lot) {
+      } else if @pool.find_own_lent_lot(group) is some(lot) {
         has_changed = true
         if not @has_room(group) {
           waiting.append(@recall(lot, @needs[need].missing, edit loans[lot]))
@@ -78,28 +88,26 @@ fn Seating.trim(edit self, seat: Size, licenses: Int) {
 }
 
 // The seats that may go without their licenses, by group and then by the lot that they began on.
-// Those to lose them first come last. A shared seat isn't one, since more would then be bought.
+// Those to lose them first come last.
 type Losers = Map<Size, Map<Size, List<Size>>>
 
-// Recalls every loan that would cover more of its owner's installations, even by freeing a license
-// that the owner has borrowed, and returns whether there was one. The installations at the
-// `promised` positions stay covered. If no license is shared, that never stops a recall, since
-// their own subsidiaries' licenses are enough for them.
-pub fn Seating.recall_through_loans(edit self, promised: Set<Size>) -> Bool {
+// Recalls every loan that would cover more of its owner's installations, at the cost of only the
+// `offered` seats, and returns whether there was one.
+pub fn Seating.recall_along_chains(edit self, offered: [Size]) -> Bool {
   var cleared = Set<Size>(), waiting = List<Size>()
   for at, need in @needs {
-    if need.missing > 0 and @pool.can_recall(need.group, edit cleared) { waiting.push(at) }
+    if need.missing > 0 and @pool.has_recall_chain(need.group, edit cleared) { waiting.push(at) }
   }
 
   if waiting.is_empty() { return false }
 
   // A device's other installations wait for the next call, since they may share what's recalled.
-  var losers = @list_losers(promised), served = Set<Size>(), refused = Set<Size>()
+  var losers = @sort_losers(offered), served = Set<Size>(), refused = Set<Size>()
   for need in waiting.sorted_by(at => @needs[at].missing) {
     Need { device, group, .. } = @needs[need]
     if served.has(device) or refused.has(group) { continue }
     while not @is_covered(need) {
-      chain = @pool.plan_recall(group, edit cleared, it => losers.has(it)) else {
+      chain = @pool.plan_recall_chain(group, edit cleared, it => losers.has(it)) else {
         refused.add(group)
         break
       }
@@ -116,22 +124,11 @@ pub fn Seating.recall_through_loans(edit self, promised: Set<Size>) -> Bool {
   not served.is_empty()
 }
 
-fn Seating.list_losers(self, promised: Set<Size>) -> Losers {
-  var losers = Losers(), sharers = Set<Size>()
-  for seat in @seats {
-    if seat.members.size > 1 { sharers.add(@needs[seat.members[0]].subsidiary) }
-  }
-
-  numbers = List.filled_by(@seats.size, at => Size(at))
-  for number in numbers.sorted_by(at => @rank_for_recall(at)) {
-    Seat { members, group, origin, .. } = @seats[number]
+fn Seating.sort_losers(self, seats: [Size]) -> Losers {
+  var losers = Losers()
+  for number in seats.sorted_by(at => @rank_for_recall(at)) {
+    Seat { group, origin, .. } = @seats[number]
     lot = origin?.lot else continue
-    [member] = members else continue
-    if promised.has(@needs[member].position) { continue }
-
-    // Where licenses are shared, the last run may have spared this seat for a promise that has
-    // since gone to another. An estate that hadn't changed would then have a move to make.
-    if @seats[number].is_held() and sharers.has(@needs[member].subsidiary) { continue }
     losers.get_or_insert(group, Map()).get_or_insert(lot, []).push(number)
   }
 

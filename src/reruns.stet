@@ -31,7 +31,7 @@ fn Run.bring_to_rest(self, take grants: List<Grant>, promises: Promises) -> List
 
 // Recalls the last loans. Whatever is then back with this run's holders keeps its date.
 fn Run.make_fair(self, take grants: List<Grant>, promises: Promises) -> List<Grant> {
-  var fair = take_back_loans(@estate, @market, grants, promises.owed)
+  var fair = loans.make_fair(@estate, @market, grants, promises.owed)
   reclaim(@roster, @list_free(), edit fair)
   fair
 }
@@ -71,13 +71,7 @@ fn Run.keep_as_rerun(self, ruled: [Grant], promises: Promises) -> List<Grant>? {
     return none
   }
 
-  // Shared licenses may be put to another use than in the last run, and so open a chain of loans.
-  plain = if has_shared_grant(ruled) {
-    copy ruled
-  } else {
-    take_back_loans(@estate, @market, copy ruled, promises.owed)
-  }
-
+  plain = loans.make_rerun_fair(@estate, @market, copy ruled, promises.owed)
   if @list_unlocked(plain) == Set.of(@list_free()) { plain } else { none }
 }
 

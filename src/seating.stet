@@ -295,7 +295,7 @@ pub fn Seating.reserve_for(edit self, needs: [Size]) {
 // Whether the installation's subsidiary is lending a license that would make room for it.
 pub fn Seating.has_lent_license_for(self, need: Size) -> Bool {
   var cleared = Set<Size>()
-  @pool.can_recall(@needs[need].group, edit cleared)
+  @pool.has_recall_chain(@needs[need].group, edit cleared)
 }
 
 // Settles which entitlements stand behind each seat.

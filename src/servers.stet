@@ -44,10 +44,10 @@ pub fn cover_with_loans(estate: Estate, market: Market, own_grants: [Grant]) -> 
 }
 
 // Takes back the loans that their owners need, and supplies the owners' servers with them.
-pub fn recall_loans(edit seating: Seating) {
+pub fn recall_outright(edit seating: Seating) {
   servers = list_nearest_first(seating)
   by_device = Map.of(servers, server => (seating.needs[server[0]].device, copy server))
-  seating.recall_loans(servers.flat_map(server => copy server), (edit now, need) => {
+  seating.recall_outright(servers.flat_map(server => copy server), (edit now, need) => {
     _ = supply(edit now, by_device[now.needs[need].device])
   })
 }

@@ -1,8 +1,14 @@
-// What the search asks about a list of grants, none of which is idle. The audit has its own code.
+// What the search asks about its grants, none of which is idle. The audit has its own code.
 
 import ./estate { Estate }
 import ./rules { Grant }
 import ./seating { Market }
+
+// Whether the grant is a loan that its lender could recall, or its borrower give back.
+pub fn is_free_loan(estate: Estate, grant: Grant) -> Bool {
+  borrower = estate.installations[grant.installations[0]].subsidiary
+  borrower != estate.entitlements[grant.entitlement].owner and not rules.check_locked(estate, grant)
+}
 
 // The installations that have all the licenses that they require.
 pub fn list_covered(estate: Estate, grants: [Grant]) -> Set<Size> {

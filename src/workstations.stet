@@ -58,7 +58,7 @@ pub fn lend(estate: Estate, edit seating: Seating, positions: Set<Size>) {
 }
 
 // Takes back the loans that their owners need, and covers the owners' workstations with them.
-pub fn recall_loans(estate: Estate, edit seating: Seating) {
+pub fn recall_outright(estate: Estate, edit seating: Seating) {
   holders = find_holders(estate, seating)
     .flat_map(holder => { holder.chunks(max_recall_batch).map(batch => copy batch) })
 
@@ -67,9 +67,10 @@ pub fn recall_loans(estate: Estate, edit seating: Seating) {
     for need in holder { holder_of[need] = number }
   }
 
-  seating.recall_loans(List.filled_by(seating.needs.size, need => Size(need)), (edit now, need) => {
-    _ = fill(edit now, [holders[holder_of[need]]])
-  })
+  seating.recall_outright(
+    List.filled_by(seating.needs.size, need => Size(need)),
+    (edit now, need) => { _ = fill(edit now, [holders[holder_of[need]]]) },
+  )
 }
 
 fn find_holders(estate: Estate, seating: Seating) -> List<Holder> {
