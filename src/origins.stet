@@ -66,34 +66,42 @@ pub fn Seating.add_again(edit self, removed: Size) {
 
 pub fn Seat.is_held(self) -> Bool { @origin?.holding is not none }
 
-// Settles which entitlements stand behind each seat. `free` is what was held and isn't locked. Its
-// holders get it back wherever that uncovers nothing and moves no license that has stayed.
+// Settles which entitlements stand behind each seat, and leaves each on its origin if it can.
+pub fn Seating.into_grants_at_origins(take self) -> List<Grant> {
+  @into_pinned_grants((edit _, edit _) => {})
+}
+
+// The same, where `free` is what was held and isn't locked. Its holders get it back wherever that
+// uncovers nothing and moves no license that has stayed.
 pub fn Seating.into_carried_grants(take self, roster: Roster, free: [Stake]) -> List<Grant> {
+  @into_pinned_grants((edit seating, edit grants) => {
+    for stake in list_lost(free, grants) { seating.give_back(roster, stake, edit grants) }
+  })
+}
+
+// The held seats are pinned first, and then `between` has its turn before the new ones.
+fn Seating.into_pinned_grants(
+  take self,
+  between: fn(edit Seating, edit List<Grant>),
+) -> List<Grant> {
   var seating = self
   var grants = seating.take_locked()
   grants.append(seating.pin_at_origins(seat => seat.is_held()))
-  for Stake { entitlement, holder, licenses, holding } in list_lost(free, grants) {
-    origin = Origin { lot: seating.lot_of[entitlement], holding }
-    needs = roster.holders[holder].installations.filter_map(at => copy seating.need_at.get(at))
-    var left = licenses
-    for seat in Set.of(needs.flat_map(need => seating.needs[need].seats)) {
-      left -= seating.pin(seat, origin, left, edit grants)
-      seating.move_onto(seat, origin.lot, left)
-      left -= seating.pin(seat, origin, left, edit grants)
-    }
-  }
-
+  between(edit seating, edit grants)
   grants.append(seating.pin_at_origins(seat => not seat.is_held()))
   grants + seating.into_grants()
 }
 
-// Settles which entitlements stand behind each seat, and gives none back to an earlier holder.
-pub fn Seating.into_grants_at_origins(take self) -> List<Grant> {
-  var seating = self
-  var grants = seating.take_locked()
-  grants.append(seating.pin_at_origins(seat => seat.is_held()))
-  grants.append(seating.pin_at_origins(seat => not seat.is_held()))
-  grants + seating.into_grants()
+// Puts as many of a stake's licenses as it can behind its holder's seats.
+fn Seating.give_back(edit self, roster: Roster, stake: Stake, edit grants: List<Grant>) {
+  origin = Origin { lot: @lot_of[stake.entitlement], holding: stake.holding }
+  needs = roster.holders[stake.holder].installations.filter_map(at => copy @need_at.get(at))
+  var left = stake.licenses
+  for seat in Set.of(needs.flat_map(need => @needs[need].seats)) {
+    left -= @pin(seat, origin, left, edit grants)
+    @move_onto(seat, origin.lot, left)
+    left -= @pin(seat, origin, left, edit grants)
+  }
 }
 
 fn Seating.pin_at_origins(edit self, is_chosen: fn(Seat) -> Bool) -> List<Grant> {

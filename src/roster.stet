@@ -60,6 +60,12 @@ pub fn Roster.stake_in(self, estate: Estate, grant: Grant) -> Stake {
   Stake { entitlement, holder: @holder_of(estate, grant), licenses, holding }
 }
 
+// The stake's licenses, as if they stood behind its holder's first installation.
+pub fn Roster.grant_of(self, stake: Stake) -> Grant {
+  Stake { entitlement, holder, licenses, holding } = stake
+  Grant { entitlement, licenses, installations: [@holders[holder].installations[0]], holding }
+}
+
 // What the holders would have after these grants, none of which is idle.
 pub fn Roster.stakes_in(self, estate: Estate, grants: [Grant]) -> List<Stake> {
   var totals = Map<Stake, Int>()

@@ -9,6 +9,7 @@ part repeats
 import ./estate { Estate, Installation, Name }
 import ./rules { Grant }
 import ./seating { Market }
+import ./tallies { is_free_loan }
 
 // There's no fast way to find which of a person's devices should share which licenses. This lets a
 // plan try them all for a handful of devices, and keeps an account with thousands from stalling it.
@@ -73,7 +74,7 @@ fn Ledger.cover(edit self, estate: Estate, at: Size, sources: [Size]) {
 fn Ledger.return_loans(edit self, estate: Estate, owned: Map<Name, List<Size>>) -> Bool {
   var has_returned = false
   for loan in 0..@grants.size {
-    if not @is_free_loan(estate, loan) { continue }
+    if not @has_free_loan_at(estate, loan) { continue }
 
     // The installation with the least choice goes first, or another might take its only license.
     borrower = estate.installations[@grants[loan].installations[0]].subsidiary
@@ -96,7 +97,7 @@ fn Ledger.return_loans(edit self, estate: Estate, owned: Map<Name, List<Size>>) 
 fn Ledger.lower_charges(edit self, estate: Estate, cheapest_first: [Size]) -> Bool {
   var loans = Map<Size, List<Size>>()
   for at, grant in @grants {
-    if @is_free_loan(estate, at) { loans.get_or_insert(grant.entitlement, []).push(at) }
+    if @has_free_loan_at(estate, at) { loans.get_or_insert(grant.entitlement, []).push(at) }
   }
 
   // The cheapest loans move first, so that what they leave is there for the dearer ones.
@@ -128,11 +129,8 @@ fn Ledger.move(edit self, estate: Estate, grant: Size, entitlement: Size) -> Boo
   true
 }
 
-fn Ledger.is_free_loan(self, estate: Estate, at: Size) -> Bool {
-  Grant { entitlement, licenses, installations, holding: _ } = @grants[at]
-  licenses > 0
-    and estate.installations[installations[0]].subsidiary != estate.entitlements[entitlement].owner
-    and not rules.check_locked(estate, @grants[at])
+fn Ledger.has_free_loan_at(self, estate: Estate, at: Size) -> Bool {
+  @grants[at].licenses > 0 and is_free_loan(estate, @grants[at])
 }
 
 // Finds one more license for each of the members, or returns none. When a member has no choice

@@ -19,12 +19,8 @@ type Obtainable { spare: List<Size>, lent: Map<Text, List<Size>> }
 fn Obtainable.new(estate: Estate, roster: Roster, market: Market, stakes: [Stake]) -> Obtainable {
   var left = Map.of(market.entitlements, at => (at, market.stock(estate, at))), lent = Set<Size>()
   for stake in stakes {
-    if stake.is_locked(estate) { continue }
-    left[stake.entitlement] -= stake.licenses
-    installed = estate.installations[roster.holders[stake.holder].installations[0]]
-    if installed.subsidiary != estate.entitlements[stake.entitlement].owner {
-      lent.add(stake.entitlement)
-    }
+    if not stake.is_locked(estate) { left[stake.entitlement] -= stake.licenses }
+    if is_free_loan(estate, roster.grant_of(stake)) { lent.add(stake.entitlement) }
   }
 
   Obtainable {

@@ -9,6 +9,7 @@ import ./pool { Lot, Pool }
 import ./roster { Roster, Stake }
 import ./rules { Grant }
 import ./seating { Market }
+import ./tallies { is_free_loan }
 
 // Licenses of an earlier tier serve their holder before any of a later one. New ones that will be
 // locked come in between, since the next run has to use them before the free ones.
