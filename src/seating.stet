@@ -74,6 +74,12 @@ pub data Seat {
 // All of some installations that a lot has rights to.
 pub data Reach { span: Span, members: List<Size> }
 
+// Lower is better, and each field outranks those after it. Unlike `to_buy`, `missing` counts every
+// copy of a version.
+pub data Cost { to_buy: Int, missing: Int, loans: Int, seats: Int }
+
+Cost is Ordered
+
 type Change = added | removed(seat: Size)
 
 pub type Seating {
@@ -170,9 +176,8 @@ fn lots_where(offered: [Entitlement], passes: fn(Entitlement) -> Bool) -> BitSet
 
 pub fn Seating.is_covered(self, need: Size) -> Bool { @needs[need].missing == 0 }
 
-// Lower is better: fewer licenses to buy, then less uncovered, then fewer loans, then fewer seats.
-pub fn Seating.cost(self) -> (Int, Int, Int, Int) {
-  (@to_buy, @missing, @pool.loan_count, @seat_count)
+pub fn Seating.cost(self) -> Cost {
+  Cost { to_buy: @to_buy, missing: @missing, loans: @pool.loan_count, seats: @seat_count }
 }
 
 // What it's worth to cover an installation. One purchase saved outweighs any number of copies.

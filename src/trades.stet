@@ -10,15 +10,27 @@ type Prospect { gain: Int, regained: Size, freed: Size }
 // Bundles that need a license of the same group, and have the same prospect.
 type Waitlist { group: Size, prospect: Prospect, bundles: Deque<List<Size>> = Deque() }
 
+// All that a trade depends on about one of a holder's installations. Devices and seats are numbered
+// within the holder, so holders whose installations have the same shapes can make the same trades.
+type Shape {
+  group: Size,
+  device: Size,
+  seat: Size?,
+  slots: List<Size>,
+  worth: Int,
+  is_promised: Bool,
+  was_served: Bool,
+}
+
 // Tries trading each seat, and returns whether any trade stood. What's in `promised` stays covered.
 fn trade(edit seating: Seating, holders: [Holder], promised: BitSet) -> Bool {
   var waitlists = list_waiting(edit seating, holders)
   if waitlists.is_empty() { return false }
 
-  var refused = Set<List<Int>>(), has_traded = false
+  var refused = Set<List<Shape>>(), has_traded = false
   for holder in holders {
-    shape = shape_of(seating, holder, promised)
-    if refused.has(shape) { continue }
+    shapes = list_shapes(seating, holder, promised)
+    if refused.has(shapes) { continue }
 
     var tried = Set<(Size, Size, Size?)>(), has_changed = false
     for need in holder {
@@ -26,14 +38,16 @@ fn trade(edit seating: Seating, holders: [Holder], promised: BitSet) -> Bool {
       Seat { group, members, slot, .. } = seating.seats[seat]
       sort = (group, members.size, slot)
       if tried.has(sort) { continue }
-      if trade_seat(edit seating, holder, seat, edit waitlists, promised) {
-        has_changed = true
+      is_kept = if slot is none {
+        trade_license(edit seating, holder, seat, edit waitlists, promised)
       } else {
-        tried.add(sort)
+        trade_second_device(edit seating, holder, seat, promised)
       }
+
+      if is_kept { has_changed = true } else { tried.add(sort) }
     }
 
-    if has_changed { has_traded = true } else { refused.add(shape) }
+    if has_changed { has_traded = true } else { refused.add(shapes) }
   }
 
   has_traded
@@ -63,24 +77,24 @@ fn list_waiting(edit seating: Seating, holders: [Holder]) -> List<Waitlist> {
   })
 }
 
-// Holders with the same shape can make the same trades.
-fn shape_of(seating: Seating, holder: Holder, promised: BitSet) -> List<Int> {
-  var shape = List<Int>(), devices = Map<Size, Int>(), seats = Map<Size?, Int>()
-  for need in holder {
-    seat = seat_of(seating, need)
-    shape.push(seating.needs[need].group)
-    shape.push(devices.get_or_insert(seating.needs[need].device, devices.size))
-    shape.push(if seat is none { -1 } else { seats.get_or_insert(seat, seats.size) })
-    shape.push(seating.worth(need))
-    shape.push(Int(promised.has(need)))
-    shape.push(Int(seating.needs[need].was_served))
-    for slot in seating.needs[need].slots { shape.push(-1 - slot) }
-  }
-
-  shape
+fn list_shapes(seating: Seating, holder: Holder, promised: BitSet) -> List<Shape> {
+  var devices = Map<Size, Size>(), seats = Map<Size, Size>()
+  holder.map(at => {
+    need = seating.needs[at]
+    Shape {
+      group: need.group,
+      device: devices.get_or_insert(need.device, devices.size),
+      seat: seat_of(seating, at).map(seat => seats.get_or_insert(seat, seats.size)),
+      slots: need.slots,
+      worth: seating.worth(at),
+      is_promised: promised.has(at),
+      was_served: need.was_served,
+    }
+  })
 }
 
-fn trade_seat(
+// Gives a seat's license to a waiting bundle, and covers its holder again from what's left.
+fn trade_license(
   edit seating: Seating,
   holder: Holder,
   seat: Size,
@@ -88,24 +102,45 @@ fn trade_seat(
   promised: BitSet,
 ) -> Bool {
   // If the seat could simply move, then it's not what anyone is waiting for.
-  is_rider = seating.seats[seat].slot is not none
-  if not is_rider and seating.has_room(seating.seats[seat].group) { return false }
+  if seating.has_room(seating.seats[seat].group) { return false }
 
   before = seating.cost()
   served = seating.still_served
+  attempt_without(edit seating, seat, promised, (edit trial, members) => {
+    if not seat_waiting(edit trial, edit waitlists) { return false }
+    _ = fill(edit trial, [holder])
+    is_better(trial, before, served, members)
+  })
+}
+
+// Offers a rider's slot to its holder's other devices. That stands only if less is then bought.
+fn trade_second_device(
+  edit seating: Seating,
+  holder: Holder,
+  seat: Size,
+  promised: BitSet,
+) -> Bool {
+  to_buy = seating.to_buy
+  attempt_without(edit seating, seat, promised, (edit trial, members) => {
+    others = holder.filter(need => trial.needs[need].device != trial.needs[members[0]].device)
+    if others.is_empty() or not fill(edit trial, [others]) { return false }
+    _ = fill(edit trial, [holder])
+    trial.to_buy < to_buy
+  })
+}
+
+// Removes a seat, and passes its members to `change`. That's undone unless `change` returns true,
+// or if it uncovers a member that's promised, or that one of its subsidiary's loans would cover.
+fn attempt_without(
+  edit seating: Seating,
+  seat: Size,
+  promised: BitSet,
+  change: fn(edit Seating, [Size]) -> Bool,
+) -> Bool {
   members = copy seating.seats[seat].members
   is_kept = seating.attempt((edit trial) => {
     trial.remove(seat)
-    has_taker = if is_rider {
-      replace_second(edit trial, holder, members)
-    } else {
-      seat_waiting(edit trial, edit waitlists)
-    }
-
-    if not has_taker { return false }
-    _ = fill(edit trial, [holder])
-    if is_rider and trial.to_buy >= before.0 { return false }
-    is_better(trial, before, served, members) and members.all(need => {
+    change(edit trial, members) and members.all(need => {
       trial.is_covered(need) or not (promised.has(need) or trial.has_lent_license_for(need))
     })
   })
@@ -114,18 +149,12 @@ fn trade_seat(
   is_kept
 }
 
-// Offers the slot that these members have left to their holder's other installations.
-fn replace_second(edit seating: Seating, holder: Holder, members: [Size]) -> Bool {
-  device = seating.needs[members[0]].device
-  others = holder.filter(need => seating.needs[need].device != device)
-  not others.is_empty() and fill(edit seating, [others])
-}
-
 // Held licenses move only to leave less to buy, or to cover more while uncovering nothing. One that
 // an earlier trade took is given back if no more is then bought.
-fn is_better(trial: Seating, before: (Int, Int, Int, Int), served: Int, traded: [Size]) -> Bool {
+fn is_better(trial: Seating, before: Cost, served: Int, traded: [Size]) -> Bool {
   if not trial.is_carrying_on { return trial.cost() < before }
-  (trial.to_buy, -trial.still_served) < (before.0, -served)
+  trial.to_buy < before.to_buy
+    or (trial.to_buy == before.to_buy and trial.still_served > served)
     or traded.all(need => trial.is_covered(need))
 }
 

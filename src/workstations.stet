@@ -9,7 +9,7 @@ part trades
 import bitset { BitSet }
 import ./estate { Estate }
 import ./rules { Grant }
-import ./seating { Market, Reach, Seat, Seating }
+import ./seating { Cost, Market, Reach, Seat, Seating }
 
 // Each recalled license makes its holder look at all of its installations again. So an account with
 // thousands does that for this many at a time.
@@ -21,6 +21,10 @@ type Holder = List<Size>
 
 // A seat that could be added, in place of any seats that it makes needless.
 type Offer { members: List<Size>, replaces: List<Size>, gain: Int }
+
+// All that decides whether an offer can be taken: its gain, the group that it would draw on, those
+// that its replaced seats would release to, and its members' slots.
+type OfferShape { gain: Int, group: Size, released: List<Size>, slots: List<Size> }
 
 // A possible seat that's waiting for its turn, with its gain when that was last worked out.
 type Queued { gain: Int, order: Size, bundle: List<Size> }
@@ -96,7 +100,7 @@ fn fill(edit seating: Seating, holders: [Holder]) -> Bool {
     }
   }
 
-  var refused = Set<List<Int>>(), has_improved = false
+  var refused = Set<OfferShape>(), has_improved = false
   while queue.pop(goes_first) is some(next) {
     offer = make_offer(seating, next.bundle)
     if not helps(seating, offer) { continue }
@@ -106,9 +110,13 @@ fn fill(edit seating: Seating, holders: [Holder]) -> Bool {
     }
 
     // Many holders are alike, and a search that failed for one would fail for the next.
-    shape = [offer.gain, seating.group_of(offer.members)]
-      + offer.replaces.map(seat => Int(seating.seats[seat].group))
-      + offer.members.flat_map(need => seating.needs[need].slots.map(slot => -1 - slot))
+    shape = OfferShape {
+      gain: offer.gain,
+      group: seating.group_of(offer.members),
+      released: offer.replaces.map(seat => seating.seats[seat].group),
+      slots: offer.members.flat_map(need => copy seating.needs[need].slots),
+    }
+
     if refused.has(shape) { continue }
     if take_offer(edit seating, offer) { has_improved = true } else { refused.add(shape) }
   }
