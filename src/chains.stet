@@ -45,7 +45,7 @@ pub fn Pool.hand_over(edit self, chain: [Handover], wanted: Int) -> Int {
     // A group that takes from the lot that it gives is no limit, or its one core could be for ever.
     next = chain[(at + 1) % chain.size]
     if next.taker == step.giver and next.lot == step.lot { continue }
-    licenses = min(licenses, @count_held(step.giver, step.lot))
+    licenses = min(licenses, @count_drawn(step.giver, step.lot))
   }
 
   for Handover { taker, lot, giver } in chain {
@@ -78,7 +78,7 @@ fn Pool.find_chain(
     choices = @groups[taker].choices
     for lot in choices.own.list() + choices.others.list() {
       if not seen.add(lot) { continue }
-      for giver, _ in @holders[lot] {
+      for giver, _ in @drawn[lot] {
         step = Handover { taker, lot, giver }
         if giver == start or (@is_recall(step) and not choices.own.has(lot)) { continue }
         if is_end(step) { return trace_chain(step, reached) }

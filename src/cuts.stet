@@ -6,7 +6,7 @@ import ./estate { Entitlement, Estate, Holding, licenses_held }
 type Turn = holder_is_gone | borrowed | other
 
 // A subsidiary, a product, whether the holder is a person, and its name.
-type Holder = (Text, Text, Bool, Text)
+type HolderName = (Text, Text, Bool, Text)
 
 // Whether the holding's entitlement is still there, with enough licenses for all who hold them.
 pub spec fn is_uncut(estate: Estate, holding: Holding) -> Bool {
@@ -76,7 +76,7 @@ fn find_excess(estate: Estate) -> Map<Text, Int> {
 }
 
 fn list_turns(estate: Estate) -> List<Turn> {
-  var present = Set<Holder>()
+  var present = Set<HolderName>()
   for installation in estate.installations {
     present.add((installation.subsidiary, installation.product, false, installation.device))
     if installation.user is some(user) {
@@ -91,7 +91,7 @@ fn list_turns(estate: Estate) -> List<Turn> {
   })
 }
 
-fn turn_of(holding: Holding, entitlement: Entitlement, present: Set<Holder>) -> Turn {
+fn turn_of(holding: Holding, entitlement: Entitlement, present: Set<HolderName>) -> Turn {
   is_person = entitlement.metric is :user
   if not present.has((holding.subsidiary, entitlement.product, is_person, holding.holder)) {
     return :holder_is_gone

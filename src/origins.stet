@@ -6,7 +6,7 @@ part of seating
 // Where a seat's licenses came from.
 pub data Origin { lot: Size, holding: Size? }
 
-// Locked grants stay out of the pool, so the search can't move them.
+// Only the locked grants are fixed.
 pub fn Seating.carry_on(estate: Estate, market: Market, grants: [Grant]) -> Seating {
   locked = grants.filter(grant => rules.check_locked(estate, grant))
   Seating.around(
@@ -17,18 +17,17 @@ pub fn Seating.carry_on(estate: Estate, market: Market, grants: [Grant]) -> Seat
   )
 }
 
-// Treats the `fixed` grants as locked, so that only their second devices can change.
+// The `fixed` grants stay out of the pool, so the search can only change their second devices.
 pub fn Seating.around(
   estate: Estate,
   market: Market,
   take fixed: List<Grant>,
   grants: [Grant],
 ) -> Seating {
-  var locked = fixed
-  seconds = split_off_seconds(estate, edit locked)
-  var seating = Seating.new(estate, market.left_by(estate, locked))
+  seconds = split_off_seconds(estate, edit fixed)
+  var seating = Seating.new(estate, market.left_by(estate, fixed))
   seating.is_carrying_on = true
-  seating.locked = locked
+  seating.fixed = fixed
   for at, need in copy seating.needs { seating.need_at[need.position] = at }
   for lot, entitlement in copy seating.entitlements { seating.lot_of[entitlement] = lot }
 
@@ -85,7 +84,7 @@ fn Seating.into_pinned_grants(
   between: fn(edit Seating, edit List<Grant>),
 ) -> List<Grant> {
   var seating = self
-  var grants = seating.take_locked()
+  var grants = seating.take_fixed()
   grants.append(seating.pin_at_origins(seat => seat.is_held()))
   between(edit seating, edit grants)
   grants.append(seating.pin_at_origins(seat => not seat.is_held()))

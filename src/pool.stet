@@ -16,12 +16,12 @@ pub data Share { lot: Size, licenses: Int }
 type Choices { own: BitSet = BitSet.new(), others: BitSet = BitSet.new() }
 
 // Takers in one subsidiary that can use the same lots.
-type Group { subsidiary: Size, choices: Choices, held: BitSet = BitSet.new() }
+type Group { subsidiary: Size, choices: Choices, drawn_on: BitSet = BitSet.new() }
 
 type Move { group: Size, lot: Size, licenses: Int }
 
-// A lot that a search has reached. Its taker would be a holder of the lot in an earlier visit, or
-// else the group that began the search.
+// A lot that a search has reached. Its taker would be a group that draws on an earlier visit's lot,
+// or else the group that began the search.
 type Visit { lot: Size, is_loan: Bool, from_visit: Size? }
 
 // Who may move onto another subsidiary's lot.
@@ -33,8 +33,8 @@ pub type Mark { move_count: Size, stuck: List<u64> }
 pub type Pool {
   lots: List<Lot>,
   spare: List<Int>,
-  holders: List<Map<Size, Int>>,  // For each lot, how many licenses each group holds.
-  // For each lot, all that its holders may move onto, so searches needn't visit each.
+  drawn: List<Map<Size, Int>>,  // For each lot, how many licenses each group has.
+  // For each lot, all that its groups may move onto, so searches needn't visit each.
   exits: List<Choices>,
   stale_exits: BitSet = BitSet.new(),  // Lots whose exits have to be worked out again.
   groups: List<Group> = [],
@@ -52,7 +52,7 @@ pub type Pool {
 pub fn Pool.new(take lots: List<Lot>) -> Pool {
   Pool {
     spare: lots.map(lot => lot.count),
-    holders: lots.map(_ => Map<Size, Int>()),
+    drawn: lots.map(_ => Map<Size, Int>()),
     exits: lots.map(_ => Choices {}),
     stuck: List.filled(lots.size.ceil_div(64), 0),
     lots,
@@ -92,7 +92,7 @@ pub fn Pool.place(edit self, group: Size, lot: Size, licenses: Int) {
   @move(Move { group, lot, licenses })
 }
 
-pub fn Pool.count_held(self, group: Size, lot: Size) -> Int { @holders[lot].get(group) else 0 }
+pub fn Pool.count_drawn(self, group: Size, lot: Size) -> Int { @drawn[lot].get(group) else 0 }
 
 pub fn Pool.is_loan(self, group: Size, lot: Size) -> Bool { @groups[group].choices.others.has(lot) }
 
@@ -120,25 +120,30 @@ pub fn Pool.move_onto(edit self, group: Size, subsidiary: Size, lot: Size, wante
   if room == 0 or room + @draw(group, wanted - room) < wanted { @undo(mark) }
 }
 
-// Removes from the pool, for good, some licenses that a group holds in a lot, and returns how many.
+// Removes from the pool, for good, some licenses that a group has in a lot, and returns how many.
 pub fn Pool.take_out(edit self, group: Size, lot: Size, wanted: Int) -> Int {
-  licenses = min(wanted, @count_held(group, lot))
+  licenses = min(wanted, @count_drawn(group, lot))
   if licenses > 0 { @apply(Move { group, lot, licenses: -licenses }) }
   @spare[lot] -= licenses
   licenses
 }
 
-// Takes licenses back from a group that holds them, and says which. It begins with the `first` lot,
+// Takes licenses back from a group that has them, and says which. It begins with the `first` lot,
 // and then the group's loans.
 pub fn Pool.release(edit self, group: Size, licenses: Int, first: Size? = none) -> List<Share> {
   var shares = List<Share>(), left = licenses
   while left > 0 {
-    preferred = if first is some(chosen) and @groups[group].held.has(chosen) { first } else { none }
+    preferred = if first is some(chosen) and @groups[group].drawn_on.has(chosen) {
+      first
+    } else {
+      none
+    }
+
     lot = preferred
       else @borrowed_by(group).last()
-      else @groups[group].held.last()
-      else panic("a group only releases what it holds")
-    share = Share { lot, licenses: min(left, @holders[lot][group]) }
+      else @groups[group].drawn_on.last()
+      else panic("a group only releases what it has drawn")
+    share = Share { lot, licenses: min(left, @drawn[lot][group]) }
     @move(Move { group, lot, licenses: -share.licenses })
     shares.push(share)
     left -= share.licenses
@@ -179,7 +184,7 @@ pub fn Pool.reserve_for(edit self, waiting: Size) {
 // borrowed.
 pub fn Pool.find_own_lent_lot(self, waiting: Size) -> Size? {
   lots = @room_for(waiting).list().sorted_by(lot => not @groups[waiting].choices.own.has(lot))
-  lots.first_where(lot => @holders[lot].any((holder, _) => @is_loan(holder, lot)))
+  lots.first_where(lot => @drawn[lot].any((group, _) => @is_loan(group, lot)))
 }
 
 // The subsidiary's own lots that a group could use, whether directly or by having the subsidiary's
@@ -190,8 +195,8 @@ fn Pool.room_for(self, waiting: Size) -> BitSet {
     if found.has_all(@groups[group].choices.own) { continue }
     for lot in @groups[group].choices.own.list() {
       if not found.add(lot) { continue }
-      for holder, _ in @holders[lot] {
-        if @groups[holder].choices.own.has(lot) { todo.push(holder) }
+      for other, _ in @drawn[lot] {
+        if @groups[other].choices.own.has(lot) { todo.push(other) }
       }
     }
   }
@@ -209,7 +214,7 @@ pub fn Pool.return_loans(edit self) {
     for group in 0..@groups.size {
       for lot in @borrowed_by(group).list() {
         // The loan goes back first, in case it would do for whoever has what this group could use.
-        borrowed = copy @holders[lot].get(group) else continue
+        borrowed = copy @drawn[lot].get(group) else continue
         @move(Move { group, lot, licenses: -borrowed })
         @stuck.fill(0)
         replaced = @draw(group, borrowed)
@@ -226,7 +231,7 @@ fn Pool.set_lending(edit self, lending: Lending) {
   @lending = lending
 }
 
-// Whether the group may leave a lot that it holds for a loan, or with no lot, take one more.
+// Whether the group may leave a lot that it draws on for a loan, or with no lot, take one more.
 fn Pool.may_borrow(self, group: Size, leaving: Size?) -> Bool {
   match @lending {
     :to_nobody => false
@@ -236,7 +241,7 @@ fn Pool.may_borrow(self, group: Size, leaving: Size?) -> Bool {
 }
 
 fn Pool.borrowed_by(self, group: Size) -> BitSet {
-  var lots = copy @groups[group].held
+  var lots = copy @groups[group].drawn_on
   lots.retain_all(@groups[group].choices.others)
   lots
 }
@@ -289,9 +294,9 @@ fn Pool.is_outside_reserve(self, start: Size, from: Size?) -> Bool {
 fn Pool.refresh_exits(edit self, lot: Size) {
   @stale_exits.remove(lot)
   var exits = Choices {}
-  for holder, _ in @holders[lot] {
-    exits.own.add_all(@groups[holder].choices.own)
-    if @may_borrow(holder, lot) { exits.others.add_all(@groups[holder].choices.others) }
+  for group, _ in @drawn[lot] {
+    exits.own.add_all(@groups[group].choices.own)
+    if @may_borrow(group, lot) { exits.others.add_all(@groups[group].choices.others) }
   }
 
   @exits[lot] = exits
@@ -311,22 +316,22 @@ fn Pool.trace_back(self, start: Size, visits: [Visit]) -> List<Move> {
   path
 }
 
-// A holder of one lot that can move to a visited one.
+// A group that draws on one lot, and can move to a visited one.
 fn Pool.find_mover(self, from: Size, to: Visit) -> Size {
-  for holder, _ in @holders[from] {
-    choices = @groups[holder].choices
-    if to.is_loan and not @may_borrow(holder, from) { continue }
-    if (if to.is_loan { choices.others } else { choices.own }).has(to.lot) { return holder }
+  for group, _ in @drawn[from] {
+    choices = @groups[group].choices
+    if to.is_loan and not @may_borrow(group, from) { continue }
+    if (if to.is_loan { choices.others } else { choices.own }).has(to.lot) { return group }
   }
 
-  panic("a lot's exits are its holders' choices")
+  panic("a lot's exits are its groups' choices")
 }
 
 // Sends as many of the wanted licenses along a path as it can carry, and returns how many.
 fn Pool.shift(edit self, path: [Move], wanted: Int) -> Int {
   var licenses = min(wanted, @spare[path[0].lot])
   for move in path {
-    if move.licenses < 0 { licenses = min(licenses, @holders[move.lot][move.group]) }
+    if move.licenses < 0 { licenses = min(licenses, @drawn[move.lot][move.group]) }
   }
 
   for move in path { @move(Move { ..move, licenses: move.licenses * licenses }) }
@@ -344,12 +349,12 @@ fn Pool.apply(edit self, move: Move) {
   @spare[lot] -= licenses
   if @groups[group].choices.others.has(lot) { @loan_count += licenses }
 
-  @holders[lot].get_or_insert(group, 0) += licenses
-  if @holders[lot][group] == 0 {
-    _ = @holders[lot].swap_remove(group)
-    @groups[group].held.remove(lot)
+  @drawn[lot].get_or_insert(group, 0) += licenses
+  if @drawn[lot][group] == 0 {
+    _ = @drawn[lot].swap_remove(group)
+    @groups[group].drawn_on.remove(lot)
     @stale_exits.add(lot)
-  } else if @groups[group].held.add(lot) {
+  } else if @groups[group].drawn_on.add(lot) {
     @exits[lot].own.add_all(@groups[group].choices.own)
     if @may_borrow(group, lot) { @exits[lot].others.add_all(@groups[group].choices.others) }
   }

@@ -5,7 +5,7 @@ fn Pool.taker(edit self, subsidiary: Size, usable: [Size]) -> Size {
   @group(subsidiary, BitSet.of(usable))
 }
 
-fn Pool.held_by(self, group: Size) -> List<Size> { @groups[group].held.list() }
+fn Pool.lots_of(self, group: Size) -> List<Size> { @groups[group].drawn_on.list() }
 
 test "a flexible group moves along to make room" {
   var pool = Pool.new([Lot { owner: 0, count: 5 }, Lot { owner: 0, count: 3 }])
@@ -40,7 +40,7 @@ test "a lot is reserved even if the waiting group could only use it by a swap" {
   expect pool.draw(waiting, 1) == 1
 }
 
-test "undo brings back what was held, and what was spare" {
+test "undo brings back what was drawn, and what was spare" {
   var pool = singles([0, 0])
   first = pool.taker(0, [0, 1])
   second = pool.taker(0, [0])
@@ -49,7 +49,7 @@ test "undo brings back what was held, and what was spare" {
   mark = pool.mark()
   expect pool.draw(second, 2) == 1 and pool.draw(first, 1) == 0
   pool.undo(mark)
-  expect pool.held_by(first) == [0] and pool.held_by(second).is_empty()
+  expect pool.lots_of(first) == [0] and pool.lots_of(second).is_empty()
   expect pool.draw(first, 1) == 1
 }
 
@@ -61,5 +61,5 @@ test "two subsidiaries that borrow from each other for nothing both give their l
   pool.move(Move { group: b, lot: 0, licenses: 1 })
 
   pool.return_loans()
-  expect pool.held_by(a) == [0] and pool.held_by(b) == [1] and pool.loan_count == 0
+  expect pool.lots_of(a) == [0] and pool.lots_of(b) == [1] and pool.loan_count == 0
 }

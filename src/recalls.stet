@@ -68,7 +68,7 @@ fn Seating.recall(edit self, lot: Size, wanted: Int, edit loans: List<Loan>) -> 
   loop {
     Loan { seat, trims } =
       loans.pop() else panic("a lot is lent only to the seats that began on it")
-    lent = min(@seats[seat].licenses, @pool.count_held(@seats[seat].group, lot))
+    lent = min(@seats[seat].licenses, @pool.count_drawn(@seats[seat].group, lot))
     if lent == 0 or not @is_sitting(seat) { continue }
 
     licenses = if trims < max_trims { min(lent, wanted) } else { lent }

@@ -68,7 +68,7 @@ pub data Seat {
   group: Size,
   licenses: Int,
   origin: Origin? = none,
-  slot: Size? = none,  // If it rides on a locked license, and so has nothing from the pool.
+  slot: Size? = none,  // If it rides on a fixed license, and so has nothing from the pool.
 }
 
 // All of some installations that a lot has rights to.
@@ -97,7 +97,7 @@ pub type Seating {
   // The rest is only for a seating that carries on from earlier grants.
   pub readonly is_carrying_on: Bool = false,
   pub readonly still_served: Int = 0,  // The licenses behind the needs that were served.
-  locked: List<Grant> = [],
+  fixed: List<Grant> = [],  // Those that stay with their holders, and so are kept out of the pool.
   slots: List<Slot> = [],
   need_at: Map<Size, Size> = Map(),  // By position in the estate, and likewise each lot.
   lot_of: Map<Size, Size> = Map(),

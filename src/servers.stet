@@ -62,9 +62,9 @@ pub fn lend(edit seating: Seating, promised: Set<Size>) {
   })
 
   // Cores that cover nothing yet go back, since with a loan they may complete a different server.
-  idle = servers.filter(server => covered_on(seating, server).is_empty())
-  seats = idle.map(server => seats_on(seating, server))
-  for server in idle { clear(edit seating, server) }
+  uncovered = servers.filter(server => covered_on(seating, server).is_empty())
+  seats = uncovered.map(server => seats_on(seating, server))
+  for server in uncovered { clear(edit seating, server) }
 
   // Covering an installation may free its subsidiary's other licenses to be lent.
   loop {
@@ -74,7 +74,7 @@ pub fn lend(edit seating: Seating, promised: Set<Size>) {
 
   // Those that completed nothing return to where they were, which left their owner least to buy.
   var returning = List<Size>()
-  for at, server in idle {
+  for at, server in uncovered {
     if covered_on(seating, server).is_empty() { returning.extend(seats[at]) }
   }
 

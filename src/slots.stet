@@ -1,17 +1,16 @@
-// A locked license stays on its holder, but its second device may change. So a seat on one device
-// can ride on such a license, in place of drawing one from the pool. `Seating.around` treats free
-// licenses in the same way.
+// A fixed license stays on its holder, but its second device may change. So a seat on one device
+// can ride on such a license, in place of drawing one from the pool.
 
 part of seating
 
-// One person's locked licenses of an entitlement with second-device rights, by their places in
-// `locked`, and the seats that ride on them.
+// One person's fixed licenses of an entitlement with second-device rights, by their places in
+// `fixed`, and the seats that ride on them.
 type Slot { hosts: List<Size> = [], riders: List<Size> = [] }
 
-// Takes the second devices off the locked grants, and returns them with their grants' places.
-fn split_off_seconds(estate: Estate, edit locked: List<Grant>) -> Map<Size, List<Size>> {
+// Takes the second devices off the fixed grants, and returns them with their grants' places.
+fn split_off_seconds(estate: Estate, edit fixed: List<Grant>) -> Map<Size, List<Size>> {
   var seconds = Map<Size, List<Size>>()
-  for place, edit grant in locked {
+  for place, edit grant in fixed {
     if not estate.entitlements[grant.entitlement].second_device { continue }
     holder = holdings.holder_of(estate, grant)
     seconds[place] = grant.installations.filter(at => estate.installations[at].device != holder)
@@ -25,9 +24,9 @@ fn split_off_seconds(estate: Estate, edit locked: List<Grant>) -> Map<Size, List
 fn Seating.add_slots(edit self, estate: Estate, seconds: Map<Size, List<Size>>) {
   var people = Map<(Str, Str), Map<Size, Size>>()
   for place, second in seconds {
-    host = estate.installations[@locked[place].installations[0]]
+    host = estate.installations[@fixed[place].installations[0]]
     edit numbers = people.get_or_insert((host.subsidiary, host.user else continue), Map())
-    slot = numbers.get_or_insert(@locked[place].entitlement, @slots.size)
+    slot = numbers.get_or_insert(@fixed[place].entitlement, @slots.size)
     if slot == @slots.size { @slots.push(Slot {}) }
     @slots[slot].hosts.push(place)
     if not second.is_empty() { @ride(second.map(position => @need_at[position]), slot) }
@@ -75,16 +74,16 @@ fn Seating.replace_rider(edit self, members: [Size]) -> Bool {
   false
 }
 
-// Returns the locked grants with their second devices, which then want nothing from the pool.
-fn Seating.take_locked(edit self) -> List<Grant> {
-  var locked = replace(edit @locked, [])
+// Returns the fixed grants with their second devices, which then want nothing from the pool.
+fn Seating.take_fixed(edit self) -> List<Grant> {
+  var fixed = replace(edit @fixed, [])
   for slot in @slots {
     for number, rider in slot.riders {
-      edit host = locked[slot.hosts[number]]
+      edit host = fixed[slot.hosts[number]]
       host.installations = (host.installations + @positions_of(rider)).sorted()
       @seats[rider].licenses = 0
     }
   }
 
-  locked
+  fixed
 }

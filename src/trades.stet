@@ -1,5 +1,6 @@
-// Mends what greedy seating gets wrong. A holder gives up a seat, a waiting bundle takes the room
-// that this makes, and the holder is covered again from what's left. The trade stands if it helps.
+// Mends what greedy seating gets wrong. A household gives up a seat, a waiting bundle takes the
+// room that this makes, and the household is covered again from what's left. The trade stands if it
+// helps.
 
 part of workstations
 
@@ -10,8 +11,9 @@ type Prospect { gain: Int, regained: Size, freed: Size }
 // Bundles that need a license of the same group, and have the same prospect.
 type Waitlist { group: Size, prospect: Prospect, bundles: Deque<List<Size>> = Deque() }
 
-// All that a trade depends on about one of a holder's installations. Devices and seats are numbered
-// within the holder, so holders whose installations have the same shapes can make the same trades.
+// All that a trade depends on about one of a household's installations. Devices and seats are
+// numbered within the household, so households whose installations have the same shapes can make
+// the same trades.
 type Shape {
   group: Size,
   device: Size,
@@ -23,25 +25,25 @@ type Shape {
 }
 
 // Tries trading each seat, and returns whether any trade stood. What's in `promised` stays covered.
-fn trade(edit seating: Seating, holders: [Holder], promised: BitSet) -> Bool {
-  var waitlists = list_waiting(edit seating, holders)
+fn trade(edit seating: Seating, households: [Household], promised: BitSet) -> Bool {
+  var waitlists = list_waiting(edit seating, households)
   if waitlists.is_empty() { return false }
 
   var refused = Set<List<Shape>>(), has_traded = false
-  for holder in holders {
-    shapes = list_shapes(seating, holder, promised)
+  for household in households {
+    shapes = list_shapes(seating, household, promised)
     if refused.has(shapes) { continue }
 
     var tried = Set<(Size, Size, Size?)>(), has_changed = false
-    for need in holder {
+    for need in household {
       seat = seat_of(seating, need) else continue
       Seat { group, members, slot, .. } = seating.seats[seat]
       sort = (group, members.size, slot)
       if tried.has(sort) { continue }
       is_kept = if slot is none {
-        trade_license(edit seating, holder, seat, edit waitlists, promised)
+        trade_license(edit seating, household, seat, edit waitlists, promised)
       } else {
-        trade_second_device(edit seating, holder, seat, promised)
+        trade_second_device(edit seating, household, seat, promised)
       }
 
       if is_kept { has_changed = true } else { tried.add(sort) }
@@ -54,13 +56,13 @@ fn trade(edit seating: Seating, holders: [Holder], promised: BitSet) -> Bool {
 }
 
 // The bundles that are waiting for a seat, with the largest first. In a tie, one that lost a held
-// license goes first. Next is one that replaces its holder's other seats, since whoever gives up a
-// seat for it may need those.
-fn list_waiting(edit seating: Seating, holders: [Holder]) -> List<Waitlist> {
+// license goes first. Next is one that replaces its household's other seats, since whoever gives up
+// a seat for it may need those.
+fn list_waiting(edit seating: Seating, households: [Household]) -> List<Waitlist> {
   var waitlists = Map<(Size, Prospect), Waitlist>()
-  for holder in holders {
-    if holder.all(need => seating.is_covered(need)) { continue }
-    for bundle in list_bundles(seating, holder) {
+  for household in households {
+    if household.all(need => seating.is_covered(need)) { continue }
+    for bundle in list_bundles(seating, household) {
       Offer { members, gain, replaces } = make_offer(seating, bundle)
       if gain == 0 { continue }
       group = seating.group_of(members)
@@ -77,9 +79,9 @@ fn list_waiting(edit seating: Seating, holders: [Holder]) -> List<Waitlist> {
   })
 }
 
-fn list_shapes(seating: Seating, holder: Holder, promised: BitSet) -> List<Shape> {
+fn list_shapes(seating: Seating, household: Household, promised: BitSet) -> List<Shape> {
   var devices = Map<Size, Size>(), seats = Map<Size, Size>()
-  holder.map(at => {
+  household.map(at => {
     need = seating.needs[at]
     Shape {
       group: need.group,
@@ -93,10 +95,10 @@ fn list_shapes(seating: Seating, holder: Holder, promised: BitSet) -> List<Shape
   })
 }
 
-// Gives a seat's license to a waiting bundle, and covers its holder again from what's left.
+// Gives a seat's license to a waiting bundle, and covers its household again from what's left.
 fn trade_license(
   edit seating: Seating,
-  holder: Holder,
+  household: Household,
   seat: Size,
   edit waitlists: List<Waitlist>,
   promised: BitSet,
@@ -108,23 +110,23 @@ fn trade_license(
   served = seating.still_served
   attempt_without(edit seating, seat, promised, (edit trial, members) => {
     if not seat_waiting(edit trial, edit waitlists) { return false }
-    _ = fill(edit trial, [holder])
+    _ = fill(edit trial, [household])
     is_better(trial, before, served, members)
   })
 }
 
-// Offers a rider's slot to its holder's other devices. That stands only if less is then bought.
+// Offers a rider's slot to its household's other devices. That stands only if less is then bought.
 fn trade_second_device(
   edit seating: Seating,
-  holder: Holder,
+  household: Household,
   seat: Size,
   promised: BitSet,
 ) -> Bool {
   to_buy = seating.to_buy
   attempt_without(edit seating, seat, promised, (edit trial, members) => {
-    others = holder.filter(need => trial.needs[need].device != trial.needs[members[0]].device)
+    others = household.filter(need => trial.needs[need].device != trial.needs[members[0]].device)
     if others.is_empty() or not fill(edit trial, [others]) { return false }
-    _ = fill(edit trial, [holder])
+    _ = fill(edit trial, [household])
     trial.to_buy < to_buy
   })
 }

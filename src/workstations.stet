@@ -11,13 +11,13 @@ import ./estate { Estate }
 import ./rules { Grant }
 import ./seating { Cost, Market, Reach, Seat, Seating }
 
-// Each recalled license makes its holder look at all of its installations again. So an account with
-// thousands does that for this many at a time.
+// Each recalled license makes its household look at all of its installations again. So an account
+// with thousands does that for this many at a time.
 const max_recall_batch = 32
 
-// The installations of one person, or of one device that has no user. No license is shared between
-// two holders.
-type Holder = List<Size>
+// The installations of one person, or of one device that has no user, as in roster.stet. No license
+// is shared between two households.
+type Household = List<Size>
 
 // A seat that could be added, in place of any seats that it makes needless.
 type Offer { members: List<Size>, replaces: List<Size>, gain: Int }
@@ -32,8 +32,8 @@ type Queued { gain: Int, order: Size, bundle: List<Size> }
 // Covers one subsidiary's workstations with its own licenses.
 pub fn cover_alone(estate: Estate, market: Market) -> List<Grant> {
   var seating = Seating.new(estate, market)
-  holders = find_holders(estate, seating)
-  while fill(edit seating, holders) or trade(edit seating, holders, promised: BitSet.new()) {}
+  households = find_households(estate, seating)
+  while fill(edit seating, households) or trade(edit seating, households, promised: BitSet.new()) {}
 
   seating.into_grants()
 }
@@ -54,46 +54,49 @@ pub fn lend(estate: Estate, edit seating: Seating, positions: Set<Size>) {
   }
 
   // Covering an installation may free its subsidiary's other licenses to be lent.
-  holders = find_holders(estate, seating)
+  households = find_households(estate, seating)
   loop {
     seating.open_lending()
-    if not fill(edit seating, holders) and not trade(edit seating, holders, promised) { break }
+    if not fill(edit seating, households) and not trade(edit seating, households, promised) {
+      break
+    }
   }
 }
 
 // Takes back the loans that their owners need, and covers the owners' workstations with them.
 pub fn recall_outright(estate: Estate, edit seating: Seating) {
-  holders = find_holders(estate, seating)
-    .flat_map(holder => { holder.chunks(max_recall_batch).map(batch => copy batch) })
+  households = find_households(estate, seating)
+    .flat_map(household => { household.chunks(max_recall_batch).map(batch => copy batch) })
 
-  var holder_of = List.filled(seating.needs.size, 0)
-  for number, holder in holders {
-    for need in holder { holder_of[need] = number }
+  var household_of = List.filled(seating.needs.size, 0)
+  for number, household in households {
+    for need in household { household_of[need] = number }
   }
 
   seating.recall_outright(
     List.filled_by(seating.needs.size, need => Size(need)),
-    (edit now, need) => { _ = fill(edit now, [holders[holder_of[need]]]) },
+    (edit now, need) => { _ = fill(edit now, [households[household_of[need]]]) },
   )
 }
 
-fn find_holders(estate: Estate, seating: Seating) -> List<Holder> {
-  var holders = Map<(Size, Bool, Str), Holder>()
+fn find_households(estate: Estate, seating: Seating) -> List<Household> {
+  var households = Map<(Size, Bool, Str), Household>()
   for at, need in seating.needs {
     installation = estate.installations[need.position]
     name: Str = if installation.user is some(user) { user } else { installation.device }
-    holders.get_or_insert((need.subsidiary, installation.user is none, name), []).push(at)
+    households.get_or_insert((need.subsidiary, installation.user is none, name), []).push(at)
   }
 
-  holders.values().sorted_by(holder => not holder.any(need => seating.needs[need].has_lost_loan))
+  households.values()
+    .sorted_by(household => not household.any(need => seating.needs[need].has_lost_loan))
 }
 
 // Adds every seat that helps and that there's room for, and returns whether there was one.
-fn fill(edit seating: Seating, holders: [Holder]) -> Bool {
+fn fill(edit seating: Seating, households: [Household]) -> Bool {
   var queue = Heap<Queued>()
-  for holder in holders {
-    if is_settled(seating, holder) { continue }
-    for bundle in take list_bundles(seating, holder) {
+  for household in households {
+    if is_settled(seating, household) { continue }
+    for bundle in take list_bundles(seating, household) {
       offer = make_offer(seating, bundle)
       if not helps(seating, offer) { continue }
       queue.push(Queued { gain: offer.gain, order: queue.size, bundle }, goes_first)
@@ -109,7 +112,7 @@ fn fill(edit seating: Seating, holders: [Holder]) -> Bool {
       continue
     }
 
-    // Many holders are alike, and a search that failed for one would fail for the next.
+    // Many households are alike, and a search that failed for one would fail for the next.
     shape = OfferShape {
       gain: offer.gain,
       group: seating.group_of(offer.members),
@@ -126,20 +129,20 @@ fn fill(edit seating: Seating, holders: [Holder]) -> Bool {
 
 fn goes_first(a: Queued, b: Queued) -> Bool { (-a.gain, a.order) < (-b.gain, b.order) }
 
-// Whether a single seat covers all of the holder's installations.
-fn is_settled(seating: Seating, holder: Holder) -> Bool {
-  seat = seat_of(seating, holder[0]) else return false
-  seating.seats[seat].members.size == holder.size
+// Whether a single seat covers all of the household's installations.
+fn is_settled(seating: Seating, household: Household) -> Bool {
+  seat = seat_of(seating, household[0]) else return false
+  seating.seats[seat].members.size == household.size
 }
 
 fn seat_of(seating: Seating, need: Size) -> Size? { seating.needs[need].seats.first() }
 
-// The sets of a holder's installations that one license could cover.
-fn list_bundles(seating: Seating, holder: Holder) -> List<List<Size>> {
-  if holder.size == 1 { return [holder] }
+// The sets of a household's installations that one license could cover.
+fn list_bundles(seating: Seating, household: Household) -> List<List<Size>> {
+  if household.size == 1 { return [household] }
 
   var bundles = Set<List<Size>>()
-  for Reach { span, members } in seating.reaches(holder) {
+  for Reach { span, members } in seating.reaches(household) {
     if span is :any_devices {
       bundles.add(members)
       continue
