@@ -3,8 +3,8 @@
 import ./assignment { assign }
 import ./estate { Cores, Entitlement, Estate, Holding, Installation, Metric, Name, Count }
 import ./samples {
-  bought, desktop, held, in_subsidiary, limited_to, located, locking, older, on_day, on_device,
-  server, with_downgrade, with_second_device,
+  bought, desktop, held, in_subsidiary, licenses, limited_to, located, locking, older, on_day,
+  on_device, server, with_downgrade, with_second_device,
 }
 
 // Each grant as "entitlement: installations". Licenses that have stayed name their holder too.
@@ -15,15 +15,6 @@ fn carried(estate: Estate) -> List<Text> {
     ids = grant.installations.map(at => estate.installations[at].id).join(" ")
     "{estate.entitlements[grant.entitlement].id}{number}{holder}: {if ids == "" { "idle" } else { ids }}"
   })
-}
-
-fn licenses(
-  id: Name,
-  owner: Name = "A",
-  count: Count = 1,
-  metric: Metric = :device,
-) -> Entitlement {
-  locking(bought(id, owner, count, metric))
 }
 
 test "a locked license is idle until the day that it's free, though another device waits" {

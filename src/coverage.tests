@@ -21,7 +21,7 @@ test "the report gives each installation's licenses, and each entitlement's use"
   ]
 }
 
-fn to_buy(installations: List<Installation>) -> List<Text> {
+fn shortfall_of(installations: List<Installation>) -> List<Text> {
   report = cover(Estate { entitlements: [bought("e", "A", 3, :core)], installations })
   report.shortfall.map(line => {
     ids = line.installations.join(" ")
@@ -30,7 +30,7 @@ fn to_buy(installations: List<Installation>) -> List<Text> {
 }
 
 test "the shortfall is what each subsidiary lacks, by version and territory" {
-  expect to_buy([
+  expect shortfall_of([
     desktop("b", "B"),
     server("s", "A", 8),
     server("t", "A", 8),
@@ -48,7 +48,7 @@ test "the shortfall is what each subsidiary lacks, by version and territory" {
 }
 
 test "two copies of a version on one device are bought for once" {
-  expect to_buy([server("s", "A", 8), on_device("s", server("t", "A", 8))])
+  expect shortfall_of([server("s", "A", 8), on_device("s", server("t", "A", 8))])
     == ["A v2 DE 5 core: s t"]
 }
 

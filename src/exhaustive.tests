@@ -200,7 +200,7 @@ fn could_join(estate: Estate, grants: [Grant], members: [Size]) -> Bool {
 
 // The subsidiary's entitlements in which one more license would give the installation one, if need
 // be by moving the subsidiary's other grants along.
-pub fn would_make_room(estate: Estate, grants: [Grant], waiting: Installation) -> Set<Int> {
+fn would_make_room(estate: Estate, grants: [Grant], waiting: Installation) -> Set<Int> {
   var found = Set<Int>(), movers: List<List<Installation>> = [[waiting]]
   while movers.pop() is some(sharers) {
     for at, bought in estate.entitlements {
@@ -215,21 +215,25 @@ pub fn would_make_room(estate: Estate, grants: [Grant], waiting: Installation) -
   found
 }
 
-fn expect_no_room_is_lent(estate: Estate) {
-  grants = assign(estate)
-  loans = grants.filter(grant => is_loan(estate, grant))
+// Whether a subsidiary has to buy while it lends a free license that would make room.
+pub fn lends_room(estate: Estate, grants: [Grant]) -> Bool {
+  free = grants.filter(grant => model.is_free(estate, grant))
+  loans = free.filter(grant => is_loan(estate, grant))
   for at, waiting in estate.installations {
     if lacking(estate, grants, at) == 0 { continue }
-    needed = would_make_room(estate, grants, waiting)
-    expect not loans.any(loan => needed.has(loan.entitlement))
+    needed = would_make_room(estate, free, waiting)
+    if loans.any(loan => needed.has(loan.entitlement)) { return true }
   }
+
+  false
 }
 
 test "nobody has to buy while they lend a license that would make room" {
   set_time_limit(120s)
   for seed in 0..600 {
-    expect_no_room_is_lent(worlds.mixed(seed, 40))
-    expect_no_room_is_lent(worlds.tangled(seed, 40))
+    for estate in [worlds.mixed(seed, 40), worlds.tangled(seed, 40)] {
+      expect not lends_room(estate, assign(estate))
+    }
   }
 }
 

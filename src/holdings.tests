@@ -1,12 +1,8 @@
 import ./coverage { Report, cover }
 import ./estate { Entitlement }
+import ./reports { changes_in }
 import ./samples {
   bought, day, desktop, held, in_subsidiary, locking, on_day, server, with_second_device,
-}
-
-fn changes_in(report: Report) -> List<Text> {
-  listed = report.changes else panic("the estate has a date")
-  listed.map(change => "{change.entitlement} {change.subsidiary} {change.holder} {change.licenses}")
 }
 
 test "without a date, the report has none of the three lists" {
@@ -30,7 +26,7 @@ test "a new license is held by its person, or by the first of its devices by nam
 
   expect report.holdings
     == [in_subsidiary("B", held("paired", "desk", 1, "02-01")), held("user", "ann", 1, "02-01")]
-  expect changes_in(report) == ["paired B desk 1", "user A ann 1"]
+  expect changes_in(report) == ["paired 1 for B's desk", "user 1 for A's ann"]
 }
 
 test "holdings are sorted, those of one day are joined, and idle ones are among them" {
@@ -55,7 +51,7 @@ test "holdings are sorted, those of one day are joined, and idle ones are among 
     held("e", "t", 3),
     held("e", "t", 2, "01-20"),
   ]
-  expect changes_in(report) == ["e A s 3"]
+  expect changes_in(report) == ["e 3 for A's s"]
   first = Idle {
     entitlement: "e",
     subsidiary: "A",
@@ -70,7 +66,7 @@ test "holdings are sorted, those of one day are joined, and idle ones are among 
 
 test "the holdings of an entitlement that's gone are listed as changes" {
   report = cover(on_day("02-01", [], [server("s", "A", 8)], [held("e", "s", 8)]))
-  expect changes_in(report) == ["e A s -8"]
+  expect changes_in(report) == ["e -8 for A's s"]
   expect report.holdings == [] and report.idle == []
 }
 

@@ -3,7 +3,7 @@
 
 import graph
 import ./assignment { assign }
-import ./estate { Entitlement, Estate, Installation }
+import ./estate { Entitlement, Estate, Holding, Installation }
 import ./rules { Grant }
 import ./worlds
 
@@ -36,6 +36,20 @@ fn holder(estate: Estate, grant: Grant) -> Text {
 
 pub fn is_loan(estate: Estate, grant: Grant) -> Bool {
   estate.entitlements[grant.entitlement].owner != holder(estate, grant)
+}
+
+pub fn bought_for(estate: Estate, holding: Holding) -> Entitlement? {
+  estate.entitlements.first_where(bought => bought.id == holding.entitlement)
+}
+
+pub fn is_locked(estate: Estate, holding: Holding) -> Bool {
+  bought = bought_for(estate, holding) else return false
+  free_on = holding.since.plus_days(bought.lock_days) else panic("it's soon")
+  estate.date is some(date) and date < free_on
+}
+
+pub fn is_free(estate: Estate, grant: Grant) -> Bool {
+  not (grant.holding is some(at) and is_locked(estate, estate.holdings[at]))
 }
 
 pub fn alone(estate: Estate, subsidiary: Str) -> Estate {

@@ -3,19 +3,12 @@
 import ./assignment { assign }
 import ./coverage { Report, cover }
 import ./estate { Entitlement, Estate, Holding, Installation, Licenses, Name }
-import ./exhaustive
-import ./model { could_use }
+import ./exhaustive { lends_room }
+import ./model { bought_for, could_use, is_locked }
 import ./rules { Grant }
+import ./reports { count_covered, holdings_of, to_buy }
 import ./samples
 import ./worlds
-
-fn holdings_of(report: Report) -> List<Holding> { report.holdings else panic("there's a date") }
-
-fn to_buy(report: Report) -> Int { report.shortfall.sum(line => line.licenses) }
-
-fn count_covered(report: Report) -> Int {
-  report.installations.count(outcome => outcome.is_covered)
-}
 
 // The estate in a first run, after a run on most of it, and with arbitrary holdings.
 fn histories(seed: Int, undated: Estate) -> List<Estate> {
@@ -50,16 +43,6 @@ test "running again on a report's holdings changes none, unless that gains somet
   for seed in 0..400 {
     for estate in all_kinds(seed) { expect is_steady(seed, estate) }
   }
-}
-
-fn bought_for(estate: Estate, holding: Holding) -> Entitlement? {
-  estate.entitlements.first_where(bought => bought.id == holding.entitlement)
-}
-
-fn is_locked(estate: Estate, holding: Holding) -> Bool {
-  bought = bought_for(estate, holding) else return false
-  free_on = holding.since.plus_days(bought.lock_days) else panic("it's soon")
-  estate.date is some(date) and date < free_on
 }
 
 fn is_holder(bought: Entitlement, holding: Holding, installed: Installation) -> Bool {
@@ -183,21 +166,6 @@ test "if no license can be shared, there's as little left to buy as the locks al
       expect found == wants.sum() - model.most_usable(estate, wants)
     }
   }
-}
-
-// Whether a subsidiary has to buy while it lends a free license that would make room.
-fn lends_room(estate: Estate, grants: [Grant]) -> Bool {
-  free = grants.filter(
-    grant => not (grant.holding is some(at) and is_locked(estate, estate.holdings[at]))
-  )
-  loans = free.filter(grant => model.is_loan(estate, grant))
-  for at, waiting in estate.installations {
-    if model.lacking(estate, grants, at) == 0 { continue }
-    needed = exhaustive.would_make_room(estate, free, waiting)
-    if loans.any(loan => needed.has(loan.entitlement)) { return true }
-  }
-
-  false
 }
 
 test "nobody has to buy while they lend a free license that would make room" {

@@ -1,22 +1,14 @@
 // A license mustn't be taken from a holder that still needs it, for no gain.
 
-import time { Date }
 import ./coverage { Report, cover }
 import ./estate { Count, Entitlement, Estate, Holding, Installation, Name }
+import ./reports {
+  changes_in, charges_in, count_covered, covered_in, holdings_of, run_monthly, to_buy,
+}
 import ./samples {
   bought, desktop, held, installed, limited_to, locking, older, on_day, priced, with_downgrade,
   with_second_device,
 }
-
-fn holdings_of(report: Report) -> List<Holding> { report.holdings else panic("there's a date") }
-
-fn changes_in(report: Report) -> List<Text> {
-  (report.changes else []).map(it => "{it.entitlement} {it.licenses} for {it.holder}")
-}
-
-fn count_covered(report: Report) -> Int { report.installations.count(it => it.is_covered) }
-
-fn to_buy(report: Report) -> Int { report.shortfall.sum(line => line.licenses) }
 
 // People whose desks hold a license for two devices, and who each get three more devices. The first
 // of those has the old version.
@@ -47,7 +39,7 @@ test "a desk keeps its license and changes its second device, whatever the new o
 
   report = cover(estate)
   expect report.installations[0].is_covered and holdings_of(report).has(held("pair", "desk0"))
-  expect changes_in(report) == ["old 1 for {names[0]}0"]
+  expect changes_in(report) == ["old 1 for A's {names[0]}0"]
   expect count_covered(report) == 3 and to_buy(report) == 1 + others.size
 }
 
@@ -56,7 +48,7 @@ test "a thousand desks keep their licenses" {
   report = cover(estate)
   expect report.installations[..1000].all(desk => desk.is_covered)
   expect Set.of(holdings_of(report)).has_all(Set.of(estate.holdings))
-  expect changes_in(report).sorted() == List.filled_by(1000, n => "old 1 for a{n}").sorted()
+  expect changes_in(report).sorted() == List.filled_by(1000, n => "old 1 for A's a{n}").sorted()
   expect to_buy(report) == 1000
 }
 
@@ -75,18 +67,6 @@ test "a rerun doesn't pair devices in another way, and then move a loan that thi
   )
 
   expect changes_in(cover(estate)) == []
-}
-
-// The estate's reports for two years, each carried on from the last.
-fn run_monthly(given: Estate) -> List<Report> {
-  var estate = given, reports = List<Report>()
-  for month in 0..24 {
-    estate.date = Date.parse("{2027 + month / 12}-{(month % 12 + 1).zero_pad(2)}-01")
-    reports.push(cover(estate))
-    estate.holdings = holdings_of(reports[month])
-  }
-
-  reports
 }
 
 test "a workstation's license doesn't go back and forth in an estate that never changes" {
@@ -126,14 +106,6 @@ test "a server's cores don't go back and forth in an estate that never changes" 
   expect reports[1..].flat_map(changes_in) == []
 }
 
-fn covered_in(report: Report) -> List<Text> {
-  report.installations.filter(it => it.is_covered).map(it => it.id)
-}
-
-fn charges_in(report: Report) -> List<Text> {
-  report.charges.map(it => "{it.borrower} owes {it.lender} {it.amount} for {it.entitlement}")
-}
-
 test "a purchaser's cores go where a locked loan completes them, though more is then bought" {
   entitlements: List<Entitlement> = [
     with_downgrade(bought("own", "A", 4, :core)),
@@ -148,7 +120,7 @@ test "a purchaser's cores go where a locked loan completes them, though more is 
   [january, february, march, ..] = reports else panic("there are 24")
   expect covered_in(january) == ["x1", "x2"] and to_buy(january) == 4
   expect holdings_of(january).has(held("locked", "y", 4))
-  expect changes_in(february) == ["own -4 for x", "own 4 for y"] and changes_in(march) == []
+  expect changes_in(february) == ["own -4 for A's x", "own 4 for A's y"] and changes_in(march) == []
   expect reports[1..3].all(report => covered_in(report) == ["y1"] and to_buy(report) == 8)
   for report in reports[..3] {
     expect charges_in(report) == ["A owes B 400.00 for free", "A owes B 400.00 for locked"]

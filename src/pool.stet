@@ -133,13 +133,8 @@ pub fn Pool.take_out(edit self, group: Size, lot: Size, wanted: Int) -> Int {
 pub fn Pool.release(edit self, group: Size, licenses: Int, first: Size? = none) -> List<Share> {
   var shares = List<Share>(), left = licenses
   while left > 0 {
-    preferred = if first is some(chosen) and @groups[group].drawn_on.has(chosen) {
-      first
-    } else {
-      none
-    }
-
-    lot = preferred
+    has_first = first is some(chosen) and @groups[group].drawn_on.has(chosen)
+    lot = (if has_first { first } else { none })
       else @borrowed_by(group).last()
       else @groups[group].drawn_on.last()
       else panic("a group only releases what it has drawn")

@@ -2,6 +2,7 @@
 
 import ./coverage { Report, cover }
 import ./estate { Count, Entitlement, Estate, Installation }
+import ./reports { charges_in, covered_in, payments, to_buy }
 import ./samples {
   bought, desktop, limited_to, located, older, priced, with_downgrade, with_second_device,
 }
@@ -19,11 +20,6 @@ fn licenses_behind(report: Report) -> List<Text> {
   report.installations
     .flat_map(outcome => outcome.backing.map(it => "{it.entitlement}: {outcome.id}"))
     .sorted()
-}
-
-fn payments(report: Report) -> List<Text> {
-  report.charges.map(it => "{it.borrower} owes {it.lender} {it.amount}")
-    + report.shortfall.map(it => "{it.subsidiary} buys {it.licenses}")
 }
 
 // A's German devices could use either entitlement, its American ones only B's, and C's only A's.
@@ -48,10 +44,10 @@ test "a purchaser doesn't lend a license and use up a loan that it needs elsewhe
   for_orders(with_scarce_loans(2), estate => {
     report = cover(estate)
     expect licenses_behind(report) == ["a: de1", "a: de2", "b: us1", "b: us2"]
-    expect payments(report) == ["A owes B 200.00", "C buys 2"]
+    expect payments(report) == ["A owes B 200.00 for b", "C buys 2"]
   })
 
-  expect payments(cover(with_scarce_loans(1000))) == ["A owes B 100000.00", "C buys 1000"]
+  expect payments(cover(with_scarce_loans(1000))) == ["A owes B 100000.00 for b", "C buys 1000"]
 }
 
 test "a purchaser doesn't lend a license that it would need if another person had the shared one" {
@@ -73,12 +69,8 @@ test "a purchaser doesn't lend a license that it would need if another person ha
   })
 }
 
-fn covered_in(report: Report) -> List<Text> {
-  report.installations.filter(it => it.is_covered).map(it => it.id)
-}
-
 test "servers that tie for scarce cores go in order, even for a version that nobody owns" {
-  (ids, covered, to_buy) =
+  (ids, covered, short) =
     each<(Str, List<Text>, Int)>(("x1 x2 y1 y3", ["x1", "x2"], 16), ("y1 y3 x1 x2", ["y1"], 24))
   report = cover(Estate {
     entitlements: [priced(100.00, with_downgrade(bought("e", "A", 8, :core)))],
@@ -86,9 +78,8 @@ test "servers that tie for scarce cores go in order, even for a version that nob
       .map(it => Installation { ..it, subsidiary: "B" }),
   })
 
-  expect covered_in(report) == covered and payments(report)[0] == "B owes A 800.00"
-  expect report.charges.size == 1 and report.shortfall.all(line => line.subsidiary == "B")
-  expect report.shortfall.sum(line => line.licenses) == to_buy
+  expect covered_in(report) == covered and charges_in(report) == ["B owes A 800.00 for e"]
+  expect to_buy(report) == short and report.shortfall.all(line => line.subsidiary == "B")
 }
 
 test "names that differ only in case are different territories and subsidiaries" {
@@ -97,6 +88,6 @@ test "names that differ only in case are different territories and subsidiaries"
     installations: [located("de", desktop("p", "A")), desktop("q", "a")],
   })
 
-  expect covered_in(report) == ["q"] and payments(report) == ["a owes A 100.00", "A buys 1"]
+  expect covered_in(report) == ["q"] and payments(report) == ["a owes A 100.00 for e", "A buys 1"]
   expect report.entitlements[0].spare == 1 and report.shortfall[0].territory == "de"
 }

@@ -65,8 +65,8 @@ pub fn on_device(device: Name, installation: Installation) -> Installation {
 // A day of 2027, such as "02-01".
 pub fn day(text: Str) -> Date { Date.parse("2027-{text}") else panic("there's no such day") }
 
-pub fn held(id: Name, holder: Name, licenses: Licenses = 1, since: Str = "01-01") -> Holding {
-  Holding { entitlement: id, subsidiary: "A", holder, licenses, since: day(since) }
+pub fn held(id: Name, holder: Name, count: Licenses = 1, since: Str = "01-01") -> Holding {
+  Holding { entitlement: id, subsidiary: "A", holder, licenses: count, since: day(since) }
 }
 
 pub fn on_day(
@@ -80,6 +80,16 @@ pub fn on_day(
 
 pub fn locking(entitlement: Entitlement) -> Entitlement {
   Entitlement { ..entitlement, lock_days: 90 }
+}
+
+// Licenses with a lock, so that those held since 01-01 come free on 04-01.
+pub fn licenses(
+  id: Name,
+  owner: Name = "A",
+  count: Count = 1,
+  metric: Metric = :device,
+) -> Entitlement {
+  locking(bought(id, owner, count, metric))
 }
 
 pub fn in_subsidiary(subsidiary: Name, holding: Holding) -> Holding {
