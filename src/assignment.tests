@@ -1,7 +1,9 @@
+import ./coverage { cover }
 import ./estate { Entitlement, Installation }
 import ./model
+import ./reports { charges_in, covered_in, to_buy }
 import ./samples {
-  bought, desktop, limited_to, located, older, on_device, server, with_downgrade,
+  bought, desktop, limited_to, located, older, on_device, priced, server, with_downgrade,
   with_second_device,
 }
 import ./worlds
@@ -191,6 +193,19 @@ test "copies of a version don't make a server seem further from complete" {
   copies = ["s1", "s2"].map(id => on_device("small", server(id, "A", 4)))
   expect assigned([bought("e", "A", 6, :core)], [server("large", "A", 6)] + copies)
     == ["e x2: large", "e x4: s1 s2"]
+}
+
+test "servers that tie for scarce cores go in order, even for a version that nobody owns" {
+  (ids, covered, short) =
+    each<(Str, List<Text>, Int)>(("x1 x2 y1 y3", ["x1", "x2"], 16), ("y1 y3 x1 x2", ["y1"], 24))
+  report = cover(Estate {
+    entitlements: [priced(100.00, with_downgrade(bought("e", "A", 8, :core)))],
+    installations: samples.installed(ids, cores: 8)
+      .map(it => Installation { ..it, subsidiary: "B" }),
+  })
+
+  expect covered_in(report) == covered and charges_in(report) == ["B owes A 800.00 for e"]
+  expect to_buy(report) == short and report.shortfall.all(line => line.subsidiary == "B")
 }
 
 test "a server that can't be completed doesn't take cores from one that can" {

@@ -1,5 +1,7 @@
+import ./coverage { cover }
 import ./estate { Installation }
-import ./samples { bought, desktop, held, on_day, server }
+import ./reports { outline }
+import ./samples { bought, desktop, devices, held, licenses, on_day, server }
 
 test "the excess is dropped from those who are gone, then borrowers, and last listed first" {
   holdings = [
@@ -42,4 +44,11 @@ test "a holder is gone if it has no installation of that product, in that subsid
       [held("e", "ann"), held("e", "bo")],
     )
   ) == [0, 1]
+}
+
+test "a cut drops the holder that's gone, and then the last listed" {
+  holdings = ["old", "pc1", "pc2", "pc3"].map(name => held("e", name))
+  expect outline(
+    cover(on_day("02-01", [licenses("e", "A", 2)], devices(["pc1", "pc2", "pc3"]), holdings))
+  ) == ["pc3 lacks 1", "A buys 1", "e -1 for A's old", "e -1 for A's pc3"]
 }

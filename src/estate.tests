@@ -1,4 +1,8 @@
-import ./samples { bought, day, desktop, held, located, older, on_day, on_device, server }
+import ./coverage { cover }
+import ./reports { covered_in, payments }
+import ./samples {
+  bought, day, desktop, held, limited_to, located, older, on_day, on_device, priced, server,
+}
 
 fn validate(installations: List<Installation>) {
   Estate { entitlements: [], installations }.validate()
@@ -22,6 +26,16 @@ test "a device may have two versions, and its name may recur in another subsidia
     on_device("a", desktop("c", "B", "ann")),
     Installation { ..server("d", "A", 4), device: "a", product: "db" },
   ])
+}
+
+test "names that differ only in case are different territories and subsidiaries" {
+  report = cover(Estate {
+    entitlements: [priced(100.00, limited_to(["DE"], bought("e", "A", 2, :device)))],
+    installations: [located("de", desktop("p", "A")), desktop("q", "a")],
+  })
+
+  expect covered_in(report) == ["q"] and payments(report) == ["a owes A 100.00 for e", "A buys 1"]
+  expect report.entitlements[0].spare == 1 and report.shortfall[0].territory == "de"
 }
 
 test "cores that can't be added up are refused" {

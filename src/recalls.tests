@@ -1,10 +1,12 @@
 // A subsidiary mustn't be told to buy while it lends a license that would cover it.
 
+import ./assignment { assign }
 import ./coverage { Report, cover }
-import ./estate { Count, Entitlement, Estate, Installation }
-import ./reports { charges_in, covered_in, payments, to_buy }
+import ./estate { Cores, Count, Entitlement, Estate, Installation, Metric }
+import ./reports { carried, in_april, payments }
 import ./samples {
-  bought, desktop, limited_to, located, older, priced, with_downgrade, with_second_device,
+  bought, desktop, held, in_subsidiary, licenses, limited_to, located, locking, older, on_day,
+  on_device, paired, server, with_downgrade, with_second_device,
 }
 import ./worlds
 
@@ -69,25 +71,143 @@ test "a purchaser doesn't lend a license that it would need if another person ha
   })
 }
 
-test "servers that tie for scarce cores go in order, even for a version that nobody owns" {
-  (ids, covered, short) =
-    each<(Str, List<Text>, Int)>(("x1 x2 y1 y3", ["x1", "x2"], 16), ("y1 y3 x1 x2", ["y1"], 24))
-  report = cover(Estate {
-    entitlements: [priced(100.00, with_downgrade(bought("e", "A", 8, :core)))],
-    installations: samples.installed(ids, cores: 8)
-      .map(it => Installation { ..it, subsidiary: "B" }),
-  })
-
-  expect covered_in(report) == covered and charges_in(report) == ["B owes A 800.00 for e"]
-  expect to_buy(report) == short and report.shortfall.all(line => line.subsidiary == "B")
+test "a loan that would make room for its owner is recalled, and so on down the line" {
+  expect in_april(
+    [
+      licenses("wide"),
+      limited_to(["DE", "FR"], licenses("local")),
+      limited_to(["FR"], licenses("b", "B")),
+    ],
+    [
+      desktop("de1", "A"),
+      located("US", desktop("us1", "A")),
+      located("FR", desktop("b1", "B")),
+      located("FR", desktop("c1", "C")),
+    ],
+    [
+      held("wide", "de1"),
+      in_subsidiary("B", held("local", "b1")),
+      in_subsidiary("C", held("b", "c1")),
+    ],
+  ) == ["local: de1", "wide: us1", "b: b1"]
 }
 
-test "names that differ only in case are different territories and subsidiaries" {
-  report = cover(Estate {
-    entitlements: [priced(100.00, limited_to(["DE"], bought("e", "A", 2, :device)))],
-    installations: [located("de", desktop("p", "A")), desktop("q", "a")],
-  })
+test "a recalled license goes to its owner, though more is then bought" {
+  cys = [desktop("c1", "C", "cy"), desktop("c2", "C", "cy")]
+  own = [located("FR", desktop("fr", "A")), desktop("de", "A"), older(desktop("old", "A"))]
+  expect in_april(
+    [
+      limited_to(["DE"], with_downgrade(paired("lent"))),
+      licenses("wide"),
+      Entitlement { ..licenses("spare", "B"), version: "1" },
+    ],
+    own[..] + cys,
+    [held("wide", "de")],
+  ) == ["wide: fr", "lent: de", "spare: old"]
+}
 
-  expect covered_in(report) == ["q"] and payments(report) == ["a owes A 100.00 for e", "A buys 1"]
-  expect report.entitlements[0].spare == 1 and report.shortfall[0].territory == "de"
+test "a borrower whose loan is recalled is served before a new installation" {
+  (metric, cores) = each<(Metric, Cores?)>((:device, none), (:core, 1))
+  installations = [
+    located("JP", desktop("a1", "A")),
+    desktop("new", "B"),
+    located("US", desktop("old", "B")),
+    desktop("a2", "A"),
+  ]
+  expect in_april(
+    [
+      licenses("wide", "A", 1, metric),
+      limited_to(["DE", "US"], licenses("lent", "A", 1, metric)),
+      limited_to(["JP"], licenses("spare", "B", 1, metric)),
+    ],
+    installations.map(installation => Installation { ..installation, cores }),
+    [held("wide", "a1"), in_subsidiary("B", held("lent", "old"))],
+  ) == ["spare: a1", "lent at old: old", "wide: a2"]
+}
+
+test "only as many cores are recalled as their owner lacks" {
+  expect in_april(
+    [licenses("e", "B", 16, :core)],
+    [server("s", "A", 16), server("own", "B", 4)],
+    [held("e", "s", 16)],
+  ) == ["e x12 at s: s", "e x4: own"]
+}
+
+test "subsidiaries that recall each other's cores soon finish, however many there are" {
+  huge = 1 << 50
+  expect in_april(
+    [licenses("a", "A", huge, :core), licenses("b", "B", huge, :core)],
+    [server("s", "A", huge + 1), server("t", "B", huge)],
+    [held("b", "s", huge), in_subsidiary("B", held("a", "t", huge))],
+  ) == ["a x{huge}: s", "b x{huge}: t"]
+}
+
+// A's new server could only have C's core, and each recall for it would call for another.
+test "recalls that lead round in a circle are made all at once" {
+  huge = 1 << 50
+  expect in_april(
+    [
+      limited_to(["DE"], licenses("a", "A", huge, :core)),
+      limited_to(["DE"], licenses("b", "B", huge, :core)),
+      licenses("c", "C", 1, :core),
+    ],
+    [server("s", "A", huge + 1), server("t", "B", huge), located("US", server("new", "A", 1))],
+    [held("b", "s", huge), held("c", "s"), in_subsidiary("B", held("a", "t", huge))],
+  ) == ["a x{huge}: s", "c at s: s", "b x{huge}: t"]
+}
+
+// Here a chain passes through a server that has one core of an entitlement, and takes another.
+test "a chain of recalls isn't followed one core at a time" {
+  huge = 1 << 40
+  american = [
+    server("a", "A", 4 * huge),
+    server("us1", "C", 4 * huge),
+    server("us2", "C", 4 * huge),
+  ]
+  estate = on_day(
+    "04-01",
+    [
+      limited_to(["US"], licenses("us", "C", 9 * huge, :core)),
+      with_downgrade(Entitlement { ..licenses("c", "C", 6 * huge, :core), price: 7.00 }),
+      with_downgrade(licenses("a", "A", 4 * huge, :core)),
+    ],
+    [
+      server("de1", "C", 4 * huge + 1),
+      older(server("de2", "C", 4 * huge + 1)),
+      server("b", "B", huge),
+    ][..]
+      + american.map(it => located("US", it))
+      + [located("FR", server("fr", "C", 2 * huge))],
+    [in_subsidiary("C", held("a", "us1", huge))],
+  )
+
+  expect assign(estate).sum(grant => grant.licenses) == 19 * huge
+}
+
+test "a loan is recalled to free one that its owner borrows, unless either is locked" {
+  (date, expected) =
+    each<(Str, List<Text>)>(("03-31", ["b at de: de", "a at c: c"]), ("04-01", ["a: de", "b: us"]))
+  lent = limited_to(["DE"], bought("a", "A", 1, :device))
+  borrowed = bought("b", "B", 1, :device)
+  expect carried(
+    on_day(
+      date,
+      each([locking(lent), borrowed], [lent, locking(borrowed)]),
+      [desktop("de", "A"), located("US", desktop("us", "A")), desktop("c", "C")],
+      [held("b", "de"), in_subsidiary("C", held("a", "c"))],
+    )
+  ) == expected
+}
+
+test "such a loan is recalled from a borrower that doesn't share it" {
+  shared = [desktop("c", "C"), on_device("c", older(desktop("c-old", "C")))]
+  others = [desktop("d", "D"), older(desktop("de", "A")), located("US", older(desktop("us", "A")))]
+  expect in_april(
+    [
+      limited_to(["DE"], with_downgrade(licenses("a", "A", 2))),
+      Entitlement { ..licenses("b", "B"), version: "1" },
+    ],
+    each(shared[..] + others, others[..] + shared),
+    [held("b", "de"), in_subsidiary("C", held("a", "c")), in_subsidiary("D", held("a", "d"))],
+  ).sorted() == ["a at c: c c-old", "a: de", "b: us"]
 }

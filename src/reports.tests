@@ -1,8 +1,10 @@
-// Short ways to read a report in tests.
+// Short ways to read a report or an assignment in tests.
 
 import time { Date }
+import ./assignment { assign }
 import ./coverage { Report, cover }
-import ./estate { Estate, Holding }
+import ./estate { Entitlement, Estate, Holding, Installation }
+import ./samples { on_day }
 
 pub fn holdings_of(report: Report) -> List<Holding> { report.holdings else panic("there's a date") }
 
@@ -47,4 +49,23 @@ pub fn run_monthly(given: Estate) -> List<Report> {
   }
 
   reports
+}
+
+// Each grant as "entitlement: installations". Licenses that have stayed name their holder too.
+pub fn carried(estate: Estate) -> List<Text> {
+  assign(estate).map(grant => {
+    number = if grant.licenses == 1 { "" } else { " x{grant.licenses}" }
+    holder = grant.holding.map(at => " at {estate.holdings[at].holder}") else ""
+    ids = grant.installations.map(at => estate.installations[at].id).join(" ")
+    "{estate.entitlements[grant.entitlement].id}{number}{holder}: {if ids == "" { "idle" } else { ids }}"
+  })
+}
+
+// The same on the day that the locks of January end.
+pub fn in_april(
+  entitlements: List<Entitlement>,
+  installations: List<Installation>,
+  holdings: List<Holding>,
+) -> List<Text> {
+  carried(on_day("04-01", entitlements, installations, holdings))
 }

@@ -24,6 +24,8 @@ pub fn desktop(id: Name, subsidiary: Name, user: Name? = none) -> Installation {
   Installation { id, subsidiary, product: "cad", version: "2", territory: "DE", device: id, user }
 }
 
+pub fn devices(names: [Name]) -> List<Installation> { names.map(name => desktop(name, "A")) }
+
 pub fn server(id: Name, subsidiary: Name, cores: Cores) -> Installation {
   Installation { ..desktop(id, subsidiary), cores }
 }
@@ -90,6 +92,10 @@ pub fn licenses(
   metric: Metric = :device,
 ) -> Entitlement {
   locking(bought(id, owner, count, metric))
+}
+
+pub fn paired(id: Name, count: Count = 1) -> Entitlement {
+  with_second_device(licenses(id, "A", count))
 }
 
 pub fn in_subsidiary(subsidiary: Name, holding: Holding) -> Holding {
