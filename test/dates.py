@@ -1,10 +1,9 @@
 #!/usr/bin/env python3
 """Checks that a date and holdings don't make the built program many times as slow."""
 
-import json
-import os
 import random
-import subprocess
+
+from program import count_to_buy, run
 
 
 def many_devices(people, seed):
@@ -44,18 +43,6 @@ def few_entitlements(people, seed):
                     bought("new", "2", "device", 11, second_device=True),
                     bought("named", "2", "user", 18, downgrades=["1"])]
     return {"entitlements": entitlements, "installations": installations}
-
-
-def run(estate):
-    """Returns the report, and the processor's time."""
-    before = os.times().children_user
-    output = subprocess.run([os.environ["PROGRAM"], "-", "--json"], input=json.dumps(estate),
-                            text=True, check=True, stdout=subprocess.PIPE, timeout=300).stdout
-    return json.loads(output), os.times().children_user - before
-
-
-def count_to_buy(report):
-    return sum(line["licenses"] for line in report["shortfall"])
 
 
 def check_savings(people, size, most_to_buy):

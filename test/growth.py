@@ -1,9 +1,7 @@
 #!/usr/bin/env python3
 """Checks that the built program's time doesn't grow with the square of an estate's size."""
 
-import json
-import os
-import subprocess
+from program import run
 
 SMALL, LARGE = 4_000, 64_000
 
@@ -57,13 +55,6 @@ def owner_that_needs_its_loans(size):
     return ([bought("locked", "device", 1), bought("lent", "device", size // 2)],
             [installed(f"b{n}", "B") for n in range(size // 2)]
             + [installed(f"a{n}", user="admin" if n % 2 else f"u{n}") for n in range(size // 2)])
-
-
-def run(estate):
-    before = os.times().children_user
-    output = subprocess.run([os.environ["PROGRAM"], "-", "--json"], input=json.dumps(estate),
-                            text=True, check=True, stdout=subprocess.PIPE, timeout=300).stdout
-    return json.loads(output), os.times().children_user - before
 
 
 def cpu_seconds(make, size):

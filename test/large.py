@@ -4,13 +4,12 @@
 Its arguments may give other numbers of installations, subsidiaries and products.
 """
 
-import json
 import os
 import random
-import subprocess
 import sys
 from collections import Counter, defaultdict
-from decimal import Decimal
+
+from program import count_covered, count_to_buy, run
 
 VERSIONS = ["2018", "2020", "2022", "2024"]
 COUNTRIES = [f"country{n}" for n in range(30)]
@@ -172,29 +171,6 @@ def check_statement(estate, report, name, statement):
     assert all(statement.values()), "the subsidiary was too quiet to be a test"
 
 
-def run(estate, *options):
-    """Returns the report, and the processor's time."""
-    with open("estate.json", "w") as file:
-        json.dump(estate, file)
-
-    before = os.times().children_user
-    output = subprocess.run([os.environ["PROGRAM"], "estate.json", "--json", *options],
-                            stdout=subprocess.PIPE, check=True, timeout=300).stdout
-    seconds = os.times().children_user - before
-    with open("report.json", "wb") as file:
-        file.write(output)
-
-    return json.loads(output, parse_float=Decimal), seconds
-
-
-def count_covered(report):
-    return sum(outcome["is_covered"] for outcome in report["installations"])
-
-
-def count_to_buy(report):
-    return sum(line["licenses"] for line in report["shortfall"])
-
-
 def make_estate(rng, size, subsidiary_count, product_count):
     homes = {f"s{n}": rng.choice(COUNTRIES) for n in range(subsidiary_count)}
     products = [f"p{n}" for n in range(product_count)]
@@ -214,7 +190,7 @@ def check_next_month(rng, estate, undated_seconds):
     check(january, first)
 
     os.replace("report.json", "january.json")
-    report, seconds = run(february, "--previous", "january.json")
+    report, seconds = run(february, "--previous", "january.json", source="estate.json")
     locking = {bought["id"] for bought in entitlements if bought["lock_days"] == 90}
     locked = [holding for holding in first["holdings"] if holding["entitlement"] in locking]
     check(february, report, locked)
@@ -263,7 +239,7 @@ def check_quiet_months():
 def main(size=100_000, subsidiary_count=50, product_count=3):
     rng = random.Random(1)
     estate = make_estate(rng, size, subsidiary_count, product_count)
-    report, seconds = run(estate)
+    report, seconds = run(estate, source="estate.json")
     check(estate, report)
     print(f"covered {count_covered(report)} of {len(estate['installations'])} in {seconds:.1f} s")
 
