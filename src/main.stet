@@ -30,13 +30,14 @@ data Previous { holdings: List<Holding>? = none, subsidiary: Text? = none }
 Previous is Json
 
 // An estate and a report both list entitlements and holdings, but only a report has a shortfall.
-data Outline { entitlements: RawJson? = none, shortfall: RawJson? = none }
-
-Outline is Json
-
+// This goes by the names alone, so that an estate is known for one whatever its fields hold.
 fn is_estate(file: [u8]) -> Bool {
-  outline = json.decode<Outline>(file) catch _ { return false }
-  outline.entitlements is not none and outline.shortfall is none
+  whole = json.decode<RawJson>(file) catch _ { return false }
+  var members = json.Parts.of(whole.text()), names = List<Text>()
+  while members.next_member() is some((name, _)) { names.push(name) }
+
+  // No estate can repeat a field.
+  names.count(name => name == "entitlements") == 1 and not names.has("shortfall")
 }
 
 type PreviousProblem = unreadable(json.Error) | estate | undated | statement | given_both_ways
