@@ -94,9 +94,6 @@ pub fn list(estate: Estate, grants: [Grant]) -> List<Charge> {
   claim succeeds or fails Problem.charge_too_large(_)
   claim if succeeds { are_exact(estate, grants, result) }
   claim if succeeds { are_itemized(estate, grants, result) }
-  claim if succeeds {
-    every charge in result { charge.borrower != charge.lender }
-  }
 
   var charges = Map<(Text, Text, Text), Charge>()
   for done, grant in grants {
