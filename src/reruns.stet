@@ -50,12 +50,15 @@ fn Run.settle_again(self, grants: [Grant], promises: Promises) -> List<Grant> {
 // A later step can take back an earlier one's gain, and leave its moves behind. So if what was
 // `found` gains nothing, this tries for a proposal with only the moves that the rules call for.
 fn Run.redo_for_rules(self, pass: Pass, found: [Grant]) -> Proposal? {
-  Pass { promises, unmoved, .. } = pass
+  Pass { promises, unmoved, moved } = pass
   has_moved = @list_unlocked(found) != @list_unlocked(unmoved)
   if not has_moved or @has_gained(unmoved, found) { return none }
 
   ruled = @rework_for_rules(unmoved)
   if @keep_as_rerun(ruled, promises) is some(kept) { return Proposal { shared: kept } }
+
+  // Often the search for gains moved nothing more, and these grants have been brought to rest.
+  if ruled == moved { return none }
 
   shared = @bring_to_rest(ruled, promises)
   is_as_good =
