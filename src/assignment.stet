@@ -41,15 +41,16 @@ pub fn assign(estate: Estate) -> List<Grant> {
 }
 
 fn propose(estate: Estate, standing: [Int]) -> Proposal {
+  roster = Roster.new(estate, standing)
   var markets = Map<(Str, Bool), Market>()
   for at, entitlement in estate.entitlements {
     key = market_of(entitlement)
-    markets.get_or_insert(key, Market { has_servers: key.1 }).entitlements.push(at)
+    markets.get_or_insert(key, Market { estate, roster, has_servers: key.1 }).entitlements.push(at)
   }
 
   for at, installation in estate.installations {
     key = (installation.product[..], installation.cores is not none)
-    markets.get_or_insert(key, Market { has_servers: key.1 }).installations.push(at)
+    markets.get_or_insert(key, Market { estate, roster, has_servers: key.1 }).installations.push(at)
   }
 
   locked = list_locked(estate, standing)
@@ -58,18 +59,17 @@ fn propose(estate: Estate, standing: [Int]) -> Proposal {
     market.withheld.get_or_insert(grant.entitlement, 0) += grant.licenses
   }
 
-  roster = if estate.date is none { none } else { Roster.new(estate, standing) }
   var held = Map<(Str, Bool), List<Stake>>()
-  for stake in roster?.stakes else [] {
+  for stake in roster.stakes {
     held.get_or_insert(market_of(estate.entitlements[stake.entitlement]), []).push(stake)
   }
 
   var proposal = Proposal {}
   for key, market in markets {
-    Proposal { alone, shared } = take if roster is some(holders) {
-      Run { estate, roster: holders, market, held: held.get(key) else [] }.carry_on()
+    Proposal { alone, shared } = take if estate.date is none {
+      serve_fairly(market)
     } else {
-      serve_fairly(estate, market)
+      Run { market, held: held.get(key) else [] }.carry_on()
     }
 
     proposal.alone.append(alone)
@@ -88,39 +88,37 @@ fn market_of(entitlement: Entitlement) -> (Str, Bool) {
 }
 
 // Serves a market in which nothing is held.
-fn serve_fairly(estate: Estate, market: Market) -> Proposal {
-  Proposal { alone, shared } = take serve(estate, market)
-  Proposal {
-    shared: loans.make_first_fair(estate, market, shared, list_covered(estate, alone)),
-    alone,
-  }
+fn serve_fairly(market: Market) -> Proposal {
+  Proposal { alone, shared } = take serve(market)
+  Proposal { shared: loans.make_first_fair(market, shared, list_covered(market, alone)), alone }
 }
 
 // Serves each subsidiary as if there were no others, and then lends what that leaves.
-fn serve(estate: Estate, market: Market) -> Proposal {
-  subsidiaries = split_by_subsidiary(estate, market)
+fn serve(market: Market) -> Proposal {
+  subsidiaries = split_by_subsidiary(market)
   alone = subsidiaries.flat_map(own => {
     found = if market.has_servers {
-      servers.cover_alone(estate, own)
+      servers.cover_alone(own)
     } else {
-      workstations.cover_alone(estate, own)
+      workstations.cover_alone(own)
     }
 
-    savings.make(estate, own, found)
+    savings.make(own, found)
   })
 
   if subsidiaries.size == 1 { return Proposal { alone, shared: alone } }
   found = if market.has_servers {
-    servers.cover_with_loans(estate, market, alone)
+    servers.cover_with_loans(market, alone)
   } else {
-    workstations.cover_with_loans(estate, market, alone)
+    workstations.cover_with_loans(market, alone)
   }
 
-  Proposal { alone, shared: savings.make(estate, market, found) }
+  Proposal { alone, shared: savings.make(market, found) }
 }
 
-fn split_by_subsidiary(estate: Estate, market: Market) -> List<Market> {
-  empty = Market { has_servers: market.has_servers }
+fn split_by_subsidiary(market: Market) -> List<Market> {
+  Market { estate, roster, has_servers, .. } = market
+  empty = Market { estate, roster, has_servers }
   var parts = Map<Str, Market>()
   for at in market.entitlements {
     edit own = parts.get_or_insert(estate.entitlements[at].owner, empty)

@@ -20,7 +20,7 @@ part of assignment
 
 // What every step works from. `held` is the stakes in the market's entitlements. A step that asks
 // what the next run or a lone subsidiary would do makes a Run with other stakes or another market.
-type Run { estate: read Estate, roster: read Roster, market: read Market, held: [Stake] }
+type Run { market: read Market, held: [Stake] }
 
 // The grants after step 3, when no held license has moved, and after step 5.
 type Pass { promises: Promises, unmoved: List<Grant>, moved: List<Grant> }
@@ -38,18 +38,18 @@ fn Run.carry_on(self) -> Proposal {
 
 // Makes an undated run's assignment, and then the gains that the next run would find in it.
 fn Run.begin(self) -> (Promises, List<Grant>) {
-  Proposal { alone, shared } = take serve_fairly(@estate, @market)
-  promises = Promises.new(@estate, if @has_one_subsidiary() { [] } else { alone })
+  Proposal { alone, shared } = take serve_fairly(@market)
+  promises = Promises.new(@market, if @has_one_subsidiary() { [] } else { alone })
   if not @market.has_servers and not @can_share() { return (promises, shared) }
 
-  held = @roster.stakes_in(@estate, shared)
+  held = @market.roster.stakes_in(@market.estate, shared)
   next = Run { ..self, held }.make_pass(also_protected: promises.owed).moved
   grants = if @has_gained(shared, next) { @keep_promises(next, promises) } else { shared }
   (promises, grants)
 }
 
 fn Run.make_pass(self, also_protected: Set<Size>) -> Pass {
-  kept = stakes.settle(@estate, @roster, @market, @held)
+  kept = stakes.settle(@market, @held)
   var promises = @find_promises(kept)
   promises.protected.add_all(also_protected)
 
@@ -61,32 +61,38 @@ fn Run.make_pass(self, also_protected: Set<Size>) -> Pass {
 // Whether one license might cover two of the market's installations.
 fn Run.can_share(self) -> Bool {
   spans_devices = @market.entitlements.any(at => {
-    @estate.entitlements[at].metric is :user or @estate.entitlements[at].second_device
+    @market.estate.entitlements[at].metric is :user or @market.estate.entitlements[at].second_device
   })
 
   @market.installations.any(at => {
-    holder = if spans_devices { @roster.household_of(at) } else { @roster.devices[at] }
-    @roster.holders[holder].installations.size > 1
+    holder = if spans_devices {
+      @market.roster.household_of(at)
+    } else {
+      @market.roster.devices[at]
+    }
+
+    @market.roster.holders[holder].installations.size > 1
   })
 }
 
 fn Run.has_gained(self, before: [Grant], after: [Grant]) -> Bool {
-  find_lack(@estate, @market, after).is_gain_on(find_lack(@estate, @market, before))
+  find_lack(@market, after).is_gain_on(find_lack(@market, before))
 }
 
 // Covers what it can while the kept licenses stay with their holders. That's with the spares, and
 // by changing second devices, which would otherwise pass for a gain from moving a license.
 fn Run.stay_put(self, kept: [Grant], protected: Set<Size>) -> List<Grant> {
-  added = serve(@estate, @market.left_by(@estate, kept)).shared
+  added = serve(@market.left_by(kept)).shared
   has_free_pair = kept.any(grant => {
-    @estate.entitlements[grant.entitlement].second_device and not rules.check_locked(@estate, grant)
+    @market.estate.entitlements[grant.entitlement].second_device
+      and not rules.check_locked(@market.estate, grant)
   })
 
   if not has_free_pair { return kept + added }
 
-  var seating = Seating.around(@estate, @market, copy kept, added)
+  var seating = Seating.around(@market, copy kept, added)
   before = seating.cost()
-  workstations.lend(@estate, edit seating, protected)
+  workstations.lend(@market.estate, edit seating, protected)
 
   // The seating may pair the same devices in another way, which the last run didn't allow for.
   if seating.cost() == before { kept + added } else { seating.into_grants_at_origins() }
@@ -104,7 +110,7 @@ fn Run.rework_for_gain(self, grants: [Grant], protected: Set<Size>) -> List<Gran
   if @market.has_servers {
     servers.lend(edit seating, protected)
   } else {
-    workstations.lend(@estate, edit seating, protected)
+    workstations.lend(@market.estate, edit seating, protected)
   }
 
   @finish_rework(seating)
@@ -112,11 +118,11 @@ fn Run.rework_for_gain(self, grants: [Grant], protected: Set<Size>) -> List<Gran
 
 // Seats the grants, and takes back the loans that their owners need.
 fn Run.start_rework(self, grants: [Grant]) -> Seating {
-  var seating = Seating.carry_on(@estate, @market, grants)
+  var seating = Seating.carry_on(@market, grants)
   if @market.has_servers {
     servers.recall_outright(edit seating)
   } else {
-    workstations.recall_outright(@estate, edit seating)
+    workstations.recall_outright(@market.estate, edit seating)
   }
 
   seating
@@ -126,15 +132,15 @@ fn Run.start_rework(self, grants: [Grant]) -> Seating {
 fn Run.finish_rework(self, take seating: Seating) -> List<Grant> {
   seating.open_lending()
   free = @list_free()
-  var found = savings.make(@estate, @market, seating.into_carried_grants(@roster, free))
-  reclaim(@roster, free, edit found)
+  var found = savings.make(@market, seating.into_carried_grants(@market.roster, free))
+  reclaim(@market.roster, free, edit found)
   found
 }
 
 // The stakes that come from holdings and aren't locked, in the order of the market's entitlements.
 fn Run.list_free(self) -> List<Stake> {
   free = @held
-    .filter(stake => stake.holding is not none and not stake.is_locked(@estate))
+    .filter(stake => stake.holding is not none and not stake.is_locked(@market.estate))
     .group_by(stake => stake.entitlement)
   @market.entitlements.flat_map(at => copy (free.get(at) else []))
 }

@@ -4,10 +4,10 @@ import ./assignment { assign }
 import ./coverage
 import ./estate { Entitlement, Estate, Installation, Name }
 import ./model { could_use, is_loan, lacking, spare }
+import ./roster { Roster }
 import ./rules { Grant }
 import ./samples
 import ./savings
-import ./seating { Market }
 import ./worlds
 
 // Whether one license covers all of these installations, from the spec's words.
@@ -305,13 +305,6 @@ test "on its own, a subsidiary doesn't leave a server short of cores that cover 
   }
 }
 
-fn all_of(estate: Estate) -> Market {
-  Market {
-    entitlements: List.filled_by(estate.entitlements.size, at => Size(at)),
-    installations: List.filled_by(estate.installations.size, at => Size(at)),
-  }
-}
-
 test "a person's loan goes back exactly when there's some way for spares to replace it" {
   set_time_limit(120s)
   for seed in 0..500 {
@@ -323,9 +316,10 @@ test "a person's loan goes back exactly when there's some way for spares to repl
     })
 
     estate.entitlements.insert(0, samples.with_downgrade(samples.bought("lent", "B", 1, :user)))
-    market = all_of(estate)
+    roster = Roster.new(estate, [])
+    market = samples.whole_market(estate, roster)
     loan = Grant { entitlement: 0, licenses: 1, installations: market.installations }
-    after = savings.make(estate, market, [loan])
+    after = savings.make(market, [loan])
     expect rules.audit(estate, after) is none
     expect after.any(grant => is_loan(estate, grant)) != is_needless
   }
@@ -336,10 +330,11 @@ test "the savings leave no waste in any fair assignment, and nobody worse off" {
   set_time_limit(120s)
   for seed in 0..60 {
     estate = if seed % 2 == 0 { worlds.offices(seed, 7) } else { worlds.racks(seed) }
-    market = all_of(estate)
+    roster = Roster.new(estate, [])
+    market = samples.whole_market(estate, roster)
     each_assignment(estate, before => {
       if not is_fair(estate, before) { return }
-      after = savings.make(estate, market, copy before)
+      after = savings.make(market, copy before)
       expect rules.audit(estate, after) is none
       for at in market.installations {
         expect lacking(estate, after, at) <= lacking(estate, before, at)

@@ -6,7 +6,6 @@
 // which is explained where it's made: the rounds are limited, borrowers don't swap, a rerun recalls
 // nothing, and some seats are spared.
 
-import ./estate { Estate }
 import ./rules { Grant }
 import ./savings
 import ./seating { Market, Seating }
@@ -17,21 +16,16 @@ import ./tallies { is_free_loan }
 const max_rounds = 8
 
 // Recalls each loan that would cover more of its owner's installations.
-pub fn make_fair(
-  estate: Estate,
-  market: Market,
-  take grants: List<Grant>,
-  owed: Set<Size>,
-) -> List<Grant> {
+pub fn make_fair(market: Market, take grants: List<Grant>, owed: Set<Size>) -> List<Grant> {
   var found = grants, rounds = 0
-  while found.any(grant => is_free_loan(estate, grant)) {
+  while found.any(grant => is_free_loan(market, grant)) {
     if rounds >= max_rounds and has_shared_grant(found) { break }
     rounds += 1
 
-    var seating = Seating.carry_on(estate, market, found)
+    var seating = Seating.carry_on(market, found)
     if not seating.recall_along_chains(list_losers(seating, owed)) { break }
     seating.open_lending()
-    found = savings.make(estate, market, seating.into_grants_at_origins())
+    found = savings.make(market, seating.into_grants_at_origins())
   }
 
   found
@@ -40,33 +34,23 @@ pub fn make_fair(
 // The same where nothing is held, so that any license may move. A recall can leave a subsidiary
 // borrowing what the borrower of its own license could use, and the two then swap. That's
 // promised only where no license is shared.
-pub fn make_first_fair(
-  estate: Estate,
-  market: Market,
-  take grants: List<Grant>,
-  owed: Set<Size>,
-) -> List<Grant> {
+pub fn make_first_fair(market: Market, take grants: List<Grant>, owed: Set<Size>) -> List<Grant> {
   var found = grants, swaps = 0
   loop {
-    fair = make_fair(estate, market, copy found, owed)
+    fair = make_fair(market, copy found, owed)
     if fair == found or swaps == max_rounds or has_shared_grant(fair) { return fair }
     swaps += 1
 
-    var seating = Seating.carry_on(estate, market, fair)
+    var seating = Seating.carry_on(market, fair)
     seating.open_lending()
-    found = savings.make(estate, market, seating.into_grants())
+    found = savings.make(market, seating.into_grants())
   }
 }
 
 // The same for a rerun, which has to leave the holdings as they are if it can. Shared licenses may
 // be put to another use than in the last run, and so open a chain that it never saw.
-pub fn make_rerun_fair(
-  estate: Estate,
-  market: Market,
-  take grants: List<Grant>,
-  owed: Set<Size>,
-) -> List<Grant> {
-  if has_shared_grant(grants) { grants } else { make_fair(estate, market, grants, owed) }
+pub fn make_rerun_fair(market: Market, take grants: List<Grant>, owed: Set<Size>) -> List<Grant> {
+  if has_shared_grant(grants) { grants } else { make_fair(market, grants, owed) }
 }
 
 fn has_shared_grant(grants: [Grant]) -> Bool { grants.any(grant => grant.installations.size > 1) }

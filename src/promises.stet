@@ -11,44 +11,44 @@ type Promises {
   protected: Set<Size>,
 }
 
-fn Promises.new(estate: Estate, take alone: List<Grant>) -> Promises {
-  owed = list_covered(estate, alone)
+fn Promises.new(market: Market, take alone: List<Grant>) -> Promises {
+  owed = list_covered(market, alone)
   Promises { alone, protected: owed, owed }
 }
 
 // Such a market is what its subsidiary would have alone, so it needs no promises.
 fn Run.has_one_subsidiary(self) -> Bool {
-  first = @estate.installations[@market.installations.first() else return true].subsidiary
-  @market.installations.all(at => @estate.installations[at].subsidiary == first)
-    and @market.entitlements.all(at => @estate.entitlements[at].owner == first)
+  first = @market.estate.installations[@market.installations.first() else return true].subsidiary
+  @market.installations.all(at => @market.estate.installations[at].subsidiary == first)
+    and @market.entitlements.all(at => @market.estate.entitlements[at].owner == first)
 }
 
 // Has each subsidiary carry on alone from these grants, with no free loans.
 fn Run.find_promises(self, grants: [Grant]) -> Promises {
-  if @has_one_subsidiary() { return Promises.new(@estate, []) }
+  if @has_one_subsidiary() { return Promises.new(@market, []) }
 
-  covered = list_covered(@estate, grants)
+  covered = list_covered(@market, grants)
   kept = grants
-    .filter(grant => not is_free_loan(@estate, grant))
-    .group_by(grant => @estate.installations[grant.installations[0]].subsidiary[..])
-  owned = @held.group_by(stake => @estate.entitlements[stake.entitlement].owner[..])
+    .filter(grant => not is_free_loan(@market, grant))
+    .group_by(grant => @market.estate.installations[grant.installations[0]].subsidiary[..])
+  owned = @held.group_by(stake => @market.estate.entitlements[stake.entitlement].owner[..])
 
-  var alone = List<Grant>(), subsidiaries = split_by_subsidiary(@estate, @market)
+  var alone = List<Grant>(), subsidiaries = split_by_subsidiary(@market)
   for edit own in subsidiaries {
-    subsidiary = @estate.installations[own.installations.first() else continue].subsidiary
+    subsidiary = @market.estate.installations[own.installations.first() else continue].subsidiary
     held = owned.get(subsidiary) else []
-    start = Run { ..self, market: own, held }.stay_put(kept.get(subsidiary) else [], Set())
+    start = Run { market: own, held }.stay_put(kept.get(subsidiary) else [], Set())
 
     // Ties go to what's covered now, and then by id, or a reordered list could break a promise.
-    own.entitlements.sort_by(at => @estate.entitlements[at].id[..])
+    own.entitlements.sort_by(at => @market.estate.entitlements[at].id[..])
     own.installations.sort_by(at => {
-      if covered.has(at) { (false, @estate.installations[at].id[..]) } else { (true, "") }
+      if covered.has(at) { (false, @market.estate.installations[at].id[..]) } else { (true, "") }
     })
 
-    alone.append(Run { ..self, market: own, held }.rework_alone(start, covered))
+    alone.append(Run { market: own, held }.rework_alone(start, covered))
   }
 
-  Promises.new(@estate, alone)
+  Promises.new(@market, alone)
 }
 
 // Cores may complete either of two servers, and a promise to each in turn would move them back and
@@ -56,12 +56,12 @@ fn Run.find_promises(self, grants: [Grant]) -> Promises {
 fn Run.rework_alone(self, start: [Grant], covered: Set<Size>) -> List<Grant> {
   found = @rework_for_gain(start, Set())
   if not @market.has_servers { return found }
-  completed = list_covered(@estate, found).difference(list_covered(@estate, start))
+  completed = list_covered(@market, found).difference(list_covered(@market, start))
   if covered.has_all(completed) { return found }
 
   tied = @rework_for_gain(start, Set.of(@market.installations.filter(at => covered.has(at))))
-  is_as_good = list_covered(@estate, tied).size >= list_covered(@estate, found).size
-    and find_lack(@estate, @market, tied).to_buy <= find_lack(@estate, @market, found).to_buy
+  is_as_good = list_covered(@market, tied).size >= list_covered(@market, found).size
+    and find_lack(@market, tied).to_buy <= find_lack(@market, found).to_buy
   if is_as_good { tied } else { found }
 }
 
@@ -84,15 +84,15 @@ fn Run.keep_promises(self, take grants: List<Grant>, promises: Promises) -> List
 // Adds the households whose promise is broken, and returns whether any of them is new.
 fn Run.add_broken(self, grants: [Grant], promises: Promises, edit households: Set<Size>) -> Bool {
   before = households.size
-  for at in promises.owed.difference(list_covered(@estate, grants)) {
-    households.add(@roster.household_of(at))
+  for at in promises.owed.difference(list_covered(@market, grants)) {
+    households.add(@market.roster.household_of(at))
   }
 
   households.size > before
 }
 
 fn Run.is_for_any(self, households: Set<Size>, grant: Grant) -> Bool {
-  households.has(@roster.household_of(grant.installations[0]))
+  households.has(@market.roster.household_of(grant.installations[0]))
 }
 
 // Gives the households what they'd have alone, at the cost of other grants if need be.
@@ -101,19 +101,19 @@ fn Run.restore(self, grants: [Grant], promises: Promises, households: Set<Size>)
   served = Set.of(restored.flat_map(grant => copy grant.installations))
   var others = grants.filter(grant => {
     not @is_for_any(households, grant)
-      or (is_free_loan(@estate, grant) and not grant.installations.any(at => served.has(at)))
+      or (is_free_loan(@market, grant) and not grant.installations.any(at => served.has(at)))
   })
 
   // The first to lose out are the borrowers, then those that aren't protected, then new grants.
   others.sort_by(grant => {
     is_protected = grant.installations.any(at => promises.protected.has(at))
-    (is_free_loan(@estate, grant), not is_protected, grant.holding is none)
+    (is_free_loan(@market, grant), not is_protected, grant.holding is none)
   })
 
-  left = @market.left_by(@estate, restored)
-  var spare = Map.of(@market.entitlements, at => (at, left.stock(@estate, at)))
+  left = @market.left_by(restored)
+  var spare = Map.of(@market.entitlements, at => (at, left.stock(at)))
   for edit grant in others {
-    if not rules.check_locked(@estate, grant) {
+    if not rules.check_locked(@market.estate, grant) {
       grant.licenses = min(grant.licenses, spare[grant.entitlement])
       spare[grant.entitlement] -= grant.licenses
     }

@@ -12,12 +12,13 @@ fn Run.bring_to_rest(self, take grants: List<Grant>, promises: Promises) -> List
   var found = @make_fair(grants, promises)
   if not @can_share() { return found }
 
-  locked = @held.filter(stake => stake.is_locked(@estate))
+  locked = @held.filter(stake => stake.is_locked(@market.estate))
   var before = Set.of(@list_free()), now = @list_unlocked(found)
   for _ in 0..max_resting_rounds {
     if now == before { break }
 
-    held = copy locked + @list_unlocked(stakes.move_to_seconds(@estate, @roster, found)).keys()
+    held = copy locked
+      + @list_unlocked(stakes.move_to_seconds(@market.estate, @market.roster, found)).keys()
     next_run = Run { ..self, held }
     ruled = next_run.rework_for_rules(next_run.settle_again(found, promises))
     if @list_unlocked(ruled) == now { break }
@@ -31,8 +32,8 @@ fn Run.bring_to_rest(self, take grants: List<Grant>, promises: Promises) -> List
 
 // Recalls the last loans. Whatever is then back with this run's holders keeps its date.
 fn Run.make_fair(self, take grants: List<Grant>, promises: Promises) -> List<Grant> {
-  var fair = loans.make_fair(@estate, @market, grants, promises.owed)
-  reclaim(@roster, @list_free(), edit fair)
+  var fair = loans.make_fair(@market, grants, promises.owed)
+  reclaim(@market.roster, @list_free(), edit fair)
   fair
 }
 
@@ -40,7 +41,7 @@ fn Run.make_fair(self, take grants: List<Grant>, promises: Promises) -> List<Gra
 // devices, so a household stays as it is if it would lose a promise. Mending the promise would move
 // licenses in every round, and the next would break it again.
 fn Run.settle_again(self, grants: [Grant], promises: Promises) -> List<Grant> {
-  settled = stakes.settle(@estate, @roster, @market, @held)
+  settled = stakes.settle(@market, @held)
   var broken = Set<Size>()
   _ = @add_broken(settled, promises, edit broken)
   settled.filter(grant => not @is_for_any(broken, grant))
@@ -62,7 +63,7 @@ fn Run.redo_for_rules(self, pass: Pass, found: [Grant]) -> Proposal? {
 
   shared = @bring_to_rest(ruled, promises)
   is_as_good =
-    not @has_gained(shared, found) and list_covered(@estate, shared).has_all(promises.owed)
+    not @has_gained(shared, found) and list_covered(@market, shared).has_all(promises.owed)
   if is_as_good { Proposal { alone: promises.alone, shared } } else { none }
 }
 
@@ -70,15 +71,20 @@ fn Run.redo_for_rules(self, pass: Pass, found: [Grant]) -> Proposal? {
 // new ones. So if some began on the estate's date, those promises don't move licenses for no gain.
 // This returns the grants of such a run, unless another rule changes a holding.
 fn Run.keep_as_rerun(self, ruled: [Grant], promises: Promises) -> List<Grant>? {
-  if not @held.any(stake => stake.holding.map(at => @estate.holdings[at].since) == @estate.date) {
+  if not @held.any(
+    stake => stake.holding.map(at => @market.estate.holdings[at].since) == @market.estate.date
+  ) {
     return none
   }
 
-  plain = loans.make_rerun_fair(@estate, @market, copy ruled, promises.owed)
+  plain = loans.make_rerun_fair(@market, copy ruled, promises.owed)
   if @list_unlocked(plain) == Set.of(@list_free()) { plain } else { none }
 }
 
 // The stakes that these grants would leave, apart from the locked ones.
 fn Run.list_unlocked(self, grants: [Grant]) -> Set<Stake> {
-  Set.of(@roster.stakes_in(@estate, grants).filter(stake => not stake.is_locked(@estate)))
+  Set.of(
+    @market.roster.stakes_in(@market.estate, grants)
+      .filter(stake => not stake.is_locked(@market.estate))
+  )
 }

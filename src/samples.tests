@@ -4,6 +4,8 @@ import time { Date }
 import ./estate {
   Cores, Count, Entitlement, Estate, Holding, Installation, Licenses, Metric, Name, Price,
 }
+import ./roster { Roster }
+import ./seating { Market }
 
 // Worldwide licenses for version 2 of the product, with no further rights.
 pub fn bought(id: Name, owner: Name, count: Count, metric: Metric) -> Entitlement {
@@ -125,5 +127,15 @@ pub fn with_idle_loan() -> Estate {
     ..three_subsidiaries(),
     date: day("02-01"),
     holdings: [in_subsidiary("B", held("a", "old"))],
+  }
+}
+
+// All of an estate that has one product.
+pub fn whole_market(estate: Estate, roster: Roster) -> Market {
+  Market {
+    estate,
+    roster,
+    entitlements: List.filled_by(estate.entitlements.size, at => Size(at)),
+    installations: List.filled_by(estate.installations.size, at => Size(at)),
   }
 }

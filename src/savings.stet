@@ -23,6 +23,7 @@ type Sharer = device(Text, Text) | person(Text, Text)
 type Draft { grant: Grant, host: Size? = none }
 
 type Ledger {
+  market: read Market,
   grants: List<Grant> = [],                // One that's been replaced stays here, with no licenses.
   hosts: Map<Sharer, List<Size>> = Map(),  // The grants that a sharer might be able to join.
   spare: Map<Size, Int>,
@@ -30,13 +31,15 @@ type Ledger {
 }
 
 // Improves one market's grants, whose loans have to be fair, until no saving is left.
-pub fn make(estate: Estate, market: Market, take grants: List<Grant>) -> List<Grant> {
+pub fn make(market: Market, take grants: List<Grant>) -> List<Grant> {
+  estate = market.estate
   var ledger = Ledger {
-    spare: Map.of(market.entitlements, at => (at, market.stock(estate, at))),
-    missing: Map.of(market.installations, at => (at, market.wanted(estate, at))),
+    market,
+    spare: Map.of(market.entitlements, at => (at, market.stock(at))),
+    missing: Map.of(market.installations, at => (at, market.wanted(at))),
   }
 
-  for grant in take grants { ledger.add(estate, grant) }
+  for grant in take grants { ledger.add(grant) }
 
   cheapest_first = market.entitlements.sorted_by(at => estate.entitlements[at].price.units)
   owned = cheapest_first.group_by(at => copy estate.entitlements[at].owner)
@@ -44,16 +47,14 @@ pub fn make(estate: Estate, market: Market, take grants: List<Grant>) -> List<Gr
   loop {
     // Owners go first, so what's then spare is free to lend.
     for at in market.installations {
-      ledger.cover(estate, at, owned.get(estate.installations[at].subsidiary) else [])
+      ledger.cover(at, owned.get(estate.installations[at].subsidiary) else [])
     }
 
     spares = cheapest_first.filter(at => ledger.spare[at] > 0)
-    for at in market.installations { ledger.cover(estate, at, spares) }
+    for at in market.installations { ledger.cover(at, spares) }
 
     // What a returned loan frees is offered to the uncovered before it's used to lower a charge.
-    if not ledger.return_loans(estate, owned) and not ledger.lower_charges(estate, cheapest_first) {
-      break
-    }
+    if not ledger.return_loans(owned) and not ledger.lower_charges(cheapest_first) { break }
 
     watch.skip_ahead(edit ledger)
   }
@@ -63,30 +64,31 @@ pub fn make(estate: Estate, market: Market, take grants: List<Grant>) -> List<Gr
 }
 
 // Gives an installation what it lacks, as far as it can share licenses or the sources have some.
-fn Ledger.cover(edit self, estate: Estate, at: Size, sources: [Size]) {
+fn Ledger.cover(edit self, at: Size, sources: [Size]) {
   while @missing[at] > 0 {
-    drafts = @plan(estate, [at], sources) else return
-    _ = @carry_out(estate, drafts, @missing[at])
+    drafts = @plan([at], sources) else return
+    _ = @carry_out(drafts, @missing[at])
   }
 }
 
 // Gives back some of each loan that its borrower can do without, and returns whether there was one.
-fn Ledger.return_loans(edit self, estate: Estate, owned: Map<Name, List<Size>>) -> Bool {
+fn Ledger.return_loans(edit self, owned: Map<Name, List<Size>>) -> Bool {
   var has_returned = false
   for loan in 0..@grants.size {
-    if not @has_free_loan_at(estate, loan) { continue }
+    if not @has_free_loan_at(loan) { continue }
 
     // The installation with the least choice goes first, or another might take its only license.
-    borrower = estate.installations[@grants[loan].installations[0]].subsidiary
+    borrower = @market.estate.installations[@grants[loan].installations[0]].subsidiary
     own = owned.get(borrower) else []
     members = @grants[loan].installations.sorted_by(member => {
       own.count(at => {
-        @spare[at] > 0 and rules.allows(estate.entitlements[at], estate.installations[member])
+        @spare[at] > 0
+          and rules.allows(@market.estate.entitlements[at], @market.estate.installations[member])
       })
     })
 
-    drafts = @plan(estate, members, own) else continue
-    @take_back(estate, loan, @carry_out(estate, drafts, @grants[loan].licenses))
+    drafts = @plan(members, own) else continue
+    @take_back(loan, @carry_out(drafts, @grants[loan].licenses))
     has_returned = true
   }
 
@@ -94,10 +96,10 @@ fn Ledger.return_loans(edit self, estate: Estate, owned: Map<Name, List<Size>>) 
 }
 
 // Moves each loan onto the cheapest spares that would do, and returns whether any moved.
-fn Ledger.lower_charges(edit self, estate: Estate, cheapest_first: [Size]) -> Bool {
+fn Ledger.lower_charges(edit self, cheapest_first: [Size]) -> Bool {
   var loans = Map<Size, List<Size>>()
   for at, grant in @grants {
-    if @has_free_loan_at(estate, at) { loans.get_or_insert(grant.entitlement, []).push(at) }
+    if @has_free_loan_at(at) { loans.get_or_insert(grant.entitlement, []).push(at) }
   }
 
   // The cheapest loans move first, so that what they leave is there for the dearer ones.
@@ -105,8 +107,11 @@ fn Ledger.lower_charges(edit self, estate: Estate, cheapest_first: [Size]) -> Bo
   for lent in cheapest_first {
     for loan in loans.get(lent) else [] {
       for spare in spares {
-        if estate.entitlements[spare].price == estate.entitlements[lent].price { break }
-        if @move(estate, loan, spare) { has_moved = true }
+        if @market.estate.entitlements[spare].price == @market.estate.entitlements[lent].price {
+          break
+        }
+
+        if @move(loan, spare) { has_moved = true }
       }
     }
 
@@ -117,29 +122,29 @@ fn Ledger.lower_charges(edit self, estate: Estate, cheapest_first: [Size]) -> Bo
 }
 
 // Moves as much of a grant as it can onto an entitlement's spares, and returns whether any moved.
-fn Ledger.move(edit self, estate: Estate, grant: Size, entitlement: Size) -> Bool {
+fn Ledger.move(edit self, grant: Size, entitlement: Size) -> Bool {
   licenses = min(@grants[grant].licenses, @spare[entitlement])
   if licenses == 0 { return false }
 
   moved = Grant { ..@grants[grant], entitlement, licenses, holding: none }
-  if not rules.check_rights(estate, moved) { return false }
+  if not rules.check_rights(@market.estate, moved) { return false }
 
-  @take_back(estate, grant, licenses)
-  @add(estate, moved)
+  @take_back(grant, licenses)
+  @add(moved)
   true
 }
 
-fn Ledger.has_free_loan_at(self, estate: Estate, at: Size) -> Bool {
-  @grants[at].licenses > 0 and is_free_loan(estate, @grants[at])
+fn Ledger.has_free_loan_at(self, at: Size) -> Bool {
+  @grants[at].licenses > 0 and is_free_loan(@market, @grants[at])
 }
 
 // Finds one more license for each of the members, or returns none. When a member has no choice
 // left, the one before it makes its next choice, and the plan begins again.
-fn Ledger.plan(self, estate: Estate, members: [Size], sources: [Size]) -> List<Draft>? {
+fn Ledger.plan(self, members: [Size], sources: [Size]) -> List<Draft>? {
   var choices = List.filled(members.size, 0)
   for _ in 0..max_placements.ceil_div(members.size) {
     var drafts = List<Draft>(), placed = 0
-    while @place(estate, members[placed], sources, choices[placed], edit drafts) {
+    while @place(members[placed], sources, choices[placed], edit drafts) {
       placed += 1
       if placed == members.size { return drafts }
     }
@@ -156,7 +161,6 @@ fn Ledger.plan(self, estate: Estate, members: [Size], sources: [Size]) -> List<D
 // share come before spares. Returns whether there was one.
 fn Ledger.place(
   self,
-  estate: Estate,
   member: Size,
   sources: [Size],
   passed_over: Int,
@@ -164,14 +168,14 @@ fn Ledger.place(
 ) -> Bool {
   var to_pass = passed_over
   for edit draft in drafts {
-    if can_join(estate, draft.grant, member) and has_counted_down(edit to_pass) {
+    if can_join(@market.estate, draft.grant, member) and has_counted_down(edit to_pass) {
       draft.grant.installations.push(member)
       return true
     }
   }
 
-  var draft = @draft_on_host(estate, member, drafts, edit to_pass)
-    else @draft_on_spare(estate, member, drafts, sources, edit to_pass)
+  var draft = @draft_on_host(member, drafts, edit to_pass)
+    else @draft_on_spare(member, drafts, sources, edit to_pass)
     else return false
   draft.grant.installations.push(member)
   drafts.push(draft)
@@ -183,19 +187,16 @@ fn has_counted_down(edit to_pass: Int) -> Bool {
   to_pass < 0
 }
 
-fn Ledger.draft_on_host(
-  self,
-  estate: Estate,
-  member: Size,
-  drafts: [Draft],
-  edit to_pass: Int,
-) -> Draft? {
-  for sharer in sharers_of(estate.installations[member]) {
+fn Ledger.draft_on_host(self, member: Size, drafts: [Draft], edit to_pass: Int) -> Draft? {
+  for sharer in sharers_of(@market.estate.installations[member]) {
     for host in @hosts.get(sharer) else [] {
       // A grant's installations are in order, and a server may have thousands of copies among them.
       members = @grants[host].installations
       if members.get(members.partition_point(at => at < member)) == member { continue }
-      if @grants[host].licenses == 0 or not can_join(estate, @grants[host], member) { continue }
+      if @grants[host].licenses == 0 or not can_join(@market.estate, @grants[host], member) {
+        continue
+      }
+
       if drafts.any(draft => draft.host == host) { continue }
       if has_counted_down(edit to_pass) { return Draft { grant: @grants[host], host } }
     }
@@ -206,14 +207,18 @@ fn Ledger.draft_on_host(
 
 fn Ledger.draft_on_spare(
   self,
-  estate: Estate,
   member: Size,
   drafts: [Draft],
   sources: [Size],
   edit to_pass: Int,
 ) -> Draft? {
   for entitlement in sources {
-    if not rules.allows(estate.entitlements[entitlement], estate.installations[member]) { continue }
+    if not rules.allows(
+      @market.estate.entitlements[entitlement],
+      @market.estate.installations[member],
+    ) {
+      continue
+    }
 
     // Only a plan for several devices needs an entitlement twice, and takes one license each time.
     drafted = drafts.count(draft => draft.host is none and draft.grant.entitlement == entitlement)
@@ -239,27 +244,27 @@ fn sharers_of(installation: Installation) -> List<Sharer> {
 }
 
 // Grants as many of the wanted licenses as every draft has, and returns how many that is.
-fn Ledger.carry_out(edit self, estate: Estate, take drafts: List<Draft>, wanted: Int) -> Int {
+fn Ledger.carry_out(edit self, take drafts: List<Draft>, wanted: Int) -> Int {
   var licenses = wanted
   for draft in drafts { licenses = min(licenses, draft.grant.licenses) }
 
   for Draft { grant, host } in take drafts {
-    if host is some(at) { @take_back(estate, at, licenses) }
-    @add(estate, Grant { ..grant, licenses, installations: grant.installations.sorted() })
+    if host is some(at) { @take_back(at, licenses) }
+    @add(Grant { ..grant, licenses, installations: grant.installations.sorted() })
   }
 
   licenses
 }
 
-fn Ledger.add(edit self, estate: Estate, take grant: Grant) {
-  if not rules.check_locked(estate, grant) { @spare[grant.entitlement] -= grant.licenses }
+fn Ledger.add(edit self, take grant: Grant) {
+  if not rules.check_locked(@market.estate, grant) { @spare[grant.entitlement] -= grant.licenses }
   var sharers = Set<Sharer>()
   for at in grant.installations {
     @missing[at] -= grant.licenses
-    sharers.extend(sharers_of(estate.installations[at]))
+    sharers.extend(sharers_of(@market.estate.installations[at]))
   }
 
-  first = estate.installations[grant.installations[0]]
+  first = @market.estate.installations[grant.installations[0]]
   for host in @hosts.get(:device(first.subsidiary, first.device)) else [] {
     edit known = @grants[host]
     is_alike = known.entitlement == grant.entitlement and known.holding == grant.holding
@@ -270,7 +275,7 @@ fn Ledger.add(edit self, estate: Estate, take grant: Grant) {
   }
 
   // A person with thousands of devices would be slow to search if all of their grants were listed.
-  entitlement = estate.entitlements[grant.entitlement]
+  entitlement = @market.estate.entitlements[grant.entitlement]
   devices = sharers.count(sharer => sharer is :device(_, _))
   takes_another_device = entitlement.metric is :user or (entitlement.second_device and devices == 1)
   for sharer in sharers {
@@ -281,9 +286,9 @@ fn Ledger.add(edit self, estate: Estate, take grant: Grant) {
   @grants.push(grant)
 }
 
-fn Ledger.take_back(edit self, estate: Estate, grant: Size, licenses: Int) {
+fn Ledger.take_back(edit self, grant: Size, licenses: Int) {
   @grants[grant].licenses -= licenses
-  if not rules.check_locked(estate, @grants[grant]) {
+  if not rules.check_locked(@market.estate, @grants[grant]) {
     @spare[@grants[grant].entitlement] += licenses
   }
 

@@ -1,4 +1,5 @@
 import ./estate { Entitlement }
+import ./roster { Roster }
 import ./samples {
   bought, desktop, limited_to, located, older, on_device, server, with_downgrade,
   with_second_device,
@@ -13,12 +14,8 @@ fn improved(
   installations: List<Installation>,
   grants: List<Grant>,
 ) -> List<Grant> {
-  market = Market {
-    entitlements: List.filled_by(entitlements.size, at => Size(at)),
-    installations: List.filled_by(installations.size, at => Size(at)),
-  }
-
-  make(Estate { entitlements, installations }, market, grants)
+  estate = Estate { entitlements, installations }
+  make(samples.whole_market(estate, Roster.new(estate, [])), grants)
 }
 
 test "a loan stays if the spares would cover only some of its installations" {

@@ -15,6 +15,8 @@ import ./rules { Grant }
 // Licenses and the installations that compete for them, as positions in the estate. Ties go by the
 // order of these lists.
 pub data Market {
+  estate: read Estate,
+  roster: read Roster,
   has_servers: Bool = false,
   entitlements: List<Size> = [],
   installations: List<Size> = [],
@@ -22,25 +24,25 @@ pub data Market {
   supplied: Map<Size, Int> = Map(),  // The licenses that each installation has already.
 }
 
-pub fn Market.stock(self, estate: Estate, entitlement: Size) -> Int {
-  estate.entitlements[entitlement].count - (@withheld.get(entitlement) else 0)
+pub fn Market.stock(self, entitlement: Size) -> Int {
+  @estate.entitlements[entitlement].count - (@withheld.get(entitlement) else 0)
 }
 
-pub fn Market.wanted(self, estate: Estate, installation: Size) -> Int {
-  estate.installations[installation].required() - (@supplied.get(installation) else 0)
+pub fn Market.wanted(self, installation: Size) -> Int {
+  @estate.installations[installation].required() - (@supplied.get(installation) else 0)
 }
 
 // What's left to decide if these grants stay as they are. Locked licenses are withheld already.
-pub fn Market.left_by(self, estate: Estate, grants: [Grant]) -> Market {
+pub fn Market.left_by(self, grants: [Grant]) -> Market {
   var left = copy self
   for grant in grants {
     for at in grant.installations { left.supplied.get_or_insert(at, 0) += grant.licenses }
 
-    if rules.check_locked(estate, grant) { continue }
+    if rules.check_locked(@estate, grant) { continue }
     left.withheld.get_or_insert(grant.entitlement, 0) += grant.licenses
   }
 
-  left.installations = @installations.filter(at => left.wanted(estate, at) > 0)
+  left.installations = @installations.filter(at => left.wanted(at) > 0)
   left
 }
 
@@ -104,14 +106,15 @@ pub type Seating {
 }
 
 // Starts with nothing covered.
-pub fn Seating.new(estate: Estate, market: Market) -> Seating {
+pub fn Seating.new(market: Market) -> Seating {
+  estate = market.estate
   cheapest_first = market.entitlements.sorted_by(at => estate.entitlements[at].price.units)
   offered = cheapest_first.map(at => estate.entitlements[at])
 
   var subsidiaries = Map<Str, Size>(), lots = List<Lot>()
   for at in cheapest_first {
     owner = subsidiaries.get_or_insert(estate.entitlements[at].owner, subsidiaries.size)
-    lots.push(Lot { owner, count: market.stock(estate, at) })
+    lots.push(Lot { owner, count: market.stock(at) })
   }
 
   var seating = Seating {
@@ -135,7 +138,7 @@ pub fn Seating.new(estate: Estate, market: Market) -> Seating {
 
     group = seating.pool.group(subsidiary, seating.lots_by_kind[kind])
     is_copy = not installed.add((device, kind))
-    missing = market.wanted(estate, position)
+    missing = market.wanted(position)
     seating.needs.push(Need { position, subsidiary, device, kind, group, is_copy, missing })
     seating.missing += missing
     if not is_copy { seating.to_buy += missing }
@@ -147,8 +150,8 @@ pub fn Seating.new(estate: Estate, market: Market) -> Seating {
 
 // Starts from what the subsidiaries have covered with their own licenses. The market's
 // installations have to be in ascending order.
-pub fn Seating.resume(estate: Estate, market: Market, grants: [Grant]) -> Seating {
-  var seating = Seating.new(estate, market)
+pub fn Seating.resume(market: Market, grants: [Grant]) -> Seating {
+  var seating = Seating.new(market)
   for grant in grants {
     members: List<Size> = grant.installations.map(position => {
       market.installations.partition_point(other => other < position)

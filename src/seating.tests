@@ -2,12 +2,8 @@ import ./estate { Installation }
 import ./samples { bought, desktop, older, server, with_downgrade, with_second_device }
 
 fn seating_of(entitlements: List<Entitlement>, installations: List<Installation>) -> Seating {
-  market = Market {
-    entitlements: List.filled_by(entitlements.size, at => Size(at)),
-    installations: List.filled_by(installations.size, at => Size(at)),
-  }
-
-  Seating.new(Estate { entitlements, installations }, market)
+  estate = Estate { entitlements, installations }
+  Seating.new(samples.whole_market(estate, Roster.new(estate, [])))
 }
 
 test "a seat may draw on several entitlements" {

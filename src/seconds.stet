@@ -16,11 +16,12 @@ type Second { members: List<Size>, lot: Size }
 // device uncovered that could use those, so in a tie such a device was the second one.
 type Obtainable { spare: List<Size>, lent: Map<Text, List<Size>> }
 
-fn Obtainable.new(estate: Estate, roster: Roster, market: Market, stakes: [Stake]) -> Obtainable {
-  var left = Map.of(market.entitlements, at => (at, market.stock(estate, at))), lent = Set<Size>()
+fn Obtainable.new(market: Market, stakes: [Stake]) -> Obtainable {
+  Market { estate, roster, .. } = market
+  var left = Map.of(market.entitlements, at => (at, market.stock(at))), lent = Set<Size>()
   for stake in stakes {
     if not stake.is_locked(estate) { left[stake.entitlement] -= stake.licenses }
-    if is_free_loan(estate, roster.grant_of(stake)) { lent.add(stake.entitlement) }
+    if is_free_loan(market, roster.grant_of(stake)) { lent.add(stake.entitlement) }
   }
 
   Obtainable {

@@ -3,7 +3,6 @@
 // Servers that can be completed go first, the nearest to complete before the rest. The cores that
 // are left are then held for the other servers, which stay uncovered but have fewer to buy.
 
-import ./estate { Estate }
 import ./rules { Grant }
 import ./seating { Market, Seating }
 
@@ -27,8 +26,8 @@ type Waiting = Map<Size, Deque<Waiter>>
 type Head { place: Size, group: Size, at: Size }
 
 // Covers one subsidiary's servers with its own licenses.
-pub fn cover_alone(estate: Estate, market: Market) -> List<Grant> {
-  var seating = Seating.new(estate, market)
+pub fn cover_alone(market: Market) -> List<Grant> {
+  var seating = Seating.new(market)
   servers = list_nearest_first(seating)
   var rounds_left = max_rearranging_rounds
   while improve(edit seating, servers, edit rounds_left) {}
@@ -37,8 +36,8 @@ pub fn cover_alone(estate: Estate, market: Market) -> List<Grant> {
 }
 
 // Covers more by lending. Whatever the subsidiaries' own grants cover stays covered.
-pub fn cover_with_loans(estate: Estate, market: Market, own_grants: [Grant]) -> List<Grant> {
-  var seating = Seating.resume(estate, market, own_grants)
+pub fn cover_with_loans(market: Market, own_grants: [Grant]) -> List<Grant> {
+  var seating = Seating.resume(market, own_grants)
   lend(edit seating, Set())
   seating.into_grants()
 }

@@ -26,8 +26,9 @@ type Part {
 }
 
 // Returns grants for just the licenses that their holders need.
-pub fn settle(estate: Estate, roster: Roster, market: Market, stakes: [Stake]) -> List<Grant> {
-  obtainable = Obtainable.new(estate, roster, market, stakes)
+pub fn settle(market: Market, stakes: [Stake]) -> List<Grant> {
+  Market { estate, roster, .. } = market
+  obtainable = Obtainable.new(market, stakes)
   var grants = List<Grant>()
   for household, own in stakes.group_by(stake => roster.holders[stake.holder].household) {
     var parts = own.map(stake => part_for(estate, roster, stake))

@@ -1,22 +1,22 @@
 // What the search asks about its grants, none of which is idle. The audit has its own code.
 
-import ./estate { Estate }
 import ./rules { Grant }
 import ./seating { Market }
 
 // Whether the grant is a loan that its lender could recall, or its borrower give back.
-pub fn is_free_loan(estate: Estate, grant: Grant) -> Bool {
-  borrower = estate.installations[grant.installations[0]].subsidiary
-  borrower != estate.entitlements[grant.entitlement].owner and not rules.check_locked(estate, grant)
+pub fn is_free_loan(market: Market, grant: Grant) -> Bool {
+  borrower = market.estate.installations[grant.installations[0]].subsidiary
+  borrower != market.estate.entitlements[grant.entitlement].owner
+    and not rules.check_locked(market.estate, grant)
 }
 
 // The installations that have all the licenses that they require.
-pub fn list_covered(estate: Estate, grants: [Grant]) -> Set<Size> {
+pub fn list_covered(market: Market, grants: [Grant]) -> Set<Size> {
   var behind = Map<Size, Int>(), covered = Set<Size>()
   for grant in grants {
     for at in grant.installations {
       behind.get_or_insert(at, 0) += grant.licenses
-      if behind[at] == estate.installations[at].required() { covered.add(at) }
+      if behind[at] == market.estate.installations[at].required() { covered.add(at) }
     }
   }
 
@@ -26,14 +26,14 @@ pub fn list_covered(estate: Estate, grants: [Grant]) -> Set<Size> {
 // What a market still lacks after some grants.
 pub data Lack { uncovered: List<Size>, to_buy: Int }
 
-pub fn find_lack(estate: Estate, market: Market, grants: [Grant]) -> Lack {
-  left = market.left_by(estate, grants)
+pub fn find_lack(market: Market, grants: [Grant]) -> Lack {
+  left = market.left_by(grants)
   var purchases = Set<(Str, Str, Str)>(), to_buy = 0
   for at in left.installations {
     // One purchase does for every copy of a version on a device.
-    installation = estate.installations[at]
+    installation = market.estate.installations[at]
     if purchases.add((installation.subsidiary, installation.device, installation.version)) {
-      to_buy += left.wanted(estate, at)
+      to_buy += left.wanted(at)
     }
   }
 

@@ -1,3 +1,5 @@
+import ./estate { Estate }
+import ./roster { Roster }
 import ./samples { bought, on_device, server }
 
 test "copies of a version are each uncovered, and are bought for once" {
@@ -14,9 +16,10 @@ test "copies of a version are each uncovered, and are bought for once" {
     Grant { entitlement: 0, licenses: 3, installations: [0, 1] },
     Grant { entitlement: 0, licenses: 4, installations: [2] },
   ]
-  expect list_covered(estate, grants) == Set.of([2])
-  expect find_lack(estate, Market { entitlements: [0], installations: [0, 1, 2] }, grants)
-    == Lack { uncovered: [0, 1], to_buy: 5 }
+  roster = Roster.new(estate, [])
+  market = samples.whole_market(estate, roster)
+  expect list_covered(market, grants) == Set.of([2])
+  expect find_lack(market, grants) == Lack { uncovered: [0, 1], to_buy: 5 }
 }
 
 test "a gain is less to buy, or more covered with nothing uncovered" {

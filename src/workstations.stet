@@ -30,19 +30,19 @@ type OfferShape { gain: Int, group: Size, released: List<Size>, slots: List<Size
 type Queued { gain: Int, order: Size, bundle: List<Size> }
 
 // Covers one subsidiary's workstations with its own licenses.
-pub fn cover_alone(estate: Estate, market: Market) -> List<Grant> {
-  var seating = Seating.new(estate, market)
-  households = find_households(estate, seating)
+pub fn cover_alone(market: Market) -> List<Grant> {
+  var seating = Seating.new(market)
+  households = find_households(market.estate, seating)
   while fill(edit seating, households) or trade(edit seating, households, promised: BitSet.new()) {}
 
   seating.into_grants()
 }
 
 // Covers more by lending. Whatever the subsidiaries' own grants cover stays covered.
-pub fn cover_with_loans(estate: Estate, market: Market, own_grants: [Grant]) -> List<Grant> {
-  var seating = Seating.resume(estate, market, own_grants)
+pub fn cover_with_loans(market: Market, own_grants: [Grant]) -> List<Grant> {
+  var seating = Seating.resume(market, own_grants)
   covered = seating.needs.filter(need => need.missing == 0).map(need => need.position)
-  lend(estate, edit seating, Set.of(covered))
+  lend(market.estate, edit seating, Set.of(covered))
   seating.into_grants()
 }
 
