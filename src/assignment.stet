@@ -119,15 +119,15 @@ fn serve(market: Market) -> Proposal {
 fn split_by_subsidiary(market: Market) -> List<Market> {
   Market { estate, roster, has_servers, .. } = market
   empty = Market { estate, roster, has_servers }
-  var parts = Map<Str, Market>()
+  var parts = Map<Size, Market>()
   for at in market.entitlements {
-    edit own = parts.get_or_insert(estate.entitlements[at].owner, empty)
+    edit own = parts.get_or_insert(roster.owners[at], empty)
     own.entitlements.push(at)
     if market.withheld.get(at) is some(licenses) { own.withheld[at] = licenses }
   }
 
   for at in market.installations {
-    edit own = parts.get_or_insert(estate.installations[at].subsidiary, empty)
+    edit own = parts.get_or_insert(roster.sites[at].subsidiary, empty)
     own.installations.push(at)
     if market.supplied.get(at) is some(licenses) { own.supplied[at] = licenses }
   }

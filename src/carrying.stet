@@ -42,7 +42,7 @@ fn Run.begin(self) -> (Promises, List<Grant>) {
   promises = Promises.new(@market, if @has_one_subsidiary() { [] } else { alone })
   if not @market.has_servers and not @can_share() { return (promises, shared) }
 
-  held = @market.roster.stakes_in(@market.estate, shared)
+  held = @market.roster.stakes_in(shared)
   next = Run { ..self, held }.make_pass(also_protected: promises.owed).moved
   grants = if @has_gained(shared, next) { @keep_promises(next, promises) } else { shared }
   (promises, grants)
@@ -65,12 +65,8 @@ fn Run.can_share(self) -> Bool {
   })
 
   @market.installations.any(at => {
-    holder = if spans_devices {
-      @market.roster.household_of(at)
-    } else {
-      @market.roster.devices[at]
-    }
-
+    site = @market.roster.sites[at]
+    holder = if spans_devices { site.household } else { site.device }
     @market.roster.holders[holder].installations.size > 1
   })
 }
@@ -85,14 +81,14 @@ fn Run.stay_put(self, kept: [Grant], protected: Set<Size>) -> List<Grant> {
   added = serve(@market.left_by(kept)).shared
   has_free_pair = kept.any(grant => {
     @market.estate.entitlements[grant.entitlement].second_device
-      and not rules.check_locked(@market.estate, grant)
+      and not @market.roster.is_locked(grant.holding)
   })
 
   if not has_free_pair { return kept + added }
 
   var seating = Seating.around(@market, copy kept, added)
   before = seating.cost()
-  workstations.lend(@market.estate, edit seating, protected)
+  workstations.lend(edit seating, protected)
 
   // The seating may pair the same devices in another way, which the last run didn't allow for.
   if seating.cost() == before { kept + added } else { seating.into_grants_at_origins() }
@@ -110,7 +106,7 @@ fn Run.rework_for_gain(self, grants: [Grant], protected: Set<Size>) -> List<Gran
   if @market.has_servers {
     servers.lend(edit seating, protected)
   } else {
-    workstations.lend(@market.estate, edit seating, protected)
+    workstations.lend(edit seating, protected)
   }
 
   @finish_rework(seating)
@@ -122,7 +118,7 @@ fn Run.start_rework(self, grants: [Grant]) -> Seating {
   if @market.has_servers {
     servers.recall_outright(edit seating)
   } else {
-    workstations.recall_outright(@market.estate, edit seating)
+    workstations.recall_outright(edit seating)
   }
 
   seating
@@ -140,7 +136,7 @@ fn Run.finish_rework(self, take seating: Seating) -> List<Grant> {
 // The stakes that come from holdings and aren't locked, in the order of the market's entitlements.
 fn Run.list_free(self) -> List<Stake> {
   free = @held
-    .filter(stake => stake.holding is not none and not stake.is_locked(@market.estate))
+    .filter(stake => stake.holding is not none and not @market.roster.is_locked(stake.holding))
     .group_by(stake => stake.entitlement)
   @market.entitlements.flat_map(at => copy (free.get(at) else []))
 }

@@ -88,12 +88,6 @@ fn holding_of(estate: Estate, date: Date, grant: Grant) -> Holding {
   }
 }
 
-// The device that holds a grant of device or core licenses.
-pub fn holder_of(estate: Estate, grant: Grant) -> Name {
-  if grant.holding is some(at) { return estate.holdings[at].holder }
-  estate.installations[first_by_device(estate, grant.installations)].device
-}
-
 // A license that's newly put on two devices is held by the first by name.
 pub fn first_by_device(estate: Estate, members: [Size]) -> Size {
   members.min_by(at => estate.installations[at].device[..]) else panic("a new grant isn't idle")

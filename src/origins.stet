@@ -8,24 +8,20 @@ pub data Origin { lot: Size, holding: Size? }
 
 // Only the locked grants are fixed.
 pub fn Seating.carry_on(market: Market, grants: [Grant]) -> Seating {
-  locked = grants.filter(grant => rules.check_locked(market.estate, grant))
-  Seating.around(
-    market,
-    locked,
-    grants.filter(grant => not rules.check_locked(market.estate, grant)),
-  )
+  locked = grants.filter(grant => market.roster.is_locked(grant.holding))
+  Seating.around(market, locked, grants.filter(grant => not market.roster.is_locked(grant.holding)))
 }
 
 // The `fixed` grants stay out of the pool, so the search can only change their second devices.
 pub fn Seating.around(market: Market, take fixed: List<Grant>, grants: [Grant]) -> Seating {
-  seconds = split_off_seconds(market.estate, edit fixed)
+  seconds = split_off_seconds(market, edit fixed)
   var seating = Seating.new(market.left_by(fixed))
   seating.is_carrying_on = true
   seating.fixed = fixed
-  for at, need in copy seating.needs { seating.need_at[need.position] = at }
+  for at in 0..seating.needs.size { seating.need_at[seating.needs[at].position] = at }
   for lot, entitlement in copy seating.entitlements { seating.lot_of[entitlement] = lot }
 
-  seating.add_slots(market.estate, seconds)
+  seating.add_slots(market.roster, seconds)
   for grant in grants {
     members = grant.installations.map(position => seating.need_at[position])
     origin = Origin { lot: seating.lot_of[grant.entitlement], holding: grant.holding }

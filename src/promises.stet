@@ -18,31 +18,33 @@ fn Promises.new(market: Market, take alone: List<Grant>) -> Promises {
 
 // Such a market is what its subsidiary would have alone, so it needs no promises.
 fn Run.has_one_subsidiary(self) -> Bool {
-  first = @market.estate.installations[@market.installations.first() else return true].subsidiary
-  @market.installations.all(at => @market.estate.installations[at].subsidiary == first)
-    and @market.entitlements.all(at => @market.estate.entitlements[at].owner == first)
+  roster = @market.roster
+  first = roster.sites[@market.installations.first() else return true].subsidiary
+  @market.installations.all(at => roster.sites[at].subsidiary == first)
+    and @market.entitlements.all(at => roster.owners[at] == first)
 }
 
 // Has each subsidiary carry on alone from these grants, with no free loans.
 fn Run.find_promises(self, grants: [Grant]) -> Promises {
   if @has_one_subsidiary() { return Promises.new(@market, []) }
 
+  Market { estate, roster, .. } = @market
   covered = list_covered(@market, grants)
   kept = grants
     .filter(grant => not is_free_loan(@market, grant))
-    .group_by(grant => @market.estate.installations[grant.installations[0]].subsidiary[..])
-  owned = @held.group_by(stake => @market.estate.entitlements[stake.entitlement].owner[..])
+    .group_by(grant => roster.sites[grant.installations[0]].subsidiary)
+  owned = @held.group_by(stake => roster.owners[stake.entitlement])
 
   var alone = List<Grant>(), subsidiaries = split_by_subsidiary(@market)
   for edit own in subsidiaries {
-    subsidiary = @market.estate.installations[own.installations.first() else continue].subsidiary
+    subsidiary = roster.sites[own.installations.first() else continue].subsidiary
     held = owned.get(subsidiary) else []
     start = Run { market: own, held }.stay_put(kept.get(subsidiary) else [], Set())
 
     // Ties go to what's covered now, and then by id, or a reordered list could break a promise.
-    own.entitlements.sort_by(at => @market.estate.entitlements[at].id[..])
+    own.entitlements.sort_by(at => estate.entitlements[at].id[..])
     own.installations.sort_by(at => {
-      if covered.has(at) { (false, @market.estate.installations[at].id[..]) } else { (true, "") }
+      if covered.has(at) { (false, estate.installations[at].id[..]) } else { (true, "") }
     })
 
     alone.append(Run { market: own, held }.rework_alone(start, covered))
@@ -113,7 +115,7 @@ fn Run.restore(self, grants: [Grant], promises: Promises, households: Set<Size>)
   left = @market.left_by(restored)
   var spare = Map.of(@market.entitlements, at => (at, left.stock(at)))
   for edit grant in others {
-    if not rules.check_locked(@market.estate, grant) {
+    if not @market.roster.is_locked(grant.holding) {
       grant.licenses = min(grant.licenses, spare[grant.entitlement])
       spare[grant.entitlement] -= grant.licenses
     }

@@ -12,13 +12,12 @@ fn Run.bring_to_rest(self, take grants: List<Grant>, promises: Promises) -> List
   var found = @make_fair(grants, promises)
   if not @can_share() { return found }
 
-  locked = @held.filter(stake => stake.is_locked(@market.estate))
+  locked = @held.filter(stake => @market.roster.is_locked(stake.holding))
   var before = Set.of(@list_free()), now = @list_unlocked(found)
   for _ in 0..max_resting_rounds {
     if now == before { break }
 
-    held = copy locked
-      + @list_unlocked(stakes.move_to_seconds(@market.estate, @market.roster, found)).keys()
+    held = copy locked + @list_unlocked(stakes.move_to_seconds(@market, found)).keys()
     next_run = Run { ..self, held }
     ruled = next_run.rework_for_rules(next_run.settle_again(found, promises))
     if @list_unlocked(ruled) == now { break }
@@ -84,7 +83,6 @@ fn Run.keep_as_rerun(self, ruled: [Grant], promises: Promises) -> List<Grant>? {
 // The stakes that these grants would leave, apart from the locked ones.
 fn Run.list_unlocked(self, grants: [Grant]) -> Set<Stake> {
   Set.of(
-    @market.roster.stakes_in(@market.estate, grants)
-      .filter(stake => not stake.is_locked(@market.estate))
+    @market.roster.stakes_in(grants).filter(stake => not @market.roster.is_locked(stake.holding))
   )
 }

@@ -1,6 +1,10 @@
 // Numbers the holders, which are each product's devices and people, and finds what they hold.
+//
+// The search goes by these numbers wherever it can. A large estate's records and names are spread
+// over so much memory that reading them again in each step would take most of its time.
 
-import ./estate { Estate }
+import bitset { BitSet }
+import ./estate { Estate, Installation }
 import ./holdings
 import ./rules { Grant }
 
@@ -11,53 +15,112 @@ pub data Holder { household: Size, installations: List<Size> = [] }
 // Licenses that a holder has. They're part of one of the estate's holdings, or else are new.
 pub data Stake { entitlement: Size, holder: Size, licenses: Int, holding: Size? }
 
+// An installation. Those of one kind have the same product, version and territory, and agree on
+// having a user or cores, so the same entitlements have rights to them.
+pub data Site { subsidiary: Size, household: Size, device: Size, kind: Size, required: Int }
+
 pub type Roster {
+  estate: read Estate,
   pub readonly holders: List<Holder> = [],
-  pub readonly devices: List<Size> = [],  // For each installation.
-  of_holdings: Map<Size, Size> = Map(),
+  pub readonly sites: List<Site> = [],   // For each installation.
+  pub readonly owners: List<Size> = [],  // For each entitlement, its subsidiary.
+  examples: List<Size> = [],             // For each kind, its first installation.
   // What's left of the holdings after cuts. It leaves out the holders that have no installation.
   pub readonly stakes: List<Stake> = [],
+  of_holdings: List<Size?> = [],  // The holder of each holding that has a stake.
+  locked: BitSet = BitSet.new(),  // Those of them that are locked.
 }
 
+// Each holder's number, by its subsidiary, its product, whether it's a person, and its name.
+type Numbers = Map<(Str, Str, Bool, Str), Size>
+
+// `standing` says how many licenses each holding has left after any cut.
 pub fn Roster.new(estate: Estate, standing: [Int]) -> Roster {
-  var roster = Roster {}, numbers = Map<(Str, Str, Bool, Str), Size>()
+  from estate
+
+  var roster = Roster { estate }, numbers = Numbers(), subsidiaries = Map<Str, Size>()
+  var kinds = Map<(Str, Str, Str, Bool, Bool), Size>()
+  for entitlement in estate.entitlements {
+    roster.owners.push(subsidiaries.get_or_insert(entitlement.owner, subsidiaries.size))
+  }
+
   for at, installation in estate.installations {
-    subsidiary = installation.subsidiary[..]
-    product = installation.product[..]
+    Installation { subsidiary, product, version, territory, user, cores, .. } = installation
     var person: Size? = none
-    if installation.user is some(user) and installation.cores is none {
-      number = numbers.get_or_insert((subsidiary, product, true, user), numbers.size)
+    if user is some(name) and cores is none {
+      number = numbers.get_or_insert((subsidiary, product, true, name), numbers.size)
       roster.enter(number, household: number, installation: at)
       person = number
     }
 
     device = numbers.get_or_insert((subsidiary, product, false, installation.device), numbers.size)
     roster.enter(device, household: person else device, installation: at)
-    roster.devices.push(device)
+
+    kind =
+      kinds.get_or_insert((product, version, territory, user is none, cores is none), kinds.size)
+    if kind == roster.examples.size { roster.examples.push(at) }
+    roster.sites.push(Site {
+      subsidiary: subsidiaries.get_or_insert(subsidiary, subsidiaries.size),
+      household: person else device,
+      device,
+      kind,
+      required: installation.required(),
+    })
   }
 
-  positions = estate.entitlement_positions()
-  for at, holding in estate.holdings {
-    if standing[at] == 0 { continue }
-    entitlement = positions[holding.entitlement]
-    bought = estate.entitlements[entitlement]
-    is_person = bought.metric is :user
-    holder =
-      numbers.get((holding.subsidiary, bought.product, is_person, holding.holder)) else continue
-    roster.of_holdings[at] = holder
-    roster.stakes.push(Stake { entitlement, holder, licenses: standing[at], holding: at })
-  }
-
+  roster.add_stakes(standing, numbers)
   roster
 }
 
-pub fn Roster.household_of(self, installation: Size) -> Size {
-  @holders[@devices[installation]].household
+fn Roster.enter(edit self, holder: Size, household: Size, installation: Size) {
+  if holder == @holders.size { @holders.push(Holder { household }) }
+  @holders[holder].installations.push(installation)
 }
 
-pub fn Roster.stake_in(self, estate: Estate, grant: Grant) -> Stake {
+fn Roster.add_stakes(edit self, standing: [Int], numbers: Numbers) {
+  positions = @estate.entitlement_positions()
+  @of_holdings = List.filled(standing.size, none)
+  for at, licenses in standing {
+    if licenses == 0 { continue }
+    holding = @estate.holdings[at]
+    entitlement = positions[holding.entitlement]
+    bought = @estate.entitlements[entitlement]
+    is_person = bought.metric is :user
+    holder =
+      numbers.get((holding.subsidiary, bought.product, is_person, holding.holder)) else continue
+    @of_holdings[at] = holder
+    @stakes.push(Stake { entitlement, holder, licenses, holding: at })
+
+    idle = Grant { entitlement, licenses, installations: [], holding: at }
+    if rules.check_locked(@estate, idle) { @locked.add(at) }
+  }
+}
+
+// Whether the licenses that have stayed in a stake's holding are locked. New ones never are.
+pub fn Roster.is_locked(self, holding: Size?) -> Bool { holding is some(at) and @locked.has(at) }
+
+pub fn Roster.allows(self, entitlement: Size, installation: Size) -> Bool {
+  example = @examples[@sites[installation].kind]
+  rules.allows(@estate.entitlements[entitlement], @estate.installations[example])
+}
+
+pub fn Roster.household_of(self, installation: Size) -> Size { @sites[installation].household }
+
+pub fn Roster.holder_of(self, grant: Grant) -> Size {
+  if grant.holding is some(at) {
+    return @of_holdings[at] else panic("only a stake is granted")
+  }
+
+  if @estate.entitlements[grant.entitlement].metric is :user {
+    return @household_of(grant.installations[0])
+  }
+
+  @sites[holdings.first_by_device(@estate, grant.installations)].device
+}
+
+pub fn Roster.stake_in(self, grant: Grant) -> Stake {
   Grant { entitlement, licenses, holding, installations: _ } = grant
-  Stake { entitlement, holder: @holder_of(estate, grant), licenses, holding }
+  Stake { entitlement, holder: @holder_of(grant), licenses, holding }
 }
 
 // The stake's licenses, as if they stood behind its holder's first installation.
@@ -67,25 +130,13 @@ pub fn Roster.grant_of(self, stake: Stake) -> Grant {
 }
 
 // What the holders would have after these grants, none of which is idle.
-pub fn Roster.stakes_in(self, estate: Estate, grants: [Grant]) -> List<Stake> {
+pub fn Roster.stakes_in(self, grants: [Grant]) -> List<Stake> {
   var totals = Map<Stake, Int>()
   for grant in grants {
-    totals.get_or_insert(Stake { ..@stake_in(estate, grant), licenses: 0 }, 0) += grant.licenses
+    totals.get_or_insert(Stake { ..@stake_in(grant), licenses: 0 }, 0) += grant.licenses
   }
 
   totals.map((stake, licenses) => Stake { ..stake, licenses })
-}
-
-fn Roster.holder_of(self, estate: Estate, grant: Grant) -> Size {
-  if grant.holding is some(at) { return @of_holdings[at] }
-  first = holdings.first_by_device(estate, grant.installations)
-  is_person = estate.entitlements[grant.entitlement].metric is :user
-  if is_person { @household_of(first) } else { @devices[first] }
-}
-
-fn Roster.enter(edit self, holder: Size, household: Size, installation: Size) {
-  if holder == @holders.size { @holders.push(Holder { household }) }
-  @holders[holder].installations.push(installation)
 }
 
 // What's left of the stakes, without the licenses that have stayed in the grants.
@@ -97,9 +148,4 @@ pub fn list_lost(stakes: [Stake], grants: [Grant]) -> List<Stake> {
     licenses = stake.licenses - (kept.get(stake.holding) else 0)
     if licenses > 0 { Stake { ..stake, licenses } } else { none }
   })
-}
-
-pub fn Stake.is_locked(self, estate: Estate) -> Bool {
-  Stake { entitlement, licenses, holding, holder: _ } = self
-  rules.check_locked(estate, Grant { entitlement, licenses, installations: [], holding })
 }

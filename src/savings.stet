@@ -6,7 +6,7 @@
 
 part repeats
 
-import ./estate { Estate, Installation, Name }
+import ./roster { Site }
 import ./rules { Grant }
 import ./seating { Market }
 import ./tallies { is_free_loan }
@@ -15,24 +15,21 @@ import ./tallies { is_free_loan }
 // plan try them all for a handful of devices, and keeps an account with thousands from stalling it.
 const max_placements = 10_000
 
-// A device or a person, in a subsidiary.
-type Sharer = device(Text, Text) | person(Text, Text)
-
 // A grant that could be made of spare licenses, or of a host's with more installations on them.
 // Its `licenses` are as many as there are to be had.
 type Draft { grant: Grant, host: Size? = none }
 
 type Ledger {
   market: read Market,
-  grants: List<Grant> = [],                // One that's been replaced stays here, with no licenses.
-  hosts: Map<Sharer, List<Size>> = Map(),  // The grants that a sharer might be able to join.
+  grants: List<Grant> = [],              // One that's been replaced stays here, with no licenses.
+  hosts: Map<Size, List<Size>> = Map(),  // The grants that each device or person might join.
   spare: Map<Size, Int>,
   missing: Map<Size, Int>,
 }
 
 // Improves one market's grants, whose loans have to be fair, until no saving is left.
 pub fn make(market: Market, take grants: List<Grant>) -> List<Grant> {
-  estate = market.estate
+  Market { estate, roster, .. } = market
   var ledger = Ledger {
     market,
     spare: Map.of(market.entitlements, at => (at, market.stock(at))),
@@ -42,12 +39,12 @@ pub fn make(market: Market, take grants: List<Grant>) -> List<Grant> {
   for grant in take grants { ledger.add(grant) }
 
   cheapest_first = market.entitlements.sorted_by(at => estate.entitlements[at].price.units)
-  owned = cheapest_first.group_by(at => copy estate.entitlements[at].owner)
+  owned = cheapest_first.group_by(at => roster.owners[at])
   var watch = Watch.new(ledger)
   loop {
     // Owners go first, so what's then spare is free to lend.
     for at in market.installations {
-      ledger.cover(at, owned.get(estate.installations[at].subsidiary) else [])
+      ledger.cover(at, owned.get(roster.sites[at].subsidiary) else [])
     }
 
     spares = cheapest_first.filter(at => ledger.spare[at] > 0)
@@ -72,19 +69,16 @@ fn Ledger.cover(edit self, at: Size, sources: [Size]) {
 }
 
 // Gives back some of each loan that its borrower can do without, and returns whether there was one.
-fn Ledger.return_loans(edit self, owned: Map<Name, List<Size>>) -> Bool {
+fn Ledger.return_loans(edit self, owned: Map<Size, List<Size>>) -> Bool {
   var has_returned = false
   for loan in 0..@grants.size {
     if not @has_free_loan_at(loan) { continue }
 
     // The installation with the least choice goes first, or another might take its only license.
-    borrower = @market.estate.installations[@grants[loan].installations[0]].subsidiary
+    borrower = @market.roster.sites[@grants[loan].installations[0]].subsidiary
     own = owned.get(borrower) else []
     members = @grants[loan].installations.sorted_by(member => {
-      own.count(at => {
-        @spare[at] > 0
-          and rules.allows(@market.estate.entitlements[at], @market.estate.installations[member])
-      })
+      own.count(at => { @spare[at] > 0 and @market.roster.allows(at, member) })
     })
 
     drafts = @plan(members, own) else continue
@@ -168,7 +162,7 @@ fn Ledger.place(
 ) -> Bool {
   var to_pass = passed_over
   for edit draft in drafts {
-    if can_join(@market.estate, draft.grant, member) and has_counted_down(edit to_pass) {
+    if can_join(@market, draft.grant, member) and has_counted_down(edit to_pass) {
       draft.grant.installations.push(member)
       return true
     }
@@ -188,14 +182,12 @@ fn has_counted_down(edit to_pass: Int) -> Bool {
 }
 
 fn Ledger.draft_on_host(self, member: Size, drafts: [Draft], edit to_pass: Int) -> Draft? {
-  for sharer in sharers_of(@market.estate.installations[member]) {
+  for sharer in sharers_of(@market, member) {
     for host in @hosts.get(sharer) else [] {
       // A grant's installations are in order, and a server may have thousands of copies among them.
       members = @grants[host].installations
       if members.get(members.partition_point(at => at < member)) == member { continue }
-      if @grants[host].licenses == 0 or not can_join(@market.estate, @grants[host], member) {
-        continue
-      }
+      if @grants[host].licenses == 0 or not can_join(@market, @grants[host], member) { continue }
 
       if drafts.any(draft => draft.host == host) { continue }
       if has_counted_down(edit to_pass) { return Draft { grant: @grants[host], host } }
@@ -213,12 +205,7 @@ fn Ledger.draft_on_spare(
   edit to_pass: Int,
 ) -> Draft? {
   for entitlement in sources {
-    if not rules.allows(
-      @market.estate.entitlements[entitlement],
-      @market.estate.installations[member],
-    ) {
-      continue
-    }
+    if not @market.roster.allows(entitlement, member) { continue }
 
     // Only a plan for several devices needs an entitlement twice, and takes one license each time.
     drafted = drafts.count(draft => draft.host is none and draft.grant.entitlement == entitlement)
@@ -231,16 +218,19 @@ fn Ledger.draft_on_spare(
   none
 }
 
-fn can_join(estate: Estate, grant: Grant, at: Size) -> Bool {
-  rules.allows(estate.entitlements[grant.entitlement], estate.installations[at])
+fn can_join(market: Market, grant: Grant, at: Size) -> Bool {
+  market.roster.allows(grant.entitlement, at)
     and not grant.installations.has(at)
-    and rules.check_rights(estate, Grant { ..grant, installations: grant.installations + [at] })
+    and rules.check_rights(market.estate, Grant {
+      ..grant,
+      installations: grant.installations + [at],
+    })
 }
 
-fn sharers_of(installation: Installation) -> List<Sharer> {
-  var sharers: List<Sharer> = [:device(installation.subsidiary, installation.device)]
-  if installation.user is some(user) { sharers.push(:person(installation.subsidiary, user)) }
-  sharers
+// The installation's device, and its person if it has one.
+fn sharers_of(market: Market, at: Size) -> List<Size> {
+  Site { device, household, .. } = market.roster.sites[at]
+  if household == device { [device] } else { [device, household] }
 }
 
 // Grants as many of the wanted licenses as every draft has, and returns how many that is.
@@ -257,15 +247,11 @@ fn Ledger.carry_out(edit self, take drafts: List<Draft>, wanted: Int) -> Int {
 }
 
 fn Ledger.add(edit self, take grant: Grant) {
-  if not rules.check_locked(@market.estate, grant) { @spare[grant.entitlement] -= grant.licenses }
-  var sharers = Set<Sharer>()
-  for at in grant.installations {
-    @missing[at] -= grant.licenses
-    sharers.extend(sharers_of(@market.estate.installations[at]))
-  }
+  if not @market.roster.is_locked(grant.holding) { @spare[grant.entitlement] -= grant.licenses }
+  for at in grant.installations { @missing[at] -= grant.licenses }
 
-  first = @market.estate.installations[grant.installations[0]]
-  for host in @hosts.get(:device(first.subsidiary, first.device)) else [] {
+  first = @market.roster.sites[grant.installations[0]]
+  for host in @hosts.get(first.device) else [] {
     edit known = @grants[host]
     is_alike = known.entitlement == grant.entitlement and known.holding == grant.holding
     if is_alike and known.installations == grant.installations {
@@ -274,13 +260,15 @@ fn Ledger.add(edit self, take grant: Grant) {
     }
   }
 
+  devices = Set.of(grant.installations.map(at => @market.roster.sites[at].device))
+  for device in devices { @hosts.get_or_insert(device, []).push(@grants.size) }
+
   // A person with thousands of devices would be slow to search if all of their grants were listed.
   entitlement = @market.estate.entitlements[grant.entitlement]
-  devices = sharers.count(sharer => sharer is :device(_, _))
-  takes_another_device = entitlement.metric is :user or (entitlement.second_device and devices == 1)
-  for sharer in sharers {
-    if sharer is :person(_, _) and not takes_another_device { continue }
-    @hosts.get_or_insert(sharer, []).push(@grants.size)
+  takes_another_device =
+    entitlement.metric is :user or (entitlement.second_device and devices.size == 1)
+  if takes_another_device and first.household != first.device {
+    @hosts.get_or_insert(first.household, []).push(@grants.size)
   }
 
   @grants.push(grant)
@@ -288,7 +276,7 @@ fn Ledger.add(edit self, take grant: Grant) {
 
 fn Ledger.take_back(edit self, grant: Size, licenses: Int) {
   @grants[grant].licenses -= licenses
-  if not rules.check_locked(@market.estate, @grants[grant]) {
+  if not @market.roster.is_locked(@grants[grant].holding) {
     @spare[@grants[grant].entitlement] += licenses
   }
 

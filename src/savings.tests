@@ -1,4 +1,4 @@
-import ./estate { Entitlement }
+import ./estate { Entitlement, Estate, Installation }
 import ./roster { Roster }
 import ./samples {
   bought, desktop, limited_to, located, older, on_device, server, with_downgrade,

@@ -7,9 +7,8 @@ part origins, recalls, slots
 
 import bitset { BitSet }
 import ./estate { Entitlement, Estate }
-import ./holdings
 import ./pool { Handover, Lot, Pool, Share }
-import ./roster { Roster, Stake, list_lost }
+import ./roster { Roster, Site, Stake, list_lost }
 import ./rules { Grant }
 
 // Licenses and the installations that compete for them, as positions in the estate. Ties go by the
@@ -29,7 +28,7 @@ pub fn Market.stock(self, entitlement: Size) -> Int {
 }
 
 pub fn Market.wanted(self, installation: Size) -> Int {
-  @estate.installations[installation].required() - (@supplied.get(installation) else 0)
+  @roster.sites[installation].required - (@supplied.get(installation) else 0)
 }
 
 // What's left to decide if these grants stay as they are. Locked licenses are withheld already.
@@ -38,7 +37,7 @@ pub fn Market.left_by(self, grants: [Grant]) -> Market {
   for grant in grants {
     for at in grant.installations { left.supplied.get_or_insert(at, 0) += grant.licenses }
 
-    if rules.check_locked(@estate, grant) { continue }
+    if @roster.is_locked(grant.holding) { continue }
     left.withheld.get_or_insert(grant.entitlement, 0) += grant.licenses
   }
 
@@ -53,6 +52,7 @@ pub type Span = one_device | two_devices | any_devices
 pub data Need {
   position: Size,  // In the estate's list.
   subsidiary: Size,
+  household: Size,
   device: Size,
   kind: Size,   // Installations of one kind are allowed by the same lots.
   group: Size,  // The group that it would be in if it sat alone.
@@ -107,39 +107,46 @@ pub type Seating {
 
 // Starts with nothing covered.
 pub fn Seating.new(market: Market) -> Seating {
-  estate = market.estate
+  Market { estate, roster, .. } = market
   cheapest_first = market.entitlements.sorted_by(at => estate.entitlements[at].price.units)
   offered = cheapest_first.map(at => estate.entitlements[at])
 
-  var subsidiaries = Map<Str, Size>(), lots = List<Lot>()
-  for at in cheapest_first {
-    owner = subsidiaries.get_or_insert(estate.entitlements[at].owner, subsidiaries.size)
-    lots.push(Lot { owner, count: market.stock(at) })
-  }
-
+  lots = cheapest_first.map(at => Lot { owner: roster.owners[at], count: market.stock(at) })
+  var subsidiaries = Set.of(lots.map(lot => lot.owner))
   var seating = Seating {
     pool: Pool.new(lots),
     entitlements: cheapest_first,
     lots_by_span: Span.all.map(span => lots_where(offered, lot => span_of(lot) == span)),
   }
 
-  var kinds = Map<(Str, Str, Bool), Size>(), devices = Map<(Size, Str), Size>()
-  var installed = Set<(Size, Size)>()
+  var kinds = Map<Size, Size>(), groups = Map<(Size, Size), Size>(), installed = Set<(Size, Size)>()
+  seating.needs.reserve(market.installations.size)
   for position in market.installations {
-    installation = estate.installations[position]
-    subsidiary = subsidiaries.get_or_insert(installation.subsidiary, subsidiaries.size)
-    device = devices.get_or_insert((subsidiary, installation.device), devices.size)
-
-    has_user = installation.user is not none
-    kind = kinds.get_or_insert((installation.version, installation.territory, has_user), kinds.size)
+    Site { subsidiary, household, device, .. } = roster.sites[position]
+    kind = kinds.get_or_insert(roster.sites[position].kind, kinds.size)
     if kind == seating.lots_by_kind.size {
+      installation = estate.installations[position]
       seating.lots_by_kind.push(lots_where(offered, lot => rules.allows(lot, installation)))
     }
 
-    group = seating.pool.group(subsidiary, seating.lots_by_kind[kind])
+    group = groups.get_or_insert_by((subsidiary, kind), () => {
+      subsidiaries.add(subsidiary)
+      seating.pool.group(subsidiary, seating.lots_by_kind[kind])
+    })
+
     is_copy = not installed.add((device, kind))
     missing = market.wanted(position)
-    seating.needs.push(Need { position, subsidiary, device, kind, group, is_copy, missing })
+    seating.needs.push(Need {
+      position,
+      subsidiary,
+      household,
+      device,
+      kind,
+      group,
+      is_copy,
+      missing,
+    })
+
     seating.missing += missing
     if not is_copy { seating.to_buy += missing }
   }

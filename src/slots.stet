@@ -8,24 +8,28 @@ part of seating
 type Slot { hosts: List<Size> = [], riders: List<Size> = [] }
 
 // Takes the second devices off the fixed grants, and returns them with their grants' places.
-fn split_off_seconds(estate: Estate, edit fixed: List<Grant>) -> Map<Size, List<Size>> {
+fn split_off_seconds(market: Market, edit fixed: List<Grant>) -> Map<Size, List<Size>> {
+  Market { estate, roster, .. } = market
   var seconds = Map<Size, List<Size>>()
   for place, edit grant in fixed {
     if not estate.entitlements[grant.entitlement].second_device { continue }
-    holder = holdings.holder_of(estate, grant)
-    seconds[place] = grant.installations.filter(at => estate.installations[at].device != holder)
-    grant.installations.retain(at => estate.installations[at].device == holder)
+    holder = roster.holder_of(grant)
+    seconds[place] = grant.installations.filter(at => roster.sites[at].device != holder)
+    grant.installations.retain(at => roster.sites[at].device == holder)
   }
 
   seconds
 }
 
 // Makes the slots, and seats the second devices on them again.
-fn Seating.add_slots(edit self, estate: Estate, seconds: Map<Size, List<Size>>) {
-  var people = Map<(Str, Str), Map<Size, Size>>()
+fn Seating.add_slots(edit self, roster: Roster, seconds: Map<Size, List<Size>>) {
+  var people = Map<Size, Map<Size, Size>>()
   for place, second in seconds {
-    host = estate.installations[@fixed[place].installations[0]]
-    edit numbers = people.get_or_insert((host.subsidiary, host.user else continue), Map())
+    // A device with no user is a household by itself, and can't have a second.
+    Site { household, device, .. } = roster.sites[@fixed[place].installations[0]]
+    if household == device { continue }
+
+    edit numbers = people.get_or_insert(household, Map())
     slot = numbers.get_or_insert(@fixed[place].entitlement, @slots.size)
     if slot == @slots.size { @slots.push(Slot {}) }
     @slots[slot].hosts.push(place)
@@ -33,10 +37,9 @@ fn Seating.add_slots(edit self, estate: Estate, seconds: Map<Size, List<Size>>) 
   }
 
   for edit need in @needs {
-    installation = estate.installations[need.position]
-    numbers = people.get((installation.subsidiary, installation.user else continue)) else continue
+    numbers = people.get(need.household) else continue
     for entitlement, slot in numbers {
-      if rules.allows(estate.entitlements[entitlement], installation) { need.slots.push(slot) }
+      if roster.allows(entitlement, need.position) { need.slots.push(slot) }
     }
   }
 }

@@ -4,7 +4,6 @@
 part seconds
 
 import bitset { BitSet }
-import ./estate { Estate, Installation }
 import ./pool { Lot, Pool }
 import ./roster { Roster, Stake }
 import ./rules { Grant }
@@ -27,39 +26,36 @@ type Part {
 
 // Returns grants for just the licenses that their holders need.
 pub fn settle(market: Market, stakes: [Stake]) -> List<Grant> {
-  Market { estate, roster, .. } = market
+  roster = market.roster
   obtainable = Obtainable.new(market, stakes)
   var grants = List<Grant>()
   for household, own in stakes.group_by(stake => roster.holders[stake.holder].household) {
-    var parts = own.map(stake => part_for(estate, roster, stake))
-    parts.sort_by(part => rank(estate, roster, part))
-    pair_up(estate, obtainable, roster.holders[household].installations, edit parts)
-    choose_needed(estate, edit parts)
-    grants.append(hand_out(estate, parts))
+    var parts = own.map(stake => part_for(market, stake))
+    parts.sort_by(part => rank(market, part))
+    pair_up(market, obtainable, roster.holders[household].installations, edit parts)
+    choose_needed(roster, edit parts)
+    grants.append(hand_out(roster, parts))
   }
 
   grants
 }
 
-fn part_for(estate: Estate, roster: Roster, stake: Stake) -> Part {
-  installed = roster.holders[stake.holder].installations
-  reach = installed.filter(at => has_rights_to(estate, stake.entitlement, at))
-  Part { stake, tier: tier_of(estate, stake), reach }
+fn part_for(market: Market, stake: Stake) -> Part {
+  installed = market.roster.holders[stake.holder].installations
+  reach = installed.filter(at => market.roster.allows(stake.entitlement, at))
+  Part { stake, tier: tier_of(market, stake), reach }
 }
 
-fn tier_of(estate: Estate, stake: Stake) -> Tier {
-  if stake.is_locked(estate) { return :locked }
-  has_lock = estate.entitlements[stake.entitlement].lock_days > 0
+fn tier_of(market: Market, stake: Stake) -> Tier {
+  if market.roster.is_locked(stake.holding) { return :locked }
+  has_lock = market.estate.entitlements[stake.entitlement].lock_days > 0
   if stake.holding is none and has_lock { :locking } else { :free }
-}
-
-fn has_rights_to(estate: Estate, entitlement: Size, installation: Size) -> Bool {
-  rules.allows(estate.entitlements[entitlement], estate.installations[installation])
 }
 
 // Lower is used first. That leaves idle the locked licenses that come free soonest, and gives up
 // free loans before a subsidiary's own licenses.
-fn rank(estate: Estate, roster: Roster, part: Part) -> (Int, Int, Bool, Int, Int, Text, Text) {
+fn rank(market: Market, part: Part) -> (Int, Int, Bool, Int, Int, Str, Str) {
+  Market { estate, roster, .. } = market
   entitlement = estate.entitlements[part.stake.entitlement]
   installed = estate.installations[roster.holders[part.stake.holder].installations[0]]
   date = part.stake.holding.map(at => estate.holdings[at].since) else estate.date
@@ -78,10 +74,10 @@ fn rank(estate: Estate, roster: Roster, part: Part) -> (Int, Int, Bool, Int, Int
 }
 
 // Sets each part's licenses, so that they cover all that they can, and none could be left out.
-fn choose_needed(estate: Estate, edit parts: List<Part>) {
+fn choose_needed(roster: Roster, edit parts: List<Part>) {
   var lacking = Map<Size, Int>()  // This is below zero where there's a surplus.
   for part in parts {
-    for at in part.reach { lacking[at] = estate.installations[at].required() }
+    for at in part.reach { lacking[at] = roster.sites[at].required }
   }
 
   for tier in Tier.all {
@@ -105,10 +101,10 @@ fn choose_needed(estate: Estate, edit parts: List<Part>) {
 }
 
 // Each part in turn serves what the installations in its reach still lack.
-fn hand_out(estate: Estate, parts: [Part]) -> List<Grant> {
+fn hand_out(roster: Roster, parts: [Part]) -> List<Grant> {
   var grants = List<Grant>(), lacking = Map<Size, Int>()
   for part in parts {
-    for at in part.reach { lacking[at] = estate.installations[at].required() }
+    for at in part.reach { lacking[at] = roster.sites[at].required }
   }
 
   for part in parts {

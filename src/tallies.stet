@@ -5,9 +5,9 @@ import ./seating { Market }
 
 // Whether the grant is a loan that its lender could recall, or its borrower give back.
 pub fn is_free_loan(market: Market, grant: Grant) -> Bool {
-  borrower = market.estate.installations[grant.installations[0]].subsidiary
-  borrower != market.estate.entitlements[grant.entitlement].owner
-    and not rules.check_locked(market.estate, grant)
+  roster = market.roster
+  roster.sites[grant.installations[0]].subsidiary != roster.owners[grant.entitlement]
+    and not roster.is_locked(grant.holding)
 }
 
 // The installations that have all the licenses that they require.
@@ -16,7 +16,7 @@ pub fn list_covered(market: Market, grants: [Grant]) -> Set<Size> {
   for grant in grants {
     for at in grant.installations {
       behind.get_or_insert(at, 0) += grant.licenses
-      if behind[at] == market.estate.installations[at].required() { covered.add(at) }
+      if behind[at] == market.roster.sites[at].required { covered.add(at) }
     }
   }
 
@@ -28,13 +28,11 @@ pub data Lack { uncovered: List<Size>, to_buy: Int }
 
 pub fn find_lack(market: Market, grants: [Grant]) -> Lack {
   left = market.left_by(grants)
-  var purchases = Set<(Str, Str, Str)>(), to_buy = 0
+  var purchases = Set<(Size, Size)>(), to_buy = 0
   for at in left.installations {
     // One purchase does for every copy of a version on a device.
-    installation = market.estate.installations[at]
-    if purchases.add((installation.subsidiary, installation.device, installation.version)) {
-      to_buy += left.wanted(at)
-    }
+    site = market.roster.sites[at]
+    if purchases.add((site.device, site.kind)) { to_buy += left.wanted(at) }
   }
 
   Lack { uncovered: left.installations, to_buy }

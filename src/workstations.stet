@@ -7,7 +7,6 @@
 part trades
 
 import bitset { BitSet }
-import ./estate { Estate }
 import ./rules { Grant }
 import ./seating { Cost, Market, Reach, Seat, Seating }
 
@@ -32,7 +31,7 @@ type Queued { gain: Int, order: Size, bundle: List<Size> }
 // Covers one subsidiary's workstations with its own licenses.
 pub fn cover_alone(market: Market) -> List<Grant> {
   var seating = Seating.new(market)
-  households = find_households(market.estate, seating)
+  households = find_households(seating)
   while fill(edit seating, households) or trade(edit seating, households, promised: BitSet.new()) {}
 
   seating.into_grants()
@@ -42,19 +41,19 @@ pub fn cover_alone(market: Market) -> List<Grant> {
 pub fn cover_with_loans(market: Market, own_grants: [Grant]) -> List<Grant> {
   var seating = Seating.resume(market, own_grants)
   covered = seating.needs.filter(need => need.missing == 0).map(need => need.position)
-  lend(market.estate, edit seating, Set.of(covered))
+  lend(edit seating, Set.of(covered))
   seating.into_grants()
 }
 
 // Covers more by lending and moving licenses. No trade uncovers the installations at `positions`.
-pub fn lend(estate: Estate, edit seating: Seating, positions: Set<Size>) {
+pub fn lend(edit seating: Seating, positions: Set<Size>) {
   var promised = BitSet.new()
   for at, need in seating.needs {
     if positions.has(need.position) { promised.add(at) }
   }
 
   // Covering an installation may free its subsidiary's other licenses to be lent.
-  households = find_households(estate, seating)
+  households = find_households(seating)
   loop {
     seating.open_lending()
     if not fill(edit seating, households) and not trade(edit seating, households, promised) {
@@ -64,8 +63,8 @@ pub fn lend(estate: Estate, edit seating: Seating, positions: Set<Size>) {
 }
 
 // Takes back the loans that their owners need, and covers the owners' workstations with them.
-pub fn recall_outright(estate: Estate, edit seating: Seating) {
-  households = find_households(estate, seating)
+pub fn recall_outright(edit seating: Seating) {
+  households = find_households(seating)
     .flat_map(household => { household.chunks(max_recall_batch).map(batch => copy batch) })
 
   var household_of = List.filled(seating.needs.size, 0)
@@ -79,13 +78,9 @@ pub fn recall_outright(estate: Estate, edit seating: Seating) {
   )
 }
 
-fn find_households(estate: Estate, seating: Seating) -> List<Household> {
-  var households = Map<(Size, Bool, Str), Household>()
-  for at, need in seating.needs {
-    installation = estate.installations[need.position]
-    name: Str = if installation.user is some(user) { user } else { installation.device }
-    households.get_or_insert((need.subsidiary, installation.user is none, name), []).push(at)
-  }
+fn find_households(seating: Seating) -> List<Household> {
+  var households = Map<Size, Household>()
+  for at, need in seating.needs { households.get_or_insert(need.household, []).push(at) }
 
   households.values()
     .sorted_by(household => not household.any(need => seating.needs[need].has_lost_loan))
