@@ -18,6 +18,8 @@ pub fn Seating.around(market: Market, take fixed: List<Grant>, grants: [Grant]) 
   var seating = Seating.new(market.left_by(fixed))
   seating.is_carrying_on = true
   seating.fixed = fixed
+  seating.seats.reserve(grants.size)
+  seating.need_at.reserve(seating.needs.size)
   for at in 0..seating.needs.size { seating.need_at[seating.needs[at].position] = at }
   for lot, entitlement in copy seating.entitlements { seating.lot_of[entitlement] = lot }
 

@@ -22,6 +22,7 @@ type Draft { grant: Grant, host: Size? = none }
 type Ledger {
   market: read Market,
   grants: List<Grant> = [],              // One that's been replaced stays here, with no licenses.
+  loans: List<Size> = [],                // Those that are free loans.
   hosts: Map<Size, List<Size>> = Map(),  // The grants that each device or person might join.
   spare: Map<Size, Int>,
   missing: Map<Size, Int>,
@@ -30,25 +31,19 @@ type Ledger {
 // Improves one market's grants, whose loans have to be fair, until no saving is left.
 pub fn make(market: Market, take grants: List<Grant>) -> List<Grant> {
   Market { estate, roster, .. } = market
-  var ledger = Ledger {
-    market,
-    spare: Map.of(market.entitlements, at => (at, market.stock(at))),
-    missing: Map.of(market.installations, at => (at, market.wanted(at))),
-  }
-
-  for grant in take grants { ledger.add(grant) }
-
+  var ledger = Ledger.new(market, grants)
+  waiting = ledger.list_waiting()
   cheapest_first = market.entitlements.sorted_by(at => estate.entitlements[at].price.units)
   owned = cheapest_first.group_by(at => roster.owners[at])
   var watch = Watch.new(ledger)
   loop {
     // Owners go first, so what's then spare is free to lend.
-    for at in market.installations {
+    for at in waiting {
       ledger.cover(at, owned.get(roster.sites[at].subsidiary) else [])
     }
 
     spares = cheapest_first.filter(at => ledger.spare[at] > 0)
-    for at in market.installations { ledger.cover(at, spares) }
+    for at in waiting { ledger.cover(at, spares) }
 
     // What a returned loan frees is offered to the uncovered before it's used to lower a charge.
     if not ledger.return_loans(owned) and not ledger.lower_charges(cheapest_first) { break }
@@ -58,6 +53,41 @@ pub fn make(market: Market, take grants: List<Grant>) -> List<Grant> {
 
   ledger.grants.retain(grant => grant.licenses > 0)
   take ledger.grants
+}
+
+fn Ledger.new(market: Market, take grants: List<Grant>) -> Ledger {
+  from market
+
+  var ledger = Ledger {
+    market,
+    spare: Map.of(market.entitlements, at => (at, market.stock(at))),
+    missing: Map.of(market.installations, at => (at, market.wanted(at))),
+  }
+
+  // Savings are made only in households that borrow, lack something or have a server's cores in
+  // several grants. Most do none of that, so their grants needn't be filed.
+  var unsettled = Set<Size>()
+  for grant in grants {
+    ledger.count(grant, grant.licenses)
+    site = market.roster.sites[grant.installations[0]]
+    if grant.licenses < site.required or is_free_loan(market, grant) {
+      unsettled.add(site.household)
+    }
+  }
+
+  for at in ledger.list_waiting() { unsettled.add(market.roster.household_of(at)) }
+
+  ledger.grants.reserve(grants.size)
+  for grant in take grants {
+    household = market.roster.household_of(grant.installations[0])
+    if unsettled.has(household) { ledger.file(grant) } else { ledger.grants.push(grant) }
+  }
+
+  ledger
+}
+
+fn Ledger.list_waiting(self) -> List<Size> {
+  @missing.filter_map((at, licenses) => if licenses > 0 { at } else { none })
 }
 
 // Gives an installation what it lacks, as far as it can share licenses or the sources have some.
@@ -71,8 +101,8 @@ fn Ledger.cover(edit self, at: Size, sources: [Size]) {
 // Gives back some of each loan that its borrower can do without, and returns whether there was one.
 fn Ledger.return_loans(edit self, owned: Map<Size, List<Size>>) -> Bool {
   var has_returned = false
-  for loan in 0..@grants.size {
-    if not @has_free_loan_at(loan) { continue }
+  for loan in copy @loans {
+    if @grants[loan].licenses == 0 { continue }
 
     // The installation with the least choice goes first, or another might take its only license.
     borrower = @market.roster.sites[@grants[loan].installations[0]].subsidiary
@@ -92,8 +122,8 @@ fn Ledger.return_loans(edit self, owned: Map<Size, List<Size>>) -> Bool {
 // Moves each loan onto the cheapest spares that would do, and returns whether any moved.
 fn Ledger.lower_charges(edit self, cheapest_first: [Size]) -> Bool {
   var loans = Map<Size, List<Size>>()
-  for at, grant in @grants {
-    if @has_free_loan_at(at) { loans.get_or_insert(grant.entitlement, []).push(at) }
+  for at in @loans {
+    if @grants[at].licenses > 0 { loans.get_or_insert(@grants[at].entitlement, []).push(at) }
   }
 
   // The cheapest loans move first, so that what they leave is there for the dearer ones.
@@ -126,10 +156,6 @@ fn Ledger.move(edit self, grant: Size, entitlement: Size) -> Bool {
   @take_back(grant, licenses)
   @add(moved)
   true
-}
-
-fn Ledger.has_free_loan_at(self, at: Size) -> Bool {
-  @grants[at].licenses > 0 and is_free_loan(@market, @grants[at])
 }
 
 // Finds one more license for each of the members, or returns none. When a member has no choice
@@ -247,9 +273,12 @@ fn Ledger.carry_out(edit self, take drafts: List<Draft>, wanted: Int) -> Int {
 }
 
 fn Ledger.add(edit self, take grant: Grant) {
-  if not @market.roster.is_locked(grant.holding) { @spare[grant.entitlement] -= grant.licenses }
-  for at in grant.installations { @missing[at] -= grant.licenses }
+  @count(grant, grant.licenses)
+  @file(grant)
+}
 
+// Lists a grant with the loans and hosts, or joins it to one that differs only in its licenses.
+fn Ledger.file(edit self, take grant: Grant) {
   first = @market.roster.sites[grant.installations[0]]
   for host in @hosts.get(first.device) else [] {
     edit known = @grants[host]
@@ -271,14 +300,17 @@ fn Ledger.add(edit self, take grant: Grant) {
     @hosts.get_or_insert(first.household, []).push(@grants.size)
   }
 
+  if is_free_loan(@market, grant) { @loans.push(@grants.size) }
   @grants.push(grant)
 }
 
 fn Ledger.take_back(edit self, grant: Size, licenses: Int) {
   @grants[grant].licenses -= licenses
-  if not @market.roster.is_locked(@grants[grant].holding) {
-    @spare[@grants[grant].entitlement] += licenses
-  }
+  @count(@grants[grant], -licenses)
+}
 
-  for at in @grants[grant].installations { @missing[at] += licenses }
+// Counts more of a grant's licenses as used. Locked ones were never among the spares.
+fn Ledger.count(edit self, grant: Grant, licenses: Int) {
+  if not @market.roster.is_locked(grant.holding) { @spare[grant.entitlement] -= licenses }
+  for at in grant.installations { @missing[at] -= licenses }
 }

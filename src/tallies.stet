@@ -15,8 +15,13 @@ pub fn list_covered(market: Market, grants: [Grant]) -> Set<Size> {
   var behind = Map<Size, Int>(), covered = Set<Size>()
   for grant in grants {
     for at in grant.installations {
-      behind.get_or_insert(at, 0) += grant.licenses
-      if behind[at] == market.roster.sites[at].required { covered.add(at) }
+      required = market.roster.sites[at].required
+      if grant.licenses < required {
+        behind.get_or_insert(at, 0) += grant.licenses
+        if behind[at] < required { continue }
+      }
+
+      covered.add(at)
     }
   }
 

@@ -124,8 +124,10 @@ fn fill(edit seating: Seating, households: [Household]) -> Bool {
 
 fn goes_first(a: Queued, b: Queued) -> Bool { (-a.gain, a.order) < (-b.gain, b.order) }
 
-// Whether a single seat covers all of the household's installations.
+// Whether no new seat could help. That's so if one seat covers the whole household. When carrying
+// on, it's enough that all of it is covered.
 fn is_settled(seating: Seating, household: Household) -> Bool {
+  if seating.is_carrying_on { return household.all(need => seating.is_covered(need)) }
   seat = seat_of(seating, household[0]) else return false
   seating.seats[seat].members.size == household.size
 }
