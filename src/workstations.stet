@@ -64,26 +64,32 @@ pub fn lend(edit seating: Seating, positions: Set<Size>) {
 
 // Takes back the loans that their owners need, and covers the owners' workstations with them.
 pub fn recall_outright(edit seating: Seating) {
-  households = find_households(seating)
-    .flat_map(household => { household.chunks(max_recall_batch).map(batch => copy batch) })
-
-  var household_of = List.filled(seating.needs.size, 0)
-  for number, household in households {
-    for need in household { household_of[need] = number }
-  }
-
-  seating.recall_outright(
-    List.filled_by(seating.needs.size, need => Size(need)),
-    (edit now, need) => { _ = fill(edit now, [households[household_of[need]]]) },
-  )
+  households = group_households(seating)
+  order = List.filled_by(seating.needs.size, need => Size(need))
+  seating.recall_outright(order, (edit now, need) => {
+    household = households[now.needs[need].household]
+    first = household.partition_point(other => other < need) / max_recall_batch * max_recall_batch
+    _ = fill(edit now, [copy household[first..].first_items(max_recall_batch)])
+  })
 }
 
-fn find_households(seating: Seating) -> List<Household> {
+fn group_households(seating: Seating) -> Map<Size, Household> {
   var households = Map<Size, Household>()
   for at, need in seating.needs { households.get_or_insert(need.household, []).push(at) }
 
-  households.values()
-    .sorted_by(household => not household.any(need => seating.needs[need].has_lost_loan))
+  households
+}
+
+// Those that lost a loan come first.
+fn find_households(seating: Seating) -> List<Household> {
+  var first = List<Household>(), others = List<Household>()
+  for (_, household) in take group_households(seating).into_list() {
+    has_lost_loan = household.any(need => seating.needs[need].has_lost_loan)
+    if has_lost_loan { first.push(household) } else { others.push(household) }
+  }
+
+  first.append(others)
+  first
 }
 
 // Adds every seat that helps and that there's room for, and returns whether there was one.
