@@ -57,7 +57,7 @@ fn Run.redo_for_rules(self, pass: Pass, found: [Grant]) -> Proposal? {
   ruled = @rework_for_rules(unmoved)
   if @keep_as_rerun(ruled, promises) is some(kept) { return Proposal { shared: kept } }
 
-  // Often the search for gains moved nothing more, and these grants have been brought to rest.
+  // If the search for gains moved nothing more, these grants would come to rest as `found` did.
   if ruled == moved { return none }
 
   shared = @bring_to_rest(ruled, promises)
@@ -70,11 +70,9 @@ fn Run.redo_for_rules(self, pass: Pass, found: [Grant]) -> Proposal? {
 // new ones. So if some began on the estate's date, those promises don't move licenses for no gain.
 // This returns the grants of such a run, unless another rule changes a holding.
 fn Run.keep_as_rerun(self, ruled: [Grant], promises: Promises) -> List<Grant>? {
-  if not @held.any(
-    stake => stake.holding.map(at => @market.estate.holdings[at].since) == @market.estate.date
-  ) {
-    return none
-  }
+  estate = @market.estate
+  is_rerun = @held.any(stake => stake.holding.map(at => estate.holdings[at].since) == estate.date)
+  if not is_rerun { return none }
 
   plain = loans.make_rerun_fair(@market, copy ruled, promises.owed)
   if @list_unlocked(plain) == Set.of(@list_free()) { plain } else { none }
@@ -82,7 +80,6 @@ fn Run.keep_as_rerun(self, ruled: [Grant], promises: Promises) -> List<Grant>? {
 
 // The stakes that these grants would leave, apart from the locked ones.
 fn Run.list_unlocked(self, grants: [Grant]) -> Set<Stake> {
-  Set.of(
-    @market.roster.stakes_in(grants).filter(stake => not @market.roster.is_locked(stake.holding))
-  )
+  roster = @market.roster
+  Set.of(roster.stakes_in(grants).filter(stake => not roster.is_locked(stake.holding)))
 }
