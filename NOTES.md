@@ -59,9 +59,8 @@ README.md says which of these are checked on every call, and where the search ca
   scarce. Where the purchases would be the same, a workstation with more copies goes first.
 - Whole servers come before fewer cores to buy. So a subsidiary that completes a server with a loan
   can have more cores to buy than it would alone.
-- When cores are scarce, the servers that lack the fewest go first, counting the version that lacks
-  most. In a tie, the one with more to buy across its versions does. Promises and staying put
-  outrank this order.
+- In README.md's order for scarce cores, a server with several versions lacks as many as the one
+  that lacks most, and has to buy for them all. Promises and staying put outrank that order.
 - A borrower whose loan is recalled is served before the others that wait.
 - Other ties go by the order of the input, so the same input always gives the same report.
 
