@@ -364,7 +364,7 @@ These times are rough, and the program uses one core.
 | 100,000 of 3 products in 50 subsidiaries | 4 s | 6 s | 2.5 s |
 | A million of 50 products in 200 subsidiaries | 50 s, 800 MB | 70 s, 1.1 GB | 30 s, 1.4 GB |
 
-So where an undated run is quick, carrying on takes about two and a half times as long, and a first
+So where an undated run is quick, carrying on takes two to two and a half times as long, and a first
 run with a date about three times. A statement takes the command as long as the whole report, and
 the library about 3 ms for the 100,000.
 
